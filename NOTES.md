@@ -1,0 +1,34 @@
+# Notes
+
+## Open questions about the spec
+
+- **Is "one more reply" once only?** We take it so. A question gets two replies at most, and if the second fails too, it goes on record as not answered.
+- **May someone who backs a question after its first reply judge the second?** We take "before it was answered" as before the first reply, and close the backing then. The same people judge both, so nobody can be brought in to change the result.
+- **When is judging over?** The spec doesn't say. If the first verdict could decide, the secretary could reply again before the others had spoken. So a reply is judged for a period that's set for the meeting, or until every backer has judged it.
+- **What if nobody judges a reply?** Nobody has said that it answered the question, so it fails.
+- **Can the secretary reply too early?** A reply may come as soon as a question is asked, which closes its backing. The spec sets no waiting time, so neither do we.
+
+## Rules that must always hold
+
+Each account has one role.
+
+| Who | May see | May do |
+|-|-|-|
+| A shareholder | The meetings whose register they're on, with their questions, replies and totals, and their own shares and verdicts | Ask, back and judge |
+| The company secretary | Every meeting, with its questions, replies and totals | Reply |
+| An inspector | The same, and the registers | Set up meetings, and keep their registers |
+| An admin | What the secretary sees, and the accounts | Set up meetings, invite people, give roles and disable accounts |
+| Someone who has joined, but is on no register | Nothing but their own account | Wait for the inspector |
+
+1. Only an inspector enters, corrects or removes someone's shares, and only before the meeting starts. Once it has started, its start can't be moved.
+2. Only a shareholder on a meeting's register asks, backs or judges there, and only in their own name. The secretary, inspectors and admins never do.
+3. Nobody's question is reworded or withdrawn by anyone else, or once someone else has backed it or the company has replied.
+4. A question's backers don't change once it has a reply.
+5. Only the company secretary replies, and a reply is never changed or removed.
+6. Only those who backed a question before its first reply may judge, each once for each reply, and only while that reply is being judged. Nobody judges a reply that they wrote.
+7. A backing or a verdict weighs just what the inspector verified. A result that's final never changes.
+8. A question counts as answered only when more than half of those judging say so, both by headcount and by shares. Exactly half isn't enough.
+9. A question whose first reply fails either test goes back to the top of the secretary's list, for one more reply. No other question gets a second reply, and none gets a third.
+10. Each reply is judged afresh. No verdict on the first counts for the second.
+11. Whoever says that a reply didn't answer the question says what was missing.
+12. Nobody but an inspector is shown who holds how many shares, and nobody at all is shown who backed a question or gave a verdict, apart from the asker's name. Totals are shown exactly, so where few take part, they can give those away.
