@@ -1,0 +1,87 @@
+import test_tabs { css }
+import time
+import server/scenarios { wait }
+import ./account { joined, signed_in }
+import ./main { play }
+import ./people { invited }
+
+fn at(timestamp: Str) -> Moment { time.parse(timestamp) else panic("that isn't a timestamp") }
+
+// A scene starts on 1 March 2027, so this meeting is just over nine days away.
+pub fn annual_meeting() -> Details {
+  Details {
+    company: "Tern Line plc",
+    title: "Annual meeting 2027",
+    starts_at: at("2027-03-10T10:00:00Z"),
+    questions_close_at: at("2027-03-10T12:00:00Z"),
+    judging_period: :day,
+  }
+}
+
+test "an inspector sets up a meeting, and is told of a time that has passed"
+    with scenarios, test_tabs {
+  play(() => {
+    (inspector, _) = invited("ines", :inspector)
+    tab = inspector.open_tab("/meetings")
+    tab.click("Set up a meeting")
+    tab.type("Company", "Tern Line plc")
+    tab.type("Name of the meeting", "Annual meeting 2027")
+    tab.type("The meeting starts", "2027-02-10T10:00")
+    tab.type("Questions close", "2027-03-10T12:00")
+    tab.type("Time to judge each reply", "day")
+    tab.click("Save meeting")
+    expect tab.is_visible("That time has already passed.")
+
+    tab.type("The meeting starts", "2027-03-10T10:00")
+    tab.click("Save meeting")
+    expect inspector.send(Server.meetings.list()).map(it => it.details) == [annual_meeting()]
+  })
+}
+
+test "meetings are listed with the latest first" with scenarios, test_tabs {
+  play(() => {
+    admin = signed_in("admin")
+    for (title, month) in [("May", "05"), ("June", "06"), ("April", "04")] {
+      starts_at = at("2027-{month}-01T10:00:00Z")
+      _ = admin.send(Server.meetings.add(Details { ..annual_meeting(), title, starts_at }))
+    }
+
+    expect admin.open_tab("/meetings").texts(css(".meeting h2")) == ["June", "May", "April"]
+  })
+}
+
+test "neither the secretary nor a shareholder can set up or change a meeting"
+    with scenarios, test_tabs {
+  play(() => {
+    id = signed_in("admin").send(Server.meetings.add(annual_meeting()))
+    (user, _) = invited("sam", each(:secretary, :shareholder))
+    change = Edit.of(annual_meeting(), Details { ..annual_meeting(), judging_period: :hour })
+    expect not user.open_tab("/meetings").is_visible("Set up a meeting")
+    expect user.send(Server.meetings.add(annual_meeting())) fails e and e.kind is :forbidden
+    expect user.send(Server.meetings.update(id, change)) fails e and e.kind is :forbidden
+  })
+}
+
+test "someone who is on no register sees no meeting, and is told why" with scenarios, test_tabs {
+  play(() => {
+    id = signed_in("admin").send(Server.meetings.add(annual_meeting()))
+    stranger = joined("mal")
+    expect stranger.open_tab("/").is_visible("Your shares haven't been verified yet")
+    expect stranger.send(Server.meetings.one(id)) fails e and e.kind is :not_found
+  })
+}
+
+test "once a meeting has started, questions can be given longer but its start stays"
+    with scenarios {
+  play(() => {
+    id = signed_in("admin").send(Server.meetings.add(annual_meeting()))
+    wait(240h)
+    (admin, later) = (signed_in("admin"), at("2027-04-01T10:00:00Z"))
+    moved = Edit.of(annual_meeting(), Details { ..annual_meeting(), starts_at: later })
+    expect admin.send(Server.meetings.update(id, moved)) fails e
+      and e.message == "The meeting has started, so its start can't be moved."
+
+    extended = Edit.of(annual_meeting(), Details { ..annual_meeting(), questions_close_at: later })
+    expect admin.send(Server.meetings.update(id, extended)).questions_close_at == later
+  })
+}
