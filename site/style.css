@@ -17,6 +17,21 @@ h1, h2, h3, hgroup p { overflow-wrap: anywhere }
 .account { height: auto; text-align: start; line-height: 1.2 }
 .account small { display: block; color: var(--muted-foreground); font-weight: 400 }
 
+/* A meeting's heading and sections */
+.masthead { display: flex; flex-wrap: wrap; align-items: end; justify-content: space-between; gap: 1rem 3rem }
+.masthead hgroup p { color: var(--primary-text); font-size: .8rem; font-weight: 700; letter-spacing: .08em; text-transform: uppercase }
+.facts { display: flex; flex-wrap: wrap; gap: .5rem 2rem; margin: 0 }
+.facts dt { color: var(--muted-foreground); font-size: .8rem }
+.facts dd { margin: 0; font-weight: 600 }
+.sections { display: flex; gap: 1.75rem; overflow-x: auto; box-shadow: inset 0 -1px var(--border) }
+.sections a { padding-block: .6rem; color: var(--muted-foreground); font-weight: 600; text-decoration: none; white-space: nowrap }
+.sections a:hover { color: var(--foreground) }
+.sections a[aria-current] { color: var(--foreground); box-shadow: inset 0 -3px var(--primary-text) }
+
+/* Tables */
+.two-lines small { display: block; color: var(--muted-foreground); font-weight: 400 }
+td dialog { white-space: normal; text-align: start }
+
 /* Forms */
 .slim { max-width: 28rem }
 form.one-line { display: grid; grid-template-columns: repeat(auto-fit, minmax(11rem, 1fr)); align-items: start; max-width: none }

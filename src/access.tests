@@ -3,8 +3,9 @@ import server/scenarios { anonymous }
 import server/two_worlds
 import ./account { joined, signed_in }
 import ./main { play }
-import ./meetings { annual_meeting }
+import ./meetings { annual_meeting, Details }
 import ./people { invited }
+import ./register { entry }
 
 // This fails if a user can see or change what's another's, or use what's only for staff. It finds
 // each export by itself.
@@ -38,12 +39,25 @@ fn set_up_users(name: Str) -> Customer {
   expect signed_out.post("/_calls/sign_out", "").status() == 204
   (inspector, _) = invited("inspector-{name}", :inspector)
   (leaver, leaver_id) = invited("left-{name}", :inspector)
-  _ = inspector.send(Server.meetings.add(annual_meeting()))
+  meeting_id =
+    inspector.send(Server.meetings.add(Details { ..annual_meeting(), title: "{name}'s" }))
+  for holder in [Text(name), "invited-{name}"] {
+    inspector.send(Server.register.enter(meeting_id, entry(holder, 100)))
+  }
+
   Customer {
     people: [user],
     staff: [copy admin, copy inspector],
-    staff_only: ["/_calls/people/*", "/_calls/meetings/*  except /_calls/meetings/list"],
-    refused: [(signed_out, "/_calls/account/me"), (inspector, "/_calls/people/*")],
+    staff_only: [
+      "/_calls/people/*",
+      "/_calls/register/*",
+      "/_calls/meetings/* except /_calls/meetings/list /_calls/meetings/one",
+    ],
+    refused: [
+      (signed_out, "/_calls/account/me"),
+      (inspector, "/_calls/people/*"),
+      (copy admin, "/_calls/register/*"),
+    ],
     leavers: [(leaver, admin.new_call(Server.people.set_disabled(leaver_id, true)))],
   }
 }

@@ -1,6 +1,7 @@
 // Setting up meetings, and finding them.
 import calls { Edit }
 import server/backend { Now, Tx, User }
+import ../share/weight { Weight }
 import ./access
 import ./state { Meeting, State }
 
@@ -14,7 +15,13 @@ pub data Details {
   judging_period: JudgingPeriod = :three_days,
 }
 
-pub data ListedMeeting { key id: Text, details: Details, has_started: Bool }
+pub data ListedMeeting {
+  key id: Text,
+  details: Details,
+  has_started: Bool,
+  register: Weight,
+  my_shares: Int?,  // It's none for those who run the meeting.
+}
 
 fn Details.new(meeting: Meeting) -> Details {
   Meeting { company, title, starts_at, questions_close_at, judging_period } = meeting
@@ -26,18 +33,24 @@ fn Details.to_meeting(self) -> Meeting {
   Meeting { company, title, starts_at, questions_close_at, judging_period }
 }
 
-fn listed(id: Str, meeting: Meeting, now: Moment) -> ListedMeeting {
-  ListedMeeting { id, details: Details(meeting), has_started: meeting.starts_at <= now }
+fn listed(db: State, user: User, now: Moment, id: Str, meeting: Meeting) -> ListedMeeting {
+  ListedMeeting {
+    id,
+    details: Details(meeting),
+    has_started: meeting.starts_at <= now,
+    register: db.register_weight(id),
+    my_shares: access.own_shares(db, user, id),
+  }
 }
 
 // The latest meeting comes first.
 export query list(user: User, db: State, now: Now) -> List<ListedMeeting> {
-  visible = access.meetings(db, user).map(((id, meeting)) => listed(id, meeting, now))
+  visible = access.meetings(db, user).map(((id, meeting)) => listed(db, user, now, id, meeting))
   visible.sorted_by(meeting => meeting.details.starts_at).reversed()
 }
 
 export query one(user: User, db: State, now: Now, id: Text) -> ListedMeeting {
-  listed(id, access.meeting(db, user, id), now)
+  listed(db, user, now, id, access.meeting(db, user, id))
 }
 
 // Returns the new meeting's id.

@@ -3,8 +3,10 @@
 part rules
 
 import server/members
+import server/private_rows { Private }
 import server/saved_state { Tx }
 import server/store
+import ../share/weight { Weight }
 import ./roles { Role }
 
 // A form shows the message that follows each `where`.
@@ -29,13 +31,45 @@ pub data Meeting {
   judging_period: JudgingPeriod,
 }
 
+pub type Shares = Int
+  where 1 <= it <= 1_000_000_000_000, "Enter a whole number of shares, from 1 to a trillion."
+
+// One shareholder's line in a meeting's register.
+pub data Holding { shares: Shares, verified_by: Text, verified_at: Moment }
+
+// The indexes also add up shares, so no total is saved that could fall out of step.
+pub data HoldingIndexes { meeting: store.Index<Text>, holder: store.Index<Text> }
+
+pub HoldingIndexes is store.Indexes<(Text, Text), Private<Holding>> {
+  fn add_keys(edit self, key: (Text, Text), row: Private<Holding>) {
+    @meeting.add_amount(key.0, row.read_for_index(@meeting).shares)
+    @holder.add(key.1)
+  }
+}
+
+// A private row's owner is the shareholder that it's about.
 pub type State {
   // By user id. Show these to others, and not email addresses.
   pub names: store.Table<Text, Name> = store.Table(),
   pub meetings: store.Table<Text, Meeting> = store.Table(),
+
+  // By meeting and shareholder.
+  pub holdings: store.Table<(Text, Text), Private<Holding>, store.InMemory, HoldingIndexes> =
+    store.Table(),
 }
 
 pub State is store.Tables
+
+pub fn State.is_on_any_register(self, user_id: Str) -> Bool {
+  @holdings.count_by(it => it.holder, user_id) > 0
+}
+
+pub fn State.register_weight(self, meeting_id: Str) -> Weight {
+  Weight {
+    people: @holdings.count_by(it => it.meeting, meeting_id),
+    shares: @holdings.sum_by(it => it.meeting, meeting_id),
+  }
+}
 
 pub const database = saved_state.Database<State>.new()
 
@@ -60,9 +94,10 @@ pub State is saved_state.Stored {
   // saved. Where there's a `proved require`, `stet prove` also shows that no mutation can break it.
   fn rules(before: State, after: State, edit tx: Tx) {
     // A new table won't compile until it's listed here, as a reminder to give it a rule.
-    State { names: _, meetings: _ } = after
+    State { names: _, meetings: _, holdings: _ } = after
 
-    tx.guard_rule("only an admin can set someone else's name", names_are_own(before, after, tx))
+    own_name = names_are_own(before, after, tx)
+    tx.guard_rule("only an inspector or an admin sets someone else's name", own_name)
 
     by_organizer = organizers_set_up(before, after, tx)
     kept_organizer = tx.keeps_rule("only an inspector or an admin sets up a meeting", by_organizer)
@@ -71,5 +106,10 @@ pub State is saved_state.Stored {
     start_stays = past_starts_stay(before, after, tx)
     kept_start = tx.keeps_rule("once a meeting has started, its start isn't moved", start_stays)
     proved require kept_start
+
+    verified = register_is_kept_in_time(before, after, tx)
+    kept_register =
+      tx.keeps_rule("only an inspector changes a register, and only before its meeting", verified)
+    proved require kept_register
   }
 }

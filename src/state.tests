@@ -17,7 +17,16 @@ fn sample_meeting() -> Meeting {
 fn sample_state() -> State {
   var sample = State {}
   sample.meetings.insert("agm", sample_meeting())
+  for id in ["ann", "bo", "cy"] { set_shares(edit sample, id, 100) }
   sample
+}
+
+fn set_shares(edit db: State, id: Str, shares: Shares) {
+  db.holdings.put(("agm", id), Private(id, Holding {
+    shares,
+    verified_by: "ines",
+    verified_at: day(0),
+  }))
 }
 
 table role_of(user_id: Str) -> Role {
@@ -36,8 +45,8 @@ fn broken_by(user_id: Str, on_day: Int = 1, make_edit: fn(edit State)) -> Text {
   tx.broken_rule.map(rule => "{rule.text()}") else ""
 }
 
-test "only an admin can set someone else's name" {
-  expect broken_by(each("ann", "admin"), db => db.names.put("ann", "Ann")) == ""
+test "only an inspector or an admin sets someone else's name" {
+  expect broken_by(each("ann", "ines", "admin"), db => db.names.put("ann", "Ann")) == ""
   expect broken_by(each("bo", "sam"), db => db.names.put("ann", "Ann")).contains("else's name")
 }
 
@@ -51,4 +60,12 @@ test "once a meeting has started, its start isn't moved" {
   later = Meeting { ..sample_meeting(), starts_at: day(20) }
   expect broken_by("ines", on_day: 9, db => db.meetings.put("agm", later)) == ""
   expect broken_by("ines", on_day: 10, db => db.meetings.put("agm", later)).contains("isn't moved")
+}
+
+test "only an inspector changes a register, and only before its meeting" {
+  rule = "only an inspector changes a register, and only before its meeting"
+  expect broken_by("ines", on_day: 9, db => set_shares(edit db, each("cy", "di"), 5)) == ""
+  expect broken_by("ines", on_day: 10, db => set_shares(edit db, "cy", 5)) == rule
+  expect broken_by("ines", on_day: 10, db => db.holdings.remove(("agm", "cy"))) == rule
+  expect broken_by(each("cy", "sam", "admin"), db => set_shares(edit db, "cy", 5)) == rule
 }

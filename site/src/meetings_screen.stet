@@ -50,7 +50,7 @@ view MeetingCard(meeting: ListedMeeting, may_edit: Bool) {
 
   <article class="card row meeting">
     <hgroup>
-      <h2>{meeting.details.title}</h2>
+      <h2><a href="/meetings/{meeting.id}/register">{meeting.details.title}</a></h2>
       <p>"{meeting.details.company} · {locale.date_time(meeting.details.starts_at)}"</p>
     </hgroup>
     <span class="badge end" class.primary={not meeting.has_started}>

@@ -1,0 +1,2 @@
+// A group of shareholders, measured in both of the ways that count.
+pub data Weight { people: Int = 0, shares: Int = 0 }

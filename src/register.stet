@@ -1,0 +1,160 @@
+// The register of a meeting's shareholders, which an inspector keeps until the meeting starts.
+import calls { Edit, Seen }
+import fields
+import server/backend { After, Now, Tx, User }
+import server/members
+import server/password_reset
+import server/private_rows { Private }
+import ./access
+import ./account
+import ./account_mail
+import ./roles
+import ./state { database, Holding, State }
+
+pub type Shares = state.Shares
+
+// What an inspector enters for one shareholder.
+pub data Entry { name: state.Name, email: Text, shares: Shares }
+
+pub data Holder {
+  key id: Text,
+  name: Text,
+  email: Text,
+  shares: Shares,
+  is_invited: Bool,  // They haven't chosen a password yet.
+  verified_by: Text,
+  verified_at: Moment,
+}
+
+pub Holder is fields.Fields
+
+// Someone who has joined by themselves, and is on no register yet.
+pub data Newcomer { key id: Text, name: Text, email: Text }
+
+pub data Register { holders: List<Holder> = [], newcomers: List<Newcomer> = [] }
+
+export query list(user: User, meeting_id: Text) -> Register {
+  access.permit(user, :keep_register)
+  db = database.state()
+  _ = access.meeting(db, user, meeting_id)
+  var register = Register {}
+  for member in database.members().list().items {
+    (id, email, name) = (member.id, member.name, account.name_of(db, member.id))
+    if access.inspect_holding(db, user, meeting_id, id) is some(holding) {
+      register.holders.push(Holder {
+        id,
+        name,
+        email,
+        shares: holding.shares,
+        is_invited: member.invited,
+        verified_by: account.name_of(db, holding.verified_by),
+        verified_at: holding.verified_at,
+      })
+    } else if is_newcomer(db, member) {
+      register.newcomers.push(Newcomer { id, name, email })
+    }
+  }
+
+  register
+}
+
+fn is_newcomer(db: State, member: members.Member) -> Bool {
+  roles.with_rank(member.role) is :shareholder
+    and not (member.invited or member.disabled or db.is_on_any_register(member.id))
+}
+
+// Puts someone on the register, and invites them if they have no account. Checking the mail
+// settings needs a port, so NewHolder's `save` is the transaction.
+export mutation enter(user: User, meeting_id: Text, entry: Entry) -> After<NewHolder, ()> {
+  access.permit(user, :keep_register)
+  account_mail.check_can_send()
+  After(NewHolder { meeting_id, entry })
+}
+
+data NewHolder { meeting_id: Text, entry: Entry }
+
+NewHolder is backend.Change {
+  fn save(self, user: User, edit db: State, edit tx: Tx) {
+    access.check_register_is_open(db, user, tx.now, @meeting_id)
+    add_holder(edit db, edit tx, @meeting_id, @entry)
+  }
+}
+
+fn add_holder(edit db: State, edit tx: Tx, meeting_id: Str, entry: Entry) {
+  email = entry.email.trim()
+  existing = tx.members.by_name(email)
+  if existing is some(member) { check_may_be_added(db, meeting_id, member) }
+  id = match existing {
+    some(member) if not member.invited => copy member.id
+    else => invite(edit tx, email)
+  }
+
+  // Others see the name that the inspector has verified, and not one that the person made up.
+  db.names.put(id, entry.name)
+  holding = Holding { shares: entry.shares, verified_by: tx.user_id, verified_at: tx.now }
+  db.holdings.put((meeting_id, id), Private(id, holding))
+}
+
+fn check_may_be_added(db: State, meeting_id: Str, member: members.Member) {
+  if roles.with_rank(member.role) is not :shareholder {
+    fail calls.invalid(
+      "{member.name} helps to run the meeting, so can't take part as a shareholder.",
+      field: "email",
+    )
+  }
+
+  if db.holdings.has((meeting_id, member.id)) {
+    fail calls.invalid("{member.name} is already on the register.", field: "email")
+  }
+}
+
+// Mails a link for choosing a password, and returns the account's id. The link goes only to its
+// address, so an inspector can't use this to get into an account.
+fn invite(edit tx: Tx, email: Str) -> Text {
+  password_reset.invite(edit tx, email, members.allowed_by_app(), database).id
+}
+
+// An invitation lasts a week, so one may be needed after the register has closed.
+export mutation invite_again(
+  user: User,
+  edit db: State,
+  edit tx: Tx,
+  meeting_id: Text,
+  holder_id: Text,
+) {
+  _ = access.holding(db, user, meeting_id, holder_id)
+  member = tx.members.get(holder_id) else fail calls.not_found()
+  if not member.invited {
+    fail calls.invalid("They've already accepted their invitation.")
+  }
+
+  _ = invite(edit tx, member.name)
+}
+
+export mutation correct(
+  user: User,
+  edit db: State,
+  now: Now,
+  meeting_id: Text,
+  holder_id: Text,
+  change: Edit<Shares>,
+) -> Shares {
+  access.check_register_is_open(db, user, now, meeting_id)
+  shares = change.over(access.holding(db, user, meeting_id, holder_id).shares)
+  holding = Holding { shares, verified_by: user.id, verified_at: now }
+  db.holdings.put((meeting_id, holder_id), Private(holder_id, holding))
+  shares
+}
+
+export mutation remove(
+  user: User,
+  edit db: State,
+  now: Now,
+  meeting_id: Text,
+  holder_id: Text,
+  seen: Seen<Shares>,
+) {
+  access.check_register_is_open(db, user, now, meeting_id)
+  seen.check_unchanged(access.holding(db, user, meeting_id, holder_id).shares)
+  db.holdings.remove((meeting_id, holder_id))
+}

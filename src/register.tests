@@ -1,0 +1,128 @@
+import test_tabs { css }
+import server/scenarios { TestClient, anonymous, checkpoint, wait }
+import ./account { joined, mailed_code, signed_in }
+import ./main { play }
+import ./meetings { annual_meeting }
+import ./people { invited }
+import ./reset
+
+pub fn entry(name: Str, shares: Shares) -> Entry {
+  Entry { name, email: "{name}@example.com", shares }
+}
+
+// Returns the inspector Ines, and the id of a meeting that she has set up.
+pub fn new_meeting() -> (TestClient, Text) {
+  (ines, _) = invited("ines", :inspector)
+  id = ines.send(Server.meetings.add(annual_meeting()))
+  (ines, id)
+}
+
+pub fn holder_named(inspector: TestClient, meeting_id: Str, name: Str) -> Holder {
+  holders = inspector.send(Server.register.list(meeting_id)).holders
+  copy (holders.first_where(holder => holder.name == name) else panic("they aren't listed"))
+}
+
+test "an inspector enters a shareholder, who is invited and then sees their shares"
+    with scenarios, test_tabs {
+  play(() => {
+    (ines, id) = new_meeting()
+    ines.send(Server.register.enter(id, entry("bo", 3_750)))
+    (tab, since) = (ines.open_tab("/meetings/{id}/register"), checkpoint())
+    tab.click("Add a shareholder")
+    tab.type("Verified name", "Ann Reyes")
+    tab.type("Email address", "ann@example.com")
+    tab.type("Verified shares", "1,250")
+    tab.click("Add to the register")
+    expect tab.texts(css("td.holder")) == ["bo bo@example.com", "Ann Reyes ann@example.com"]
+    expect tab.texts(css("td.shares")) == ["3,750", "1,250"]
+    expect tab.texts(css(".facts .register dd")) == ["2 shareholders, 5,000 shares"]
+
+    anonymous().send(Server.reset.set_password(mailed_code("ann", since), "a-password"))
+    expect signed_in("ann").send(Server.meetings.one(id)).my_shares == 1_250
+  })
+}
+
+test "someone who joined by themselves waits, and gets the name that the inspector verifies"
+    with scenarios, test_tabs {
+  play(() => {
+    ((ines, id), ann) = (new_meeting(), joined("ann"))
+    tab = ines.open_tab("/meetings/{id}/register")
+    tab.click("Verify ann@example.com")
+    tab.type("Verified name", "Ann Reyes")
+    tab.type("Verified shares", "40")
+    tab.click("Add to the register")
+    expect not tab.is_visible("Verify ann@example.com")
+    expect ann.send(Server.account.me()).name == "Ann Reyes"
+    expect ann.send(Server.meetings.list()).map(meeting => meeting.my_shares) == [some(40)]
+  })
+}
+
+test "an inspector corrects a holding, and then removes it" with scenarios, test_tabs {
+  play(() => {
+    ((ines, id), ann) = (new_meeting(), joined("ann"))
+    ines.send(Server.register.enter(id, entry("ann", 1_000)))
+    tab = ines.open_tab("/meetings/{id}/register")
+    tab.click("Change ann")
+    tab.click("Correct shares")
+    tab.type("Verified shares", "0")
+    tab.click("Save shares")
+    expect tab.is_visible("Enter a whole number of shares, from 1 to a trillion.")
+    tab.type("Verified shares", "100")
+    tab.click("Save shares")
+    expect ann.send(Server.meetings.one(id)).my_shares == 100
+
+    tab.click("Change ann")
+    tab.click("Take off the register")
+    tab.click("Take them off")
+    expect ann.send(Server.meetings.one(id)) fails e and e.kind is :not_found
+  })
+}
+
+test "nobody is entered twice, and those who run the meeting aren't entered at all" with scenarios {
+  play(() => {
+    ((ines, id), _) = (new_meeting(), invited("sam", :secretary))
+    ines.send(Server.register.enter(id, entry("ann", 5)))
+    expect ines.send(Server.register.enter(id, Entry {
+      ..entry("ann", 9),
+      email: " ANN@example.com",
+    })) fails e and e.message == "ann@example.com is already on the register."
+
+    for name in ["sam", "ines", "admin"] {
+      expect ines.send(Server.register.enter(id, entry(name, 5))) fails e
+        and e.message.contains("helps to run the meeting")
+    }
+  })
+}
+
+test "the register closes when the meeting starts, but an invitation can be sent again"
+    with scenarios, test_tabs {
+  play(() => {
+    (first_session, id) = new_meeting()
+    first_session.send(Server.register.enter(id, entry("ann", 5)))
+    wait(217h)
+    ines = signed_in("ines")
+    ann = holder_named(ines, id, "ann")
+    for call in [
+      ines.new_call(Server.register.enter(id, entry("bo", 5))),
+      ines.new_call(Server.register.correct(id, ann.id, Edit.of(ann.shares, 500))),
+      ines.new_call(Server.register.remove(id, ann.id, Seen.of(ann.shares))),
+    ] {
+      expect call.send().contains("The meeting has started, so its register is closed.")
+    }
+
+    (tab, since) = (ines.open_tab("/meetings/{id}/register"), checkpoint())
+    expect not tab.is_visible("Add a shareholder")
+    tab.click("Change ann")
+    tab.click("Send the invitation again")
+    anonymous().send(Server.reset.set_password(mailed_code("ann", since), "a-password"))
+  })
+}
+
+test "an admin can't take someone off a register by withdrawing their invitation" with scenarios {
+  play(() => {
+    (ines, id) = new_meeting()
+    ines.send(Server.register.enter(id, entry("ann", 5)))
+    withdrawing = Server.people.withdraw(holder_named(ines, id, "ann").id)
+    expect signed_in("admin").send(withdrawing) fails e and e.message.contains("on a meeting's")
+  })
+}
