@@ -5,7 +5,7 @@ import server/backend { User }
 import server/private_rows
 import ./roles
 import ./roles { Role }
-import ./state { Holding, Meeting, Shares, State }
+import ./state { Holding, Meeting, Question, Shares, State }
 
 pub table Duty  | refusal: Str {
   organize      | "Only an inspector or an admin can set up a meeting."
@@ -74,4 +74,59 @@ pub fn check_register_is_open(db: State, user: User, now: Moment, meeting_id: St
   if meeting(db, user, meeting_id).starts_at <= now {
     fail calls.forbidden("The meeting has started, so its register is closed.")
   }
+}
+
+// ## Questions
+
+// A meeting's questions, with their ids, oldest first.
+pub fn questions(db: State, user: User, meeting_id: Str) -> List<(Text, Question)> {
+  _ = meeting(db, user, meeting_id)
+  db.questions.all_with_key(it => it.meeting, meeting_id).to_list()
+}
+
+pub fn question(db: State, user: User, id: Str) -> Question {
+  if db.questions.get(id) is some(found) and may_see(db, user, found.meeting_id) { return found }
+  fail calls.not_found("That question isn't on the board. It may have been withdrawn.")
+}
+
+fn shares_to_take_part(db: State, user: User, meeting_id: Str) -> Shares {
+  own_shares(db, user, meeting_id)
+    else fail calls.forbidden("Only shareholders on the register can ask, back or judge.")
+}
+
+pub fn shares_to_ask_with(db: State, user: User, now: Moment, meeting_id: Str) -> Shares {
+  closes_at = meeting(db, user, meeting_id).questions_close_at
+  shares = shares_to_take_part(db, user, meeting_id)
+  if closes_at <= now {
+    fail calls.forbidden("Questions for this meeting have closed.")
+  }
+
+  shares
+}
+
+pub fn shares_to_back_with(db: State, user: User, asked: Question) -> Shares {
+  shares = shares_to_take_part(db, user, asked.meeting_id)
+  if asked.asker_id == user.id { fail calls.forbidden("You always back your own question.") }
+  shares
+}
+
+pub fn may_back(db: State, user: User, asked: Question) -> Bool {
+  _ = shares_to_back_with(db, user, asked) catch _ { return false }
+  true
+}
+
+// Returns why the user may not reword or withdraw a question, or none if they may.
+pub fn change_refusal(db: State, user: User, id: Str, asked: Question) -> Str? {
+  if asked.asker_id != user.id { return "That isn't your question." }
+  if db.backing_weight(id).people > 1 {
+    return "Others have backed this question, so it has to stay as it is."
+  }
+
+  none
+}
+
+pub fn question_to_change(db: State, user: User, id: Str) -> Question {
+  found = question(db, user, id)
+  if change_refusal(db, user, id, found) is some(reason) { fail calls.forbidden(reason) }
+  found
 }

@@ -5,6 +5,7 @@ import ./account { joined, signed_in }
 import ./main { play }
 import ./meetings { annual_meeting, Details }
 import ./people { invited }
+import ./questions { Wording }
 import ./register { entry }
 
 // This fails if a user can see or change what's another's, or use what's only for staff. It finds
@@ -45,8 +46,16 @@ fn set_up_users(name: Str) -> Customer {
     inspector.send(Server.register.enter(meeting_id, entry(holder, 100)))
   }
 
+  wording = Wording { text: "Why, {name}?" }
+  id = user.send(Server.questions.ask(meeting_id, wording))
+  _ = user.send(Server.questions.reword(id, calls.Edit.of(wording, Wording {
+    text: "How, {name}?",
+  })))
+
+  (neighbor, _) = invited("neighbor-{name}")
+  inspector.send(Server.register.enter(meeting_id, entry("neighbor-{name}", 50)))
   Customer {
-    people: [user],
+    people: [user, neighbor],
     staff: [copy admin, copy inspector],
     staff_only: [
       "/_calls/people/*",

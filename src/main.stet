@@ -17,8 +17,13 @@ import ./people
 import ./routes
 import ./state { database }
 
-// Only these can look inside a private row. Each has a claim about whom it reads for.
-claim never uses private_rows.read_as except [access.own_shares, access.inspect_holding]
+// Only these can look inside a private row. The rules show nothing to anyone, and each of the rest
+// has a claim about whom it reads for.
+claim never uses private_rows.read_as except [
+  state.State.rules,
+  access.own_shares,
+  access.inspect_holding,
+]
 
 fn main() {
   system.private_file_modes()  // so that this machine's other users can't read what it saves

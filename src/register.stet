@@ -9,7 +9,7 @@ import ./access
 import ./account
 import ./account_mail
 import ./roles
-import ./state { database, Holding, State }
+import ./state { Backing, database, Holding, State }
 
 pub type Shares = state.Shares
 
@@ -143,7 +143,25 @@ export mutation correct(
   shares = change.over(access.holding(db, user, meeting_id, holder_id).shares)
   holding = Holding { shares, verified_by: user.id, verified_at: now }
   db.holdings.put((meeting_id, holder_id), Private(holder_id, holding))
+  backed = db.backed_by(meeting_id, holder_id)
+  reweigh_backings(edit db.backings, backed, holder_id, shares)
   shares
+}
+
+fn reweigh_backings(
+  edit backings: state.Backings,
+  question_ids: List<Text>,
+  holder_id: Str,
+  shares: Shares,
+) {
+  // No backing is added or removed.
+  claim every key: (Text, Text) {
+    (backings.row(key) is none) == ((old backings).row(key) is none)
+  }
+
+  for id in question_ids {
+    _ = backings.update((id, holder_id), row => { row = Private(holder_id, Backing { shares }) })
+  }
 }
 
 export mutation remove(
@@ -156,5 +174,11 @@ export mutation remove(
 ) {
   access.check_register_is_open(db, user, now, meeting_id)
   seen.check_unchanged(access.holding(db, user, meeting_id, holder_id).shares)
+  if not db.backed_by(meeting_id, holder_id).is_empty() {
+    fail calls.invalid(
+      "They've asked or backed a question, so they have to stay on the register. You can still correct their shares."
+    )
+  }
+
   db.holdings.remove((meeting_id, holder_id))
 }

@@ -31,3 +31,58 @@ fn register_is_kept_in_time(before: State, after: State, tx: Tx) -> Bool {
       and tx.now < meeting.starts_at
   })
 }
+
+// ## Questions and backings
+
+fn is_shareholder(db: State, tx: Tx, meeting_id: Str) -> Bool {
+  tx.role != Role.secretary.rank()
+    and tx.role != Role.inspector.rank()
+    and tx.role != Role.admin.rank()
+    and db.holdings.has((meeting_id, tx.user_id))
+}
+
+// A new wording counts as asking.
+fn shareholders_ask_in_time(before: State, after: State, tx: Tx) -> Bool {
+  after.questions.all_changes(before.questions, (_, _, new_question) => {
+    question = new_question else return true
+    question.asker_id == tx.user_id
+      and is_shareholder(before, tx, question.meeting_id)
+      and before.meetings.get(question.meeting_id) is some(meeting)
+      and tx.now < meeting.questions_close_at
+  })
+}
+
+fn backed_questions_stay(before: State, after: State, tx: Tx) -> Bool {
+  after.questions.all_changes(before.questions, (id, old_question, _) => {
+    question = old_question else return true
+    question.asker_id == tx.user_id and before.backings.count_by(it => it.question, id) <= 1
+  })
+}
+
+// An edit of a backing can only change its weight, which the next rule covers.
+fn shareholders_back(before: State, after: State, tx: Tx) -> Bool {
+  after.backings.all_changes(before.backings, (key, old_backing, new_backing) => {
+    (question_id, backer_id) = key
+    if old_backing is not none and new_backing is not none { return true }
+    if new_backing is none { return backer_id == tx.user_id }
+    backer_id == tx.user_id
+      and after.questions.get(question_id) is some(question)
+      and is_shareholder(before, tx, question.meeting_id)
+  })
+}
+
+// The two can come apart by a change to either.
+fn backings_match_register(before: State, after: State) -> Bool {
+  after.backings.all_changes(before.backings, (key, _, _) => weighs_right(after, key.0, key.1))
+    and after.holdings.all_changes(before.holdings, (key, _, _) => {
+      after.backed_by(key.0, key.1).all(question_id => weighs_right(after, question_id, key.1))
+    })
+}
+
+fn weighs_right(db: State, question_id: Str, backer_id: Str) -> Bool {
+  backing = db.backings.get((question_id, backer_id)) else return true
+  question = db.questions.get(question_id) else return false
+  holding = db.holdings.get((question.meeting_id, backer_id)) else return false
+  reader = private_rows.read_as(backer_id)
+  backing.read(reader) is some(own) and own.shares == holding.read(reader)?.shares
+}

@@ -47,6 +47,38 @@ pub HoldingIndexes is store.Indexes<(Text, Text), Private<Holding>> {
   }
 }
 
+pub type QuestionText = Text
+  where not it.is_blank() and it.char_count() <= 300, "Ask your question in up to 300 characters."
+
+pub type Background = Text where it.char_count() <= 2_000, "Keep this to 2,000 characters."
+
+pub data Question {
+  meeting_id: Text,
+  asker_id: Text,
+  text: QuestionText,
+  background: Background,
+  asked_at: Moment,
+}
+
+pub data QuestionIndexes { meeting: store.Index<Text> }
+
+pub QuestionIndexes is store.Indexes<Text, Question> {
+  fn add_keys(edit self, _id: Text, question: Question) { @meeting.add(question.meeting_id) }
+}
+
+// `shares` is a copy from the register, for the index to add up. A rule keeps the two equal.
+pub data Backing { shares: Shares }
+
+pub data BackingIndexes { question: store.Index<Text> }
+
+pub BackingIndexes is store.Indexes<(Text, Text), Private<Backing>> {
+  fn add_keys(edit self, key: (Text, Text), row: Private<Backing>) {
+    @question.add_amount(key.0, row.read_for_index(@question).shares)
+  }
+}
+
+pub type Backings = store.Table<(Text, Text), Private<Backing>, store.InMemory, BackingIndexes>
+
 // A private row's owner is the shareholder that it's about.
 pub type State {
   // By user id. Show these to others, and not email addresses.
@@ -56,6 +88,10 @@ pub type State {
   // By meeting and shareholder.
   pub holdings: store.Table<(Text, Text), Private<Holding>, store.InMemory, HoldingIndexes> =
     store.Table(),
+  pub questions: store.Table<Text, Question, store.InMemory, QuestionIndexes> = store.Table(),
+
+  // By question and shareholder.
+  pub backings: Backings = store.Table(),
 }
 
 pub State is store.Tables
@@ -69,6 +105,19 @@ pub fn State.register_weight(self, meeting_id: Str) -> Weight {
     people: @holdings.count_by(it => it.meeting, meeting_id),
     shares: @holdings.sum_by(it => it.meeting, meeting_id),
   }
+}
+
+pub fn State.backing_weight(self, question_id: Str) -> Weight {
+  Weight {
+    people: @backings.count_by(it => it.question, question_id),
+    shares: @backings.sum_by(it => it.question, question_id),
+  }
+}
+
+// The ids of the questions that a shareholder backs at one meeting.
+pub fn State.backed_by(self, meeting_id: Str, holder_id: Str) -> List<Text> {
+  asked = @questions.all_with_key(it => it.meeting, meeting_id).keys()
+  asked.filter(id => @backings.has((id, holder_id)))
 }
 
 pub const database = saved_state.Database<State>.new()
@@ -94,7 +143,7 @@ pub State is saved_state.Stored {
   // saved. Where there's a `proved require`, `stet prove` also shows that no mutation can break it.
   fn rules(before: State, after: State, edit tx: Tx) {
     // A new table won't compile until it's listed here, as a reminder to give it a rule.
-    State { names: _, meetings: _, holdings: _ } = after
+    State { names: _, meetings: _, holdings: _, questions: _, backings: _ } = after
 
     own_name = names_are_own(before, after, tx)
     tx.guard_rule("only an inspector or an admin sets someone else's name", own_name)
@@ -111,5 +160,22 @@ pub State is saved_state.Stored {
     kept_register =
       tx.keeps_rule("only an inspector changes a register, and only before its meeting", verified)
     proved require kept_register
+
+    asked = shareholders_ask_in_time(before, after, tx)
+    kept_asking = tx.keeps_rule("only a shareholder asks, in their own name and in time", asked)
+    proved require kept_asking
+
+    unchanged = backed_questions_stay(before, after, tx)
+    kept_questions = tx.keeps_rule(
+      "only its asker changes a question, and only until others rely on it",
+      unchanged,
+    )
+    proved require kept_questions
+
+    backed = shareholders_back(before, after, tx)
+    kept_backing = tx.keeps_rule("only a shareholder backs a question, in their own name", backed)
+    proved require kept_backing
+
+    tx.guard_rule("a backing weighs what the register says", backings_match_register(before, after))
   }
 }

@@ -17,7 +17,11 @@ fn sample_meeting() -> Meeting {
 fn sample_state() -> State {
   var sample = State {}
   sample.meetings.insert("agm", sample_meeting())
-  for id in ["ann", "bo", "cy"] { set_shares(edit sample, id, 100) }
+  for id in ["ann", "bo", "cy", "sam"] { set_shares(edit sample, id, 100) }
+
+  // Ann has asked two questions, and Bo has backed one of them.
+  for id in ["lone", "popular"] { ask(edit sample, id, "ann") }
+  back(edit sample, "popular", "bo")
   sample
 }
 
@@ -27,6 +31,27 @@ fn set_shares(edit db: State, id: Str, shares: Shares) {
     verified_by: "ines",
     verified_at: day(0),
   }))
+}
+
+fn ask(edit db: State, id: Str, asker_id: Str) {
+  question = Question {
+    meeting_id: "agm",
+    asker_id,
+    text: "Why?",
+    background: "",
+    asked_at: day(0),
+  }
+
+  db.questions.put(id, question)
+  back(edit db, id, asker_id)
+}
+
+fn reword(edit db: State, id: Str) {
+  _ = db.questions.update(id, it => { it.text = "How?" })
+}
+
+fn back(edit db: State, question_id: Str, id: Str, shares: Shares = 100) {
+  db.backings.put((question_id, id), Private(id, Backing { shares }))
 }
 
 table role_of(user_id: Str) -> Role {
@@ -68,4 +93,40 @@ test "only an inspector changes a register, and only before its meeting" {
   expect broken_by("ines", on_day: 10, db => set_shares(edit db, "cy", 5)) == rule
   expect broken_by("ines", on_day: 10, db => db.holdings.remove(("agm", "cy"))) == rule
   expect broken_by(each("cy", "sam", "admin"), db => set_shares(edit db, "cy", 5)) == rule
+}
+
+test "only a shareholder asks, in their own name and in time" {
+  rule = "only a shareholder asks, in their own name and in time"
+  expect broken_by("bo", on_day: 10, db => ask(edit db, "new", "bo")) == ""
+  expect broken_by("bo", on_day: 11, db => ask(edit db, "new", "bo")) == rule
+  expect broken_by("ann", on_day: 11, db => reword(edit db, "lone")) == rule
+  expect broken_by("bo", db => ask(edit db, "new", "cy")) == rule
+
+  // Sam is on the register but is the secretary, and Di isn't on it.
+  outsider = each("sam", "di")
+  expect broken_by(outsider, db => ask(edit db, "new", outsider)) == rule
+}
+
+test "only its asker changes a question, and only until others rely on it" {
+  rule = "only its asker changes a question, and only until others rely on it"
+  expect broken_by("ann", db => reword(edit db, "lone")) == ""
+  expect broken_by("ann", db => reword(edit db, "popular")) == rule
+  expect broken_by("ann", db => db.questions.remove("popular")) == rule
+  expect broken_by(each("bo", "sam", "admin"), db => db.questions.remove("lone")) == rule
+}
+
+test "only a shareholder backs a question, in their own name" {
+  rule = "only a shareholder backs a question, in their own name"
+  expect broken_by("cy", db => back(edit db, "lone", "cy")) == ""
+  expect broken_by("bo", db => back(edit db, "lone", "cy")) == rule
+  expect broken_by("ann", db => db.backings.remove(("popular", "bo"))) == rule
+  outsider = each("sam", "di")
+  expect broken_by(outsider, db => back(edit db, "lone", outsider)) == rule
+}
+
+test "a backing weighs what the register says" {
+  rule = "a backing weighs what the register says"
+  expect broken_by("bo", db => back(edit db, each("lone", "popular"), "bo", shares: 101)) == rule
+  expect broken_by("ines", db => set_shares(edit db, "bo", 5)) == rule
+  expect broken_by("ines", db => db.holdings.remove(("agm", "bo"))) == rule
 }

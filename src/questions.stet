@@ -1,0 +1,69 @@
+// Asking questions and backing them.
+import calls { Edit, Seen }
+import server/backend { Tx, User }
+import server/private_rows { Private }
+import ./access
+import ./state { Backing, Question, State }
+
+pub data Wording { text: state.QuestionText, background: state.Background = "" }
+
+// A question as someone read it. Its asker may have reworded it since, so the page passes this back
+// in place of an id.
+pub data Subject { key id: Text, wording: Wording }
+
+pub fn Subject.new(id: Str, question: Question) -> Subject {
+  Subject { id, wording: Wording { text: question.text, background: question.background } }
+}
+
+// Returns the new question's id. Whoever asks a question is its first backer, so every reply has
+// someone to judge it.
+export mutation ask(
+  user: User,
+  edit db: State,
+  edit tx: Tx,
+  meeting_id: Text,
+  wording: Wording,
+) -> Text {
+  shares = access.shares_to_ask_with(db, user, tx.now, meeting_id)
+  (id, Wording { text, background }) = (tx.new_id(), wording)
+  question = Question { meeting_id, asker_id: user.id, text, background, asked_at: tx.now }
+  db.questions.insert(id, question)
+  db.backings.put((id, user.id), Private(user.id, Backing { shares }))
+  id
+}
+
+export mutation reword(
+  user: User,
+  edit db: State,
+  edit tx: Tx,
+  id: Text,
+  change: Edit<Wording>,
+) -> Wording {
+  saved = access.question_to_change(db, user, id)
+
+  // Otherwise rewording would be a way to ask a new question late.
+  _ = access.shares_to_ask_with(db, user, tx.now, saved.meeting_id)
+  wording = change.over(Subject(id, saved).wording)
+  db.questions.put(id, Question { ..saved, text: wording.text, background: wording.background })
+  wording
+}
+
+export mutation withdraw(user: User, edit db: State, seen: Seen<Subject>) {
+  id = seen.value.id
+  seen.check_unchanged(Subject(id, access.question_to_change(db, user, id)))
+  db.backings.remove((id, user.id))
+  db.questions.remove(id)
+}
+
+// This takes the new value and not a toggle, since the screen may be out of date.
+export mutation set_backed(user: User, edit db: State, seen: Seen<Subject>, is_backed: Bool) {
+  id = seen.value.id
+  question = access.question(db, user, id)
+  shares = access.shares_to_back_with(db, user, question)
+  if is_backed {
+    seen.check_unchanged(Subject(id, question))
+    db.backings.put((id, user.id), Private(user.id, Backing { shares }))
+  } else {
+    db.backings.remove((id, user.id))
+  }
+}
