@@ -10,11 +10,13 @@ import ./state { Holding, Meeting, Question, Shares, State }
 pub table Duty  | refusal: Str {
   organize      | "Only an inspector or an admin can set up a meeting."
   keep_register | "Only an inspector can see or change the register."
+  reply         | "Only the company secretary can reply."
 }
 
 table has_duty(role: Role, duty: Duty) -> Bool {
   :inspector or :admin | :organize      => true
   :inspector           | :keep_register => true
+  :secretary           | :reply         => true
   _                    | _              => false
 }
 
@@ -104,20 +106,30 @@ pub fn shares_to_ask_with(db: State, user: User, now: Moment, meeting_id: Str) -
   shares
 }
 
-pub fn shares_to_back_with(db: State, user: User, asked: Question) -> Shares {
+pub fn shares_to_back_with(db: State, user: User, id: Str, asked: Question) -> Shares {
   shares = shares_to_take_part(db, user, asked.meeting_id)
+  if db.has_reply(id) {
+    fail calls.forbidden(
+      "The company has replied, so this question's backers can no longer change."
+    )
+  }
+
   if asked.asker_id == user.id { fail calls.forbidden("You always back your own question.") }
   shares
 }
 
-pub fn may_back(db: State, user: User, asked: Question) -> Bool {
-  _ = shares_to_back_with(db, user, asked) catch _ { return false }
+pub fn may_back(db: State, user: User, id: Str, asked: Question) -> Bool {
+  _ = shares_to_back_with(db, user, id, asked) catch _ { return false }
   true
 }
 
 // Returns why the user may not reword or withdraw a question, or none if they may.
 pub fn change_refusal(db: State, user: User, id: Str, asked: Question) -> Str? {
   if asked.asker_id != user.id { return "That isn't your question." }
+  if db.has_reply(id) {
+    return "The company has replied, so this question has to stay as it is."
+  }
+
   if db.backing_weight(id).people > 1 {
     return "Others have backed this question, so it has to stay as it is."
   }
@@ -129,4 +141,45 @@ pub fn question_to_change(db: State, user: User, id: Str) -> Question {
   found = question(db, user, id)
   if change_refusal(db, user, id, found) is some(reason) { fail calls.forbidden(reason) }
   found
+}
+
+// ## Replies and verdicts
+
+pub fn question_to_reply_to(db: State, user: User, now: Moment, id: Str, number: Int) -> Question {
+  permit(user, :reply)
+  found = question(db, user, id)
+  if db.replies.has((id, number)) { fail calls.forbidden("This reply has already been written.") }
+  if db.status(id, now).reply_due() != number {
+    fail calls.forbidden(
+      "A question gets one more reply only if its first has been judged and has failed."
+    )
+  }
+
+  found
+}
+
+pub fn shares_to_judge_with(db: State, user: User, now: Moment, id: Str, number: Int) -> Shares {
+  // The rules would all hold if every verdict were refused, so this claims when one is accepted.
+  claim succeeds
+    == (db.questions.row(id) is some(asked)
+      and own_shares(db, user, asked.meeting_id) is not none
+      and db.backings.row((id, user.id)) is not none
+      and db.replies.row((id, number)) is some(written)
+      and written.author_id != user.id
+      and db.outcome(id, number, now) == some(:being_judged))
+
+  shares = shares_to_take_part(db, user, question(db, user, id).meeting_id)
+  reply = db.replies.get((id, number)) else fail calls.not_found("There's no reply to judge yet.")
+  if not db.backings.has((id, user.id)) {
+    fail calls.forbidden(
+      "Only those who backed this question before the company replied can judge."
+    )
+  }
+
+  if reply.author_id == user.id { fail calls.forbidden("You can't judge your own reply.") }
+  if db.outcome(id, number, now) != some(:being_judged) {
+    fail calls.forbidden("Judging of this reply is over.")
+  }
+
+  shares
 }

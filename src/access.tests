@@ -5,8 +5,9 @@ import ./account { joined, signed_in }
 import ./main { play }
 import ./meetings { annual_meeting, Details }
 import ./people { invited }
-import ./questions { Wording }
+import ./questions { Subject, Wording }
 import ./register { entry }
+import ./replies
 
 // This fails if a user can see or change what's another's, or use what's only for staff. It finds
 // each export by itself.
@@ -54,18 +55,26 @@ fn set_up_users(name: Str) -> Customer {
 
   (neighbor, _) = invited("neighbor-{name}")
   inspector.send(Server.register.enter(meeting_id, entry("neighbor-{name}", 50)))
+  judged = Wording { text: "When, {name}?" }
+  subject = Subject { id: user.send(Server.questions.ask(meeting_id, judged)), wording: judged }
+  neighbor.send(Server.questions.set_backed(calls.Seen.of(subject), true))
+  (secretary, _) = invited("secretary-{name}", :secretary)
+  secretary.send(Server.replies.publish(calls.Seen.of(subject), 1, "Soon, {name}."))
+  user.send(Server.replies.judge(subject.id, 1, :missing("A date for {name}.")))
   Customer {
     people: [user, neighbor],
-    staff: [copy admin, copy inspector],
+    staff: [copy admin, copy inspector, copy secretary],
     staff_only: [
       "/_calls/people/*",
       "/_calls/register/*",
+      "/_calls/replies/publish",
       "/_calls/meetings/* except /_calls/meetings/list /_calls/meetings/one",
     ],
     refused: [
       (signed_out, "/_calls/account/me"),
-      (inspector, "/_calls/people/*"),
-      (copy admin, "/_calls/register/*"),
+      (inspector, "/_calls/people/* /_calls/replies/*"),
+      (secretary, "/_calls/people/* /_calls/register/* /_calls/questions/* /_calls/replies/judge"),
+      (copy admin, "/_calls/register/* /_calls/replies/*"),
     ],
     leavers: [(leaver, admin.new_call(Server.people.set_disabled(leaver_id, true)))],
   }

@@ -7,6 +7,7 @@ import ./board { Card }
 import ./people { invited }
 import ./questions { Wording }
 import ./register { entry, new_meeting }
+import ./replies
 
 pub data Cast {
   meeting_id: Text,
@@ -37,6 +38,21 @@ pub fn Cast.ask(self, asker: TestClient, text: Str, backers: [TestClient] = []) 
 
 pub fn Cast.back(self, backer: TestClient, id: Str, is_backed: Bool = true) {
   backer.send(Server.questions.set_backed(Seen.of(@card(id).subject), is_backed))
+}
+
+// Writes the reply that's due.
+pub fn Cast.reply(self, id: Str, text: Str = "Because.") {
+  card = @card(id)
+  @sam.send(Server.replies.publish(Seen.of(card.subject), card.status.reply_due() else 0, text))
+}
+
+// Gives verdicts on the latest reply.
+pub fn Cast.judge(self, id: Str, yes: [TestClient] = [], no: [TestClient] = []) {
+  number = @card(id).latest?.number else 1
+  for judge in yes { judge.send(Server.replies.judge(id, number, :answered)) }
+  for judge in no {
+    judge.send(Server.replies.judge(id, number, :missing("The figures.")))
+  }
 }
 
 // A question as the secretary is shown it.

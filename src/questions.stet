@@ -26,6 +26,7 @@ export mutation ask(
 ) -> Text {
   shares = access.shares_to_ask_with(db, user, tx.now, meeting_id)
   (id, Wording { text, background }) = (tx.new_id(), wording)
+  if db.has_reply(id) { panic("a new id has no replies") }  // A proof can't assume that.
   question = Question { meeting_id, asker_id: user.id, text, background, asked_at: tx.now }
   db.questions.insert(id, question)
   db.backings.put((id, user.id), Private(user.id, Backing { shares }))
@@ -59,7 +60,7 @@ export mutation withdraw(user: User, edit db: State, seen: Seen<Subject>) {
 export mutation set_backed(user: User, edit db: State, seen: Seen<Subject>, is_backed: Bool) {
   id = seen.value.id
   question = access.question(db, user, id)
-  shares = access.shares_to_back_with(db, user, question)
+  shares = access.shares_to_back_with(db, user, id, question)
   if is_backed {
     seen.check_unchanged(Subject(id, question))
     db.backings.put((id, user.id), Private(user.id, Backing { shares }))

@@ -8,6 +8,7 @@ import ./meetings
 import ./people
 import ./questions
 import ./register
+import ./replies
 import ./reset
 import ./state { database }
 
@@ -26,6 +27,7 @@ pub fn add(edit router: backend.Router) {
   people.add_routes(edit router)
   questions.add_routes(edit router)
   register.add_routes(edit router)
+  replies.add_routes(edit router)
   reset.add_routes(edit router)
   backend.add_sign_out(edit router, database)
   router.background(() => account_mail.send_codes(database))

@@ -55,7 +55,9 @@ fn shareholders_ask_in_time(before: State, after: State, tx: Tx) -> Bool {
 fn backed_questions_stay(before: State, after: State, tx: Tx) -> Bool {
   after.questions.all_changes(before.questions, (id, old_question, _) => {
     question = old_question else return true
-    question.asker_id == tx.user_id and before.backings.count_by(it => it.question, id) <= 1
+    question.asker_id == tx.user_id
+      and before.backings.count_by(it => it.question, id) <= 1
+      and not before.replies.has((id, 1))
   })
 }
 
@@ -85,4 +87,57 @@ fn weighs_right(db: State, question_id: Str, backer_id: Str) -> Bool {
   holding = db.holdings.get((question.meeting_id, backer_id)) else return false
   reader = private_rows.read_as(backer_id)
   backing.read(reader) is some(own) and own.shares == holding.read(reader)?.shares
+}
+
+// ## Replies and verdicts
+
+fn backers_stay_after_reply(before: State, after: State) -> Bool {
+  after.backings.all_changes(before.backings, (key, old_backing, new_backing) => {
+    (old_backing is none) == (new_backing is none) or not after.replies.has((key.0, 1))
+  })
+}
+
+fn secretary_replies_once(before: State, after: State, tx: Tx) -> Bool {
+  after.replies.all_changes(before.replies, (_, old_reply, new_reply) => {
+    is_by(tx, :secretary) and old_reply is none and new_reply?.author_id == tx.user_id
+  })
+}
+
+fn replies_come_in_turn(before: State, after: State, tx: Tx) -> Bool {
+  after.replies.all_changes(before.replies, (key, _, _) => {
+    (question_id, number) = key
+    (number == 1 and before.questions.has(question_id))
+      or (number == 2 and before.outcome(question_id, 1, tx.now) == some(:failed))
+  })
+}
+
+// Backers don't change after the first reply, so whoever backs the question now did so before that.
+fn backers_judge(before: State, after: State, tx: Tx) -> Bool {
+  after.verdicts.all_changes(before.verdicts, (key, old_verdict, new_verdict) => {
+    (question_id, number, judge_id) = key
+    if new_verdict is none { return false }
+
+    // An inspector's correction can change a verdict's weight, but not what it says.
+    if finding_in(old_verdict) is some(finding) and finding_in(new_verdict) == finding {
+      return true
+    }
+
+    judge_id == tx.user_id
+      and before.backings.has((question_id, judge_id))
+      and before.questions.get(question_id) is some(question)
+      and is_shareholder(before, tx, question.meeting_id)
+      and before.replies.get((question_id, number)) is some(reply)
+      and reply.author_id != judge_id
+  })
+}
+
+fn finding_in(row: Private<Verdict>?) -> Finding? {
+  stored = try row
+  stored.read(private_rows.read_as(stored.owner))?.finding
+}
+
+fn verdicts_come_in_time(before: State, after: State, tx: Tx) -> Bool {
+  after.verdicts.all_changes(before.verdicts, (key, _, _) => {
+    before.outcome(key.0, key.1, tx.now) == some(:being_judged)
+  })
 }

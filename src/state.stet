@@ -1,11 +1,13 @@
 // What the server saves. Rows are held in memory, and each change is synced to a log on disk before
 // the reply is sent. rules.stet has the rules that every change has to follow.
+part counts
 part rules
 
 import server/members
 import server/private_rows { Private }
 import server/saved_state { Tx }
 import server/store
+import ../share/judging { Outcome, Status, Tally }
 import ../share/weight { Weight }
 import ./roles { Role }
 
@@ -79,6 +81,33 @@ pub BackingIndexes is store.Indexes<(Text, Text), Private<Backing>> {
 
 pub type Backings = store.Table<(Text, Text), Private<Backing>, store.InMemory, BackingIndexes>
 
+pub type ReplyText = Text
+  where not it.is_blank() and it.char_count() <= 5_000, "Write a reply of up to 5,000 characters."
+
+// It keeps its own deadline, so a change to the meeting can't cut its judging short.
+pub data Reply { text: ReplyText, author_id: Text, written_at: Moment, judging_ends_at: Moment }
+
+pub type Missing = Text
+  where not it.is_blank() and it.char_count() <= 1_000,
+    "Say what was missing, in up to 1,000 characters."
+
+pub type Finding = answered | missing(Missing)
+
+// `shares` follows the register while the reply is being judged, and then stays as it was.
+pub data Verdict { finding: Finding, shares: Shares }
+
+// A side is a question, the number of a reply, and whether it was found to answer the question.
+pub data VerdictIndexes { side: store.Index<(Text, Int, Bool)> }
+
+pub VerdictIndexes is store.Indexes<(Text, Int, Text), Private<Verdict>> {
+  fn add_keys(edit self, key: (Text, Int, Text), row: Private<Verdict>) {
+    verdict = row.read_for_index(@side)
+    @side.add_amount((key.0, key.1, verdict.finding is :answered), verdict.shares)
+  }
+}
+
+pub type Verdicts = store.Table<(Text, Int, Text), Private<Verdict>, store.InMemory, VerdictIndexes>
+
 // A private row's owner is the shareholder that it's about.
 pub type State {
   // By user id. Show these to others, and not email addresses.
@@ -92,33 +121,15 @@ pub type State {
 
   // By question and shareholder.
   pub backings: Backings = store.Table(),
+
+  // By question and number, which is 1 or 2.
+  pub replies: store.Table<(Text, Int), Reply> = store.Table(),
+
+  // By question, the reply's number and shareholder.
+  pub verdicts: Verdicts = store.Table(),
 }
 
 pub State is store.Tables
-
-pub fn State.is_on_any_register(self, user_id: Str) -> Bool {
-  @holdings.count_by(it => it.holder, user_id) > 0
-}
-
-pub fn State.register_weight(self, meeting_id: Str) -> Weight {
-  Weight {
-    people: @holdings.count_by(it => it.meeting, meeting_id),
-    shares: @holdings.sum_by(it => it.meeting, meeting_id),
-  }
-}
-
-pub fn State.backing_weight(self, question_id: Str) -> Weight {
-  Weight {
-    people: @backings.count_by(it => it.question, question_id),
-    shares: @backings.sum_by(it => it.question, question_id),
-  }
-}
-
-// The ids of the questions that a shareholder backs at one meeting.
-pub fn State.backed_by(self, meeting_id: Str, holder_id: Str) -> List<Text> {
-  asked = @questions.all_with_key(it => it.meeting, meeting_id).keys()
-  asked.filter(id => @backings.has((id, holder_id)))
-}
 
 pub const database = saved_state.Database<State>.new()
 
@@ -143,7 +154,15 @@ pub State is saved_state.Stored {
   // saved. Where there's a `proved require`, `stet prove` also shows that no mutation can break it.
   fn rules(before: State, after: State, edit tx: Tx) {
     // A new table won't compile until it's listed here, as a reminder to give it a rule.
-    State { names: _, meetings: _, holdings: _, questions: _, backings: _ } = after
+    State {
+      names: _,
+      meetings: _,
+      holdings: _,
+      questions: _,
+      backings: _,
+      replies: _,
+      verdicts: _,
+    } = after
 
     own_name = names_are_own(before, after, tx)
     tx.guard_rule("only an inspector or an admin sets someone else's name", own_name)
@@ -177,5 +196,27 @@ pub State is saved_state.Stored {
     proved require kept_backing
 
     tx.guard_rule("a backing weighs what the register says", backings_match_register(before, after))
+
+    fixed_backers = backers_stay_after_reply(before, after)
+    kept_backers =
+      tx.keeps_rule("a question's backers don't change once it has a reply", fixed_backers)
+    proved require kept_backers
+
+    replied = secretary_replies_once(before, after, tx)
+    kept_replies =
+      tx.keeps_rule("only the secretary replies, and a reply is never changed", replied)
+    proved require kept_replies
+
+    in_turn = replies_come_in_turn(before, after, tx)
+    kept_turns = tx.keeps_rule("only a reply that has failed gets one more", in_turn)
+    proved require kept_turns
+
+    judged = backers_judge(before, after, tx)
+    kept_judges = tx.keeps_rule("only a question's backers judge, each for themselves", judged)
+    proved require kept_judges
+
+    in_time = verdicts_come_in_time(before, after, tx)
+    kept_results = tx.keeps_rule("no verdict changes once judging is over", in_time)
+    proved require kept_results
   }
 }

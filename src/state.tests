@@ -22,6 +22,17 @@ fn sample_state() -> State {
   // Ann has asked two questions, and Bo has backed one of them.
   for id in ["lone", "popular"] { ask(edit sample, id, "ann") }
   back(edit sample, "popular", "bo")
+
+  // Ann and Bo back these too. Both replies are being judged until day 2, and Bo has judged both.
+  // Ann has judged the second as well, which settles it.
+  for id in ["open", "dodged"] {
+    ask(edit sample, id, "ann")
+    back(edit sample, id, "bo")
+    reply(edit sample, id, 1)
+    judge(edit sample, id, "bo", :answered)
+  }
+
+  judge(edit sample, "dodged", "ann", :missing("All of it."))
   sample
 }
 
@@ -52,6 +63,21 @@ fn reword(edit db: State, id: Str) {
 
 fn back(edit db: State, question_id: Str, id: Str, shares: Shares = 100) {
   db.backings.put((question_id, id), Private(id, Backing { shares }))
+}
+
+fn reply(
+  edit db: State,
+  question_id: Str,
+  number: Int,
+  text: Str = "Because.",
+  author_id: Str = "sam",
+) {
+  written = Reply { text, author_id, written_at: day(0), judging_ends_at: day(2) }
+  db.replies.put((question_id, number), written)
+}
+
+fn judge(edit db: State, question_id: Str, id: Str, finding: Finding, shares: Shares = 100) {
+  db.verdicts.put((question_id, 1, id), Private(id, Verdict { finding, shares }))
 }
 
 table role_of(user_id: Str) -> Role {
@@ -129,4 +155,43 @@ test "a backing weighs what the register says" {
   expect broken_by("bo", db => back(edit db, each("lone", "popular"), "bo", shares: 101)) == rule
   expect broken_by("ines", db => set_shares(edit db, "bo", 5)) == rule
   expect broken_by("ines", db => db.holdings.remove(("agm", "bo"))) == rule
+}
+
+test "a question's backers don't change once it has a reply" {
+  rule = "a question's backers don't change once it has a reply"
+  expect broken_by("cy", db => back(edit db, each("open", "dodged"), "cy")) == rule
+  expect broken_by("bo", db => db.backings.remove(("open", "bo"))) == rule
+}
+
+test "only the secretary replies, and a reply is never changed" {
+  rule = "only the secretary replies, and a reply is never changed"
+  expect broken_by("sam", db => reply(edit db, "lone", 1)) == ""
+  expect broken_by("sam", db => reply(edit db, "open", 1, text: "Or rather…")) == rule
+  expect broken_by("sam", db => db.replies.remove(("open", 1))) == rule
+  other = each("ann", "ines", "admin")
+  expect broken_by(other, db => reply(edit db, "lone", 1, author_id: other)) == rule
+}
+
+test "only a reply that has failed gets one more" {
+  rule = "only a reply that has failed gets one more"
+  expect broken_by("sam", db => reply(edit db, "dodged", 2)) == ""
+  expect broken_by("sam", db => reply(edit db, "dodged", 3)) == rule
+
+  // On day 1 "open" is being judged, and by day 2 it has passed.
+  expect broken_by("sam", on_day: each(1, 2), db => reply(edit db, each("lone", "open"), 2)) == rule
+}
+
+test "only a question's backers judge, each for themselves" {
+  rule = "only a question's backers judge, each for themselves"
+  expect broken_by("ann", db => judge(edit db, "open", "ann", :answered)) == ""
+  expect broken_by("cy", db => judge(edit db, "open", "cy", :answered)) == rule
+  expect broken_by("bo", db => judge(edit db, "open", "ann", :answered)) == rule
+  expect broken_by("bo", db => db.verdicts.remove(("open", 1, "bo"))) == rule
+  expect broken_by(each("ann", "ines"), db => judge(edit db, "open", "bo", :missing("?"))) == rule
+}
+
+test "no verdict changes once judging is over" {
+  rule = "no verdict changes once judging is over"
+  expect broken_by("ann", on_day: 2, db => judge(edit db, "open", "ann", :answered)) == rule
+  expect broken_by("ann", db => judge(edit db, "dodged", "ann", :answered)) == rule
 }

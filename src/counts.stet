@@ -1,0 +1,56 @@
+// What follows from the saved rows. No total or status is saved, so none can be out of date.
+part of state
+
+pub fn State.is_on_any_register(self, user_id: Str) -> Bool {
+  @holdings.count_by(it => it.holder, user_id) > 0
+}
+
+pub fn State.register_weight(self, meeting_id: Str) -> Weight {
+  Weight {
+    people: @holdings.count_by(it => it.meeting, meeting_id),
+    shares: @holdings.sum_by(it => it.meeting, meeting_id),
+  }
+}
+
+pub fn State.backing_weight(self, question_id: Str) -> Weight {
+  Weight {
+    people: @backings.count_by(it => it.question, question_id),
+    shares: @backings.sum_by(it => it.question, question_id),
+  }
+}
+
+// The ids of the questions that a shareholder backs at one meeting.
+pub fn State.backed_by(self, meeting_id: Str, holder_id: Str) -> List<Text> {
+  asked = @questions.all_with_key(it => it.meeting, meeting_id).keys()
+  asked.filter(id => @backings.has((id, holder_id)))
+}
+
+fn State.side_weight(self, question_id: Str, number: Int, is_answered: Bool) -> Weight {
+  Weight {
+    people: @verdicts.count_by(it => it.side, (question_id, number, is_answered)),
+    shares: @verdicts.sum_by(it => it.side, (question_id, number, is_answered)),
+  }
+}
+
+pub fn State.tally(self, question_id: Str, number: Int) -> Tally {
+  Tally {
+    yes: @side_weight(question_id, number, is_answered: true),
+    no: @side_weight(question_id, number, is_answered: false),
+  }
+}
+
+// Returns none if that reply hasn't been written.
+pub fn State.outcome(self, question_id: Str, number: Int, now: Moment) -> Outcome? {
+  reply = try @replies.get((question_id, number))
+
+  // A first reply that has been replaced stays failed, even if the clock is set back.
+  if number == 1 and @replies.has((question_id, 2)) { return :failed }
+  backers = @backing_weight(question_id).people
+  @tally(question_id, number).outcome(backers, reply.judging_ends_at, now)
+}
+
+pub fn State.status(self, question_id: Str, now: Moment) -> Status {
+  judging.status(@outcome(question_id, 1, now), @outcome(question_id, 2, now))
+}
+
+pub fn State.has_reply(self, question_id: Str) -> Bool { @replies.has((question_id, 1)) }

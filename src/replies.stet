@@ -1,0 +1,47 @@
+// The company's replies, and the backers' verdicts on them.
+import calls { Seen }
+import server/backend { Tx, User }
+import server/private_rows { Private }
+import ./access
+import ./questions { Subject }
+import ./state { Reply, State, Verdict }
+
+pub type ReplyText = state.ReplyText
+pub type Finding = state.Finding
+
+// `number` is 1 for a question's first reply and 2 for its second. The page sends it so that a
+// first reply which arrives late can't be taken for the second.
+export mutation publish(
+  user: User,
+  edit db: State,
+  edit tx: Tx,
+  seen: Seen<Subject>,
+  number: Int,
+  text: ReplyText,
+) {
+  id = seen.value.id
+  question = access.question_to_reply_to(db, user, tx.now, id, number)
+  seen.check_unchanged(Subject(id, question))
+  period = access.meeting(db, user, question.meeting_id).judging_period
+  reply = Reply {
+    text,
+    author_id: user.id,
+    written_at: tx.now,
+    judging_ends_at: tx.now + period.length,
+  }
+
+  db.replies.insert((id, number), reply)
+}
+
+// This replaces any verdict that the user has given on the same reply.
+export mutation judge(
+  user: User,
+  edit db: State,
+  edit tx: Tx,
+  question_id: Text,
+  number: Int,
+  finding: Finding,
+) {
+  shares = access.shares_to_judge_with(db, user, tx.now, question_id, number)
+  db.verdicts.put((question_id, number, user.id), Private(user.id, Verdict { finding, shares }))
+}
