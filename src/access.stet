@@ -2,10 +2,10 @@
 // test the user themselves.
 import calls
 import server/backend { User }
-import server/private_rows
+import server/private_rows { Private }
 import ./roles
 import ./roles { Role }
-import ./state { Holding, Meeting, Question, Shares, State }
+import ./state { Holding, Meeting, Question, Shares, State, Verdict }
 
 pub table Duty  | refusal: Str {
   organize      | "Only an inspector or an admin can set up a meeting."
@@ -182,4 +182,13 @@ pub fn shares_to_judge_with(db: State, user: User, now: Moment, id: Str, number:
   }
 
   shares
+}
+
+// This changes a verdict's weight without showing the inspector what it says.
+pub fn reweigh_verdict(user: User, edit row: Private<Verdict>, shares: Shares) {
+  claim if succeeds { role_of(user) is :inspector }
+
+  permit(user, :keep_register)
+  verdict = row.read(private_rows.read_as(row.owner)) else panic("its owner can read it")
+  row = Private(row.owner, Verdict { ..verdict, shares })
 }

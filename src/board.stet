@@ -32,7 +32,7 @@ fn card(db: State, user: User, now: Moment, id: Str, question: Question) -> Card
     asked_at: question.asked_at,
     backing: db.backing_weight(id),
     status: db.status(id, now),
-    latest: standing(db, now, id, if db.replies.has((id, 2)) { 2 } else { 1 }),
+    latest: standing(db, now, id, db.latest_reply(id)),
     stake: stake_in(db, user, id, question),
     may_back: access.may_back(db, user, id, question),
     may_change: access.change_refusal(db, user, id, question) is none,

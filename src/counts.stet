@@ -54,3 +54,8 @@ pub fn State.status(self, question_id: Str, now: Moment) -> Status {
 }
 
 pub fn State.has_reply(self, question_id: Str) -> Bool { @replies.has((question_id, 1)) }
+
+// The number of a question's latest reply, or of its first if that's still to come.
+pub fn State.latest_reply(self, question_id: Str) -> Int {
+  if @replies.has((question_id, 2)) { 2 } else { 1 }
+}

@@ -23,6 +23,7 @@ claim never uses private_rows.read_as except [
   state.State.rules,
   access.own_shares,
   access.inspect_holding,
+  access.reweigh_verdict,
 ]
 
 fn main() {

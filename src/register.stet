@@ -8,8 +8,9 @@ import server/private_rows { Private }
 import ./access
 import ./account
 import ./account_mail
+import ./reweigh
 import ./roles
-import ./state { Backing, database, Holding, State }
+import ./state { database, Holding, State }
 
 pub type Shares = state.Shares
 
@@ -143,25 +144,8 @@ export mutation correct(
   shares = change.over(access.holding(db, user, meeting_id, holder_id).shares)
   holding = Holding { shares, verified_by: user.id, verified_at: now }
   db.holdings.put((meeting_id, holder_id), Private(holder_id, holding))
-  backed = db.backed_by(meeting_id, holder_id)
-  reweigh_backings(edit db.backings, backed, holder_id, shares)
+  reweigh.follow_holding(edit db, user, now, meeting_id, holder_id, shares)
   shares
-}
-
-fn reweigh_backings(
-  edit backings: state.Backings,
-  question_ids: List<Text>,
-  holder_id: Str,
-  shares: Shares,
-) {
-  // No backing is added or removed.
-  claim every key: (Text, Text) {
-    (backings.row(key) is none) == ((old backings).row(key) is none)
-  }
-
-  for id in question_ids {
-    _ = backings.update((id, holder_id), row => { row = Private(holder_id, Backing { shares }) })
-  }
 }
 
 export mutation remove(

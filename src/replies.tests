@@ -121,3 +121,27 @@ test "a backer who stood in as secretary can't judge their own reply" {
     expect cast.judge(id, yes: [cast.bo]) fails e and e.message == "You can't judge your own reply."
   })
 }
+
+test "a corrected holding moves a tally that's still open, and never a final one" {
+  play(() => {
+    cast = Cast()
+    settled = cast.ask(cast.ann, "Why?", backers: [cast.bo, cast.fund])
+    open = cast.ask(cast.ann, "How?", backers: [cast.bo, cast.fund])
+    for id in [copy settled, copy open] {
+      cast.reply(id)
+      cast.judge(id, yes: [cast.ann], no: [cast.fund])
+    }
+
+    cast.judge(settled, yes: [cast.bo])
+    fund = holder_named(cast.ines, cast.meeting_id, "fund")
+    correction = calls.Edit.of(fund.shares, 44)
+    _ = cast.ines.send(Server.register.correct(cast.meeting_id, fund.id, correction))
+    cast.judge(open, yes: [cast.bo])
+
+    yes = Weight { people: 2, shares: 300 }
+    expect cast.card(settled).latest?.tally
+      == Tally { yes, no: Weight { people: 1, shares: 4_400 } }
+    expect cast.card(open).latest?.tally == Tally { yes, no: Weight { people: 1, shares: 44 } }
+    expect cast.card(settled).status is :returned and cast.card(open).status is :answered
+  })
+}

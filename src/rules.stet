@@ -73,22 +73,6 @@ fn shareholders_back(before: State, after: State, tx: Tx) -> Bool {
   })
 }
 
-// The two can come apart by a change to either.
-fn backings_match_register(before: State, after: State) -> Bool {
-  after.backings.all_changes(before.backings, (key, _, _) => weighs_right(after, key.0, key.1))
-    and after.holdings.all_changes(before.holdings, (key, _, _) => {
-      after.backed_by(key.0, key.1).all(question_id => weighs_right(after, question_id, key.1))
-    })
-}
-
-fn weighs_right(db: State, question_id: Str, backer_id: Str) -> Bool {
-  backing = db.backings.get((question_id, backer_id)) else return true
-  question = db.questions.get(question_id) else return false
-  holding = db.holdings.get((question.meeting_id, backer_id)) else return false
-  reader = private_rows.read_as(backer_id)
-  backing.read(reader) is some(own) and own.shares == holding.read(reader)?.shares
-}
-
 // ## Replies and verdicts
 
 fn backers_stay_after_reply(before: State, after: State) -> Bool {
@@ -140,4 +124,45 @@ fn verdicts_come_in_time(before: State, after: State, tx: Tx) -> Bool {
   after.verdicts.all_changes(before.verdicts, (key, _, _) => {
     before.outcome(key.0, key.1, tx.now) == some(:being_judged)
   })
+}
+
+// ## Weights
+// A weight and the register can come apart by a change to either, so these look at both.
+
+fn backings_match_register(before: State, after: State) -> Bool {
+  after.backings.all_changes(before.backings, (key, _, _) => is_backing_right(after, key.0, key.1))
+    and after.holdings.all_changes(before.holdings, (key, _, _) => {
+      after.backed_by(key.0, key.1).all(question_id => is_backing_right(after, question_id, key.1))
+    })
+}
+
+fn verdicts_match_register(before: State, after: State, tx: Tx) -> Bool {
+  after.verdicts.all_changes(before.verdicts, (key, _, _) => is_verdict_right(after, key))
+    and after.holdings.all_changes(before.holdings, (key, _, _) => {
+      after.backed_by(key.0, key.1).all(id => {
+        [1, 2].all(number => {
+          after.outcome(id, number, tx.now) != some(:being_judged)
+            or is_verdict_right(after, (id, number, key.1))
+        })
+      })
+    })
+}
+
+fn is_backing_right(db: State, question_id: Str, backer_id: Str) -> Bool {
+  row = db.backings.get((question_id, backer_id)) else return true
+  row.read(private_rows.read_as(backer_id)) is some(backing)
+    and verified_shares(db, question_id, backer_id) == backing.shares
+}
+
+fn is_verdict_right(db: State, key: (Text, Int, Text)) -> Bool {
+  (question_id, _, judge_id) = key
+  row = db.verdicts.get(key) else return true
+  row.read(private_rows.read_as(judge_id)) is some(verdict)
+    and verified_shares(db, question_id, judge_id) == verdict.shares
+}
+
+fn verified_shares(db: State, question_id: Str, holder_id: Str) -> Shares? {
+  question = try db.questions.get(question_id)
+  row = try db.holdings.get((question.meeting_id, holder_id))
+  row.read(private_rows.read_as(holder_id))?.shares
 }

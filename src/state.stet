@@ -218,5 +218,8 @@ pub State is saved_state.Stored {
     in_time = verdicts_come_in_time(before, after, tx)
     kept_results = tx.keeps_rule("no verdict changes once judging is over", in_time)
     proved require kept_results
+
+    weighed = verdicts_match_register(before, after, tx)
+    tx.guard_rule("a verdict weighs what the register says, until judging is over", weighed)
   }
 }

@@ -195,3 +195,18 @@ test "no verdict changes once judging is over" {
   expect broken_by("ann", on_day: 2, db => judge(edit db, "open", "ann", :answered)) == rule
   expect broken_by("ann", db => judge(edit db, "dodged", "ann", :answered)) == rule
 }
+
+test "a verdict weighs what the register says, until judging is over" {
+  rule = "a verdict weighs what the register says, until judging is over"
+  expect broken_by("ann", db => judge(edit db, "open", "ann", :answered, shares: 101)) == rule
+  expect broken_by("ines", db => judge(edit db, "open", "bo", :answered, shares: 1)) == rule
+
+  // This correction leaves Bo's verdicts alone, which is right only once they're final.
+  on_day = each(1, 2)
+  broken = broken_by("ines", on_day: on_day, db => {
+    set_shares(edit db, "bo", 5)
+    for id in ["popular", "open", "dodged"] { back(edit db, id, "bo", shares: 5) }
+  })
+
+  expect broken == if on_day == 1 { rule } else { "" }
+}
