@@ -28,11 +28,57 @@ h1, h2, h3, hgroup p { overflow-wrap: anywhere }
 .sections a:hover { color: var(--foreground) }
 .sections a[aria-current] { color: var(--foreground); box-shadow: inset 0 -3px var(--primary-text) }
 
+/* The board */
+.toolbar input[type=search] { flex: 1 1 10rem; max-width: 18rem }
+.toolbar select { width: auto }
+.toolbar [role=tablist] { gap: .25rem; margin: 0; padding: .2rem; border: 0; border-radius: var(--radius); background: var(--secondary); box-shadow: none }
+.toolbar [role=tab] { min-height: 0; height: auto; margin: 0; padding: .25rem .7rem; border: 0; border-radius: calc(var(--radius) - 2px); box-shadow: none; white-space: nowrap }
+.toolbar [role=tab][aria-selected=true] { background: var(--card); font-weight: 600 }
+.group { display: grid; gap: .6rem }
+.group + .group { margin-top: 1.75rem }
+.group > h2 { font-size: .95rem }
+.question { display: grid; grid-template-columns: 4.25rem minmax(0, 1fr) auto; align-items: center; gap: 1rem 1.25rem; padding: 1rem }
+.question.is-returned { border-color: var(--warning); box-shadow: inset 4px 0 var(--warning) }
+.question h3 { font: 600 1.2rem/1.3 var(--font-heading) }
+.question h3 a { color: inherit; text-decoration: none }
+.question h3 a:hover { text-decoration: underline }
+.question .meters { width: 19rem }
+.about { display: grid; gap: .35rem; justify-items: start }
+.byline { display: flex; flex-wrap: wrap; gap: 0 1rem; color: var(--muted-foreground); font-size: .85rem }
+.backers { display: grid; place-content: center; justify-items: center; gap: 0; width: 4.25rem; min-height: 4.25rem; padding: .25rem; border-radius: var(--radius); line-height: 1.2; text-align: center }
+.backers strong { font-size: 1.2rem; font-variant-numeric: tabular-nums }
+.backers small { color: var(--muted-foreground); font-size: .75rem }
+.backers.mine { background: var(--selected); color: var(--primary-text) }
+button.backers { border: 1px solid var(--input) }
+button.backers:hover, button.backers.mine { border-color: var(--primary-text) }
+
+/* A meter's upright line marks half. */
+.meters { display: grid; gap: .55rem; align-content: start }
+.meters p, .about > *, .question > * { margin: 0 }
+.caption { color: var(--muted-foreground); font-size: .72rem; font-weight: 700; letter-spacing: .05em; text-transform: uppercase }
+.meter { --tone: var(--primary-text); display: grid; gap: .25rem; font-size: .85rem }
+.final .meter { --tone: var(--destructive) }
+.final .meter.passes { --tone: var(--success) }
+.meter p { display: flex; align-items: center; gap: .4rem; font-variant-numeric: tabular-nums }
+.meter p > :first-child { white-space: nowrap }
+.meter small { color: var(--muted-foreground) }
+.meter strong { margin-inline-start: auto }
+.meter strong, .meter svg { display: block; color: var(--tone) }
+.track { position: relative; height: .5rem; border-radius: 1rem; background: var(--accent); print-color-adjust: exact }
+.fill { height: 100%; border-radius: inherit; background: var(--tone) }
+.track::after { content: ""; position: absolute; inset: -.2rem auto -.2rem calc(50% - 1px); width: 2px; background: var(--foreground) }
+
+@media (max-width: 50rem) {
+  .question { grid-template-columns: 4.25rem minmax(0, 1fr); align-items: start; column-gap: .9rem }
+  .question .meters { grid-column: 1 / -1; width: auto }
+}
+
 /* Tables */
 .two-lines small { display: block; color: var(--muted-foreground); font-weight: 400 }
 td dialog { white-space: normal; text-align: start }
 
 /* Forms */
+dialog.roomy { width: 40rem }
 .slim { max-width: 28rem }
 form.one-line { display: grid; grid-template-columns: repeat(auto-fit, minmax(11rem, 1fr)); align-items: start; max-width: none }
 form.one-line > button { margin-top: 1.7rem }

@@ -19,6 +19,7 @@ pub data ListedMeeting {
   key id: Text,
   details: Details,
   has_started: Bool,
+  takes_questions: Bool,
   register: Weight,
   my_shares: Int?,  // It's none for those who run the meeting.
 }
@@ -38,6 +39,7 @@ fn listed(db: State, user: User, now: Moment, id: Str, meeting: Meeting) -> List
     id,
     details: Details(meeting),
     has_started: meeting.starts_at <= now,
+    takes_questions: now < meeting.questions_close_at,
     register: db.register_weight(id),
     my_shares: access.own_shares(db, user, id),
   }

@@ -18,6 +18,9 @@ pub view InMeeting(meeting_id: Text, children: view()) at "/meetings/{meeting_id
     <Facts meeting={@meeting}/>
   </header>
   <nav class="sections" aria-label="This meeting">
+    <a href="/meetings/{meeting_id}" aria-current={if section() == "questions" { "page" }}>
+      "Questions"
+    </a>
     if @me.duties.has(:keep_register) {
       <a
         href="/meetings/{meeting_id}/register"
@@ -38,6 +41,12 @@ view Facts(meeting: ListedMeeting) {
     <div>
       <dt>"Meeting"</dt>
       <dd>{locale.date_time(meeting.details.starts_at)}</dd>
+    </div>
+    <div>
+      <dt>
+        if meeting.takes_questions { "Questions close" } else { "Questions closed" }
+      </dt>
+      <dd>{locale.date_time(meeting.details.questions_close_at)}</dd>
     </div>
     <div class="register">
       <dt>"On the register"</dt>

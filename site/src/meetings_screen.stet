@@ -7,8 +7,17 @@ import ../../src/meetings { ListedMeeting }
 import ./layout { Empty, Shell }
 import ./meeting_form { MeetingEditor, NewMeeting }
 
+// Most people have one meeting in mind, which is the latest.
 view Home() at "/" in Shell {
-  task go_on { router.replace("/meetings") }
+  live all = await Server.meetings.list()
+
+  task go_on {
+    if @all.first() is some(latest) {
+      router.replace("/meetings/{latest.id}")
+    } else {
+      router.replace("/meetings")
+    }
+  }
 }
 
 view MeetingsScreen() at "/meetings" in Shell {
@@ -50,7 +59,7 @@ view MeetingCard(meeting: ListedMeeting, may_edit: Bool) {
 
   <article class="card row meeting">
     <hgroup>
-      <h2><a href="/meetings/{meeting.id}/register">{meeting.details.title}</a></h2>
+      <h2><a href="/meetings/{meeting.id}">{meeting.details.title}</a></h2>
       <p>"{meeting.details.company} · {locale.date_time(meeting.details.starts_at)}"</p>
     </hgroup>
     <span class="badge end" class.primary={not meeting.has_started}>

@@ -1,0 +1,107 @@
+// A meeting's questions, with those that were dodged at the top.
+import icons { Icon }
+import text_search
+import widgets/tabs
+import ../../share/judging { Status }
+import ../../src/board { Card }
+import ../../src/meetings
+import ./layout { Empty }
+import ./meeting_layout { InMeeting }
+import ./question_card { QuestionCard }
+import ./question_forms { AskDialog }
+import ./ranking { Order, ranked }
+
+table Filter | label: Str {
+  everything | "All"
+  mine       | "Backed by you"
+}
+
+fn Filter.keeps(self, card: Card) -> Bool {
+  match self {
+    :everything => true
+    :mine => card.stake is not :onlooker
+  }
+}
+
+table heading(status: Status) -> Str {
+  :returned     => "Sent back for one more reply"
+  :waiting      => "Waiting for a reply"
+  :being_judged => "Being judged"
+  :unanswered   => "Not answered after two replies"
+  :answered     => "Answered"
+}
+
+view BoardScreen(
+  meeting_id: Text,
+  edit show: Filter = :everything,
+  edit search: Text = "",
+  edit order: Order = :people,
+) at "/meetings/{meeting_id}" in InMeeting {
+  live meeting = await Server.meetings.one(meeting_id)
+  live cards = await Server.board.cards(meeting_id)
+  live found = @cards.filter(card => mentions(card, @search))
+  live shown = ranked(@found.filter(card => @show.keeps(card)), @order)
+  var is_asking = false
+
+  <title>{@meeting.details.title}</title>
+  <div class="row toolbar">
+    if @meeting.my_shares is not none {
+      <tabs.Tabs
+        id="show"
+        aria-label="Show"
+        items={Filter.all}
+        selected={@show}
+        on.select={@show = value}
+      >
+        view label(filter) {
+          "{filter.label} ({@found.count(card => filter.keeps(card))})"
+        }
+      </tabs.Tabs>
+    }
+    <input type="search" aria-label="Search" placeholder="Search questions" value={edit @search}/>
+    <select aria-label="Order" value={edit @order}>
+      for choice in Order.all { <option value={choice.name}>{choice.label}</option> }
+    </select>
+    if @meeting.my_shares is not none and @meeting.takes_questions {
+      <button class="primary end" on.click={@is_asking = true}>
+        <Icon name={icons.plus}/>
+        "Ask a question"
+      </button>
+    }
+  </div>
+  if @meeting.my_shares is none {
+    <Groups cards={@shown} meeting={@meeting} is_filtered={not @cards.is_empty()}/>
+  } else {
+    <tabs.Panel id="show">
+      <Groups cards={@shown} meeting={@meeting} is_filtered={not @cards.is_empty()}/>
+    </tabs.Panel>
+  }
+  if @is_asking {
+    <AskDialog meeting_id={meeting_id} on.close={@is_asking = false}/>
+  }
+}
+
+fn mentions(card: Card, search: Str) -> Bool {
+  text = "{card.subject.wording.text} {card.subject.wording.background} {card.asker}"
+  search.split(' ').all(word => text_search.contains(text, word))
+}
+
+view Groups(cards: List<Card>, meeting: meetings.ListedMeeting, is_filtered: Bool) {
+  if cards.is_empty() and is_filtered {
+    <Empty icon={icons.search} title="Nothing here">
+      "No question fits that search or filter."
+    </Empty>
+  } else if cards.is_empty() {
+    <Empty icon={icons.messages_square} title="No questions yet">
+      "Shareholders ask questions here and back the ones they care about. The backers then judge the company's reply."
+    </Empty>
+  }
+  for status in Status.all {
+    group = cards.filter(card => card.status == status)
+    if group.is_empty() { continue }
+    <div class="group">
+      <h2>"{heading(status)} " <span class="muted">"{group.size}"</span></h2>
+      for card in group key card.subject.id { <QuestionCard card={card} meeting={meeting}/> }
+    </div>
+  }
+}

@@ -1,0 +1,79 @@
+// One question in a list, and the parts of it that its own screen shows too.
+import calls
+import icons { Icon }
+import widgets/relative_time { RelativeTime }
+import ../../share/percent { percent }
+import ../../share/weight { Weight }
+import ../../src/board { Card, Standing }
+import ../../src/meetings { ListedMeeting }
+import ../../src/questions
+import ./meters { Meters }
+import ./words { counted }
+
+pub view QuestionCard(card: Card, meeting: ListedMeeting) {
+  <article class="card question is-{card.status.name}">
+    <Backers card={card}/>
+    <div class="about">
+      <h3>{card.subject.wording.text}</h3>
+      <Byline card={card} register={meeting.register}/>
+    </div>
+    if card.latest is some(standing) {
+      <Meters
+        tally={standing.tally}
+        caption={caption(standing)}
+        is_final={standing.outcome is not :being_judged}
+      />
+    }
+  </article>
+}
+
+pub fn caption(standing: Standing) -> Text {
+  reply = if standing.number == 1 { "the reply" } else { "the second reply" }
+  "Satisfied with {reply}{if standing.outcome is :being_judged { ", so far" } else { "" }}"
+}
+
+// The number of backers, which is a button for those who may join them or leave.
+pub view Backers(card: Card) {
+  live decision = calls.deciding_on(card.subject)
+  live is_backed = card.stake is not :onlooker
+  live people = card.backing.people
+
+  if card.may_back {
+    <button
+      class="plain backers"
+      class.mine={@is_backed}
+      aria-label="Back {card.subject.wording.text}"
+      aria-pressed={@is_backed}
+      on.click={await Server.questions.set_backed(@decision.seen, not @is_backed)}
+    >
+      <Icon name={if @is_backed { icons.check } else { icons.chevron_up }}/>
+      <strong>{@people.with_commas()}</strong>
+      <small>
+        if @is_backed { "Backed" } else { "Back it" }
+      </small>
+    </button>
+  } else {
+    <div class="backers" class.mine={@is_backed}>
+      <strong>{@people.with_commas()}</strong>
+      <small>
+        if @people == 1 { "backer" } else { "backers" }
+      </small>
+    </div>
+  }
+}
+
+pub view Byline(card: Card, register: Weight) {
+  // The two totals come from different queries, so for a moment they may not agree.
+  live all_shares = max(register.shares, card.backing.shares)
+
+  <p class="byline">
+    <span>
+      "Asked by {if card.stake is :asker { "you" } else { card.asker }} "
+      <RelativeTime at={card.asked_at} is_past={true}/>
+    </span>
+    <span class="backing">
+      "Backed by {counted(card.backing.shares, "share")} ({percent(card.backing.shares, @all_shares)})"
+    </span>
+    if card.stake is :backer and not card.may_back { <span>"You backed it"</span> }
+  </p>
+}

@@ -1,0 +1,45 @@
+// The dialogs in which a shareholder words a question.
+import editing { Draft }
+import widgets/dialog
+import widgets/toasts
+import ../../src/questions { Wording }
+
+pub view AskDialog(meeting_id: Text, on.close) {
+  var draft = Draft<Wording>.blank()
+
+  <dialog.Dialog aria-label="New question" class="roomy" on.close={on.close()}>
+    <form
+      edits={edit @draft}
+      key={meeting_id}
+      on.submit={
+        _ = await Server.questions.ask(meeting_id, form)
+        toasts.show("Your question is on the board.", kind: :success)
+        on.close()
+      }
+    >
+      <h2>"New question"</h2>
+      <WordingFields wording={edit @draft}/>
+      <p class="muted">
+        "It's posted under your name, with your backing. You can reword it until someone else backs it or the company replies."
+      </p>
+      <footer>
+        <button type="button" on.click={on.close()}>"Cancel"</button>
+        <button class="primary">"Post question"</button>
+      </footer>
+    </form>
+  </dialog.Dialog>
+}
+
+view WordingFields(edit wording: Draft<Wording>) {
+  <div>
+    <label>
+      "Your question" <textarea rows="2" value={edit @wording.text} required></textarea>
+    </label>
+    <small class="muted">"One clear question is harder to dodge than several."</small>
+  </div>
+  <div>
+    <label>
+      "Background (optional)" <textarea rows="4" value={edit @wording.background}></textarea>
+    </label>
+  </div>
+}

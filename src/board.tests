@@ -1,0 +1,107 @@
+import test_tabs { css }
+import server/scenarios { becomes_true, wait }
+import ./cast { Cast }
+import ./main { play }
+
+with scenarios, test_tabs
+
+// Puts a question in each status, asked in an order that's unlike the board's.
+pub fn ask_one_of_each(cast: Cast) {
+  answered = cast.ask(cast.ann, "Dividend?", backers: [cast.bo, cast.cy, cast.fund])
+  unanswered = cast.ask(cast.bo, "Auditor?", backers: [cast.ann])
+  judging = cast.ask(cast.cy, "Debt?", backers: [cast.ann, cast.bo])
+  _ = cast.ask(cast.fund, "Buyback?")
+  wait(1s)
+  _ = cast.ask(cast.cy, "Climate?", backers: [cast.ann])
+  wait(1s)
+  _ = cast.ask(cast.ann, "Wages?", backers: [cast.bo])
+  returned = cast.ask(cast.ann, "Bonus?", backers: [cast.bo, cast.fund])
+  for id in [copy answered, copy unanswered, copy judging, copy returned] { cast.reply(id) }
+  cast.judge(answered, yes: [cast.ann, cast.bo, cast.fund], no: [cast.cy])
+  cast.judge(judging, yes: [cast.cy])
+  cast.judge(returned, yes: [cast.ann, cast.bo], no: [cast.fund])
+  cast.judge(unanswered, no: [cast.ann, cast.bo])
+  cast.reply(unanswered)
+  cast.judge(unanswered, yes: [cast.bo], no: [cast.ann])
+}
+
+test "a shareholder asks a question, and another backs it and then thinks again" {
+  play(() => {
+    cast = Cast()
+    (ann, fund) = (cast.ann.open_tab("/"), cast.fund.open_tab("/"))
+    expect ann.is_visible("No questions yet")
+    expect ann.texts(css(".facts .mine dd")) == ["100 shares"]
+    ann.click("Ask a question")
+    ann.type("Your question", " ")
+    ann.click("Post question")
+    expect ann.is_visible("Ask your question in up to 300 characters.")
+    ann.type("Your question", "Why?")
+    ann.click("Post question")
+    expect ann.texts(css(".backing")) == ["Backed by 100 shares (2%)"]
+    expect not ann.is_visible("Back Why?")
+
+    wait(2s)
+    fund.click("Back Why?")
+    expect fund.attribute("Back Why?", "aria-pressed") == "true"
+    expect becomes_true(5s, () => ann.texts(css(".backing")) == ["Backed by 4,500 shares (90%)"])
+    expect ann.texts(css(".backers strong")) == ["2"]
+    fund.click("Back Why?")
+    expect fund.texts(css(".backers strong")) == ["1"]
+  })
+}
+
+test "a dodged question is at the top in any order, and the rest are ranked as asked" {
+  play(() => {
+    cast = Cast()
+    ask_one_of_each(cast)
+    tab = cast.cy.open_tab("/")
+    for (order, waiting) in [
+      ("people", "Climate? Wages? Buyback?"),
+      ("shares", "Buyback? Climate? Wages?"),
+      ("newest", "Wages? Climate? Buyback?"),
+    ] {
+      tab.type("Order", order)
+      expect tab.texts(css(".question h3")).join(" ") == "Bonus? {waiting} Debt? Auditor? Dividend?"
+    }
+
+    expect tab.texts(css(".group > h2")) == [
+      "Sent back for one more reply 1",
+      "Waiting for a reply 3",
+      "Being judged 1",
+      "Not answered after two replies 1",
+      "Answered 1",
+    ]
+  })
+}
+
+test "each card shows the satisfaction with its latest reply, by people and by shares" {
+  play(() => {
+    cast = Cast()
+    ask_one_of_each(cast)
+    tab = cast.ines.open_tab("/meetings/{cast.meeting_id}")
+    expect tab.texts(css(".is-returned .meter p"))
+      == ["By people 2 of 3 66.7%", "By shares 300 of 4,700 6.4%"]
+    expect tab.texts(css(".is-returned .meter.passes p")) == ["By people 2 of 3 66.7%"]
+    expect tab.attribute(css(".is-returned .passes .fill"), "style") == "width: 66.7%;"
+    expect tab.texts(css(".is-unanswered .meter p"))
+      == ["By people 1 of 2 50%", "By shares 200 of 300 66.7%"]
+    expect tab.texts(css(".is-unanswered .meter.passes p")) == ["By shares 200 of 300 66.7%"]
+    expect tab.texts(css(".is-answered .meter.passes p"))
+      == ["By people 3 of 4 75%", "By shares 4,700 of 5,000 94%"]
+    expect tab.count(css("button.backers")) == 0 and not tab.is_visible("Ask a question")
+  })
+}
+
+test "the board can be searched, and narrowed to what one has backed" {
+  play(() => {
+    cast = Cast()
+    ask_one_of_each(cast)
+    tab = cast.fund.open_tab("/")
+    tab.click("Backed by you (3)")
+    expect tab.texts(css(".question h3")) == ["Bonus?", "Buyback?", "Dividend?"]
+    tab.type("Search", "divid")
+    expect tab.texts(css(".question h3")) == ["Dividend?"]
+    tab.type("Search", "wages")
+    expect tab.is_visible("No question fits that search or filter.")
+  })
+}
