@@ -52,6 +52,26 @@ h1, h2, h3, hgroup p { overflow-wrap: anywhere }
 button.backers { border: 1px solid var(--input) }
 button.backers:hover, button.backers.mine { border-color: var(--primary-text) }
 
+/* One question, and its replies */
+.thread { display: grid; gap: 1rem }
+.thread > *, .reply > *, .reply .stack > * { margin: 0 }
+.thread .question { align-items: start; padding: 1.25rem }
+.thread .question h2 { font: 600 1.55rem/1.25 var(--font-heading) }
+.thread .about { gap: .6rem }
+.back { display: inline-flex; align-items: center; gap: .3rem; justify-self: start; text-decoration: none }
+.prose { max-width: 44rem; line-height: 1.6; white-space: pre-wrap; overflow-wrap: anywhere }
+.reply { display: grid; grid-template-columns: minmax(0, 1fr) 22rem; gap: 1.25rem 2rem }
+.reply > .stack { --gap: .75rem; align-content: start }
+.reply .prose { font: 1.12rem/1.55 var(--font-heading) }
+.reply aside { padding: 1rem; border-radius: var(--radius); background: var(--muted) }
+.notes { display: grid; gap: .5rem; max-height: 20rem; overflow-y: auto; padding: 0; list-style: none }
+.notes li { padding: .1rem .8rem; border-inline-start: 3px solid var(--warning); white-space: pre-wrap; overflow-wrap: anywhere }
+.verdict { grid-column: 1 / -1; max-width: none; padding-top: 1.25rem; border-top: 1px solid var(--border) }
+.verdict legend { font: 600 1.35rem var(--font-heading) }
+.choices { display: flex; flex-wrap: wrap; gap: .75rem; margin-top: .5rem }
+.choices label { flex: 0 1 16rem; padding: .8rem 1rem; border: 1px solid var(--input); border-radius: var(--radius); font-weight: 600; cursor: pointer }
+.choices label:has(:checked) { border-color: var(--primary-text); background: var(--selected) }
+
 /* A meter's upright line marks half. */
 .meters { display: grid; gap: .55rem; align-content: start }
 .meters p, .about > *, .question > * { margin: 0 }
@@ -71,6 +91,8 @@ button.backers:hover, button.backers.mine { border-color: var(--primary-text) }
 @media (max-width: 50rem) {
   .question { grid-template-columns: 4.25rem minmax(0, 1fr); align-items: start; column-gap: .9rem }
   .question .meters { grid-column: 1 / -1; width: auto }
+  .reply { grid-template-columns: minmax(0, 1fr) }
+  .choices label { flex-grow: 1 }
 }
 
 /* Tables */

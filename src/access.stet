@@ -5,7 +5,7 @@ import server/backend { User }
 import server/private_rows { Private }
 import ./roles
 import ./roles { Role }
-import ./state { Holding, Meeting, Question, Shares, State, Verdict }
+import ./state { Finding, Holding, Meeting, Question, Shares, State, Verdict }
 
 pub table Duty  | refusal: Str {
   organize      | "Only an inspector or an admin can set up a meeting."
@@ -182,6 +182,35 @@ pub fn shares_to_judge_with(db: State, user: User, now: Moment, id: Str, number:
   }
 
   shares
+}
+
+pub fn may_judge(db: State, user: User, now: Moment, id: Str, number: Int) -> Bool {
+  _ = shares_to_judge_with(db, user, now, id, number) catch _ { return false }
+  true
+}
+
+pub fn own_finding(db: State, user: User, id: Str, number: Int) -> Finding? {
+  claim if result is not none { db.verdicts.row((id, number, user.id))?.owner == user.id }
+
+  stored = try db.verdicts.get((id, number, user.id))
+  stored.read(private_rows.read_as(user.id))?.finding
+}
+
+// What backers said was missing from a reply. The notes are sorted by their text, since the order
+// of the rows would give away who wrote each.
+pub fn missing_notes(db: State, user: User, id: Str, number: Int) -> List<Text> {
+  claim if succeeds {
+    db.questions.row(id) is some(asked) and may_see(db, user, asked.meeting_id)
+  }
+
+  _ = question(db, user, id)
+  var notes = List<Text>()
+  for stored in db.verdicts.all_with_key(it => it.side, (id, number, false)).values() {
+    verdict = stored.read(private_rows.read_as(stored.owner)) else panic("its owner can read it")
+    if verdict.finding is :missing(note) { notes.push(note) }
+  }
+
+  notes.sorted()
 }
 
 // This changes a verdict's weight without showing the inspector what it says.

@@ -1,11 +1,12 @@
 // A meeting's questions, as each person is shown them.
+import calls
 import server/backend { Now, User }
 import ../share/judging { Outcome, Status, Tally }
 import ../share/weight { Weight }
 import ./access
 import ./account
 import ./questions { Subject }
-import ./state { Question, State }
+import ./state { Finding, Question, State }
 
 // What the user has to do with a question.
 pub type Stake = asker | backer | onlooker
@@ -23,19 +24,36 @@ pub data Card {
   stake: Stake,
   may_back: Bool,
   may_change: Bool,
+  awaits_my_verdict: Bool,
 }
 
+pub data ShownReply {
+  standing: Standing,
+  text: Text,
+  author: Text,
+  written_at: Moment,
+  missing: List<Text>,
+  my_finding: Finding?,
+  may_judge: Bool,
+}
+
+// A question with its replies, oldest first.
+pub data Thread { card: Card, replies: List<ShownReply>, may_reply: Bool }
+
 fn card(db: State, user: User, now: Moment, id: Str, question: Question) -> Card {
+  number = db.latest_reply(id)
   Card {
     subject: Subject(id, question),
     asker: account.name_of(db, question.asker_id),
     asked_at: question.asked_at,
     backing: db.backing_weight(id),
     status: db.status(id, now),
-    latest: standing(db, now, id, db.latest_reply(id)),
+    latest: standing(db, now, id, number),
     stake: stake_in(db, user, id, question),
     may_back: access.may_back(db, user, id, question),
     may_change: access.change_refusal(db, user, id, question) is none,
+    awaits_my_verdict: access.may_judge(db, user, now, id, number)
+      and access.own_finding(db, user, id, number) is none,
   }
 }
 
@@ -53,7 +71,37 @@ fn stake_in(db: State, user: User, id: Str, question: Question) -> Stake {
   if db.backings.has((id, user.id)) { :backer } else { :onlooker }
 }
 
+fn shown_reply(db: State, user: User, now: Moment, id: Str, number: Int) -> ShownReply? {
+  reply = try db.replies.get((id, number))
+  ShownReply {
+    standing: try standing(db, now, id, number),
+    text: reply.text,
+    author: account.name_of(db, reply.author_id),
+    written_at: reply.written_at,
+    missing: access.missing_notes(db, user, id, number),
+    my_finding: access.own_finding(db, user, id, number),
+    may_judge: access.may_judge(db, user, now, id, number),
+  }
+}
+
+fn thread_of(db: State, user: User, now: Moment, id: Str, question: Question) -> Thread {
+  Thread {
+    card: card(db, user, now, id, question),
+    replies: [1, 2].filter_map(number => shown_reply(db, user, now, id, number)),
+    may_reply: access.may(user, :reply) and db.status(id, now).reply_due() is not none,
+  }
+}
+
 // The oldest question comes first.
 export query cards(user: User, db: State, now: Now, meeting_id: Text) -> List<Card> {
   access.questions(db, user, meeting_id).map(((id, question)) => card(db, user, now, id, question))
+}
+
+export query thread(user: User, db: State, now: Now, meeting_id: Text, id: Text) -> Thread {
+  question = access.question(db, user, id)
+  if question.meeting_id != meeting_id {
+    fail calls.not_found("That question is for another meeting.")
+  }
+
+  thread_of(db, user, now, id, question)
 }

@@ -2,6 +2,7 @@ import test_tabs { css }
 import server/scenarios { becomes_true, wait }
 import ./cast { Cast }
 import ./main { play }
+import ./replies
 
 with scenarios, test_tabs
 
@@ -103,5 +104,97 @@ test "the board can be searched, and narrowed to what one has backed" {
     expect tab.texts(css(".question h3")) == ["Dividend?"]
     tab.type("Search", "wages")
     expect tab.is_visible("No question fits that search or filter.")
+  })
+}
+
+// ## A question's own screen
+
+test "a backer is led to a reply, says what was missing, and changes their mind" {
+  play(() => {
+    cast = Cast()
+    id = cast.ask(cast.ann, "Why?", backers: [cast.bo])
+    _ = cast.ask(cast.ann, "How?")
+    cast.reply(id, "We are pleased with our progress.")
+    tab = cast.ann.open_tab("/")
+    expect tab.is_visible("1 reply is waiting for your verdict.")
+    tab.click("Show me")
+    expect tab.texts(css(".question h3")) == ["Why?"]
+    tab.click("Judge the reply")
+    expect tab.is_visible("We are pleased with our progress.")
+
+    tab.click("No, it didn't")
+    tab.click("Give your verdict")
+    expect tab.is_visible("Say what was missing, in up to 1,000 characters.")
+    tab.type("What was missing?", "A reason.")
+    tab.click("Give your verdict")
+    expect tab.is_visible("You said that this didn't answer it.")
+    expect tab.texts(css(".notes li")) == ["A reason."]
+    expect tab.texts(css(".meter p")) == ["By people 0 of 1 0%", "By shares 0 of 100 0%"]
+    expect tab.texts(css(".turnout")) == ["Judged by 1 of 2 backers"]
+
+    tab.click("Change your verdict")
+    tab.click("Yes, it did")
+    tab.click("Give your verdict")
+    expect tab.is_visible("You said that this answered it.") and tab.count(css(".notes li")) == 0
+    tab.click("All questions")
+    expect tab.is_visible("To judge (0)")
+    expect cast.bo.open_tab(cast.address_of(id))
+      .is_visible("You're the last to judge, so this settles it.")
+  })
+}
+
+test "each reply keeps its own tally and notes, and an onlooker is offered no verdict" {
+  play(() => {
+    cast = Cast()
+    id = cast.ask(cast.ann, "Why?", backers: [cast.bo, cast.fund])
+    cast.reply(id)
+    cast.judge(id, yes: [cast.ann, cast.bo], no: [cast.fund])
+    cast.reply(id)
+    tab = cast.cy.open_tab(cast.address_of(id))
+    expect tab.is_visible("No verdicts yet") and not tab.is_visible("Give your verdict")
+    expect cast.card_for(cast.ann, id).awaits_my_verdict
+
+    cast.ann.send(Server.replies.judge(id, 2, :missing("Why now.")))
+    cast.bo.send(Server.replies.judge(id, 2, :missing("A date.")))
+    cast.judge(id, yes: [cast.fund])
+    expect becomes_true(5s, () => tab.is_visible("Not answered"))
+    expect tab.texts(css("#reply-1 .notes li")) == ["The figures."]
+    expect tab.texts(css("#reply-2 .notes li")) == ["A date.", "Why now."]
+    expect tab.texts(css(".meter strong")) == ["66.7%", "6.4%", "33.3%", "93.6%"]
+    expect tab.texts(css(".result")) == [
+      "It failed by shares. It needed more than half of both.",
+      "It failed by people. It needed more than half of both.",
+    ]
+  })
+}
+
+test "an open screen shows that judging has ended, though nobody did anything" {
+  play(() => {
+    cast = Cast()
+    id = cast.ask(cast.ann, "Why?")
+    cast.reply(id)
+    wait(23h + 59m)
+    tab = cast.ann.open_tab(cast.address_of(id))
+    expect tab.is_visible("Give your verdict")
+    wait(65s)
+    expect tab.is_visible("Nobody judged it in time, so it didn't pass.")
+    expect tab.is_visible("Sent back") and not tab.is_visible("Give your verdict")
+  })
+}
+
+test "an asker rewords their question, and then withdraws it" {
+  play(() => {
+    cast = Cast()
+    address = cast.address_of(cast.ask(cast.ann, "Why?"))
+    expect not cast.bo.open_tab(address).is_visible("Withdraw")
+    tab = cast.ann.open_tab(address)
+    tab.click("Reword")
+    tab.type("Your question", "Why not?")
+    tab.type("Background (optional)", "See page 4.")
+    tab.click("Save question")
+    expect tab.is_visible("Why not?") and tab.is_visible("See page 4.")
+    tab.click("Withdraw")
+    tab.click("Withdraw it")
+    expect tab.is_visible("No questions yet")
   })
 }

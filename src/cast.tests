@@ -62,3 +62,5 @@ pub fn Cast.card_for(self, viewer: TestClient, id: Str) -> Card {
   cards = viewer.send(Server.board.cards(@meeting_id))
   copy (cards.first_where(card => card.subject.id == id) else panic("it isn't on the board"))
 }
+
+pub fn Cast.address_of(self, id: Str) -> Text { "/meetings/{@meeting_id}/questions/{id}" }

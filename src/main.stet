@@ -23,6 +23,8 @@ claim never uses private_rows.read_as except [
   state.State.rules,
   access.own_shares,
   access.inspect_holding,
+  access.own_finding,
+  access.missing_notes,
   access.reweigh_verdict,
 ]
 

@@ -6,6 +6,7 @@ import ./account_screen
 import ./board_screen
 import ./meetings_screen
 import ./people_screen
+import ./question_screen
 import ./register_screen
 import ./reset_screens
 import ./welcome { Welcome }

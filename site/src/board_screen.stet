@@ -14,12 +14,14 @@ import ./ranking { Order, ranked }
 table Filter | label: Str {
   everything | "All"
   mine       | "Backed by you"
+  to_judge   | "To judge"
 }
 
 fn Filter.keeps(self, card: Card) -> Bool {
   match self {
     :everything => true
     :mine => card.stake is not :onlooker
+    :to_judge => card.awaits_my_verdict
   }
 }
 
@@ -41,9 +43,16 @@ view BoardScreen(
   live cards = await Server.board.cards(meeting_id)
   live found = @cards.filter(card => mentions(card, @search))
   live shown = ranked(@found.filter(card => @show.keeps(card)), @order)
+  live to_judge = @cards.count(card => card.awaits_my_verdict)
   var is_asking = false
 
   <title>{@meeting.details.title}</title>
+  if @to_judge > 0 and @show is not :to_judge {
+    <div class="alert primary row">
+      <p>"{@to_judge.with_noun("reply is", "replies are")} waiting for your verdict."</p>
+      <button class="link" on.click={(@show, @search) = (:to_judge, "")}>"Show me"</button>
+    </div>
+  }
   <div class="row toolbar">
     if @meeting.my_shares is not none {
       <tabs.Tabs

@@ -2,6 +2,7 @@
 import calls
 import icons { Icon }
 import widgets/relative_time { RelativeTime }
+import ../../share/judging { Status }
 import ../../share/percent { percent }
 import ../../share/weight { Weight }
 import ../../src/board { Card, Standing }
@@ -14,8 +15,15 @@ pub view QuestionCard(card: Card, meeting: ListedMeeting) {
   <article class="card question is-{card.status.name}">
     <Backers card={card}/>
     <div class="about">
-      <h3>{card.subject.wording.text}</h3>
+      <h3>
+        <a href="/meetings/{meeting.id}/questions/{card.subject.id}">{card.subject.wording.text}</a>
+      </h3>
       <Byline card={card} register={meeting.register}/>
+      if card.awaits_my_verdict {
+        <a class="button small primary" href="/meetings/{meeting.id}/questions/{card.subject.id}">
+          "Judge the reply"
+        </a>
+      }
     </div>
     if card.latest is some(standing) {
       <Meters
@@ -77,3 +85,13 @@ pub view Byline(card: Card, register: Weight) {
     if card.stake is :backer and not card.may_back { <span>"You backed it"</span> }
   </p>
 }
+
+table tone(status: Status) -> Literal {
+  :returned     => "warning"
+  :waiting      => ""
+  :being_judged => "primary"
+  :unanswered   => "danger"
+  :answered     => "success"
+}
+
+pub view StatusBadge(status: Status) { <span class="badge {tone(status)}">{status.label}</span> }

@@ -2,7 +2,7 @@
 import editing { Draft }
 import widgets/dialog
 import widgets/toasts
-import ../../src/questions { Wording }
+import ../../src/questions { Subject, Wording }
 
 pub view AskDialog(meeting_id: Text, on.close) {
   var draft = Draft<Wording>.blank()
@@ -25,6 +25,28 @@ pub view AskDialog(meeting_id: Text, on.close) {
       <footer>
         <button type="button" on.click={on.close()}>"Cancel"</button>
         <button class="primary">"Post question"</button>
+      </footer>
+    </form>
+  </dialog.Dialog>
+}
+
+pub view RewordDialog(subject: Subject, on.close) {
+  var draft = Draft.of(subject.wording)
+
+  <dialog.Dialog aria-label="Reword your question" class="roomy" on.close={on.close()}>
+    <form
+      edits={edit @draft}
+      key={subject.id}
+      on.submit={
+        await Server.questions.reword(subject.id, form)
+        on.close()
+      }
+    >
+      <h2>"Reword your question"</h2>
+      <WordingFields wording={edit @draft}/>
+      <footer>
+        <button type="button" on.click={on.close()}>"Cancel"</button>
+        <button class="primary">"Save question"</button>
       </footer>
     </form>
   </dialog.Dialog>

@@ -1,0 +1,78 @@
+// One question, with its replies and how they were judged.
+import calls
+import icons { Icon }
+import router
+import widgets/dialog
+import ../../share/judging { Status }
+import ../../src/board { Card }
+import ../../src/meetings { ListedMeeting }
+import ../../src/questions
+import ./meeting_layout { InMeeting }
+import ./question_card { Backers, Byline, StatusBadge }
+import ./question_forms { RewordDialog }
+import ./reply_card { ReplyCard }
+
+view QuestionScreen(
+  meeting_id: Text,
+  id: Text,
+) at "/meetings/{meeting_id}/questions/{id}" in InMeeting {
+  live meeting = await Server.meetings.one(meeting_id)
+  live thread = await Server.board.thread(meeting_id, id)
+  live card = @thread.card
+
+  <title>{@card.subject.wording.text}</title>
+  <div class="thread">
+    <a class="back" href="/meetings/{meeting_id}">
+      <Icon name={icons.arrow_left}/> "All questions"
+    </a>
+    <article class="card question is-{@card.status.name}">
+      <Backers card={@card}/>
+      <div class="about">
+        <StatusBadge status={@card.status}/>
+        <h2>{@card.subject.wording.text}</h2>
+        if not @card.subject.wording.background.is_blank() {
+          <p class="prose">{@card.subject.wording.background}</p>
+        }
+        <Byline card={@card} register={@meeting.register}/>
+        if @card.may_change { <AskerButtons card={@card} meeting={@meeting}/> }
+      </div>
+    </article>
+    for reply in @thread.replies key reply.standing.number {
+      <ReplyCard card={@card} reply={reply}/>
+    }
+    if what_comes_next(@card.status) is some(next) { <p class="alert">{next}</p> }
+  </div>
+}
+
+table what_comes_next(status: Status) -> Str? {
+  :waiting    => "The company hasn't replied yet. Only those who back this question before it does can judge the reply."
+  :returned   => "This is back at the top of the secretary's list for one more reply, which the same backers will judge afresh."
+  :unanswered => "Neither reply satisfied the backers, so the report lists this question as not answered."
+  else        => none
+}
+
+view AskerButtons(card: Card, meeting: ListedMeeting) {
+  live decision = calls.deciding_on(card.subject)
+  var is_rewording = false
+
+  fn withdraw() {
+    if await dialog.confirm(
+      "Withdraw your question?",
+      accept: "Withdraw it",
+      is_destructive: true,
+    ) {
+      await Server.questions.withdraw(@decision.seen)
+      router.replace("/meetings/{meeting.id}")
+    }
+  }
+
+  <div class="row">
+    if meeting.takes_questions {
+      <button class="small" on.click={@is_rewording = true}>"Reword"</button>
+    }
+    <button class="small" on.click={await withdraw()}>"Withdraw"</button>
+  </div>
+  if @is_rewording {
+    <RewordDialog subject={card.subject} on.close={@is_rewording = false}/>
+  }
+}
