@@ -44,6 +44,7 @@ h1, h2, h3, hgroup p { overflow-wrap: anywhere }
 .question h3 a:hover { text-decoration: underline }
 .question .meters { width: 19rem }
 .about { display: grid; gap: .35rem; justify-items: start }
+.excerpt { display: -webkit-box; overflow: hidden; overflow-wrap: anywhere; -webkit-box-orient: vertical; -webkit-line-clamp: 2 }
 .byline { display: flex; flex-wrap: wrap; gap: 0 1rem; color: var(--muted-foreground); font-size: .85rem }
 .backers { display: grid; place-content: center; justify-items: center; gap: 0; width: 4.25rem; min-height: 4.25rem; padding: .25rem; border-radius: var(--radius); line-height: 1.2; text-align: center }
 .backers strong { font-size: 1.2rem; font-variant-numeric: tabular-nums }
@@ -58,12 +59,14 @@ button.backers:hover, button.backers.mine { border-color: var(--primary-text) }
 .thread .question { align-items: start; padding: 1.25rem }
 .thread .question h2 { font: 600 1.55rem/1.25 var(--font-heading) }
 .thread .about { gap: .6rem }
+.thread > .alert { max-width: none }
 .back { display: inline-flex; align-items: center; gap: .3rem; justify-self: start; text-decoration: none }
 .prose { max-width: 44rem; line-height: 1.6; white-space: pre-wrap; overflow-wrap: anywhere }
 .reply { display: grid; grid-template-columns: minmax(0, 1fr) 22rem; gap: 1.25rem 2rem }
 .reply > .stack { --gap: .75rem; align-content: start }
 .reply .prose { font: 1.12rem/1.55 var(--font-heading) }
-.reply aside { padding: 1rem; border-radius: var(--radius); background: var(--muted) }
+.reply aside { align-self: start; padding: 1rem; border-radius: var(--radius); background: var(--muted) }
+.reply h4 { padding-top: .5rem }
 .notes { display: grid; gap: .5rem; max-height: 20rem; overflow-y: auto; padding: 0; list-style: none }
 .notes li { padding: .1rem .8rem; border-inline-start: 3px solid var(--warning); white-space: pre-wrap; overflow-wrap: anywhere }
 .verdict { grid-column: 1 / -1; max-width: none; padding-top: 1.25rem; border-top: 1px solid var(--border) }
@@ -71,6 +74,16 @@ button.backers:hover, button.backers.mine { border-color: var(--primary-text) }
 .choices { display: flex; flex-wrap: wrap; gap: .75rem; margin-top: .5rem }
 .choices label { flex: 0 1 16rem; padding: .8rem 1rem; border: 1px solid var(--input); border-radius: var(--radius); font-weight: 600; cursor: pointer }
 .choices label:has(:checked) { border-color: var(--primary-text); background: var(--selected) }
+
+/* The secretary's list */
+.desk { align-items: start }
+.desk > button, .desk .about { align-self: center }
+.desk .work { grid-column: 2 / -1 }
+.desk .reply { margin: 0; padding: 1rem 0 0; border-width: 1px 0 0; border-radius: 0; box-shadow: none }
+.desk .reply h3 { font: 700 1rem var(--font-sans) }
+.desk .reply .meters { width: auto }
+.reply-form { max-width: none; gap: .75rem }
+.reply-form textarea { min-height: 7rem }
 
 /* A meter's upright line marks half. */
 .meters { display: grid; gap: .55rem; align-content: start }
@@ -92,6 +105,7 @@ button.backers:hover, button.backers.mine { border-color: var(--primary-text) }
   .question { grid-template-columns: 4.25rem minmax(0, 1fr); align-items: start; column-gap: .9rem }
   .question .meters { grid-column: 1 / -1; width: auto }
   .reply { grid-template-columns: minmax(0, 1fr) }
+  .desk .work, .desk > button { grid-column: 1 / -1 }
   .choices label { flex-grow: 1 }
 }
 

@@ -68,6 +68,7 @@ fn set_up_users(name: Str) -> Customer {
       "/_calls/people/*",
       "/_calls/register/*",
       "/_calls/replies/publish",
+      "/_calls/board/desk",
       "/_calls/meetings/* except /_calls/meetings/list /_calls/meetings/one",
     ],
     refused: [

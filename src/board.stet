@@ -105,3 +105,11 @@ export query thread(user: User, db: State, now: Now, meeting_id: Text, id: Text)
 
   thread_of(db, user, now, id, question)
 }
+
+// The questions that the secretary owes a reply, oldest first.
+export query desk(user: User, db: State, now: Now, meeting_id: Text) -> List<Thread> {
+  access.permit(user, :reply)
+  access.questions(db, user, meeting_id)
+    .filter(((id, _)) => db.status(id, now).reply_due() is not none)
+    .map(((id, question)) => thread_of(db, user, now, id, question))
+}

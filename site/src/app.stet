@@ -4,6 +4,7 @@ import site
 import ./layout { Layout }
 import ./account_screen
 import ./board_screen
+import ./desk_screen
 import ./meetings_screen
 import ./people_screen
 import ./question_screen

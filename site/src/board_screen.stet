@@ -9,7 +9,7 @@ import ./layout { Empty }
 import ./meeting_layout { InMeeting }
 import ./question_card { QuestionCard }
 import ./question_forms { AskDialog }
-import ./ranking { Order, ranked }
+import ./ranking { Order, OrderSelect, rank }
 
 table Filter | label: Str {
   everything | "All"
@@ -42,7 +42,7 @@ view BoardScreen(
   live meeting = await Server.meetings.one(meeting_id)
   live cards = await Server.board.cards(meeting_id)
   live found = @cards.filter(card => mentions(card, @search))
-  live shown = ranked(@found.filter(card => @show.keeps(card)), @order)
+  live shown = @found.filter(card => @show.keeps(card)).sorted_by(card => rank(card, @order))
   live to_judge = @cards.count(card => card.awaits_my_verdict)
   var is_asking = false
 
@@ -68,9 +68,7 @@ view BoardScreen(
       </tabs.Tabs>
     }
     <input type="search" aria-label="Search" placeholder="Search questions" value={edit @search}/>
-    <select aria-label="Order" value={edit @order}>
-      for choice in Order.all { <option value={choice.name}>{choice.label}</option> }
-    </select>
+    <OrderSelect order={edit @order}/>
     if @meeting.my_shares is not none and @meeting.takes_questions {
       <button class="primary end" on.click={@is_asking = true}>
         <Icon name={icons.plus}/>

@@ -18,6 +18,11 @@ pub view InMeeting(meeting_id: Text, children: view()) at "/meetings/{meeting_id
     <Facts meeting={@meeting}/>
   </header>
   <nav class="sections" aria-label="This meeting">
+    if @me.duties.has(:reply) {
+      <a href="/meetings/{meeting_id}/desk" aria-current={if section() == "desk" { "page" }}>
+        "Your list"
+      </a>
+    }
     <a href="/meetings/{meeting_id}" aria-current={if section() == "questions" { "page" }}>
       "Questions"
     </a>

@@ -9,15 +9,20 @@ import ./meeting_form { MeetingEditor, NewMeeting }
 
 // Most people have one meeting in mind, which is the latest.
 view Home() at "/" in Shell {
+  live me = await Server.account.me()
   live all = await Server.meetings.list()
 
-  task go_on {
-    if @all.first() is some(latest) {
-      router.replace("/meetings/{latest.id}")
-    } else {
-      router.replace("/meetings")
-    }
+  task go_on { router.replace(first_screen(@me, @all)) }
+}
+
+fn first_screen(me: account.Me, all: [ListedMeeting]) -> Href {
+  latest = all.first() else return "/meetings"
+  if me.duties.has(:reply) { return "/meetings/{latest.id}/desk" }
+  if me.duties.has(:keep_register) and not latest.has_started {
+    return "/meetings/{latest.id}/register"
   }
+
+  "/meetings/{latest.id}"
 }
 
 view MeetingsScreen() at "/meetings" in Shell {

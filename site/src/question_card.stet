@@ -18,6 +18,9 @@ pub view QuestionCard(card: Card, meeting: ListedMeeting) {
       <h3>
         <a href="/meetings/{meeting.id}/questions/{card.subject.id}">{card.subject.wording.text}</a>
       </h3>
+      if not card.subject.wording.background.is_blank() {
+        <p class="excerpt">{card.subject.wording.background}</p>
+      }
       <Byline card={card} register={meeting.register}/>
       if card.awaits_my_verdict {
         <a class="button small primary" href="/meetings/{meeting.id}/questions/{card.subject.id}">

@@ -11,6 +11,7 @@ import ./meeting_layout { InMeeting }
 import ./question_card { Backers, Byline, StatusBadge }
 import ./question_forms { RewordDialog }
 import ./reply_card { ReplyCard }
+import ./reply_form { ReplyForm }
 
 view QuestionScreen(
   meeting_id: Text,
@@ -40,7 +41,15 @@ view QuestionScreen(
     for reply in @thread.replies key reply.standing.number {
       <ReplyCard card={@card} reply={reply}/>
     }
-    if what_comes_next(@card.status) is some(next) { <p class="alert">{next}</p> }
+    if @thread.may_reply {
+      <div class="card"><ReplyForm card={@card} number={@thread.replies.size + 1}/></div>
+    } else if what_comes_next(@card.status) is some(next) {
+      <p class="alert">{next}</p>
+    } else if @card.status is :being_judged and @card.stake is :onlooker {
+      <p class="alert">
+        "Only those who backed this question before the company replied can judge."
+      </p>
+    }
   </div>
 }
 

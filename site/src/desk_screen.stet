@@ -1,0 +1,62 @@
+// The secretary's list of questions to reply to, with those that were sent back at the top.
+import icons
+import ../../src/board { Thread }
+import ../../src/meetings { ListedMeeting }
+import ./layout { Empty }
+import ./meeting_layout { InMeeting }
+import ./question_card { Backers, Byline, StatusBadge }
+import ./ranking { Order, OrderSelect, rank }
+import ./reply_card { ReplyCard }
+import ./reply_form { ReplyForm }
+
+view DeskScreen(
+  meeting_id: Text,
+  edit order: Order = :people,
+) at "/meetings/{meeting_id}/desk" in InMeeting {
+  live meeting = await Server.meetings.one(meeting_id)
+  live due = await Server.board.desk(meeting_id)
+  live sent_back = @due.count(thread => thread.card.status is :returned)
+
+  <title>"Your list"</title>
+  if @due.is_empty() {
+    <Empty icon={icons.inbox} title="Nothing to reply to">
+      "New questions arrive here, and so does any whose reply fails by people or by shares."
+    </Empty>
+  } else {
+    <div class="row toolbar">
+      <p class="summary">
+        "{@sent_back} sent back, {@due.size - @sent_back} waiting for a first reply"
+      </p>
+      <div class="end"><OrderSelect order={edit @order}/></div>
+    </div>
+  }
+  for thread in @due.sorted_by(it => rank(it.card, @order)) key thread.card.subject.id {
+    <DeskItem thread={thread} meeting={@meeting}/>
+  }
+}
+
+view DeskItem(thread: Thread, meeting: ListedMeeting) {
+  live card = thread.card
+  live wording = @card.subject.wording
+  var is_writing = false
+
+  <article class="card question desk is-{@card.status.name}">
+    <Backers card={@card}/>
+    <div class="about">
+      if @card.status is :returned { <StatusBadge status={@card.status}/> }
+      <h3><a href="/meetings/{meeting.id}/questions/{@card.subject.id}">{@wording.text}</a></h3>
+      if not @wording.background.is_blank() { <p class="prose">{@wording.background}</p> }
+      <Byline card={@card} register={meeting.register}/>
+    </div>
+    if @card.status is :waiting and not @is_writing {
+      <button aria-label="Reply to {@wording.text}" on.click={@is_writing = true}>"Reply"</button>
+    } else {
+      <div class="stack work">
+        for reply in thread.replies key reply.standing.number {
+          <ReplyCard card={@card} reply={reply}/>
+        }
+        <ReplyForm card={@card} number={thread.replies.size + 1}/>
+      </div>
+    }
+  </article>
+}
