@@ -6,6 +6,10 @@ pub data Tally { yes: Weight = Weight {}, no: Weight = Weight {} }
 
 pub fn Tally.judges(self) -> Int { @yes.people + @no.people }
 
+pub fn Tally.plus(self, other: Tally) -> Tally {
+  Tally { yes: @yes.plus(other.yes), no: @no.plus(other.no) }
+}
+
 pub fn Tally.passes_by_people(self) -> Bool {
   claim result == (2 * @yes.people > @yes.people + @no.people)
 
@@ -18,7 +22,11 @@ pub fn Tally.passes_by_shares(self) -> Bool {
   @yes.shares > @no.shares
 }
 
-pub type Outcome = being_judged | passed | failed
+pub table Outcome | label: Str {
+  being_judged    | "Being judged"
+  passed          | "Passed"
+  failed          | "Failed"
+}
 
 // Judging ends at `ends_at`, or as soon as every backer has judged.
 pub fn Tally.outcome(self, backers: Int, ends_at: Moment, now: Moment) -> Outcome {

@@ -38,7 +38,7 @@ h1, h2, h3, hgroup p { overflow-wrap: anywhere }
 .group + .group { margin-top: 1.75rem }
 .group > h2 { font-size: .95rem }
 .question { display: grid; grid-template-columns: 4.25rem minmax(0, 1fr) auto; align-items: center; gap: 1rem 1.25rem; padding: 1rem }
-.question.is-returned { border-color: var(--warning); box-shadow: inset 4px 0 var(--warning) }
+.question.is-returned { border-color: var(--tone); box-shadow: inset 4px 0 var(--tone) }
 .question h3 { font: 600 1.2rem/1.3 var(--font-heading) }
 .question h3 a { color: inherit; text-decoration: none }
 .question h3 a:hover { text-decoration: underline }
@@ -85,6 +85,20 @@ button.backers:hover, button.backers.mine { border-color: var(--primary-text) }
 .reply-form { max-width: none; gap: .75rem }
 .reply-form textarea { min-height: 7rem }
 
+/* The report */
+.overview { display: grid; grid-template-columns: minmax(0, 3fr) minmax(0, 2fr); gap: 1rem }
+.headline { font: 600 1.7rem/1.2 var(--font-heading) }
+.outcomes { display: flex; gap: 3px; height: 1.75rem; overflow: hidden; border-radius: var(--radius) }
+.outcomes span, .legend li::before { background: var(--tone); print-color-adjust: exact }
+.legend { display: flex; flex-wrap: wrap; gap: .4rem 1rem; margin: 0; padding: 0; list-style: none; font-size: .85rem }
+.legend li { margin: 0 }
+.legend li::before { content: ""; display: inline-block; width: .65rem; height: .65rem; margin-inline-end: .4rem; border-radius: 2px }
+.is-answered { --tone: var(--success) }
+.is-being_judged { --tone: var(--primary-text) }
+.is-waiting { --tone: var(--input) }
+.is-returned { --tone: #d9941c }
+.is-unanswered { --tone: var(--destructive) }
+
 /* A meter's upright line marks half. */
 .meters { display: grid; gap: .55rem; align-content: start }
 .meters p, .about > *, .question > * { margin: 0 }
@@ -104,13 +118,15 @@ button.backers:hover, button.backers.mine { border-color: var(--primary-text) }
 @media (max-width: 50rem) {
   .question { grid-template-columns: 4.25rem minmax(0, 1fr); align-items: start; column-gap: .9rem }
   .question .meters { grid-column: 1 / -1; width: auto }
-  .reply { grid-template-columns: minmax(0, 1fr) }
+  .reply, .overview { grid-template-columns: minmax(0, 1fr) }
   .desk .work, .desk > button { grid-column: 1 / -1 }
   .choices label { flex-grow: 1 }
 }
 
 /* Tables */
 .two-lines small { display: block; color: var(--muted-foreground); font-weight: 400 }
+td.wrap a { display: block; padding-block: .4rem; color: inherit; text-decoration: none }
+td.wrap a:hover { text-decoration: underline }
 td dialog { white-space: normal; text-align: start }
 
 /* Forms */

@@ -40,7 +40,7 @@ pub data ShownReply {
 // A question with its replies, oldest first.
 pub data Thread { card: Card, replies: List<ShownReply>, may_reply: Bool }
 
-fn card(db: State, user: User, now: Moment, id: Str, question: Question) -> Card {
+pub fn card(db: State, user: User, now: Moment, id: Str, question: Question) -> Card {
   number = db.latest_reply(id)
   Card {
     subject: Subject(id, question),
@@ -84,7 +84,7 @@ fn shown_reply(db: State, user: User, now: Moment, id: Str, number: Int) -> Show
   }
 }
 
-fn thread_of(db: State, user: User, now: Moment, id: Str, question: Question) -> Thread {
+pub fn thread_of(db: State, user: User, now: Moment, id: Str, question: Question) -> Thread {
   Thread {
     card: card(db, user, now, id, question),
     replies: [1, 2].filter_map(number => shown_reply(db, user, now, id, number)),

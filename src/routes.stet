@@ -1,6 +1,7 @@
 // The server's routes.
 import server/backend
 import server/http
+import server/verbs { Verbs }
 import ./account
 import ./account_mail
 import ./board
@@ -9,6 +10,7 @@ import ./people
 import ./questions
 import ./register
 import ./replies
+import ./report
 import ./reset
 import ./state { database }
 
@@ -28,6 +30,8 @@ pub fn add(edit router: backend.Router) {
   questions.add_routes(edit router)
   register.add_routes(edit router)
   replies.add_routes(edit router)
+  report.add_routes(edit router)
+  router.read("GET /reports/:meeting_id", report.download)
   reset.add_routes(edit router)
   backend.add_sign_out(edit router, database)
   router.background(() => account_mail.send_codes(database))

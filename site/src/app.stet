@@ -9,6 +9,7 @@ import ./meetings_screen
 import ./people_screen
 import ./question_screen
 import ./register_screen
+import ./report_screen
 import ./reset_screens
 import ./welcome { Welcome }
 

@@ -19,27 +19,21 @@ pub view InMeeting(meeting_id: Text, children: view()) at "/meetings/{meeting_id
   </header>
   <nav class="sections" aria-label="This meeting">
     if @me.duties.has(:reply) {
-      <a href="/meetings/{meeting_id}/desk" aria-current={if section() == "desk" { "page" }}>
-        "Your list"
-      </a>
+      <a href="/meetings/{meeting_id}/desk" aria-current={current("desk")}>"Your list"</a>
     }
-    <a href="/meetings/{meeting_id}" aria-current={if section() == "questions" { "page" }}>
-      "Questions"
-    </a>
     if @me.duties.has(:keep_register) {
-      <a
-        href="/meetings/{meeting_id}/register"
-        aria-current={if section() == "register" { "page" }}
-      >
-        "Register"
-      </a>
+      <a href="/meetings/{meeting_id}/register" aria-current={current("register")}>"Register"</a>
     }
+    <a href="/meetings/{meeting_id}" aria-current={current("questions")}>"Questions"</a>
+    <a href="/meetings/{meeting_id}/report" aria-current={current("report")}>"Report"</a>
   </nav>
   children()
 }
 
-// The part of the address that follows the meeting's id.
-fn section() -> Text { router.segments().get(2) else "questions" }
+// A section is named by the part of the address that follows the meeting's id.
+fn current(section: Str) -> Literal? {
+  if (router.segments().get(2) else "questions") == section { "page" } else { none }
+}
 
 view Facts(meeting: ListedMeeting) {
   <dl class="facts">

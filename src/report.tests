@@ -1,0 +1,62 @@
+import csv
+import test_tabs { css }
+import server/scenarios { anonymous }
+import ./account { joined }
+import ./board { ask_one_of_each }
+import ./cast { Cast }
+import ./main { play }
+
+with scenarios
+
+test "the report counts each status, and adds up only the replies whose judging is over"
+    with test_tabs {
+  play(() => {
+    cast = Cast()
+    tab = cast.cy.open_tab("/meetings/{cast.meeting_id}/report")
+    expect tab.is_visible("Nothing to report yet")
+    ask_one_of_each(cast)
+    tab.reload()
+    expect tab.texts(css(".headline")) == ["1 of 7 questions answered"]
+    expect tab.texts(css(".legend li"))
+      == ["1 Answered", "1 Being judged", "3 Waiting for a reply", "1 Sent back", "1 Not answered"]
+    expect tab.attribute(css(".outcomes .is-waiting"), "style") == "flex-grow: 3;"
+
+    // The dividend had 3 of 4 people and 4,700 of 5,000 shares, and the bonus 2 of 3 and 300 of
+    // 4,700. The auditor had 0 of 2 and 0 of 300, and then 1 of 2 and 200 of 300.
+    expect tab.texts(css(".overall .meter p"))
+      == ["By people 6 of 11 54.5%", "By shares 5,200 of 10,300 50.5%"]
+    expect tab.has_text(css(".overall"), "the 4 replies whose judging is over")
+    expect tab.texts(css("tbody td")).chunks(6).map(row => row.join(" | ")) == [
+      "Bonus? | Sent back | 3 | 1 | 66.7% | 6.4%",
+      "Climate? | Waiting for a reply | 2 | 0 | – | –",
+      "Wages? | Waiting for a reply | 2 | 0 | – | –",
+      "Buyback? | Waiting for a reply | 1 | 0 | – | –",
+      "Debt? | Being judged | 3 | 1 | 100% so far | 100% so far",
+      "Auditor? | Not answered | 2 | 2 | 50% | 66.7%",
+      "Dividend? | Answered | 4 | 1 | 75% | 94%",
+    ]
+    expect tab.texts(css("tbody strong.danger")) == ["6.4%", "50%"]
+  })
+}
+
+test "the spreadsheet has a row for each reply, and is only for those who may see the meeting"
+    with test_tabs {
+  play(() => {
+    cast = Cast()
+    id = cast.ask(cast.ann, "Why, and when?", backers: [cast.bo, cast.fund])
+    _ = cast.ask(cast.cy, "=1+1")
+    cast.reply(id)
+    cast.judge(id, yes: [cast.ann, cast.bo], no: [cast.fund])
+    cast.reply(id, "In May.")
+    address = cast.ann.open_tab("/meetings/{cast.meeting_id}/report")
+        .attribute("Download CSV", "href")
+      else ""
+    rows = csv.rows(cast.ann.get(address).body, ',') catch e { panic("{e}") }
+    expect rows[1..].map(row => row.join("|")) == [
+      "Why, and when?|ann|Being judged|3|4700|1|Because.|Failed|2|1|300|4400|The figures.",
+      "Why, and when?|ann|Being judged|3|4700|2|In May.|Being judged|0|0|0|0|",
+      "'=1+1|cy|Waiting for a reply|1|300||||||||",
+    ]
+    expect joined("mal").get(address).status() == 404 and anonymous().get(address).status() == 401
+  })
+}
