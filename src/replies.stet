@@ -4,6 +4,7 @@ import server/backend { Tx, User }
 import server/private_rows { Private }
 import ./access
 import ./questions { Subject }
+import ./reply_mail
 import ./state { Reply, State, Verdict }
 
 pub type ReplyText = state.ReplyText
@@ -31,6 +32,7 @@ export mutation publish(
   }
 
   db.replies.insert((id, number), reply)
+  reply_mail.call_backers(db, edit tx, id, number)
 }
 
 // This replaces any verdict that the user has given on the same reply.

@@ -10,6 +10,7 @@ import ./people
 import ./questions
 import ./register
 import ./replies
+import ./reply_mail
 import ./report
 import ./reset
 import ./state { database }
@@ -36,6 +37,7 @@ pub fn add(edit router: backend.Router) {
   backend.add_sign_out(edit router, database)
   router.background(() => account_mail.send_codes(database))
   router.background(() => account_mail.send_links(database))
+  router.background(() => reply_mail.send_calls())
 }
 
 // Says who sent each request.

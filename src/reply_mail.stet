@@ -1,0 +1,79 @@
+// The mail that asks a question's backers to judge a reply. Judging has a deadline, so they can't
+// be left to come across it.
+import error
+import json { Json }
+import smtp
+import server/backend { Tx }
+import server/jobs
+import server/mail
+import ./mail_settings
+import ./mail_settings { Mailer }
+import ./state { database, State }
+
+data Call { question_id: Text, number: Int, backer_id: Text }
+
+Call is Json { is_saved = true }
+
+data Calls {}
+
+Calls is jobs.Queue {
+  name = "calls_to_judge"
+  Value = Call
+}
+
+// Call this in the change that saves the reply.
+pub fn call_backers(db: State, edit tx: Tx, question_id: Str, number: Int) {
+  for (_, backer_id) in db.backings.all().under(question_id).keys() {
+    Calls {}.add(edit tx, question_id, Call { question_id, number, backer_id })
+  }
+}
+
+// Sends the mail until the server stops. account_mail.stet logs what's wrong with the settings.
+pub fn send_calls() {
+  (mailer, site_url) = (mail_settings.mailer(), mail_settings.site_url()) catch _ { return }
+  Calls {}.run_calls(database, :one_peer, job => send(mailer, site_url, job.value))
+}
+
+// If this fails, it's called again later, by when there may be nothing left to judge.
+fn send(mailer: Mailer, site_url: Href, call: Call) {
+  db = database.state()
+  if db.outcome(call.question_id, call.number, Clock.now()) != some(:being_judged) { return }
+  if db.verdicts.has((call.question_id, call.number, call.backer_id)) { return }
+  backer = database.members().get(call.backer_id) else return
+  if backer.disabled { return }
+
+  address =
+    smtp.Address.parse_international(backer.name) else fail jobs.give_up(error.other("bad address"))
+  message = smtp.Mail {
+    sender: smtp.Mailbox { name: "", address: mailer.sender },
+    to: [smtp.Mailbox { name: "", address }],
+    subject: "Did that answer it? The company has replied",
+    text: letter(db, site_url, call) else panic("a reply's question and meeting stay"),
+  }
+
+  with mail.Transport = mailer.relay { jobs.require_sent(mail.try_send("", message)) }
+}
+
+fn letter(db: State, site_url: Href, call: Call) -> Text? {
+  question = try db.questions.get(call.question_id)
+  company = (try db.meetings.get(question.meeting_id)).company
+  reply = try db.replies.get((call.question_id, call.number))
+  link: Href = "{site_url}/meetings/{question.meeting_id}/questions/{call.question_id}"
+  again = if call.number == 1 { "" } else { " again" }
+  """
+    {company} has replied{again} to a question that you backed:
+
+    {question.text}
+
+    Read the reply, and say whether it answered the question, by {in_utc(reply.judging_ends_at)}:
+
+    {link}
+
+    """
+}
+
+// The server doesn't know the reader's time zone.
+fn in_utc(moment: Moment) -> Text {
+  stamp = "{moment}"
+  "{stamp[11..16]} UTC on {stamp[..10]}"
+}
