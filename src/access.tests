@@ -1,12 +1,12 @@
 import server/access_test { Customer }
-import server/scenarios { anonymous }
+import server/scenarios { TestClient, anonymous }
 import server/two_worlds
 import ./account { joined, signed_in }
 import ./main { play }
 import ./meetings { annual_meeting, Details }
 import ./people { invited }
 import ./questions { Subject, Wording }
-import ./register { entry }
+import ./register { csv_file, entry }
 import ./replies
 
 // This fails if a user can see or change what's another's, or use what's only for staff. It finds
@@ -31,7 +31,14 @@ test "only an admin can tell what an invited person's email address is" with sce
       () => admin.post_call(Server.people.invite("Ann", "ann@example.com", :shareholder)),
       () => admin.post_call(Server.people.invite("Ann", "amy@example.com", :shareholder)),
     )
+    try_importing([bo, anonymous()], "none")
   })
+}
+
+// two_worlds can't make up a file, so a scene has its outsiders send one.
+fn try_importing(outsiders: [TestClient], meeting_id: Str) {
+  importing = Server.register.import_file(meeting_id, csv_file("Ann,ann@example.com,100"))
+  for outsider in outsiders { expect outsider.send(importing) fails _ }
 }
 
 // This is called for each of two users, on one server. If the test can't make an export work, it
@@ -47,6 +54,9 @@ fn set_up_users(name: Str) -> Customer {
     inspector.send(Server.register.enter(meeting_id, entry(holder, 100)))
   }
 
+  _ = inspector.send(
+    Server.register.import_file(meeting_id, csv_file("Jo,listed-{name}@example.com,5"))
+  )
   wording = Wording { text: "Why, {name}?" }
   id = user.send(Server.questions.ask(meeting_id, wording))
   _ = user.send(Server.questions.reword(id, calls.Edit.of(wording, Wording {

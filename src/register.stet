@@ -1,5 +1,6 @@
 // The register of a meeting's shareholders, which an inspector keeps until the meeting starts.
 import calls { Edit, Seen }
+import email { Email }
 import fields
 import server/backend { After, Now, Tx, User }
 import server/members
@@ -8,6 +9,7 @@ import server/private_rows { Private }
 import ./access
 import ./account
 import ./account_mail
+import ./register_file
 import ./reweigh
 import ./roles
 import ./state { database, Holding, State }
@@ -15,7 +17,7 @@ import ./state { database, Holding, State }
 pub type Shares = state.Shares
 
 // What an inspector enters for one shareholder.
-pub data Entry { name: state.Name, email: Text, shares: Shares }
+pub data Entry { name: state.Name, email: Email, shares: Shares }
 
 pub data Holder {
   key id: Text,
@@ -40,19 +42,19 @@ export query list(user: User, meeting_id: Text) -> Register {
   _ = access.meeting(db, user, meeting_id)
   var register = Register {}
   for member in database.members().list().items {
-    (id, email, name) = (member.id, member.name, account.name_of(db, member.id))
+    (id, name) = (member.id, account.name_of(db, member.id))
     if access.inspect_holding(db, user, meeting_id, id) is some(holding) {
       register.holders.push(Holder {
         id,
         name,
-        email,
+        email: member.name,
         shares: holding.shares,
         is_invited: member.invited,
         verified_by: account.name_of(db, holding.verified_by),
         verified_at: holding.verified_at,
       })
     } else if is_newcomer(db, member) {
-      register.newcomers.push(Newcomer { id, name, email })
+      register.newcomers.push(Newcomer { id, name, email: member.name })
     }
   }
 
@@ -81,13 +83,54 @@ NewHolder is backend.Change {
   }
 }
 
+// Enters everyone in a CSV file, or nobody if there's a mistake in it. Returns how many were new.
+export mutation import_file(
+  user: User,
+  meeting_id: Text,
+  file: calls.Upload<1_000_000>,
+) -> After<NewHolders, Int> {
+  access.permit(user, :keep_register)
+  account_mail.check_can_send()
+  After(NewHolders { meeting_id, rows: register_file.read(file.bytes) })
+}
+
+data NewHolders { meeting_id: Text, rows: List<register_file.Row> }
+
+NewHolders is backend.Change {
+  fn save(self, user: User, edit db: State, edit tx: Tx) -> Int {
+    access.check_register_is_open(db, user, tx.now, @meeting_id)
+    var added = 0
+    for row in @rows {
+      // Only this meeting's register changes.
+      invariant every key: (Text, Text) {
+        key.0 == @meeting_id or identical(db.holdings.row(key), (old db).holdings.row(key))
+      }
+
+      // So the same file can be imported again when it has grown.
+      if is_entered(db, user, tx, @meeting_id, row.entry) { continue }
+      add_holder(edit db, edit tx, @meeting_id, row.entry) catch calls.CallError(refusal) {
+        fail register_file.refusal_at(row.line, refusal.message)
+      }
+
+      added += 1
+    }
+
+    added
+  }
+}
+
+fn is_entered(db: State, user: User, tx: Tx, meeting_id: Str, entry: Entry) -> Bool {
+  member = tx.members.by_name("{entry.email}") else return false
+  access.inspect_holding(db, user, meeting_id, member.id)?.shares == entry.shares
+}
+
 fn add_holder(edit db: State, edit tx: Tx, meeting_id: Str, entry: Entry) {
-  email = entry.email.trim()
-  existing = tx.members.by_name(email)
+  address = "{entry.email}"
+  existing = tx.members.by_name(address)
   if existing is some(member) { check_may_be_added(db, meeting_id, member) }
   id = match existing {
     some(member) if not member.invited => copy member.id
-    else => invite(edit tx, email)
+    else => invite(edit tx, address)
   }
 
   // Others see the name that the inspector has verified, and not one that the person made up.
@@ -105,14 +148,17 @@ fn check_may_be_added(db: State, meeting_id: Str, member: members.Member) {
   }
 
   if db.holdings.has((meeting_id, member.id)) {
-    fail calls.invalid("{member.name} is already on the register.", field: "email")
+    fail calls.invalid(
+      "{member.name} is already on the register, where you can correct their shares.",
+      field: "email",
+    )
   }
 }
 
 // Mails a link for choosing a password, and returns the account's id. The link goes only to its
 // address, so an inspector can't use this to get into an account.
-fn invite(edit tx: Tx, email: Str) -> Text {
-  password_reset.invite(edit tx, email, members.allowed_by_app(), database).id
+fn invite(edit tx: Tx, address: Str) -> Text {
+  password_reset.invite(edit tx, address, members.allowed_by_app(), database).id
 }
 
 // An invitation lasts a week, so one may be needed after the register has closed.

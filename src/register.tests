@@ -7,7 +7,7 @@ import ./people { invited }
 import ./reset
 
 pub fn entry(name: Str, shares: Shares) -> Entry {
-  Entry { name, email: "{name}@example.com", shares }
+  Entry { name, email: Email.read("{name}@example.com") else panic("that's an address"), shares }
 }
 
 // Returns the inspector Ines, and the id of a meeting that she has set up.
@@ -82,11 +82,8 @@ test "nobody is entered twice, and those who run the meeting aren't entered at a
   play(() => {
     ((ines, id), _) = (new_meeting(), invited("sam", :secretary))
     ines.send(Server.register.enter(id, entry("ann", 5)))
-    expect ines.send(Server.register.enter(id, Entry {
-      ..entry("ann", 9),
-      email: " ANN@example.com",
-    })) fails e and e.message == "ann@example.com is already on the register."
-
+    expect ines.send(Server.register.enter(id, entry("ANN", 9))) fails e
+      and e.message.starts_with("ann@example.com is already on the register")
     for name in ["sam", "ines", "admin"] {
       expect ines.send(Server.register.enter(id, entry(name, 5))) fails e
         and e.message.contains("helps to run the meeting")
@@ -104,6 +101,7 @@ test "the register closes when the meeting starts, but an invitation can be sent
     ann = holder_named(ines, id, "ann")
     for call in [
       ines.new_call(Server.register.enter(id, entry("bo", 5))),
+      ines.new_call(Server.register.import_file(id, csv_file("Bo,bo@example.com,5"))),
       ines.new_call(Server.register.correct(id, ann.id, Edit.of(ann.shares, 500))),
       ines.new_call(Server.register.remove(id, ann.id, Seen.of(ann.shares))),
     ] {
@@ -124,5 +122,45 @@ test "an admin can't take someone off a register by withdrawing their invitation
     ines.send(Server.register.enter(id, entry("ann", 5)))
     withdrawing = Server.people.withdraw(holder_named(ines, id, "ann").id)
     expect signed_in("admin").send(withdrawing) fails e and e.message.contains("on a meeting's")
+  })
+}
+
+// ## Importing a file
+
+pub fn csv_file(lines: Str) -> calls.Upload<1_000_000> {
+  bytes = concat(["Name,Email,Shares\n", lines])
+  calls.Upload { client_file_name: "register.csv", client_content_type: "text/csv", bytes }
+}
+
+test "an inspector imports a file, which leaves out those who are already entered"
+    with scenarios, test_tabs {
+  play(() => {
+    (ines, id) = new_meeting()
+    ines.send(Server.register.enter(id, entry("ann", 5)))
+    (tab, since) = (ines.open_tab("/"), checkpoint())
+    tab.click("Import a file")
+    tab.add_file(
+      "register.csv",
+      "text/csv",
+      csv_file("ann,ann@example.com,5\nBo,bo@example.com,70\n").bytes,
+    )
+    tab.drop_files(css(".drop-zone"), ["register.csv"])
+    expect tab.is_visible("1 shareholder added.")
+    expect tab.texts(css("td.shares")) == ["70", "5"]
+    anonymous().send(Server.reset.set_password(mailed_code("bo", since), "a-password"))
+  })
+}
+
+test "a file with a mistake in it enters nobody and invites nobody" with scenarios {
+  play(() => {
+    (ines, id) = new_meeting()
+    ines.send(Server.register.enter(id, entry("ann", 5)))
+    (mistake, since) = (each("Ann,ann@example.com,6", "Ines,ines@example.com,6"), checkpoint())
+    expect ines.send(
+      Server.register.import_file(id, csv_file("Bo,bo@example.com,70\n{mistake}"))
+    ) fails e and e.message.starts_with("Line 3: ")
+    wait(1m)
+    expect ines.send(Server.register.list(id)).holders.size == 1
+    expect since.outgoing_calls("MAIL bo@example.com").is_empty()
   })
 }

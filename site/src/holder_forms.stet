@@ -1,8 +1,11 @@
 // The dialogs in which an inspector enters shares and corrects them.
 import editing { Draft }
+import uploads
 import widgets/dialog
+import widgets/toasts
 import ../../src/register { Holder }
 import ./layout { Field }
+import ./words { counted }
 
 pub view NewHolder(meeting_id: Text, name: Text = "", email: Text = "", on.close) {
   <dialog.Dialog aria-label="New shareholder" on.close={on.close()}>
@@ -30,6 +33,37 @@ pub view NewHolder(meeting_id: Text, name: Text = "", email: Text = "", on.close
         <button class="primary">"Add to the register"</button>
       </footer>
     </form>
+  </dialog.Dialog>
+}
+
+pub view ImportDialog(meeting_id: Text, on.close) {
+  action import_files(files: List<File>) {
+    queue if running
+
+    for file in files {
+      added = await uploads.send(file, () => await Server.register.import_file(meeting_id, file))
+        else return
+      toasts.show("{counted(added, "shareholder")} added.", kind: :success)
+    }
+
+    await on.close()
+  }
+
+  <dialog.Dialog aria-label="Import shareholders" on.close={on.close()}>
+    <div class="stack">
+      <h2>"Import shareholders"</h2>
+      <p>
+        "Save the register as a CSV file with the headings Name, Email and Shares. Anyone who has no account is emailed an invitation."
+      </p>
+      <uploads.DropZone class="empty" on.files={import_files(value)}>
+        <p>"Drop the file here, or"</p>
+        <uploads.FileButton accept=".csv,text/csv" multiple={false} on.files={import_files(value)}>
+          "Choose a file"
+        </uploads.FileButton>
+      </uploads.DropZone>
+      <uploads.UploadList/>
+      <div class="row"><button class="end" on.click={on.close()}>"Close"</button></div>
+    </div>
   </dialog.Dialog>
 }
 

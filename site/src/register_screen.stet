@@ -8,7 +8,7 @@ import widgets/menus
 import widgets/toasts
 import ../../src/meetings
 import ../../src/register { Holder, Newcomer }
-import ./holder_forms { NewHolder, SharesEditor }
+import ./holder_forms { ImportDialog, NewHolder, SharesEditor }
 import ./meeting_layout { InMeeting }
 
 view RegisterScreen(meeting_id: Text) at "/meetings/{meeting_id}/register" in InMeeting {
@@ -16,6 +16,7 @@ view RegisterScreen(meeting_id: Text) at "/meetings/{meeting_id}/register" in In
   live book = await Server.register.list(meeting_id)
   live is_open = not @meeting.has_started
   var is_adding = false
+  var is_importing = false
 
   <title>"Register"</title>
   <div class="row">
@@ -27,7 +28,11 @@ view RegisterScreen(meeting_id: Text) at "/meetings/{meeting_id}/register" in In
       }
     </p>
     if @is_open {
-      <button class="primary end" on.click={@is_adding = true}>
+      <button class="end" on.click={@is_importing = true}>
+        <Icon name={icons.upload}/>
+        "Import a file"
+      </button>
+      <button class="primary" on.click={@is_adding = true}>
         <Icon name={icons.plus}/>
         "Add a shareholder"
       </button>
@@ -44,6 +49,9 @@ view RegisterScreen(meeting_id: Text) at "/meetings/{meeting_id}/register" in In
     </div>
   }
   <Holders meeting_id={meeting_id} holders={@book.holders} is_open={@is_open}/>
+  if @is_importing {
+    <ImportDialog meeting_id={meeting_id} on.close={@is_importing = false}/>
+  }
   if @is_adding {
     <NewHolder meeting_id={meeting_id} on.close={@is_adding = false}/>
   }

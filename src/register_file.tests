@@ -1,0 +1,37 @@
+fn lines_of(file: Str) -> List<Text> {
+  read(file).map(row => "{row.line} {row.entry.name} {row.entry.email} {row.entry.shares}")
+}
+
+test "a file can have its columns in any order, others besides, and empty rows" {
+  file = "\u{feff}Shares;Account; EMAIL ;Name\r\n1,250;7;ann@example.com;Reyes, Ann\r\n;;;\r\n5;8; bo@example.com;Bo\r\n"
+  expect lines_of(file) == ["2 Reyes, Ann ann@example.com 1250", "4 Bo bo@example.com 5"]
+}
+
+test "shares that could be misread are refused" {
+  expect read_shares(each("", "0", "-5", "1.250", "12,5", "1,25,000", "1e3", "1000000000001"))
+    is none
+  expect read_shares("1,000,000,000,000") == 1_000_000_000_000
+}
+
+test "a mistake is reported with its line" {
+  for (line, problem) in [
+    (",bo@example.com,5", "The name needs"),
+    ("Bo,bo,5", "That isn't an email address"),
+    ("Bo,bo@example.com,five", "The shares need"),
+    ("Bo,bo@example.com,1,250", "It isn't a row of CSV"),
+    ("Bo,ANN@example.com,5", "ann@example.com is in the file twice"),
+  ] {
+    expect read("Name,Email,Shares\nAnn,ann@example.com,5\n{line}\n") fails e
+      and e.message.starts_with("Line 3: {problem}")
+  }
+}
+
+test "a file that isn't a register is refused" {
+  expect read(each("", "Ann,ann@example.com,5")) fails e and e.message.contains("the headings")
+  expect read("Name,Email,Shares\n") fails e and e.message.contains("no shareholders")
+  expect read([0x50, 0x4b, 0xff]) fails e and e.message.contains("as CSV UTF-8")
+}
+
+test "no file makes the reader panic" (rest: Text) {
+  _ = read("Name,Email,Shares\n{rest}") catch _ { return }
+}
