@@ -1,12 +1,15 @@
+import calls { Edit, Seen }
 import server/access_test { Customer }
-import server/scenarios { TestClient, anonymous }
+import server/request_search
+import server/scenarios { Reply, TestClient, anonymous }
 import server/two_worlds
 import ./account { joined, signed_in }
+import ./cast { Cast }
 import ./main { play }
 import ./meetings { annual_meeting, Details }
 import ./people { invited }
 import ./questions { Subject, Wording }
-import ./register { csv_file, entry }
+import ./register { csv_file, entry, holder_named }
 import ./replies
 
 // This fails if a user can see or change what's another's, or use what's only for staff. It finds
@@ -35,42 +38,85 @@ test "only an admin can tell what an invited person's email address is" with sce
   })
 }
 
+test "only an inspector can tell which of two shareholders has more shares" with scenarios {
+  set_time_limit(5m)
+  two_worlds.run(play, worlds => {
+    cast = Cast()
+    _ = cast.ask(cast.ann, "Why?")
+    outsiders = [copy cast.ann, copy cast.sam, signed_in("admin")]
+    _ = worlds.secretly_either(
+      owner: cast.ines,
+      outsiders: outsiders,
+      () => enter_two(cast, 10, 90),
+      () => enter_two(cast, 90, 10),
+    )
+    try_importing(outsiders, cast.meeting_id)
+  })
+}
+
+fn enter_two(cast: Cast, di_shares: Int, ed_shares: Int) -> Reply {
+  file = csv_file("Di,di@example.com,{di_shares}\nEd,ed@example.com,{ed_shares}")
+  cast.ines.post_call(Server.register.import_file(cast.meeting_id, file))
+}
+
+// The totals are public, so Bo is given a twin with as many shares.
+test "nobody can tell which of two equal shareholders backed a question, or wrote a note"
+    with scenarios {
+  set_time_limit(5m)
+  two_worlds.run(play, worlds => {
+    (cast, twin) = (Cast(), joined("twin"))
+    cast.ines.send(Server.register.enter(cast.meeting_id, entry("twin", 200)))
+    waiting = cast.ask(cast.ann, "How?")
+    replied = cast.ask(cast.ann, "Why?", backers: [cast.bo, twin])
+    cast.reply(replied)
+    outsiders = [copy cast.ann, copy cast.sam, copy cast.ines]
+    _ = worlds.secretly_either(
+      owner: cast.bo,
+      outsiders: outsiders,
+      () => take_part(cast, waiting, replied, cast.bo, twin),
+      () => take_part(cast, waiting, replied, twin, cast.bo),
+    )
+    try_importing(outsiders, "none")
+  })
+}
+
+fn take_part(
+  cast: Cast,
+  waiting: Str,
+  replied: Str,
+  first: TestClient,
+  second: TestClient,
+) -> Reply {
+  cast.back(first, waiting)
+  first.send(Server.replies.judge(replied, 1, :missing("A date.")))
+  second.post_call(Server.replies.judge(replied, 1, :missing("The cost.")))
+}
+
+test "no request breaks a rule or makes the server panic" (seed: request_search.Seed)
+    with scenarios {
+  set_time_limit(5m)
+  request_search.run(play, seed, set_up_users)
+}
+
 // two_worlds can't make up a file, so a scene has its outsiders send one.
 fn try_importing(outsiders: [TestClient], meeting_id: Str) {
   importing = Server.register.import_file(meeting_id, csv_file("Ann,ann@example.com,100"))
   for outsider in outsiders { expect outsider.send(importing) fails _ }
 }
 
-// This is called for each of two users, on one server. If the test can't make an export work, it
-// prints a line to add here.
+// This is called for each of two users, on one server, and gives each a meeting of their own. If a
+// test can't make an export work, it prints a line to add here.
 fn set_up_users(name: Str) -> Customer {
-  (user, signed_out, admin) = (joined(name), joined("old-{name}"), signed_in("admin"))
+  (user, neighbor, signed_out) = (joined(name), joined("neighbor-{name}"), joined("old-{name}"))
   expect signed_out.post("/_calls/sign_out", "").status() == 204
+  admin = signed_in("admin")
   (inspector, _) = invited("inspector-{name}", :inspector)
-  (leaver, leaver_id) = invited("left-{name}", :inspector)
-  meeting_id =
-    inspector.send(Server.meetings.add(Details { ..annual_meeting(), title: "{name}'s" }))
-  for holder in [Text(name), "invited-{name}"] {
-    inspector.send(Server.register.enter(meeting_id, entry(holder, 100)))
-  }
-
-  _ = inspector.send(
-    Server.register.import_file(meeting_id, csv_file("Jo,listed-{name}@example.com,5"))
-  )
-  wording = Wording { text: "Why, {name}?" }
-  id = user.send(Server.questions.ask(meeting_id, wording))
-  _ = user.send(Server.questions.reword(id, calls.Edit.of(wording, Wording {
-    text: "How, {name}?",
-  })))
-
-  (neighbor, _) = invited("neighbor-{name}")
-  inspector.send(Server.register.enter(meeting_id, entry("neighbor-{name}", 50)))
-  judged = Wording { text: "When, {name}?" }
-  subject = Subject { id: user.send(Server.questions.ask(meeting_id, judged)), wording: judged }
-  neighbor.send(Server.questions.set_backed(calls.Seen.of(subject), true))
   (secretary, _) = invited("secretary-{name}", :secretary)
-  secretary.send(Server.replies.publish(calls.Seen.of(subject), 1, "Soon, {name}."))
-  user.send(Server.replies.judge(subject.id, 1, :missing("A date for {name}.")))
+  (leaver, leaver_id) = invited("left-{name}", :inspector)
+
+  meeting_id = set_up_meeting(name, inspector)
+  set_up_questions(name, meeting_id, user, neighbor, secretary)
+  amend_register(name, meeting_id, inspector, admin)
   Customer {
     people: [user, neighbor],
     staff: [copy admin, copy inspector, copy secretary],
@@ -83,10 +129,49 @@ fn set_up_users(name: Str) -> Customer {
     ],
     refused: [
       (signed_out, "/_calls/account/me"),
-      (inspector, "/_calls/people/* /_calls/replies/*"),
+      (inspector, "/_calls/people/* /_calls/questions/* /_calls/replies/*"),
       (secretary, "/_calls/people/* /_calls/register/* /_calls/questions/* /_calls/replies/judge"),
-      (copy admin, "/_calls/register/* /_calls/replies/*"),
+      (copy admin, "/_calls/register/* /_calls/questions/* /_calls/replies/*"),
     ],
     leavers: [(leaver, admin.new_call(Server.people.set_disabled(leaver_id, true)))],
   }
+}
+
+fn set_up_meeting(name: Str, inspector: TestClient) -> Text {
+  id = inspector.send(Server.meetings.add(Details { ..annual_meeting(), title: "{name}'s" }))
+  for holder in [Text(name), "neighbor-{name}", "mistake-{name}"] {
+    inspector.send(Server.register.enter(id, entry(holder, 100)))
+  }
+
+  _ = inspector.send(Server.register.import_file(id, csv_file("Jo,listed-{name}@example.com,5")))
+  inspector.send(Server.register.invite_again(id, holder_named(inspector, id, "Jo").id))
+  id
+}
+
+// Each of these only works once, so they come last.
+fn amend_register(name: Str, id: Str, inspector: TestClient, admin: TestClient) {
+  own = holder_named(inspector, id, name)
+  _ = inspector.send(Server.register.correct(id, own.id, Edit.of(own.shares, 50)))
+  mistake = holder_named(inspector, id, "mistake-{name}")
+  inspector.send(Server.register.remove(id, mistake.id, Seen.of(mistake.shares)))
+  admin.send(Server.people.withdraw(mistake.id))
+}
+
+// This leaves one question waiting, and one being judged.
+fn set_up_questions(
+  name: Str,
+  meeting_id: Str,
+  user: TestClient,
+  neighbor: TestClient,
+  secretary: TestClient,
+) {
+  first = Wording { text: "Why, {name}?" }
+  id = user.send(Server.questions.ask(meeting_id, first))
+  _ = user.send(Server.questions.reword(id, Edit.of(first, Wording { text: "How, {name}?" })))
+
+  second = Wording { text: "When, {name}?" }
+  subject = Subject { id: user.send(Server.questions.ask(meeting_id, second)), wording: second }
+  neighbor.send(Server.questions.set_backed(Seen.of(subject), true))
+  secretary.send(Server.replies.publish(Seen.of(subject), 1, "Soon, {name}."))
+  user.send(Server.replies.judge(subject.id, 1, :missing("A date for {name}.")))
 }

@@ -1,0 +1,160 @@
+// What happens between people: races, screens that are out of date, lost replies and crashes.
+import calls { Seen }
+import tasks
+import test_tabs { css }
+import server/scenarios { becomes_true, kill, start, wait }
+import ../share/judging { Tally }
+import ../share/weight { Weight }
+import ./board
+import ./cast { Cast }
+import ./main { play }
+import ./people { invited }
+import ./questions
+import ./replies
+
+with scenarios
+
+test "of those who back a question as the reply goes out, just the ones who got in may judge" {
+  play(() => {
+    cast = Cast()
+    id = cast.ask(cast.ann, "Why?")
+    seen = Seen.of(cast.card(id).subject)
+    backers = [copy cast.bo, copy cast.cy, copy cast.fund]
+    simulate(only: [], () => {
+      got_in = tasks.map_index(backers.size + 1, i => {
+        if i == backers.size {
+          return cast.sam.post_call(Server.replies.publish(seen, 1, "Because.")).status() == 200
+        }
+
+        backers[i].post_call(Server.questions.set_backed(seen, true)).status() == 200
+      })
+
+      expect cast.card(id).status is :being_judged
+      for i, backer in backers { expect got_in[i] != (cast.judge(id, yes: [backer]) fails _) }
+    })
+  })
+}
+
+test "of two secretaries who reply at once, one is published and the other is told" {
+  play(() => {
+    (cast, (deputy, _)) = (Cast(), invited("dep", :secretary))
+    id = cast.ask(cast.ann, "Why?")
+    (seen, secretaries) = (Seen.of(cast.card(id).subject), [copy cast.sam, deputy])
+    simulate(only: [], () => {
+      sent = tasks.map_index(
+        2,
+        i => secretaries[i].post_call(Server.replies.publish(seen, 1, "No. {i}")),
+      )
+      winner = if sent[0].status() == 200 { 0 } else { 1 }
+      expect sent[1 - winner].contains("This reply has already been written.")
+      expect cast.ann.send(Server.board.thread(cast.meeting_id, id)).replies.map(it => it.text)
+        == ["No. {winner}"]
+    })
+  })
+}
+
+test "verdicts that arrive together are all counted" {
+  play(() => {
+    cast = Cast()
+    judges = [copy cast.ann, copy cast.bo, copy cast.cy, copy cast.fund]
+    id = cast.ask(cast.ann, "Why?", backers: judges[1..])
+    cast.reply(id)
+    simulate(only: [], () => {
+      _ = tasks.map_index(4, i => {
+        judges[i].post_call(
+          Server.replies.judge(id, 1, if i == 1 { :missing("All.") } else { :answered })
+        )
+      })
+
+      expect cast.card(id).latest?.tally
+        == Tally { yes: Weight { people: 3, shares: 4_800 }, no: Weight { people: 1, shares: 200 } }
+    })
+  })
+}
+
+test "a first reply that arrives late isn't taken for the second" {
+  play(() => {
+    cast = Cast()
+    id = cast.ask(cast.ann, "Why?")
+    late = Server.replies.publish(Seen.of(cast.card(id).subject), 1, "No comment.")
+    cast.reply(id)
+    cast.judge(id, no: [cast.ann])
+    expect cast.sam.send(late) fails e and e.message == "This reply has already been written."
+    expect cast.card(id).status is :returned
+  })
+}
+
+test "someone whose backing is overtaken by the reply is told why it didn't count" with test_tabs {
+  play(() => {
+    cast = Cast()
+    id = cast.ask(cast.ann, "Why?")
+    tab = cast.bo.open_tab("/")
+    tab.set_network(:late_request(2s))
+    tab.click("Back Why?")
+    cast.reply(id)
+    expect becomes_true(10s, () => tab.has_text(css("body"), "backers can no longer change"))
+    expect cast.card(id).backing.people == 1
+  })
+}
+
+test "a question is posted once, whatever the network does" with test_tabs {
+  play(() => {
+    cast = Cast()
+    tab = cast.ann.open_tab("/")
+    tab.click("Ask a question")
+    tab.type("Your question", "Why?")
+    tab.set_network(each(:lost_request(1), :lost_reply(1), :repeat(5s)))
+    tab.click("Post question")
+    wait(45s)
+    expect tab.texts(css(".question h3")) == ["Why?"] and not tab.is_visible("Post question")
+  })
+}
+
+test "a verdict that was being written is still there after a reload" with test_tabs {
+  play(() => {
+    cast = Cast()
+    id = cast.ask(cast.ann, "Why?")
+    cast.reply(id)
+    tab = cast.ann.open_tab(cast.address_of(id))
+    tab.click("No, it didn't")
+    tab.type("What was missing?", "A date.")
+    wait(2s)
+    tab.reload()
+    expect tab.value("What was missing?") == "A date."
+    tab.click("Give your verdict")
+    expect tab.texts(css(".notes li")) == ["A date."]
+  })
+}
+
+test "the deciding verdict is saved once, even if the server crashes or its disk fails" {
+  play(() => {
+    cast = Cast()
+    id = cast.ask(cast.ann, "Why?", backers: [cast.fund])
+    cast.reply(id)
+    cast.judge(id, yes: [cast.ann])
+    wait(30s)
+    (same_call, judging) = (
+      cast.fund.with_header("idempotency-key", "k1"),
+      Server.replies.judge(id, 1, :missing("All.")),
+    )
+    _ = simulate(() => same_call.post_call(judging))
+    same_call.send(judging)
+    expect cast.card(id).latest?.tally
+      == Tally { yes: Weight { people: 1, shares: 100 }, no: Weight { people: 1, shares: 4_400 } }
+  })
+}
+
+test "a deadline that passes while the server is down still ends the judging" {
+  play(() => {
+    cast = Cast()
+    id = cast.ask(cast.ann, "Why?", backers: [cast.bo, cast.fund])
+    cast.reply(id)
+    cast.judge(id, yes: [cast.ann, cast.bo])
+    kill()
+    wait(25h)
+    start([])
+    expect cast.card(id).status is :answered
+    expect cast.card(id).latest?.tally == Tally { yes: Weight { people: 2, shares: 300 } }
+    expect cast.judge(id, no: [cast.fund]) fails e and e.message == "Judging of this reply is over."
+  })
+}
