@@ -116,7 +116,7 @@ fn set_up_users(name: Str) -> Customer {
 
   meeting_id = set_up_meeting(name, inspector)
   set_up_questions(name, meeting_id, user, neighbor, secretary)
-  amend_register(name, meeting_id, inspector, admin)
+  amend_register(name, meeting_id, inspector)
   Customer {
     people: [user, neighbor],
     staff: [copy admin, copy inspector, copy secretary],
@@ -149,12 +149,11 @@ fn set_up_meeting(name: Str, inspector: TestClient) -> Text {
 }
 
 // Each of these only works once, so they come last.
-fn amend_register(name: Str, id: Str, inspector: TestClient, admin: TestClient) {
-  own = holder_named(inspector, id, name)
-  _ = inspector.send(Server.register.correct(id, own.id, Edit.of(own.shares, 50)))
+fn amend_register(name: Str, id: Str, inspector: TestClient) {
+  jo = holder_named(inspector, id, "Jo")
+  _ = inspector.send(Server.register.correct(id, jo.id, Edit.of(jo.shares, 50)))
   mistake = holder_named(inspector, id, "mistake-{name}")
   inspector.send(Server.register.remove(id, mistake.id, Seen.of(mistake.shares)))
-  admin.send(Server.people.withdraw(mistake.id))
 }
 
 // This leaves one question waiting, and one being judged.

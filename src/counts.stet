@@ -41,6 +41,15 @@ pub fn State.tally(self, question_id: Str, number: Int) -> Tally {
 
 // Returns none if that reply hasn't been written.
 pub fn State.outcome(self, question_id: Str, number: Int, now: Moment) -> Outcome? {
+  // The rules and the mutations both call this, so only its own claim would notice a mistake.
+  spec counted = @tally(question_id, number)
+  claim match @replies.row((question_id, number)) {
+    none => result is none
+    some(_) if number == 1 and @replies.row((question_id, 2)) is not none => result == some(:failed)
+    some(written) =>
+      result == counted.outcome(@backing_weight(question_id).people, written.judging_ends_at, now)
+  }
+
   reply = try @replies.get((question_id, number))
 
   // A first reply that has been replaced stays failed, even if the clock is set back.
@@ -50,6 +59,18 @@ pub fn State.outcome(self, question_id: Str, number: Int, now: Moment) -> Outcom
 }
 
 pub fn State.status(self, question_id: Str, now: Moment) -> Status {
+  // It's answered just when judging of its latest reply is over, and more than half of those who
+  // judged that reply said so, both by headcount and by shares.
+  spec number = if @replies.row((question_id, 2)) is none { 1 } else { 2 }
+  spec yes = @tally(question_id, number).yes
+  spec no = @tally(question_id, number).no
+  claim (result is :answered)
+    == (@replies.row((question_id, number)) is some(reply)
+      and (now >= reply.judging_ends_at
+        or yes.people + no.people >= @backing_weight(question_id).people)
+      and 2 * yes.people > yes.people + no.people
+      and 2 * yes.shares > yes.shares + no.shares)
+
   judging.status(@outcome(question_id, 1, now), @outcome(question_id, 2, now))
 }
 
