@@ -1,0 +1,124 @@
+#!/usr/bin/env python3
+"""Runs a large meeting on the built server: 200 questions, and then the largest register file that
+it takes. The totals have to come out right, with no call refused for taking too long."""
+
+import json
+import os
+import re
+import subprocess
+import time
+import urllib.error
+import urllib.request
+import uuid
+
+URL = os.environ["URL"]
+QUESTIONS = 200
+LARGEST_FILE = 1_000_000
+
+
+class Person:
+    def __init__(self):
+        self.opener = urllib.request.build_opener(urllib.request.HTTPCookieProcessor())
+
+    def post(self, export, body, content_type):
+        headers = {"Content-Type": content_type, "Idempotency-Key": str(uuid.uuid4()), "Origin": URL}
+        request = urllib.request.Request(f"{URL}/_calls/{export}", body, headers)
+        try:
+            return json.loads(self.opener.open(request, timeout=60).read() or "null")
+        except urllib.error.HTTPError as refusal:
+            raise SystemExit(f"{export} got {refusal.code}: {refusal.read().decode()}")
+
+    def call(self, export, **arguments):
+        return self.post(export, json.dumps(arguments).encode(), "application/json")
+
+    def import_file(self, meeting_id, text):
+        arguments = json.dumps({"meeting_id": meeting_id, "file": 1})
+        body = (
+            f'--part\r\ncontent-disposition: form-data; name="arguments"\r\n\r\n{arguments}\r\n'
+            '--part\r\ncontent-disposition: form-data; name="file"; filename="register.csv"\r\n'
+            f"content-type: text/csv\r\n\r\n{text}\r\n--part--\r\n"
+        )
+        return self.post("register/import_file", body.encode(), "multipart/form-data; boundary=part")
+
+
+def wait_for(find):
+    for _ in range(300):
+        if found := find():
+            return found
+        time.sleep(0.1)
+    raise SystemExit(f"gave up waiting for {find.__name__}")
+
+
+def healthy_server():
+    try:
+        return urllib.request.urlopen(f"{URL}/healthz", timeout=5).status == 200
+    except OSError:
+        return False
+
+
+def signed_in(name):
+    person = Person()
+    person.call("account/sign_in", email=f"{name}@example.com", password="a-password")
+    return person
+
+
+def accept_invitation(name):
+    def mailed_link():
+        with open("server.log") as log:
+            return re.search(rf"{name}@example\.com.*?/reset#([\w-]+)", log.read(), re.S)
+
+    Person().call("reset/set_password", code=wait_for(mailed_link)[1], password="a-password")
+    return signed_in(name)
+
+
+def largest_register():
+    """Returns the file and its number of shareholders. The nth of them has n shares."""
+    lines = ["Name,Email,Shares\n"]
+    size = len(lines[0])
+    while True:
+        number = len(lines)
+        line = f"Holder {number},holder{number}@example.com,{number}\n"
+        if size + len(line) > LARGEST_FILE:
+            return "".join(lines), number - 1
+        lines.append(line)
+        size += len(line)
+
+
+def timed(label, work):
+    start = time.monotonic()
+    result = work()
+    print(f"{label}: {time.monotonic() - start:.2f} s")
+    return result
+
+
+def run_meeting():
+    signed_in("admin").call("people/invite", name="Ines", email="ines@example.com", role="inspector")
+    ines = accept_invitation("ines")
+    far_off = "2100-01-01T00:00:00Z"
+    details = {"company": "Tern", "title": "AGM", "starts_at": far_off, "questions_close_at": far_off}
+    meeting_id = ines.call("meetings/add", details=details)
+    entry = {"name": "Ann", "email": "ann@example.com", "shares": 10**12}
+    ines.call("register/enter", meeting_id=meeting_id, entry=entry)
+    ann = accept_invitation("ann")
+    for number in range(QUESTIONS):
+        ann.call("questions/ask", meeting_id=meeting_id, wording={"text": f"Why {number}?"})
+
+    text, count = largest_register()
+    assert timed(f"importing {count}", lambda: ines.import_file(meeting_id, text)) == count
+    register = timed("the register", lambda: ines.call("register/list", meeting_id=meeting_id))
+    assert len(register["holders"]) == count + 1
+    cards = timed("the board", lambda: ann.call("board/cards", meeting_id=meeting_id))
+    assert len(cards) == QUESTIONS
+    totals = ann.call("meetings/one", id=meeting_id)["register"]
+    assert totals == {"people": count + 1, "shares": 10**12 + count * (count + 1) // 2}, totals
+
+
+settings = {"ADMIN_EMAIL": "admin@example.com", "ADMIN_PASSWORD": "a-password", "SMTP": "log"}
+with open("server.log", "w") as log:
+    server = subprocess.Popen([os.environ["PROGRAM"]], env=os.environ | settings, stdout=log, stderr=log)
+try:
+    wait_for(healthy_server)
+    run_meeting()
+finally:
+    server.kill()
+    server.wait()
