@@ -14,8 +14,15 @@ h1, h2, h3, hgroup p { overflow-wrap: anywhere }
 /* The frame */
 .brand { display: inline-flex; align-items: center; gap: .5rem; color: var(--primary-text); font: 700 1.25rem var(--font-heading); text-decoration: none }
 .brand svg { width: 1.5rem; height: 1.5rem }
+.places { --gap: .25rem; flex-wrap: nowrap; margin-inline-start: auto }
 .account { height: auto; text-align: start; line-height: 1.2 }
 .account small { display: block; color: var(--muted-foreground); font-weight: 400 }
+
+/* The list of meetings */
+.meeting > * { margin-block: 0 }
+.meeting h2 { font: 600 1.35rem var(--font-heading) }
+.meeting h2 a { text-decoration: none }
+.meeting h2 a:hover { text-decoration: underline }
 
 /* A meeting's heading and sections */
 .masthead { display: flex; flex-wrap: wrap; align-items: end; justify-content: space-between; gap: 1rem 3rem }
@@ -115,22 +122,16 @@ button.backers:hover, button.backers.mine { border-color: var(--primary-text) }
 .fill { height: 100%; border-radius: inherit; background: var(--tone) }
 .track::after { content: ""; position: absolute; inset: -.2rem auto -.2rem calc(50% - 1px); width: 2px; background: var(--foreground) }
 
-@media (max-width: 50rem) {
-  .question { grid-template-columns: 4.25rem minmax(0, 1fr); align-items: start; column-gap: .9rem }
-  .question .meters { grid-column: 1 / -1; width: auto }
-  .reply, .overview { grid-template-columns: minmax(0, 1fr) }
-  .desk .work, .desk > button { grid-column: 1 / -1 }
-  .choices label { flex-grow: 1 }
-}
-
 /* Tables */
 .two-lines small { display: block; color: var(--muted-foreground); font-weight: 400 }
 td.wrap a { display: block; padding-block: .4rem; color: inherit; text-decoration: none }
 td.wrap a:hover { text-decoration: underline }
+td .badge.beside { margin-inline-start: .3rem }
 td dialog { white-space: normal; text-align: start }
 
 /* Forms */
 dialog.roomy { width: 40rem }
+.uploads li { flex-direction: column; align-items: start }
 .slim { max-width: 28rem }
 form.one-line { display: grid; grid-template-columns: repeat(auto-fit, minmax(11rem, 1fr)); align-items: start; max-width: none }
 form.one-line > button { margin-top: 1.7rem }
@@ -148,3 +149,19 @@ form.one-line > .form-error { grid-column: 1 / -1 }
 .sign-in-again > .row { order: -1 }
 .sign-in-again::backdrop { background: var(--background) }
 fieldset[name=code] { display: contents }
+
+/* Phones */
+@media (max-width: 50rem) {
+  h1 { font-size: 1.6rem }
+  .brand { font-size: 1.05rem }
+  .account { padding-inline: .25rem }
+  .facts { display: grid; grid-template-columns: auto auto; gap: .4rem 1rem; width: 100%; font-size: .85rem }
+  form.one-line > button { margin-top: 0 }
+  .toolbar > .primary { flex-basis: 100% }
+  .thread .question h2 { font-size: 1.3rem }
+  .question { grid-template-columns: 4.25rem minmax(0, 1fr); align-items: start; column-gap: .9rem }
+  .question .meters { grid-column: 1 / -1; width: auto }
+  .reply, .overview { grid-template-columns: minmax(0, 1fr) }
+  .desk .work, .desk > button { grid-column: 1 / -1 }
+  .choices label { flex-grow: 1 }
+}

@@ -2,8 +2,12 @@ import test_tabs { css }
 import time
 import server/scenarios { wait }
 import ./account { joined, signed_in }
+import ./board
+import ./cast { Cast }
 import ./main { play }
 import ./people { invited }
+import ./questions { Wording }
+import ./register { entry }
 
 fn at(timestamp: Str) -> Moment { time.parse(timestamp) else panic("that isn't a timestamp") }
 
@@ -35,6 +39,7 @@ test "an inspector sets up a meeting, and is told of a time that has passed"
     tab.type("The meeting starts", "2027-03-10T10:00")
     tab.click("Save meeting")
     expect inspector.send(Server.meetings.list()).map(it => it.details) == [annual_meeting()]
+    expect tab.is_visible("Nobody is on the register yet.")
   })
 }
 
@@ -83,5 +88,37 @@ test "once a meeting has started, questions can be given longer but its start st
 
     extended = Edit.of(annual_meeting(), Details { ..annual_meeting(), questions_close_at: later })
     expect admin.send(Server.meetings.update(id, extended)).questions_close_at == later
+  })
+}
+
+test "an inspector changes a meeting, which doesn't cut short a reply that's being judged"
+    with scenarios, test_tabs {
+  play(() => {
+    cast = Cast()
+    id = cast.ask(cast.ann, "Why?")
+    cast.reply(id)
+    tab = cast.ines.open_tab("/meetings")
+    expect tab.is_visible("4 shareholders on the register")
+    tab.click("Edit Annual meeting 2027")
+    tab.type("Time to judge each reply", "hour")
+    tab.click("Save meeting")
+    later = cast.ask(cast.bo, "How?")
+    cast.reply(later)
+    wait(2h)
+    expect cast.card(id).status is :being_judged and cast.card(later).status is :returned
+  })
+}
+
+test "a holding is for one meeting, and opens no other" with scenarios {
+  play(() => {
+    cast = Cast()
+    other = cast.ines.send(Server.meetings.add(annual_meeting()))
+    cast.ines.send(Server.register.enter(other, entry("bo", 7)))
+    id = cast.bo.send(Server.questions.ask(other, Wording { text: "Why?" }))
+    expect cast.bo.send(Server.board.thread(other, id)).card.backing.shares == 7
+    expect cast.bo.send(Server.board.cards(cast.meeting_id)).is_empty()
+    expect cast.ann.send(Server.meetings.list()).map(it => it.id) == [cast.meeting_id]
+    expect cast.ann.send(Server.board.thread(each(copy other, copy cast.meeting_id), id)) fails e
+      and e.kind is :not_found
   })
 }

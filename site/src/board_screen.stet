@@ -98,6 +98,10 @@ view Groups(cards: List<Card>, meeting: meetings.ListedMeeting, is_filtered: Boo
     <Empty icon={icons.search} title="Nothing here">
       "No question fits that search or filter."
     </Empty>
+  } else if meeting.register.people == 0 {
+    <Empty icon={icons.users} title="Nobody is on the register yet">
+      "Questions can begin once an inspector has entered the shareholders. An admin invites the inspector, under People."
+    </Empty>
   } else if cards.is_empty() {
     <Empty icon={icons.messages_square} title="No questions yet">
       "Shareholders ask questions here and back the ones they care about. The backers then judge the company's reply."

@@ -1,7 +1,6 @@
 // What the screens share.
 import avatar { Avatar }
 import icons { Icon }
-import router
 import widgets/dialog
 import widgets/menus
 import widgets/toasts
@@ -34,37 +33,35 @@ pub view Shell(children: view()) in Layout {
   <div class="shell">
     <header>
       <Brand/>
-      <nav aria-label="Main">
-        <a href="/meetings" aria-current={if is_under("meetings") { "page" }}>
+
+      // A <nav> would become a bar along the bottom of a phone, which is too much for one link.
+      <div class="row places">
+        <a href="/meetings" class="button ghost" aria-label="Meetings">
           <Icon name={icons.calendar_days}/>
-          "Meetings"
+          <span class="wide-only">"Meetings"</span>
         </a>
         if @me.role is :admin {
-          <a href="/people" aria-current={if is_under("people") { "page" }}>
+          <a href="/people" class="button ghost" aria-label="People">
             <Icon name={icons.users}/>
-            "People"
+            <span class="wide-only">"People"</span>
           </a>
         }
-      </nav>
-      <AccountMenu me={@me}/>
+        <AccountMenu me={@me}/>
+      </div>
     </header>
     <main class="flow">children()</main>
   </div>
 }
 
-fn is_under(section: Str) -> Bool { router.segments().first() == section }
-
 view AccountMenu(me: account.Me) {
-  <div class="row">
-    <menus.Menu aria-label="Your account" class="ghost account">
-      view label() {
-        <Avatar name={me.name}/>
-        <span class="wide-only">{me.name} <small>{me.role.title}</small></span>
-      }
-      <menus.MenuLink href="/account">"Change password"</menus.MenuLink>
-      <menus.MenuItem on.click={Server.sign_out("/")}>"Sign out"</menus.MenuItem>
-    </menus.Menu>
-  </div>
+  <menus.Menu aria-label="Your account" class="ghost account">
+    view label() {
+      <Avatar name={me.name}/>
+      <span class="wide-only">{me.name} <small>{me.role.title}</small></span>
+    }
+    <menus.MenuLink href="/account">"Change password"</menus.MenuLink>
+    <menus.MenuItem on.click={Server.sign_out("/")}>"Sign out"</menus.MenuItem>
+  </menus.Menu>
 }
 
 pub view Brand() {

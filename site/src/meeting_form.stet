@@ -4,7 +4,7 @@ import widgets/dialog
 import ../../src/meetings { Details, JudgingPeriod, ListedMeeting }
 import ./layout { Field }
 
-pub view NewMeeting(on.close) {
+pub view NewMeeting(on.add: Text, on.close) {
   var draft = Draft<Details>.blank()
 
   <dialog.Dialog aria-label="New meeting" on.close={on.close()}>
@@ -12,8 +12,8 @@ pub view NewMeeting(on.close) {
       edits={edit @draft}
       key="new"
       on.submit={
-        _ = await Server.meetings.add(form)
-        on.close()
+        id = await Server.meetings.add(form)
+        on.add(id)
       }
     >
       <h2>"New meeting"</h2>

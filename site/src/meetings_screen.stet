@@ -6,23 +6,25 @@ import ../../src/account
 import ../../src/meetings { ListedMeeting }
 import ./layout { Empty, Shell }
 import ./meeting_form { MeetingEditor, NewMeeting }
+import ./words { counted }
 
 // Most people have one meeting in mind, which is the latest.
 view Home() at "/" in Shell {
   live me = await Server.account.me()
   live all = await Server.meetings.list()
 
-  task go_on { router.replace(first_screen(@me, @all)) }
+  task go_on {
+    latest = @all.first() else return router.replace("/meetings")
+    router.replace(first_screen(@me, latest.id, latest.has_started))
+  }
 }
 
-fn first_screen(me: account.Me, all: [ListedMeeting]) -> Href {
-  latest = all.first() else return "/meetings"
-  if me.duties.has(:reply) { return "/meetings/{latest.id}/desk" }
-  if me.duties.has(:keep_register) and not latest.has_started {
-    return "/meetings/{latest.id}/register"
-  }
+// Each person starts where their work is.
+fn first_screen(me: account.Me, id: Str, has_started: Bool) -> Href {
+  if me.duties.has(:reply) { return "/meetings/{id}/desk" }
+  if me.duties.has(:keep_register) and not has_started { return "/meetings/{id}/register" }
 
-  "/meetings/{latest.id}"
+  "/meetings/{id}"
 }
 
 view MeetingsScreen() at "/meetings" in Shell {
@@ -42,9 +44,14 @@ view MeetingsScreen() at "/meetings" in Shell {
   </header>
   if @all.is_empty() { <NoMeetings me={@me}/> }
   for meeting in @all {
-    <MeetingCard meeting={meeting} may_edit={@me.duties.has(:organize)}/>
+    <MeetingCard meeting={meeting} me={@me}/>
   }
-  if @is_adding { <NewMeeting on.close={@is_adding = false}/> }
+  if @is_adding {
+    <NewMeeting
+      on.add={router.push(first_screen(@me, value, has_started: false))}
+      on.close={@is_adding = false}
+    />
+  }
 }
 
 view NoMeetings(me: account.Me) {
@@ -59,18 +66,24 @@ view NoMeetings(me: account.Me) {
   }
 }
 
-view MeetingCard(meeting: ListedMeeting, may_edit: Bool) {
+view MeetingCard(meeting: ListedMeeting, me: account.Me) {
   var is_editing = false
 
   <article class="card row meeting">
     <hgroup>
-      <h2><a href="/meetings/{meeting.id}">{meeting.details.title}</a></h2>
+      <h2>
+        <a href={first_screen(me, meeting.id, meeting.has_started)}>{meeting.details.title}</a>
+      </h2>
       <p>"{meeting.details.company} · {locale.date_time(meeting.details.starts_at)}"</p>
+      <p>
+        "{counted(meeting.register.people, "shareholder")} on the register"
+        if meeting.my_shares is some(shares) { " · You hold {counted(shares, "share")}" }
+      </p>
     </hgroup>
-    <span class="badge end" class.primary={not meeting.has_started}>
-      if meeting.has_started { "Register closed" } else { "Upcoming" }
+    <span class="badge end" class.primary={meeting.takes_questions}>
+      if meeting.takes_questions { "Open for questions" } else { "Questions closed" }
     </span>
-    if may_edit {
+    if me.duties.has(:organize) {
       <button aria-label="Edit {meeting.details.title}" on.click={@is_editing = true}>
         "Edit"
       </button>

@@ -62,9 +62,9 @@ view InviteForm() {
 view PersonName(person: Person) {
   "{person.name} "
   if person.is_disabled {
-    <span class="badge danger">"Disabled"</span>
+    <span class="badge danger beside">"Disabled"</span>
   } else if person.is_invited {
-    <span class="badge">"Invited"</span>
+    <span class="badge beside">"Invited"</span>
   }
 }
 
