@@ -140,6 +140,10 @@ fn add_holder(edit db: State, edit tx: Tx, meeting_id: Str, entry: Entry) {
 }
 
 fn check_may_be_added(db: State, meeting_id: Str, member: members.Member) {
+  if member.disabled {
+    fail calls.invalid("An admin has disabled {member.name}'s account.", field: "email")
+  }
+
   if roles.with_rank(member.role) is not :shareholder {
     fail calls.invalid(
       "{member.name} helps to run the meeting, so can't take part as a shareholder.",
@@ -171,6 +175,7 @@ export mutation invite_again(
 ) {
   _ = access.holding(db, user, meeting_id, holder_id)
   member = tx.members.get(holder_id) else fail calls.not_found()
+  if member.disabled { fail calls.invalid("An admin has disabled their account.") }
   if not member.invited {
     fail calls.invalid("They've already accepted their invitation.")
   }

@@ -125,6 +125,20 @@ test "an admin can't take someone off a register by withdrawing their invitation
   })
 }
 
+test "an inspector is told if an account has been disabled" with scenarios {
+  play(() => {
+    (ines, id) = new_meeting()
+    ines.send(Server.register.enter(id, entry("ann", 5)))
+    ann_id = holder_named(ines, id, "ann").id
+    signed_in("admin").send(Server.people.set_disabled(ann_id, true))
+    next_year = ines.send(Server.meetings.add(annual_meeting()))
+    expect ines.send(Server.register.enter(next_year, entry("ann", 5))) fails e
+      and e.message == "An admin has disabled ann@example.com's account."
+    expect ines.send(Server.register.invite_again(id, ann_id)) fails e
+      and e.message.contains("disabled")
+  })
+}
+
 // ## Importing a file
 
 pub fn csv_file(lines: Str) -> calls.Upload<1_000_000> {

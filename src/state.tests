@@ -88,8 +88,12 @@ table role_of(user_id: Str) -> Role {
 }
 
 // Returns the name of the first rule that this edit of the sample breaks, or "" if it breaks none.
-fn broken_by(user_id: Str, on_day: Int = 1, make_edit: fn(edit State)) -> Text {
-  before = sample_state()
+fn broken_by(
+  user_id: Str,
+  on_day: Int = 1,
+  before: State = sample_state(),
+  make_edit: fn(edit State),
+) -> Text {
   var after = copy before, tx = saved_state.fake_tx(user_id, day(on_day), role_of(user_id).rank())
   make_edit(edit after)
   saved_state.run_rules(before, after, edit tx)
@@ -209,4 +213,13 @@ test "a verdict weighs what the register says, until judging is over" {
   })
 
   expect broken == if on_day == 1 { rule } else { "" }
+}
+
+test "a reply fixes its question, and can't be judged by its author" {
+  var replied = sample_state()
+  reply(edit replied, "lone", 1, author_id: "ann")
+  expect broken_by("ann", before: replied, db => reword(edit db, "lone"))
+    .contains("until others rely on it")
+  expect broken_by("ann", before: replied, db => judge(edit db, "lone", "ann", :answered))
+    .contains("only a question's backers judge")
 }
