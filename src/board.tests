@@ -107,6 +107,17 @@ test "the board can be searched, and narrowed to what one has backed" {
   })
 }
 
+test "once questions have closed, the board says so and offers only backing" {
+  play(() => {
+    cast = Cast()
+    _ = cast.ask(cast.ann, "Why?")
+    wait(219h)
+    tab = cast.bo.open_tab("/")
+    expect tab.is_visible("Questions closed") and not tab.is_visible("Ask a question")
+    expect tab.is_enabled("Back Why?")
+  })
+}
+
 // ## A question's own screen
 
 test "a backer is led to a reply, says what was missing, and changes their mind" {
@@ -176,6 +187,7 @@ test "an open screen shows that judging has ended, though nobody did anything" {
     wait(23h + 59m)
     tab = cast.ann.open_tab(cast.address_of(id))
     expect tab.is_visible("Give your verdict")
+    expect tab.has_text(css(".result"), "Judging ends Mar 2, 2027, 9:00")
     wait(65s)
     expect tab.is_visible("Nobody judged it in time, so it didn't pass.")
     expect tab.is_visible("Sent back") and not tab.is_visible("Give your verdict")

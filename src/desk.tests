@@ -23,19 +23,26 @@ test "the secretary's list has just what's owed a reply, with what was dodged on
 test "a question leaves the list with its reply, and comes back above a more popular one" {
   play(() => {
     cast = Cast()
-    _ = cast.ask(cast.fund, "How?", backers: [cast.bo, cast.cy])
     id = cast.ask(cast.ann, "Why?")
+    wait(1s)
+    _ = cast.ask(cast.fund, "How?", backers: [cast.bo, cast.cy])
     tab = cast.sam.open_tab("/")
     tab.click("Reply to Why?")
     tab.click("Publish reply to Why?")
     expect tab.is_visible("Write a reply of up to 5,000 characters.")
     tab.type("Your reply to Why?", "No comment.")
     tab.click("Publish reply to Why?")
+    expect tab.has_text(css("dialog"), "The question's 1 backer will be asked to judge it.")
     tab.click("Publish")
     expect tab.texts(css(".desk .about h3")) == ["How?"]
 
     cast.judge(id, no: [cast.ann])
     expect becomes_true(5s, () => tab.texts(css(".desk .about h3")) == ["Why?", "How?"])
+    for order in ["shares", "newest"] {
+      tab.type("Order", order)
+      expect tab.texts(css(".desk .about h3")) == ["Why?", "How?"]
+    }
+
     expect tab.is_visible("No comment.") and tab.value("Your reply to Why?") == ""
     wait(1s)
     tab.type("Your reply to Why?", "It was 4 million.")
