@@ -31,4 +31,19 @@ Each account has one role.
 9. A question whose first reply fails either test goes back to the top of the secretary's list, for one more reply. No other question gets a second reply, and none gets a third.
 10. Each reply is judged afresh. No verdict on the first counts for the second.
 11. Whoever says that a reply didn't answer the question says what was missing.
-12. Nobody but an inspector is shown who holds how many shares, and nobody at all is shown who backed a question or gave a verdict, apart from the asker's name. Totals are shown exactly, so where few take part, they can give those away.
+12. Nobody but an inspector is shown who holds how many shares, and nobody at all is shown who backed a question or gave a verdict, apart from the asker's name. Totals are shown exactly, so they can give those away (README.md).
+
+## Other rules that a user would notice
+
+- Each meeting has its own register. A shareholder is known by their email address, and is shown under the name that the inspector entered.
+- A holding is a whole number from 1 to a trillion. Correcting one moves its backings, and its verdicts on replies that are still being judged.
+- Someone who has asked or backed a question can't be taken off the register, and an admin can't withdraw the invitation of anyone who is on one.
+- An import is all or nothing, and takes a UTF-8 CSV file of up to 1 MB. It skips someone who is already entered with the same shares, and refuses different shares or an address that comes twice.
+- A meeting's times can only be set to the future. A meeting can be edited, but not deleted.
+- No question is asked or reworded after the meeting's questions close. Backing, replying and judging have no such deadline.
+- Whoever asks a question backs it, and can't stop. Anyone else may take their backing away until the reply.
+- The time to judge is 1 hour, 1 day, 3 days or 1 week. Changing it affects only later replies.
+- A backer may change their verdict until judging ends. The tally and what was missing are shown as they come in, to everyone who can see the meeting.
+- The board lists questions that were sent back, then those waiting, being judged, not answered and answered. Within each, the most backers come first, unless the reader chooses shares or newest.
+- Overall satisfaction adds up the verdicts on every reply whose judging is over, first and second alike.
+- A question has up to 300 characters, its background 2,000, a reply 5,000, and a note of what was missing 1,000.
