@@ -22,7 +22,7 @@ Open http://127.0.0.1:8081 and sign in. That needs Node 22.15 or later. Until th
 - Set up or change a meeting as anyone but an inspector or an admin, or move its start once it has started.
 - Change a register as anyone but an inspector, or once its meeting has started.
 - Ask or back in someone else's name, or as anyone but a shareholder on the register, or ask after questions have closed.
-- Change or withdraw someone else's question, or one that has other backers or a reply.
+- Change or withdraw someone else's question, or one that has a second backer or a reply.
 - Add or remove a backer once the question has a reply.
 - Reply as anyone but the secretary, change a reply, write a second unless the first has failed, or write a third.
 - Give a verdict for someone else, on a question that one didn't back, or on one's own reply.
@@ -31,10 +31,10 @@ Open http://127.0.0.1:8081 and sign in. That needs Node 22.15 or later. Until th
 It also shows that:
 
 - Given the counts, a question is answered just when judging of its latest reply is over, and more than half of those judging said so by both headcount and shares. So one large holder can't outvote anyone, a crowd can't outvote most of the shares, and silence never passes. Adding up the counts is only tested.
-- While a reply is being judged, the check on who may judge lets in every backer who is a shareholder, apart from the reply's author. That their verdict is then saved is only tested.
+- While a reply is being judged, the check on who may judge lets in every backer whose holding is found, apart from the reply's author. Finding the holding and saving the verdict are only tested.
 - The rounding of percentages gives 0, 50 or 100 only for exactly that, and never crosses half. Drawing them is only tested.
 
-The compiler checks that only five functions in src/access.stet, and the rules, can look inside a saved holding, backing or verdict.
+The compiler checks that only five functions in src/access.stet, and the rules, can look inside a saved holding, backing or verdict, apart from the indexes that add up the totals.
 
 ## What's only checked or tested
 
