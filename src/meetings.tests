@@ -1,6 +1,7 @@
 import test_tabs { css }
 import time
 import server/scenarios { wait }
+import ../share/judging { Status }
 import ./account { joined, signed_in }
 import ./board
 import ./cast { Cast }
@@ -106,6 +107,28 @@ test "an inspector changes a meeting, which doesn't cut short a reply that's bei
     cast.reply(later)
     wait(2h)
     expect cast.card(id).status is :being_judged and cast.card(later).status is :returned
+  })
+}
+
+test "each reply is judged for the time that was chosen, which is 3 days by default"
+    with scenarios {
+  (chosen, hours) = each((none, 72), (some(JudgingPeriod.hour), 1), (some(:week), 168))
+  play(() => {
+    cast = Cast()
+    Details { company, title, starts_at, questions_close_at, .. } = annual_meeting()
+    var details = Details { company, title, starts_at, questions_close_at }
+    if chosen is some(period) { details.judging_period = period }
+    _ = cast.ines.send(Server.meetings.update(cast.meeting_id, Edit.of(annual_meeting(), details)))
+    id = cast.ask(cast.ann, "Why?", backers: [cast.bo])
+    for ending in [Status.returned, Status.unanswered] {
+      cast.reply(id)
+      wait(1h * hours - 1m)
+      cast.judge(id, no: [cast.ann])
+      expect cast.card(id).status is :being_judged
+      wait(1m)
+      expect cast.card(id).status == ending
+      expect cast.judge(id, yes: [cast.bo]) fails e and e.message.contains("is over")
+    }
   })
 }
 

@@ -95,6 +95,16 @@ fn replies_come_in_turn(before: State, after: State, tx: Tx) -> Bool {
   })
 }
 
+fn replies_get_their_time(before: State, after: State, tx: Tx) -> Bool {
+  after.replies.all_changes(before.replies, (key, _, new_reply) => {
+    reply = new_reply else return true
+    before.questions.get(key.0) is some(question)
+      and before.meetings.get(question.meeting_id) is some(meeting)
+      and reply.written_at == tx.now
+      and reply.judging_ends_at == tx.now + meeting.judging_period.length
+  })
+}
+
 // Backers don't change after the first reply, so whoever backs the question now did so before that.
 fn backers_judge(before: State, after: State, tx: Tx) -> Bool {
   after.verdicts.all_changes(before.verdicts, (key, old_verdict, new_verdict) => {

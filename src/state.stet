@@ -23,6 +23,12 @@ pub table JudgingPeriod | words: Str | length: Duration {
   week                  | "1 week"   | 168h
 }
 
+// The rules and the mutations both read that table, so only this would notice a slip in it.
+claim JudgingPeriod.hour.length.ms() == 60 * 60 * 1_000
+  and JudgingPeriod.day.length.ms() == 24 * JudgingPeriod.hour.length.ms()
+  and JudgingPeriod.three_days.length.ms() == 3 * JudgingPeriod.day.length.ms()
+  and JudgingPeriod.week.length.ms() == 7 * JudgingPeriod.day.length.ms()
+
 // The register closes when the meeting starts. Replies have no deadline, so the company can't wait
 // one out.
 pub data Meeting {
@@ -210,6 +216,10 @@ pub State is saved_state.Stored {
     in_turn = replies_come_in_turn(before, after, tx)
     kept_turns = tx.keeps_rule("only a reply that has failed gets one more", in_turn)
     proved require kept_turns
+
+    timed = replies_get_their_time(before, after, tx)
+    kept_deadlines = tx.keeps_rule("a reply is judged for as long as its meeting says", timed)
+    proved require kept_deadlines
 
     judged = backers_judge(before, after, tx)
     kept_judges = tx.keeps_rule("only a question's backers judge, each for themselves", judged)

@@ -72,7 +72,7 @@ fn reply(
   text: Str = "Because.",
   author_id: Str = "sam",
 ) {
-  written = Reply { text, author_id, written_at: day(0), judging_ends_at: day(2) }
+  written = Reply { text, author_id, written_at: day(1), judging_ends_at: day(2) }
   db.replies.put((question_id, number), written)
 }
 
@@ -183,6 +183,26 @@ test "only a reply that has failed gets one more" {
 
   // On day 1 "open" is being judged, and by day 2 it has passed.
   expect broken_by("sam", on_day: each(1, 2), db => reply(edit db, each("lone", "open"), 2)) == rule
+}
+
+test "a reply is judged for as long as its meeting says" {
+  rule = "a reply is judged for as long as its meeting says"
+  (period, hours) = each((JudgingPeriod.hour, 1), (:day, 24), (:three_days, 72), (:week, 168))
+  var before = sample_state()
+  before.meetings.put("agm", Meeting { ..sample_meeting(), judging_period: period })
+  key = each(("lone", 1), ("dodged", 2))
+  ends_at = day(1) + 1h * hours
+  fair = Reply { text: "Because.", author_id: "sam", written_at: day(1), judging_ends_at: ends_at }
+  expect broken_by("sam", before: before, db => db.replies.put(key, fair)) == ""
+  for unfair in [
+    Reply { ..fair, judging_ends_at: day(1) },
+    Reply { ..fair, judging_ends_at: ends_at - 1ms },
+    Reply { ..fair, judging_ends_at: ends_at + 1ms },
+    Reply { ..fair, written_at: day(0) },
+    Reply { ..fair, written_at: day(1) - 1h * hours, judging_ends_at: day(1) },
+  ] {
+    expect broken_by("sam", before: before, db => db.replies.put(key, unfair)) == rule
+  }
 }
 
 test "only a question's backers judge, each for themselves" {
