@@ -24,6 +24,10 @@ fn past_starts_stay(before: State, after: State, tx: Tx) -> Bool {
   })
 }
 
+fn meetings_stay(before: State, after: State) -> Bool {
+  after.meetings.all_changes(before.meetings, (_, _, new_meeting) => new_meeting is not none)
+}
+
 fn register_is_kept_in_time(before: State, after: State, tx: Tx) -> Bool {
   after.holdings.all_changes(before.holdings, (key, _, _) => {
     is_by(tx, :inspector)
@@ -59,6 +63,24 @@ fn backed_questions_stay(before: State, after: State, tx: Tx) -> Bool {
       and before.backings.count_by(it => it.question, id) <= 1
       and not before.replies.has((id, 1))
   })
+}
+
+fn questions_stay_in_place(before: State, after: State) -> Bool {
+  after.questions.all_changes(before.questions, (_, old_question, new_question) => {
+    (some(previous), some(question)) = (old_question, new_question) else return true
+    question.meeting_id == previous.meeting_id and question.asked_at == previous.asked_at
+  })
+}
+
+// So a question with one backer has none but its asker.
+fn askers_back(before: State, after: State) -> Bool {
+  after.questions.all_changes(before.questions, (id, old_question, new_question) => {
+    question = new_question else return true
+    old_question?.asker_id == question.asker_id or after.backings.has((id, question.asker_id))
+  })
+    and after.backings.all_changes(before.backings, (key, _, new_backing) => {
+      new_backing is not none or after.questions.get(key.0)?.asker_id != key.1
+    })
 }
 
 // An edit of a backing can only change its weight, which the next rule covers.

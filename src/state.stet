@@ -181,6 +181,9 @@ pub State is saved_state.Stored {
     kept_start = tx.keeps_rule("once a meeting has started, its start isn't moved", start_stays)
     proved require kept_start
 
+    kept_meetings = tx.keeps_rule("no meeting is deleted", meetings_stay(before, after))
+    proved require kept_meetings
+
     verified = register_is_kept_in_time(before, after, tx)
     kept_register =
       tx.keeps_rule("only an inspector changes a register, and only before its meeting", verified)
@@ -197,9 +200,16 @@ pub State is saved_state.Stored {
     )
     proved require kept_questions
 
+    in_place = questions_stay_in_place(before, after)
+    kept_places = tx.keeps_rule("a question keeps its meeting and its time of asking", in_place)
+    proved require kept_places
+
     backed = shareholders_back(before, after, tx)
     kept_backing = tx.keeps_rule("only a shareholder backs a question, in their own name", backed)
     proved require kept_backing
+
+    kept_askers = tx.keeps_rule("whoever asks a question backs it", askers_back(before, after))
+    proved require kept_askers
 
     tx.guard_rule("a backing weighs what the register says", backings_match_register(before, after))
 

@@ -36,8 +36,8 @@ fn sample_state() -> State {
   sample
 }
 
-fn set_shares(edit db: State, id: Str, shares: Shares) {
-  db.holdings.put(("agm", id), Private(id, Holding {
+fn set_shares(edit db: State, id: Str, shares: Shares, meeting_id: Str = "agm") {
+  db.holdings.put((meeting_id, id), Private(id, Holding {
     shares,
     verified_by: "ines",
     verified_at: day(0),
@@ -59,6 +59,11 @@ fn ask(edit db: State, id: Str, asker_id: Str) {
 
 fn reword(edit db: State, id: Str) {
   _ = db.questions.update(id, it => { it.text = "How?" })
+}
+
+fn withdraw(edit db: State, id: Str, asker_id: Str) {
+  db.backings.remove((id, asker_id))
+  db.questions.remove(id)
 }
 
 fn back(edit db: State, question_id: Str, id: Str, shares: Shares = 100) {
@@ -117,6 +122,11 @@ test "once a meeting has started, its start isn't moved" {
   expect broken_by("ines", on_day: 10, db => db.meetings.put("agm", later)).contains("isn't moved")
 }
 
+test "no meeting is deleted" {
+  expect broken_by(each("ines", "admin"), db => db.meetings.remove("agm"))
+    == "no meeting is deleted"
+}
+
 test "only an inspector changes a register, and only before its meeting" {
   rule = "only an inspector changes a register, and only before its meeting"
   expect broken_by("ines", on_day: 9, db => set_shares(edit db, each("cy", "di"), 5)) == ""
@@ -143,6 +153,29 @@ test "only its asker changes a question, and only until others rely on it" {
   expect broken_by("ann", db => reword(edit db, "popular")) == rule
   expect broken_by("ann", db => db.questions.remove("popular")) == rule
   expect broken_by(each("bo", "sam", "admin"), db => db.questions.remove("lone")) == rule
+}
+
+test "a question keeps its meeting and its time of asking" {
+  rule = "a question keeps its meeting and its time of asking"
+  var before = sample_state()
+  before.meetings.put("next", sample_meeting())
+  set_shares(edit before, "ann", 5, meeting_id: "next")
+  lone = before.questions.get("lone") else panic("it's in the sample")
+  moved = each(Question { ..lone, meeting_id: "next" }, Question { ..lone, asked_at: day(1) })
+  expect broken_by("ann", before: before, db => db.questions.put("lone", moved)) == rule
+}
+
+test "whoever asks a question backs it" {
+  rule = "whoever asks a question backs it"
+
+  // With only Bo's backing left, Ann could go on to reword what he had backed.
+  expect broken_by("ann", db => db.backings.remove((each("lone", "popular"), "ann"))) == rule
+  expect broken_by("bo", db => db.backings.remove(("popular", "bo"))) == ""
+  expect broken_by("ann", db => withdraw(edit db, "lone", "ann")) == ""
+  expect broken_by("bo", db => {
+    ask(edit db, "new", "bo")
+    db.backings.remove(("new", "bo"))
+  }) == rule
 }
 
 test "only a shareholder backs a question, in their own name" {
