@@ -21,6 +21,12 @@ pub fn State.backing_weight(self, question_id: Str) -> Weight {
 
 // The ids of the questions that a shareholder backs at one meeting.
 pub fn State.backed_by(self, meeting_id: Str, holder_id: Str) -> List<Text> {
+  claim every id: Text {
+    result.has(id)
+      == (@questions.row(id)?.meeting_id == meeting_id
+        and @backings.row((id, holder_id)) is not none)
+  }
+
   asked = @questions.all_with_key(it => it.meeting, meeting_id).keys()
   asked.filter(id => @backings.has((id, holder_id)))
 }

@@ -17,10 +17,11 @@ import ./people
 import ./routes
 import ./state { database }
 
-// Only these can look inside a private row. The rules show nothing to anyone, and each of the rest
-// has a claim about whom it reads for.
+// Only these can look inside a private row. The rules and invariants show nothing to anyone, and
+// each of the rest has a claim about whom it reads for.
 claim never uses private_rows.read_as except [
   state.State.rules,
+  state.State.invariants,
   access.own_shares,
   access.inspect_holding,
   access.own_finding,

@@ -101,9 +101,10 @@ NewHolders is backend.Change {
     access.check_register_is_open(db, user, tx.now, @meeting_id)
     var added = 0
     for row in @rows {
-      // Only this meeting's register changes.
+      // It only adds holdings, and only to this meeting's register.
       invariant every key: (Text, Text) {
-        key.0 == @meeting_id or identical(db.holdings.row(key), (old db).holdings.row(key))
+        (key.0 == @meeting_id and (old db).holdings.row(key) is none)
+          or identical(db.holdings.row(key), (old db).holdings.row(key))
       }
 
       // So the same file can be imported again when it has grown.
@@ -132,6 +133,9 @@ fn add_holder(edit db: State, edit tx: Tx, meeting_id: Str, entry: Entry) {
     some(member) if not member.invited => copy member.id
     else => invite(edit tx, address)
   }
+
+  // A proof can't assume that a new account's id is new.
+  if db.holdings.has((meeting_id, id)) { panic("they weren't on the register") }
 
   // Others see the name that the inspector has verified, and not one that the person made up.
   db.names.put(id, entry.name)
@@ -191,6 +195,16 @@ export mutation correct(
   holder_id: Text,
   change: Edit<Shares>,
 ) -> Shares {
+  // The correction reaches every question that they back at this meeting.
+  claim if succeeds {
+    every id: Text {
+      if db.questions.row(id)?.meeting_id == meeting_id
+          and db.backings.row((id, holder_id)) is not none {
+        db.is_verified(id, holder_id)
+      }
+    }
+  }
+
   access.check_register_is_open(db, user, now, meeting_id)
   shares = change.over(access.holding(db, user, meeting_id, holder_id).shares)
   holding = Holding { shares, verified_by: user.id, verified_at: now }

@@ -48,9 +48,13 @@ fn reweigh_backings(
   holder_id: Str,
   shares: Shares,
 ) {
-  // No backing is added or removed.
+  // These get the new weight, and no other backing changes or is added.
   claim every key: (Text, Text) {
-    (backings.row(key) is none) == ((old backings).row(key) is none)
+    if key.1 == holder_id and question_ids.has(key.0) and (old backings).row(key) is not none {
+      identical(backings.row(key), some(Private(holder_id, Backing { shares })))
+    } else {
+      identical(backings.row(key), (old backings).row(key))
+    }
   }
 
   for id in question_ids {

@@ -72,17 +72,6 @@ fn questions_stay_in_place(before: State, after: State) -> Bool {
   })
 }
 
-// So a question with one backer has none but its asker.
-fn askers_back(before: State, after: State) -> Bool {
-  after.questions.all_changes(before.questions, (id, old_question, new_question) => {
-    question = new_question else return true
-    old_question?.asker_id == question.asker_id or after.backings.has((id, question.asker_id))
-  })
-    and after.backings.all_changes(before.backings, (key, _, new_backing) => {
-      new_backing is not none or after.questions.get(key.0)?.asker_id != key.1
-    })
-}
-
 // An edit of a backing can only change its weight, which the next rule covers.
 fn shareholders_back(before: State, after: State, tx: Tx) -> Bool {
   after.backings.all_changes(before.backings, (key, old_backing, new_backing) => {
@@ -92,6 +81,12 @@ fn shareholders_back(before: State, after: State, tx: Tx) -> Bool {
     backer_id == tx.user_id
       and after.questions.get(question_id) is some(question)
       and is_shareholder(before, tx, question.meeting_id)
+  })
+}
+
+fn backings_keep_their_question(before: State, after: State) -> Bool {
+  after.questions.all_changes(before.questions, (id, _, new_question) => {
+    new_question is not none or after.backings.count_by(it => it.question, id) == 0
   })
 }
 
@@ -161,13 +156,6 @@ fn verdicts_come_in_time(before: State, after: State, tx: Tx) -> Bool {
 // ## Weights
 // A weight and the register can come apart by a change to either, so these look at both.
 
-fn backings_match_register(before: State, after: State) -> Bool {
-  after.backings.all_changes(before.backings, (key, _, _) => is_backing_right(after, key.0, key.1))
-    and after.holdings.all_changes(before.holdings, (key, _, _) => {
-      after.backed_by(key.0, key.1).all(question_id => is_backing_right(after, question_id, key.1))
-    })
-}
-
 fn verdicts_match_register(before: State, after: State, tx: Tx) -> Bool {
   after.verdicts.all_changes(before.verdicts, (key, _, _) => is_verdict_right(after, key))
     and after.holdings.all_changes(before.holdings, (key, _, _) => {
@@ -180,21 +168,9 @@ fn verdicts_match_register(before: State, after: State, tx: Tx) -> Bool {
     })
 }
 
-fn is_backing_right(db: State, question_id: Str, backer_id: Str) -> Bool {
-  row = db.backings.get((question_id, backer_id)) else return true
-  row.read(private_rows.read_as(backer_id)) is some(backing)
-    and verified_shares(db, question_id, backer_id) == backing.shares
-}
-
 fn is_verdict_right(db: State, key: (Text, Int, Text)) -> Bool {
   (question_id, _, judge_id) = key
   row = db.verdicts.get(key) else return true
   row.read(private_rows.read_as(judge_id)) is some(verdict)
     and verified_shares(db, question_id, judge_id) == verdict.shares
-}
-
-fn verified_shares(db: State, question_id: Str, holder_id: Str) -> Shares? {
-  question = try db.questions.get(question_id)
-  row = try db.holdings.get((question.meeting_id, holder_id))
-  row.read(private_rows.read_as(holder_id))?.shares
 }

@@ -1,6 +1,7 @@
 // What the server saves. Rows are held in memory, and each change is synced to a log on disk before
 // the reply is sent. rules.stet has the rules that every change has to follow.
 part counts
+part invariants
 part rules
 
 import server/members
@@ -208,11 +209,6 @@ pub State is saved_state.Stored {
     kept_backing = tx.keeps_rule("only a shareholder backs a question, in their own name", backed)
     proved require kept_backing
 
-    kept_askers = tx.keeps_rule("whoever asks a question backs it", askers_back(before, after))
-    proved require kept_askers
-
-    tx.guard_rule("a backing weighs what the register says", backings_match_register(before, after))
-
     fixed_backers = backers_stay_after_reply(before, after)
     kept_backers =
       tx.keeps_rule("a question's backers don't change once it has a reply", fixed_backers)
@@ -241,5 +237,32 @@ pub State is saved_state.Stored {
 
     weighed = verdicts_match_register(before, after, tx)
     tx.guard_rule("a verdict weighs what the register says, until judging is over", weighed)
+
+    attached = backings_keep_their_question(before, after)
+    tx.guard_rule("no backing is left without its question", attached)
+
+    // This holds because the rows were valid, as `invariants` shows that they always are.
+    if not tx.skips_proof {
+      proved require if before.is_valid() { attached }
+    }
+  }
+
+  // This runs after every change too, and a new release runs it on all the rows that it finds.
+  fn invariants(before: State, after: State, edit checks: saved_state.Checks) {
+    by_asker = askers_back(before, after)
+    kept_askers = checks.keeps_rule("whoever asks a question backs it", by_asker)
+    proved require kept_askers
+
+    weighed = backings_match_register(before, after)
+    kept_weights = checks.keeps_rule("a backing weighs what the register says", weighed)
+    proved require kept_weights
+
+    followed = backings_follow_register(before, after)
+    kept_following = checks.keeps_rule("a backing follows a change to the register", followed)
+    proved require kept_following
+
+    // So all the rows are valid, after a start and after each change.
+    prove if checks.have_passed() { by_asker and weighed and followed }
+    proved require if before.is_valid() and checks.have_passed() { after.is_valid() }
   }
 }

@@ -187,11 +187,22 @@ test "only a shareholder backs a question, in their own name" {
   expect broken_by(outsider, db => back(edit db, "lone", outsider)) == rule
 }
 
+test "no backing is left without its question" {
+  expect broken_by("ann", db => db.questions.remove("lone"))
+    == "no backing is left without its question"
+}
+
 test "a backing weighs what the register says" {
   rule = "a backing weighs what the register says"
   expect broken_by("bo", db => back(edit db, each("lone", "popular"), "bo", shares: 101)) == rule
-  expect broken_by("ines", db => set_shares(edit db, "bo", 5)) == rule
-  expect broken_by("ines", db => db.holdings.remove(("agm", "bo"))) == rule
+}
+
+test "a backing follows a change to the register" {
+  rule = "a backing follows a change to the register"
+
+  // Bo's verdicts are final by day 2, so these break no other rule.
+  expect broken_by("ines", on_day: 2, db => set_shares(edit db, "bo", 5)) == rule
+  expect broken_by("ines", on_day: 2, db => db.holdings.remove(("agm", "bo"))) == rule
 }
 
 test "a question's backers don't change once it has a reply" {

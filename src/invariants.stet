@@ -1,0 +1,74 @@
+// How the saved rows fit together. `is_valid` says it of all the rows, and the tests below it,
+// which `State.invariants` runs, keep it true by looking at only those that a change has touched.
+part of state
+
+pub spec fn State.is_valid(self) -> Bool { @askers_are_backers() and @backings_are_verified() }
+
+spec fn State.askers_are_backers(self) -> Bool {
+  every id: Text {
+    if @questions.row(id) is some(question) { @backings.row((id, question.asker_id)) is not none }
+  }
+}
+
+spec fn State.backings_are_verified(self) -> Bool {
+  every key: (Text, Text) {
+    if @backings.row(key) is not none { @is_verified(key.0, key.1) }
+  }
+}
+
+// Whether a backing belongs to its backer, and weighs what its meeting's register says they hold.
+pub spec fn State.is_verified(self, question_id: Str, backer_id: Str) -> Bool {
+  @backings.row((question_id, backer_id)) is some(row)
+    and row.read(private_rows.read_as(backer_id)) is some(backing)
+    and @questions.row(question_id) is some(question)
+    and @holdings.row((question.meeting_id, backer_id)) is some(entry)
+    and entry.read(private_rows.read_as(backer_id))?.shares == backing.shares
+}
+
+pub proof fn new_state_is_valid() { claim State {}.is_valid() }
+
+// So a question with one backer has none but its asker.
+fn askers_back(before: State, after: State) -> Bool {
+  after.questions.all_changes(before.questions, (id, old_question, new_question) => {
+    question = new_question else return true
+    old_question?.asker_id == question.asker_id or after.backings.has((id, question.asker_id))
+  })
+    and after.backings.all_changes(before.backings, (key, _, new_backing) => {
+      new_backing is not none or after.questions.get(key.0)?.asker_id != key.1
+    })
+}
+
+// A start has no earlier rows to compare with, so it walks them all.
+fn backings_match_register(before: State, after: State) -> Bool {
+  if before.backings.size() == 0 { return all_backings_match_register(after) }
+  after.backings.all_changes(before.backings, (key, _, _) => is_backing_right(after, key.0, key.1))
+}
+
+fn all_backings_match_register(db: State) -> Bool {
+  claim result == db.backings_are_verified()
+
+  db.backings.all().keys().all(key => is_backing_right(db, key.0, key.1))
+}
+
+// Someone who has only now been entered had no backings.
+fn backings_follow_register(before: State, after: State) -> Bool {
+  after.holdings.all_changes(before.holdings, (key, old_holding, _) => {
+    old_holding is none
+      or after.backed_by(key.0, key.1).all(id => is_backing_right(after, id, key.1))
+  })
+}
+
+fn is_backing_right(db: State, question_id: Str, backer_id: Str) -> Bool {
+  claim result
+    == (db.backings.row((question_id, backer_id)) is none or db.is_verified(question_id, backer_id))
+
+  row = db.backings.get((question_id, backer_id)) else return true
+  row.read(private_rows.read_as(backer_id)) is some(backing)
+    and verified_shares(db, question_id, backer_id) == backing.shares
+}
+
+fn verified_shares(db: State, question_id: Str, holder_id: Str) -> Shares? {
+  question = try db.questions.get(question_id)
+  row = try db.holdings.get((question.meeting_id, holder_id))
+  row.read(private_rows.read_as(holder_id))?.shares
+}
