@@ -2,7 +2,12 @@
 // which `State.invariants` runs, keep it true by looking at only those that a change has touched.
 part of state
 
-pub spec fn State.is_valid(self) -> Bool { @askers_are_backers() and @backings_are_verified() }
+pub spec fn State.is_valid(self) -> Bool {
+  @askers_are_backers()
+    and @backings_are_verified()
+    and @replies_are_in_order()
+    and @judges_are_backers()
+}
 
 spec fn State.askers_are_backers(self) -> Bool {
   every id: Text {
@@ -12,17 +17,44 @@ spec fn State.askers_are_backers(self) -> Bool {
 
 spec fn State.backings_are_verified(self) -> Bool {
   every key: (Text, Text) {
-    if @backings.row(key) is not none { @is_verified(key.0, key.1) }
+    if @backings.row(key) is not none { @backing_is_verified(key.0, key.1) }
   }
 }
 
 // Whether a backing belongs to its backer, and weighs what its meeting's register says they hold.
-pub spec fn State.is_verified(self, question_id: Str, backer_id: Str) -> Bool {
+pub spec fn State.backing_is_verified(self, question_id: Str, backer_id: Str) -> Bool {
   @backings.row((question_id, backer_id)) is some(row)
     and row.read(private_rows.read_as(backer_id)) is some(backing)
     and @questions.row(question_id) is some(question)
     and @holdings.row((question.meeting_id, backer_id)) is some(entry)
     and entry.read(private_rows.read_as(backer_id))?.shares == backing.shares
+}
+
+// The same, for a verdict.
+pub spec fn State.verdict_is_verified(self, question_id: Str, number: Int, judge_id: Str) -> Bool {
+  @verdicts.row((question_id, number, judge_id)) is some(row)
+    and row.read(private_rows.read_as(judge_id)) is some(verdict)
+    and @questions.row(question_id) is some(question)
+    and @holdings.row((question.meeting_id, judge_id)) is some(entry)
+    and entry.read(private_rows.read_as(judge_id))?.shares == verdict.shares
+}
+
+spec fn State.replies_are_in_order(self) -> Bool {
+  every key: (Text, Int) {
+    if @replies.row(key) is not none {
+      @questions.row(key.0) is not none and @replies.row((key.0, 1)) is not none
+    }
+  }
+}
+
+spec fn State.judges_are_backers(self) -> Bool {
+  every key: (Text, Int, Text) {
+    if @verdicts.row(key) is some(row) {
+      row.owner == key.2
+        and @replies.row((key.0, key.1)) is not none
+        and @backings.row((key.0, key.2)) is not none
+    }
+  }
 }
 
 pub proof fn new_state_is_valid() { claim State {}.is_valid() }
@@ -60,7 +92,8 @@ fn backings_follow_register(before: State, after: State) -> Bool {
 
 fn is_backing_right(db: State, question_id: Str, backer_id: Str) -> Bool {
   claim result
-    == (db.backings.row((question_id, backer_id)) is none or db.is_verified(question_id, backer_id))
+    == (db.backings.row((question_id, backer_id)) is none
+      or db.backing_is_verified(question_id, backer_id))
 
   row = db.backings.get((question_id, backer_id)) else return true
   row.read(private_rows.read_as(backer_id)) is some(backing)
@@ -71,4 +104,22 @@ fn verified_shares(db: State, question_id: Str, holder_id: Str) -> Shares? {
   question = try db.questions.get(question_id)
   row = try db.holdings.get((question.meeting_id, holder_id))
   row.read(private_rows.read_as(holder_id))?.shares
+}
+
+// `State.rules` keeps a reply, its question and its backers from being removed, so these two only
+// look at the rows that refer to them.
+fn replies_have_a_place(before: State, after: State) -> Bool {
+  after.replies.all_changes(before.replies, (key, _, _) => {
+    after.questions.has(key.0) and after.replies.has((key.0, 1))
+  })
+}
+
+fn verdicts_have_a_place(before: State, after: State) -> Bool {
+  after.verdicts.all_changes(before.verdicts, (key, old_verdict, new_verdict) => {
+    row = new_verdict else return true
+    old_verdict?.owner == row.owner
+      or (row.owner == key.2
+        and after.replies.has((key.0, key.1))
+        and after.backings.has((key.0, key.2)))
+  })
 }

@@ -200,16 +200,29 @@ export mutation correct(
     every id: Text {
       if db.questions.row(id)?.meeting_id == meeting_id
           and db.backings.row((id, holder_id)) is not none {
-        db.is_verified(id, holder_id)
+        db.backing_is_verified(id, holder_id)
+      }
+    }
+  }
+
+  // It reaches each of their verdicts there that's still open too.
+  claim if succeeds and (old db).is_valid() {
+    every id: Text {
+      every number in 1..=2 {
+        if db.questions.row(id)?.meeting_id == meeting_id
+            and db.verdicts.row((id, number, holder_id)) is not none
+            and (old db).outcome(id, number, now) == some(:being_judged) {
+          db.verdict_is_verified(id, number, holder_id)
+        }
       }
     }
   }
 
   access.check_register_is_open(db, user, now, meeting_id)
   shares = change.over(access.holding(db, user, meeting_id, holder_id).shares)
+  reweigh.follow_holding(edit db, user, now, meeting_id, holder_id, shares)
   holding = Holding { shares, verified_by: user.id, verified_at: now }
   db.holdings.put((meeting_id, holder_id), Private(holder_id, holding))
-  reweigh.follow_holding(edit db, user, now, meeting_id, holder_id, shares)
   shares
 }
 

@@ -13,6 +13,23 @@ pub fn follow_holding(
   holder_id: Str,
   shares: Shares,
 ) {
+  // It reaches each of their verdicts at this meeting that's still open, and no other verdict.
+  claim if succeeds {
+    every key: (Text, Int, Text) {
+      if key.2 == holder_id
+          and (old db).questions.row(key.0)?.meeting_id == meeting_id
+          and (old db).backings.row((key.0, key.2)) is not none
+          and (key.1 == 1 or key.1 == 2)
+          and (old db).outcome(key.0, key.1, now) == some(:being_judged) {
+        if db.verdicts.row(key) is some(row) {
+          row.read(private_rows.read_as(row.owner))?.shares == shares
+        }
+      } else {
+        identical(db.verdicts.row(key), (old db).verdicts.row(key))
+      }
+    }
+  }
+
   backed = db.backed_by(meeting_id, holder_id)
   keys = backed.map(id => (id, db.latest_reply(id), Text(holder_id)))
   open = keys.filter(key => db.outcome(key.0, key.1, now) == some(:being_judged))
@@ -26,9 +43,19 @@ fn reweigh_verdicts(
   inspector: User,
   shares: Shares,
 ) {
-  // Every verdict says what it did, and only these are touched.
+  // These get the new weight.
+  claim if succeeds {
+    every key in keys {
+      if verdicts.row(key) is some(row) {
+        row.read(private_rows.read_as(row.owner))?.shares == shares
+      }
+    }
+  }
+
+  // Every verdict says what it did and stays its judge's, and only these are touched.
   claim every key: (Text, Int, Text) {
     what_it_says(verdicts.row(key)) == what_it_says((old verdicts).row(key))
+      and verdicts.row(key)?.owner == (old verdicts).row(key)?.owner
       and (keys.has(key) or identical(verdicts.row(key), (old verdicts).row(key)))
   }
 

@@ -156,19 +156,27 @@ fn verdicts_come_in_time(before: State, after: State, tx: Tx) -> Bool {
 // ## Weights
 // A weight and the register can come apart by a change to either, so these look at both.
 
-fn verdicts_match_register(before: State, after: State, tx: Tx) -> Bool {
+fn verdicts_match_register(before: State, after: State) -> Bool {
   after.verdicts.all_changes(before.verdicts, (key, _, _) => is_verdict_right(after, key))
-    and after.holdings.all_changes(before.holdings, (key, _, _) => {
-      after.backed_by(key.0, key.1).all(id => {
-        [1, 2].all(number => {
-          after.outcome(id, number, tx.now) != some(:being_judged)
-            or is_verdict_right(after, (id, number, key.1))
-        })
-      })
+}
+
+// Someone who has only now been entered had no verdicts.
+fn verdicts_follow_register(before: State, after: State, tx: Tx) -> Bool {
+  after.holdings.all_changes(before.holdings, (key, old_holding, _) => {
+    old_holding is none or before.backed_by(key.0, key.1).all(id => {
+      is_final_or_right(before, after, tx, (id, 1, key.1))
+        and is_final_or_right(before, after, tx, (id, 2, key.1))
     })
+  })
+}
+
+fn is_final_or_right(before: State, after: State, tx: Tx, key: (Text, Int, Text)) -> Bool {
+  before.outcome(key.0, key.1, tx.now) != some(:being_judged) or is_verdict_right(after, key)
 }
 
 fn is_verdict_right(db: State, key: (Text, Int, Text)) -> Bool {
+  claim result == (db.verdicts.row(key) is none or db.verdict_is_verified(key.0, key.1, key.2))
+
   (question_id, _, judge_id) = key
   row = db.verdicts.get(key) else return true
   row.read(private_rows.read_as(judge_id)) is some(verdict)

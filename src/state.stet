@@ -235,15 +235,21 @@ pub State is saved_state.Stored {
     kept_results = tx.keeps_rule("no verdict changes once judging is over", in_time)
     proved require kept_results
 
-    weighed = verdicts_match_register(before, after, tx)
-    tx.guard_rule("a verdict weighs what the register says, until judging is over", weighed)
+    weighed = verdicts_match_register(before, after)
+    followed = verdicts_follow_register(before, after, tx)
+    tx.guard_rule(
+      "a verdict weighs what the register says, until judging is over",
+      weighed and followed,
+    )
 
     attached = backings_keep_their_question(before, after)
     tx.guard_rule("no backing is left without its question", attached)
 
-    // This holds because the rows were valid, as `invariants` shows that they always are.
+    // These hold because the rows were valid, as `invariants` shows that they always are.
     if not tx.skips_proof {
       proved require if before.is_valid() { attached }
+      proved require if before.is_valid() { weighed }
+      proved require if before.is_valid() { followed }
     }
   }
 
@@ -261,8 +267,16 @@ pub State is saved_state.Stored {
     kept_following = checks.keeps_rule("a backing follows a change to the register", followed)
     proved require kept_following
 
+    in_order = replies_have_a_place(before, after)
+    kept_order = checks.keeps_rule("a reply has its question, and a second has a first", in_order)
+    proved require kept_order
+
+    by_backer = verdicts_have_a_place(before, after)
+    kept_verdicts = checks.keeps_rule("a verdict is a backer's, on a reply that exists", by_backer)
+    proved require kept_verdicts
+
     // So all the rows are valid, after a start and after each change.
-    prove if checks.have_passed() { by_asker and weighed and followed }
+    prove if checks.have_passed() { by_asker and weighed and followed and in_order and by_backer }
     proved require if before.is_valid() and checks.have_passed() { after.is_valid() }
   }
 }

@@ -81,8 +81,15 @@ fn reply(
   db.replies.put((question_id, number), written)
 }
 
-fn judge(edit db: State, question_id: Str, id: Str, finding: Finding, shares: Shares = 100) {
-  db.verdicts.put((question_id, 1, id), Private(id, Verdict { finding, shares }))
+fn judge(
+  edit db: State,
+  question_id: Str,
+  id: Str,
+  finding: Finding,
+  shares: Shares = 100,
+  number: Int = 1,
+) {
+  db.verdicts.put((question_id, number, id), Private(id, Verdict { finding, shares }))
 }
 
 table role_of(user_id: Str) -> Role {
@@ -279,6 +286,30 @@ test "a verdict weighs what the register says, until judging is over" {
   expect broken == if on_day == 1 { rule } else { "" }
 }
 
+test "a correction has to reach a verdict on a second reply, and leave the first alone" {
+  var before = sample_state()
+  reply(edit before, "dodged", 2)
+  judge(edit before, "dodged", "ann", :answered, number: 2)
+  (numbers, expected) = each(
+    (List<Int>(), "a verdict weighs what the register says, until judging is over"),
+    ([2], ""),
+    ([1, 2], "no verdict changes once judging is over"),
+  )
+  broken = broken_by("ines", before: before, db => {
+    set_shares(edit db, "ann", 5)
+    for id in ["lone", "popular", "open", "dodged"] { back(edit db, id, "ann", shares: 5) }
+    if numbers.has(1) {
+      judge(edit db, "dodged", "ann", :missing("All of it."), shares: 5)
+    }
+
+    if numbers.has(2) {
+      judge(edit db, "dodged", "ann", :answered, shares: 5, number: 2)
+    }
+  })
+
+  expect broken == expected
+}
+
 test "a reply fixes its question, and can't be judged by its author" {
   var replied = sample_state()
   reply(edit replied, "lone", 1, author_id: "ann")
@@ -286,4 +317,28 @@ test "a reply fixes its question, and can't be judged by its author" {
     .contains("until others rely on it")
   expect broken_by("ann", before: replied, db => judge(edit db, "lone", "ann", :answered))
     .contains("only a question's backers judge")
+}
+
+// ## The rows that a release starts with
+// `State.rules` would refuse these edits first, so they're tested as a start would find them.
+
+fn fits_together(make_edit: fn(edit State)) -> Bool {
+  var rows = sample_state()
+  make_edit(edit rows)
+  askers_back(State {}, rows)
+    and backings_match_register(State {}, rows)
+    and replies_have_a_place(State {}, rows)
+    and verdicts_have_a_place(State {}, rows)
+}
+
+test "saved rows that don't fit together are found" {
+  expect fits_together(_ => {})
+  expect not fits_together(db => db.backings.remove(("popular", "ann")))
+  expect not fits_together(db => set_shares(edit db, "bo", 5))
+  expect not fits_together(db => reply(edit db, "unasked", 1))
+  expect not fits_together(db => reply(edit db, "lone", 2))
+  expect not fits_together(db => judge(edit db, "popular", "bo", :answered))
+  expect not fits_together(db => judge(edit db, "open", "cy", :answered))
+  forged = Private("bo", Verdict { finding: :answered, shares: 100 })
+  expect not fits_together(db => db.verdicts.put(("open", 1, "ann"), forged))
 }
