@@ -50,6 +50,15 @@ pub fn Tally.outcome(self, backers: Int, ends_at: Moment, now: Moment) -> Outcom
   if @passes_by_people() and @passes_by_shares() { :passed } else { :failed }
 }
 
+// Waiting never changes a result that's final.
+pub proof fn results_last(tally: Tally, backers: Int, ends_at: Moment, now: Moment, later: Moment) {
+  claim if tally.outcome(backers, ends_at, now) returns first {
+    if tally.outcome(backers, ends_at, later) returns second {
+      later < now or first is :being_judged or second == first
+    }
+  }
+}
+
 // The cases are in the order of the board, so a question that was dodged comes first.
 pub table Status | label: Str {
   returned       | "Sent back"

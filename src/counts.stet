@@ -1,11 +1,18 @@
 // What follows from the saved rows. No total or status is saved, so none can be out of date.
 part of state
 
+// An index stops counting at this. A proof can follow its counts, but the store doesn't say how its
+// sums relate to the rows, so state.tests compares the totals of shares with a plain list.
+const most_people = 1 << 50
+
 pub fn State.is_on_any_register(self, user_id: Str) -> Bool {
   @holdings.count_by(it => it.holder, user_id) > 0
 }
 
 pub fn State.register_weight(self, meeting_id: Str) -> Weight {
+  claim result.people
+    == min(@holdings.contents().filter((key, _) => key.0 == meeting_id).size(), most_people)
+
   Weight {
     people: @holdings.count_by(it => it.meeting, meeting_id),
     shares: @holdings.sum_by(it => it.meeting, meeting_id),
@@ -13,6 +20,9 @@ pub fn State.register_weight(self, meeting_id: Str) -> Weight {
 }
 
 pub fn State.backing_weight(self, question_id: Str) -> Weight {
+  claim result.people
+    == min(@backings.contents().filter((key, _) => key.0 == question_id).size(), most_people)
+
   Weight {
     people: @backings.count_by(it => it.question, question_id),
     shares: @backings.sum_by(it => it.question, question_id),
@@ -39,10 +49,35 @@ fn State.side_weight(self, question_id: Str, number: Int, is_answered: Bool) -> 
 }
 
 pub fn State.tally(self, question_id: Str, number: Int) -> Tally {
+  // Each verdict on this reply counts once, on its own side, and no other verdict counts.
+  spec yes = @verdicts.rows_with(it => it.side, (question_id, number, true))
+  spec no = @verdicts.rows_with(it => it.side, (question_id, number, false))
+  claim result.yes.people == min(yes.size(), most_people)
+    and result.no.people == min(no.size(), most_people)
+  claim every key: (Text, Int, Text) {
+    yes.has(key)
+      == (key.0 == question_id
+        and key.1 == number
+        and @verdicts.row(key) is some(row)
+        and says_yes(row))
+  }
+
+  claim every key: (Text, Int, Text) {
+    no.has(key)
+      == (key.0 == question_id
+        and key.1 == number
+        and @verdicts.row(key) is some(row)
+        and not says_yes(row))
+  }
+
   Tally {
     yes: @side_weight(question_id, number, is_answered: true),
     no: @side_weight(question_id, number, is_answered: false),
   }
+}
+
+spec fn says_yes(row: Private<Verdict>) -> Bool {
+  row.read(private_rows.read_as(row.owner)) is some(verdict) and verdict.finding is :answered
 }
 
 // Returns none if that reply hasn't been written.

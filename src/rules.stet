@@ -122,6 +122,14 @@ fn replies_get_their_time(before: State, after: State, tx: Tx) -> Bool {
   })
 }
 
+// This doesn't look at the meeting, so it would notice a period that left no time at all.
+fn replies_start_afresh(before: State, after: State, tx: Tx) -> Bool {
+  after.replies.all_changes(before.replies, (key, _, _) => {
+    after.tally(key.0, key.1).judges() == 0
+      and after.outcome(key.0, key.1, tx.now) == some(:being_judged)
+  })
+}
+
 // Backers don't change after the first reply, so whoever backs the question now did so before that.
 fn backers_judge(before: State, after: State, tx: Tx) -> Bool {
   after.verdicts.all_changes(before.verdicts, (key, old_verdict, new_verdict) => {

@@ -242,14 +242,18 @@ pub State is saved_state.Stored {
       weighed and followed,
     )
 
+    afresh = replies_start_afresh(before, after, tx)
+    tx.guard_rule("a new reply is open for judging, and has no verdicts yet", afresh)
+
     attached = backings_keep_their_question(before, after)
     tx.guard_rule("no backing is left without its question", attached)
 
     // These hold because the rows were valid, as `invariants` shows that they always are.
     if not tx.skips_proof {
-      proved require if before.is_valid() { attached }
       proved require if before.is_valid() { weighed }
       proved require if before.is_valid() { followed }
+      proved require if before.is_valid() { afresh }
+      proved require if before.is_valid() { attached }
     }
   }
 

@@ -256,6 +256,13 @@ test "a reply is judged for as long as its meeting says" {
   }
 }
 
+test "a new reply is open for judging, and has no verdicts yet" {
+  var before = sample_state()
+  judge(edit before, "popular", "bo", :answered)
+  expect broken_by("sam", before: before, db => reply(edit db, "popular", 1))
+    == "a new reply is open for judging, and has no verdicts yet"
+}
+
 test "only a question's backers judge, each for themselves" {
   rule = "only a question's backers judge, each for themselves"
   expect broken_by("ann", db => judge(edit db, "open", "ann", :answered)) == ""
@@ -341,4 +348,71 @@ test "saved rows that don't fit together are found" {
   expect not fits_together(db => judge(edit db, "open", "cy", :answered))
   forged = Private("bo", Verdict { finding: :answered, shares: 100 })
   expect not fits_together(db => db.verdicts.put(("open", 1, "ann"), forged))
+}
+
+// ## Adding up
+
+// One id begins with the other, so a total that went by a prefix would take in both.
+type Group = q | q1
+type Person = ann | bo | cy
+type ReplyNumber = Int where 1 <= it <= 2
+
+type Kind = holding | backing | verdict(ReplyNumber)
+
+// This sets a row, or removes it if there are no shares. Only a verdict has a use for `is_yes`.
+data RowEdit { kind: Kind, group: Group, who: Person, shares: Shares?, is_yes: Bool }
+
+fn apply(edit db: State, row: RowEdit) {
+  (group, who) = (row.group.name, row.who.name)
+  finding: Finding = if row.is_yes { :answered } else { :missing("All.") }
+  match (row.kind, row.shares) {
+    (:holding, some(shares)) => set_shares(edit db, who, shares, meeting_id: group)
+    (:holding, none) => db.holdings.remove((group, who))
+    (:backing, some(shares)) => back(edit db, group, who, shares: shares)
+    (:backing, none) => db.backings.remove((group, who))
+    (:verdict(number), some(shares)) =>
+      judge(edit db, group, who, finding, shares: shares, number: number)
+    (:verdict(number), none) => db.verdicts.remove((group, number, who))
+  }
+}
+
+fn plain_weight(rows: [RowEdit]) -> Weight {
+  Weight { people: rows.size, shares: rows.sum(row => row.shares else panic("it was removed")) }
+}
+
+test "every total is the sum of its rows, however they were edited" (edits: List<RowEdit>) {
+  var db = State {}, rows = List<RowEdit>()
+  for next in edits {
+    apply(edit db, next)
+    rows.retain(row => (row.kind, row.group, row.who) != (next.kind, next.group, next.who))
+    if next.shares is not none { rows.push(next) }
+    for group in Group.all {
+      own = rows.filter(row => row.group == group)
+      expect db.register_weight(group.name) == plain_weight(own.filter(row => row.kind is :holding))
+      expect db.backing_weight(group.name) == plain_weight(own.filter(row => row.kind is :backing))
+      for number in 1..=2 {
+        verdicts = own.filter(row => row.kind == :verdict(number))
+        expect db.tally(group.name, number) == Tally {
+          yes: plain_weight(verdicts.filter(row => row.is_yes)),
+          no: plain_weight(verdicts.filter(row => not row.is_yes)),
+        }
+      }
+    }
+  }
+}
+
+test "one share decides a reply, among a thousand of the largest holdings" {
+  var db = State {}
+  reply(edit db, "q", 1)
+  for i in 0..1_000 {
+    finding: Finding = if i < 500 { :answered } else { :missing("All.") }
+    judge(edit db, "q", "{i}", finding, shares: 1_000_000_000_000)
+  }
+
+  // The headcount is 502 to 501.
+  (against, status) = each((1, Status.answered), (2, Status.returned))
+  for id in ["ann", "bo"] { judge(edit db, "q", id, :answered, shares: 1) }
+  judge(edit db, "q", "cy", :missing("All."), shares: against)
+  expect db.tally("q", 1).yes == Weight { people: 502, shares: 500_000_000_000_002 }
+  expect db.status("q", day(2)) == status
 }
