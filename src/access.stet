@@ -82,6 +82,16 @@ pub fn check_register_is_open(db: State, user: User, now: Moment, meeting_id: St
 
 // A meeting's questions, with their ids, oldest first.
 pub fn questions(db: State, user: User, meeting_id: Str) -> List<(Text, Question)> {
+  claim succeeds == (db.meetings.row(meeting_id) is not none and may_see(db, user, meeting_id))
+  claim if succeeds {
+    every (id, _) in result { db.questions.row(id)?.meeting_id == meeting_id }
+  }
+  claim if succeeds {
+    every id: Text {
+      if db.questions.row(id)?.meeting_id == meeting_id { result.map(row => row.0).has(id) }
+    }
+  }
+
   _ = meeting(db, user, meeting_id)
   db.questions.all_with_key(it => it.meeting, meeting_id).to_list()
 }
@@ -146,6 +156,12 @@ pub fn question_to_change(db: State, user: User, id: Str) -> Question {
 // ## Replies and verdicts
 
 pub fn question_to_reply_to(db: State, user: User, now: Moment, id: Str, number: Int) -> Question {
+  // The rules would all hold if every reply were refused, so this claims when one is accepted.
+  claim succeeds
+    == (user.role == Role.secretary.rank()
+      and db.questions.row(id) is not none
+      and db.owes_reply(id, number, now))
+
   permit(user, :reply)
   found = question(db, user, id)
   if db.replies.has((id, number)) { fail calls.forbidden("This reply has already been written.") }
@@ -199,9 +215,7 @@ pub fn own_finding(db: State, user: User, id: Str, number: Int) -> Finding? {
 // What backers said was missing from a reply. The notes are sorted by their text, since the order
 // of the rows would give away who wrote each.
 pub fn missing_notes(db: State, user: User, id: Str, number: Int) -> List<Text> {
-  claim if succeeds {
-    db.questions.row(id) is some(asked) and may_see(db, user, asked.meeting_id)
-  }
+  claim succeeds == (db.questions.row(id) is some(asked) and may_see(db, user, asked.meeting_id))
 
   _ = question(db, user, id)
   var notes = List<Text>()

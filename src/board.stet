@@ -6,6 +6,7 @@ import ../share/weight { Weight }
 import ./access
 import ./account
 import ./questions { Subject }
+import ./roles { Role }
 import ./state { Finding, Question, State }
 
 // What the user has to do with a question.
@@ -85,6 +86,11 @@ fn shown_reply(db: State, user: User, now: Moment, id: Str, number: Int) -> Show
 }
 
 pub fn thread_of(db: State, user: User, now: Moment, id: Str, question: Question) -> Thread {
+  claim if user.role == Role.secretary.rank() and db.questions.row(id) is not none { succeeds }
+  claim if succeeds {
+    result.card.subject.id == id and (result.card.status is :returned) == db.owes_reply(id, 2, now)
+  }
+
   Thread {
     card: card(db, user, now, id, question),
     replies: [1, 2].filter_map(number => shown_reply(db, user, now, id, number)),
@@ -108,6 +114,23 @@ export query thread(user: User, db: State, now: Now, meeting_id: Text, id: Text)
 
 // The questions that the secretary owes a reply, oldest first.
 export query desk(user: User, db: State, now: Now, meeting_id: Text) -> List<Thread> {
+  claim succeeds == (user.role == Role.secretary.rank() and db.meetings.row(meeting_id) is not none)
+
+  // It has just the meeting's questions that are owed a reply, and marks those that were dodged.
+  claim if succeeds {
+    every id: Text {
+      result.any(thread => thread.card.subject.id == id)
+        == (db.questions.row(id)?.meeting_id == meeting_id
+          and (db.owes_reply(id, 1, now) or db.owes_reply(id, 2, now)))
+    }
+  }
+
+  claim if succeeds {
+    every thread in result {
+      (thread.card.status is :returned) == db.owes_reply(thread.card.subject.id, 2, now)
+    }
+  }
+
   access.permit(user, :reply)
   access.questions(db, user, meeting_id)
     .filter(((id, _)) => db.status(id, now).reply_due() is not none)

@@ -112,7 +112,26 @@ pub fn State.status(self, question_id: Str, now: Moment) -> Status {
       and 2 * yes.people > yes.people + no.people
       and 2 * yes.shares > yes.shares + no.shares)
 
+  claim (result is :waiting) == @owes_reply(question_id, 1, now)
+  claim (result is :returned) == @owes_reply(question_id, 2, now)
+
   judging.status(@outcome(question_id, 1, now), @outcome(question_id, 2, now))
+}
+
+// The spec's account of when the company owes a question its reply of this number. It doesn't use
+// `status`, which it's there to check.
+pub spec fn State.owes_reply(self, question_id: Str, number: Int, now: Moment) -> Bool {
+  @replies.row((question_id, 2)) is none and match @replies.row((question_id, 1)) {
+    none => number == 1
+    some(first) => number == 2 and @was_dodged(question_id, first, now)
+  }
+}
+
+// Judging of the first reply is over, and it failed by people, by shares or by both.
+spec fn State.was_dodged(self, question_id: Str, first: Reply, now: Moment) -> Bool {
+  Tally { yes, no } = @tally(question_id, 1)
+  (now >= first.judging_ends_at or yes.people + no.people >= @backing_weight(question_id).people)
+    and (2 * yes.people <= yes.people + no.people or 2 * yes.shares <= yes.shares + no.shares)
 }
 
 pub fn State.has_reply(self, question_id: Str) -> Bool { @replies.has((question_id, 1)) }

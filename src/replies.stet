@@ -5,6 +5,7 @@ import server/private_rows { Private }
 import ./access
 import ./questions { Subject }
 import ./reply_mail
+import ./roles { Role }
 import ./state { Reply, State, Verdict }
 
 pub type ReplyText = state.ReplyText
@@ -20,6 +21,16 @@ export mutation publish(
   number: Int,
   text: ReplyText,
 ) {
+  claim if succeeds { db.replies.row((seen.value.id, number))?.text == text }
+  claim if user.role == Role.secretary.rank()
+      and (old db).questions.row(seen.value.id) is some(asked)
+      and (old db).meetings.row(asked.meeting_id) is not none
+      and (old db).owes_reply(seen.value.id, number, old tx.now)
+      and seen.value.wording.text == asked.text
+      and seen.value.wording.background == asked.background {
+    succeeds
+  }
+
   id = seen.value.id
   question = access.question_to_reply_to(db, user, tx.now, id, number)
   seen.check_unchanged(Subject(id, question))
@@ -44,6 +55,9 @@ export mutation judge(
   number: Int,
   finding: Finding,
 ) {
+  claim succeeds == access.may_judge(old db, user, old tx.now, question_id, number)
+  claim if succeeds { access.own_finding(db, user, question_id, number) == finding }
+
   shares = access.shares_to_judge_with(db, user, tx.now, question_id, number)
   db.verdicts.put((question_id, number, user.id), Private(user.id, Verdict { finding, shares }))
 }

@@ -9,7 +9,7 @@ import ./layout { Empty }
 import ./meeting_layout { InMeeting }
 import ./question_card { QuestionCard }
 import ./question_forms { AskDialog }
-import ./ranking { Order, OrderSelect, rank }
+import ./ranking { board_order, Order, OrderSelect }
 
 table Filter | label: Str {
   everything | "All"
@@ -42,7 +42,7 @@ view BoardScreen(
   live meeting = await Server.meetings.one(meeting_id)
   live cards = await Server.board.cards(meeting_id)
   live found = @cards.filter(card => mentions(card, @search))
-  live shown = @found.filter(card => @show.keeps(card)).sorted_by(card => rank(card, @order))
+  live shown = board_order(@found.filter(card => @show.keeps(card)), @order)
   live to_judge = @cards.count(card => card.awaits_my_verdict)
   var is_asking = false
 

@@ -5,7 +5,7 @@ import ../../src/meetings { ListedMeeting }
 import ./layout { Empty }
 import ./meeting_layout { InMeeting }
 import ./question_card { Backers, Byline, StatusBadge }
-import ./ranking { Order, OrderSelect, rank }
+import ./ranking { desk_order, Order, OrderSelect }
 import ./reply_card { ReplyCard }
 import ./reply_form { ReplyForm }
 
@@ -30,7 +30,7 @@ view DeskScreen(
       <div class="end"><OrderSelect order={edit @order}/></div>
     </div>
   }
-  for thread in @due.sorted_by(it => rank(it.card, @order)) key thread.card.subject.id {
+  for thread in desk_order(@due, @order) key thread.card.subject.id {
     <DeskItem thread={thread} meeting={@meeting}/>
   }
 }

@@ -10,7 +10,7 @@ import ./layout { Empty }
 import ./meeting_layout { InMeeting }
 import ./meters { Meters }
 import ./question_card { StatusBadge }
-import ./ranking { rank }
+import ./ranking { board_order }
 
 view ReportScreen(meeting_id: Text) at "/meetings/{meeting_id}/report" in InMeeting {
   live summary = await Server.report.summary(meeting_id)
@@ -102,7 +102,7 @@ view Results(meeting_id: Text, cards: List<Card>) {
     data_table.column("by_people", "By people", searchable: false),
     data_table.column("by_shares", "By shares", searchable: false),
   ]
-  live lines = cards.sorted_by(card => rank(card, :people)).map(card => Line(card))
+  live lines = board_order(cards, :people).map(card => Line(card))
   live table = data_table.table(@lines, line => line.id, @columns, default_sort: "status")
 
   <DataTable table={@table} label="Satisfaction with each question's latest reply">
