@@ -5,7 +5,7 @@ import server/backend { User }
 import server/private_rows { Private }
 import ./roles
 import ./roles { Role }
-import ./state { Finding, Holding, Meeting, Question, Shares, State, Verdict }
+import ./state { Finding, Holding, Meeting, Name, Question, Shares, State, Verdict }
 
 pub table Duty  | refusal: Str {
   organize      | "Only an inspector or an admin can set up a meeting."
@@ -71,6 +71,20 @@ pub fn holding(db: State, user: User, meeting_id: Str, holder_id: Str) -> Holdin
     else fail calls.not_found("They're no longer on the register.")
 }
 
+// The name under which a question's asker is on its meeting's register. It's shown with the
+// question, so this gives out that field and no other.
+pub fn asker_name(db: State, asked: Question) -> Name? {
+  claim result
+    == if db.holdings.row((asked.meeting_id, asked.asker_id)) is some(row) {
+      row.read(private_rows.read_as(asked.asker_id))?.name
+    } else {
+      none
+    }
+
+  stored = try db.holdings.get((asked.meeting_id, asked.asker_id))
+  stored.read(private_rows.read_as(asked.asker_id))?.name
+}
+
 pub fn check_register_is_open(db: State, user: User, now: Moment, meeting_id: Str) {
   permit(user, :keep_register)
   if meeting(db, user, meeting_id).starts_at <= now {
@@ -86,6 +100,7 @@ pub fn questions(db: State, user: User, meeting_id: Str) -> List<(Text, Question
   claim if succeeds {
     every (id, _) in result { db.questions.row(id)?.meeting_id == meeting_id }
   }
+
   claim if succeeds {
     every id: Text {
       if db.questions.row(id)?.meeting_id == meeting_id { result.map(row => row.0).has(id) }

@@ -45,7 +45,7 @@ pub fn card(db: State, user: User, now: Moment, id: Str, question: Question) -> 
   number = db.latest_reply(id)
   Card {
     subject: Subject(id, question),
-    asker: account.name_of(db, question.asker_id),
+    asker: access.asker_name(db, question) else account.name_of(db, question.asker_id),
     asked_at: question.asked_at,
     backing: db.backing_weight(id),
     status: db.status(id, now),

@@ -1,8 +1,11 @@
 import test_tabs { css }
+import server/backend
+import server/private_rows { Private }
 import server/scenarios { becomes_true, wait }
 import ./cast { Cast }
 import ./main { play }
 import ./replies
+import ./state { Holding }
 
 with scenarios, test_tabs
 
@@ -209,4 +212,25 @@ test "an asker rewords their question, and then withdraws it" {
     tab.click("Withdraw it")
     expect tab.is_visible("No questions yet")
   })
+}
+
+test "an asker whose line in the register has no name goes by their account's" {
+  var db = State {}
+  db.names.put("bo", "Bo Lind")
+  now = Moment.epoch()
+  db.holdings.put(("agm", "bo"), Private("bo", Holding {
+    shares: 5,
+    verified_by: "ines",
+    verified_at: now,
+  }))
+
+  question = Question {
+    meeting_id: "agm",
+    asker_id: "bo",
+    text: "Why?",
+    background: "",
+    asked_at: now,
+  }
+
+  expect card(db, backend.fake_user("sam"), now, "q", question).asker == "Bo Lind"
 }

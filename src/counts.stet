@@ -6,6 +6,8 @@ part of state
 const most_people = 1 << 50
 
 pub fn State.is_on_any_register(self, user_id: Str) -> Bool {
+  claim result == any key: (Text, Text) { key.1 == user_id and @holdings.row(key) is not none }
+
   @holdings.count_by(it => it.holder, user_id) > 0
 }
 

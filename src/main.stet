@@ -24,6 +24,7 @@ claim never uses private_rows.read_as except [
   state.State.invariants,
   access.own_shares,
   access.inspect_holding,
+  access.asker_name,
   access.own_finding,
   access.missing_notes,
   access.reweigh_verdict,

@@ -65,7 +65,9 @@ Invitation is backend.Change {
   fn save(self, staff: Staff, edit db: State, edit tx: Tx) {
     member = password_reset.invite(edit tx, @email, members.as_staff(staff), database)
     members.set_role(edit tx, member.id, @role.rank(), members.as_staff(staff), database)
-    db.names.put(member.id, @name)
+
+    // Someone on a register keeps the name that an inspector verified.
+    if not db.is_on_any_register(member.id) { db.names.put(member.id, @name) }
   }
 }
 

@@ -46,7 +46,7 @@ export query list(user: User, meeting_id: Text) -> Register {
     if access.inspect_holding(db, user, meeting_id, id) is some(holding) {
       register.holders.push(Holder {
         id,
-        name,
+        name: holding.name else name,
         email: member.name,
         shares: holding.shares,
         is_invited: member.invited,
@@ -107,6 +107,12 @@ NewHolders is backend.Change {
           or identical(db.holdings.row(key), (old db).holdings.row(key))
       }
 
+      // It renames nobody who was on a register.
+      invariant every key: (Text, Text) {
+        (old db).holdings.row(key) is none
+          or identical(db.names.row(key.1), (old db).names.row(key.1))
+      }
+
       // So the same file can be imported again when it has grown.
       if is_entered(db, user, tx, @meeting_id, row.entry) { continue }
       add_holder(edit db, edit tx, @meeting_id, row.entry) catch calls.CallError(refusal) {
@@ -137,9 +143,16 @@ fn add_holder(edit db: State, edit tx: Tx, meeting_id: Str, entry: Entry) {
   // A proof can't assume that a new account's id is new.
   if db.holdings.has((meeting_id, id)) { panic("they weren't on the register") }
 
-  // Others see the name that the inspector has verified, and not one that the person made up.
-  db.names.put(id, entry.name)
-  holding = Holding { shares: entry.shares, verified_by: tx.user_id, verified_at: tx.now }
+  // Others see the name that the inspector has verified, and not one that the person made up. Each
+  // register has its own, and the account takes the first.
+  if not db.is_on_any_register(id) { db.names.put(id, entry.name) }
+  holding = Holding {
+    name: entry.name,
+    shares: entry.shares,
+    verified_by: tx.user_id,
+    verified_at: tx.now,
+  }
+
   db.holdings.put((meeting_id, id), Private(id, holding))
 }
 
@@ -219,9 +232,10 @@ export mutation correct(
   }
 
   access.check_register_is_open(db, user, now, meeting_id)
-  shares = change.over(access.holding(db, user, meeting_id, holder_id).shares)
+  saved = access.holding(db, user, meeting_id, holder_id)
+  shares = change.over(saved.shares)
   reweigh.follow_holding(edit db, user, now, meeting_id, holder_id, shares)
-  holding = Holding { shares, verified_by: user.id, verified_at: now }
+  holding = Holding { ..saved, shares, verified_by: user.id, verified_at: now }
   db.holdings.put((meeting_id, holder_id), Private(holder_id, holding))
   shares
 }

@@ -1,9 +1,12 @@
 import test_tabs { css }
 import server/scenarios { TestClient, anonymous, checkpoint, wait }
 import ./account { joined, mailed_code, signed_in }
+import ./board
+import ./cast { Cast }
 import ./main { play }
 import ./meetings { annual_meeting }
 import ./people { invited }
+import ./questions { Wording }
 import ./reset
 
 pub fn entry(name: Str, shares: Shares) -> Entry {
@@ -176,5 +179,44 @@ test "a file with a mistake in it enters nobody and invites nobody" with scenari
     wait(1m)
     expect ines.send(Server.register.list(id)).holders.size == 1
     expect since.outgoing_calls("MAIL bo@example.com").is_empty()
+  })
+}
+
+// ## Names
+
+test "being entered for another meeting renames nobody at the first" with scenarios {
+  is_imported = each(false, true)
+  play(() => {
+    cast = Cast()
+    first = cast.ask(cast.bo, "Why?")
+    other = cast.ines.send(Server.meetings.add(annual_meeting()))
+    if is_imported {
+      _ = cast.ines.send(
+        Server.register.import_file(other, csv_file("Somebody Else,bo@example.com,7"))
+      )
+    } else {
+      cast.ines.send(Server.register.enter(other, Entry {
+        ..entry("bo", 7),
+        name: "Somebody Else",
+      }))
+    }
+
+    expect cast.card(first).asker == "bo"
+    expect holder_named(cast.ines, cast.meeting_id, "bo").shares == 200
+
+    // The second meeting goes by the name that was entered for it, even after a correction.
+    bo = holder_named(cast.ines, other, "Somebody Else")
+    _ = cast.ines.send(Server.register.correct(other, bo.id, Edit.of(bo.shares, 8)))
+    second = cast.bo.send(Server.questions.ask(other, Wording { text: "How?" }))
+    expect cast.sam.send(Server.board.thread(other, second)).card.asker == "Somebody Else"
+  })
+}
+
+test "an admin can't rename someone on a register by inviting them again" with scenarios {
+  play(() => {
+    (ines, id) = new_meeting()
+    ines.send(Server.register.enter(id, entry("ann", 5)))
+    signed_in("admin").send(Server.people.invite("Somebody Else", "ann@example.com", :shareholder))
+    expect ines.send(Server.register.list(id)).holders.map(it => it.name) == ["ann"]
   })
 }

@@ -10,6 +10,14 @@ fn names_are_own(before: State, after: State, tx: Tx) -> Bool {
     or after.names.all_changes(before.names, (id, _, _) => id == tx.user_id)
 }
 
+// Otherwise this would be a way to change a closed register whose lines have no names.
+fn holders_keep_their_names(before: State, after: State) -> Bool {
+  after.names.all_changes(
+    before.names,
+    (id, old_name, _) => old_name is none or not before.is_on_any_register(id),
+  )
+}
+
 // ## Meetings
 
 fn organizers_set_up(before: State, after: State, tx: Tx) -> Bool {

@@ -44,7 +44,8 @@ pub type Shares = Int
   where 1 <= it <= 1_000_000_000_000, "Enter a whole number of shares, from 1 to a trillion."
 
 // One shareholder's line in a meeting's register.
-pub data Holding { shares: Shares, verified_by: Text, verified_at: Moment }
+// Lines that were saved before they had a `name` go by their account's.
+pub data Holding { shares: Shares, verified_by: Text, verified_at: Moment, name: Name? = none }
 
 // The indexes also add up shares, so no total is saved that could fall out of step.
 pub data HoldingIndexes { meeting: store.Index<Text>, holder: store.Index<Text> }
@@ -173,6 +174,10 @@ pub State is saved_state.Stored {
 
     own_name = names_are_own(before, after, tx)
     tx.guard_rule("only an inspector or an admin sets someone else's name", own_name)
+
+    same_names = holders_keep_their_names(before, after)
+    kept_names = tx.keeps_rule("the account of someone on a register isn't renamed", same_names)
+    proved require kept_names
 
     by_organizer = organizers_set_up(before, after, tx)
     kept_organizer = tx.keeps_rule("only an inspector or an admin sets up a meeting", by_organizer)

@@ -117,6 +117,16 @@ test "only an inspector or an admin sets someone else's name" {
   expect broken_by(each("bo", "sam"), db => db.names.put("ann", "Ann")).contains("else's name")
 }
 
+test "the account of someone on a register isn't renamed" {
+  rule = "the account of someone on a register isn't renamed"
+  var before = sample_state()
+  for id in ["bo", "di"] { before.names.put(id, "A name") }
+  expect broken_by("ines", before: before, db => db.names.put("di", "Di")) == ""
+  expect broken_by(each("bo", "ines", "admin"), before: before, db => db.names.put("bo", "Bo"))
+    == rule
+  expect broken_by("admin", before: before, db => db.names.remove("bo")) == rule
+}
+
 test "only an inspector or an admin sets up a meeting" {
   expect broken_by(each("ines", "admin"), db => db.meetings.put("next", sample_meeting())) == ""
   expect broken_by(each("ann", "sam"), db => db.meetings.put("next", sample_meeting()))
