@@ -31,6 +31,13 @@ pub fn permit(user: User, duty: Duty) {
 // ## Meetings
 
 fn may_see(db: State, user: User, meeting_id: Str) -> Bool {
+  // Several claims go by this function, so only its own would notice a mistake in it.
+  claim result
+    == (user.role == Role.secretary.rank()
+      or user.role == Role.inspector.rank()
+      or user.role == Role.admin.rank()
+      or db.holdings.row((meeting_id, user.id)) is not none)
+
   role_of(user) != :shareholder or db.holdings.has((meeting_id, user.id))
 }
 
@@ -49,9 +56,8 @@ pub fn meeting(db: State, user: User, id: Str) -> Meeting {
 // The shares with which the user takes part in a meeting. Those who run it take no part, even if
 // they were on its register before they got their role.
 pub fn own_shares(db: State, user: User, meeting_id: Str) -> Shares? {
-  claim if result is not none {
-    role_of(user) is :shareholder and db.holdings.row((meeting_id, user.id))?.owner == user.id
-  }
+  claim (result is not none)
+    == (role_of(user) is :shareholder and db.holdings.row((meeting_id, user.id))?.owner == user.id)
 
   if role_of(user) is not :shareholder { return none }
   stored = try db.holdings.get((meeting_id, user.id))
@@ -122,6 +128,11 @@ fn shares_to_take_part(db: State, user: User, meeting_id: Str) -> Shares {
 }
 
 pub fn shares_to_ask_with(db: State, user: User, now: Moment, meeting_id: Str) -> Shares {
+  claim succeeds
+    == (own_shares(db, user, meeting_id) is not none
+      and db.meetings.row(meeting_id) is some(found)
+      and now < found.questions_close_at)
+
   closes_at = meeting(db, user, meeting_id).questions_close_at
   shares = shares_to_take_part(db, user, meeting_id)
   if closes_at <= now {
@@ -132,6 +143,11 @@ pub fn shares_to_ask_with(db: State, user: User, now: Moment, meeting_id: Str) -
 }
 
 pub fn shares_to_back_with(db: State, user: User, id: Str, asked: Question) -> Shares {
+  claim succeeds
+    == (own_shares(db, user, asked.meeting_id) is not none
+      and db.replies.row((id, 1)) is none
+      and asked.asker_id != user.id)
+
   shares = shares_to_take_part(db, user, asked.meeting_id)
   if db.has_reply(id) {
     fail calls.forbidden(

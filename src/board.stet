@@ -94,7 +94,7 @@ pub fn thread_of(db: State, user: User, now: Moment, id: Str, question: Question
   Thread {
     card: card(db, user, now, id, question),
     replies: [1, 2].filter_map(number => shown_reply(db, user, now, id, number)),
-    may_reply: access.may(user, :reply) and db.status(id, now).reply_due() is not none,
+    may_reply: access.may(user, :reply) and is_owed(db, id, now),
   }
 }
 
@@ -132,7 +132,15 @@ export query desk(user: User, db: State, now: Now, meeting_id: Text) -> List<Thr
   }
 
   access.permit(user, :reply)
-  access.questions(db, user, meeting_id)
-    .filter(((id, _)) => db.status(id, now).reply_due() is not none)
-    .map(((id, question)) => thread_of(db, user, now, id, question))
+  asked = access.questions(db, user, meeting_id)
+  owed = asked.filter(((id, _)) => is_owed(db, id, now))
+  threads = owed.map(((id, question)) => thread_of(db, user, now, id, question))
+  prove every i, row in owed { threads[i].card.subject.id == row.0 }
+  threads
+}
+
+fn is_owed(db: State, id: Str, now: Moment) -> Bool {
+  claim result == (db.owes_reply(id, 1, now) or db.owes_reply(id, 2, now))
+
+  db.status(id, now).reply_due() is not none
 }

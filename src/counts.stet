@@ -123,6 +123,8 @@ pub fn State.status(self, question_id: Str, now: Moment) -> Status {
 // The spec's account of when the company owes a question its reply of this number. It doesn't use
 // `status`, which it's there to check.
 pub spec fn State.owes_reply(self, question_id: Str, number: Int, now: Moment) -> Bool {
+  opaque
+
   @replies.row((question_id, 2)) is none and match @replies.row((question_id, 1)) {
     none => number == 1
     some(first) => number == 2 and @was_dodged(question_id, first, now)

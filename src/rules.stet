@@ -73,6 +73,18 @@ fn backed_questions_stay(before: State, after: State, tx: Tx) -> Bool {
   })
 }
 
+// The harm that the rule above is there to stop, said without counting: nobody but its asker ever
+// finds that a question they backed has changed or gone.
+spec fn backed_wordings_stay(before: State, after: State) -> Bool {
+  every key: (Text, Text) {
+    if before.backings.row(key) is not none
+        and before.questions.row(key.0) is some(question)
+        and question.asker_id != key.1 {
+      identical(after.questions.row(key.0), some(question))
+    }
+  }
+}
+
 fn questions_stay_in_place(before: State, after: State) -> Bool {
   after.questions.all_changes(before.questions, (_, old_question, new_question) => {
     (some(previous), some(question)) = (old_question, new_question) else return true

@@ -259,6 +259,7 @@ pub State is saved_state.Stored {
       proved require if before.is_valid() { followed }
       proved require if before.is_valid() { afresh }
       proved require if before.is_valid() { attached }
+      proved require if before.is_valid() { backed_wordings_stay(before, after) }
     }
   }
 
