@@ -92,6 +92,33 @@ fn take_part(
   second.post_call(Server.replies.judge(replied, 1, :missing("The cost.")))
 }
 
+// The twins disagree on both replies, so this covers a result that's final and one that's open.
+test "nobody can tell which of two equal shareholders said yes, and which said no" with scenarios {
+  set_time_limit(5m)
+  two_worlds.run(play, worlds => {
+    (cast, twin) = (Cast(), joined("twin"))
+    cast.ines.send(Server.register.enter(cast.meeting_id, entry("twin", 200)))
+    id = cast.ask(cast.ann, "Why?", backers: [cast.bo, twin])
+    cast.reply(id)
+    cast.judge(id, no: [cast.ann])
+    outsiders = [copy cast.ann, copy cast.cy, copy cast.sam, copy cast.ines, signed_in("admin")]
+    _ = worlds.secretly_either(
+      owner: cast.bo,
+      outsiders: outsiders,
+      () => disagree_twice(cast, id, cast.bo, twin),
+      () => disagree_twice(cast, id, twin, cast.bo),
+    )
+    try_importing(outsiders, "none")
+  })
+}
+
+fn disagree_twice(cast: Cast, id: Str, satisfied: TestClient, unsatisfied: TestClient) -> Reply {
+  cast.judge(id, yes: [satisfied], no: [unsatisfied])
+  cast.reply(id)
+  cast.judge(id, yes: [satisfied])
+  unsatisfied.post_call(Server.replies.judge(id, 2, :missing("The cost.")))
+}
+
 test "no request breaks a rule or makes the server panic" (seed: request_search.Seed)
     with scenarios {
   set_time_limit(5m)

@@ -54,6 +54,20 @@ test "a shareholder asks a question, and another backs it and then thinks again"
   })
 }
 
+test "an asker is warned that a new question shows their shares beside their name" {
+  play(() => {
+    cast = Cast()
+    tab = cast.bo.open_tab("/")
+    tab.click("Ask a question")
+    expect tab.has_text(css("dialog"), "everyone at this meeting can see how many shares you hold")
+    tab.type("Your question", "Why?")
+    tab.click("Post question")
+    onlooker = cast.cy.open_tab("/")
+    expect onlooker.has_text(css(".question .byline"), "Asked by bo")
+    expect onlooker.texts(css(".backing")) == ["Backed by 200 shares (4%)"]
+  })
+}
+
 test "a dodged question is at the top in any order, and the rest are ranked as asked" {
   play(() => {
     cast = Cast()

@@ -20,7 +20,7 @@ pub view AskDialog(meeting_id: Text, on.close) {
       <h2>"New question"</h2>
       <WordingFields wording={edit @draft}/>
       <p class="muted">
-        "It's posted under your name, with your backing. You can reword it until someone else backs it or the company replies."
+        "It's posted under your name, with your backing, so everyone at this meeting can see how many shares you hold. You can reword it until someone else backs it or the company replies."
       </p>
       <footer>
         <button type="button" on.click={on.close()}>"Cancel"</button>
