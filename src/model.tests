@@ -1,98 +1,158 @@
-// Plays generated stories of one question on the real server, and on a slow, plain model of the
-// spec. The two have to accept the same steps and give the same results. The model shares no code
-// with the server on purpose.
+// Plays generated stories on the real server, and on a slow, plain model of the spec. The two have
+// to accept the same steps and give the same results. The model shares no code with the server on
+// purpose.
 import calls { Edit, Seen }
-import server/scenarios { Reply, wait }
+import server/scenarios { Reply, TestClient, wait }
 import ../share/judging { Status, Tally }
 import ../share/weight { Weight }
 import ./board
 import ./cast { Cast }
 import ./main { play }
-import ./questions
-import ./register { holder_named }
+import ./meetings { annual_meeting, Details }
+import ./questions { Wording }
+import ./register { entry, holder_named }
 import ./replies
+import ./report
 
-// Ann is 0, and asks the question.
 type Who = Int where 0 <= it <= 3
+
+const names: List<Text> = ["ann", "bo", "cy", "fund"]
+
+// A register is open through its `last_day`, since each meeting starts an hour after that.
+table Event | days_to_judge: Int | last_day: Int {
+  annual    | 1                  | 9
+  special   | 3                  | 2
+}
+
+table Topic | event: Event | asker: Who {
+  pay       | :annual      | 0
+  debt      | :annual      | 1
+  merger    | :special     | 1
+}
 
 // Holdings are corrected to whole hundreds, so that ties are common.
 type Hundreds = Int where 1 <= it <= 4
 type Step = back(Who, Bool) | reply | judge(Who, Bool) | correct(Who, Hundreds) | let_a_day_pass
 
-const names: List<Text> = ["ann", "bo", "cy", "fund"]
-
 // `final_shares` is the register as it was when judging ended.
-data Round { said_yes: Map<Int, Bool> = Map(), final_shares: List<Int>? = none }
+data Round { ends_on: Int, said_yes: Map<Int, Bool> = Map(), final_shares: List<Int>? = none }
+data Asked { backers: List<Int>, rounds: List<Round> = [] }
 
+// 0 shares means that they aren't on that register, as the fund isn't for the special meeting.
 data Model {
-  shares: List<Int> = [100, 200, 300, 4_400],
-  backers: List<Int> = [0],
-  rounds: List<Round> = [],
+  registers: List<List<Int>> = [[100, 200, 300, 4_400], [400, 100, 300, 0]],
+  questions: List<Asked> = Topic.all.map(topic => Asked { backers: [topic.asker] }),
   days: Int = 0,
 }
 
-fn Model.side(self, round: Round, is_yes: Bool) -> Weight {
-  judges = round.said_yes.keys().filter(who => round.said_yes.get(who) == is_yes)
-  shares = round.final_shares else @shares
-  Weight { people: judges.size, shares: judges.sum(who => shares[who]) }
+fn Model.register(self, event: Event) -> List<Int> { @registers[Int(event)] }
+fn Model.rounds(self, topic: Topic) -> List<Round> { @questions[Int(topic)].rounds }
+
+fn weigh(group: [Int], shares: [Int]) -> Weight {
+  Weight { people: group.size, shares: group.sum(who => shares[who]) }
 }
 
-fn Model.status(self) -> Status {
-  round = @rounds.last() else return :waiting
+fn Model.tally(self, topic: Topic, round: Round) -> Tally {
+  shares = round.final_shares else @register(topic.event)
+  judges = round.said_yes.keys()
+  Tally {
+    yes: weigh(judges.filter(who => round.said_yes.get(who) == true), shares),
+    no: weigh(judges.filter(who => round.said_yes.get(who) == false), shares),
+  }
+}
+
+fn Model.status(self, topic: Topic) -> Status {
+  rounds = @rounds(topic)
+  round = rounds.last() else return :waiting
   if round.final_shares is none { return :being_judged }
-  (yes, no) = (@side(round, true), @side(round, false))
+  Tally { yes, no } = @tally(topic, round)
   if 2 * yes.people > yes.people + no.people and 2 * yes.shares > yes.shares + no.shares {
     return :answered
   }
 
-  if @rounds.size == 1 { :returned } else { :unanswered }
+  if rounds.size == 1 { :returned } else { :unanswered }
 }
 
 fn Model.end_judging(edit self) {
-  if @status() is :being_judged { @rounds[@rounds.size - 1].final_shares = copy @shares }
-}
-
-// Returns whether the step is allowed.
-fn Model.apply(edit self, step: Step) -> Bool {
-  match step {
-    :back(who, is_backed) => {
-      if who == 0 or not @rounds.is_empty() { return false }
-      @backers.retain(other => other != who)
-      if is_backed { @backers.push(who) }
-    }
-    :reply => {
-      if @status() is not (:waiting | :returned) { return false }
-      @rounds.push(Round {})
-    }
-    :judge(who, is_yes) => {
-      if @status() is not :being_judged or not @backers.has(who) { return false }
-      @rounds[@rounds.size - 1].said_yes[who] = is_yes
-      if @rounds[@rounds.size - 1].said_yes.size == @backers.size { @end_judging() }
-    }
-    :correct(who, hundreds) => {
-      if @days > 9 { return false }  // The meeting is nine days and an hour away.
-      @shares[who] = 100 * hundreds
-    }
-    :let_a_day_pass => {
-      @days += 1
-      @end_judging()
+  for topic in Topic.all {
+    (shares, backers) = (@register(topic.event), @questions[Int(topic)].backers.size)
+    for edit round in @questions[Int(topic)].rounds {
+      is_over = @days >= round.ends_on or round.said_yes.size == backers
+      if is_over and round.final_shares is none { round.final_shares = copy shares }
     }
   }
+}
 
+// Returns whether the step is allowed. A correction is made at the topic's meeting.
+fn Model.apply(edit self, topic: Topic, step: Step) -> Bool {
+  (event, status, shares) = (topic.event, @status(topic), @register(topic.event))
+  edit asked = @questions[Int(topic)]
+  match step {
+    :back(who, is_backed) => {
+      if shares[who] == 0 or who == topic.asker or status is not :waiting { return false }
+      asked.backers.retain(other => other != who)
+      if is_backed { asked.backers.push(who) }
+    }
+    :reply => {
+      if status is not (:waiting | :returned) { return false }
+      asked.rounds.push(Round { ends_on: @days + event.days_to_judge })
+    }
+    :judge(who, is_yes) => {
+      if status is not :being_judged or not asked.backers.has(who) { return false }
+      asked.rounds[asked.rounds.size - 1].said_yes[who] = is_yes
+    }
+    :correct(who, hundreds) => {
+      if shares[who] == 0 or @days > event.last_day { return false }
+      @registers[Int(event)][who] = 100 * hundreds
+    }
+    :let_a_day_pass => @days += 1
+  }
+
+  @end_judging()
   true
 }
 
+// ## The real server
+
+// The same people at each meeting, and the ids of the questions and of the shareholders.
+data Stage { casts: List<Cast>, ids: List<Text>, holder_ids: List<Text> }
+
+fn holder(cast: Cast, who: Who) -> TestClient {
+  [copy cast.ann, copy cast.bo, copy cast.cy, copy cast.fund][who]
+}
+
+fn Stage.new() -> Stage {
+  annual = Cast()
+  starts_at = annual_meeting().starts_at - 7 * 24h
+  details = Details { ..annual_meeting(), starts_at, judging_period: :three_days }
+  special = Cast { ..annual, meeting_id: annual.ines.send(Server.meetings.add(details)) }
+  for (name, shares) in [("ann", 400), ("bo", 100), ("cy", 300)] {
+    special.ines.send(Server.register.enter(special.meeting_id, entry(name, shares)))
+  }
+
+  holder_ids = names.map(name => holder_named(annual.ines, annual.meeting_id, name).id)
+  casts: List<Cast> = [annual, special]
+  ids = Topic.all.map(topic => {
+    cast = casts[Int(topic.event)]
+    cast.ask(holder(cast, topic.asker), topic.name)
+  })
+
+  Stage { casts, ids, holder_ids }
+}
+
 // Returns whether the server accepted the step.
-fn perform(cast: Cast, id: Str, step: Step) -> Bool {
-  (holders, card) = ([copy cast.ann, copy cast.bo, copy cast.cy, copy cast.fund], cast.card(id))
+fn Stage.perform(self, topic: Topic, step: Step) -> Bool {
+  (cast, id) = (@casts[Int(topic.event)], @ids[Int(topic)])
+  card = cast.card(id)
   (seen, written) = (Seen.of(card.subject), card.latest?.number else 0)
   sent = match step {
-    :back(who, is_backed) => holders[who].post_call(Server.questions.set_backed(seen, is_backed))
+    :back(who, is_backed) =>
+      holder(cast, who).post_call(Server.questions.set_backed(seen, is_backed))
     :reply => cast.sam.post_call(Server.replies.publish(seen, written + 1, "Because."))
-    :judge(who, is_yes) => holders[who].post_call(
+    :judge(who, is_yes) => holder(cast, who).post_call(
       Server.replies.judge(id, written, if is_yes { :answered } else { :missing("All.") })
     )
-    :correct(who, hundreds) => correct(cast, names[who], 100 * hundreds)
+    :correct(who, hundreds) => correct(cast, @holder_ids[who], 100 * hundreds)
     :let_a_day_pass => {
       wait(24h)
       return true
@@ -103,40 +163,63 @@ fn perform(cast: Cast, id: Str, step: Step) -> Bool {
   sent.status() == 200
 }
 
-fn correct(cast: Cast, name: Str, shares: register.Shares) -> Reply {
-  holder = holder_named(cast.ines, cast.meeting_id, name)
-  cast.ines.post_call(
-    Server.register.correct(cast.meeting_id, holder.id, Edit.of(holder.shares, shares))
-  )
+fn correct(cast: Cast, holder_id: Str, shares: register.Shares) -> Reply {
+  holders = cast.ines.send(Server.register.list(cast.meeting_id)).holders
+  saved = holders.first_where(it => it.id == holder_id)?.shares else 1
+  cast.ines.post_call(Server.register.correct(cast.meeting_id, holder_id, Edit.of(saved, shares)))
 }
 
-fn expect_same(cast: Cast, id: Str, model: Model) {
-  thread = cast.sam.send(Server.board.thread(cast.meeting_id, id))
-  expect thread.card.status == model.status()
+fn Stage.expect_question(self, model: Model, topic: Topic) {
+  cast = @casts[Int(topic.event)]
+  thread = cast.sam.send(Server.board.thread(cast.meeting_id, @ids[Int(topic)]))
+  expect thread.card.status == model.status(topic)
   expect thread.card.backing
-    == Weight { people: model.backers.size, shares: model.backers.sum(who => model.shares[who]) }
-  expect thread.replies.map(reply => reply.standing.tally) == model.rounds.map(round => Tally {
-    yes: model.side(round, true),
-    no: model.side(round, false),
-  })
+    == weigh(model.questions[Int(topic)].backers, model.register(topic.event))
+  expect thread.replies.map(reply => reply.standing.tally)
+    == model.rounds(topic).map(round => model.tally(topic, round))
 }
 
-test "the server agrees with a plain model of the spec" (parts: [[Step; 6]; 3]) with scenarios {
-  set_time_limit(5m)
+fn Stage.expect_meeting(self, model: Model, event: Event) {
+  (cast, shares) = (@casts[Int(event)], model.register(event))
+  expect cast.sam.send(Server.meetings.one(cast.meeting_id)).register
+    == Weight { people: shares.count(it => it > 0), shares: shares.sum() }
+
+  topics = Topic.all.filter(topic => topic.event == event)
+  expect cast.sam.send(Server.board.desk(cast.meeting_id)).map(it => it.card.subject.id)
+    == topics.filter(it => model.status(it) is (:waiting | :returned)).map(it => @ids[Int(it)])
+
+  final = topics.flat_map(topic => {
+    model.rounds(topic).filter(it => it.final_shares is not none).map(it => model.tally(topic, it))
+  })
+
+  summary = cast.sam.send(Server.report.summary(cast.meeting_id))
+  expect summary.cards.map(card => card.status) == topics.map(topic => model.status(topic))
+  expect summary.judged_replies == final.size
+  expect summary.overall == Tally {
+    yes: Weight { people: final.sum(it => it.yes.people), shares: final.sum(it => it.yes.shares) },
+    no: Weight { people: final.sum(it => it.no.people), shares: final.sum(it => it.no.shares) },
+  }
+}
+
+// ## Stories
+// Few random stories would get as far as a second reply, so these are steered there between their
+// parts.
+
+// Everything is compared after each step, since a step mustn't touch another question or meeting.
+fn play_story(story: [(Topic, Step)]) {
   play(() => {
-    cast = Cast()
-    id = cast.ask(cast.ann, "Why?")
+    stage = Stage()
     var model = Model {}
-    for step in story(parts) {
-      expect perform(cast, id, step) == model.apply(step)
-      expect_same(cast, id, model)
+    for (topic, step) in story {
+      expect stage.perform(topic, step) == model.apply(topic, step)
+      for other in Topic.all { stage.expect_question(model, other) }
+      for event in Event.all { stage.expect_meeting(model, event) }
     }
   })
 }
 
-// Few random stories would get as far as a second reply, so this steers one there between its
-// parts.
-fn story(parts: [[Step; 6]; 3]) -> List<Step> {
+test "the server agrees with a plain model of one question" (parts: [[Step; 6]; 3]) with scenarios {
+  set_time_limit(5m)
   var steps: List<Step> = [:back(1, true), :back(2, true)]
   steps.extend(parts[0])
   steps.push(:reply)
@@ -144,5 +227,48 @@ fn story(parts: [[Step; 6]; 3]) -> List<Step> {
   steps.extend([Step.let_a_day_pass, Step.reply])
   steps.extend(parts[2])
   steps.push(:let_a_day_pass)
-  steps
+  play_story(steps.map(step => (Topic.pay, step)))
+}
+
+// In each round, one shareholder judges every reply and then has a holding corrected. That has to
+// reach their open verdicts at that meeting, and none at the other.
+data Turn {
+  judge: Who,
+  said_yes: [Bool; 3],
+  at: Topic,
+  hundreds: Hundreds,
+  then: [(Topic, Step); 6],
+}
+
+test "the server agrees with a plain model of three questions at two meetings" (
+  opening: [(Topic, Step); 4],
+  turns: [Turn; 2],
+) with scenarios {
+  set_time_limit(5m)
+  var story = List<(Topic, Step)>()
+  for topic in Topic.all {
+    for who in 0..3 { story.push((topic, :back(who, true))) }
+  }
+
+  story.extend(opening)
+  for turn in turns {
+    for topic in Topic.all {
+      story.extend([
+        (topic, Step.reply),
+        (topic, Step.judge(turn.judge, turn.said_yes[Int(topic)])),
+      ])
+    }
+
+    story.push((turn.at, :correct(turn.judge, turn.hundreds)))
+    story.extend(turn.then)
+    story.push((:pay, :let_a_day_pass))
+  }
+
+  // This outlasts the special meeting's time to judge, and its register.
+  story.extend([
+    (Topic.pay, Step.let_a_day_pass),
+    (Topic.merger, Step.correct(1, 4)),
+    (Topic.merger, Step.reply),
+  ])
+  play_story(story)
 }
