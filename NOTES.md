@@ -7,6 +7,7 @@
 - **When is judging over?** The spec doesn't say. If the first verdict could decide, the secretary could reply again before the others had spoken. So a reply is judged for a period that's set for the meeting, or until every backer has judged it.
 - **What if nobody judges a reply?** Nobody has said that it answered the question, so it fails.
 - **Can the secretary reply too early?** A reply may come as soon as a question is asked, which closes its backing. The spec sets no waiting time, so neither do we.
+- **Should an asker's holding be private?** Today it isn't: a new question shows its asker's name beside their exact shares, and the form warns them. Hiding the total until there's a second backer wouldn't do, since that backer could subtract their own. It would take unnamed askers or rough totals, and the spec asks for neither.
 
 ## Rules that must always hold
 
@@ -20,28 +21,28 @@ Each account has one role.
 | An admin | What the secretary sees, and the accounts | Set up meetings, invite people, give roles and disable accounts |
 | Someone who has joined, but is on no register | Nothing but their own account | Wait for the inspector |
 
-1. Only an inspector enters, corrects or removes someone's shares, and only before the meeting starts. Once it has started, its start can't be moved.
+1. Only an inspector enters, corrects or removes someone's shares, and only before the meeting starts. Once it has started, its start can't be moved and nobody on its register is renamed there. No meeting is deleted.
 2. Only a shareholder on a meeting's register asks, backs or judges there, and only in their own name. The secretary, inspectors and admins never do.
-3. Nobody's question is reworded or withdrawn by anyone else, or once someone else has backed it or the company has replied.
+3. Nobody's question is reworded or withdrawn by anyone else, or once someone else has backed it or the company has replied. Whoever asks a question backs it, and can't stop.
 4. A question's backers don't change once it has a reply.
-5. Only the company secretary replies, and a reply is never changed or removed.
+5. Only the company secretary replies, and a reply is never changed or removed. Its backers get the meeting's whole time to judge it, unless they all finish sooner.
 6. Only those who backed a question before its first reply may judge, each once for each reply, and only while that reply is being judged. Nobody judges a reply that they wrote.
 7. A backing or a verdict weighs just what the inspector verified. A result that's final never changes.
 8. A question counts as answered only when more than half of those judging say so, both by headcount and by shares. Exactly half isn't enough.
 9. A question whose first reply fails either test goes back to the top of the secretary's list, for one more reply. No other question gets a second reply, and none gets a third.
 10. Each reply is judged afresh. No verdict on the first counts for the second.
 11. Whoever says that a reply didn't answer the question says what was missing.
-12. Nobody but an inspector is shown who holds how many shares, and nobody at all is shown who backed a question or gave a verdict, apart from the asker's name. Totals are shown exactly, so they can give those away (README.md).
+12. Nobody but an inspector is shown who holds how many shares, and nobody at all is shown who backed a question or gave a verdict, apart from the asker's name. Totals are shown exactly, so they can give those away, and a new question's always gives away its asker's holding (README.md).
 
 ## Other rules that a user would notice
 
-- Each meeting has its own register. A shareholder is known by their email address, and is shown under the name that the inspector entered.
+- Each meeting has its own register. A shareholder is known by their email address, and is shown under the name that the inspector entered for that meeting. Their account takes the name from their first register, and keeps it while they're on any. A reply is shown under its author's account name.
 - A holding is a whole number from 1 to a trillion. Correcting one moves its backings, and its verdicts on replies that are still being judged.
 - Someone who has asked or backed a question can't be taken off the register, and an admin can't withdraw the invitation of anyone who is on one.
 - An import is all or nothing, and takes a UTF-8 CSV file of up to 1 MB. It skips someone who is already entered with the same shares, and refuses different shares or an address that comes twice.
-- A meeting's times can only be set to the future. A meeting can be edited, but not deleted.
+- A meeting's times can only be set to the future.
 - No question is asked or reworded after the meeting's questions close. Backing, replying and judging have no such deadline.
-- Whoever asks a question backs it, and can't stop. Anyone else may take their backing away until the reply.
+- Anyone but a question's asker may take their backing away until the reply.
 - The time to judge is 1 hour, 1 day, 3 days or 1 week. Changing it affects only later replies.
 - A backer may change their verdict until judging ends. The tally and what was missing are shown as they come in, to everyone who can see the meeting.
 - The board lists questions that were sent back, then those waiting, being judged, not answered and answered. Within each, the most backers come first, unless the reader chooses shares or newest.

@@ -19,33 +19,48 @@ Open http://127.0.0.1:8081 and sign in. That needs Node 22.15 or later. Until th
 
 `stet prove` shows that no mutation can do any of these, including one that's added later. Each is also checked at every save.
 
-- Set up or change a meeting as anyone but an inspector or an admin, or move its start once it has started.
-- Change a register as anyone but an inspector, or once its meeting has started.
+- Set up or change a meeting as anyone but an inspector or an admin, move its start once it has started, or delete it.
+- Change who is on a register, their shares or their name there, as anyone but an inspector, or once its meeting has started. Nor can it rename the account of anyone who is on a register.
 - Ask or back in someone else's name, or as anyone but a shareholder on the register, or ask after questions have closed.
-- Change or withdraw someone else's question, or one that has a second backer or a reply.
+- Leave a question without its asker's backing, or move it to another meeting.
+- Change or withdraw someone else's question, or one that someone else backs or that has a reply.
 - Add or remove a backer once the question has a reply.
-- Reply as anyone but the secretary, change a reply, write a second unless the first has failed, or write a third.
+- Reply as anyone but the secretary, change or remove a reply, write a second unless the first has failed, or write a third.
+- Give a reply more or less time for judging than its meeting says. Each reply starts open for judging, with no verdicts.
 - Give a verdict for someone else, on a question that one didn't back, or on one's own reply.
 - Add, change or remove a verdict once judging is over.
+- Leave a backing, or a verdict on a reply that's still being judged, with any weight but the shares on its meeting's register.
 
 It also shows that:
 
-- Given the counts, a question is answered just when judging of its latest reply is over, and more than half of those judging said so by both headcount and shares. So one large holder can't outvote anyone, a crowd can't outvote most of the shares, and silence never passes. Adding up the counts is only tested.
-- While a reply is being judged, the check on who may judge lets in every backer whose holding is found, apart from the reply's author. Finding the holding and saving the verdict are only tested.
-- The rounding of percentages gives 0, 50 or 100 only for exactly that, and never crosses half. Drawing them is only tested.
+- **A result follows the counts.** A question is answered just when judging of its latest reply is over, and more than half of those judging said so by both headcount and shares. So one large holder can't outvote anyone, a crowd can't outvote most of the shares, and silence never passes. Waiting never changes a result that's final.
+- **The headcounts are right.** Each shareholder and each backer counts once, and so does each verdict, on its own side and for its own reply alone. Adding up the shares is only tested.
+- **Dodged questions return to the top.** The secretary's list has just the meeting's questions that have no reply, or whose only reply has failed. In each of the three orders, the sorting of that list and of the board loses no question, and puts no other above one that was sent back. Drawing the sorted lists, and the order of the other statuses, are only tested.
+- **What's allowed is accepted.** A reply that's due is accepted from the secretary, if the question's wording is the one that they read. While a reply is being judged, a verdict is accepted from every backer who is still a shareholder, apart from the reply's author. Each is written as it was sent. The checks on asking and backing let in everyone who may, but the rest of those two mutations is only tested.
+- **Percentages don't mislead.** Their rounding gives 0, 50 or 100 only for exactly that, and never crosses half. Drawing them is only tested.
 
-The compiler checks that only five functions in src/access.stet, and the rules, can look inside a saved holding, backing or verdict, apart from the indexes that add up the totals.
+The compiler checks that only six functions in src/access.stet, and the rules, can look inside a saved holding, backing or verdict, apart from the indexes that add up the totals.
+
+### Where the proofs stop
+
+- They take the store's word for how its tables and indexes work, and the server library's for who is signed in. They're about calls that return, so a crash or a full disk can still refuse a valid request.
+- They take the totals of shares as given. The store's index adds those up, and a proof can't relate its sums to the rows. So the result by shares is proved on both sides of that step, and not through it. An index stops at 2^56 shares, which is some 72,000 of the largest holdings.
+- They go by the server's clock. Setting it back can reopen a register or the judging of a reply.
+- They're about this release's changes. A new release tests the rows that it finds against `State.invariants`, and doesn't start if they don't fit together. That covers the weights of backings, but not those of verdicts.
 
 ## What's only checked or tested
 
-- That a backing or a verdict weighs what the register says is checked at every save, and isn't proved.
-- Who may see what is tested, on every route. So is that no reply from the server tells two equal shareholders' backings or notes apart.
-- Totals, deadlines and judging each reply afresh are tested against a plain model of the spec.
-- The screens, the order of the lists, the report, the import and the mail are tested, as are races, lost replies, crashes and restarts. test/large_meeting.py runs a register of 24,000 on the built server.
+- That nobody but an inspector or an admin sets someone else's name is checked at every save, and isn't proved. The lengths of texts, and that a "no" says what was missing, are checked as each request is read.
+- The totals of shares are compared with a plain list, after generated edits and on a thousand of the largest holdings.
+- Who may see what is tested, on every route. So is that no reply from the server tells two equal shareholders apart, by their backings, their notes, or which of them said yes.
+- Totals, deadlines, corrections, the secretary's list and the report's totals are tested against a plain model of the spec, on three questions at two meetings.
+- The screens, the spreadsheet, the import and the mail are tested, as are races, lost replies, crashes and restarts. test/large_meeting.py runs a register of 24,000 on the built server.
 
 ## What it doesn't promise
 
-- **It isn't a secret ballot.** No name is shown beside a backing or a verdict, but the totals are exact and live. Where few take part, or to an inspector who knows the holdings, they can give away who holds what and who said what. The saved data records who gave each.
+- **Asking a question shows your holding,** however many take part. A new question has its asker's name beside the shares that back it, and at first those are theirs alone. The form says so.
+- **It isn't a secret ballot.** No other name is shown beside a backing or a verdict, but the totals are exact and live. Anyone who watches them sees the size of each holding that joins or judges, and can put a name to one that they know, such as an asker's. The saved data records who gave each.
+- **An inspector can find out more.** They know every holding. Until the meeting starts, they can also correct one and see which totals move, and they're told if someone whom they try to remove has backed a question.
 - **Inspectors and admins are trusted.** An inspector decides who is a shareholder. An admin gives the roles, and can demote or disable anyone, including another admin.
 
 ## Working on it
@@ -54,7 +69,7 @@ The compiler checks that only five functions in src/access.stet, and the rules, 
     stet prove      # proves the claims
     stet accept     # records the stored types, after they change
 
-Start with share/judging.stet, which decides a reply. src/state.stet has the data and lists its rules, src/rules.stet tests them, and src/access.stet says who may see and do what. The other files in src/ export what the screens in site/src/ call.
+Start with share/judging.stet, which decides a reply. src/state.stet has the data and lists its rules, src/rules.stet and src/invariants.stet test them, and src/access.stet says who may see and do what. The other files in src/ export what the screens in site/src/ call.
 
 The page uses Stet's look, data_table, uploads, icons, dialog, toasts, tabs and menus. It leaves these:
 

@@ -18,7 +18,7 @@ import ./routes
 import ./state { database }
 
 // Only these can look inside a private row. The rules and invariants show nothing to anyone, and
-// each of the rest has a claim about whom it reads for.
+// each of the rest has a claim about whom it reads for, or what it gives out.
 claim never uses private_rows.read_as except [
   state.State.rules,
   state.State.invariants,

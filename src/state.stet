@@ -253,7 +253,7 @@ pub State is saved_state.Stored {
     attached = backings_keep_their_question(before, after)
     tx.guard_rule("no backing is left without its question", attached)
 
-    // These hold because the rows were valid, as `invariants` shows that they always are.
+    // These proofs need the rows to have been valid, as `invariants` shows that they always are.
     if not tx.skips_proof {
       proved require if before.is_valid() { weighed }
       proved require if before.is_valid() { followed }
