@@ -1,6 +1,7 @@
 #!/usr/bin/env python3
-"""Runs a large meeting on the built server: 200 questions, and then the largest register file that
-it takes. The totals have to come out right, with no call refused for taking too long."""
+"""Runs a large meeting on the built server: 200 questions, a shareholder who asks as many as he
+can, and then a register file of the largest size. The totals have to come out right, with no call
+refused for taking too long or too much memory."""
 
 import json
 import os
@@ -16,6 +17,12 @@ QUESTIONS = 200
 LARGEST_FILE = 1_000_000
 
 
+class Refused(Exception):
+    def __init__(self, export, reply):
+        super().__init__(f"{export} got {reply.code}: {reply.read().decode()}")
+        self.status = reply.code
+
+
 class Person:
     def __init__(self):
         self.opener = urllib.request.build_opener(urllib.request.HTTPCookieProcessor())
@@ -26,7 +33,7 @@ class Person:
         try:
             return json.loads(self.opener.open(request, timeout=60).read() or "null")
         except urllib.error.HTTPError as refusal:
-            raise SystemExit(f"{export} got {refusal.code}: {refusal.read().decode()}")
+            raise Refused(export, refusal) from None
 
     def call(self, export, **arguments):
         return self.post(export, json.dumps(arguments).encode(), "application/json")
@@ -84,6 +91,19 @@ def largest_register():
         size += len(line)
 
 
+def flood(asker, meeting_id):
+    """Asks until that's refused, and returns how many got in. JSON spends six bytes on each of these
+    characters, so 20,000 such questions are more than one reply has the memory for."""
+    wording = {"text": "\x01" * 300, "background": "\x01" * 2_000}
+    for asked in range(20_000):
+        try:
+            asker.call("questions/ask", meeting_id=meeting_id, wording=wording)
+        except Refused as refusal:
+            assert refusal.status == 403, refusal
+            return asked
+    return 20_000
+
+
 def timed(label, work):
     start = time.monotonic()
     result = work()
@@ -103,14 +123,20 @@ def run_meeting():
     for number in range(QUESTIONS):
         ann.call("questions/ask", meeting_id=meeting_id, wording={"text": f"Why {number}?"})
 
+    entry = {"name": "Mal", "email": "mal@example.com", "shares": 1}
+    ines.call("register/enter", meeting_id=meeting_id, entry=entry)
+    flooded = flood(accept_invitation("mal"), meeting_id)
+
     text, count = largest_register()
     assert timed(f"importing {count}", lambda: ines.import_file(meeting_id, text)) == count
     register = timed("the register", lambda: ines.call("register/list", meeting_id=meeting_id))
-    assert len(register["holders"]) == count + 1
+    assert len(register["holders"]) == count + 2
     cards = timed("the board", lambda: ann.call("board/cards", meeting_id=meeting_id))
-    assert len(cards) == QUESTIONS
+    assert len(cards) == QUESTIONS + flooded
+    report = timed("the report", lambda: ann.call("report/summary", meeting_id=meeting_id))
+    assert len(report["cards"]) == len(cards)
     totals = ann.call("meetings/one", id=meeting_id)["register"]
-    assert totals == {"people": count + 1, "shares": 10**12 + count * (count + 1) // 2}, totals
+    assert totals == {"people": count + 2, "shares": 10**12 + 1 + count * (count + 1) // 2}, totals
 
 
 settings = {"ADMIN_EMAIL": "admin@example.com", "ADMIN_PASSWORD": "a-password", "SMTP": "log"}
