@@ -64,6 +64,15 @@ fn shareholders_ask_in_time(before: State, after: State, tx: Tx) -> Bool {
   })
 }
 
+// Someone who was already over the limit can still reword and withdraw.
+fn askers_stay_within_limit(before: State, after: State) -> Bool {
+  after.questions.all_changes(before.questions, (_, old_question, new_question) => {
+    (none, some(question)) = (old_question, new_question) else return true
+    asker = (question.meeting_id, question.asker_id)
+    after.questions.count_by(it => it.asker, asker) <= most_questions_each
+  })
+}
+
 fn backed_questions_stay(before: State, after: State, tx: Tx) -> Bool {
   after.questions.all_changes(before.questions, (id, old_question, _) => {
     question = old_question else return true

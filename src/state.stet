@@ -70,10 +70,18 @@ pub data Question {
   asked_at: Moment,
 }
 
-pub data QuestionIndexes { meeting: store.Index<Text> }
+// How many questions a shareholder may have at one meeting. The board is sent whole, and nobody
+// else can withdraw them, so with no limit one account could make it too large to load.
+pub const most_questions_each = 200
+
+// An asker's key is the meeting and the shareholder.
+pub data QuestionIndexes { meeting: store.Index<Text>, asker: store.Index<(Text, Text)> }
 
 pub QuestionIndexes is store.Indexes<Text, Question> {
-  fn add_keys(edit self, _id: Text, question: Question) { @meeting.add(question.meeting_id) }
+  fn add_keys(edit self, _id: Text, question: Question) {
+    @meeting.add(question.meeting_id)
+    @asker.add((question.meeting_id, question.asker_id))
+  }
 }
 
 // `shares` is a copy from the register, for the index to add up. A rule keeps the two equal.
@@ -198,6 +206,10 @@ pub State is saved_state.Stored {
     asked = shareholders_ask_in_time(before, after, tx)
     kept_asking = tx.keeps_rule("only a shareholder asks, in their own name and in time", asked)
     proved require kept_asking
+
+    limited = askers_stay_within_limit(before, after)
+    kept_limit = tx.keeps_rule("no shareholder fills the board", limited)
+    proved require kept_limit
 
     unchanged = backed_questions_stay(before, after, tx)
     kept_questions = tx.keeps_rule(

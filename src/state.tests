@@ -164,6 +164,20 @@ test "only a shareholder asks, in their own name and in time" {
   expect broken_by(outsider, db => ask(edit db, "new", outsider)) == rule
 }
 
+test "no shareholder fills the board" {
+  (already, expected) = each(
+    (199, ""),
+    (200, "no shareholder fills the board"),
+    (250, "no shareholder fills the board"),
+  )
+  var before = sample_state()
+  for number in 0..already { ask(edit before, "{number}", "cy") }
+  expect broken_by("cy", before: before, db => ask(edit db, "new", "cy")) == expected
+  expect broken_by("cy", before: before, db => reword(edit db, "0")) == ""
+  expect broken_by("cy", before: before, db => withdraw(edit db, "0", "cy")) == ""
+  expect broken_by("bo", before: before, db => ask(edit db, "new", "bo")) == ""
+}
+
 test "only its asker changes a question, and only until others rely on it" {
   rule = "only its asker changes a question, and only until others rely on it"
   expect broken_by("ann", db => reword(edit db, "lone")) == ""
