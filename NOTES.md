@@ -41,6 +41,7 @@ Each account has one role.
 - Someone who has asked or backed a question can't be taken off the register, and an admin can't withdraw the invitation of anyone who is on one.
 - An import is all or nothing, and takes a UTF-8 CSV file of up to 1 MB. It skips someone who is already entered with the same shares, and refuses different shares or an address that comes twice.
 - A meeting's times can only be set to the future.
+- A shareholder may have up to 200 questions at one meeting. Withdrawing one makes room for another.
 - No question is asked or reworded after the meeting's questions close. Backing, replying and judging have no such deadline.
 - Anyone but a question's asker may take their backing away until the reply.
 - The time to judge is 1 hour, 1 day, 3 days or 1 week. Changing it affects only later replies.

@@ -5,7 +5,7 @@ import server/backend { User }
 import server/private_rows { Private }
 import ./roles
 import ./roles { Role }
-import ./state { Finding, Holding, Meeting, Name, Question, Shares, State, Verdict }
+import ./state { Finding, Holding, Meeting, most_questions_each, Name, Question, Shares, State, Verdict }
 
 pub table Duty  | refusal: Str {
   organize      | "Only an inspector or an admin can set up a meeting."
@@ -140,6 +140,17 @@ pub fn shares_to_ask_with(db: State, user: User, now: Moment, meeting_id: Str) -
   }
 
   shares
+}
+
+pub fn check_has_room_to_ask(db: State, user: User, meeting_id: Str) {
+  claim succeeds
+    == (db.questions.rows_with(it => it.asker, (meeting_id, user.id)).size() < most_questions_each)
+
+  if db.questions.count_by(it => it.asker, (meeting_id, user.id)) >= most_questions_each {
+    fail calls.forbidden(
+      "You can have up to {most_questions_each} questions at one meeting. To ask another, withdraw one."
+    )
+  }
 }
 
 pub fn shares_to_back_with(db: State, user: User, id: Str, asked: Question) -> Shares {

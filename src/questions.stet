@@ -25,6 +25,7 @@ export mutation ask(
   wording: Wording,
 ) -> Text {
   shares = access.shares_to_ask_with(db, user, tx.now, meeting_id)
+  access.check_has_room_to_ask(db, user, meeting_id)
   (id, Wording { text, background }) = (tx.new_id(), wording)
   if db.has_reply(id) { panic("a new id has no replies") }  // A proof can't assume that.
   question = Question { meeting_id, asker_id: user.id, text, background, asked_at: tx.now }

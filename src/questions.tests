@@ -4,7 +4,8 @@ import ./account { joined, signed_in }
 import ./board
 import ./cast { Cast }
 import ./main { play }
-import ./register { holder_named }
+import ./meetings { annual_meeting }
+import ./register { entry, holder_named }
 
 with scenarios
 
@@ -80,6 +81,25 @@ test "once questions close, none is asked or reworded, but backing goes on" {
     expect cast.ask(ann, "How?") fails e and e.message == "Questions for this meeting have closed."
     expect ann.send(Server.questions.reword(seen.id, change)) fails e and e.kind is :forbidden
     bo.send(Server.questions.set_backed(Seen.of(seen), true))
+  })
+}
+
+test "a shareholder has up to 200 questions at each meeting, and can still change those" {
+  set_time_limit(2m)
+  play(() => {
+    cast = Cast()
+    for number in 1..200 { _ = cast.ask(cast.ann, "Why {number}?") }
+    seen = cast.card(cast.ask(cast.ann, "Why?")).subject
+    expect cast.ask(cast.ann, "How?") fails e and e.message.contains("up to 200 questions")
+    _ = cast.ask(cast.bo, "How?", backers: [cast.ann])
+    other = cast.ines.send(Server.meetings.add(annual_meeting()))
+    cast.ines.send(Server.register.enter(other, entry("ann", 5)))
+    _ = cast.ann.send(Server.questions.ask(other, Wording { text: "How?" }))
+
+    change = Edit.of(seen.wording, Wording { text: "When?" })
+    wording = cast.ann.send(Server.questions.reword(seen.id, change))
+    cast.ann.send(Server.questions.withdraw(Seen.of(Subject { id: seen.id, wording })))
+    _ = cast.ask(cast.ann, "How?")
   })
 }
 
