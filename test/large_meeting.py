@@ -111,6 +111,19 @@ def timed(label, work):
     return result
 
 
+def overfill_register(inspector, meeting_id):
+    """Enters more shares than an index can add up. Whatever is accepted has to be counted."""
+    entered = 0
+    for batch in range(3):
+        lines = [f"H,{batch}.{number}@example.com,{10**12}\n" for number in range(25_000)]
+        try:
+            entered += inspector.import_file(meeting_id, "Name,Email,Shares\n" + "".join(lines))
+        except Refused as refusal:
+            assert refusal.status == 400, refusal
+    totals = inspector.call("meetings/one", id=meeting_id)["register"]
+    assert totals == {"people": entered, "shares": entered * 10**12}, totals
+
+
 def run_meeting():
     signed_in("admin").call("people/invite", name="Ines", email="ines@example.com", role="inspector")
     ines = accept_invitation("ines")
@@ -137,6 +150,8 @@ def run_meeting():
     assert len(report["cards"]) == len(cards)
     totals = ann.call("meetings/one", id=meeting_id)["register"]
     assert totals == {"people": count + 2, "shares": 10**12 + 1 + count * (count + 1) // 2}, totals
+
+    overfill_register(ines, ines.call("meetings/add", details=details))
 
 
 settings = {"ADMIN_EMAIL": "admin@example.com", "ADMIN_PASSWORD": "a-password", "SMTP": "log"}
