@@ -44,6 +44,14 @@ fn register_is_kept_in_time(before: State, after: State, tx: Tx) -> Bool {
   })
 }
 
+// A register that was already over the limit can still be brought down.
+fn registers_stay_countable(before: State, after: State) -> Bool {
+  after.holdings.all_changes(before.holdings, (key, _, _) => {
+    total = after.register_weight(key.0).shares
+    total <= most_shares_in_all or total <= before.register_weight(key.0).shares
+  })
+}
+
 // ## Questions and backings
 
 fn is_shareholder(db: State, tx: Tx, meeting_id: Str) -> Bool {

@@ -43,6 +43,10 @@ pub data Meeting {
 pub type Shares = Int
   where 1 <= it <= 1_000_000_000_000, "Enter a whole number of shares, from 1 to a trillion."
 
+// The most shares on one register, which bounds each backing and each tally too. An index stops
+// adding at some 72 times this.
+pub const most_shares_in_all = 1_000_000_000_000_000
+
 // One shareholder's line in a meeting's register.
 // Lines that were saved before they had a `name` go by their account's.
 pub data Holding { shares: Shares, verified_by: Text, verified_at: Moment, name: Name? = none }
@@ -202,6 +206,9 @@ pub State is saved_state.Stored {
     kept_register =
       tx.keeps_rule("only an inspector changes a register, and only before its meeting", verified)
     proved require kept_register
+
+    countable = registers_stay_countable(before, after)
+    tx.guard_rule("a register has no more shares than can be added up", countable)
 
     asked = shareholders_ask_in_time(before, after, tx)
     kept_asking = tx.keeps_rule("only a shareholder asks, in their own name and in time", asked)

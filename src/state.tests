@@ -152,6 +152,22 @@ test "only an inspector changes a register, and only before its meeting" {
   expect broken_by(each("cy", "sam", "admin"), db => set_shares(edit db, "cy", 5)) == rule
 }
 
+test "a register has no more shares than can be added up" {
+  rule = "a register has no more shares than can be added up"
+
+  // With the sample's 400 shares, this leaves room for five more.
+  var before = sample_state()
+  for number in 1..1_000 { set_shares(edit before, "{number}", 1_000_000_000_000) }
+  set_shares(edit before, "fund", 1_000_000_000_000 - 405)
+  (id, held) = each(("di", 0), ("cy", 100))
+  expect broken_by("ines", before: before, db => set_shares(edit db, id, held + 5)) == ""
+  expect broken_by("ines", before: before, db => set_shares(edit db, id, held + 6)) == rule
+
+  set_shares(edit before, "ed", 1_000)
+  expect broken_by("ines", before: before, db => set_shares(edit db, "ed", 999)) == ""
+  expect broken_by("ines", before: before, db => set_shares(edit db, "ed", 1_001)) == rule
+}
+
 test "only a shareholder asks, in their own name and in time" {
   rule = "only a shareholder asks, in their own name and in time"
   expect broken_by("bo", on_day: 10, db => ask(edit db, "new", "bo")) == ""
