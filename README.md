@@ -44,7 +44,7 @@ The compiler checks that only six functions in src/access.stet, and the rules, c
 ### Where the proofs stop
 
 - They take the store's word for how its tables and indexes work, and the server library's for who is signed in. They're about calls that return, so a crash or a full disk can still refuse a valid request.
-- They take the totals of shares as given. The store's index adds those up, and a proof can't relate its sums to the rows. So the result by shares is proved on both sides of that step, and not through it. An index stops at 2^56 shares, which is some 72,000 of the largest holdings.
+- They take the totals of shares as given. The store's index adds those up, and a proof can't relate its sums to the rows. So the result by shares is proved on both sides of that step, and not through it. An index stops at 2^56 shares, and a check at every save keeps each register far below that.
 - They go by the server's clock. Setting it back can reopen a register or the judging of a reply.
 - They're about this release's changes. A new release tests the rows that it finds against `State.invariants`, and doesn't start if they don't fit together. That covers the weights of backings, but not those of verdicts.
 

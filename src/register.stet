@@ -12,7 +12,7 @@ import ./account_mail
 import ./register_file
 import ./reweigh
 import ./roles
-import ./state { database, Holding, State }
+import ./state { database, Holding, most_shares_in_all, State }
 
 pub type Shares = state.Shares
 
@@ -135,6 +135,7 @@ fn add_holder(edit db: State, edit tx: Tx, meeting_id: Str, entry: Entry) {
   address = "{entry.email}"
   existing = tx.members.by_name(address)
   if existing is some(member) { check_may_be_added(db, meeting_id, member) }
+  check_has_room(db, meeting_id, entry.shares)
   id = match existing {
     some(member) if not member.invited => copy member.id
     else => invite(edit tx, address)
@@ -173,6 +174,12 @@ fn check_may_be_added(db: State, meeting_id: Str, member: members.Member) {
       "{member.name} is already on the register, where you can correct their shares.",
       field: "email",
     )
+  }
+}
+
+fn check_has_room(db: State, meeting_id: Str, added: Int) {
+  if added > 0 and db.register_weight(meeting_id).shares > most_shares_in_all - added {
+    fail calls.invalid("That would put more than a quadrillion shares on the register.")
   }
 }
 
@@ -234,6 +241,7 @@ export mutation correct(
   access.check_register_is_open(db, user, now, meeting_id)
   saved = access.holding(db, user, meeting_id, holder_id)
   shares = change.over(saved.shares)
+  check_has_room(db, meeting_id, shares - saved.shares)
   reweigh.follow_holding(edit db, user, now, meeting_id, holder_id, shares)
   holding = Holding { ..saved, shares, verified_by: user.id, verified_at: now }
   db.holdings.put((meeting_id, holder_id), Private(holder_id, holding))

@@ -182,6 +182,29 @@ test "a file with a mistake in it enters nobody and invites nobody" with scenari
   })
 }
 
+test "no entry, import or correction takes a register past a quadrillion shares" with scenarios {
+  set_time_limit(2m)
+  play(() => {
+    ((ines, id), trillion) = (new_meeting(), 1_000_000_000_000)
+    scenarios.set_peer("smtp", :down)  // A thousand invitations would take long to simulate.
+    lines = List.filled_by(999, number => "H,{number}@example.com,{trillion}")
+    _ = ines.send(Server.register.import_file(id, csv_file(lines.join("\n"))))
+    ines.send(Server.register.enter(id, entry("ann", 5)))
+    ines.send(Server.register.enter(id, entry("fund", trillion - 5)))
+    ann = holder_named(ines, id, "ann")
+    for call in [
+      ines.new_call(Server.register.enter(id, entry("bo", 1))),
+      ines.new_call(Server.register.import_file(id, csv_file("Bo,bo@example.com,1"))),
+      ines.new_call(Server.register.correct(id, ann.id, Edit.of(ann.shares, 6))),
+    ] {
+      expect call.send().contains("That would put more than a quadrillion shares on the register.")
+    }
+
+    _ = ines.send(Server.register.correct(id, ann.id, Edit.of(ann.shares, 4)))
+    expect ines.send(Server.meetings.one(id)).register.shares == 1_000 * trillion - 1
+  })
+}
+
 // ## Names
 
 test "being entered for another meeting renames nobody at the first" with scenarios {
