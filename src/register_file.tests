@@ -13,6 +13,11 @@ test "shares that could be misread are refused" {
   expect read_shares("1,000,000,000,000") == 1_000_000_000_000
 }
 
+test "twelve and a bit shares, in a file with semicolons, aren't read as twelve thousand" {
+  expect read("Name;Email;Shares\nAnn;ann@example.com;12,345\n") fails e
+    and e.message.starts_with("Line 2: The shares need")
+}
+
 test "a mistake is reported with its line" {
   for (line, problem) in [
     (",bo@example.com,5", "The name needs"),
