@@ -18,6 +18,35 @@ test "twelve and a bit shares, in a file with semicolons, aren't read as twelve 
     and e.message.starts_with("Line 2: The shares need")
 }
 
+// How a spreadsheet writes numbers, and so which separators it may save with.
+table Dialect         | separator: Str | decimal_mark: Str {
+  point_and_comma     | ","            | "."
+  point_and_tab       | "\t"           | "."
+  comma_and_semicolon | ";"            | ","
+  comma_and_tab       | "\t"           | ","
+}
+
+fn Dialect.file_with(self, shares: Str) -> Text {
+  ["Name", "Email", "Shares"].join(@separator)
+    + "\n"
+    + ["Ann", "ann@example.com", shares].join(@separator)
+}
+
+type Whole = Int where 1 <= it <= 9_999
+type Decimals = Int where 1 <= it <= 4
+
+test "a whole holding is read as it is, and one with a fraction is refused" (
+  dialect: Dialect,
+  whole: Whole,
+  digits: Whole,
+  decimals: Decimals,
+) {
+  expect read(dialect.file_with("{whole}")).map(row => Int(row.entry.shares)) == [Int(whole)]
+  fraction = digits.zero_pad(4)[..decimals]
+  expect read(dialect.file_with("{whole}{dialect.decimal_mark}{fraction}")) fails e
+    and e.message.starts_with("Line 2: The shares need")
+}
+
 test "a mistake is reported with its line" {
   for (line, problem) in [
     (",bo@example.com,5", "The name needs"),
