@@ -39,7 +39,7 @@ Each account has one role.
 - Each meeting has its own register. A shareholder is known by their email address, and is shown under the name that the inspector entered for that meeting. Their account takes the name from their first register, and keeps it while they're on any. A reply is shown under its author's account name.
 - A holding is a whole number from 1 to a trillion, and a register has up to a quadrillion shares in all. Correcting a holding moves its backings, and its verdicts on replies that are still being judged.
 - Someone who has asked or backed a question can't be taken off the register, and an admin can't withdraw the invitation of anyone who is on one.
-- An import is all or nothing, and takes a UTF-8 CSV file of up to 1 MB. It skips someone who is already entered with the same shares, and refuses different shares or an address that comes twice.
+- An import is all or nothing, and takes a UTF-8 CSV file of up to 1 MB. It skips someone who is already entered with the same shares, and refuses different shares or an address that comes twice. Shares may have commas between thousands only in a file that's separated by commas, since elsewhere that may be a decimal mark.
 - A meeting's times can only be set to the future.
 - A shareholder may have up to 200 questions at one meeting. Withdrawing one makes room for another.
 - No question is asked or reworded after the meeting's questions close. Backing, replying and judging have no such deadline.

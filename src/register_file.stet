@@ -33,7 +33,8 @@ pub fn read(bytes: [u8]) -> List<Row> {
 }
 
 fn read_rows(text: Str) -> List<Row> {
-  var reader = csv.named_reader(text, csv.guess_separator(text)), rows = List<Row>()
+  separator = csv.guess_separator(text)
+  var reader = csv.named_reader(text, separator), rows = List<Row>()
   reader.rename_columns(heading => unicode.trim(heading).lower_ascii())
   if not ["name", "email", "shares"].all(heading => reader.names.has(heading)) {
     fail calls.invalid("The file's first line needs the headings Name, Email and Shares.")
@@ -41,30 +42,31 @@ fn read_rows(text: Str) -> List<Row> {
 
   while reader.next() {
     if reader.row.all(cell => cell.is_blank()) { continue }
-    rows.push(Row { line: reader.line, entry: read_entry(reader) })
+    rows.push(Row { line: reader.line, entry: read_entry(reader, separator) })
   }
 
   rows
 }
 
-fn read_entry(reader: csv.Reader) -> Entry {
+fn read_entry(reader: csv.Reader, separator: csv.Separator) -> Entry {
   Entry {
     name: Name.of(cell(reader, "name"))
       else fail refusal_at(reader.line, "The name needs 1 to 100 characters."),
     email: Email.read(cell(reader, "email"))
       else fail refusal_at(reader.line, "That isn't an email address."),
-    shares: read_shares(cell(reader, "shares")) else fail refusal_at(
+    shares: read_shares(cell(reader, "shares"), separator) else fail refusal_at(
       reader.line,
-      "The shares need to be a whole number, from 1 to a trillion.",
+      "The shares need to be a whole number in digits alone, from 1 to a trillion.",
     ),
   }
 }
 
 fn cell(reader: csv.Reader, heading: Str) -> Text { unicode.trim(reader.get(heading) else "") }
 
-// Commas are taken only between thousands, so that a decimal such as 12,5 isn't read as 125.
-fn read_shares(text: Str) -> Shares? {
+// Commas are taken only between thousands, so that a decimal such as 12,5 isn't read as 125. A file
+// with another separator may be from where 12,500 is a decimal too, so there they aren't taken.
+fn read_shares(text: Str, separator: csv.Separator) -> Shares? {
   number = try text.replace(",", "").parse_digits(10)
-  if text.has(',') and number.with_commas() != text { return none }
+  if text.has(',') and (separator != ',' or number.with_commas() != text) { return none }
   Shares.of(number)
 }

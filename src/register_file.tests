@@ -3,14 +3,16 @@ fn lines_of(file: Str) -> List<Text> {
 }
 
 test "a file can have its columns in any order, others besides, and empty rows" {
-  file = "\u{feff}Shares;Account; EMAIL ;Name\r\n1,250;7;ann@example.com;Reyes, Ann\r\n;;;\r\n5;8; bo@example.com;Bo\r\n"
+  file = "\u{feff}Shares;Account; EMAIL ;Name\r\n1250;7;ann@example.com;Reyes, Ann\r\n;;;\r\n5;8; bo@example.com;Bo\r\n"
   expect lines_of(file) == ["2 Reyes, Ann ann@example.com 1250", "4 Bo bo@example.com 5"]
 }
 
 test "shares that could be misread are refused" {
-  expect read_shares(each("", "0", "-5", "1.250", "12,5", "1,25,000", "1e3", "1000000000001"))
+  expect read_shares(each("", "0", "-5", "1.250", "12,5", "1,25,000", "1e3", "1000000000001"), ',')
     is none
-  expect read_shares("1,000,000,000,000") == 1_000_000_000_000
+  expect read_shares("1,000,000,000,000", ',') == 1_000_000_000_000
+  expect lines_of("Name,Email,Shares\nAnn,ann@example.com,\"1,250\"")
+    == ["2 Ann ann@example.com 1250"]
 }
 
 test "twelve and a bit shares, in a file with semicolons, aren't read as twelve thousand" {
