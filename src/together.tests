@@ -126,6 +126,32 @@ test "a verdict that was being written is still there after a reload" with test_
   })
 }
 
+test "a note of what was missing is still there after a slip to Yes and back" with test_tabs {
+  play(() => {
+    cast = Cast()
+    id = cast.ask(cast.ann, "Why?")
+    cast.reply(id)
+    tab = cast.ann.open_tab(cast.address_of(id))
+    tab.click("No, it didn't")
+    tab.type("What was missing?", "A date.")
+    tab.click("Yes, it did")
+    tab.click("No, it didn't")
+    expect tab.value("What was missing?") == "A date."
+  })
+}
+
+test "a question that was being written is still there after its dialog is dismissed"
+    with test_tabs {
+  play(() => {
+    tab = Cast().ann.open_tab("/")
+    tab.click("Ask a question")
+    tab.type("Your question", "Why?")
+    tab.press("escape")
+    tab.click("Ask a question")
+    expect tab.value("Your question") == "Why?"
+  })
+}
+
 test "the deciding verdict is saved once, even if the server crashes or its disk fails" {
   play(() => {
     cast = Cast()
