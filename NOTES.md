@@ -43,6 +43,7 @@ Each account has one role.
 - A meeting's times can only be set to the future.
 - A shareholder may have up to 200 questions at one meeting. Withdrawing one makes room for another.
 - No question is asked or reworded after the meeting's questions close. Backing, replying and judging have no such deadline.
+- A question that's being written is kept on the device, for that account, until it's saved, canceled or discarded. It outlasts a sign-out.
 - Anyone but a question's asker may take their backing away until the reply.
 - The time to judge is 1 hour, 1 day, 3 days or 1 week. Changing it affects only later replies.
 - A backer may change their verdict until judging ends. The tally and what was missing are shown as they come in, to everyone who can see the meeting.

@@ -1,4 +1,6 @@
-// The dialogs in which a shareholder words a question.
+// The dialogs in which a shareholder words a question. Escape or a stray click closes one, so each
+// keeps its draft until that's saved or canceled.
+import drafts
 import editing { Draft }
 import widgets/dialog
 import widgets/toasts
@@ -19,11 +21,12 @@ pub view AskDialog(meeting_id: Text, on.close) {
     >
       <h2>"New question"</h2>
       <WordingFields wording={edit @draft}/>
+      <drafts.Autosave name="new question"/>
       <p class="muted">
         "It's posted under your name, with your backing, so everyone at this meeting can see how many shares you hold. You can reword it until someone else backs it or the company replies."
       </p>
       <footer>
-        <button type="button" on.click={on.close()}>"Cancel"</button>
+        <button type="button" on.click={form.reset(); on.close()}>"Cancel"</button>
         <button class="primary">"Post question"</button>
       </footer>
     </form>
@@ -44,8 +47,9 @@ pub view RewordDialog(subject: Subject, on.close) {
     >
       <h2>"Reword your question"</h2>
       <WordingFields wording={edit @draft}/>
+      <drafts.Autosave name="new wording"/>
       <footer>
-        <button type="button" on.click={on.close()}>"Cancel"</button>
+        <button type="button" on.click={form.reset(); on.close()}>"Cancel"</button>
         <button class="primary">"Save question"</button>
       </footer>
     </form>

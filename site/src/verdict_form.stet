@@ -53,16 +53,16 @@ view VerdictForm(card: Card, reply: ShownReply, on.close) {
         </label>
       </div>
     </fieldset>
-    if @is_no {
-      <div>
-        <label>
-          "What was missing?" <textarea name="finding.missing" value={@earlier_note}></textarea>
-        </label>
-        <small class="muted">
-          "The company and the other shareholders read this, without your name."
-        </small>
-      </div>
-    }
+
+    // This is hidden and not removed, so that a slip to Yes doesn't lose the note.
+    <div hidden={not @is_no}>
+      <label>
+        "What was missing?" <textarea name="finding.missing" value={@earlier_note}></textarea>
+      </label>
+      <small class="muted">
+        "The company and the other shareholders read this, without your name."
+      </small>
+    </div>
     <div class="row">
       <button class="primary">"Give your verdict"</button>
       if reply.my_finding is not none {
