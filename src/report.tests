@@ -60,3 +60,20 @@ test "the spreadsheet has a row for each reply, and is only for those who may se
     expect joined("mal").get(address).status() == 404 and anonymous().get(address).status() == 401
   })
 }
+
+test "a question with no spaces in it pushes nobody's results off a screen" with test_tabs {
+  (screen, results) = each(("", ".meters"), ("/desk", ".meters"), ("/report", "tbody td"))
+  play(() => {
+    cast = Cast()
+    for text in ["Why?", "w".repeat(300)] {
+      id = cast.ask(cast.ann, text)
+      cast.reply(id)
+      cast.judge(id, no: [cast.ann])
+    }
+
+    tab = cast.sam.open_tab("/meetings/{cast.meeting_id}{screen}")
+    tab.resize(1_200, 800)
+    boxes = tab.bounding_boxes(css(results))
+    expect boxes.size >= 2 and boxes.all(box => box.x + box.width <= 1_200.0)
+  })
+}
