@@ -124,7 +124,7 @@ button.backers:hover, button.backers.mine { border-color: var(--primary-text) }
 
 /* Tables */
 .two-lines small { display: block; color: var(--muted-foreground); font-weight: 400 }
-td.wrap a { display: block; padding-block: .4rem; color: inherit; text-decoration: none }
+td.wrap a { display: block; min-width: 12rem; padding-block: .4rem; overflow-wrap: anywhere; color: inherit; text-decoration: none }
 td.wrap a:hover { text-decoration: underline }
 td .badge.beside { margin-inline-start: .3rem }
 td dialog { white-space: normal; text-align: start }
