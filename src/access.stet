@@ -5,7 +5,9 @@ import server/backend { User }
 import server/private_rows { Private }
 import ./roles
 import ./roles { Role }
-import ./state { Finding, Holding, Meeting, most_questions_each, Name, Question, Shares, State, Verdict }
+import ./state {
+  Finding, Holding, Meeting, most_questions_each, Name, Question, Shares, State, Verdict,
+}
 
 pub table Duty  | refusal: Str {
   organize      | "Only an inspector or an admin can set up a meeting."

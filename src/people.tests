@@ -1,8 +1,11 @@
+import calls { Seen }
 import test_tabs { open_tab }
 import server/scenarios { TestClient, anonymous, checkpoint }
-import ./account { mailed_code, signed_in }
+import ./account { joined, mailed_code, signed_in }
+import ./cast { Cast }
 import ./main { play }
 import ./people
+import ./register { entry, Shares }
 import ./reset
 import ./roles { Role }
 
@@ -58,5 +61,40 @@ test "an admin can disable another, even the first, but not themselves" with sce
     ann.send(Server.people.set_disabled(id_of(ann, "admin"), true))
     expect first.send(Server.people.list()) fails e and e.kind is :signed_out
     expect ann.send(Server.people.set_disabled(ann_id, true)) fails e and e.kind is :forbidden
+  })
+}
+
+test "withdrawing an invitation ends its link, and frees its address without its role"
+    with scenarios {
+  play(() => {
+    (admin, since) = (signed_in("admin"), checkpoint())
+    admin.send(Server.people.invite("Ann Reyes", "ann@example.com", :inspector))
+    code = mailed_code("ann", since)
+    admin.send(Server.people.withdraw(id_of(admin, "ann")))
+    expect anonymous().send(Server.reset.set_password(code, "a-password")) fails e
+      and e.code == "bad-link"
+    me = joined("ann").send(Server.account.me())
+    expect me.name == "ann" and me.role is :shareholder
+  })
+}
+
+// access.tests' search never gets this call to save, so this tries it on each kind of account.
+test "only an open invitation that's on no register is withdrawn" with scenarios {
+  play(() => {
+    (cast, admin, _) = (Cast(), signed_in("admin"), joined("newcomer"))
+    admin.send(Server.people.invite("Dep", "deputy@example.com", :admin))
+    for name in ["listed", "removed"] {
+      cast.ines.send(Server.register.enter(cast.meeting_id, entry(name, 5)))
+    }
+
+    removing = Server.register.remove(cast.meeting_id, id_of(admin, "removed"), Seen.of(Shares(5)))
+    cast.ines.send(removing)
+    before = admin.send(Server.people.list())
+    for person in before {
+      expect admin.post_call(Server.people.withdraw(person.id)).status() < 500
+    }
+
+    expect admin.send(Server.people.list())
+      == before.filter(it => it.email != "deputy@example.com" and it.email != "removed@example.com")
   })
 }
