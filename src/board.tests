@@ -171,6 +171,24 @@ test "a backer is led to a reply, says what was missing, and changes their mind"
   })
 }
 
+test "a backer is warned that the totals can show whose verdict is whose" {
+  play(() => {
+    cast = Cast()
+    id = cast.ask(cast.bo, "Why?", backers: [cast.ann, cast.cy])
+    cast.reply(id)
+    tab = cast.bo.open_tab(cast.address_of(id))
+    expect tab.has_text(
+      css("form.verdict"),
+      "anyone who knows your holding may tell how you judged",
+    )
+
+    // The secretary saw Bo's 200 shares when he asked.
+    cast.judge(id, no: [cast.bo])
+    expect cast.sam.open_tab(cast.address_of(id)).texts(css(".meter p"))
+      == ["By people 0 of 1 0%", "By shares 0 of 200 0%"]
+  })
+}
+
 test "each reply keeps its own tally and notes, and an onlooker is offered no verdict" {
   play(() => {
     cast = Cast()
