@@ -63,6 +63,9 @@ view VerdictForm(card: Card, reply: ShownReply, on.close) {
         "The company and the other shareholders read this, without your name."
       </small>
     </div>
+    <small class="muted">
+      "The totals are exact, so anyone who knows your holding may tell how you judged."
+    </small>
     <div class="row">
       <button class="primary">"Give your verdict"</button>
       if reply.my_finding is not none {
