@@ -42,6 +42,12 @@ pub data ShownReply {
 pub data Thread { card: Card, replies: List<ShownReply>, may_reply: Bool }
 
 pub fn card(db: State, user: User, now: Moment, id: Str, question: Question) -> Card {
+  // Every screen and the spreadsheet go by this, so what's proved of a result has to reach it.
+  spec latest = if db.replies.row((id, 2)) is none { 1 } else { 2 }
+  claim result.status == db.status(id, now) and result.backing == db.backing_weight(id)
+  claim result.latest?.outcome == db.outcome(id, latest, now)
+  claim if result.latest is some(shown) { shown.tally == db.tally(id, latest) }
+
   number = db.latest_reply(id)
   Card {
     subject: Subject(id, question),
