@@ -26,7 +26,15 @@ pub view AskDialog(meeting_id: Text, on.close) {
         "It's posted under your name, with your backing, so everyone at this meeting can see how many shares you hold. You can reword it until someone else backs it or the company replies."
       </p>
       <footer>
-        <button type="button" on.click={form.reset(); on.close()}>"Cancel"</button>
+        <button
+          type="button"
+          on.click={
+            form.reset()
+            on.close()
+          }
+        >
+          "Cancel"
+        </button>
         <button class="primary">"Post question"</button>
       </footer>
     </form>
@@ -49,7 +57,15 @@ pub view RewordDialog(subject: Subject, on.close) {
       <WordingFields wording={edit @draft}/>
       <drafts.Autosave name="new wording"/>
       <footer>
-        <button type="button" on.click={form.reset(); on.close()}>"Cancel"</button>
+        <button
+          type="button"
+          on.click={
+            form.reset()
+            on.close()
+          }
+        >
+          "Cancel"
+        </button>
         <button class="primary">"Save question"</button>
       </footer>
     </form>
