@@ -132,6 +132,14 @@ fn is_entered(db: State, user: User, tx: Tx, meeting_id: Str, entry: Entry) -> B
 }
 
 fn add_holder(edit db: State, edit tx: Tx, meeting_id: Str, entry: Entry) {
+  // The rules take the register as given, so only this would notice a slip in what's put there.
+  claim if succeeds {
+    any holder_id: Text {
+      (old db).holdings.row((meeting_id, holder_id)) is none
+        and saved_shares(db, meeting_id, holder_id) == entry.shares
+    }
+  }
+
   address = "{entry.email}"
   existing = tx.members.by_name(address)
   if existing is some(member) { check_may_be_added(db, meeting_id, member) }
@@ -155,6 +163,11 @@ fn add_holder(edit db: State, edit tx: Tx, meeting_id: Str, entry: Entry) {
   }
 
   db.holdings.put((meeting_id, id), Private(id, holding))
+}
+
+spec fn saved_shares(db: State, meeting_id: Str, holder_id: Str) -> Shares? {
+  row = try db.holdings.row((meeting_id, holder_id))
+  row.read(private_rows.read_as(holder_id))?.shares
 }
 
 fn check_may_be_added(db: State, meeting_id: Str, member: members.Member) {
@@ -215,6 +228,13 @@ export mutation correct(
   holder_id: Text,
   change: Edit<Shares>,
 ) -> Shares {
+  // The register gets the number that was typed.
+  claim if succeeds {
+    saved_shares(old db, meeting_id, holder_id) is some(previous)
+      and change.over(previous) returns typed
+      and saved_shares(db, meeting_id, holder_id) == typed
+  }
+
   // The correction reaches every question that they back at this meeting.
   claim if succeeds {
     every id: Text {
