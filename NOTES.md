@@ -6,8 +6,15 @@
 - **May someone who backs a question after its first reply judge the second?** We take "before it was answered" as before the first reply, and close the backing then. The same people judge both, so nobody can be brought in to change the result.
 - **When is judging over?** The spec doesn't say. If the first verdict could decide, the secretary could reply again before the others had spoken. So a reply is judged for a period that's set for the meeting, or until every backer has judged it.
 - **What if nobody judges a reply?** Nobody has said that it answered the question, so it fails.
-- **Can the secretary reply too early?** A reply may come as soon as a question is asked, which closes its backing. The spec sets no waiting time, so neither do we.
+- **Can the secretary reply too early?** A reply may come as soon as a question is asked, which closes its backing. The spec sets no waiting time, so neither do we. So the company can keep an awkward question to one backer, or have a friendly one judged by its asker alone. The alternative is to take no reply until questions close.
 - **Should an asker's holding be private?** Today it isn't: a new question shows its asker's name beside their exact shares, and the form warns them. Hiding the total until there's a second backer wouldn't do, since that backer could subtract their own. It would take unnamed askers or rough totals, and the spec asks for neither.
+- **Should verdicts be secret?** Today the live totals show how anyone judged whose holding is known, and the form warns them. Before the meeting starts, an inspector can also find anyone's backings and open verdicts, by correcting their holding by one share. Showing no tally until judging ends would hide most of it.
+- **May an admin disable a backer, or change their role, while a reply is being judged?** Today they may, and the rest then decide. Disabling two of three backers turns one yes into "Answered", and the report doesn't say so. The alternative is to hold the judging open meanwhile.
+- **May an inspector correct their own holding?** A shareholder who is made an inspector keeps their backings and verdicts, and today can raise their own shares enough to turn an open result. The alternative is to need a second inspector for that.
+- **Is 200 questions for each shareholder right, and should anyone be able to remove an abusive one?** The spec has no limit, but without one a single account could take the board down. Only its asker can withdraw a question.
+- **Should a result stay final if the server's clock is set back?** Today judging reopens until the deadline comes round again, unless there's a second reply or every backer has judged. Saving the latest time would stop that, but then a clock that once ran fast would end judging early, for good.
+- **Should an expired invitation be renewable by its shareholder?** After a week they can neither join nor reset a password. An inspector has to send it again, one person at a time, and importing the file again doesn't.
+- **Should a reply keep the name that it was published under?** Today it follows its author's account, which an inspector renames by entering a former secretary on their first register.
 
 ## Rules that must always hold
 
@@ -27,7 +34,7 @@ Each account has one role.
 4. A question's backers don't change once it has a reply.
 5. Only the company secretary replies, and a reply is never changed or removed. Its backers get the meeting's whole time to judge it, unless they all finish sooner.
 6. Only those who backed a question before its first reply may judge, each once for each reply, and only while that reply is being judged. Nobody judges a reply that they wrote.
-7. A backing or a verdict weighs just what the inspector verified. A result that's final never changes.
+7. A backing or a verdict weighs just what the inspector verified. A result that's final never changes, so long as the server's clock isn't set back.
 8. A question counts as answered only when more than half of those judging say so, both by headcount and by shares. Exactly half isn't enough.
 9. A question whose first reply fails either test goes back to the top of the secretary's list, for one more reply. No other question gets a second reply, and none gets a third.
 10. Each reply is judged afresh. No verdict on the first counts for the second.
@@ -39,7 +46,7 @@ Each account has one role.
 - Each meeting has its own register. A shareholder is known by their email address, and is shown under the name that the inspector entered for that meeting. Their account takes the name from their first register, and keeps it while they're on any. A reply is shown under its author's account name.
 - A holding is a whole number from 1 to a trillion, and a register has up to a quadrillion shares in all. Correcting a holding moves its backings, and its verdicts on replies that are still being judged.
 - Someone who has asked or backed a question can't be taken off the register, and an admin can't withdraw the invitation of anyone who is on one.
-- An import is all or nothing, and takes a UTF-8 CSV file of up to 1 MB. It skips someone who is already entered with the same shares, and refuses different shares or an address that comes twice. Shares may have commas between thousands only in a file that's separated by commas, since elsewhere that may be a decimal mark.
+- An import is all or nothing, and takes a UTF-8 CSV file of up to 1 MB and some 55,000 lines. It skips someone who is already entered with the same shares, whatever name it has for them, and refuses different shares or an address that comes twice. Shares may have commas between thousands only in a file that's separated by commas, since elsewhere that may be a decimal mark.
 - A meeting's times can only be set to the future.
 - A shareholder may have up to 200 questions at one meeting. Withdrawing one makes room for another.
 - No question is asked or reworded after the meeting's questions close. Backing, replying and judging have no such deadline.

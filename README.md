@@ -22,10 +22,11 @@ Open http://127.0.0.1:8081 and sign in. That needs Node 22.15 or later. Until th
 - Set up or change a meeting as anyone but an inspector or an admin, move its start once it has started, or delete it.
 - Change who is on a register, their shares or their name there, as anyone but an inspector, or once its meeting has started. Nor can it rename the account of anyone who is on a register.
 - Ask or back in someone else's name, or as anyone but a shareholder on the register, or ask after questions have closed.
+- Add a question for a shareholder who already has 200 at that meeting.
 - Leave a question without its asker's backing, or move it to another meeting.
 - Change or withdraw someone else's question, or one that someone else backs or that has a reply.
 - Add or remove a backer once the question has a reply.
-- Reply as anyone but the secretary, change or remove a reply, write a second unless the first has failed, or write a third.
+- Reply as anyone but the secretary, change or remove a reply, write a second unless the first has failed, or write a third. The name shown with a reply is its author's account name, which this doesn't cover.
 - Give a reply more or less time for judging than its meeting says. Each reply starts open for judging, with no verdicts.
 - Give a verdict for someone else, on a question that one didn't back, or on one's own reply.
 - Add, change or remove a verdict once judging is over.
@@ -33,7 +34,8 @@ Open http://127.0.0.1:8081 and sign in. That needs Node 22.15 or later. Until th
 
 It also shows that:
 
-- **A result follows the counts.** A question is answered just when judging of its latest reply is over, and more than half of those judging said so by both headcount and shares. So one large holder can't outvote anyone, a crowd can't outvote most of the shares, and silence never passes. Waiting never changes a result that's final.
+- **A result follows the counts.** A question is answered just when judging of its latest reply is over, and more than half of those judging said so by both headcount and shares. So one large holder can't pass a reply over anyone's no, a crowd can't pass one against most of the shares, and silence never passes. Either can fail a reply, though. Waiting never changes a result that's final. The status and the latest tally that the server sends with a question are those ones, and drawing them is only tested.
+- **The register gets what the inspector gave.** A new line has the entry's shares, and a corrected one has the number that was typed. Reading a file, and finding the account for an address, are only tested.
 - **The headcounts are right.** Each shareholder and each backer counts once, and so does each verdict, on its own side and for its own reply alone. Adding up the shares is only tested.
 - **Dodged questions return to the top.** The secretary's list has just the meeting's questions that have no reply, or whose only reply has failed. In each of the three orders, the sorting of that list and of the board loses no question, and puts no other above one that was sent back. Drawing the sorted lists, and the order of the other statuses, are only tested.
 - **What's allowed is accepted.** A reply that's due is accepted from the secretary, if the question's wording is the one that they read. While a reply is being judged, a verdict is accepted from every backer who is still a shareholder, apart from the reply's author. Each is written as it was sent. The checks on asking and backing let in everyone who may, but the rest of those two mutations is only tested.
@@ -45,23 +47,25 @@ The compiler checks that only six functions in src/access.stet, and the rules, c
 
 - They take the store's word for how its tables and indexes work, and the server library's for who is signed in. They're about calls that return, so a crash or a full disk can still refuse a valid request.
 - They take the totals of shares as given. The store's index adds those up, and a proof can't relate its sums to the rows. So the result by shares is proved on both sides of that step, and not through it. An index stops at 2^56 shares, and a check at every save keeps each register far below that.
-- They go by the server's clock. Setting it back can reopen a register or the judging of a reply.
+- They go by the server's clock. Setting it back can reopen a register or the judging of a reply, and so change a result that was final.
+- They don't cover accounts. That only an admin gives a role or disables someone is left to the server library, and tested.
 - They're about this release's changes. A new release tests the rows that it finds against `State.invariants`, and doesn't start if they don't fit together. That covers the weights of backings, but not those of verdicts.
 
 ## What's only checked or tested
 
-- That nobody but an inspector or an admin sets someone else's name is checked at every save, and isn't proved. The lengths of texts, and that a "no" says what was missing, are checked as each request is read.
+- That nobody but an inspector or an admin sets someone else's name, and that no register grows past a quadrillion shares, are checked at every save, and aren't proved. The lengths of texts, and that a "no" says what was missing, are checked as each request is read.
 - The totals of shares are compared with a plain list, after generated edits and on a thousand of the largest holdings.
 - Who may see what is tested, on every route. So is that no reply from the server tells two equal shareholders apart, by their backings, their notes, or which of them said yes.
 - Totals, deadlines, corrections, the secretary's list and the report's totals are tested against a plain model of the spec, on three questions at two meetings.
-- The screens, the spreadsheet, the import and the mail are tested, as are races, lost replies, crashes and restarts. test/large_meeting.py runs a register of 24,000 on the built server.
+- The screens, the spreadsheet, the import and the mail are tested, as are races, lost replies, crashes and restarts. test/large_meeting.py runs a register of 24,000 on the built server, and a shareholder who tries to flood the board.
 
 ## What it doesn't promise
 
 - **Asking a question shows your holding,** however many take part. A new question has its asker's name beside the shares that back it, and at first those are theirs alone. The form says so.
-- **It isn't a secret ballot.** No other name is shown beside a backing or a verdict, but the totals are exact and live. Anyone who watches them sees the size of each holding that joins or judges, and can put a name to one that they know, such as an asker's. The saved data records who gave each.
+- **It isn't a secret ballot.** No other name is shown beside a backing or a verdict, but the totals are exact and live. Anyone who watches them sees the size of each holding that joins or judges, and can put a name to one that they know, such as an asker's. The verdict form says so. The saved data records who gave each.
 - **An inspector can find out more.** They know every holding. Until the meeting starts, they can also correct one and see which totals move, and they're told if someone whom they try to remove has backed a question.
-- **Inspectors and admins are trusted.** An inspector decides who is a shareholder. An admin gives the roles, and can demote or disable anyone, including another admin.
+- **Inspectors and admins are trusted.** An inspector decides who is a shareholder. An admin gives the roles, and can demote or disable anyone, including another admin. Either can change a result that way (NOTES.md).
+- **The board is sent whole.** Some 20,000 questions of the largest size, which takes 100 shareholders at their limit, are more than it can load.
 
 ## Working on it
 
@@ -71,7 +75,7 @@ The compiler checks that only six functions in src/access.stet, and the rules, c
 
 Start with share/judging.stet, which decides a reply. src/state.stet has the data and lists its rules, src/rules.stet and src/invariants.stet test them, and src/access.stet says who may see and do what. The other files in src/ export what the screens in site/src/ call.
 
-The page uses Stet's look, data_table, uploads, icons, dialog, toasts, tabs and menus. It leaves these:
+The page uses Stet's look, data_table, drafts, uploads, icons, dialog, toasts, tabs and menus. It leaves these:
 
 - data_table for the board and the secretary's list, whose cards hold prose, meters and forms in a fixed order of status.
 - tabs for a meeting's sections, which are links with addresses of their own.

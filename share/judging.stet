@@ -37,10 +37,10 @@ pub fn Tally.outcome(self, backers: Int, ends_at: Moment, now: Moment) -> Outcom
       and 2 * @yes.people > @yes.people + @no.people
       and 2 * @yes.shares > @yes.shares + @no.shares)
 
-  // One large holder can't outvote anyone, however many shares they have.
+  // One holder can't pass a reply over anyone's no, however many shares they have.
   claim if @yes.people == 1 and @no.people >= 1 { result is not :passed }
 
-  // A crowd of small holders can't outvote most of the shares.
+  // A crowd of small holders can't pass one that half of the shares have turned down.
   claim if @no.shares >= @yes.shares { result is not :passed }
 
   // Silence is never taken for approval.

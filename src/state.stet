@@ -304,7 +304,8 @@ pub State is saved_state.Stored {
     kept_verdicts = checks.keeps_rule("a verdict is a backer's, on a reply that exists", by_backer)
     proved require kept_verdicts
 
-    // So all the rows are valid, after a start and after each change.
+    // So all the rows are valid, after a start and after each change. The prover calls the first
+    // line empty, but doesn't find the proof for a start without it.
     prove if checks.have_passed() { by_asker and weighed and followed and in_order and by_backer }
     proved require if before.is_valid() and checks.have_passed() { after.is_valid() }
   }
