@@ -1,9 +1,12 @@
+import calls { Seen }
+import tasks
 import test_tabs { BrowserTab, css, open_tab }
-import server/scenarios { Checkpoint, anonymous, checkpoint, wait }
+import server/scenarios { Checkpoint, anonymous, checkpoint, start, wait }
 import ./account { join_by_form, joined, mailed_code, sign_in_by_form, signed_in }
 import ./main { play }
 import ./people
 import ./register { entry, holder_named, new_meeting }
+import ./roles { Role }
 
 test "a mailed link replaces a forgotten password, and works once" with scenarios, test_tabs {
   play(() => {
@@ -102,5 +105,110 @@ test "an invited shareholder who tries to join is led to the form for a new link
     since = checkpoint()
     _ = ask_by_form(tab, "ann")
     anonymous().send(Server.reset.set_password(mailed_code("ann", since), "a-password"))
+  })
+}
+
+// The meeting starts on the ninth day, so these ages cover a register that has closed too.
+test "of every kind of invitee, just a shareholder on a register gets a whole new week"
+    with scenarios {
+  age = each(11m, 167h, 169h, 400 * 24h)
+  play(() => {
+    ((ines, id), admin) = (new_meeting(), signed_in("admin"))
+    for name in ["listed", "disabled", "removed", "secretary", "inspector", "deputy"] {
+      ines.send(Server.register.enter(id, entry(name, 5)))
+    }
+
+    admin.send(Server.people.set_disabled(holder_named(ines, id, "disabled").id, true))
+    removed = holder_named(ines, id, "removed")
+    ines.send(Server.register.remove(id, removed.id, Seen.of(removed.shares)))
+    admin.send(Server.people.invite("Una", "unlisted@example.com", :shareholder))
+    for (name, role) in [
+      ("secretary", Role.secretary),
+      ("inspector", :inspector),
+      ("deputy", :admin),
+    ] {
+      admin.send(Server.people.set_role(holder_named(ines, id, name).id, role))
+    }
+
+    wait(age)
+    (others, since) = (["removed", "unlisted", "secretary", "inspector", "deputy"], checkpoint())
+    for name in others[..] + ["listed", "disabled", "nobody"] {
+      anonymous().send(Server.reset.send_link("{name}@example.com"))
+    }
+
+    wait(1m)
+    expect mails_to("listed", since) == 1
+    expect mails_to("disabled", since) == 0 and mails_to("nobody", since) == 0
+
+    // The others can have a lost link sent again, but it ends with the week that they were given.
+    for name in others {
+      expect mails_to(name, since) == if age < 168h { 1 } else { 0 }
+    }
+
+    wait(167h + 58m)
+    anonymous().send(Server.reset.set_password(mailed_code("listed", since), "a-password"))
+    if age >= 168h { return }
+    for name in others {
+      expect anonymous()
+          .send(Server.reset.set_password(mailed_code(name, since), "a-password")) fails e
+        and e.code == "bad-link"
+    }
+  })
+}
+
+table Spelling | address: Str {
+  plain        | "ann@example.com"
+  capitals     | "Ann@Example.COM"
+  padded       | " ann@example.com "
+}
+
+type Minutes = Int where 1 <= it <= 12
+data Asking { spelling: Spelling, is_restarted: Bool, then_wait: Minutes }
+
+test "however a shareholder's address is asked for, it's mailed just once in ten minutes" (
+  askings: [Asking; 6],
+) with scenarios {
+  set_time_limit(5m)
+  play(() => {
+    (ines, id) = new_meeting()
+    ines.send(Server.register.enter(id, entry("ann", 5)))
+    wait(each(1h, 8 * 24h))
+    var minutes_since_mail = 10
+    for asking in askings {
+      if asking.is_restarted { start([]) }
+      (since, is_due) = (checkpoint(), minutes_since_mail >= 10)
+      anonymous().send(Server.reset.send_link(asking.spelling.address))
+      wait(1m * asking.then_wait)
+      expect mails_to("ann", since) == if is_due { 1 } else { 0 }
+      minutes_since_mail = asking.then_wait + if is_due { 0 } else { minutes_since_mail }
+    }
+  })
+}
+
+test "requests for a new link that arrive together get one mail, whose link works" with scenarios {
+  play(() => {
+    (ines, id) = new_meeting()
+    ines.send(Server.register.enter(id, entry("ann", 5)))
+    wait(8 * 24h)
+    simulate(only: [], () => {
+      (since, asking) = (checkpoint(), Server.reset.send_link("ann@example.com"))
+      expect tasks.map_index(3, _ => anonymous().post_call(asking).status()) == [200, 200, 200]
+      wait(1m)
+      expect mails_to("ann", since) == 1
+      anonymous().send(Server.reset.set_password(mailed_code("ann", since), "a-password"))
+    })
+  })
+}
+
+// Otherwise a stranger could find who is on a register by seeing which requests are counted.
+test "a caller's hourly limit on new links is the same for every address" with scenarios {
+  name = each("ann", "ines", "nobody")
+  play(() => {
+    (ines, id) = new_meeting()
+    ines.send(Server.register.enter(id, entry("ann", 5)))
+    wait(8 * 24h)
+    asking = Server.reset.send_link("{name}@example.com")
+    for _ in 0..60 { anonymous().send(asking) }
+    expect anonymous().send(asking) fails e and e.message.contains("too many attempts")
   })
 }
