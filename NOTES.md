@@ -13,7 +13,6 @@
 - **May an inspector correct their own holding?** A shareholder who is made an inspector keeps their backings and verdicts, and today can raise their own shares enough to turn an open result. The alternative is to need a second inspector for that.
 - **Is 200 questions for each shareholder right, and should anyone be able to remove an abusive one?** The spec has no limit, but without one a single account could take the board down. Only its asker can withdraw a question.
 - **Should a result stay final if the server's clock is set back?** Today judging reopens until the deadline comes round again, unless there's a second reply or every backer has judged. Saving the latest time would stop that, but then a clock that once ran fast would end judging early, for good.
-- **Should an expired invitation be renewable by its shareholder?** After a week they can neither join nor reset a password. An inspector has to send it again, one person at a time, and importing the file again doesn't.
 - **Should a reply keep the name that it was published under?** Today it follows its author's account, which an inspector renames by entering a former secretary on their first register.
 
 ## Rules that must always hold
@@ -46,6 +45,7 @@ Each account has one role.
 - Each meeting has its own register. A shareholder is known by their email address, and is shown under the name that the inspector entered for that meeting. Their account takes the name from their first register, and keeps it while they're on any. A reply is shown under its author's account name.
 - A holding is a whole number from 1 to a trillion, and a register has up to a quadrillion shares in all. Correcting a holding moves its backings, and its verdicts on replies that are still being judged.
 - Someone who has asked or backed a question can't be taken off the register, and an admin can't withdraw the invitation of anyone who is on one.
+- An invitation lasts a week. "Get a new link" mails a fresh one, which ends the last, to any shareholder who is on a register, hasn't accepted and isn't disabled, even after the meeting has started. It does so at most once in ten minutes, not counting what an inspector or an admin sends, and shows the same words for every address. It renews no other invitation, even that of someone on a register who has been given another role. An invited person who tries to join is pointed to that form.
 - An import is all or nothing, and takes a UTF-8 CSV file of up to 1 MB and some 55,000 lines. It skips someone who is already entered with the same shares, whatever name it has for them, and refuses different shares or an address that comes twice. Shares may have commas between thousands only in a file that's separated by commas, since elsewhere that may be a decimal mark.
 - A meeting's times can only be set to the future.
 - A shareholder may have up to 200 questions at one meeting. Withdrawing one makes room for another.

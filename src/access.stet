@@ -2,6 +2,7 @@
 // test the user themselves.
 import calls
 import server/backend { User }
+import server/members { Members }
 import server/private_rows { Private }
 import ./roles
 import ./roles { Role }
@@ -98,6 +99,15 @@ pub fn check_register_is_open(db: State, user: User, now: Moment, meeting_id: St
   if meeting(db, user, meeting_id).starts_at <= now {
     fail calls.forbidden("The meeting has started, so its register is closed.")
   }
+}
+
+// Returns the id of the account at this address, if anyone may have a fresh invitation mailed to
+// it. No other is renewed without an admin, so that an old one can't come back with its role.
+pub fn renewable_invitee(db: State, accounts: Members, email: Str) -> Text? {
+  member = try accounts.by_name(email.trim())
+  is_waiting = member.invited and not member.disabled
+  is_holder = roles.with_rank(member.role) is :shareholder and db.is_on_any_register(member.id)
+  if is_waiting and is_holder { copy member.id } else { none }
 }
 
 // ## Questions

@@ -18,6 +18,15 @@ fn holders_keep_their_names(before: State, after: State) -> Bool {
   )
 }
 
+fn renewals_are_spaced(before: State, after: State, tx: Tx) -> Bool {
+  after.renewals.all_changes(before.renewals, (id, old_time, new_time) => {
+    renewed_at = new_time else return not before.is_on_any_register(id)
+    before.is_on_any_register(id)
+      and renewed_at == tx.now
+      and (old_time is none or (old_time is some(last) and last + 10m <= renewed_at))
+  })
+}
+
 // ## Meetings
 
 fn organizers_set_up(before: State, after: State, tx: Tx) -> Bool {

@@ -147,6 +147,9 @@ pub type State {
 
   // By question, the reply's number and shareholder.
   pub verdicts: Verdicts = store.Table(),
+
+  // By user id: when the form for a new link last renewed their invitation.
+  pub renewals: store.Table<Text, Moment> = store.Table(),
 }
 
 pub State is store.Tables
@@ -182,6 +185,7 @@ pub State is saved_state.Stored {
       backings: _,
       replies: _,
       verdicts: _,
+      renewals: _,
     } = after
 
     own_name = names_are_own(before, after, tx)
@@ -190,6 +194,9 @@ pub State is saved_state.Stored {
     same_names = holders_keep_their_names(before, after)
     kept_names = tx.keeps_rule("the account of someone on a register isn't renamed", same_names)
     proved require kept_names
+
+    spaced = renewals_are_spaced(before, after, tx)
+    tx.guard_rule("an invitation is renewed for someone on a register, once in ten minutes", spaced)
 
     by_organizer = organizers_set_up(before, after, tx)
     kept_organizer = tx.keeps_rule("only an inspector or an admin sets up a meeting", by_organizer)

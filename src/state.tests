@@ -127,6 +127,17 @@ test "the account of someone on a register isn't renamed" {
   expect broken_by("admin", before: before, db => db.names.remove("bo")) == rule
 }
 
+test "an invitation is renewed for someone on a register, once in ten minutes" {
+  rule = "an invitation is renewed for someone on a register, once in ten minutes"
+  var before = sample_state()
+  before.renewals.put("ann", day(1) - 10m)
+  before.renewals.put("bo", day(1) - 10m + 1ms)
+  expect broken_by("", before: before, db => db.renewals.put(each("ann", "cy"), day(1))) == ""
+  expect broken_by("", before: before, db => db.renewals.put(each("bo", "di"), day(1))) == rule
+  expect broken_by("", before: before, db => db.renewals.put("cy", day(0))) == rule
+  expect broken_by("", before: before, db => db.renewals.remove("bo")) == rule
+}
+
 test "only an inspector or an admin sets up a meeting" {
   expect broken_by(each("ines", "admin"), db => db.meetings.put("next", sample_meeting())) == ""
   expect broken_by(each("ann", "sam"), db => db.meetings.put("next", sample_meeting()))

@@ -8,6 +8,7 @@ view ForgotPassword() at "/forgot-password" in Lobby {
 
   <title>"Forgot your password?"</title>
   <h1>"Forgot your password?"</h1>
+  <p>"If you're a shareholder whose invitation has expired, this sends you a new one."</p>
   <form
     class="card"
     on.submit={
@@ -20,7 +21,7 @@ view ForgotPassword() at "/forgot-password" in Lobby {
     <button class="primary">"Send a link"</button>
     <p role="status">
       if @is_sent {
-        "If that address has an account, a link is on its way. We send at most one every ten minutes. If your invitation has expired, ask to be invited again."
+        "If that address has an account, a link is on its way. We send at most one every ten minutes. If your invitation has expired and you aren't a shareholder on a register, ask an admin to invite you again."
       }
     </p>
     <a href="/">"Back"</a>

@@ -39,11 +39,13 @@ pub view SignInForm() {
 // The server first answers by mailing a code. The form is then sent again with that.
 view JoinForm() {
   var needs_code = false
+  var is_invited = false
 
   action join(name: account.UserName, email: Text, password: Text, code: Text?) {
     skip if running
 
     await Server.account.join(name, email, password, code) catch error {
+      @is_invited = error.code == "invited"
       if error.kind is :uncertain and code is not none {
         fail calls.invalid("Your account may have been created. If you can't sign in, try again.")
       }
@@ -73,6 +75,7 @@ view JoinForm() {
       }
     </fieldset>
     <button class="primary">"Join"</button>
+    if @is_invited { <a href="/forgot-password" rel="external">"Get a new link"</a> }
   </form>
 }
 
