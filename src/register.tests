@@ -1,5 +1,7 @@
 import test_tabs { css }
-import server/scenarios { TestClient, anonymous, checkpoint, wait }
+import server/scenarios { TestClient, anonymous, becomes_true, checkpoint, wait }
+import ../share/judging { Tally }
+import ../share/weight { Weight }
 import ./account { joined, mailed_code, signed_in }
 import ./board
 import ./cast { Cast }
@@ -139,6 +141,76 @@ test "an inspector is told if an account has been disabled" with scenarios {
       and e.message == "An admin has disabled ann@example.com's account."
     expect ines.send(Server.register.invite_again(id, ann_id)) fails e
       and e.message.contains("disabled")
+  })
+}
+
+// ## An inspector who is on the register
+
+// Returns Ann's line, after an admin has made her an inspector.
+fn promote_ann(cast: Cast) -> Holder {
+  ann = holder_named(cast.ines, cast.meeting_id, "ann")
+  signed_in("admin").send(Server.people.set_role(ann.id, :inspector))
+  ann
+}
+
+test "an inspector can't turn a result by changing a register that they're on" with scenarios {
+  play(() => {
+    cast = Cast()
+    id = cast.meeting_id
+    cast.ines.send(Server.register.enter(id, entry("di", 5)))
+    question = cast.ask(cast.ann, "Why?", backers: [cast.bo, cast.cy, cast.fund])
+    cast.reply(question)
+    cast.judge(question, yes: [cast.ann, cast.bo], no: [cast.fund])
+    ann = promote_ann(cast)
+    (fund, di) = (holder_named(cast.ann, id, "fund"), holder_named(cast.ann, id, "di"))
+    for call in [
+      cast.ann.new_call(Server.register.correct(id, ann.id, Edit.of(ann.shares, 9_000))),
+      cast.ann.new_call(Server.register.correct(id, fund.id, Edit.of(fund.shares, 1))),
+      cast.ann.new_call(Server.register.enter(id, entry("ed", 5))),
+      cast.ann.new_call(Server.register.import_file(id, csv_file("Ed,ed@example.com,5"))),
+      cast.ann.new_call(Server.register.remove(id, di.id, Seen.of(di.shares))),
+    ] {
+      expect call.send().contains("You're on this register, so another inspector must change it.")
+    }
+
+    cast.judge(question, yes: [cast.cy])
+    expect cast.card(question).latest?.tally
+      == Tally { yes: Weight { people: 3, shares: 600 }, no: Weight { people: 1, shares: 4_400 } }
+    expect cast.card(question).status is :returned
+
+    second = cast.ann.send(Server.meetings.add(annual_meeting()))
+    cast.ann.send(Server.register.enter(second, entry("bo", 200)))
+    expect cast.bo.send(Server.meetings.one(second)).my_shares == 200
+  })
+}
+
+test "they still read it and send invitations again, and can change it once they're taken off"
+    with scenarios, test_tabs {
+  play(() => {
+    cast = Cast()
+    cast.ines.send(Server.register.enter(cast.meeting_id, entry("di", 5)))
+    ann = promote_ann(cast)
+    wait(1m)
+    (tab, since) = (cast.ann.open_tab("/"), checkpoint())
+    expect tab.has_text(
+      css("main"),
+      "You're on this register, so another inspector must change it.",
+    )
+    expect tab.texts(css("td.shares")) == ["4,400", "300", "200", "100", "5"]
+    for control in ["Add a shareholder", "Import a file", "Change ann", "Change fund"] {
+      expect not tab.is_visible(control)
+    }
+
+    tab.click("Change di")
+    expect tab.texts(css("[role=menuitem]")) == ["Send the invitation again"]
+    tab.click("Send the invitation again")
+    anonymous().send(Server.reset.set_password(mailed_code("di", since), "a-password"))
+
+    removing = Server.register.remove(cast.meeting_id, ann.id, Seen.of(ann.shares))
+    expect cast.ann.send(removing) fails e and e.kind is :forbidden
+    cast.ines.send(removing)
+    expect becomes_true(5s, () => tab.is_visible("Add a shareholder"))
+    cast.ann.send(Server.register.enter(cast.meeting_id, entry("ed", 5)))
   })
 }
 
