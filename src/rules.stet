@@ -53,6 +53,27 @@ fn register_is_kept_in_time(before: State, after: State, tx: Tx) -> Bool {
   })
 }
 
+fn register_is_kept_by_others(before: State, after: State, tx: Tx) -> Bool {
+  after.holdings.all_changes(before.holdings, (key, _, _) => {
+    not before.holdings.has((key.0, tx.user_id))
+  })
+}
+
+// The harm that the rule above is there to stop, said without the register: whatever their role,
+// nobody who backs a question changes anyone else's verdict on it, or the weight of their own.
+spec fn backers_cannot_tip_a_tally(before: State, after: State, tx: Tx) -> Bool {
+  every key: (Text, Int, Text) {
+    if before.backings.row((key.0, tx.user_id)) is not none {
+      identical(after.verdicts.row(key), before.verdicts.row(key))
+        or (key.2 == tx.user_id
+          and after.verdicts.row(key) is some(row)
+          and before.backings.row((key.0, key.2)) is some(backing)
+          and row.read(private_rows.read_as(key.2))?.shares
+            == backing.read(private_rows.read_as(key.2))?.shares)
+    }
+  }
+}
+
 // A register that was already over the limit can still be brought down.
 fn registers_stay_countable(before: State, after: State) -> Bool {
   after.holdings.all_changes(before.holdings, (key, _, _) => {

@@ -214,6 +214,10 @@ pub State is saved_state.Stored {
       tx.keeps_rule("only an inspector changes a register, and only before its meeting", verified)
     proved require kept_register
 
+    impartial = register_is_kept_by_others(before, after, tx)
+    kept_impartial = tx.keeps_rule("nobody changes a register that they're on", impartial)
+    proved require kept_impartial
+
     countable = registers_stay_countable(before, after)
     tx.guard_rule("a register has no more shares than can be added up", countable)
 
@@ -286,6 +290,7 @@ pub State is saved_state.Stored {
       proved require if before.is_valid() { afresh }
       proved require if before.is_valid() { attached }
       proved require if before.is_valid() { backed_wordings_stay(before, after) }
+      proved require if before.is_valid() { backers_cannot_tip_a_tally(before, after, tx) }
     }
   }
 

@@ -163,6 +163,19 @@ test "only an inspector changes a register, and only before its meeting" {
   expect broken_by(each("cy", "sam", "admin"), db => set_shares(edit db, "cy", 5)) == rule
 }
 
+test "nobody changes a register that they're on" {
+  rule = "nobody changes a register that they're on"
+  var before = sample_state()
+  before.meetings.put("next", sample_meeting())
+  set_shares(edit before, "ines", 100)
+  holder = each("ines", "cy", "di")
+  expect broken_by("ines", before: before, db => set_shares(edit db, holder, 5)) == rule
+  expect broken_by("ines", before: before, db => db.holdings.remove(("agm", each("ines", "cy"))))
+    == rule
+  expect broken_by("ines", before: before, db => set_shares(edit db, "cy", 5, meeting_id: "next"))
+    == ""
+}
+
 test "a register has no more shares than can be added up" {
   rule = "a register has no more shares than can be added up"
 
