@@ -10,7 +10,6 @@
 - **Should an asker's holding be private?** Today it isn't: a new question shows its asker's name beside their exact shares, and the form warns them. Hiding the total until there's a second backer wouldn't do, since that backer could subtract their own. It would take unnamed askers or rough totals, and the spec asks for neither.
 - **Should verdicts be secret?** Today the live totals show how anyone judged whose holding is known, and the form warns them. Before the meeting starts, an inspector can also find anyone's backings and open verdicts, by correcting their holding by one share. Showing no tally until judging ends would hide most of it.
 - **May an admin disable a backer, or change their role, while a reply is being judged?** Today they may, and the rest then decide. Disabling two of three backers turns one yes into "Answered", and the report doesn't say so. The alternative is to hold the judging open meanwhile.
-- **May an inspector correct their own holding?** A shareholder who is made an inspector keeps their backings and verdicts, and today can raise their own shares enough to turn an open result. The alternative is to need a second inspector for that.
 - **Is 200 questions for each shareholder right, and should anyone be able to remove an abusive one?** The spec has no limit, but without one a single account could take the board down. Only its asker can withdraw a question.
 - **Should a result stay final if the server's clock is set back?** Today judging reopens until the deadline comes round again, unless there's a second reply or every backer has judged. Saving the latest time would stop that, but then a clock that once ran fast would end judging early, for good.
 - **Should a reply keep the name that it was published under?** Today it follows its author's account, which an inspector renames by entering a former secretary on their first register.
@@ -27,7 +26,7 @@ Each account has one role.
 | An admin | What the secretary sees, and the accounts | Set up meetings, invite people, give roles and disable accounts |
 | Someone who has joined, but is on no register | Nothing but their own account | Wait for the inspector |
 
-1. Only an inspector enters, corrects or removes someone's shares, and only before the meeting starts. Once it has started, its start can't be moved and nobody on its register is renamed there. No meeting is deleted.
+1. Only an inspector enters, corrects or removes someone's shares, and only before the meeting starts. Nobody changes a register that they are on. Once a meeting has started, its start can't be moved and nobody on its register is renamed there. No meeting is deleted.
 2. Only a shareholder on a meeting's register asks, backs or judges there, and only in their own name. The secretary, inspectors and admins never do.
 3. Nobody's question is reworded or withdrawn by anyone else, or once someone else has backed it or the company has replied. Whoever asks a question backs it, and can't stop.
 4. A question's backers don't change once it has a reply.
@@ -44,6 +43,7 @@ Each account has one role.
 
 - Each meeting has its own register. A shareholder is known by their email address, and is shown under the name that the inspector entered for that meeting. Their account takes the name from their first register, and keeps it while they're on any. A reply is shown under its author's account name.
 - A holding is a whole number from 1 to a trillion, and a register has up to a quadrillion shares in all. Correcting a holding moves its backings, and its verdicts on replies that are still being judged.
+- An inspector who is on a meeting's register is told that another inspector must change it. They can still read it, send its invitations again and keep other registers, and their earlier backings and verdicts still count.
 - Someone who has asked or backed a question can't be taken off the register, and an admin can't withdraw the invitation of anyone who is on one.
 - An invitation lasts a week. "Get a new link" mails a fresh one, which ends the last, to any shareholder who is on a register, hasn't accepted and isn't disabled, even after the meeting has started. It does so at most once in ten minutes, not counting what an inspector or an admin sends, and shows the same words for every address. It renews no other invitation, even that of someone on a register who has been given another role. An invited person who tries to join is pointed to that form.
 - An import is all or nothing, and takes a UTF-8 CSV file of up to 1 MB and some 55,000 lines. It skips someone who is already entered with the same shares, whatever name it has for them, and refuses different shares or an address that comes twice. Shares may have commas between thousands only in a file that's separated by commas, since elsewhere that may be a decimal mark.

@@ -20,7 +20,7 @@ Open http://127.0.0.1:8081 and sign in. That needs Node 22.15 or later. Until th
 `stet prove` shows that no mutation can do any of these, including one that's added later. Each is also checked at every save.
 
 - Set up or change a meeting as anyone but an inspector or an admin, move its start once it has started, or delete it.
-- Change who is on a register, their shares or their name there, as anyone but an inspector, or once its meeting has started. Nor can it rename the account of anyone who is on a register.
+- Change who is on a register, their shares or their name there, as anyone but an inspector, as an inspector who is on it, or once its meeting has started. Nor can it rename the account of anyone who is on a register.
 - Ask or back in someone else's name, or as anyone but a shareholder on the register, or ask after questions have closed.
 - Add a question that leaves its asker with more than 200 at that meeting.
 - Leave a question without its asker's backing, or move it to another meeting.
@@ -36,6 +36,7 @@ It also shows that:
 
 - **A result follows the counts.** A question is answered just when judging of its latest reply is over, and more than half of those judging said so by both headcount and shares. So one large holder can't pass a reply over anyone's no, a crowd can't pass one against most of the shares, and silence never passes. Either can fail a reply, though. Waiting never changes a result that's final. A question's card is given that status and its latest tally. Listing and drawing the cards are only tested.
 - **The register gets what the inspector gave.** A new line has the entry's shares, and a corrected one has the number that was typed. Reading a file, and finding the account for an address, are only tested.
+- **A backer can't tip a tally.** Whatever role they've been given since, nobody who backs a question can change another's verdict on it, or give their own any weight but their backing's.
 - **The headcounts are right.** Each shareholder and each backer counts once, and so does each verdict, on its own side and for its own reply alone. Adding up the shares is only tested.
 - **Dodged questions return to the top.** The secretary's list has just the meeting's questions that have no reply, or whose only reply has failed. In each of the three orders, the sorting of that list and of the board loses no question, and puts no other above one that was sent back. Drawing the sorted lists, and the order of the other statuses, are only tested.
 - **What's allowed is accepted.** A reply that's due is accepted from the secretary, if the question's wording is the one that they read. While a reply is being judged, a verdict is accepted from every backer who is still a shareholder, apart from the reply's author. Each is written as it was sent. The checks on asking and backing let in everyone who may, but the rest of those two mutations is only tested.

@@ -94,10 +94,26 @@ pub fn asker_name(db: State, asked: Question) -> Name? {
   stored.read(private_rows.read_as(asked.asker_id))?.name
 }
 
-pub fn check_register_is_open(db: State, user: User, now: Moment, meeting_id: Str) {
+// An inspector may have been a shareholder, whose backings and verdicts still count.
+pub fn is_on_register(db: State, user: User, meeting_id: Str) -> Bool {
+  db.holdings.has((meeting_id, user.id))
+}
+
+pub fn check_may_change_register(db: State, user: User, now: Moment, meeting_id: Str) {
+  // The rules would all hold if every change were refused, so this claims when one is let in.
+  claim succeeds
+    == (user.role == Role.inspector.rank()
+      and db.holdings.row((meeting_id, user.id)) is none
+      and db.meetings.row(meeting_id) is some(found)
+      and now < found.starts_at)
+
   permit(user, :keep_register)
   if meeting(db, user, meeting_id).starts_at <= now {
     fail calls.forbidden("The meeting has started, so its register is closed.")
+  }
+
+  if is_on_register(db, user, meeting_id) {
+    fail calls.forbidden("You're on this register, so another inspector must change it.")
   }
 }
 

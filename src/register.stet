@@ -34,13 +34,14 @@ pub Holder is fields.Fields
 // Someone who has joined by themselves, and is on no register yet.
 pub data Newcomer { key id: Text, name: Text, email: Text }
 
-pub data Register { holders: List<Holder> = [], newcomers: List<Newcomer> = [] }
+// `lists_me` says that the inspector is on it, and so can't change it.
+pub data Register { holders: List<Holder> = [], newcomers: List<Newcomer> = [], lists_me: Bool }
 
 export query list(user: User, meeting_id: Text) -> Register {
   access.permit(user, :keep_register)
   db = database.state()
   _ = access.meeting(db, user, meeting_id)
-  var register = Register {}
+  var register = Register { lists_me: access.is_on_register(db, user, meeting_id) }
   for member in database.members().list().items {
     (id, name) = (member.id, account.name_of(db, member.id))
     if access.inspect_holding(db, user, meeting_id, id) is some(holding) {
@@ -78,7 +79,7 @@ data NewHolder { meeting_id: Text, entry: Entry }
 
 NewHolder is backend.Change {
   fn save(self, user: User, edit db: State, edit tx: Tx) {
-    access.check_register_is_open(db, user, tx.now, @meeting_id)
+    access.check_may_change_register(db, user, tx.now, @meeting_id)
     add_holder(edit db, edit tx, @meeting_id, @entry)
   }
 }
@@ -98,7 +99,7 @@ data NewHolders { meeting_id: Text, rows: List<register_file.Row> }
 
 NewHolders is backend.Change {
   fn save(self, user: User, edit db: State, edit tx: Tx) -> Int {
-    access.check_register_is_open(db, user, tx.now, @meeting_id)
+    access.check_may_change_register(db, user, tx.now, @meeting_id)
     var added = 0
     for row in @rows {
       // It only adds holdings, and only to this meeting's register.
@@ -258,7 +259,7 @@ export mutation correct(
     }
   }
 
-  access.check_register_is_open(db, user, now, meeting_id)
+  access.check_may_change_register(db, user, now, meeting_id)
   saved = access.holding(db, user, meeting_id, holder_id)
   shares = change.over(saved.shares)
   check_has_room(db, meeting_id, shares - saved.shares)
@@ -276,7 +277,7 @@ export mutation remove(
   holder_id: Text,
   seen: Seen<Shares>,
 ) {
-  access.check_register_is_open(db, user, now, meeting_id)
+  access.check_may_change_register(db, user, now, meeting_id)
   seen.check_unchanged(access.holding(db, user, meeting_id, holder_id).shares)
   if not db.backed_by(meeting_id, holder_id).is_empty() {
     fail calls.invalid(

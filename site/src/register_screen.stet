@@ -14,20 +14,22 @@ import ./meeting_layout { InMeeting }
 view RegisterScreen(meeting_id: Text) at "/meetings/{meeting_id}/register" in InMeeting {
   live meeting = await Server.meetings.one(meeting_id)
   live book = await Server.register.list(meeting_id)
-  live is_open = not @meeting.has_started
+  live may_change = not @meeting.has_started and not @book.lists_me
   var is_adding = false
   var is_importing = false
 
   <title>"Register"</title>
   <div class="row">
     <p class="muted">
-      if @is_open {
+      if @may_change {
         "You can change the register until the meeting starts. Only inspectors see it."
-      } else {
+      } else if @meeting.has_started {
         "The register closed when the meeting started. Only inspectors see it."
+      } else {
+        "You're on this register, so another inspector must change it. Only inspectors see it."
       }
     </p>
-    if @is_open {
+    if @may_change {
       <button class="end" on.click={@is_importing = true}>
         <Icon name={icons.upload}/>
         "Import a file"
@@ -38,7 +40,7 @@ view RegisterScreen(meeting_id: Text) at "/meetings/{meeting_id}/register" in In
       </button>
     }
   </div>
-  if @is_open and not @book.newcomers.is_empty() {
+  if @may_change and not @book.newcomers.is_empty() {
     <div class="card stack">
       <h2>"Joined, and waiting to be verified"</h2>
       <ul class="list">
@@ -48,7 +50,7 @@ view RegisterScreen(meeting_id: Text) at "/meetings/{meeting_id}/register" in In
       </ul>
     </div>
   }
-  <Holders meeting_id={meeting_id} holders={@book.holders} is_open={@is_open}/>
+  <Holders meeting_id={meeting_id} holders={@book.holders} may_change={@may_change}/>
   if @is_importing {
     <ImportDialog meeting_id={meeting_id} on.close={@is_importing = false}/>
   }
@@ -74,7 +76,7 @@ view NewcomerRow(meeting_id: Text, newcomer: Newcomer) {
   </li>
 }
 
-view Holders(meeting_id: Text, holders: List<Holder>, is_open: Bool) {
+view Holders(meeting_id: Text, holders: List<Holder>, may_change: Bool) {
   live columns = [
     data_table.column("name", "Shareholder", cell_class: "holder", also_shows: ["email"]),
     data_table.column("shares", "Shares", cell_class: "shares"),
@@ -93,15 +95,15 @@ view Holders(meeting_id: Text, holders: List<Holder>, is_open: Bool) {
           if holder.is_invited { "Invited" } else { "Joined" }
         </span>
         "verified_at" => "{locale.moment_date(holder.verified_at)} by {holder.verified_by}"
-        else => if is_open or holder.is_invited {
-          <HolderMenu meeting_id={meeting_id} holder={holder} is_open={is_open}/>
+        else => if may_change or holder.is_invited {
+          <HolderMenu meeting_id={meeting_id} holder={holder} may_change={may_change}/>
         }
       }
     }
   </DataTable>
 }
 
-view HolderMenu(meeting_id: Text, holder: Holder, is_open: Bool) {
+view HolderMenu(meeting_id: Text, holder: Holder, may_change: Bool) {
   live decision = calls.deciding_on(holder.shares)
   var is_correcting = false
 
@@ -119,7 +121,7 @@ view HolderMenu(meeting_id: Text, holder: Holder, is_open: Bool) {
 
   <menus.Menu aria-label="Change {holder.name}" class="ghost icon small">
     view label() { <Icon name={icons.ellipsis}/> }
-    if is_open {
+    if may_change {
       <menus.MenuItem on.click={@is_correcting = true}>"Correct shares"</menus.MenuItem>
       <menus.MenuItem on.click={await remove()}>"Take off the register"</menus.MenuItem>
     }
