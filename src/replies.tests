@@ -1,11 +1,13 @@
-import server/scenarios { wait }
+import test_tabs { css }
+import server/scenarios { kill, start, wait }
 import ../share/judging { Tally }
 import ../share/weight { Weight }
 import ./account { joined, signed_in }
 import ./cast { Cast }
 import ./main { play }
-import ./people
-import ./register { holder_named }
+import ./people { id_of }
+import ./register { csv_file, Entry, entry, holder_named }
+import ./board
 
 with scenarios
 
@@ -119,6 +121,37 @@ test "a backer who stood in as secretary can't judge their own reply" {
     cast.bo.send(Server.replies.publish(Seen.of(cast.card(id).subject), 1, "Because."))
     admin.send(Server.people.set_role(bo_id, :shareholder))
     expect cast.judge(id, yes: [cast.bo]) fails e and e.message == "You can't judge your own reply."
+  })
+}
+
+test "a reply keeps the name that it was published under, whatever its author becomes"
+    with test_tabs {
+  is_imported = each(false, true)
+  play(() => {
+    (cast, admin) = (Cast(), signed_in("admin"))
+    id = cast.ask(cast.ann, "Why?")
+    cast.reply(id)
+    admin.send(Server.people.set_role(id_of(admin, "sam"), :shareholder))
+    if is_imported {
+      file = csv_file("Northgate Nominees,sam@example.com,50")
+      _ = cast.ines.send(Server.register.import_file(cast.meeting_id, file))
+    } else {
+      nominee = Entry { ..entry("sam", 50), name: "Northgate Nominees" }
+      cast.ines.send(Server.register.enter(cast.meeting_id, nominee))
+    }
+
+    expect cast.sam.send(Server.account.me()).name == "Northgate Nominees"
+    expect cast.bo.open_tab(cast.address_of(id)).has_text(css("#reply-1 hgroup"), "sam, Mar 1")
+    kill()
+    start([])
+    expect cast.bo.send(Server.board.thread(cast.meeting_id, id)).replies[0].author == "sam"
+
+    // What he publishes later goes under the name that he has by then.
+    admin.send(Server.people.set_role(id_of(admin, "sam"), :secretary))
+    cast.judge(id, no: [cast.ann])
+    cast.reply(id)
+    expect cast.bo.send(Server.board.thread(cast.meeting_id, id)).replies.map(it => it.author)
+      == ["sam", "Northgate Nominees"]
   })
 }
 
