@@ -75,7 +75,9 @@ view JoinForm() {
       }
     </fieldset>
     <button class="primary">"Join"</button>
-    if @is_invited { <a href="/forgot-password" rel="external">"Get a new link"</a> }
+    if @is_invited {
+      <a href="/forgot-password" rel="external">"Get a new link"</a>
+    }
   </form>
 }
 
