@@ -79,11 +79,20 @@ fn stake_in(db: State, user: User, id: Str, question: Question) -> Stake {
 }
 
 fn shown_reply(db: State, user: User, now: Moment, id: Str, number: Int) -> ShownReply? {
+  // What's proved of a reply and the name on it has to reach the page.
+  claim if succeeds {
+    if result is some(shown) {
+      db.replies.row((id, number)) is some(saved)
+        and shown.text == saved.text
+        and shown.author == (db.name_on(saved) else "")
+    }
+  }
+
   reply = try db.replies.get((id, number))
   ShownReply {
     standing: try standing(db, now, id, number),
     text: reply.text,
-    author: account.name_of(db, reply.author_id),
+    author: db.name_on(reply) else "",
     written_at: reply.written_at,
     missing: access.missing_notes(db, user, id, number),
     my_finding: access.own_finding(db, user, id, number),

@@ -144,3 +144,6 @@ pub fn State.has_reply(self, question_id: Str) -> Bool { @replies.has((question_
 pub fn State.latest_reply(self, question_id: Str) -> Int {
   if @replies.has((question_id, 2)) { 2 } else { 1 }
 }
+
+// The name that a reply is shown under.
+pub fn State.name_on(self, reply: Reply) -> Name? { @names.get(reply.author_id) }

@@ -171,6 +171,16 @@ fn secretary_replies_once(before: State, after: State, tx: Tx) -> Bool {
   })
 }
 
+// No change to any table alters a published reply, or the name that it's shown under.
+spec fn replies_read_the_same(before: State, after: State) -> Bool {
+  every key: (Text, Int) {
+    if before.replies.row(key) is some(reply) {
+      identical(after.replies.row(key), some(reply))
+        and (before.name_on(reply) is none or after.name_on(reply) == before.name_on(reply))
+    }
+  }
+}
+
 fn replies_come_in_turn(before: State, after: State, tx: Tx) -> Bool {
   after.replies.all_changes(before.replies, (key, _, _) => {
     (question_id, number) = key
