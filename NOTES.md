@@ -12,7 +12,6 @@
 - **May an admin disable a backer, or change their role, while a reply is being judged?** Today they may, and the rest then decide. Disabling two of three backers turns one yes into "Answered", and the report doesn't say so. The alternative is to hold the judging open meanwhile.
 - **Is 200 questions for each shareholder right, and should anyone be able to remove an abusive one?** The spec has no limit, but without one a single account could take the board down. Only its asker can withdraw a question.
 - **Should a result stay final if the server's clock is set back?** Today judging reopens until the deadline comes round again, unless there's a second reply or every backer has judged. Saving the latest time would stop that, but then a clock that once ran fast would end judging early, for good.
-- **Should a reply keep the name that it was published under?** Today it follows its author's account, which an inspector renames by entering a former secretary on their first register.
 
 ## Rules that must always hold
 
@@ -30,7 +29,7 @@ Each account has one role.
 2. Only a shareholder on a meeting's register asks, backs or judges there, and only in their own name. The secretary, inspectors and admins never do.
 3. Nobody's question is reworded or withdrawn by anyone else, or once someone else has backed it or the company has replied. Whoever asks a question backs it, and can't stop.
 4. A question's backers don't change once it has a reply.
-5. Only the company secretary replies, and a reply is never changed or removed. Its backers get the meeting's whole time to judge it, unless they all finish sooner.
+5. Only the company secretary replies, and a published reply is never changed or removed, and nor is the name on it. Its backers get the meeting's whole time to judge it, unless they all finish sooner.
 6. Only those who backed a question before its first reply may judge, each once for each reply, and only while that reply is being judged. Nobody judges a reply that they wrote.
 7. A backing or a verdict weighs just what the inspector verified. A result that's final never changes, so long as the server's clock isn't set back.
 8. A question counts as answered only when more than half of those judging say so, both by headcount and by shares. Exactly half isn't enough.
@@ -41,7 +40,7 @@ Each account has one role.
 
 ## Other rules that a user would notice
 
-- Each meeting has its own register. A shareholder is known by their email address, and is shown under the name that the inspector entered for that meeting. Their account takes the name from their first register, and keeps it while they're on any. A reply is shown under its author's account name.
+- Each meeting has its own register. A shareholder is known by their email address, and is shown under the name that the inspector entered for that meeting. Their account takes the name from their first register, and keeps it while they're on any. A reply is shown under the name that its author's account had when it was published. One from before those names were saved keeps the name that it showed at the upgrade.
 - A holding is a whole number from 1 to a trillion, and a register has up to a quadrillion shares in all. Correcting a holding moves its backings, and its verdicts on replies that are still being judged.
 - An inspector who is on a meeting's register is told that another inspector must change it. They can still read it, send its invitations again and keep other registers, and their earlier backings and verdicts still count.
 - Someone who has asked or backed a question can't be taken off the register, and an admin can't withdraw the invitation of anyone who is on one.

@@ -26,7 +26,8 @@ Open http://127.0.0.1:8081 and sign in. That needs Node 22.15 or later. Until th
 - Leave a question without its asker's backing, or move it to another meeting.
 - Change or withdraw someone else's question, or one that someone else backs or that has a reply.
 - Add or remove a backer once the question has a reply.
-- Reply as anyone but the secretary, change or remove a reply, write a second unless the first has failed, or write a third. The name shown with a reply is its author's account name, which this doesn't cover.
+- Reply as anyone but the secretary, change or remove a reply, write a second unless the first has failed, or write a third.
+- Publish a reply under any name but its author's, or change the name on one, even on one that an earlier release saved.
 - Give a reply more or less time for judging than its meeting says. Each reply starts open for judging, with no verdicts.
 - Give a verdict for someone else, on a question that one didn't back, or on one's own reply.
 - Add, change or remove a verdict once judging is over.

@@ -146,4 +146,22 @@ pub fn State.latest_reply(self, question_id: Str) -> Int {
 }
 
 // The name that a reply is shown under.
-pub fn State.name_on(self, reply: Reply) -> Name? { @names.get(reply.author_id) }
+pub fn State.name_on(self, reply: Reply) -> Name? {
+  claim if reply.author_name is not none { result == reply.author_name }
+
+  if reply.author_name is some(name) { return name }
+  @name_on_unsigned(reply.author_id)
+}
+
+pub fn State.name_on_unsigned(self, author_id: Str) -> Name? {
+  if @former_names.get(author_id) is some(name) { return name }
+  @names.get(author_id)
+}
+
+pub fn State.has_unsigned_replies(self, author_id: Str) -> Bool {
+  claim result == any key: (Text, Int) {
+    @replies.row(key) is some(reply) and reply.author_name is none and reply.author_id == author_id
+  }
+
+  @replies.count_by(it => it.unsigned, author_id) > 0
+}

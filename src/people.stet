@@ -67,7 +67,7 @@ Invitation is backend.Change {
     members.set_role(edit tx, member.id, @role.rank(), members.as_staff(staff), database)
 
     // Someone on a register keeps the name that an inspector verified.
-    if not db.is_on_any_register(member.id) { db.names.put(member.id, @name) }
+    if not db.is_on_any_register(member.id) { db.set_name(member.id, @name) }
   }
 }
 
@@ -78,7 +78,7 @@ export mutation withdraw(staff: Staff, edit db: State, edit tx: Tx, id: Text) {
   }
 
   members.withdraw_invitation(edit tx, id, members.as_staff(staff), database)
-  db.names.remove(id)
+  db.set_name(id, none)
   db.renewals.remove(id)
 }
 

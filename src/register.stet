@@ -114,6 +114,13 @@ NewHolders is backend.Change {
           or identical(db.names.row(key.1), (old db).names.row(key.1))
       }
 
+      // It changes the name on no unsigned reply.
+      invariant every id: Text {
+        if (old db).has_unsigned_replies(id) and (old db).name_on_unsigned(id) is some(shown) {
+          db.name_on_unsigned(id) == shown
+        }
+      }
+
       // So the same file can be imported again when it has grown.
       if is_entered(db, user, tx, @meeting_id, row.entry) { continue }
       add_holder(edit db, edit tx, @meeting_id, row.entry) catch calls.CallError(refusal) {
@@ -155,7 +162,7 @@ fn add_holder(edit db: State, edit tx: Tx, meeting_id: Str, entry: Entry) {
 
   // Others see the name that the inspector has verified, and not one that the person made up. Each
   // register has its own, and the account takes the first.
-  if not db.is_on_any_register(id) { db.names.put(id, entry.name) }
+  if not db.is_on_any_register(id) { db.set_name(id, entry.name) }
   holding = Holding {
     name: entry.name,
     shares: entry.shares,

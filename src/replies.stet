@@ -38,6 +38,7 @@ export mutation publish(
   reply = Reply {
     text,
     author_id: user.id,
+    author_name: db.names.get(user.id),
     written_at: tx.now,
     judging_ends_at: tx.now + period.length,
   }

@@ -171,6 +171,27 @@ fn secretary_replies_once(before: State, after: State, tx: Tx) -> Bool {
   })
 }
 
+fn replies_are_signed(before: State, after: State) -> Bool {
+  after.replies.all_changes(before.replies, (_, _, new_reply) => {
+    reply = new_reply else return true
+    reply.author_name == before.names.get(reply.author_id)
+  })
+}
+
+fn unsigned_replies_keep_their_names(before: State, after: State) -> Bool {
+  after.names.all_changes(before.names, (id, _, _) => shows_same_name(before, after, id))
+    and after.former_names.all_changes(before.former_names, (id, _, _) => {
+      shows_same_name(before, after, id)
+    })
+}
+
+fn shows_same_name(before: State, after: State, author_id: Str) -> Bool {
+  shown = before.name_on_unsigned(author_id)
+  shown is none
+    or not before.has_unsigned_replies(author_id)
+    or after.name_on_unsigned(author_id) == shown
+}
+
 // No change to any table alters a published reply, or the name that it's shown under.
 spec fn replies_read_the_same(before: State, after: State) -> Bool {
   every key: (Text, Int) {

@@ -105,7 +105,23 @@ pub type ReplyText = Text
   where not it.is_blank() and it.char_count() <= 5_000, "Write a reply of up to 5,000 characters."
 
 // It keeps its own deadline, so a change to the meeting can't cut its judging short.
-pub data Reply { text: ReplyText, author_id: Text, written_at: Moment, judging_ends_at: Moment }
+// One that was saved before replies had an `author_name` is *unsigned*.
+pub data Reply {
+  text: ReplyText,
+  author_id: Text,
+  written_at: Moment,
+  judging_ends_at: Moment,
+  author_name: Name? = none,
+}
+
+// `unsigned` is by author.
+pub data ReplyIndexes { unsigned: store.Index<Text> }
+
+pub ReplyIndexes is store.Indexes<(Text, Int), Reply> {
+  fn add_keys(edit self, _key: (Text, Int), reply: Reply) {
+    if reply.author_name is none { @unsigned.add(reply.author_id) }
+  }
+}
 
 pub type Missing = Text
   where not it.is_blank() and it.char_count() <= 1_000,
@@ -143,13 +159,25 @@ pub type State {
   pub backings: Backings = store.Table(),
 
   // By question and number, which is 1 or 2.
-  pub replies: store.Table<(Text, Int), Reply> = store.Table(),
+  pub replies: store.Table<(Text, Int), Reply, store.InMemory, ReplyIndexes> = store.Table(),
 
   // By question, the reply's number and shareholder.
   pub verdicts: Verdicts = store.Table(),
 
   // By user id: when the form for a new link last renewed their invitation.
   pub renewals: store.Table<Text, Moment> = store.Table(),
+
+  // By user id: the name on their unsigned replies, once their account no longer has it.
+  pub former_names: store.Table<Text, Name> = store.Table(),
+}
+
+// Gives an account this name, or takes its name away.
+pub fn State.set_name(edit self, id: Str, name: Name?) {
+  if @has_unsigned_replies(id) and @name_on_unsigned(id) is some(shown) {
+    @former_names.put(id, shown)
+  }
+
+  if name is some(given) { @names.put(id, given) } else { @names.remove(id) }
 }
 
 pub State is store.Tables
@@ -186,6 +214,7 @@ pub State is saved_state.Stored {
       replies: _,
       verdicts: _,
       renewals: _,
+      former_names: _,
     } = after
 
     own_name = names_are_own(before, after, tx)
@@ -253,6 +282,14 @@ pub State is saved_state.Stored {
     kept_replies =
       tx.keeps_rule("only the secretary replies, and a reply is never changed", replied)
     proved require kept_replies
+
+    signed = replies_are_signed(before, after)
+    kept_signatures = tx.keeps_rule("a reply is published under its author's name", signed)
+    proved require kept_signatures
+
+    same_authors = unsigned_replies_keep_their_names(before, after)
+    kept_authors = tx.keeps_rule("an unsigned reply keeps the name that it shows", same_authors)
+    proved require kept_authors
 
     in_turn = replies_come_in_turn(before, after, tx)
     kept_turns = tx.keeps_rule("only a reply that has failed gets one more", in_turn)

@@ -291,6 +291,36 @@ test "only the secretary replies, and a reply is never changed" {
   expect broken_by(other, db => reply(edit db, "lone", 1, author_id: other)) == rule
 }
 
+test "a reply is published under its author's name" {
+  rule = "a reply is published under its author's name"
+  var before = sample_state()
+  before.names.put("sam", "Sam")
+  (name, expected) = each<(Name?, Str)>(("Sam", ""), ("Ann", rule), (none, rule))
+  expect broken_by("sam", before: before, db => {
+    reply(edit db, "lone", 1)
+    _ = db.replies.update(("lone", 1), it => { it.author_name = name })
+  }) == expected
+}
+
+test "an unsigned reply keeps the name that it shows" {
+  rule = "an unsigned reply keeps the name that it shows"
+  var db = sample_state()
+  db.names.put("dep", "Dep")
+  reply(edit db, "lone", 1, author_id: "dep")
+  expect broken_by("ines", before: db, it => it.names.put("dep", "Northgate")) == rule
+  expect broken_by("ines", before: db, it => it.names.remove("dep")) == rule
+  expect broken_by("ines", before: db, it => it.former_names.put("dep", "Northgate")) == rule
+
+  for name in [some(Name("Northgate")), none, some("Southgate")] {
+    expect broken_by("ines", before: db, it => it.set_name("dep", name)) == ""
+    db.set_name("dep", name)
+    expect db.names.get("dep") == name
+    expect db.replies.get(("lone", 1)) is some(unsigned) and db.name_on(unsigned) == "Dep"
+  }
+
+  expect broken_by("ines", before: db, it => it.former_names.remove("dep")) == rule
+}
+
 test "only a reply that has failed gets one more" {
   rule = "only a reply that has failed gets one more"
   expect broken_by("sam", db => reply(edit db, "dodged", 2)) == ""
