@@ -2,16 +2,8 @@
 
 ## Open questions about the spec
 
-- **Is "one more reply" once only?** We take it so. A question gets two replies at most, and if the second fails too, it goes on record as not answered.
-- **May someone who backs a question after its first reply judge the second?** We take "before it was answered" as before the first reply, and close the backing then. The same people judge both, so nobody can be brought in to change the result.
-- **When is judging over?** The spec doesn't say. If the first verdict could decide, the secretary could reply again before the others had spoken. So a reply is judged for a period that's set for the meeting, or until every backer has judged it.
-- **What if nobody judges a reply?** Nobody has said that it answered the question, so it fails.
-- **Can the secretary reply too early?** A reply may come as soon as a question is asked, which closes its backing. The spec sets no waiting time, so neither do we. So the company can keep an awkward question to one backer, or have a friendly one judged by its asker alone. The alternative is to take no reply until questions close.
-- **Should an asker's holding be private?** Today it isn't: a new question shows its asker's name beside their exact shares, and the form warns them. Hiding the total until there's a second backer wouldn't do, since that backer could subtract their own. It would take unnamed askers or rough totals, and the spec asks for neither.
-- **Should verdicts be secret?** Today the live totals show how anyone judged whose holding is known, and the form warns them. Before the meeting starts, an inspector can also find anyone's backings and open verdicts, by correcting their holding by one share. Showing no tally until judging ends would hide most of it.
-- **May an admin disable a backer, or change their role, while a reply is being judged?** Today they may, and the rest then decide. Disabling two of three backers turns one yes into "Answered", and the report doesn't say so. The alternative is to hold the judging open meanwhile.
-- **Is 200 questions for each shareholder right, and should anyone be able to remove an abusive one?** The spec has no limit, but without one a single account could take the board down. Only its asker can withdraw a question.
-- **Should a result stay final if the server's clock is set back?** Today judging reopens until the deadline comes round again, unless there's a second reply or every backer has judged. Saving the latest time would stop that, but then a clock that once ran fast would end judging early, for good.
+- **Should an asker be able to put a reply off by rewording?** Each rewording starts the time to back again, so until someone else backs the question or questions close, its asker can keep the company from replying. We leave that, since only their own question waits.
+- **May an asker's rewording shorten the wait?** A rewording takes the meeting's time to back as it is then. If that has been lowered, the new wording can take a reply sooner than the old one could. We take that as the asker's choice, since nobody else can cause it.
 
 ## Rules that must always hold
 
@@ -28,10 +20,10 @@ Each account has one role.
 1. Only an inspector enters, corrects or removes someone's shares, and only before the meeting starts. Nobody changes a register that they are on. Once a meeting has started, its start can't be moved and nobody on its register is renamed there. No meeting is deleted.
 2. Only a shareholder on a meeting's register asks, backs or judges there, and only in their own name. The secretary, inspectors and admins never do.
 3. Nobody's question is reworded or withdrawn by anyone else, or once someone else has backed it or the company has replied. Whoever asks a question backs it, and can't stop.
-4. A question's backers don't change once it has a reply.
+4. No question gets its first reply before its time to back has passed, whatever is changed in the meeting afterward. Backing stays open until that reply comes, and a question's backers don't change after it.
 5. Only the company secretary replies, and a published reply is never changed or removed, and nor is the name on it. Its backers get the meeting's whole time to judge it, unless they all finish sooner.
 6. Only those who backed a question before its first reply may judge, each once for each reply, and only while that reply is being judged. Nobody judges a reply that they wrote.
-7. A backing or a verdict weighs just what the inspector verified. A result that's final never changes, so long as the server's clock isn't set back.
+7. A backing or a verdict weighs just what the inspector verified. A result that's final never changes, so long as the server's clock, which is trusted, isn't set back.
 8. A question counts as answered only when more than half of those judging say so, both by headcount and by shares. Exactly half isn't enough.
 9. A question whose first reply fails either test goes back to the top of the secretary's list, for one more reply. No other question gets a second reply, and none gets a third.
 10. Each reply is judged afresh. No verdict on the first counts for the second.
@@ -47,12 +39,19 @@ Each account has one role.
 - An invitation lasts a week. "Get a new link" mails a fresh one, which ends the last, to any shareholder who is on a register, hasn't accepted and isn't disabled, even after the meeting has started. It does so at most once in ten minutes, not counting what an inspector or an admin sends, and shows the same words for every address. It renews no other invitation, even that of someone on a register who has been given another role. An invited person who tries to join is pointed to that form.
 - An import is all or nothing, and takes a UTF-8 CSV file of up to 1 MB and some 55,000 lines. It skips someone who is already entered with the same shares, whatever name it has for them, and refuses different shares or an address that comes twice. Shares may have commas between thousands only in a file that's separated by commas, since elsewhere that may be a decimal mark.
 - A meeting's times can only be set to the future.
-- A shareholder may have up to 200 questions at one meeting. Withdrawing one makes room for another.
+- A shareholder may have up to 200 questions at one meeting. Withdrawing one makes room for another. Only its asker can withdraw a question, so nobody can remove an abusive one.
 - No question is asked or reworded after the meeting's questions close. Backing, replying and judging have no such deadline.
 - A question that's being written is kept on the device, for that account, until it's saved, canceled or discarded. It outlasts a sign-out.
 - Anyone but a question's asker may take their backing away until the reply.
+- The time to back is none, 1 hour, 1 day or 3 days, and is set and changed along with the time to judge. The form for a new meeting starts at 1 day. A meeting that was saved without one has none.
+- A first reply is refused until that long after the question was posted or last reworded, and accepted from that moment on. Saving the same words again isn't a rewording. Changing the setting affects only questions that are posted or reworded afterward. A second reply never waits.
+- While a question waits, the board, its page and the secretary's list say when a reply may first come, and it keeps its usual place in each list. The secretary can write meanwhile, and publishing becomes available without a reload.
+- A reply that's being written is kept on the device as a question is, until it's published or discarded. The secretary's list and the question's page have the same draft.
 - The time to judge is 1 hour, 1 day, 3 days or 1 week. Changing it affects only later replies.
+- Judging ends at its deadline, or when every backer has judged. A reply that nobody judges fails.
 - A backer may change their verdict until judging ends. The tally and what was missing are shown as they come in, to everyone who can see the meeting.
+- An asker's holding and the live totals are shown, and the forms for asking and judging warn of what those give away.
+- Admins are trusted to disable people and change roles at any time, even while a reply is being judged. The remaining backers then decide, and the report doesn't say so.
 - The board lists questions that were sent back, then those waiting, being judged, not answered and answered. Within each, the most backers come first, unless the reader chooses shares or newest.
 - Overall satisfaction adds up the verdicts on every reply whose judging is over, first and second alike.
 - A question has up to 300 characters, its background 2,000, a reply 5,000, and a note of what was missing 1,000.
