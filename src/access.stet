@@ -230,7 +230,8 @@ pub fn question_to_reply_to(db: State, user: User, now: Moment, id: Str, number:
   claim succeeds
     == (user.role == Role.secretary.rank()
       and db.questions.row(id) is not none
-      and db.owes_reply(id, number, now))
+      and db.owes_reply(id, number, now)
+      and (number == 2 or db.waits_until(id, now) is none))
 
   permit(user, :reply)
   found = question(db, user, id)
@@ -239,6 +240,10 @@ pub fn question_to_reply_to(db: State, user: User, now: Moment, id: Str, number:
     fail calls.forbidden(
       "A question gets one more reply only if its first has been judged and has failed."
     )
+  }
+
+  if db.waits_until(id, now) is not none {
+    fail calls.forbidden("Shareholders still have time to back this question, so it can't have a reply yet.")
   }
 
   found

@@ -1,9 +1,10 @@
 // The people of most scenes, and what they do. The holdings are uneven, so that a count by people
 // and a count by shares give different answers.
-import calls { Seen }
+import calls { Edit, Seen }
 import server/scenarios { TestClient }
 import ./account { joined }
 import ./board { Card }
+import ./meetings { BackingPeriod, Details }
 import ./people { invited }
 import ./questions { Wording }
 import ./register { entry, new_meeting }
@@ -29,11 +30,21 @@ pub fn Cast.new() -> Cast {
   Cast { meeting_id, ines, sam, ann, bo, cy, fund }
 }
 
+pub fn Cast.set_time_to_back(self, backing_period: BackingPeriod) {
+  saved = @ines.send(Server.meetings.one(@meeting_id)).details
+  change = Edit.of(saved, Details { ..saved, backing_period })
+  _ = @ines.send(Server.meetings.update(@meeting_id, change))
+}
+
 // Returns the new question's id.
 pub fn Cast.ask(self, asker: TestClient, text: Str, backers: [TestClient] = []) -> Text {
   id = asker.send(Server.questions.ask(@meeting_id, Wording { text }))
   for backer in backers { @back(backer, id) }
   id
+}
+
+pub fn Cast.reword(self, asker: TestClient, id: Str, wording: Wording) {
+  _ = asker.send(Server.questions.reword(id, Edit.of(@card(id).subject.wording, wording)))
 }
 
 pub fn Cast.back(self, backer: TestClient, id: Str, is_backed: Bool = true) {

@@ -138,6 +138,20 @@ spec fn State.was_dodged(self, question_id: Str, first: Reply, now: Moment) -> B
     and (2 * yes.people <= yes.people + no.people or 2 * yes.shares <= yes.shares + no.shares)
 }
 
+// When a question's first reply may come, or none if it isn't waiting for that time.
+pub fn State.waits_until(self, question_id: Str, now: Moment) -> Moment? {
+  spec opens_at = @questions.row(question_id)?.no_reply_before
+  claim result
+    == if @replies.row((question_id, 1)) is none and opens_at is some(time) and now < time {
+      opens_at
+    } else {
+      none
+    }
+
+  time = try @questions.get(question_id)?.no_reply_before
+  if time <= now or @has_reply(question_id) { none } else { time }
+}
+
 pub fn State.has_reply(self, question_id: Str) -> Bool { @replies.has((question_id, 1)) }
 
 // The number of a question's latest reply, or of its first if that's still to come.

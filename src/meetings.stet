@@ -5,6 +5,7 @@ import ../share/weight { Weight }
 import ./access
 import ./state { Meeting, State }
 
+pub type BackingPeriod = state.BackingPeriod
 pub type JudgingPeriod = state.JudgingPeriod
 
 pub data Details {
@@ -13,6 +14,7 @@ pub data Details {
   starts_at: Moment,
   questions_close_at: Moment,
   judging_period: JudgingPeriod = :three_days,
+  backing_period: BackingPeriod = :no_time,
 }
 
 pub data ListedMeeting {
@@ -25,13 +27,14 @@ pub data ListedMeeting {
 }
 
 fn Details.new(meeting: Meeting) -> Details {
-  Meeting { company, title, starts_at, questions_close_at, judging_period } = meeting
-  Details { company, title, starts_at, questions_close_at, judging_period }
+  Meeting { company, title, starts_at, questions_close_at, judging_period, backing_period } =
+    meeting
+  Details { company, title, starts_at, questions_close_at, judging_period, backing_period }
 }
 
 fn Details.to_meeting(self) -> Meeting {
-  Details { company, title, starts_at, questions_close_at, judging_period } = self
-  Meeting { company, title, starts_at, questions_close_at, judging_period }
+  Details { company, title, starts_at, questions_close_at, judging_period, backing_period } = self
+  Meeting { company, title, starts_at, questions_close_at, judging_period, backing_period }
 }
 
 fn listed(db: State, user: User, now: Moment, id: Str, meeting: Meeting) -> ListedMeeting {

@@ -8,7 +8,7 @@ import ./cast { Cast }
 import ./main { play }
 import ./people { invited }
 import ./questions { Wording }
-import ./register { entry }
+import ./register { entry, new_meeting }
 
 fn at(timestamp: Str) -> Moment { time.parse(timestamp) else panic("that isn't a timestamp") }
 
@@ -39,8 +39,32 @@ test "an inspector sets up a meeting, and is told of a time that has passed"
 
     tab.type("The meeting starts", "2027-03-10T10:00")
     tab.click("Save meeting")
-    expect inspector.send(Server.meetings.list()).map(it => it.details) == [annual_meeting()]
+    expect inspector.send(Server.meetings.list()).map(it => it.details)
+      == [Details { ..annual_meeting(), backing_period: :day }]
     expect tab.is_visible("Nobody is on the register yet.")
+  })
+}
+
+test "an inspector sets and changes the time to back, beside the time to judge"
+    with scenarios, test_tabs {
+  play(() => {
+    (inspector, _) = new_meeting()
+    tab = inspector.open_tab("/meetings")
+    tab.click("Set up a meeting")
+    expect tab.value("Time to back each question") == "day"
+    expect tab.texts(css("option"))[..4] == ["None", "1 hour", "1 day", "3 days"]
+    tab.click("Cancel")
+
+    var saved = BackingPeriod.no_time
+    for chosen in [BackingPeriod.three_days, :no_time] {
+      wait(1s)
+      tab.click("Edit Annual meeting 2027")
+      expect tab.value("Time to back each question") == saved.name
+      tab.type("Time to back each question", chosen.name)
+      tab.click("Save meeting")
+      saved = inspector.send(Server.meetings.list())[0].details.backing_period
+      expect saved == chosen
+    }
   })
 }
 

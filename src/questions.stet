@@ -3,7 +3,7 @@ import calls { Edit, Seen }
 import server/backend { Tx, User }
 import server/private_rows { Private }
 import ./access
-import ./state { Backing, Question, State }
+import ./state { Backing, Meeting, Question, State }
 
 pub data Wording { text: state.QuestionText, background: state.Background = "" }
 
@@ -28,12 +28,25 @@ export mutation ask(
   access.check_has_room_to_ask(db, user, meeting_id)
   (id, Wording { text, background }) = (tx.new_id(), wording)
   if db.has_reply(id) { panic("a new id has no replies") }  // A proof can't assume that.
-  question = Question { meeting_id, asker_id: user.id, text, background, asked_at: tx.now }
+  question = Question {
+    meeting_id,
+    asker_id: user.id,
+    text,
+    background,
+    asked_at: tx.now,
+    no_reply_before: end_of_time_to_back(access.meeting(db, user, meeting_id), tx.now),
+  }
+
   db.questions.insert(id, question)
   db.backings.put((id, user.id), Private(user.id, Backing { shares }))
   id
 }
 
+fn end_of_time_to_back(meeting: Meeting, now: Moment) -> Moment? {
+  if meeting.backing_period is :no_time { none } else { now + meeting.backing_period.length }
+}
+
+// A new wording starts the time to back again.
 export mutation reword(
   user: User,
   edit db: State,
@@ -46,7 +59,14 @@ export mutation reword(
   // Otherwise rewording would be a way to ask a new question late.
   _ = access.shares_to_ask_with(db, user, tx.now, saved.meeting_id)
   wording = change.over(Subject(id, saved).wording)
-  db.questions.put(id, Question { ..saved, text: wording.text, background: wording.background })
+  if wording == Subject(id, saved).wording { return wording }
+  db.questions.put(id, Question {
+    ..saved,
+    text: wording.text,
+    background: wording.background,
+    no_reply_before: end_of_time_to_back(access.meeting(db, user, saved.meeting_id), tx.now),
+  })
+
   wording
 }
 

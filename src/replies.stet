@@ -26,6 +26,7 @@ export mutation publish(
       and (old db).questions.row(seen.value.id) is some(asked)
       and (old db).meetings.row(asked.meeting_id) is not none
       and (old db).owes_reply(seen.value.id, number, old tx.now)
+      and (number == 2 or (asked.no_reply_before else old tx.now) <= old tx.now)
       and seen.value.wording.text == asked.text
       and seen.value.wording.background == asked.background {
     succeeds

@@ -139,6 +139,20 @@ fn questions_stay_in_place(before: State, after: State) -> Bool {
   })
 }
 
+fn wordings_get_their_time(before: State, after: State, tx: Tx) -> Bool {
+  after.questions.all_changes(before.questions, (_, old_question, new_question) => {
+    question = new_question else return true
+    if old_question is some(previous)
+        and previous.text == question.text
+        and previous.background == question.background {
+      return question.no_reply_before == previous.no_reply_before
+    }
+
+    meeting = before.meetings.get(question.meeting_id) else return false
+    (question.no_reply_before else tx.now) == tx.now + meeting.backing_period.length
+  })
+}
+
 // An edit of a backing can only change its weight, which the next rule covers.
 fn shareholders_back(before: State, after: State, tx: Tx) -> Bool {
   after.backings.all_changes(before.backings, (key, old_backing, new_backing) => {
@@ -208,6 +222,30 @@ fn replies_come_in_turn(before: State, after: State, tx: Tx) -> Bool {
     (number == 1 and before.questions.has(question_id))
       or (number == 2 and before.outcome(question_id, 1, tx.now) == some(:failed))
   })
+}
+
+fn first_replies_wait(before: State, after: State, tx: Tx) -> Bool {
+  after.replies.all_changes(before.replies, (key, _, _) => {
+    if key.1 != 1 { return true }
+    opens_at = before.questions.get(key.0)?.no_reply_before else return true
+    opens_at <= tx.now
+  })
+}
+
+// The harm that the time to back is there to stop, said without the meeting: until the time that
+// shareholders were given, nothing closes a question's backing, and only its asker can move that
+// time.
+spec fn backing_is_not_cut_short(before: State, after: State, tx: Tx) -> Bool {
+  every id: Text {
+    if before.questions.row(id) is some(question)
+        and question.no_reply_before is some(promised)
+        and tx.now < promised
+        and before.replies.row((id, 1)) is none {
+      (every number: Int { after.replies.row((id, number)) is none })
+        and (tx.user_id == question.asker_id
+          or after.questions.row(id)?.no_reply_before == promised)
+    }
+  }
 }
 
 fn replies_get_their_time(before: State, after: State, tx: Tx) -> Bool {

@@ -30,6 +30,19 @@ claim JudgingPeriod.hour.length.ms() == 60 * 60 * 1_000
   and JudgingPeriod.three_days.length.ms() == 3 * JudgingPeriod.day.length.ms()
   and JudgingPeriod.week.length.ms() == 7 * JudgingPeriod.day.length.ms()
 
+// How long shareholders have to back each question, before the company may reply.
+pub table BackingPeriod | words: Str | length: Duration {
+  no_time               | "None"     | 0s
+  hour                  | "1 hour"   | 1h
+  day                   | "1 day"    | 24h
+  three_days            | "3 days"   | 72h
+}
+
+claim BackingPeriod.no_time.length.ms() == 0
+  and BackingPeriod.hour.length.ms() == 60 * 60 * 1_000
+  and BackingPeriod.day.length.ms() == 24 * BackingPeriod.hour.length.ms()
+  and BackingPeriod.three_days.length.ms() == 3 * BackingPeriod.day.length.ms()
+
 // The register closes when the meeting starts. Replies have no deadline, so the company can't wait
 // one out.
 pub data Meeting {
@@ -38,6 +51,7 @@ pub data Meeting {
   starts_at: Moment,
   questions_close_at: Moment,
   judging_period: JudgingPeriod,
+  backing_period: BackingPeriod = :no_time,
 }
 
 pub type Shares = Int
@@ -66,12 +80,15 @@ pub type QuestionText = Text
 
 pub type Background = Text where it.char_count() <= 2_000, "Keep this to 2,000 characters."
 
+// It keeps the end of its own time to back, if it had any, so a change to the meeting can't move
+// that.
 pub data Question {
   meeting_id: Text,
   asker_id: Text,
   text: QuestionText,
   background: Background,
   asked_at: Moment,
+  no_reply_before: Moment? = none,
 }
 
 // How many questions a shareholder may have at one meeting. The board is sent whole, and nobody
@@ -269,6 +286,10 @@ pub State is saved_state.Stored {
     kept_places = tx.keeps_rule("a question keeps its meeting and its time of asking", in_place)
     proved require kept_places
 
+    given_time = wordings_get_their_time(before, after, tx)
+    kept_waits = tx.keeps_rule("each wording gets its meeting's time to back", given_time)
+    proved require kept_waits
+
     backed = shareholders_back(before, after, tx)
     kept_backing = tx.keeps_rule("only a shareholder backs a question, in their own name", backed)
     proved require kept_backing
@@ -294,6 +315,10 @@ pub State is saved_state.Stored {
     in_turn = replies_come_in_turn(before, after, tx)
     kept_turns = tx.keeps_rule("only a reply that has failed gets one more", in_turn)
     proved require kept_turns
+
+    waited = first_replies_wait(before, after, tx)
+    kept_waiting = tx.keeps_rule("a first reply waits for the time to back", waited)
+    proved require kept_waiting
 
     timed = replies_get_their_time(before, after, tx)
     kept_deadlines = tx.keeps_rule("a reply is judged for as long as its meeting says", timed)
@@ -329,6 +354,7 @@ pub State is saved_state.Stored {
       proved require if before.is_valid() { backed_wordings_stay(before, after) }
       proved require if before.is_valid() { backers_cannot_tip_a_tally(before, after, tx) }
       proved require if before.is_valid() { replies_read_the_same(before, after) }
+      proved require if before.is_valid() { backing_is_not_cut_short(before, after, tx) }
     }
   }
 

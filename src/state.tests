@@ -236,6 +236,27 @@ test "a question keeps its meeting and its time of asking" {
   expect broken_by("ann", before: before, db => db.questions.put("lone", moved)) == rule
 }
 
+fn set_wait(edit db: State, id: Str, until: Moment?) {
+  _ = db.questions.update(id, it => { it.no_reply_before = until })
+}
+
+test "each wording gets its meeting's time to back" {
+  rule = "each wording gets its meeting's time to back"
+  (period, hours) = each((BackingPeriod.hour, 1), (:day, 24), (:three_days, 72))
+  var before = sample_state()
+  before.meetings.put("agm", Meeting { ..sample_meeting(), backing_period: period })
+  fair = day(1) + 1h * hours
+  (until, is_new) = (each(some(fair), some(fair - 1ms), some(fair + 1ms), none), each(false, true))
+  expect broken_by("ann", before: before, db => {
+    if is_new { ask(edit db, "new", "ann") } else { reword(edit db, "lone") }
+    set_wait(edit db, if is_new { "new" } else { "lone" }, until)
+  }) == if until == fair { "" } else { rule }
+
+  // Without a new wording, the time stays as it is.
+  set_wait(edit before, "lone", day(9))
+  expect broken_by("ann", before: before, db => set_wait(edit db, "lone", until)) == rule
+}
+
 test "whoever asks a question backs it" {
   rule = "whoever asks a question backs it"
 
@@ -328,6 +349,14 @@ test "only a reply that has failed gets one more" {
 
   // On day 1 "open" is being judged, and by day 2 it has passed.
   expect broken_by("sam", on_day: each(1, 2), db => reply(edit db, each("lone", "open"), 2)) == rule
+}
+
+test "a first reply waits for the time to back" {
+  (until, expected) = each((day(1), ""), (day(1) + 1ms, "a first reply waits for the time to back"))
+  var before = sample_state()
+  for id in ["lone", "dodged"] { set_wait(edit before, id, until) }
+  expect broken_by("sam", before: before, db => reply(edit db, "lone", 1)) == expected
+  expect broken_by("sam", before: before, db => reply(edit db, "dodged", 2)) == ""
 }
 
 test "a reply is judged for as long as its meeting says" {

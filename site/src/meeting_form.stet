@@ -1,11 +1,11 @@
 // The dialogs that set up a meeting and change one.
 import editing { Draft }
 import widgets/dialog
-import ../../src/meetings { Details, JudgingPeriod, ListedMeeting }
+import ../../src/meetings { BackingPeriod, Details, JudgingPeriod, ListedMeeting }
 import ./layout { Field }
 
 pub view NewMeeting(on.add: Text, on.close) {
-  var draft = Draft<Details>.blank()
+  var draft = Draft<Details>.blank().preset((edit new) => new.backing_period.set(:day))
 
   <dialog.Dialog aria-label="New meeting" on.close={on.close()}>
     <form
@@ -62,6 +62,17 @@ view MeetingFields(edit details: Draft<Details>, has_started: Bool, on.cancel) {
     value={edit @details.questions_close_at}
     required
   />
+  <div>
+    <label>
+      "Time to back each question"
+      <select value={edit @details.backing_period}>
+        for period in BackingPeriod.all { <option value={period.name}>{period.words}</option> }
+      </select>
+    </label>
+    <small class="muted">
+      "The company can't reply until this long after a question is posted or reworded."
+    </small>
+  </div>
   <label>
     "Time to judge each reply"
     <select value={edit @details.judging_period}>
