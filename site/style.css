@@ -53,6 +53,7 @@ h1, h2, h3, hgroup p { overflow-wrap: anywhere }
 .about { display: grid; gap: .35rem; justify-items: start }
 .excerpt { display: -webkit-box; overflow: hidden; overflow-wrap: anywhere; -webkit-box-orient: vertical; -webkit-line-clamp: 2 }
 .byline { display: flex; flex-wrap: wrap; gap: 0 1rem; color: var(--muted-foreground); font-size: .85rem }
+.byline .wait { color: var(--primary-text); font-weight: 600 }
 .backers { display: grid; place-content: center; justify-items: center; gap: 0; width: 4.25rem; min-height: 4.25rem; padding: .25rem; border-radius: var(--radius); line-height: 1.2; text-align: center }
 .backers strong { font-size: 1.2rem; font-variant-numeric: tabular-nums }
 .backers small { color: var(--muted-foreground); font-size: .75rem }

@@ -19,6 +19,7 @@ pub data Card {
   subject: Subject,
   asker: Text,
   asked_at: Moment,
+  waits_until: Moment?,  // It's none once a reply may come.
   backing: Weight,
   status: Status,
   latest: Standing?,
@@ -45,6 +46,7 @@ pub fn card(db: State, user: User, now: Moment, id: Str, question: Question) -> 
   // Every screen and the spreadsheet go by this, so what's proved of a result has to reach it.
   spec latest = if db.replies.row((id, 2)) is none { 1 } else { 2 }
   claim result.status == db.status(id, now) and result.backing == db.backing_weight(id)
+  claim result.waits_until == db.waits_until(id, now)
   claim result.latest?.outcome == db.outcome(id, latest, now)
   claim if result.latest is some(shown) { shown.tally == db.tally(id, latest) }
 
@@ -53,6 +55,7 @@ pub fn card(db: State, user: User, now: Moment, id: Str, question: Question) -> 
     subject: Subject(id, question),
     asker: access.asker_name(db, question) else account.name_of(db, question.asker_id),
     asked_at: question.asked_at,
+    waits_until: db.waits_until(id, now),
     backing: db.backing_weight(id),
     status: db.status(id, now),
     latest: standing(db, now, id, number),

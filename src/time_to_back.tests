@@ -1,9 +1,11 @@
 // The time that shareholders have to back a question, before the company may reply.
-import server/scenarios { kill, start, wait }
+import test_tabs { css }
+import server/scenarios { becomes_true, kill, start, wait }
 import ./cast { Cast }
 import ./main { play }
 import ./meetings { BackingPeriod }
 import ./questions { Wording }
+import ./board
 
 with scenarios
 
@@ -77,5 +79,50 @@ test "saving the same words again neither starts the time again nor ends it" {
     expect_no_reply_yet(cast, id)
     wait(1m)
     cast.reply(id)
+  })
+}
+
+// ## The screens
+
+test "each screen says when a reply may first come, and the question keeps its place"
+    with test_tabs {
+  play(() => {
+    cast = Cast()
+    _ = cast.ask(cast.fund, "First?", backers: [cast.ann, cast.bo])
+    _ = cast.ask(cast.cy, "Last?")
+    cast.set_time_to_back(:day)
+    wait(1h)
+    id = cast.ask(cast.ann, "Why?", backers: [cast.bo])
+    (board, page) = (cast.cy.open_tab("/"), cast.cy.open_tab(cast.address_of(id)))
+    desk = cast.sam.open_tab("/")
+    for tab in [board, page, desk] {
+      expect tab.texts(css(".wait")) == ["A reply may first come on Mar 2, 2027, 10:00 AM"]
+    }
+
+    for tab in [board, desk] {
+      expect tab.texts(css(".question h3")) == ["First?", "Why?", "Last?"]
+    }
+  })
+}
+
+test "the secretary writes while a question waits, and then publishes with no reload"
+    with test_tabs {
+  is_on_list = each(false, true)
+  play(() => {
+    cast = Cast()
+    cast.set_time_to_back(:hour)
+    id = cast.ask(cast.ann, "Why?")
+    wait(59m)
+    tab = cast.sam.open_tab(if is_on_list { "/" } else { cast.address_of(id) })
+    if is_on_list { tab.click("Reply to Why?") }
+    tab.type("Your reply to Why?", "Because.")
+    wait(55s)
+    expect tab.is_disabled("Publish reply to Why?")
+    expect becomes_true(8s, () => tab.is_enabled("Publish reply to Why?"))
+    expect tab.count(css(".wait")) == 0
+    wait(1s)
+    tab.click("Publish reply to Why?")
+    tab.click("Publish")
+    expect cast.ann.send(Server.board.thread(cast.meeting_id, id)).replies[0].text == "Because."
   })
 }

@@ -1,6 +1,7 @@
 // One question in a list, and the parts of it that its own screen shows too.
 import calls
 import icons { Icon }
+import locale
 import widgets/relative_time { RelativeTime }
 import ../../share/judging { Status }
 import ../../share/percent { percent }
@@ -86,6 +87,9 @@ pub view Byline(card: Card, register: Weight) {
       "Backed by {counted(card.backing.shares, "share")} ({percent(card.backing.shares, @all_shares)})"
     </span>
     if card.stake is :backer and not card.may_back { <span>"You backed it"</span> }
+    if card.waits_until is some(time) {
+      <span class="wait">"A reply may first come on {locale.date_time(time)}"</span>
+    }
   </p>
 }
 

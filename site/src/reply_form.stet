@@ -26,11 +26,13 @@ pub view ReplyForm(card: Card, number: Int) {
       </label>
     </div>
     <div class="row">
-      <button class="primary" aria-label="Publish reply to {card.subject.wording.text}">
+      <button class="primary" aria-label="Publish reply to {card.subject.wording.text}" disabled={card.waits_until is not none}>
         "Publish reply"
       </button>
       <small class="muted">
-        if number == 1 {
+        if card.waits_until is not none {
+          "You can write now, and publish once shareholders have had their time to back it."
+        } else if number == 1 {
           "If it fails by people or by shares, you get one more."
         } else {
           "This is the last one. If it fails, the question is reported as not answered."
