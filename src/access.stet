@@ -243,7 +243,9 @@ pub fn question_to_reply_to(db: State, user: User, now: Moment, id: Str, number:
   }
 
   if db.waits_until(id, now) is not none {
-    fail calls.forbidden("Shareholders still have time to back this question, so it can't have a reply yet.")
+    fail calls.forbidden(
+      "Shareholders still have time to back this question, so it can't have a reply yet."
+    )
   }
 
   found

@@ -1,4 +1,5 @@
 // The secretary's list of questions to reply to, with those that were sent back at the top.
+import drafts
 import icons
 import ../../src/board { Thread }
 import ../../src/meetings { ListedMeeting }
@@ -7,7 +8,7 @@ import ./meeting_layout { InMeeting }
 import ./question_card { Backers, Byline, StatusBadge }
 import ./ranking { desk_order, Order, OrderSelect }
 import ./reply_card { ReplyCard }
-import ./reply_form { ReplyForm }
+import ./reply_form { draft_name, ReplyForm }
 
 view DeskScreen(
   meeting_id: Text,
@@ -38,7 +39,7 @@ view DeskScreen(
 view DeskItem(thread: Thread, meeting: ListedMeeting) {
   live card = thread.card
   live wording = @card.subject.wording
-  var is_writing = false
+  var is_writing = drafts.exists(draft_name(thread.card.subject.id, 1))
 
   <article class="card question desk is-{@card.status.name}">
     <Backers card={@card}/>
