@@ -8,7 +8,7 @@ import ../share/weight { Weight }
 import ./board
 import ./cast { Cast }
 import ./main { play }
-import ./meetings { annual_meeting, Details }
+import ./meetings { annual_meeting, BackingPeriod, Details }
 import ./questions { Wording }
 import ./register { entry, holder_named }
 import ./replies
@@ -24,6 +24,8 @@ table Event | days_to_judge: Int | last_day: Int {
   special   | 3                  | 2
 }
 
+const last_day_to_ask = 9
+
 table Topic | event: Event | asker: Who {
   pay       | :annual      | 0
   debt      | :annual      | 1
@@ -32,16 +34,32 @@ table Topic | event: Event | asker: Who {
 
 // Holdings are corrected to whole hundreds, so that ties are common.
 type Hundreds = Int where 1 <= it <= 4
-type Step = back(Who, Bool) | reply | judge(Who, Bool) | correct(Who, Hundreds) | let_a_day_pass
+
+// The model counts in days, so it leaves out the choice of an hour.
+table TimeToBack | days: Int | setting: BackingPeriod {
+  instant        | 0         | :no_time
+  short          | 1         | :day
+  long           | 3         | :three_days
+}
+
+type Step =
+  | back(Who, Bool)
+  | reply
+  | judge(Who, Bool)
+  | correct(Who, Hundreds)
+  | let_a_day_pass
+  | reword
+  | set_time_to_back(TimeToBack)
 
 // `final_shares` is the register as it was when judging ended.
 data Round { ends_on: Int, said_yes: Map<Int, Bool> = Map(), final_shares: List<Int>? = none }
-data Asked { backers: List<Int>, rounds: List<Round> = [] }
+data Asked { backers: List<Int>, rounds: List<Round> = [], first_reply_day: Int = 0 }
 
 // 0 shares means that they aren't on that register, as the fund isn't for the special meeting.
 data Model {
   registers: List<List<Int>> = [[100, 200, 300, 4_400], [400, 100, 300, 0]],
   questions: List<Asked> = Topic.all.map(topic => Asked { backers: [topic.asker] }),
+  days_to_back: List<Int> = [0, 0],
   days: Int = 0,
 }
 
@@ -83,7 +101,7 @@ fn Model.end_judging(edit self) {
   }
 }
 
-// Returns whether the step is allowed. A correction is made at the topic's meeting.
+// Returns whether the step is allowed. A correction or a setting is for the topic's meeting.
 fn Model.apply(edit self, topic: Topic, step: Step) -> Bool {
   (event, status, shares) = (topic.event, @status(topic), @register(topic.event))
   edit asked = @questions[Int(topic)]
@@ -95,6 +113,7 @@ fn Model.apply(edit self, topic: Topic, step: Step) -> Bool {
     }
     :reply => {
       if status is not (:waiting | :returned) { return false }
+      if status is :waiting and @days < asked.first_reply_day { return false }
       asked.rounds.push(Round { ends_on: @days + event.days_to_judge })
     }
     :judge(who, is_yes) => {
@@ -106,6 +125,14 @@ fn Model.apply(edit self, topic: Topic, step: Step) -> Bool {
       @registers[Int(event)][who] = 100 * hundreds
     }
     :let_a_day_pass => @days += 1
+    :reword => {
+      if status is not :waiting or asked.backers.size > 1 or @days > last_day_to_ask {
+        return false
+      }
+
+      asked.first_reply_day = @days + @days_to_back[Int(event)]
+    }
+    :set_time_to_back(time) => @days_to_back[Int(event)] = time.days
   }
 
   @end_judging()
@@ -157,6 +184,15 @@ fn Stage.perform(self, topic: Topic, step: Step) -> Bool {
       wait(24h)
       return true
     }
+    :reword => {
+      wording = card.subject.wording
+      change = Edit.of(wording, Wording { ..wording, background: "{wording.background}?" })
+      holder(cast, topic.asker).post_call(Server.questions.reword(id, change))
+    }
+    :set_time_to_back(time) => {
+      cast.set_time_to_back(time.setting)
+      return true
+    }
   }
 
   expect sent.status() < 500
@@ -173,6 +209,9 @@ fn Stage.expect_question(self, model: Model, topic: Topic) {
   cast = @casts[Int(topic.event)]
   thread = cast.sam.send(Server.board.thread(cast.meeting_id, @ids[Int(topic)]))
   expect thread.card.status == model.status(topic)
+  expect (thread.card.waits_until is not none)
+    == (model.status(topic) is :waiting
+      and model.days < model.questions[Int(topic)].first_reply_day)
   expect thread.card.backing
     == weigh(model.questions[Int(topic)].backers, model.register(topic.event))
   expect thread.replies.map(reply => reply.standing.tally)
@@ -218,7 +257,7 @@ fn play_story(story: [(Topic, Step)]) {
   })
 }
 
-test "the server agrees with a plain model of one question" (parts: [[Step; 6]; 3]) with scenarios {
+test "the server agrees with a plain model of one question" (parts: [[Step; 8]; 3]) with scenarios {
   set_time_limit(5m)
   var steps: List<Step> = [:back(1, true), :back(2, true)]
   steps.extend(parts[0])
@@ -230,6 +269,27 @@ test "the server agrees with a plain model of one question" (parts: [[Step; 6]; 
   play_story(steps.map(step => (Topic.pay, step)))
 }
 
+// Each question is reworded under a time to back of its own. Every day, the secretary then tries to
+// reply to them all, whatever has been changed meanwhile.
+test "the server agrees with a plain model of the time to back" (
+  times: [TimeToBack; 3],
+  days: [[(Topic, Step); 3]; 4],
+) with scenarios {
+  set_time_limit(5m)
+  var story = List<(Topic, Step)>()
+  for topic in Topic.all {
+    story.extend([(topic, Step.set_time_to_back(times[Int(topic)])), (topic, Step.reword)])
+  }
+
+  for steps in days {
+    story.extend(steps)
+    for topic in Topic.all { story.push((topic, :reply)) }
+    story.push((:pay, :let_a_day_pass))
+  }
+
+  play_story(story)
+}
+
 // In each round, one shareholder judges every reply and then has a holding corrected. That has to
 // reach their open verdicts at that meeting, and none at the other.
 data Turn {
@@ -237,11 +297,11 @@ data Turn {
   said_yes: [Bool; 3],
   at: Topic,
   hundreds: Hundreds,
-  then: [(Topic, Step); 6],
+  then: [(Topic, Step); 8],
 }
 
 test "the server agrees with a plain model of three questions at two meetings" (
-  opening: [(Topic, Step); 4],
+  opening: [(Topic, Step); 6],
   turns: [Turn; 2],
 ) with scenarios {
   set_time_limit(5m)

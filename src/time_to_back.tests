@@ -1,4 +1,6 @@
 // The time that shareholders have to back a question, before the company may reply.
+import calls { Edit, Seen }
+import tasks
 import test_tabs { css }
 import server/scenarios { becomes_true, kill, start, wait }
 import ./cast { Cast }
@@ -6,6 +8,7 @@ import ./main { play }
 import ./meetings { BackingPeriod }
 import ./questions { Wording }
 import ./board
+import ./replies
 
 with scenarios
 
@@ -79,6 +82,28 @@ test "saving the same words again neither starts the time again nor ends it" {
     expect_no_reply_yet(cast, id)
     wait(1m)
     cast.reply(id)
+  })
+}
+
+test "of a rewording and a reply that arrive together, just one gets in" {
+  play(() => {
+    cast = Cast()
+    id = cast.ask(cast.ann, "Why?")
+    cast.set_time_to_back(:hour)
+    subject = cast.card(id).subject
+    rivals = [
+      cast.ann.new_call(Server.questions.reword(id, Edit.of(subject.wording, Wording {
+        text: "How?",
+      }))),
+      cast.sam.new_call(Server.replies.publish(Seen.of(subject), 1, "Because.")),
+    ]
+
+    simulate(only: [], () => {
+      got_in = tasks.map_index(2, i => rivals[i].send().status() == 200)
+      card = cast.card(id)
+      expect got_in[0] != got_in[1]
+      expect got_in == [card.waits_until is not none, card.status is :being_judged]
+    })
   })
 }
 
