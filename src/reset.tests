@@ -1,7 +1,7 @@
 import calls { Seen }
 import tasks
 import test_tabs { BrowserTab, css, open_tab }
-import server/scenarios { Checkpoint, anonymous, checkpoint, start, wait }
+import server/scenarios { Checkpoint, anonymous, checkpoint, move_clock, start, wait }
 import ./account { join_by_form, joined, mailed_code, sign_in_by_form, signed_in }
 import ./main { play }
 import ./people
@@ -172,7 +172,8 @@ test "however a shareholder's address is asked for, it's mailed just once in ten
   play(() => {
     (ines, id) = new_meeting()
     ines.send(Server.register.enter(id, entry("ann", 5)))
-    wait(each(1h, 8 * 24h))
+    wait(1m)
+    move_clock(each(1h, 8 * 24h))
     var minutes_since_mail = 10
     for asking in askings {
       if asking.is_restarted { start([]) }
@@ -189,11 +190,12 @@ test "requests for a new link that arrive together get one mail, whose link work
   play(() => {
     (ines, id) = new_meeting()
     ines.send(Server.register.enter(id, entry("ann", 5)))
-    wait(8 * 24h)
+    wait(30s)
+    move_clock(8 * 24h)
     simulate(only: [], () => {
       (since, asking) = (checkpoint(), Server.reset.send_link("ann@example.com"))
       expect tasks.map_index(3, _ => anonymous().post_call(asking).status()) == [200, 200, 200]
-      wait(1m)
+      wait(10s)
       expect mails_to("ann", since) == 1
       anonymous().send(Server.reset.set_password(mailed_code("ann", since), "a-password"))
     })
