@@ -3,7 +3,6 @@
 ## Open questions about the spec
 
 - **Should an asker be able to put a reply off by rewording?** Each rewording starts the time to back again, so until someone else backs the question or questions close, its asker can keep the company from replying. We leave that, since only their own question waits.
-- **May an asker's rewording shorten the wait?** A rewording takes the meeting's time to back as it is then. If that has been lowered, the new wording can take a reply sooner than the old one could. We take that as the asker's choice, since nobody else can cause it.
 
 ## Rules that must always hold
 
@@ -44,7 +43,7 @@ Each account has one role.
 - A question that's being written is kept on the device, for that account, until it's saved, canceled or discarded. It outlasts a sign-out.
 - Anyone but a question's asker may take their backing away until the reply.
 - The time to back is none, 1 hour, 1 day or 3 days, and is set and changed along with the time to judge. The form for a new meeting starts at 1 day. A meeting that was saved without one has none.
-- A first reply is refused until that long after the question was posted or last reworded, and accepted from that moment on. Saving the same words again isn't a rewording. Changing the setting affects only questions that are posted or reworded afterward. A second reply never waits.
+- A first reply is refused until that long after the question was posted or last reworded, and accepted from that moment on. Saving the same words again isn't a rewording. Changing the setting affects only questions that are posted or reworded afterward, so a rewording under a lower setting can end a wait sooner. A second reply never waits.
 - While a question waits, the board, its page and the secretary's list say when a reply may first come, and it keeps its usual place in each list. The secretary can write meanwhile, and publishing becomes available without a reload.
 - A reply that's being written is kept on the device as a question is, until it's published or discarded. The secretary's list and the question's page have the same draft.
 - The time to judge is 1 hour, 1 day, 3 days or 1 week. Changing it affects only later replies.

@@ -1,8 +1,8 @@
 # Did That Answer It
 
-A question board for a company's annual meeting. An inspector verifies everyone's shares, shareholders ask and back questions, and the company secretary replies. The backers then judge each reply. It takes more than half of those judging, both by people and by shares, to count a question as answered, and one that fails goes back to the top of the secretary's list for one more reply.
+A question board for a company's annual meeting. An inspector verifies everyone's shares, shareholders ask and back questions, and the company secretary replies once each has had its time to be backed. The backers then judge each reply. It takes more than half of those judging, both by people and by shares, to count a question as answered, and one that fails goes back to the top of the secretary's list for one more reply.
 
-NOTES.md has the rules, and the questions that the spec left open.
+NOTES.md has the rules, and any question that's still open.
 
 ## Starting it
 
@@ -11,8 +11,8 @@ NOTES.md has the rules, and the questions that the spec left open.
 Open http://127.0.0.1:8081 and sign in. That needs Node 22.15 or later. Until there's a mail relay, each mail is printed in the terminal, with its link or code.
 
 1. Under People, invite an inspector and a company secretary.
-2. As the inspector, set up a meeting and enter its shareholders, by hand or from a CSV file. Each is emailed an invitation, unless they've already joined.
-3. Shareholders ask and back, and the secretary replies from their list. Backers get an email when there's a reply to judge.
+2. As the inspector, set up a meeting and enter its shareholders, by hand or from a CSV file. Each is emailed an invitation, unless they've already joined, and can get a new link by themselves if that expires.
+3. Shareholders ask and back, and the secretary replies from their list. A first reply has to wait for the meeting's time to back, so to try that at once, set it to None. Backers get an email when there's a reply to judge.
 4. The Report has the results, and a spreadsheet of them.
 
 ## What's proved
@@ -25,6 +25,8 @@ Open http://127.0.0.1:8081 and sign in. That needs Node 22.15 or later. Until th
 - Add a question that leaves its asker with more than 200 at that meeting.
 - Leave a question without its asker's backing, or move it to another meeting.
 - Change or withdraw someone else's question, or one that someone else backs or that has a reply.
+- Give a new or reworded question more or less time to back than its meeting then says, or move that time in any other way.
+- Give a question its first reply before its time to back has passed.
 - Add or remove a backer once the question has a reply.
 - Reply as anyone but the secretary, change or remove a reply, write a second unless the first has failed, or write a third.
 - Publish a reply under any name but its author's, or change the name on one, even on one that an earlier release saved.
@@ -35,12 +37,12 @@ Open http://127.0.0.1:8081 and sign in. That needs Node 22.15 or later. Until th
 
 It also shows that:
 
-- **A result follows the counts.** A question is answered just when judging of its latest reply is over, and more than half of those judging said so by both headcount and shares. So one large holder can't pass a reply over anyone's no, a crowd can't pass one against most of the shares, and silence never passes. Either can fail a reply, though. Waiting never changes a result that's final. A question's card is given that status and its latest tally. Listing and drawing the cards are only tested.
+- **A result follows the counts.** A question is answered just when judging of its latest reply is over, and more than half of those judging said so by both headcount and shares. So one large holder can't pass a reply over anyone's no, a crowd can't pass one against most of the shares, and silence never passes. Either can fail a reply, though. Waiting never changes a result that's final. A question's card is given that status, its latest tally, and any time that it's waiting for. Listing and drawing the cards are only tested.
 - **The register gets what the inspector gave.** A new line has the entry's shares, and a corrected one has the number that was typed. Reading a file, and finding the account for an address, are only tested.
 - **A backer can't tip a tally.** Whatever role they've been given since, nobody who backs a question can change another's verdict on it, or give their own any weight but their backing's.
 - **The headcounts are right.** Each shareholder and each backer counts once, and so does each verdict, on its own side and for its own reply alone. Adding up the shares is only tested.
 - **Dodged questions return to the top.** The secretary's list has just the meeting's questions that have no reply, or whose only reply has failed. In each of the three orders, the sorting of that list and of the board loses no question, and puts no other above one that was sent back. Drawing the sorted lists, and the order of the other statuses, are only tested.
-- **What's allowed is accepted.** A reply that's due is accepted from the secretary, if the question's wording is the one that they read. While a reply is being judged, a verdict is accepted from every backer who is still a shareholder, apart from the reply's author. Each is written as it was sent. The checks on asking and backing let in everyone who may, but the rest of those two mutations is only tested.
+- **What's allowed is accepted.** A first reply is accepted from the secretary from the moment that the time to back has passed, and a second as soon as the first has failed, if the question's wording is the one that they read. While a reply is being judged, a verdict is accepted from every backer who is still a shareholder, apart from the reply's author. Each is written as it was sent. The checks on asking and backing let in everyone who may, but the rest of those two mutations is only tested.
 - **Percentages don't mislead.** Their rounding gives 0, 50 or 100 only for exactly that, and never crosses half. Drawing them is only tested.
 
 The compiler checks that only six functions in src/access.stet, and the rules, can look inside a saved holding, backing or verdict, apart from the indexes that add up the totals.
@@ -49,17 +51,18 @@ The compiler checks that only six functions in src/access.stet, and the rules, c
 
 - They take the store's word for how its tables and indexes work, and the server library's for who is signed in. They're about calls that return, so a crash or a full disk can still refuse a valid request.
 - They take the totals of shares as given. The store's index adds those up, and a proof can't relate its sums to the rows. So the result by shares is proved on both sides of that step, and not through it. An index stops at 2^56 shares, and a check at every save keeps each register far below that.
-- They go by the server's clock. Setting it back can reopen a register or the judging of a reply, and so change a result that was final.
+- They go by the server's clock. Setting it back can reopen a register or the judging of a reply, and so change a result that was final. Setting it ahead cuts a time to back short.
 - They don't cover accounts. That only an admin gives a role or disables someone is left to the server library, and tested.
 - They're about this release's changes. A new release tests the rows that it finds against `State.invariants`, and doesn't start if they don't fit together. That covers the weights of backings, but not those of verdicts.
 
 ## What's only checked or tested
 
-- That nobody but an inspector or an admin sets someone else's name, and that no register grows past a quadrillion shares, are checked at every save, and aren't proved. The lengths of texts, and that a "no" says what was missing, are checked as each request is read.
+- That nobody but an inspector or an admin sets someone else's name, that no register grows past a quadrillion shares, and that the saved times of an invitation's renewals are ten minutes apart, are checked at every save, and aren't proved. The lengths of texts, and that a "no" says what was missing, are checked as each request is read.
 - The totals of shares are compared with a plain list, after generated edits and on a thousand of the largest holdings.
+- Who gets a fresh invitation, how often it's mailed and how long it lasts are tested, on every kind of invitee.
 - Who may see what is tested, on every route. So is that no reply from the server tells two equal shareholders apart, by their backings, their notes, or which of them said yes.
-- Totals, deadlines, corrections, the secretary's list and the report's totals are tested against a plain model of the spec, on three questions at two meetings.
-- The screens, the spreadsheet, the import and the mail are tested, as are races, lost replies, crashes and restarts. test/large_meeting.py runs a register of 24,000 on the built server, and a shareholder who tries to flood the board.
+- Totals, deadlines, the time to back, corrections, the secretary's list and the report's totals are tested against a plain model of the spec, on three questions at two meetings.
+- The screens, the drafts that a device keeps, the spreadsheet, the import and the mail are tested, as are races, lost replies, crashes and restarts. test/large_meeting.py runs a register of 24,000 on the built server, and a shareholder who tries to flood the board. test/earlier_data.py starts it on an earlier release's data, whose replies have to show the names that they did.
 
 ## What it doesn't promise
 
@@ -67,6 +70,7 @@ The compiler checks that only six functions in src/access.stet, and the rules, c
 - **It isn't a secret ballot.** No other name is shown beside a backing or a verdict, but the totals are exact and live. Anyone who watches them sees the size of each holding that joins or judges, and can put a name to one that they know, such as an asker's. The verdict form says so. The saved data records who gave each.
 - **An inspector can find out more.** They know every holding. Until the meeting starts, they can also correct one and see which totals move, and they're told if someone whom they try to remove has backed a question.
 - **Inspectors and admins are trusted.** An inspector decides who is a shareholder. An admin gives the roles, and can demote or disable anyone, including another admin. Either can change a result that way (NOTES.md).
+- **A draft isn't on the server.** An unpublished reply is only in the browser that it was typed in, where it stays through a sign-out, or until nobody has opened it for six months.
 - **The board is sent whole.** Some 20,000 questions of the largest size, which takes 100 shareholders at their limit, are more than it can load.
 
 ## Working on it
@@ -91,6 +95,6 @@ Stet's pages are experimental, and `stet doc KNOWN.pages` lists their known bugs
 For a hosting service, run `stet release --verify --target x86_64-linux-gnu` and then `stet deploy docker`, which adds a Dockerfile and out/backup. Ship everything in out/, and give it these settings. `stet doc DEPLOY BACKUPS` has the rest.
 - HOST=0.0.0.0 serves other machines, and PORT is 8080 by default. HOSTS lists the names that people call it by, separated by commas, such as notes.example.com or a router's nas.lan or nas.fritz.box. The server refuses any other, apart from an address or a local name such as localhost.
 - STET_BEHIND_PROXY=https says that a proxy in front of it handles TLS. With no proxy, as on a local network, set it to `none`. Passwords and cookies then travel unencrypted.
-- DATA is the folder that it saves in, which has to be on a disk that lasts. After the first start, set DATA_THERE=1, so that it won't start empty if that disk is missing. Back it up with `out/backup --from FOLDER --to NEW_FOLDER`, and never with cp.
+- DATA is the folder that it saves in, which has to be on a disk that lasts. After the first start, set DATA_THERE=1, so that it won't start empty if that disk is missing. Back it up with `out/backup --from FOLDER --to NEW_FOLDER`, and never with cp. Do that before an upgrade, since an older release won't start on data that uses a newer one's fields.
 - ADMIN_EMAIL and ADMIN_PASSWORD add an admin. Use an address that's yours, since its mail can reset the password. If no admin can sign in, a new address adds another.
 - Invitations, codes to join and calls to judge go by mail, so the app needs a relay. SMTP is the mail relay's HOST:PORT, and SMTP_LOGIN is user:password@HOST if it needs a login. MAIL_FROM is the sender's address, and SITE_URL is where a mail's links lead.
