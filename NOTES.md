@@ -2,7 +2,7 @@
 
 ## Open questions about the spec
 
-- **Should an asker be able to put a reply off by rewording?** Each rewording starts the time to back again, so until someone else backs the question or questions close, its asker can keep the company from replying. We leave that, since only their own question waits.
+There are none.
 
 ## Rules that must always hold
 
@@ -10,8 +10,8 @@ Each account has one role.
 
 | Who | May see | May do |
 |-|-|-|
-| A shareholder | The meetings whose register they're on, with their questions, replies and totals, and their own shares and verdicts | Ask, back and judge |
-| The company secretary | Every meeting, with its questions, replies and totals | Reply |
+| A shareholder | The meetings whose register they're on, with their questions, replies and totals, and their own shares and verdicts | Ask, back and judge, and take their own question out of a group |
+| The company secretary | Every meeting, with its questions, replies and totals | Reply, and group questions |
 | An inspector | The same, and the registers | Set up meetings, and keep their registers |
 | An admin | What the secretary sees, and the accounts | Set up meetings, invite people, give roles and disable accounts |
 | Someone who has joined, but is on no register | Nothing but their own account | Wait for the inspector |
@@ -28,6 +28,10 @@ Each account has one role.
 10. Each reply is judged afresh. No verdict on the first counts for the second.
 11. Whoever says that a reply didn't answer the question says what was missing.
 12. Nobody but an inspector is shown who holds how many shares, and nobody at all is shown who backed a question or gave a verdict, apart from the asker's name. Totals are shown exactly, so they can give those away, and a new question's always gives away its asker's holding (README.md).
+13. Only the secretary makes or changes a group, apart from an asker whose own question leaves it. A group has 2 to 20 questions of one meeting, and a question is in one group at most. No question joins one once either has a reply, and a group that has its reply never changes.
+14. Grouping never changes a question's words, its backers, who may judge it or how its result is counted. No verdict on one question counts for another.
+15. A group's reply is published on all of its questions or on none, and on none before its time to back has passed.
+16. A question that its asker has taken out of a group is never in one again.
 
 ## Other rules that a user would notice
 
@@ -43,14 +47,28 @@ Each account has one role.
 - A question that's being written is kept on the device, for that account, until it's saved, canceled or discarded. It outlasts a sign-out.
 - Anyone but a question's asker may take their backing away until the reply.
 - The time to back is none, 1 hour, 1 day or 3 days, and is set and changed along with the time to judge. The form for a new meeting starts at 1 day. A meeting that was saved without one has none.
-- A first reply is refused until that long after the question was posted or last reworded, and accepted from that moment on. Saving the same words again isn't a rewording. Changing the setting affects only questions that are posted or reworded afterward, so a rewording under a lower setting can end a wait sooner. A second reply never waits.
+- A first reply is refused until that long after the question was posted or last reworded, and accepted from that moment on. An asker may go on putting the reply off by rewording, for as long as they may reword. Saving the same words again isn't a rewording. Changing the setting affects only questions that are posted or reworded afterward, so a rewording under a lower setting can end a wait sooner. A second reply never waits.
 - While a question waits, the board, its page and the secretary's list say when a reply may first come, and it keeps its usual place in each list. The secretary can write meanwhile, and publishing becomes available without a reload.
 - A reply that's being written is kept on the device as a question is, until it's published or discarded. The secretary's list and the question's page have the same draft.
 - The time to judge is 1 hour, 1 day, 3 days or 1 week. Changing it affects only later replies.
 - Judging ends at its deadline, or when every backer has judged. A reply that nobody judges fails.
-- A backer may change their verdict until judging ends. The tally and what was missing are shown as they come in, to everyone who can see the meeting.
+- A backer may change their verdict until judging ends. The tally and what was missing are shown as they come in, to everyone who can see the meeting. A screen shows identical notes on one question's reply once, with their count. The spreadsheet has every note.
 - An asker's holding and the live totals are shown, and the forms for asking and judging warn of what those give away.
 - Admins are trusted to disable people and change roles at any time, even while a reply is being judged. The remaining backers then decide, and the report doesn't say so.
 - The board lists questions that were sent back, then those waiting, being judged, not answered and answered. Within each, the most backers come first, unless the reader chooses shares or newest.
-- Overall satisfaction adds up the verdicts on every reply whose judging is over, first and second alike.
+- Overall satisfaction adds up the verdicts on every reply whose judging is over, first and second alike. It isn't a test, so it has no tick or cross.
+- A question says that it was asked "just now" for its first minute.
 - A question has up to 300 characters, its background 2,000, a reply 5,000, and a note of what was missing 1,000.
+
+### Groups
+
+- A group has a heading of 1 to 100 characters, which is shown as the company's. Until its reply, the secretary can add questions, take them out, change the heading or dissolve it, even after questions close. A group that's left with one question dissolves.
+- Until then, an asker can take their own question out, for good, even if it's reworded later. A question that's reworded or withdrawn leaves its group too, and a reworded one can be grouped again.
+- The board and the secretary's list show a waiting group as one entry, with its totals and every question in full, oldest first. The totals count each shareholder and their shares once. It ranks among the waiting questions by those totals, or for "Newest" by its newest question.
+- A search or a filter that finds one question of a waiting group shows the whole group. A search looks at the heading too. The counts beside the filters and statuses are of questions.
+- The secretary writes a group's reply on their list, where its draft can still be copied or discarded if the group dissolves. A grouped question takes no first reply by itself, and any draft for it is kept.
+- A group's reply is refused until every question's time to back has passed, and that's the time that the lists and its questions' pages give. It's also refused, with its text kept, if the questions or their words aren't the ones that the secretary was shown.
+- It becomes each question's first reply, with the same deadline. From then on each is listed by itself, labeled with the heading, and is judged and reported as if the reply were its own. One that fails is sent back alone, and its second reply is its own.
+- A grouped question's page gives the heading, and links to the others.
+- A backer gets one mail for a group's reply, which lists its questions that they backed, and leads to one screen where they judge each.
+- The spreadsheet's last column, "Group", has the heading on each row of a grouped question, whether or not the group has its reply.
