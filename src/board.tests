@@ -54,6 +54,25 @@ test "a shareholder asks a question, and another backs it and then thinks again"
   })
 }
 
+test "a question was asked just now, until its first minute is over" {
+  play(() => {
+    cast = Cast()
+    (ann, bo) = (cast.ann.open_tab("/"), cast.bo.open_tab("/"))
+    _ = cast.ask(cast.ann, "Why?")
+    wait(5s)
+    expect bo.has_text(css(".byline"), "Asked by ann just now")
+    for _ in 0..10 {
+      expect ann.has_text(css(".byline"), "Asked by you just now")
+      wait(5s)
+    }
+
+    wait(6s)
+    expect ann.has_text(css(".byline"), "Asked by you 1 minute ago")
+    wait(1m)
+    expect bo.has_text(css(".byline"), "Asked by ann 2 minutes ago")
+  })
+}
+
 test "an asker is warned that a new question shows their shares beside their name" {
   play(() => {
     cast = Cast()

@@ -81,7 +81,7 @@ pub view Byline(card: Card, register: Weight) {
   <p class="byline">
     <span>
       "Asked by {if card.stake is :asker { "you" } else { card.asker }} "
-      <RelativeTime at={card.asked_at} is_past={true}/>
+      <TimeAgo at={card.asked_at}/>
     </span>
     <span class="backing">
       "Backed by {counted(card.backing.shares, "share")} ({percent(card.backing.shares, @all_shares)})"
@@ -91,6 +91,20 @@ pub view Byline(card: Card, register: Weight) {
       <span class="wait">"A reply may first come on {locale.date_time(time)}"</span>
     }
   </p>
+}
+
+// For its first minute, RelativeTime would only say "now".
+view TimeAgo(at: Moment) {
+  var is_recent = Clock.now() < at + 1m
+
+  task age {
+    run while @is_recent
+
+    await sleep(at + 1m - Clock.now())
+    @is_recent = false
+  }
+
+  if @is_recent { "just now" } else { <RelativeTime at={at} is_past={true}/> }
 }
 
 table tone(status: Status) -> Literal {
