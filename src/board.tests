@@ -233,6 +233,19 @@ test "each reply keeps its own tally and notes, and an onlooker is offered no ve
   })
 }
 
+test "identical notes appear once, with their count" {
+  play(() => {
+    cast = Cast()
+    id = cast.ask(cast.ann, "Why?", backers: [cast.bo, cast.cy, cast.fund])
+    cast.reply(id)
+    cast.judge(id, no: [cast.ann, cast.cy, cast.fund])
+    cast.bo.send(Server.replies.judge(id, 1, :missing("A date.")))
+    for tab in [cast.bo.open_tab(cast.address_of(id)), cast.sam.open_tab("/")] {
+      expect tab.texts(css(".notes li")) == ["A date.", "The figures. 3 backers"]
+    }
+  })
+}
+
 test "an open screen shows that judging has ended, though nobody did anything" {
   play(() => {
     cast = Cast()

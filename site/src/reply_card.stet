@@ -22,7 +22,12 @@ pub view ReplyCard(card: Card, reply: ShownReply) {
       if not reply.missing.is_empty() {
         <h4 class="caption">"What backers said was missing"</h4>
         <ul class="notes">
-          for i, note in reply.missing key i { <li>{note}</li> }
+          for note, count in with_counts(reply.missing) {
+            <li>
+              {note}
+              if count > 1 { " " <span class="badge">{counted(count, "backer")}</span> }
+            </li>
+          }
         </ul>
       }
     </div>
@@ -35,6 +40,12 @@ pub view ReplyCard(card: Card, reply: ShownReply) {
     </aside>
     if card.stake is not :onlooker { <MyVerdict card={card} reply={reply}/> }
   </article>
+}
+
+fn with_counts(notes: [Text]) -> Map<Text, Int> {
+  var counts = Map<Text, Int>()
+  for note in notes { counts.get_or_insert(note, 0) += 1 }
+  counts
 }
 
 fn result(standing: Standing) -> Text {
