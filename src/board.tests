@@ -119,6 +119,10 @@ test "each card shows the satisfaction with its latest reply, by people and by s
     expect tab.texts(css(".is-returned .meter p"))
       == ["By people 2 of 3 66.7%", "By shares 300 of 4,700 6.4%"]
     expect tab.texts(css(".is-returned .meter.passes p")) == ["By people 2 of 3 66.7%"]
+    for mark in ["More than half", "Not more than half"] {
+      expect tab.count(css(".is-returned [aria-label='{mark}']")) == 1
+    }
+
     expect tab.attribute(css(".is-returned .passes .fill"), "style") == "width: 66.7%;"
     expect tab.texts(css(".is-unanswered .meter p"))
       == ["By people 1 of 2 50%", "By shares 200 of 300 66.7%"]

@@ -25,6 +25,7 @@ test "the report counts each status, and adds up only the replies whose judging 
     // 4,700. The auditor had 0 of 2 and 0 of 300, and then 1 of 2 and 200 of 300.
     expect tab.texts(css(".overall .meter p"))
       == ["By people 6 of 11 54.5%", "By shares 5,200 of 10,300 50.5%"]
+    expect tab.count(css(".overall [role=img]")) == 0 and tab.count(css(".overall svg")) == 0
     expect tab.has_text(css(".overall"), "the 4 replies whose judging is over")
     expect tab.texts(css("tbody td")).chunks(6).map(row => row.join(" | ")) == [
       "Bonus? | Sent back | 3 | 1 | 66.7% | 6.4%",

@@ -3,7 +3,8 @@ import icons { Icon }
 import ../../share/judging { Tally }
 import ../../share/percent { percent, thousandths }
 
-pub view Meters(tally: Tally, caption: Str, is_final: Bool) {
+// Only a tally that `is_test` gets ticks and crosses.
+pub view Meters(tally: Tally, caption: Str, is_final: Bool, is_test: Bool = true) {
   <div class="meters" class.final={is_final}>
     <p class="caption">{caption}</p>
     if tally.judges() == 0 {
@@ -15,27 +16,29 @@ pub view Meters(tally: Tally, caption: Str, is_final: Bool) {
         label="By people"
         yes={tally.yes.people}
         no={tally.no.people}
-        passes={tally.passes_by_people()}
+        passes={if is_test { tally.passes_by_people() } else { none }}
       />
       <Meter
         label="By shares"
         yes={tally.yes.shares}
         no={tally.no.shares}
-        passes={tally.passes_by_shares()}
+        passes={if is_test { tally.passes_by_shares() } else { none }}
       />
     }
   </div>
 }
 
-view Meter(label: Str, yes: Int, no: Int, passes: Bool) {
-  <div class="meter" class.passes={passes}>
+view Meter(label: Str, yes: Int, no: Int, passes: Bool?) {
+  <div class="meter" class.passes={passes == true}>
     <p>
       <span>"{label} "</span>
       <small>"{yes.with_commas()} of {(yes + no).with_commas()} "</small>
       <strong>{percent(yes, yes + no)}</strong>
-      <span role="img" aria-label={if passes { "More than half" } else { "Not more than half" }}>
-        <Icon name={if passes { icons.check } else { icons.x }}/>
-      </span>
+      if passes is some(is_over) {
+        <span role="img" aria-label={if is_over { "More than half" } else { "Not more than half" }}>
+          <Icon name={if is_over { icons.check } else { icons.x }}/>
+        </span>
+      }
     </p>
     <div class="track">
       <div class="fill" style.width="{F64(thousandths(yes, yes + no)) / 10.0}%"></div>

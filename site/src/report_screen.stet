@@ -25,7 +25,7 @@ view ReportScreen(meeting_id: Text) at "/meetings/{meeting_id}/report" in InMeet
   <div class="overview">
     <Outcomes cards={@summary.cards}/>
     <div class="card stack overall">
-      <Meters tally={@summary.overall} caption="Satisfaction overall" is_final={false}/>
+      <Meters tally={@summary.overall} caption="Satisfaction overall" is_final={false} is_test={false}/>
       <p class="byline">
         "This adds up the verdicts on the {@summary.judged_replies.with_noun("reply", "replies")} whose judging is over, so a shareholder counts once for each that they judged."
       </p>
