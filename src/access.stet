@@ -7,20 +7,21 @@ import server/private_rows { Private }
 import ./roles
 import ./roles { Role }
 import ./state {
-  Finding, Holding, Meeting, most_questions_each, Name, Question, Shares, State, Verdict,
+  Finding, Group, Holding, Meeting, most_questions_each, Name, Question, Shares, State, Verdict,
 }
 
 pub table Duty  | refusal: Str {
   organize      | "Only an inspector or an admin can set up a meeting."
   keep_register | "Only an inspector can see or change the register."
   reply         | "Only the company secretary can reply."
+  group         | "Only the company secretary can make or change a group."
 }
 
 table has_duty(role: Role, duty: Duty) -> Bool {
-  :inspector or :admin | :organize      => true
-  :inspector           | :keep_register => true
-  :secretary           | :reply         => true
-  _                    | _              => false
+  :inspector or :admin | :organize        => true
+  :inspector           | :keep_register   => true
+  :secretary           | :reply or :group => true
+  _                    | _                => false
 }
 
 pub fn role_of(user: User) -> Role { roles.with_rank(user.role) }
@@ -223,6 +224,40 @@ pub fn question_to_change(db: State, user: User, id: Str) -> Question {
   found
 }
 
+// ## Groups
+
+pub fn group(db: State, user: User, id: Str) -> Group {
+  if db.groups.get(id) is some(found) and may_see(db, user, found.meeting_id) { return found }
+  fail calls.not_found("There's no such group. It may have been dissolved.")
+}
+
+pub fn group_to_change(db: State, user: User, id: Str) -> Group {
+  permit(user, :group)
+  found = group(db, user, id)
+  if db.group_has_reply(id) {
+    fail calls.forbidden("The company has replied, so this group has to stay as it is.")
+  }
+
+  found
+}
+
+// Returns why a question can't join a group, or none if it can.
+fn grouping_refusal(db: State, id: Str) -> Str? {
+  if db.has_reply(id) { return "A question that has a reply can't be grouped." }
+  match try db.placements.get(id) {
+    :in_group(_) => "That question is already in a group."
+    :taken_out => "Its asker took that question out of a group, so it can't be grouped again."
+  }
+}
+
+pub fn check_may_be_grouped(db: State, user: User, meeting_id: Str, id: Str) {
+  if question(db, user, id).meeting_id != meeting_id {
+    fail calls.forbidden("That question is for another meeting.")
+  }
+
+  if grouping_refusal(db, id) is some(reason) { fail calls.forbidden(reason) }
+}
+
 // ## Replies and verdicts
 
 pub fn question_to_reply_to(db: State, user: User, now: Moment, id: Str, number: Int) -> Question {
@@ -231,7 +266,7 @@ pub fn question_to_reply_to(db: State, user: User, now: Moment, id: Str, number:
     == (user.role == Role.secretary.rank()
       and db.questions.row(id) is not none
       and db.owes_reply(id, number, now)
-      and (number == 2 or db.waits_until(id, now) is none))
+      and (number == 2 or (db.waits_until(id, now) is none and db.group_of(id) is none)))
 
   permit(user, :reply)
   found = question(db, user, id)
@@ -240,6 +275,10 @@ pub fn question_to_reply_to(db: State, user: User, now: Moment, id: Str, number:
     fail calls.forbidden(
       "A question gets one more reply only if its first has been judged and has failed."
     )
+  }
+
+  if number == 1 and db.group_of(id) is not none {
+    fail calls.forbidden("This question is in a group, so its first reply has to be the group's.")
   }
 
   if db.waits_until(id, now) is not none {

@@ -5,6 +5,7 @@ import server/scenarios { Reply, TestClient, anonymous }
 import server/two_worlds
 import ./account { joined, signed_in }
 import ./cast { Cast }
+import ./groups { Lineup }
 import ./main { play }
 import ./meetings { annual_meeting, Details }
 import ./people { invited }
@@ -143,6 +144,7 @@ fn set_up_users(name: Str) -> Customer {
 
   meeting_id = set_up_meeting(name, inspector)
   set_up_questions(name, meeting_id, user, neighbor, secretary)
+  set_up_groups(name, meeting_id, user, secretary)
   amend_register(name, meeting_id, inspector)
   Customer {
     people: [user, neighbor],
@@ -151,14 +153,15 @@ fn set_up_users(name: Str) -> Customer {
       "/_calls/people/*",
       "/_calls/register/*",
       "/_calls/replies/publish",
+      "/_calls/groups/*",
       "/_calls/board/desk",
       "/_calls/meetings/* except /_calls/meetings/list /_calls/meetings/one",
     ],
     refused: [
       (signed_out, "/_calls/account/me"),
-      (inspector, "/_calls/people/* /_calls/questions/* /_calls/replies/*"),
+      (inspector, "/_calls/people/* /_calls/groups/* /_calls/questions/* /_calls/replies/*"),
       (secretary, "/_calls/people/* /_calls/register/* /_calls/questions/* /_calls/replies/judge"),
-      (copy admin, "/_calls/register/* /_calls/questions/* /_calls/replies/*"),
+      (copy admin, "/_calls/register/* /_calls/groups/* /_calls/questions/* /_calls/replies/*"),
     ],
     leavers: [(leaver, admin.new_call(Server.people.set_disabled(leaver_id, true)))],
   }
@@ -200,4 +203,21 @@ fn set_up_questions(
   neighbor.send(Server.questions.set_backed(Seen.of(subject), true))
   secretary.send(Server.replies.publish(Seen.of(subject), 1, "Soon, {name}."))
   user.send(Server.replies.judge(subject.id, 1, :missing("A date for {name}.")))
+}
+
+// Returns a new group of the user's questions.
+fn new_group(name: Str, meeting_id: Str, user: TestClient, secretary: TestClient) -> Lineup {
+  subjects = ["Pay, {name}?", "Fees, {name}?"].map(text => {
+    wording = Wording { text }
+    Subject { id: user.send(Server.questions.ask(meeting_id, wording)), wording }
+  })
+
+  making = Server.groups.make(meeting_id, "Money, {name}", subjects.map(it => it.id))
+  Lineup { id: secretary.send(making), subjects }
+}
+
+// This leaves one group waiting.
+fn set_up_groups(name: Str, meeting_id: Str, user: TestClient, secretary: TestClient) {
+  _ = new_group(name, meeting_id, user, secretary)
+  secretary.send(Server.groups.dissolve(Seen.of(new_group(name, meeting_id, user, secretary))))
 }

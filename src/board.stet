@@ -15,6 +15,9 @@ pub type Stake = asker | backer | onlooker
 // How the judging of one reply stands.
 pub data Standing { number: Int, tally: Tally, outcome: Outcome, ends_at: Moment }
 
+// The group that a question is in, or had its first reply in.
+pub data Label { id: Text, heading: Text }
+
 pub data Card {
   subject: Subject,
   asker: Text,
@@ -23,6 +26,7 @@ pub data Card {
   backing: Weight,
   status: Status,
   latest: Standing?,
+  group: Label?,
   stake: Stake,
   may_back: Bool,
   may_change: Bool,
@@ -59,6 +63,7 @@ pub fn card(db: State, user: User, now: Moment, id: Str, question: Question) -> 
     backing: db.backing_weight(id),
     status: db.status(id, now),
     latest: standing(db, now, id, number),
+    group: label(db, id),
     stake: stake_in(db, user, id, question),
     may_back: access.may_back(db, user, id, question),
     may_change: access.change_refusal(db, user, id, question) is none,
@@ -74,6 +79,11 @@ fn standing(db: State, now: Moment, id: Str, number: Int) -> Standing? {
     outcome: try db.outcome(id, number, now),
     ends_at: (try db.replies.get((id, number))).judging_ends_at,
   }
+}
+
+fn label(db: State, question_id: Str) -> Label? {
+  id = try db.group_of(question_id)
+  Label { id, heading: (try db.groups.get(id)).heading }
 }
 
 fn stake_in(db: State, user: User, id: Str, question: Question) -> Stake {
@@ -112,7 +122,7 @@ pub fn thread_of(db: State, user: User, now: Moment, id: Str, question: Question
   Thread {
     card: card(db, user, now, id, question),
     replies: [1, 2].filter_map(number => shown_reply(db, user, now, id, number)),
-    may_reply: access.may(user, :reply) and is_owed(db, id, now),
+    may_reply: access.may(user, :reply) and is_owed(db, id, now) and (db.has_reply(id) or db.group_of(id) is none),
   }
 }
 

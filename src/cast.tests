@@ -4,6 +4,7 @@ import calls { Edit, Seen }
 import server/scenarios { TestClient }
 import ./account { joined }
 import ./board { Card }
+import ./groups { Heading, Lineup }
 import ./meetings { BackingPeriod, Details }
 import ./people { invited }
 import ./questions { Wording }
@@ -47,9 +48,26 @@ pub fn Cast.reword(self, asker: TestClient, id: Str, wording: Wording) {
   _ = asker.send(Server.questions.reword(id, Edit.of(@card(id).subject.wording, wording)))
 }
 
+pub fn Cast.withdraw(self, asker: TestClient, id: Str) {
+  asker.send(Server.questions.withdraw(Seen.of(@card(id).subject)))
+}
+
 pub fn Cast.back(self, backer: TestClient, id: Str, is_backed: Bool = true) {
   backer.send(Server.questions.set_backed(Seen.of(@card(id).subject), is_backed))
 }
+
+// Returns the new group's id.
+pub fn Cast.group(self, heading: Heading, ids: [Text]) -> Text {
+  @sam.send(Server.groups.make(@meeting_id, heading, ids))
+}
+
+// A group's questions, as the secretary is shown them now.
+pub fn Cast.lineup(self, id: Str) -> Seen<Lineup> {
+  subjects = @cards().filter(card => card.group?.id == id).map(card => card.subject)
+  Seen.of(Lineup { id, subjects })
+}
+
+pub fn Cast.dissolve(self, id: Str) { @sam.send(Server.groups.dissolve(@lineup(id))) }
 
 // Writes the reply that's due.
 pub fn Cast.reply(self, id: Str, text: Str = "Because.") {
@@ -65,6 +83,8 @@ pub fn Cast.judge(self, id: Str, yes: [TestClient] = [], no: [TestClient] = []) 
     judge.send(Server.replies.judge(id, number, :missing("The figures.")))
   }
 }
+
+pub fn Cast.cards(self) -> List<Card> { @sam.send(Server.board.cards(@meeting_id)) }
 
 // A question as the secretary is shown it.
 pub fn Cast.card(self, id: Str) -> Card { @card_for(@sam, id) }

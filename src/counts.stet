@@ -179,3 +179,18 @@ pub fn State.has_unsigned_replies(self, author_id: Str) -> Bool {
 
   @replies.count_by(it => it.unsigned, author_id) > 0
 }
+
+// ## Groups
+
+pub fn State.group_of(self, question_id: Str) -> Text? {
+  if @placements.get(question_id) is some(:in_group(group_id)) { group_id } else { none }
+}
+
+// The ids of a group's questions, oldest first.
+pub fn State.questions_in(self, group_id: Str) -> List<Text> {
+  @placements.all_with_key(it => it.group, group_id).keys()
+}
+
+pub fn State.group_has_reply(self, group_id: Str) -> Bool {
+  @questions_in(group_id).any(id => @has_reply(id))
+}

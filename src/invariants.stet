@@ -123,3 +123,32 @@ fn verdicts_have_a_place(before: State, after: State) -> Bool {
         and after.backings.has((key.0, key.2)))
   })
 }
+
+// A group can be broken by a change to it, to which questions it has, or to one of those.
+fn groups_fit_together(before: State, after: State) -> Bool {
+  after.groups.all_changes(before.groups, (id, _, _) => is_group_right(after, id))
+    and after.placements.all_changes(before.placements, (_, old_placement, new_placement) => {
+      is_placement_right(after, old_placement) and is_placement_right(after, new_placement)
+    })
+    and after.questions.all_changes(before.questions, (id, _, _) => {
+      is_placement_right(after, after.placements.get(id))
+    })
+    and after.replies.all_changes(before.replies, (key, _, _) => {
+      is_placement_right(after, after.placements.get(key.0))
+    })
+}
+
+fn is_placement_right(db: State, placement: Placement?) -> Bool {
+  some(:in_group(group_id)) = placement else return true
+  is_group_right(db, group_id)
+}
+
+fn is_group_right(db: State, group_id: Str) -> Bool {
+  ids = db.questions_in(group_id)
+  group = db.groups.get(group_id) else return ids.is_empty()
+  if ids.size < 2 or ids.size > 20 { return false }
+  reply = db.replies.get((ids[0], 1))
+  ids.all(
+    id => db.questions.get(id)?.meeting_id == group.meeting_id and db.replies.get((id, 1)) == reply
+  )
+}

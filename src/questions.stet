@@ -46,7 +46,7 @@ fn end_of_time_to_back(meeting: Meeting, now: Moment) -> Moment? {
   if meeting.backing_period is :no_time { none } else { now + meeting.backing_period.length }
 }
 
-// A new wording starts the time to back again.
+// A new wording starts the time to back again, and takes the question out of its group.
 export mutation reword(
   user: User,
   edit db: State,
@@ -67,6 +67,7 @@ export mutation reword(
     no_reply_before: end_of_time_to_back(access.meeting(db, user, saved.meeting_id), tx.now),
   })
 
+  db.leave_group(id)
   wording
 }
 
@@ -75,6 +76,7 @@ export mutation withdraw(user: User, edit db: State, seen: Seen<Subject>) {
   seen.check_unchanged(Subject(id, access.question_to_change(db, user, id)))
   db.backings.remove((id, user.id))
   db.questions.remove(id)
+  db.leave_group(id)
 }
 
 // This takes the new value and not a toggle, since the screen may be out of date.

@@ -27,6 +27,7 @@ export mutation publish(
       and (old db).meetings.row(asked.meeting_id) is not none
       and (old db).owes_reply(seen.value.id, number, old tx.now)
       and (number == 2 or (asked.no_reply_before else old tx.now) <= old tx.now)
+      and (number == 2 or (old db).group_of(seen.value.id) is none)
       and seen.value.wording.text == asked.text
       and seen.value.wording.background == asked.background {
     succeeds

@@ -5,6 +5,7 @@ import server/verbs { Verbs }
 import ./account
 import ./account_mail
 import ./board
+import ./groups
 import ./meetings
 import ./people
 import ./questions
@@ -26,6 +27,7 @@ pub fn config() -> http.Config {
 pub fn add(edit router: backend.Router) {
   account.add_routes(edit router)
   board.add_routes(edit router)
+  groups.add_routes(edit router)
   meetings.add_routes(edit router)
   people.add_routes(edit router)
   questions.add_routes(edit router)

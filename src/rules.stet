@@ -297,6 +297,35 @@ fn verdicts_come_in_time(before: State, after: State, tx: Tx) -> Bool {
   })
 }
 
+// ## Groups
+
+fn is_asker(db: State, tx: Tx, question_id: Str) -> Bool {
+  db.questions.get(question_id)?.asker_id == tx.user_id
+}
+
+// An asker who leaves a group also frees its last other question, and so ends it.
+fn secretary_keeps_groups(before: State, after: State, tx: Tx) -> Bool {
+  if is_by(tx, :secretary) { return true }
+  after.groups.all_changes(before.groups, (_, _, new_group) => new_group is none)
+    and after.placements.all_changes(before.placements, (id, _, new_placement) => {
+      if new_placement is some(:in_group(_)) { return false }
+      if is_asker(before, tx, id) { return true }
+      group_id = before.group_of(id) else return false
+      before.questions_in(group_id).all(other => other == id or is_asker(before, tx, other))
+    })
+}
+
+fn groups_stay_after_reply(before: State, after: State) -> Bool {
+  after.placements.all_changes(before.placements, (id, _, _) => not after.replies.has((id, 1)))
+    and after.groups.all_changes(before.groups, (id, _, _) => not after.group_has_reply(id))
+}
+
+fn changed_questions_leave_groups(before: State, after: State) -> Bool {
+  after.questions.all_changes(before.questions, (id, old_question, _) => {
+    old_question is none or after.group_of(id) is none
+  })
+}
+
 // ## Weights
 // A weight and the register can come apart by a change to either, so these look at both.
 

@@ -161,6 +161,29 @@ pub VerdictIndexes is store.Indexes<(Text, Int, Text), Private<Verdict>> {
 
 pub type Verdicts = store.Table<(Text, Int, Text), Private<Verdict>, store.InMemory, VerdictIndexes>
 
+pub type Heading = Text
+  where not it.is_blank() and it.char_count() <= 100, "Enter a heading of up to 100 characters."
+
+// Similar questions, which get one first reply. Each saves that as its own, so judging and results
+// never look at a group.
+pub data Group { meeting_id: Text, heading: Heading }
+
+pub const fewest_in_group = 2
+pub const most_in_group = 20
+
+// A question that's `taken_out` was taken out of a group by its asker, and can't be in one again.
+pub type Placement = in_group(Text) | taken_out
+
+pub data PlacementIndexes { group: store.Index<Text> }
+
+pub PlacementIndexes is store.Indexes<Text, Placement> {
+  fn add_keys(edit self, _question_id: Text, placement: Placement) {
+    if placement is :in_group(group_id) { @group.add(group_id) }
+  }
+}
+
+pub type Placements = store.Table<Text, Placement, store.InMemory, PlacementIndexes>
+
 // A private row's owner is the shareholder that it's about.
 pub type State {
   // By user id. Show these to others, and not email addresses.
@@ -181,6 +204,11 @@ pub type State {
   // By question, the reply's number and shareholder.
   pub verdicts: Verdicts = store.Table(),
 
+  pub groups: store.Table<Text, Group> = store.Table(),
+
+  // By question. One that has no row here is free to be grouped, until it has a reply.
+  pub placements: Placements = store.Table(),
+
   // By user id: when the form for a new link last renewed their invitation.
   pub renewals: store.Table<Text, Moment> = store.Table(),
 
@@ -195,6 +223,18 @@ pub fn State.set_name(edit self, id: Str, name: Name?) {
   }
 
   if name is some(given) { @names.put(id, given) } else { @names.remove(id) }
+}
+
+// Takes a question out of any group that it's in. A group that's left with one question dissolves.
+pub fn State.leave_group(edit self, question_id: Str) {
+  group_id = @group_of(question_id) else return
+  @placements.remove(question_id)
+  if @questions_in(group_id).size < fewest_in_group { @dissolve(group_id) }
+}
+
+pub fn State.dissolve(edit self, group_id: Str) {
+  for id in @questions_in(group_id) { @placements.remove(id) }
+  @groups.remove(group_id)
 }
 
 pub State is store.Tables
@@ -230,6 +270,8 @@ pub State is saved_state.Stored {
       backings: _,
       replies: _,
       verdicts: _,
+      groups: _,
+      placements: _,
       renewals: _,
       former_names: _,
     } = after
@@ -345,6 +387,15 @@ pub State is saved_state.Stored {
     attached = backings_keep_their_question(before, after)
     tx.guard_rule("no backing is left without its question", attached)
 
+    by_secretary = secretary_keeps_groups(before, after, tx)
+    tx.guard_rule("only the secretary changes a group, unless an asker leaves it", by_secretary)
+
+    settled = groups_stay_after_reply(before, after)
+    tx.guard_rule("no grouping changes once there's a reply", settled)
+
+    left = changed_questions_leave_groups(before, after)
+    tx.guard_rule("a question that's reworded or withdrawn leaves its group", left)
+
     // These proofs need the rows to have been valid, as `invariants` shows that they always are.
     if not tx.skips_proof {
       proved require if before.is_valid() { weighed }
@@ -379,6 +430,9 @@ pub State is saved_state.Stored {
     by_backer = verdicts_have_a_place(before, after)
     kept_verdicts = checks.keeps_rule("a verdict is a backer's, on a reply that exists", by_backer)
     proved require kept_verdicts
+
+    whole = groups_fit_together(before, after)
+    checks.guard_rule("a group has 2 to 20 questions of its meeting, with one first reply", whole)
 
     // So all the rows are valid, after a start and after each change. The prover calls the first
     // line empty, but doesn't find the proof for a start without it.

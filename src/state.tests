@@ -449,6 +449,90 @@ test "a reply fixes its question, and can't be judged by its author" {
     .contains("only a question's backers judge")
 }
 
+// ## Groups
+
+fn group(edit db: State, group_id: Str, ids: [Str]) {
+  db.groups.put(group_id, Group { meeting_id: "agm", heading: "Pay" })
+  for id in ids { db.placements.put(id, :in_group(group_id)) }
+}
+
+// Ann's "lone" and Cy's "third" are a pair, and "popular" is free.
+fn with_pair() -> State {
+  var sample = sample_state()
+  ask(edit sample, "third", "cy")
+  group(edit sample, "pair", ["lone", "third"])
+  sample
+}
+
+fn rename(edit db: State, group_id: Str) {
+  _ = db.groups.update(group_id, it => { it.heading = "Wages" })
+}
+
+const whole = "a group has 2 to 20 questions of its meeting, with one first reply"
+
+test "only the secretary changes a group, unless an asker leaves it" {
+  rule = "only the secretary changes a group, unless an asker leaves it"
+  (who, expected) = each(("sam", ""), ("bo", rule), ("ines", rule), ("admin", rule))
+  expect broken_by(who, db => group(edit db, "pair", ["lone", "popular"])) == expected
+  expect broken_by(who, before: with_pair(), db => rename(edit db, "pair")) == expected
+  expect broken_by(who, before: with_pair(), db => db.dissolve("pair")) == expected
+  expect broken_by("ann", before: with_pair(), db => group(edit db, "pair", ["popular"])) == rule
+
+  // Cy can end a group of two by leaving it, but not one of three.
+  var before = with_pair()
+  for outcome in ["", rule] {
+    expect broken_by("cy", before: before, db => {
+      reword(edit db, "third")
+      db.dissolve("pair")
+    }) == outcome
+
+    group(edit before, "pair", ["popular"])
+  }
+}
+
+test "no grouping changes once there's a reply" {
+  rule = "no grouping changes once there's a reply"
+  expect broken_by("sam", db => group(edit db, "pair", ["open", "dodged"])) == rule
+  var before = with_pair()
+  for id in ["lone", "third"] { reply(edit before, id, 1) }
+  expect broken_by("sam", before: before, db => rename(edit db, "pair")) == rule
+  expect broken_by("sam", before: before, db => db.dissolve("pair")) == rule
+  expect broken_by("sam", before: before, db => group(edit db, "pair", ["popular"])) == whole
+}
+
+test "a question that's reworded or withdrawn leaves its group" {
+  rule = "a question that's reworded or withdrawn leaves its group"
+  expect broken_by("cy", before: with_pair(), db => reword(edit db, "third")) == rule
+  expect broken_by("cy", before: with_pair(), db => withdraw(edit db, "third", "cy")) == rule
+}
+
+test "a group has 2 to 20 questions of its meeting" {
+  var before = with_pair()
+  ids = List.filled_by(21, i => "{i}")
+  for id in ids { ask(edit before, id, "cy") }
+  for (size, expected) in [(0, whole), (1, whole), (2, ""), (20, ""), (21, whole)] {
+    expect broken_by(
+      "sam",
+      before: before,
+      db => group(edit db, "new", ids[..size].map(it => it[..])),
+    ) == expected
+  }
+
+  expect broken_by("sam", before: before, db => db.placements.remove("lone")) == whole
+  expect broken_by("sam", before: before, db => db.groups.remove("pair")) == whole
+  expect broken_by("sam", before: before, db => group(edit db, "pair", ["unasked"])) == whole
+  elsewhere = Group { meeting_id: "next", heading: "Pay" }
+  expect broken_by("sam", before: before, db => db.groups.put("pair", elsewhere)) == whole
+}
+
+test "a group's questions get the same first reply, or none does" {
+  (other, expected) = each<(Str?, Str)>(("Because.", ""), ("No.", whole), (none, whole))
+  expect broken_by("sam", before: with_pair(), db => {
+    reply(edit db, "lone", 1)
+    if other is some(text) { reply(edit db, "third", 1, text: text) }
+  }) == expected
+}
+
 // ## The rows that a release starts with
 // `State.rules` would refuse these edits first, so they're tested as a start would find them.
 
@@ -459,6 +543,7 @@ fn fits_together(make_edit: fn(edit State)) -> Bool {
     and backings_match_register(State {}, rows)
     and replies_have_a_place(State {}, rows)
     and verdicts_have_a_place(State {}, rows)
+    and groups_fit_together(State {}, rows)
 }
 
 test "saved rows that don't fit together are found" {
@@ -469,6 +554,7 @@ test "saved rows that don't fit together are found" {
   expect not fits_together(db => reply(edit db, "lone", 2))
   expect not fits_together(db => judge(edit db, "popular", "bo", :answered))
   expect not fits_together(db => judge(edit db, "open", "cy", :answered))
+  expect not fits_together(db => group(edit db, "pair", ["lone", "open"]))
   forged = Private("bo", Verdict { finding: :answered, shares: 100 })
   expect not fits_together(db => db.verdicts.put(("open", 1, "ann"), forged))
 }
@@ -476,26 +562,26 @@ test "saved rows that don't fit together are found" {
 // ## Adding up
 
 // One id begins with the other, so a total that went by a prefix would take in both.
-type Group = q | q1
+type Parent = q | q1
 type Person = ann | bo | cy
 type ReplyNumber = Int where 1 <= it <= 2
 
 type Kind = holding | backing | verdict(ReplyNumber)
 
 // This sets a row, or removes it if there are no shares. Only a verdict has a use for `is_yes`.
-data RowEdit { kind: Kind, group: Group, who: Person, shares: Shares?, is_yes: Bool }
+data RowEdit { kind: Kind, parent: Parent, who: Person, shares: Shares?, is_yes: Bool }
 
 fn apply(edit db: State, row: RowEdit) {
-  (group, who) = (row.group.name, row.who.name)
+  (parent, who) = (row.parent.name, row.who.name)
   finding: Finding = if row.is_yes { :answered } else { :missing("All.") }
   match (row.kind, row.shares) {
-    (:holding, some(shares)) => set_shares(edit db, who, shares, meeting_id: group)
-    (:holding, none) => db.holdings.remove((group, who))
-    (:backing, some(shares)) => back(edit db, group, who, shares: shares)
-    (:backing, none) => db.backings.remove((group, who))
+    (:holding, some(shares)) => set_shares(edit db, who, shares, meeting_id: parent)
+    (:holding, none) => db.holdings.remove((parent, who))
+    (:backing, some(shares)) => back(edit db, parent, who, shares: shares)
+    (:backing, none) => db.backings.remove((parent, who))
     (:verdict(number), some(shares)) =>
-      judge(edit db, group, who, finding, shares: shares, number: number)
-    (:verdict(number), none) => db.verdicts.remove((group, number, who))
+      judge(edit db, parent, who, finding, shares: shares, number: number)
+    (:verdict(number), none) => db.verdicts.remove((parent, number, who))
   }
 }
 
@@ -507,15 +593,16 @@ test "every total is the sum of its rows, however they were edited" (edits: List
   var db = State {}, rows = List<RowEdit>()
   for next in edits {
     apply(edit db, next)
-    rows.retain(row => (row.kind, row.group, row.who) != (next.kind, next.group, next.who))
+    rows.retain(row => (row.kind, row.parent, row.who) != (next.kind, next.parent, next.who))
     if next.shares is not none { rows.push(next) }
-    for group in Group.all {
-      own = rows.filter(row => row.group == group)
-      expect db.register_weight(group.name) == plain_weight(own.filter(row => row.kind is :holding))
-      expect db.backing_weight(group.name) == plain_weight(own.filter(row => row.kind is :backing))
+    for parent in Parent.all {
+      own = rows.filter(row => row.parent == parent)
+      expect db.register_weight(parent.name)
+        == plain_weight(own.filter(row => row.kind is :holding))
+      expect db.backing_weight(parent.name) == plain_weight(own.filter(row => row.kind is :backing))
       for number in 1..=2 {
         verdicts = own.filter(row => row.kind == :verdict(number))
-        expect db.tally(group.name, number) == Tally {
+        expect db.tally(parent.name, number) == Tally {
           yes: plain_weight(verdicts.filter(row => row.is_yes)),
           no: plain_weight(verdicts.filter(row => not row.is_yes)),
         }

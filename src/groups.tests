@@ -1,0 +1,152 @@
+// Making groups and changing them. The other tests of groups start from `Story` too.
+import calls { Edit }
+import server/scenarios { kill, start, TestClient, wait }
+import ./account { signed_in }
+import ./cast { Cast }
+import ./main { play }
+import ./meetings { annual_meeting, BackingPeriod }
+import ./questions { Wording }
+import ./register { entry }
+
+with scenarios
+
+// Ann's "Bonus?" and Cy's "Pay?", which Bo backs, are under "Executive pay". The fund's "Debt?",
+// which Cy backs, is by itself. They were asked at 10:00, 15:00 and 12:00 on 1 March.
+pub data Story { cast: Cast, bonus: Text, debt: Text, pay: Text, group: Text }
+
+pub fn Story.new(time_to_back: BackingPeriod = :no_time) -> Story {
+  cast = Cast()
+  cast.set_time_to_back(time_to_back)
+  wait(1h)
+  bonus = cast.ask(cast.ann, "Bonus?", backers: [cast.bo])
+  wait(2h)
+  debt = cast.ask(cast.fund, "Debt?", backers: [cast.cy])
+  wait(3h)
+  pay = cast.ask(cast.cy, "Pay?", backers: [cast.bo])
+  group = cast.group("Executive pay", [bonus, pay])
+  Story { cast, bonus, debt, pay, group }
+}
+
+// Each question on the board, oldest first, with any heading that it's under.
+pub fn Story.outline(self) -> List<Text> {
+  @cast.cards().map(card => {
+    text = card.subject.wording.text
+    if card.group is some(label) { "{label.heading}: {text}" } else { copy text }
+  })
+}
+
+pub const as_grouped: List<Text> = ["Executive pay: Bonus?", "Debt?", "Executive pay: Pay?"]
+pub const ungrouped: List<Text> = ["Bonus?", "Debt?", "Pay?"]
+
+fn outsiders(cast: Cast) -> List<TestClient> { [cast.ann, cast.ines, signed_in("admin")] }
+
+fn ask_elsewhere(cast: Cast) -> Text {
+  other = Cast { ..cast, meeting_id: cast.ines.send(Server.meetings.add(annual_meeting())) }
+  other.ines.send(Server.register.enter(other.meeting_id, entry("ann", 5)))
+  other.ask(other.ann, "Merger?")
+}
+
+test "a group outlasts a restart, and dissolving it leaves its questions as they were" {
+  play(() => {
+    story = Story()
+    cast = story.cast
+    before = cast.cards()
+    kill()
+    start([])
+    expect cast.cards() == before and story.outline() == as_grouped
+    cast.dissolve(story.group)
+    expect story.outline() == ungrouped
+    expect cast.cards().map(card => card.backing) == before.map(card => card.backing)
+    expect cast.dissolve(story.group) fails e and e.kind is :not_found
+    cast.reply(story.bonus)
+  })
+}
+
+test "a new group has a heading, and 2 to 20 different questions" {
+  play(() => {
+    cast = Cast()
+    ids = List.filled_by(21, i => cast.ask(cast.ann, "Why {i}?"))
+    before = cast.cards()
+    for size in [0, 1, 21] {
+      expect cast.group("Why", ids[..size]) fails e
+        and e.message == "A group has 2 to 20 questions."
+    }
+
+    expect cast.group("Why", [ids[0], ids[0]]) fails e and e.kind is :forbidden
+    for heading in ["", " ", "é".repeat(101)] {
+      body = `{"meeting_id": "M", "heading": "H", "question_ids": ["A", "B"]}`
+        .replace(`"M"`, "\"{cast.meeting_id}\"")
+        .replace(`"H"`, "\"{heading}\"")
+        .replace(`"A", "B"`, "\"{ids[0]}\", \"{ids[1]}\"")
+      sent = cast.sam.post("/_calls/groups/make", body)
+      expect sent.status() == 400 and sent.contains("Enter a heading of up to 100 characters.")
+    }
+
+    expect cast.cards() == before
+    _ = cast.group("é".repeat(100), ids[..20])
+    expect cast.cards().count(card => card.group is not none) == 20
+  })
+}
+
+test "no group takes a question that has a reply, is in a group or is from another meeting" {
+  play(() => {
+    story = Story()
+    cast = story.cast
+    (replied, free) = (cast.ask(cast.bo, "Auditor?"), cast.ask(cast.bo, "Fees?"))
+    cast.reply(replied)
+    cast.judge(replied, no: [cast.bo])
+    _ = cast.group("Money", [story.debt, cast.ask(cast.bo, "Loans?")])
+    (elsewhere, before) = (ask_elsewhere(cast), cast.cards())
+    for (id, reason) in [
+      (replied, "has a reply"),
+      (copy story.debt, "already in a group"),
+      (elsewhere, "another meeting"),
+    ] {
+      expect cast.group("More", [free, id]) fails e and e.message.contains(reason)
+    }
+
+    expect cast.cards() == before
+  })
+}
+
+test "nobody but the secretary makes or changes a group" {
+  play(() => {
+    story = Story()
+    cast = story.cast
+    free: List<Text> = [story.debt, cast.ask(cast.bo, "Loans?")]
+    (before, seen) = (cast.cards(), cast.lineup(story.group))
+    for other in outsiders(cast) {
+      expect other.send(Server.groups.make(cast.meeting_id, "Money", free)) fails e
+        and e.kind is :forbidden
+      expect other.send(Server.groups.dissolve(seen)) fails e and e.kind is :forbidden
+    }
+
+    expect cast.cards() == before
+  })
+}
+
+test "a grouped question takes no first reply by itself" {
+  play(() => {
+    story = Story()
+    expect story.cast.reply(story.bonus) fails e and e.message.contains("in a group")
+  })
+}
+
+test "a group that a rewording or a withdrawal leaves with one question dissolves" {
+  is_reworded = each(true, false)
+  play(() => {
+    story = Story()
+    cast = story.cast
+    cast.back(cast.bo, story.bonus, is_backed: false)
+    cast.reword(cast.ann, story.bonus, Wording { text: "Bonus?" })
+    expect story.outline() == as_grouped
+    if is_reworded {
+      cast.reword(cast.ann, story.bonus, Wording { text: "Bonus?", background: "See page 4." })
+    } else {
+      cast.withdraw(cast.ann, story.bonus)
+    }
+
+    expect story.outline() == ungrouped[if is_reworded { 0 } else { 1 }..]
+    cast.reply(story.pay)
+  })
+}
