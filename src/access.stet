@@ -226,6 +226,8 @@ pub fn question_to_change(db: State, user: User, id: Str) -> Question {
 
 // ## Groups
 
+const group_is_fixed = "The company has replied, so this group has to stay as it is."
+
 pub fn group(db: State, user: User, id: Str) -> Group {
   if db.groups.get(id) is some(found) and may_see(db, user, found.meeting_id) { return found }
   fail calls.not_found("There's no such group. It may have been dissolved.")
@@ -234,9 +236,7 @@ pub fn group(db: State, user: User, id: Str) -> Group {
 pub fn group_to_change(db: State, user: User, id: Str) -> Group {
   permit(user, :group)
   found = group(db, user, id)
-  if db.group_has_reply(id) {
-    fail calls.forbidden("The company has replied, so this group has to stay as it is.")
-  }
+  if db.group_has_reply(id) { fail calls.forbidden(group_is_fixed) }
 
   found
 }
@@ -256,6 +256,18 @@ pub fn check_may_be_grouped(db: State, user: User, meeting_id: Str, id: Str) {
   }
 
   if grouping_refusal(db, id) is some(reason) { fail calls.forbidden(reason) }
+}
+
+// Returns whether it's the user's own question.
+pub fn check_may_take_out(db: State, user: User, group_id: Str, id: Str) -> Bool {
+  is_asker = question(db, user, id).asker_id == user.id
+  if not is_asker and not may(user, :group) {
+    fail calls.forbidden("Only its asker or the company secretary can take a question out.")
+  }
+
+  if db.group_of(id) != group_id { fail calls.forbidden("That question has left this group.") }
+  if db.has_reply(id) { fail calls.forbidden(group_is_fixed) }
+  is_asker
 }
 
 // ## Replies and verdicts

@@ -140,20 +140,22 @@ fn set_up_users(name: Str) -> Customer {
   admin = signed_in("admin")
   (inspector, _) = invited("inspector-{name}", :inspector)
   (secretary, _) = invited("secretary-{name}", :secretary)
+  (deputy, _) = invited("deputy-{name}", :secretary)
   (leaver, leaver_id) = invited("left-{name}", :inspector)
 
   meeting_id = set_up_meeting(name, inspector)
   set_up_questions(name, meeting_id, user, neighbor, secretary)
-  set_up_groups(name, meeting_id, user, secretary)
+  asked = ask_several(name, meeting_id, user)
   amend_register(name, meeting_id, inspector)
+  set_up_groups(name, meeting_id, asked, deputy)
   Customer {
     people: [user, neighbor],
-    staff: [copy admin, copy inspector, copy secretary],
+    staff: [copy admin, copy inspector, copy secretary, deputy],
     staff_only: [
       "/_calls/people/*",
       "/_calls/register/*",
       "/_calls/replies/publish",
-      "/_calls/groups/*",
+      "/_calls/groups/* except /_calls/groups/take_out",
       "/_calls/board/desk",
       "/_calls/meetings/* except /_calls/meetings/list /_calls/meetings/one",
     ],
@@ -205,19 +207,23 @@ fn set_up_questions(
   user.send(Server.replies.judge(subject.id, 1, :missing("A date for {name}.")))
 }
 
-// Returns a new group of the user's questions.
-fn new_group(name: Str, meeting_id: Str, user: TestClient, secretary: TestClient) -> Lineup {
-  subjects = ["Pay, {name}?", "Fees, {name}?"].map(text => {
-    wording = Wording { text }
+fn ask_several(name: Str, meeting_id: Str, user: TestClient) -> List<Subject> {
+  List.filled_by(7, number => {
+    wording = Wording { text: "Pay {number}, {name}?" }
     Subject { id: user.send(Server.questions.ask(meeting_id, wording)), wording }
   })
-
-  making = Server.groups.make(meeting_id, "Money, {name}", subjects.map(it => it.id))
-  Lineup { id: secretary.send(making), subjects }
 }
 
-// This leaves one group waiting.
-fn set_up_groups(name: Str, meeting_id: Str, user: TestClient, secretary: TestClient) {
-  _ = new_group(name, meeting_id, user, secretary)
-  secretary.send(Server.groups.dissolve(Seen.of(new_group(name, meeting_id, user, secretary))))
+// Some of these only work once too, so they're left to a deputy, after everyone else is done.
+fn set_up_groups(name: Str, meeting_id: Str, asked: [Subject], secretary: TestClient) {
+  groups = asked[..6].chunks(2).map(subjects => {
+    making = Server.groups.make(meeting_id, "Money, {name}", subjects.map(it => it.id))
+    Lineup { id: secretary.send(making), subjects }
+  })
+
+  id = groups[0].id
+  _ = secretary.send(Server.groups.rename(id, Edit.of("Money, {name}", "Wages, {name}")))
+  secretary.send(Server.groups.add(id, [asked[6].id]))
+  secretary.send(Server.groups.take_out(id, asked[6].id))
+  secretary.send(Server.groups.dissolve(Seen.of(groups[1])))
 }

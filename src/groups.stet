@@ -1,5 +1,5 @@
 // Grouping similar questions, so that one reply can go to them all.
-import calls { Seen }
+import calls { Edit, Seen }
 import server/backend { Tx, User }
 import ./access
 import ./questions { Subject }
@@ -36,6 +36,11 @@ export mutation make(
   id
 }
 
+export mutation add(user: User, edit db: State, id: Text, question_ids: List<Text>) {
+  meeting_id = access.group_to_change(db, user, id).meeting_id
+  gather(edit db, user, meeting_id, id, question_ids)
+}
+
 fn gather(edit db: State, user: User, meeting_id: Str, group_id: Str, question_ids: [Text]) {
   for id in question_ids {
     access.check_may_be_grouped(db, user, meeting_id, id)
@@ -45,6 +50,20 @@ fn gather(edit db: State, user: User, meeting_id: Str, group_id: Str, question_i
   if not (fewest_in_group <= db.questions_in(group_id).size <= most_in_group) {
     fail calls.invalid("A group has {fewest_in_group} to {most_in_group} questions.")
   }
+}
+
+export mutation rename(user: User, edit db: State, id: Text, change: Edit<Heading>) -> Heading {
+  saved = access.group_to_change(db, user, id)
+  heading = change.over(saved.heading)
+  db.groups.put(id, Group { ..saved, heading })
+  heading
+}
+
+// If it's the question's asker who takes it out, that's for good.
+export mutation take_out(user: User, edit db: State, id: Text, question_id: Text) {
+  is_asker = access.check_may_take_out(db, user, id, question_id)
+  db.leave_group(question_id)
+  if is_asker { db.placements.put(question_id, :taken_out) }
 }
 
 export mutation dissolve(user: User, edit db: State, seen: Seen<Lineup>) {

@@ -35,6 +35,16 @@ pub fn Story.outline(self) -> List<Text> {
   })
 }
 
+pub fn Story.add(self, id: Str) { @cast.sam.send(Server.groups.add(@group, [id])) }
+
+pub fn Story.take_out(self, who: TestClient, id: Str) {
+  who.send(Server.groups.take_out(@group, id))
+}
+
+pub fn Story.rename(self, who: TestClient, heading: Heading) {
+  _ = who.send(Server.groups.rename(@group, Edit.of("Executive pay", heading)))
+}
+
 pub const as_grouped: List<Text> = ["Executive pay: Bonus?", "Debt?", "Executive pay: Pay?"]
 pub const ungrouped: List<Text> = ["Bonus?", "Debt?", "Pay?"]
 
@@ -83,7 +93,8 @@ test "a new group has a heading, and 2 to 20 different questions" {
     }
 
     expect cast.cards() == before
-    _ = cast.group("é".repeat(100), ids[..20])
+    full = cast.group("é".repeat(100), ids[..20])
+    expect cast.sam.send(Server.groups.add(full, [ids[20]])) fails e and e.kind is :invalid
     expect cast.cards().count(card => card.group is not none) == 20
   })
 }
@@ -103,6 +114,7 @@ test "no group takes a question that has a reply, is in a group or is from anoth
       (elsewhere, "another meeting"),
     ] {
       expect cast.group("More", [free, id]) fails e and e.message.contains(reason)
+      expect story.add(id) fails e and e.message.contains(reason)
     }
 
     expect cast.cards() == before
@@ -119,6 +131,9 @@ test "nobody but the secretary makes or changes a group" {
       expect other.send(Server.groups.make(cast.meeting_id, "Money", free)) fails e
         and e.kind is :forbidden
       expect other.send(Server.groups.dissolve(seen)) fails e and e.kind is :forbidden
+      expect other.send(Server.groups.add(story.group, free)) fails e and e.kind is :forbidden
+      expect story.rename(other, "Wages") fails e and e.kind is :forbidden
+      expect story.take_out(other, story.pay) fails e and e.kind is :forbidden
     }
 
     expect cast.cards() == before
@@ -148,5 +163,59 @@ test "a group that a rewording or a withdrawal leaves with one question dissolve
 
     expect story.outline() == ungrouped[if is_reworded { 0 } else { 1 }..]
     cast.reply(story.pay)
+  })
+}
+
+test "the secretary changes a group even after questions close, and can undo each change" {
+  play(() => {
+    story = Story()
+    sam = story.cast.sam
+    wait(240h)
+    story.take_out(sam, story.pay)
+    expect story.outline() == ungrouped
+    again = Story { ..story, group: story.cast.group("Executive pay", [story.pay, story.debt]) }
+    again.add(story.bonus)
+    again.take_out(sam, story.debt)
+    expect story.outline() == as_grouped
+    expect story.take_out(sam, story.pay) fails e and e.message.contains("has left this group")
+    again.rename(sam, "Wages")
+    expect story.outline() == ["Wages: Bonus?", "Debt?", "Wages: Pay?"]
+    expect again.rename(sam, "Salaries") fails _
+  })
+}
+
+test "a reworded question leaves its group and can come back, and a withdrawn one leaves too" {
+  play(() => {
+    story = Story()
+    cast = story.cast
+    fees = cast.ask(cast.ann, "Fees?")
+    story.add(fees)
+    cast.reword(cast.ann, fees, Wording { text: "What fees?" })
+    expect story.outline() == as_grouped + ["What fees?"]
+    story.add(fees)
+    expect story.outline() == as_grouped + ["Executive pay: What fees?"]
+    cast.withdraw(cast.ann, fees)
+    expect story.outline() == as_grouped
+  })
+}
+
+test "a question that its asker takes out is never grouped again, and its partner is free" {
+  play(() => {
+    story = Story()
+    cast = story.cast
+    expect story.take_out(cast.bo, story.pay) fails e and e.kind is :forbidden
+    expect story.take_out(cast.fund, story.debt) fails e and e.kind is :forbidden
+    story.take_out(cast.cy, story.pay)
+    expect story.outline() == ungrouped
+    again = Story { ..story, group: cast.group("Money", [story.bonus, story.debt]) }
+
+    cast.back(cast.bo, story.pay, is_backed: false)
+    cast.reword(cast.cy, story.pay, Wording { text: "Whose pay?" })
+    kill()
+    start([])
+    expect again.add(story.pay) fails e and e.message.contains("can't be grouped again")
+    cast.dissolve(again.group)
+    expect cast.group("Pay", [story.bonus, story.pay]) fails e and e.kind is :forbidden
+    cast.withdraw(cast.cy, story.pay)
   })
 }

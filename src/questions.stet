@@ -77,6 +77,7 @@ export mutation withdraw(user: User, edit db: State, seen: Seen<Subject>) {
   db.backings.remove((id, user.id))
   db.questions.remove(id)
   db.leave_group(id)
+  db.placements.remove(id)
 }
 
 // This takes the new value and not a toggle, since the screen may be out of date.

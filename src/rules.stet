@@ -326,6 +326,14 @@ fn changed_questions_leave_groups(before: State, after: State) -> Bool {
   })
 }
 
+// Only its asker can bar a question, and only withdrawing it ends that.
+fn taken_out_stays_out(before: State, after: State, tx: Tx) -> Bool {
+  after.placements.all_changes(before.placements, (id, old_placement, new_placement) => {
+    if old_placement is some(:taken_out) { return not after.questions.has(id) }
+    new_placement is not some(:taken_out) or is_asker(before, tx, id)
+  })
+}
+
 // ## Weights
 // A weight and the register can come apart by a change to either, so these look at both.
 

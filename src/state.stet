@@ -396,6 +396,9 @@ pub State is saved_state.Stored {
     left = changed_questions_leave_groups(before, after)
     tx.guard_rule("a question that's reworded or withdrawn leaves its group", left)
 
+    barred = taken_out_stays_out(before, after, tx)
+    tx.guard_rule("a question that its asker took out of a group stays out", barred)
+
     // These proofs need the rows to have been valid, as `invariants` shows that they always are.
     if not tx.skips_proof {
       proved require if before.is_valid() { weighed }

@@ -506,6 +506,22 @@ test "a question that's reworded or withdrawn leaves its group" {
   expect broken_by("cy", before: with_pair(), db => withdraw(edit db, "third", "cy")) == rule
 }
 
+test "a question that its asker took out of a group stays out" {
+  rule = "a question that its asker took out of a group stays out"
+  for (who, expected) in [("ann", ""), ("sam", rule)] {
+    expect broken_by(who, before: with_pair(), db => {
+      db.leave_group("lone")
+      db.placements.put("lone", :taken_out)
+    }) == expected
+  }
+
+  var before = with_pair()
+  before.placements.put("popular", :taken_out)
+  expect broken_by("sam", before: before, db => group(edit db, "pair", ["popular"])) == rule
+  expect broken_by(each("ann", "sam"), before: before, db => db.placements.remove("popular"))
+    == rule
+}
+
 test "a group has 2 to 20 questions of its meeting" {
   var before = with_pair()
   ids = List.filled_by(21, i => "{i}")
