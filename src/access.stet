@@ -302,6 +302,20 @@ pub fn question_to_reply_to(db: State, user: User, now: Moment, id: Str, number:
   found
 }
 
+// Returns the ids of the group's questions.
+pub fn group_to_reply_to(db: State, user: User, now: Moment, id: Str) -> List<Text> {
+  permit(user, :reply)
+  _ = group(db, user, id)
+  if db.group_has_reply(id) { fail calls.forbidden("This reply has already been written.") }
+  if db.group_waits_until(id, now) is not none {
+    fail calls.forbidden(
+      "Shareholders still have time to back a question in this group, so it can't have a reply yet."
+    )
+  }
+
+  db.questions_in(id)
+}
+
 pub fn shares_to_judge_with(db: State, user: User, now: Moment, id: Str, number: Int) -> Shares {
   // The rules would all hold if every verdict were refused, so this claims when one is accepted.
   claim succeeds

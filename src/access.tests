@@ -155,6 +155,7 @@ fn set_up_users(name: Str) -> Customer {
       "/_calls/people/*",
       "/_calls/register/*",
       "/_calls/replies/publish",
+      "/_calls/replies/publish_to_group",
       "/_calls/groups/* except /_calls/groups/take_out",
       "/_calls/board/desk",
       "/_calls/meetings/* except /_calls/meetings/list /_calls/meetings/one",
@@ -226,4 +227,5 @@ fn set_up_groups(name: Str, meeting_id: Str, asked: [Subject], secretary: TestCl
   secretary.send(Server.groups.add(id, [asked[6].id]))
   secretary.send(Server.groups.take_out(id, asked[6].id))
   secretary.send(Server.groups.dissolve(Seen.of(groups[1])))
+  secretary.send(Server.replies.publish_to_group(Seen.of(groups[2]), "Less, {name}."))
 }

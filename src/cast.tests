@@ -75,6 +75,10 @@ pub fn Cast.reply(self, id: Str, text: Str = "Because.") {
   @sam.send(Server.replies.publish(Seen.of(card.subject), card.status.reply_due() else 0, text))
 }
 
+pub fn Cast.reply_to_group(self, id: Str, text: Str = "Because.") {
+  @sam.send(Server.replies.publish_to_group(@lineup(id), text))
+}
+
 // Gives verdicts on the latest reply.
 pub fn Cast.judge(self, id: Str, yes: [TestClient] = [], no: [TestClient] = []) {
   number = @card(id).latest?.number else 1

@@ -194,3 +194,8 @@ pub fn State.questions_in(self, group_id: Str) -> List<Text> {
 pub fn State.group_has_reply(self, group_id: Str) -> Bool {
   @questions_in(group_id).any(id => @has_reply(id))
 }
+
+// When a group's reply may first come, or none if it isn't waiting for that time.
+pub fn State.group_waits_until(self, group_id: Str, now: Moment) -> Moment? {
+  @questions_in(group_id).filter_map(id => @waits_until(id, now)).max()
+}

@@ -3,10 +3,12 @@ import calls { Seen }
 import server/backend { Tx, User }
 import server/private_rows { Private }
 import ./access
+import ./groups
+import ./groups { Lineup }
 import ./questions { Subject }
 import ./reply_mail
 import ./roles { Role }
-import ./state { Reply, State, Verdict }
+import ./state { Question, Reply, State, Verdict }
 
 pub type ReplyText = state.ReplyText
 pub type Finding = state.Finding
@@ -36,17 +38,36 @@ export mutation publish(
   id = seen.value.id
   question = access.question_to_reply_to(db, user, tx.now, id, number)
   seen.check_unchanged(Subject(id, question))
+  db.replies.insert((id, number), new_reply(db, user, tx.now, question, text))
+  reply_mail.call_backers(db, edit tx, [id], number)
+}
+
+// The text becomes the first reply to each of the group's questions.
+export mutation publish_to_group(
+  user: User,
+  edit db: State,
+  edit tx: Tx,
+  seen: Seen<Lineup>,
+  text: ReplyText,
+) {
+  ids = access.group_to_reply_to(db, user, tx.now, seen.value.id)
+  groups.check_lineup(db, user, seen)
+  for id in ids {
+    db.replies.insert((id, 1), new_reply(db, user, tx.now, access.question(db, user, id), text))
+  }
+
+  reply_mail.call_backers(db, edit tx, ids, 1)
+}
+
+fn new_reply(db: State, user: User, now: Moment, question: Question, text: ReplyText) -> Reply {
   period = access.meeting(db, user, question.meeting_id).judging_period
-  reply = Reply {
+  Reply {
     text,
     author_id: user.id,
     author_name: db.names.get(user.id),
-    written_at: tx.now,
-    judging_ends_at: tx.now + period.length,
+    written_at: now,
+    judging_ends_at: now + period.length,
   }
-
-  db.replies.insert((id, number), reply)
-  reply_mail.call_backers(db, edit tx, id, number)
 }
 
 // This replaces any verdict that the user has given on the same reply.

@@ -21,10 +21,16 @@ Calls is jobs.Queue {
   Value = Call
 }
 
-// Call this in the change that saves the reply.
-pub fn call_backers(db: State, edit tx: Tx, question_id: Str, number: Int) {
-  for (_, backer_id) in db.backings.all().under(question_id).keys() {
-    Calls {}.add(edit tx, question_id, Call { question_id, number, backer_id })
+// Call this in the change that saves the reply, with the questions that it went to. Each backer
+// gets one call, which names the first of them that they backed.
+pub fn call_backers(db: State, edit tx: Tx, question_ids: [Text], number: Int) {
+  var called = Set<Text>()
+  for question_id in question_ids {
+    for (_, backer_id) in db.backings.all().under(question_id).keys() {
+      if called.has(backer_id) { continue }
+      called.add(backer_id)
+      Calls {}.add(edit tx, question_ids[0], Call { question_id, number, backer_id })
+    }
   }
 }
 
