@@ -47,8 +47,8 @@ h1, h2, h3, hgroup p { overflow-wrap: anywhere }
 .question { display: grid; grid-template-columns: 4.25rem minmax(0, 1fr) auto; align-items: center; gap: 1rem 1.25rem; padding: 1rem }
 .question.is-returned { border-color: var(--tone); box-shadow: inset 4px 0 var(--tone) }
 .question h3 { font: 600 1.2rem/1.3 var(--font-heading) }
-.question h3 a { color: inherit; text-decoration: none }
-.question h3 a:hover { text-decoration: underline }
+.question :is(h3, h4) a { color: inherit; text-decoration: none }
+.question :is(h3, h4) a:hover { text-decoration: underline }
 .question .meters { width: 19rem }
 .about { display: grid; gap: .35rem; justify-items: start }
 .excerpt { display: -webkit-box; overflow: hidden; overflow-wrap: anywhere; -webkit-box-orient: vertical; -webkit-line-clamp: 2 }
@@ -60,6 +60,16 @@ h1, h2, h3, hgroup p { overflow-wrap: anywhere }
 .backers.mine { background: var(--selected); color: var(--primary-text) }
 button.backers { border: 1px solid var(--input) }
 button.backers:hover, button.backers.mine { border-color: var(--primary-text) }
+
+/* Similar questions that the company has grouped */
+.card.grouped { padding: 0 }
+.grouped > * { margin: 0 }
+.grouped > header { border-start-start-radius: inherit; border-start-end-radius: inherit; background: var(--muted) }
+.member { margin-inline: 1rem; padding-inline: 1.5rem 0; align-items: start }
+.member + .member { border-top: 1px solid var(--border) }
+.member h4 { font: 600 1.1rem/1.3 var(--font-heading); overflow-wrap: anywhere }
+.member .about, .member > button.small { align-self: center }
+.label { color: var(--muted-foreground); font-size: .85rem; overflow-wrap: anywhere }
 
 /* One question, and its replies */
 .thread { display: grid; gap: 1rem }
@@ -164,5 +174,7 @@ fieldset[name=code] { display: contents }
   .question .meters { grid-column: 1 / -1; width: auto }
   .reply, .overview { grid-template-columns: minmax(0, 1fr) }
   .desk .work, .desk > button { grid-column: 1 / -1 }
+  .member { padding-inline: 0 }
+  .member > button.small { grid-column: 2; justify-self: start }
   .choices label { flex-grow: 1 }
 }

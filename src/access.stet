@@ -4,6 +4,7 @@ import calls
 import server/backend { User }
 import server/members { Members }
 import server/private_rows { Private }
+import ../share/weight { Weight }
 import ./roles
 import ./roles { Role }
 import ./state {
@@ -233,6 +234,29 @@ pub fn group(db: State, user: User, id: Str) -> Group {
   fail calls.not_found("There's no such group. It may have been dissolved.")
 }
 
+// A meeting's groups, with their ids.
+pub fn groups(db: State, user: User, meeting_id: Str) -> List<(Text, Group)> {
+  _ = meeting(db, user, meeting_id)
+  db.groups.all_with_key(it => it.meeting, meeting_id).to_list()
+}
+
+// Everyone who backs any of a group's questions, counted once. No index can add that up, so this
+// reads each backing, and gives out only the totals.
+pub fn group_backing(db: State, user: User, id: Str) -> Weight {
+  claim succeeds == (db.groups.row(id) is some(found) and may_see(db, user, found.meeting_id))
+
+  _ = group(db, user, id)
+  var held = Map<Text, Int>()
+  for question_id in db.questions_in(id) {
+    for stored in db.backings.all().under(question_id).values() {
+      backing = stored.read(private_rows.read_as(stored.owner)) else panic("its owner can read it")
+      held[stored.owner] = backing.shares
+    }
+  }
+
+  Weight { people: held.size, shares: held.values().sum() }
+}
+
 pub fn group_to_change(db: State, user: User, id: Str) -> Group {
   permit(user, :group)
   found = group(db, user, id)
@@ -268,6 +292,12 @@ pub fn check_may_take_out(db: State, user: User, group_id: Str, id: Str) -> Bool
   if db.group_of(id) != group_id { fail calls.forbidden("That question has left this group.") }
   if db.has_reply(id) { fail calls.forbidden(group_is_fixed) }
   is_asker
+}
+
+pub fn may_take_out(db: State, user: User, id: Str) -> Bool {
+  group_id = db.group_of(id) else return false
+  _ = check_may_take_out(db, user, group_id, id) catch _ { return false }
+  true
 }
 
 // ## Replies and verdicts

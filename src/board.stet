@@ -30,6 +30,7 @@ pub data Card {
   stake: Stake,
   may_back: Bool,
   may_change: Bool,
+  may_take_out: Bool,
   awaits_my_verdict: Bool,
 }
 
@@ -45,6 +46,22 @@ pub data ShownReply {
 
 // A question with its replies, oldest first.
 pub data Thread { card: Card, replies: List<ShownReply>, may_reply: Bool }
+
+// `asked_at` is its newest question's.
+pub data WaitingGroup {
+  key id: Text,
+  heading: Text,
+  backing: Weight,
+  asked_at: Moment,
+  waits_until: Moment?,
+}
+
+// The groups that have no reply yet, by id.
+pub type Groups = Map<Text, WaitingGroup>
+
+// In each of these, the oldest question comes first.
+pub data Board { cards: List<Card>, groups: Groups }
+pub data Desk { threads: List<Thread>, groups: Groups }
 
 pub fn card(db: State, user: User, now: Moment, id: Str, question: Question) -> Card {
   // Every screen and the spreadsheet go by this, so what's proved of a result has to reach it.
@@ -67,6 +84,7 @@ pub fn card(db: State, user: User, now: Moment, id: Str, question: Question) -> 
     stake: stake_in(db, user, id, question),
     may_back: access.may_back(db, user, id, question),
     may_change: access.change_refusal(db, user, id, question) is none,
+    may_take_out: access.may_take_out(db, user, id),
     awaits_my_verdict: access.may_judge(db, user, now, id, number)
       and access.own_finding(db, user, id, number) is none,
   }
@@ -122,13 +140,35 @@ pub fn thread_of(db: State, user: User, now: Moment, id: Str, question: Question
   Thread {
     card: card(db, user, now, id, question),
     replies: [1, 2].filter_map(number => shown_reply(db, user, now, id, number)),
-    may_reply: access.may(user, :reply) and is_owed(db, id, now) and (db.has_reply(id) or db.group_of(id) is none),
+    may_reply: access.may(user, :reply)
+      and is_owed(db, id, now)
+      and (db.has_reply(id) or db.group_of(id) is none),
   }
 }
 
-// The oldest question comes first.
-export query cards(user: User, db: State, now: Now, meeting_id: Text) -> List<Card> {
-  access.questions(db, user, meeting_id).map(((id, question)) => card(db, user, now, id, question))
+fn waiting_groups(db: State, user: User, now: Moment, meeting_id: Str) -> Groups {
+  var groups = Map<Text, WaitingGroup>()
+  for (id, group) in access.groups(db, user, meeting_id) {
+    if db.group_has_reply(id) { continue }
+    times = db.questions_in(id).filter_map(question_id => db.questions.get(question_id)?.asked_at)
+    groups[id] = WaitingGroup {
+      id,
+      heading: group.heading,
+      backing: access.group_backing(db, user, id),
+      asked_at: times.max() else panic("a group has questions"),
+      waits_until: db.group_waits_until(id, now),
+    }
+  }
+
+  groups
+}
+
+export query listing(user: User, db: State, now: Now, meeting_id: Text) -> Board {
+  asked = access.questions(db, user, meeting_id)
+  Board {
+    cards: asked.map(((id, question)) => card(db, user, now, id, question)),
+    groups: waiting_groups(db, user, now, meeting_id),
+  }
 }
 
 export query thread(user: User, db: State, now: Now, meeting_id: Text, id: Text) -> Thread {
@@ -140,21 +180,21 @@ export query thread(user: User, db: State, now: Now, meeting_id: Text, id: Text)
   thread_of(db, user, now, id, question)
 }
 
-// The questions that the secretary owes a reply, oldest first.
-export query desk(user: User, db: State, now: Now, meeting_id: Text) -> List<Thread> {
+// The questions that the secretary owes a reply.
+export query desk(user: User, db: State, now: Now, meeting_id: Text) -> Desk {
   claim succeeds == (user.role == Role.secretary.rank() and db.meetings.row(meeting_id) is not none)
 
   // It has just the meeting's questions that are owed a reply, and marks those that were dodged.
   claim if succeeds {
     every id: Text {
-      result.any(thread => thread.card.subject.id == id)
+      result.threads.any(thread => thread.card.subject.id == id)
         == (db.questions.row(id)?.meeting_id == meeting_id
           and (db.owes_reply(id, 1, now) or db.owes_reply(id, 2, now)))
     }
   }
 
   claim if succeeds {
-    every thread in result {
+    every thread in result.threads {
       (thread.card.status is :returned) == db.owes_reply(thread.card.subject.id, 2, now)
     }
   }
@@ -164,7 +204,7 @@ export query desk(user: User, db: State, now: Now, meeting_id: Text) -> List<Thr
   owed = asked.filter(((id, _)) => is_owed(db, id, now))
   threads = owed.map(((id, question)) => thread_of(db, user, now, id, question))
   prove every i, row in owed { threads[i].card.subject.id == row.0 }
-  threads
+  Desk { threads, groups: waiting_groups(db, user, now, meeting_id) }
 }
 
 fn is_owed(db: State, id: Str, now: Moment) -> Bool {

@@ -88,13 +88,13 @@ pub fn Cast.judge(self, id: Str, yes: [TestClient] = [], no: [TestClient] = []) 
   }
 }
 
-pub fn Cast.cards(self) -> List<Card> { @sam.send(Server.board.cards(@meeting_id)) }
+pub fn Cast.cards(self) -> List<Card> { @sam.send(Server.board.listing(@meeting_id)).cards }
 
 // A question as the secretary is shown it.
 pub fn Cast.card(self, id: Str) -> Card { @card_for(@sam, id) }
 
 pub fn Cast.card_for(self, viewer: TestClient, id: Str) -> Card {
-  cards = viewer.send(Server.board.cards(@meeting_id))
+  cards = viewer.send(Server.board.listing(@meeting_id)).cards
   copy (cards.first_where(card => card.subject.id == id) else panic("it isn't on the board"))
 }
 

@@ -25,6 +25,7 @@ claim never uses private_rows.read_as except [
   access.own_shares,
   access.inspect_holding,
   access.asker_name,
+  access.group_backing,
   access.own_finding,
   access.missing_notes,
   access.reweigh_verdict,

@@ -163,7 +163,7 @@ test "a holding is for one meeting, and opens no other" with scenarios {
     cast.ines.send(Server.register.enter(other, entry("bo", 7)))
     id = cast.bo.send(Server.questions.ask(other, Wording { text: "Why?" }))
     expect cast.bo.send(Server.board.thread(other, id)).card.backing.shares == 7
-    expect cast.bo.send(Server.board.cards(cast.meeting_id)).is_empty()
+    expect cast.bo.send(Server.board.listing(cast.meeting_id)).cards.is_empty()
     expect cast.ann.send(Server.meetings.list()).map(it => it.id) == [cast.meeting_id]
     expect cast.ann.send(Server.board.thread(each(copy other, copy cast.meeting_id), id)) fails e
       and e.kind is :not_found

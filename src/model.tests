@@ -224,7 +224,7 @@ fn Stage.expect_meeting(self, model: Model, event: Event) {
     == Weight { people: shares.count(it => it > 0), shares: shares.sum() }
 
   topics = Topic.all.filter(topic => topic.event == event)
-  expect cast.sam.send(Server.board.desk(cast.meeting_id)).map(it => it.card.subject.id)
+  expect cast.sam.send(Server.board.desk(cast.meeting_id)).threads.map(it => it.card.subject.id)
     == topics.filter(it => model.status(it) is (:waiting | :returned)).map(it => @ids[Int(it)])
 
   final = topics.flat_map(topic => {

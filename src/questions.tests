@@ -34,7 +34,7 @@ test "those who run the meeting can't ask or back, and a stranger can't find the
     }
 
     stranger = joined("mal")
-    expect stranger.send(Server.board.cards(cast.meeting_id)) fails e and e.kind is :not_found
+    expect stranger.send(Server.board.listing(cast.meeting_id)) fails e and e.kind is :not_found
     expect cast.ask(stranger, "How?") fails e and e.kind is :not_found
     expect cast.back(stranger, id) fails e and e.kind is :not_found
   })

@@ -168,6 +168,12 @@ pub type Heading = Text
 // never look at a group.
 pub data Group { meeting_id: Text, heading: Heading }
 
+pub data GroupIndexes { meeting: store.Index<Text> }
+
+pub GroupIndexes is store.Indexes<Text, Group> {
+  fn add_keys(edit self, _id: Text, group: Group) { @meeting.add(group.meeting_id) }
+}
+
 pub const fewest_in_group = 2
 pub const most_in_group = 20
 
@@ -204,7 +210,7 @@ pub type State {
   // By question, the reply's number and shareholder.
   pub verdicts: Verdicts = store.Table(),
 
-  pub groups: store.Table<Text, Group> = store.Table(),
+  pub groups: store.Table<Text, Group, store.InMemory, GroupIndexes> = store.Table(),
 
   // By question. One that has no row here is free to be grouped, until it has a reply.
   pub placements: Placements = store.Table(),

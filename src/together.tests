@@ -166,7 +166,7 @@ test "a question that's being written outlasts its dialog, until it's saved or c
     expect tab.value("Background (optional)") == "See page 4."
 
     tab.click(if is_saved { saver } else { "Cancel" })
-    cards = cast.ann.send(Server.board.cards(cast.meeting_id))
+    cards = cast.ann.send(Server.board.listing(cast.meeting_id)).cards
     expect cards.count(card => card.subject.wording.text == "How?") == if is_saved { 1 } else { 0 }
     wait(1s)
     tab.click(opener)

@@ -14,7 +14,7 @@ from support.built_server import Person, accept_invitation, running, signed_in
 
 def authors(viewer, meeting_id):
     names = {}
-    for card in viewer.call("board/cards", meeting_id=meeting_id):
+    for card in viewer.call("board/listing", meeting_id=meeting_id)["cards"]:
         thread = viewer.call("board/thread", meeting_id=meeting_id, id=card["subject"]["id"])
         names[card["subject"]["wording"]["text"]] = [reply["author"] for reply in thread["replies"]]
     return names
@@ -30,7 +30,7 @@ with running():
     assert meeting["details"]["backing_period"] == "no_time", meeting
     assert authors(ann, meeting["id"]) == expected
 
-    waiting = ann.call("board/cards", meeting_id=meeting["id"])[2]
+    waiting = ann.call("board/listing", meeting_id=meeting["id"])["cards"][2]
     sam.call("replies/publish", seen=waiting["subject"], number=1, text="Soon.")
     expected["When?"] = ["Sam"]
 

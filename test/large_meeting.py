@@ -77,7 +77,7 @@ def run_meeting():
     assert timed(f"importing {count}", lambda: ines.import_file(meeting_id, text)) == count
     register = timed("the register", lambda: ines.call("register/list", meeting_id=meeting_id))
     assert len(register["holders"]) == count + 2
-    cards = timed("the board", lambda: ann.call("board/cards", meeting_id=meeting_id))
+    cards = timed("the board", lambda: ann.call("board/listing", meeting_id=meeting_id)["cards"])
     assert len(cards) == QUESTIONS + flooded
     report = timed("the report", lambda: ann.call("report/summary", meeting_id=meeting_id))
     assert len(report["cards"]) == len(cards)

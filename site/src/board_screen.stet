@@ -3,13 +3,14 @@ import icons { Icon }
 import text_search
 import widgets/tabs
 import ../../share/judging { Status }
-import ../../src/board { Card }
+import ../../src/board { Card, Groups }
 import ../../src/meetings
+import ./group_card { GroupCard }
 import ./layout { Empty }
 import ./meeting_layout { InMeeting }
 import ./question_card { QuestionCard }
 import ./question_forms { AskDialog }
-import ./ranking { board_order, Order, OrderSelect }
+import ./ranking { board_order, entries, entry_id, Order, OrderSelect }
 
 table Filter | label: Str {
   everything | "All"
@@ -40,9 +41,14 @@ view BoardScreen(
   edit order: Order = :people,
 ) at "/meetings/{meeting_id}" in InMeeting {
   live meeting = await Server.meetings.one(meeting_id)
-  live cards = await Server.board.cards(meeting_id)
+  live listing = await Server.board.listing(meeting_id)
+  live cards = @listing.cards
+  live groups = @listing.groups
   live found = @cards.filter(card => mentions(card, @search))
-  live shown = board_order(@found.filter(card => @show.keeps(card)), @order)
+  live wanted =
+    Set.of(@found.filter(card => @show.keeps(card)).map(card => entry_id(card, @groups)))
+  live shown =
+    board_order(@cards.filter(card => @wanted.has(entry_id(card, @groups))), @groups, @order)
   live to_judge = @cards.count(card => card.awaits_my_verdict)
   var is_asking = false
 
@@ -77,10 +83,20 @@ view BoardScreen(
     }
   </div>
   if @meeting.my_shares is none {
-    <Groups cards={@shown} meeting={@meeting} is_filtered={not @cards.is_empty()}/>
+    <ByStatus
+      cards={@shown}
+      groups={@groups}
+      meeting={@meeting}
+      is_filtered={not @cards.is_empty()}
+    />
   } else {
     <tabs.Panel id="show">
-      <Groups cards={@shown} meeting={@meeting} is_filtered={not @cards.is_empty()}/>
+      <ByStatus
+        cards={@shown}
+        groups={@groups}
+        meeting={@meeting}
+        is_filtered={not @cards.is_empty()}
+      />
     </tabs.Panel>
   }
   if @is_asking {
@@ -89,11 +105,16 @@ view BoardScreen(
 }
 
 fn mentions(card: Card, search: Str) -> Bool {
-  text = "{card.subject.wording.text} {card.subject.wording.background} {card.asker}"
+  text = "{card.subject.wording.text} {card.subject.wording.background} {card.asker} {card.group?.heading else ""}"
   search.split(' ').all(word => text_search.contains(text, word))
 }
 
-view Groups(cards: List<Card>, meeting: meetings.ListedMeeting, is_filtered: Bool) {
+view ByStatus(
+  cards: List<Card>,
+  groups: Groups,
+  meeting: meetings.ListedMeeting,
+  is_filtered: Bool,
+) {
   if cards.is_empty() and is_filtered {
     <Empty icon={icons.search} title="Nothing here">
       "No question fits that search or filter."
@@ -108,11 +129,17 @@ view Groups(cards: List<Card>, meeting: meetings.ListedMeeting, is_filtered: Boo
     </Empty>
   }
   for status in Status.all {
-    group = cards.filter(card => card.status == status)
-    if group.is_empty() { continue }
+    listed = cards.filter(card => card.status == status)
+    if listed.is_empty() { continue }
     <div class="group">
-      <h2>"{heading(status)} " <span class="muted">"{group.size}"</span></h2>
-      for card in group key card.subject.id { <QuestionCard card={card} meeting={meeting}/> }
+      <h2>"{heading(status)} " <span class="muted">"{listed.size}"</span></h2>
+      for id, entry in entries(listed, card => entry_id(card, groups)) {
+        if groups.get(id) is some(group) {
+          <GroupCard group={group} cards={entry} meeting={meeting}/>
+        } else {
+          <QuestionCard card={entry[0]} meeting={meeting}/>
+        }
+      }
     </div>
   }
 }

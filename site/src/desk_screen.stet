@@ -3,10 +3,11 @@ import drafts
 import icons
 import ../../src/board { Thread }
 import ../../src/meetings { ListedMeeting }
+import ./group_card { GroupCard }
 import ./layout { Empty }
 import ./meeting_layout { InMeeting }
-import ./question_card { Backers, Byline, StatusBadge }
-import ./ranking { desk_order, Order, OrderSelect }
+import ./question_card { Backers, Byline, GroupLabel, StatusBadge }
+import ./ranking { desk_order, entries, entry_id, Order, OrderSelect }
 import ./reply_card { ReplyCard }
 import ./reply_form { draft_name, ReplyForm }
 
@@ -15,7 +16,10 @@ view DeskScreen(
   edit order: Order = :people,
 ) at "/meetings/{meeting_id}/desk" in InMeeting {
   live meeting = await Server.meetings.one(meeting_id)
-  live due = await Server.board.desk(meeting_id)
+  live desk = await Server.board.desk(meeting_id)
+  live due = @desk.threads
+  live groups = @desk.groups
+  live ranked = desk_order(@due, @groups, @order)
   live sent_back = @due.count(thread => thread.card.status is :returned)
 
   <title>"Your list"</title>
@@ -31,8 +35,12 @@ view DeskScreen(
       <div class="end"><OrderSelect order={edit @order}/></div>
     </div>
   }
-  for thread in desk_order(@due, @order) key thread.card.subject.id {
-    <DeskItem thread={thread} meeting={@meeting}/>
+  for id, entry in entries(@ranked, thread => entry_id(thread.card, @groups)) {
+    if @groups.get(id) is some(group) {
+      <GroupCard group={group} cards={entry.map(thread => thread.card)} meeting={@meeting}/>
+    } else {
+      <DeskItem thread={entry[0]} meeting={@meeting}/>
+    }
   }
 }
 
@@ -45,6 +53,7 @@ view DeskItem(thread: Thread, meeting: ListedMeeting) {
     <Backers card={@card}/>
     <div class="about">
       if @card.status is :returned { <StatusBadge status={@card.status}/> }
+      <GroupLabel card={@card}/>
       <h3><a href="/meetings/{meeting.id}/questions/{@card.subject.id}">{@wording.text}</a></h3>
       if not @wording.background.is_blank() { <p class="prose">{@wording.background}</p> }
       <Byline card={@card} register={meeting.register}/>

@@ -16,6 +16,7 @@ pub view QuestionCard(card: Card, meeting: ListedMeeting) {
   <article class="card question is-{card.status.name}">
     <Backers card={card}/>
     <div class="about">
+      <GroupLabel card={card}/>
       <h3>
         <a href="/meetings/{meeting.id}/questions/{card.subject.id}">{card.subject.wording.text}</a>
       </h3>
@@ -65,12 +66,22 @@ pub view Backers(card: Card) {
       </small>
     </button>
   } else {
-    <div class="backers" class.mine={@is_backed}>
-      <strong>{@people.with_commas()}</strong>
-      <small>
-        if @people == 1 { "backer" } else { "backers" }
-      </small>
-    </div>
+    <BackerCount people={@people} is_mine={@is_backed}/>
+  }
+}
+
+pub view BackerCount(people: Int, is_mine: Bool = false) {
+  <div class="backers" class.mine={is_mine}>
+    <strong>{people.with_commas()}</strong>
+    <small>
+      if people == 1 { "backer" } else { "backers" }
+    </small>
+  </div>
+}
+
+pub view GroupLabel(card: Card) {
+  if card.group is some(label) {
+    <p class="label">"Grouped by the company under " <strong>{label.heading}</strong></p>
   }
 }
 
@@ -87,10 +98,16 @@ pub view Byline(card: Card, register: Weight) {
       "Backed by {counted(card.backing.shares, "share")} ({percent(card.backing.shares, @all_shares)})"
     </span>
     if card.stake is :backer and not card.may_back { <span>"You backed it"</span> }
-    if card.waits_until is some(time) {
-      <span class="wait">"A reply may first come on {locale.date_time(time)}"</span>
-    }
+
+    // A group gives one time for all of its questions.
+    if card.group is none { <Wait until={card.waits_until}/> }
   </p>
+}
+
+pub view Wait(until: Moment?) {
+  if until is some(time) {
+    <span class="wait">"A reply may first come on {locale.date_time(time)}"</span>
+  }
 }
 
 // For its first minute, RelativeTime would only say "now".

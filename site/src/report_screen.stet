@@ -25,7 +25,12 @@ view ReportScreen(meeting_id: Text) at "/meetings/{meeting_id}/report" in InMeet
   <div class="overview">
     <Outcomes cards={@summary.cards}/>
     <div class="card stack overall">
-      <Meters tally={@summary.overall} caption="Satisfaction overall" is_final={false} is_test={false}/>
+      <Meters
+        tally={@summary.overall}
+        caption="Satisfaction overall"
+        is_final={false}
+        is_test={false}
+      />
       <p class="byline">
         "This adds up the verdicts on the {@summary.judged_replies.with_noun("reply", "replies")} whose judging is over, so a shareholder counts once for each that they judged."
       </p>
@@ -102,7 +107,7 @@ view Results(meeting_id: Text, cards: List<Card>) {
     data_table.column("by_people", "By people", searchable: false),
     data_table.column("by_shares", "By shares", searchable: false),
   ]
-  live lines = board_order(cards, :people).map(card => Line(card))
+  live lines = board_order(cards, Map(), :people).map(card => Line(card))
   live table = data_table.table(@lines, line => line.id, @columns, default_sort: "status")
 
   <DataTable table={@table} label="Satisfaction with each question's latest reply">

@@ -1,0 +1,69 @@
+// A group that's waiting for its reply, as one entry in a list. Every question is shown in full, so
+// that none can hide behind the heading.
+import widgets/dialog
+import ../../share/percent { percent }
+import ../../src/board { Card, WaitingGroup }
+import ../../src/groups
+import ../../src/meetings { ListedMeeting }
+import ./question_card { BackerCount, Backers, Byline, Wait }
+import ./words { counted }
+
+pub view GroupCard(
+  group: WaitingGroup,
+  cards: List<Card>,
+  meeting: ListedMeeting,
+  children: view(),
+) {
+  // The two totals come from different queries, so for a moment they may not agree.
+  live all_shares = max(meeting.register.shares, group.backing.shares)
+
+  <article class="card grouped">
+    <header class="question">
+      <BackerCount people={group.backing.people}/>
+      <div class="about">
+        <p class="caption">"The company's heading for {cards.size} questions"</p>
+        <h3>{group.heading}</h3>
+        <p class="byline">
+          <span class="total">
+            "Backed by {counted(group.backing.shares, "share")} ({percent(group.backing.shares, @all_shares)}), counting each shareholder once"
+          </span>
+          <Wait until={group.waits_until}/>
+        </p>
+      </div>
+    </header>
+    for card in cards key card.subject.id {
+      wording = card.subject.wording
+      <article class="question member">
+        <Backers card={card}/>
+        <div class="about">
+          <h4><a href="/meetings/{meeting.id}/questions/{card.subject.id}">{wording.text}</a></h4>
+          if not wording.background.is_blank() { <p class="prose">{wording.background}</p> }
+          <Byline card={card} register={meeting.register}/>
+        </div>
+        if card.may_take_out { <TakeOutButton group_id={group.id} card={card}/> }
+      </article>
+    }
+    children()
+  </article>
+}
+
+pub view TakeOutButton(group_id: Text, card: Card) {
+  fn take_out() {
+    if card.stake is :asker {
+      detail = "It will get a reply of its own, and can never be grouped again."
+      if not await dialog.confirm("Take your question out?", detail, accept: "Take it out") {
+        return
+      }
+    }
+
+    await Server.groups.take_out(group_id, card.subject.id)
+  }
+
+  <button
+    class="small"
+    aria-label="Take out of the group: {card.subject.wording.text}"
+    on.click={await take_out()}
+  >
+    "Take out of the group"
+  </button>
+}
