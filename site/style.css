@@ -69,6 +69,7 @@ button.backers:hover, button.backers.mine { border-color: var(--primary-text) }
 .member + .member { border-top: 1px solid var(--border) }
 .member h4 { font: 600 1.1rem/1.3 var(--font-heading); overflow-wrap: anywhere }
 .member .about, .member > button.small { align-self: center }
+.grouped > footer { padding: 1rem; border-top: 1px solid var(--border) }
 .label { color: var(--muted-foreground); font-size: .85rem; overflow-wrap: anywhere }
 
 /* One question, and its replies */

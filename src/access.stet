@@ -266,7 +266,7 @@ pub fn group_to_change(db: State, user: User, id: Str) -> Group {
 }
 
 // Returns why a question can't join a group, or none if it can.
-fn grouping_refusal(db: State, id: Str) -> Str? {
+pub fn grouping_refusal(db: State, id: Str) -> Str? {
   if db.has_reply(id) { return "A question that has a reply can't be grouped." }
   match try db.placements.get(id) {
     :in_group(_) => "That question is already in a group."

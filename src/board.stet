@@ -31,6 +31,7 @@ pub data Card {
   may_back: Bool,
   may_change: Bool,
   may_take_out: Bool,
+  can_join_group: Bool,
   awaits_my_verdict: Bool,
 }
 
@@ -50,7 +51,7 @@ pub data Thread { card: Card, replies: List<ShownReply>, may_reply: Bool }
 // `asked_at` is its newest question's.
 pub data WaitingGroup {
   key id: Text,
-  heading: Text,
+  heading: state.Heading,
   backing: Weight,
   asked_at: Moment,
   waits_until: Moment?,
@@ -85,6 +86,7 @@ pub fn card(db: State, user: User, now: Moment, id: Str, question: Question) -> 
     may_back: access.may_back(db, user, id, question),
     may_change: access.change_refusal(db, user, id, question) is none,
     may_take_out: access.may_take_out(db, user, id),
+    can_join_group: access.grouping_refusal(db, id) is none,
     awaits_my_verdict: access.may_judge(db, user, now, id, number)
       and access.own_finding(db, user, id, number) is none,
   }

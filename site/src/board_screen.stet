@@ -1,6 +1,5 @@
 // A meeting's questions, with those that were dodged at the top.
 import icons { Icon }
-import text_search
 import widgets/tabs
 import ../../share/judging { Status }
 import ../../src/board { Card, Groups }
@@ -8,7 +7,7 @@ import ../../src/meetings
 import ./group_card { GroupCard }
 import ./layout { Empty }
 import ./meeting_layout { InMeeting }
-import ./question_card { QuestionCard }
+import ./question_card { mentions, QuestionCard }
 import ./question_forms { AskDialog }
 import ./ranking { board_order, entries, entry_id, Order, OrderSelect }
 
@@ -102,11 +101,6 @@ view BoardScreen(
   if @is_asking {
     <AskDialog meeting_id={meeting_id} on.close={@is_asking = false}/>
   }
-}
-
-fn mentions(card: Card, search: Str) -> Bool {
-  text = "{card.subject.wording.text} {card.subject.wording.background} {card.asker} {card.group?.heading else ""}"
-  search.split(' ').all(word => text_search.contains(text, word))
 }
 
 view ByStatus(

@@ -1,9 +1,13 @@
 // The secretary's list of questions to reply to, with those that were sent back at the top.
+import calls
 import drafts
 import icons
-import ../../src/board { Thread }
+import widgets/dialog
+import ../../src/board { Card, Thread, WaitingGroup }
+import ../../src/groups { Lineup }
 import ../../src/meetings { ListedMeeting }
 import ./group_card { GroupCard }
+import ./group_forms { AddDialog, HeadingDialog, NewGroupDialog }
 import ./layout { Empty }
 import ./meeting_layout { InMeeting }
 import ./question_card { Backers, Byline, GroupLabel, StatusBadge }
@@ -21,6 +25,8 @@ view DeskScreen(
   live groups = @desk.groups
   live ranked = desk_order(@due, @groups, @order)
   live sent_back = @due.count(thread => thread.card.status is :returned)
+  live candidates = @ranked.filter(it => it.card.can_join_group).map(it => it.card)
+  var is_grouping = false
 
   <title>"Your list"</title>
   if @due.is_empty() {
@@ -33,14 +39,77 @@ view DeskScreen(
         "{@sent_back} sent back, {@due.size - @sent_back} waiting for a first reply"
       </p>
       <div class="end"><OrderSelect order={edit @order}/></div>
+      if @candidates.size >= 2 {
+        <button on.click={@is_grouping = true}>"Group similar questions"</button>
+      }
     </div>
   }
   for id, entry in entries(@ranked, thread => entry_id(thread.card, @groups)) {
     if @groups.get(id) is some(group) {
-      <GroupCard group={group} cards={entry.map(thread => thread.card)} meeting={@meeting}/>
+      <DeskGroup
+        group={group}
+        cards={entry.map(thread => thread.card)}
+        candidates={@candidates}
+        meeting={@meeting}
+      />
     } else {
       <DeskItem thread={entry[0]} meeting={@meeting}/>
     }
+  }
+  if @is_grouping {
+    <NewGroupDialog
+      meeting_id={meeting_id}
+      candidates={@candidates}
+      on.close={@is_grouping = false}
+    />
+  }
+}
+
+view DeskGroup(
+  group: WaitingGroup,
+  cards: List<Card>,
+  candidates: List<Card>,
+  meeting: ListedMeeting,
+) {
+  live decision = calls.deciding_on(Lineup { id: group.id, subjects: cards.map(it => it.subject) })
+  var is_adding = false
+  var is_renaming = false
+
+  fn dissolve() {
+    detail = "Its questions go back on the list by themselves."
+    if await dialog.confirm("Dissolve this group?", detail, accept: "Dissolve it") {
+      await Server.groups.dissolve(@decision.seen)
+    }
+  }
+
+  <GroupCard group={group} cards={cards} meeting={meeting}>
+    <footer class="stack">
+      <div class="row">
+        <button
+          class="small"
+          aria-label="Add questions to {group.heading}"
+          on.click={@is_adding = true}
+        >
+          "Add questions"
+        </button>
+        <button
+          class="small"
+          aria-label="Change heading of {group.heading}"
+          on.click={@is_renaming = true}
+        >
+          "Change heading"
+        </button>
+        <button class="small" aria-label="Dissolve {group.heading}" on.click={await dissolve()}>
+          "Dissolve"
+        </button>
+      </div>
+    </footer>
+  </GroupCard>
+  if @is_adding {
+    <AddDialog group={group} candidates={candidates} on.close={@is_adding = false}/>
+  }
+  if @is_renaming {
+    <HeadingDialog group={group} on.close={@is_renaming = false}/>
   }
 }
 
@@ -57,6 +126,11 @@ view DeskItem(thread: Thread, meeting: ListedMeeting) {
       <h3><a href="/meetings/{meeting.id}/questions/{@card.subject.id}">{@wording.text}</a></h3>
       if not @wording.background.is_blank() { <p class="prose">{@wording.background}</p> }
       <Byline card={@card} register={meeting.register}/>
+      if @card.status is :waiting and not @card.can_join_group {
+        <p class="byline barred">
+          "Its asker took it out of a group, so it can't be grouped again."
+        </p>
+      }
     </div>
     if @card.status is :waiting and not @is_writing {
       <button aria-label="Reply to {@wording.text}" on.click={@is_writing = true}>"Reply"</button>

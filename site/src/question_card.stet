@@ -2,6 +2,7 @@
 import calls
 import icons { Icon }
 import locale
+import text_search
 import widgets/relative_time { RelativeTime }
 import ../../share/judging { Status }
 import ../../share/percent { percent }
@@ -38,6 +39,11 @@ pub view QuestionCard(card: Card, meeting: ListedMeeting) {
       />
     }
   </article>
+}
+
+pub fn mentions(card: Card, search: Str) -> Bool {
+  text = "{card.subject.wording.text} {card.subject.wording.background} {card.asker} {card.group?.heading else ""}"
+  search.split(' ').all(word => text_search.contains(text, word))
 }
 
 pub fn caption(standing: Standing) -> Text {
