@@ -1,6 +1,7 @@
 // The secretary's work on a group, through the page.
 import test_tabs { BrowserTab, css }
-import server/scenarios { becomes_true, wait }
+import server/scenarios { becomes_true, kill, start, wait }
+import ./board
 import ./groups { as_grouped, Story, ungrouped }
 import ./main { play }
 
@@ -58,5 +59,127 @@ test "a question that its asker took out isn't offered again, and the list says 
     tab.click("Group similar questions")
     tab.type("Questions", "?")
     expect tab.texts(css("[role=option]")) == ["Debt? (fund)", "Bonus? (ann)"]
+  })
+}
+
+// ## The group's reply
+
+fn begin_reply(story: Story) -> BrowserTab {
+  tab = story.cast.sam.open_tab("/")
+  tab.click("Reply to Executive pay")
+  tab.type("Your reply to Executive pay", "It was 4 million.")
+  tab
+}
+
+fn publish(tab: BrowserTab) {
+  tab.click("Publish reply to Executive pay")
+  tab.click("Publish")
+}
+
+// The replies to "Bonus?", "Debt?" and "Pay?".
+fn replies(story: Story) -> List<Text> {
+  [copy story.bonus, copy story.debt, copy story.pay].map(id => {
+    thread = story.cast.ann.send(Server.board.thread(story.cast.meeting_id, id))
+    thread.replies.map(reply => reply.text).join(", ")
+  })
+}
+
+test "a group's reply is kept while it waits, and is then published with no reload" {
+  play(() => {
+    story = Story(time_to_back: :day)
+    begin_reply(story).close()
+    wait(24h - 1m)
+    tab = story.cast.sam.open_tab("/")
+    expect tab.value("Your reply to Executive pay") == "It was 4 million."
+    wait(55s)
+    expect tab.is_disabled("Publish reply to Executive pay")
+    expect becomes_true(8s, () => tab.is_enabled("Publish reply to Executive pay"))
+    wait(1s)
+    publish(tab)
+    expect replies(story) == ["It was 4 million.", "", "It was 4 million."]
+    expect tab.is_visible("Your reply has been published.")
+  })
+}
+
+test "a group's reply leaves no draft, whatever the network does" {
+  play(() => {
+    story = Story()
+    tab = begin_reply(story)
+    tab.set_network(each(:ok, :lost_request(1), :lost_reply(1), :repeat(5s)))
+    publish(tab)
+    wait(45s)
+    expect replies(story) == ["It was 4 million.", "", "It was 4 million."]
+    for _ in 0..2 {
+      expect tab.texts(css(".question h3")) == ["Debt?"] and not tab.screen().contains("4 million")
+      tab.reload()
+    }
+  })
+}
+
+test "a reply for questions that have since changed is refused, and its text is kept" {
+  moment = each("while he writes", "while he confirms", "on its way")
+  play(() => {
+    story = Story()
+    story.add(story.debt)
+    tab = begin_reply(story)
+    if moment != "while he writes" { tab.click("Publish reply to Executive pay") }
+    if moment == "on its way" {
+      tab.set_network(:late_request(2s))
+      tab.click("Publish")
+    }
+
+    story.take_out(story.cast.cy, story.pay)
+    wait(5s)
+    if moment == "while he writes" { publish(tab) }
+    if moment == "while he confirms" { tab.click("Publish") }
+    tab.set_network(:ok)
+    wait(5s)
+    expect replies(story) == ["", "", ""] and tab.has_text(css(".reply-form"), "changed")
+    expect tab.value("Your reply to Executive pay") == "It was 4 million."
+
+    publish(tab)
+    expect replies(story) == ["It was 4 million.", "It was 4 million.", ""]
+  })
+}
+
+test "a question's own draft outlasts its group, and the group's can be copied or discarded" {
+  (is_begun_on_list, is_by_asker) = (each(true, false), each(false, true))
+  play(() => {
+    first = Story()
+    cast = first.cast
+    cast.dissolve(first.group)
+    tab = cast.sam.open_tab(if is_begun_on_list { "/" } else { cast.address_of(first.bonus) })
+    if is_begun_on_list { tab.click("Reply to Bonus?") }
+    tab.type("Your reply to Bonus?", "There was no bonus.")
+    story = Story { ..first, group: cast.group("Executive pay", [first.bonus, first.pay]) }
+    expect becomes_true(5s, () => not tab.is_visible("Publish reply to Bonus?"))
+    tab.visit("/")
+    tab.click("Reply to Executive pay")
+    tab.type("Your reply to Executive pay", "It was 4 million.")
+
+    kill()
+    start([])
+    wait(1m)
+    expect tab.texts(css(".member h4")) == ["Bonus?", "Pay?"]
+    if is_by_asker {
+      story.take_out(cast.cy, story.pay)
+    } else {
+      tab.click("Dissolve Executive pay")
+      tab.click("Dissolve it")
+    }
+
+    wait(5s)
+    for _ in 0..2 {
+      expect tab.texts(css(".desk h3")) == ["Debt?", "Pay?", "Bonus?"]
+      expect tab.value("Your reply to Bonus?") == "There was no bonus."
+      expect tab.screen().contains("It was 4 million.")
+      tab.reload()
+    }
+
+    expect tab.screen().ends_with("Your reply to Executive pay\nIt was 4 million.\n[Discard]")
+    tab.click(css("main > :not(article) button", text: "Discard"))
+    tab.reload()
+    expect not tab.screen().contains("4 million")
+    expect tab.value("Your reply to Bonus?") == "There was no bonus."
   })
 }

@@ -6,6 +6,7 @@ import widgets/dialog
 import ../../src/board { Card, Thread, WaitingGroup }
 import ../../src/groups { Lineup }
 import ../../src/meetings { ListedMeeting }
+import ../../src/replies
 import ./group_card { GroupCard }
 import ./group_forms { AddDialog, HeadingDialog, NewGroupDialog }
 import ./layout { Empty }
@@ -13,7 +14,7 @@ import ./meeting_layout { InMeeting }
 import ./question_card { Backers, Byline, GroupLabel, StatusBadge }
 import ./ranking { desk_order, entries, entry_id, Order, OrderSelect }
 import ./reply_card { ReplyCard }
-import ./reply_form { draft_name, ReplyForm }
+import ./reply_form { draft_name, GroupReplyForm, ReplyForm }
 
 view DeskScreen(
   meeting_id: Text,
@@ -72,11 +73,12 @@ view DeskGroup(
   meeting: ListedMeeting,
 ) {
   live decision = calls.deciding_on(Lineup { id: group.id, subjects: cards.map(it => it.subject) })
+  var is_writing = drafts.exists(draft_name(group.id, 1))
   var is_adding = false
   var is_renaming = false
 
   fn dissolve() {
-    detail = "Its questions go back on the list by themselves."
+    detail = "Its questions go back on the list by themselves. Any reply that you've begun for it stays here, to copy."
     if await dialog.confirm("Dissolve this group?", detail, accept: "Dissolve it") {
       await Server.groups.dissolve(@decision.seen)
     }
@@ -102,7 +104,18 @@ view DeskGroup(
         <button class="small" aria-label="Dissolve {group.heading}" on.click={await dissolve()}>
           "Dissolve"
         </button>
+        if not @is_writing {
+          <button class="end" aria-label="Reply to {group.heading}" on.click={@is_writing = true}>
+            "Reply to all {cards.size}"
+          </button>
+        }
       </div>
+      if @is_writing {
+        <GroupReplyForm
+          group={group}
+          on.publish={await Server.replies.publish_to_group(@decision.seen, value)}
+        />
+      }
     </footer>
   </GroupCard>
   if @is_adding {

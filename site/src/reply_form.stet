@@ -5,24 +5,63 @@ import drafts
 import editing { Draft }
 import widgets/dialog
 import widgets/toasts
-import ../../src/board { Card }
+import ../../src/board { Card, WaitingGroup }
 import ../../src/replies { ReplyText }
 import ./words { counted }
 
 // The slash gives the secretary's list and the question's screen the same draft.
-pub fn draft_name(question_id: Str, number: Int) -> Text { "/reply/{question_id}/{number}" }
+pub fn draft_name(id: Str, number: Int) -> Text { "/reply/{id}/{number}" }
 
 pub view ReplyForm(card: Card, number: Int) {
   live decision = calls.deciding_on(card.subject)
-  live name = draft_name(card.subject.id, number)
+
+  <DraftForm
+    id={card.subject.id}
+    number={number}
+    title={card.subject.wording.text}
+    is_waiting={card.waits_until is not none}
+    hint={
+      if number == 1 {
+        "If it fails by people or by shares, you get one more."
+      } else {
+        "This is the last one. If it fails, the question is reported as not answered."
+      }
+    }
+    judging="The question's {counted(card.backing.people, "backer")} will be asked to judge it."
+    on.publish={await Server.replies.publish(@decision.seen, number, value)}
+  />
+}
+
+pub view GroupReplyForm(group: WaitingGroup, on.publish: ReplyText) {
+  <DraftForm
+    id={group.id}
+    number={1}
+    title={group.heading}
+    is_waiting={group.waits_until is not none}
+    hint="It's the first reply to each question. Any that fails is sent back alone, for one more."
+    judging="It goes to every question in the group, and each one's backers will be asked to judge it."
+    on.publish={await on.publish(value)}
+  />
+}
+
+// `id` and `title` are a question's, or a group's.
+view DraftForm(
+  id: Text,
+  number: Int,
+  title: Text,
+  is_waiting: Bool,
+  hint: Text,
+  judging: Text,
+  on.publish: ReplyText,
+) {
+  live name = draft_name(id, number)
   var draft = Draft<ReplyText>.blank()
 
   // Returns whether it was published.
   fn publish(text: ReplyText) -> Bool {
-    judges = counted(card.backing.people, "backer")
-    detail = "It can't be changed afterward. The question's {judges} will be asked to judge it."
+    detail = "It can't be changed afterward. {judging}"
     if not await dialog.confirm("Publish this reply?", detail, accept: "Publish") { return false }
-    await Server.replies.publish(@decision.seen, number, text)
+    await on.publish(text)
     toasts.show("Your reply has been published.", kind: :success)
     true
   }
@@ -30,25 +69,18 @@ pub view ReplyForm(card: Card, number: Int) {
   <form
     class="reply-form"
     edits={edit @draft}
-    key="{card.subject.id}/{number}"
+    key="{id}/{number}"
     on.submit={if await publish(form) { form.reset() }}
   >
     <div>
       <label>
         if number == 1 { "Your reply" } else { "Your second reply" }
-        <textarea
-          value={edit @draft}
-          aria-label="Your reply to {card.subject.wording.text}"
-        ></textarea>
+        <textarea value={edit @draft} aria-label="Your reply to {title}"></textarea>
       </label>
     </div>
     <drafts.Autosave name={@name}/>
     <div class="row">
-      <button
-        class="primary"
-        aria-label="Publish reply to {card.subject.wording.text}"
-        disabled={card.waits_until is not none}
-      >
+      <button class="primary" aria-label="Publish reply to {title}" disabled={is_waiting}>
         "Publish reply"
       </button>
 
@@ -56,7 +88,7 @@ pub view ReplyForm(card: Card, number: Int) {
       if drafts.all.any(kept => kept.place == @name and kept.status is :editing) {
         <button
           type="button"
-          aria-label="Discard reply to {card.subject.wording.text}"
+          aria-label="Discard reply to {title}"
           on.click={
             if await dialog.confirm(
               "Discard this reply?",
@@ -71,12 +103,10 @@ pub view ReplyForm(card: Card, number: Int) {
         </button>
       }
       <small class="muted">
-        if card.waits_until is not none {
+        if is_waiting {
           "You can write now, and publish once shareholders have had their time to back it."
-        } else if number == 1 {
-          "If it fails by people or by shares, you get one more."
         } else {
-          "This is the last one. If it fails, the question is reported as not answered."
+          {hint}
         }
       </small>
     </div>
