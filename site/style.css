@@ -70,6 +70,9 @@ button.backers:hover, button.backers.mine { border-color: var(--primary-text) }
 .member h4 { font: 600 1.1rem/1.3 var(--font-heading); overflow-wrap: anywhere }
 .member .about, .member > button.small { align-self: center }
 .grouped > footer { padding: 1rem; border-top: 1px solid var(--border) }
+.companions ul { padding-inline-start: 1.25rem; overflow-wrap: anywhere }
+.reply.shared { display: block }
+.shared h2 { font: 600 1.55rem/1.25 var(--font-heading) }
 .label { color: var(--muted-foreground); font-size: .85rem; overflow-wrap: anywhere }
 
 /* One question, and its replies */

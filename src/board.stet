@@ -64,6 +64,14 @@ pub type Groups = Map<Text, WaitingGroup>
 pub data Board { cards: List<Card>, groups: Groups }
 pub data Desk { threads: List<Thread>, groups: Groups }
 
+pub data Link { key id: Text, text: Text }
+
+// The other questions in a question's group, and when that group's reply may first come.
+pub data Companions { others: List<Link> = [], waits_until: Moment? = none }
+
+// A group that has its reply, which is the first in each thread.
+pub data RepliedGroup { heading: Text, threads: List<Thread> }
+
 pub fn card(db: State, user: User, now: Moment, id: Str, question: Question) -> Card {
   // Every screen and the spreadsheet go by this, so what's proved of a result has to reach it.
   spec latest = if db.replies.row((id, 2)) is none { 1 } else { 2 }
@@ -180,6 +188,27 @@ export query thread(user: User, db: State, now: Now, meeting_id: Text, id: Text)
   }
 
   thread_of(db, user, now, id, question)
+}
+
+export query companions(user: User, db: State, now: Now, id: Text) -> Companions {
+  _ = access.question(db, user, id)
+  group_id = db.group_of(id) else return Companions {}
+  others = db.questions_in(group_id).filter(other => other != id)
+  Companions {
+    others: others.map(other => Link { id: other, text: access.question(db, user, other).text }),
+    waits_until: db.group_waits_until(group_id, now),
+  }
+}
+
+export query group(user: User, db: State, now: Now, meeting_id: Text, id: Text) -> RepliedGroup {
+  found = access.group(db, user, id)
+  if found.meeting_id != meeting_id { fail calls.not_found("That group is for another meeting.") }
+  if not db.group_has_reply(id) { fail calls.not_found("This group has no reply yet.") }
+  threads = db.questions_in(id).map(question_id => {
+    thread_of(db, user, now, question_id, access.question(db, user, question_id))
+  })
+
+  RepliedGroup { heading: found.heading, threads }
 }
 
 // The questions that the secretary owes a reply.

@@ -5,6 +5,7 @@ import ./layout { Layout }
 import ./account_screen
 import ./board_screen
 import ./desk_screen
+import ./group_screen
 import ./meetings_screen
 import ./people_screen
 import ./question_screen

@@ -4,11 +4,12 @@ import icons { Icon }
 import router
 import widgets/dialog
 import ../../share/judging { Status }
-import ../../src/board { Card }
+import ../../src/board { Card, Companions, Label }
 import ../../src/meetings { ListedMeeting }
 import ../../src/questions
+import ./group_card { TakeOutButton }
 import ./meeting_layout { InMeeting }
-import ./question_card { Backers, Byline, StatusBadge }
+import ./question_card { Backers, Byline, GroupLabel, StatusBadge, Wait }
 import ./question_forms { RewordDialog }
 import ./reply_card { ReplyCard }
 import ./reply_form { ReplyForm }
@@ -19,6 +20,7 @@ view QuestionScreen(
 ) at "/meetings/{meeting_id}/questions/{id}" in InMeeting {
   live meeting = await Server.meetings.one(meeting_id)
   live thread = await Server.board.thread(meeting_id, id)
+  live companions = await Server.board.companions(id)
   live card = @thread.card
 
   <title>{@card.subject.wording.text}</title>
@@ -38,6 +40,9 @@ view QuestionScreen(
         if @card.may_change { <AskerButtons card={@card} meeting={@meeting}/> }
       </div>
     </article>
+    if @card.group is some(label) {
+      <InGroup meeting_id={meeting_id} card={@card} label={label} companions={@companions}/>
+    }
     for reply in @thread.replies key reply.standing.number {
       <ReplyCard card={@card} reply={reply}/>
     }
@@ -58,6 +63,30 @@ table what_comes_next(status: Status) -> Str? {
   :returned   => "This is back at the top of the secretary's list for one more reply, which the same backers will judge afresh."
   :unanswered => "Neither reply satisfied the backers, so the report lists this question as not answered."
   else        => none
+}
+
+view InGroup(meeting_id: Text, card: Card, label: Label, companions: Companions) {
+  <div class="card about companions">
+    <GroupLabel card={card}/>
+    <ul aria-label="The other questions in this group">
+      for other in companions.others {
+        <li><a href="/meetings/{meeting_id}/questions/{other.id}">{other.text}</a></li>
+      }
+    </ul>
+    <p class="byline">
+      if card.status is :waiting {
+        <span>
+          "The company will write one reply to the group, and each question's backers judge it for their own."
+        </span>
+        <Wait until={companions.waits_until}/>
+      } else {
+        <a href="/meetings/{meeting_id}/groups/{label.id}">
+          "See the reply with all of its questions"
+        </a>
+      }
+    </p>
+    if card.may_take_out { <TakeOutButton group_id={label.id} card={card}/> }
+  </div>
 }
 
 view AskerButtons(card: Card, meeting: ListedMeeting) {

@@ -6,19 +6,14 @@ import ./question_card { caption }
 import ./verdict_form { MyVerdict }
 import ./words { counted }
 
-pub view ReplyCard(card: Card, reply: ShownReply) {
+// A group's screen shows the words once, above all of its questions.
+pub view ReplyCard(card: Card, reply: ShownReply, shows_words: Bool = true) {
   live standing = reply.standing
   live is_final = @standing.outcome is not :being_judged
 
-  <article class="card reply" id="reply-{@standing.number}">
+  <article class="card reply" id={if shows_words { "reply-{@standing.number}" }}>
     <div class="stack">
-      <hgroup>
-        <h3>
-          if @standing.number == 1 { "The company's reply" } else { "The company's second reply" }
-        </h3>
-        <p class="byline">"{reply.author}, {locale.date_time(reply.written_at)}"</p>
-      </hgroup>
-      <p class="prose">{reply.text}</p>
+      if shows_words { <ReplyWords reply={reply}/> }
       if not reply.missing.is_empty() {
         <h4 class="caption">"What backers said was missing"</h4>
         <ul class="notes">
@@ -40,6 +35,16 @@ pub view ReplyCard(card: Card, reply: ShownReply) {
     </aside>
     if card.stake is not :onlooker { <MyVerdict card={card} reply={reply}/> }
   </article>
+}
+
+pub view ReplyWords(reply: ShownReply) {
+  <hgroup>
+    <h3>
+      if reply.standing.number == 1 { "The company's reply" } else { "The company's second reply" }
+    </h3>
+    <p class="byline">"{reply.author}, {locale.date_time(reply.written_at)}"</p>
+  </hgroup>
+  <p class="prose">{reply.text}</p>
 }
 
 fn with_counts(notes: [Text]) -> Map<Text, Int> {

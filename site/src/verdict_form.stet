@@ -33,6 +33,7 @@ view VerdictForm(card: Card, reply: ShownReply, on.close) {
   // allow(unchecked-edit): A verdict is its backer's alone, and a new one replaces all of it.
   <form
     class="verdict"
+    aria-label="Your verdict on {card.subject.wording.text}"
     key="{card.subject.id}/{reply.standing.number}"
     on.submit={
       await Server.replies.judge(card.subject.id, reply.standing.number, form)
