@@ -43,8 +43,13 @@ pub fn send_calls() {
 // If this fails, it's called again later, by when there may be nothing left to judge.
 fn send(mailer: Mailer, site_url: Href, call: Call) {
   db = database.state()
-  if db.outcome(call.question_id, call.number, Clock.now()) != some(:being_judged) { return }
-  if db.verdicts.has((call.question_id, call.number, call.backer_id)) { return }
+  now = Clock.now()
+  is_needed = questions_for(db, call).any(id => {
+    db.outcome(id, call.number, now) == some(:being_judged)
+      and not db.verdicts.has((id, call.number, call.backer_id))
+  })
+
+  if not is_needed { return }
   backer = database.members().get(call.backer_id) else return
   if backer.disabled { return }
 
@@ -60,10 +65,37 @@ fn send(mailer: Mailer, site_url: Href, call: Call) {
   with mail.Transport = mailer.relay { jobs.require_sent(mail.try_send("", message)) }
 }
 
+// The group that the reply went to. A second reply is always a question's own.
+fn group_for(db: State, call: Call) -> Text? {
+  if call.number == 1 { db.group_of(call.question_id) } else { none }
+}
+
+// The questions that the reply went to, and that this backer backed.
+fn questions_for(db: State, call: Call) -> List<Text> {
+  group_id = group_for(db, call) else return [call.question_id]
+  db.questions_in(group_id).filter(id => db.backings.has((id, call.backer_id)))
+}
+
 fn letter(db: State, site_url: Href, call: Call) -> Text? {
   question = try db.questions.get(call.question_id)
   company = (try db.meetings.get(question.meeting_id)).company
   reply = try db.replies.get((call.question_id, call.number))
+  deadline = in_utc(reply.judging_ends_at)
+  if group_for(db, call) is some(group_id) {
+    backed = questions_for(db, call).filter_map(id => db.questions.get(id)?.text)
+    screen: Href = "{site_url}/meetings/{question.meeting_id}/groups/{group_id}"
+    return """
+      {company} has given one reply to a group of questions, under its heading "{(try db.groups.get(group_id)).heading}". Of those, you backed:
+
+      {backed.map(text => "- {text}").join("\n")}
+
+      Read the reply, and say whether it answered each question that you backed, by {deadline}:
+
+      {screen}
+
+      """
+  }
+
   link: Href = "{site_url}/meetings/{question.meeting_id}/questions/{call.question_id}"
   again = if call.number == 1 { "" } else { " again" }
   """
@@ -71,7 +103,7 @@ fn letter(db: State, site_url: Href, call: Call) -> Text? {
 
     {question.text}
 
-    Read the reply, and say whether it answered the question, by {in_utc(reply.judging_ends_at)}:
+    Read the reply, and say whether it answered the question, by {deadline}:
 
     {link}
 

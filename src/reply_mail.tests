@@ -1,6 +1,7 @@
 import server/scenarios { Checkpoint, checkpoint, kill, last_as_reply, start, wait }
 import ./account { signed_in }
 import ./cast { Cast }
+import ./groups { Story }
 import ./main { play }
 import ./people
 import ./register { holder_named }
@@ -47,5 +48,50 @@ test "mail that's held up goes out after a restart, to those who still have to j
     start([])
     wait(15m)
     expect mailed(since) == ["bo"]
+  })
+}
+
+fn only_mail_to(name: Str, since: Checkpoint) -> Text {
+  sent = since.outgoing_calls("MAIL {name}@example.com")
+  expect sent.size == 1
+  last_as_reply(sent).body
+}
+
+test "a group's reply is mailed once to each backer, with the questions that they backed" {
+  play(() => {
+    Story { cast, pay, group, .. } = Story()
+    since = checkpoint()
+    cast.reply_to_group(group)
+    wait(30s)
+    expect mailed(since) == ["ann", "bo", "cy"]
+    for (name, backed) in [("ann", "- Bonus?"), ("bo", "- Bonus?, - Pay?"), ("cy", "- Pay?")] {
+      body = only_mail_to(name, since)
+      expect body.lines().filter(line => line.starts_with("- ")).join(", ") == backed
+      expect body.contains("its heading \"Executive pay\"") and body.contains("UTC on 2027-03-02")
+      expect body.contains("https://app.example/meetings/{cast.meeting_id}/groups/{group}")
+    }
+
+    cast.judge(pay, yes: [cast.cy], no: [cast.bo])
+    later = checkpoint()
+    cast.reply(pay)
+    wait(30s)
+    expect mailed(later) == ["bo", "cy"]
+    second = only_mail_to("bo", later)
+    expect second.contains(cast.address_of(pay)) and not second.contains("Bonus?")
+  })
+}
+
+test "a group's mail that's held up still goes to a backer who has any question left to judge" {
+  play(() => {
+    Story { cast, bonus, group, .. } = Story()
+    scenarios.set_peer("smtp", :down)
+    cast.reply_to_group(group)
+    cast.judge(bonus, yes: [cast.ann, cast.bo])
+    kill()
+    since = checkpoint()
+    scenarios.set_peer("smtp", :ok)
+    start([])
+    wait(15m)
+    expect mailed(since) == ["bo", "cy"] and only_mail_to("bo", since).contains("Pay?")
   })
 }
