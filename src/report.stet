@@ -55,12 +55,15 @@ pub fn download(user: User, request: Request, now: Now, meeting_id: Str) -> http
 // user may not see the meeting.
 fn spreadsheet(db: State, user: User, now: Moment, meeting_id: Str) -> csv.Writer {
   var sheet = csv.Writer.for_people(',')
-  sheet.write_row(question_headings + reply_headings)
+  sheet.write_row(question_headings + reply_headings + ["Group"])
   for (id, question) in access.questions(db, user, meeting_id) {
     thread = board.thread_of(db, user, now, id, question)
     var endings = thread.replies.map(reply => reply_cells(reply))
     if endings.is_empty() { endings.push(List.filled(reply_headings.size, "")) }
-    for ending in take endings { sheet.write_row(question_cells(thread.card) + ending) }
+    heading = thread.card.group?.heading else ""
+    for ending in take endings {
+      sheet.write_row(question_cells(thread.card) + ending + [heading])
+    }
   }
 
   sheet

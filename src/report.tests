@@ -4,6 +4,7 @@ import server/scenarios { anonymous }
 import ./account { joined }
 import ./board { ask_one_of_each }
 import ./cast { Cast }
+import ./groups { Story }
 import ./main { play }
 
 with scenarios
@@ -54,11 +55,33 @@ test "the spreadsheet has a row for each reply, and is only for those who may se
       else ""
     rows = csv.rows(cast.ann.get(address).body, ',') catch e { panic("{e}") }
     expect rows[1..].map(row => row.join("|")) == [
-      "Why, and when?|ann|Being judged|3|4700|1|Because.|Failed|2|1|300|4400|The figures.",
-      "Why, and when?|ann|Being judged|3|4700|2|In May.|Being judged|0|0|0|0|",
-      "'=1+1|cy|Waiting for a reply|1|300||||||||",
+      "Why, and when?|ann|Being judged|3|4700|1|Because.|Failed|2|1|300|4400|The figures.|",
+      "Why, and when?|ann|Being judged|3|4700|2|In May.|Being judged|0|0|0|0||",
+      "'=1+1|cy|Waiting for a reply|1|300|||||||||",
     ]
     expect joined("mal").get(address).status() == 404 and anonymous().get(address).status() == 401
+  })
+}
+
+test "the report counts a group's questions one by one, and the spreadsheet gives their heading"
+    with test_tabs {
+  play(() => {
+    Story { cast, bonus, pay, group, .. } = Story()
+    cast.reply_to_group(group)
+    cast.judge(bonus, yes: [cast.ann, cast.bo])
+    cast.judge(pay, yes: [cast.cy], no: [cast.bo])
+    tab = cast.sam.open_tab("/meetings/{cast.meeting_id}/report")
+    expect tab.texts(css(".headline")) == ["1 of 3 questions answered"]
+    expect tab.texts(css(".overall .meter p"))
+      == ["By people 3 of 4 75%", "By shares 600 of 800 75%"]
+
+    rows = csv.rows(cast.sam.get("/reports/{cast.meeting_id}").body, ',') catch e { panic("{e}") }
+    expect rows[0].size == 14 and rows[0].last() == "Group"
+    expect rows[1..].map(row => row.join("|")) == [
+      "Bonus?|ann|Answered|2|300|1|Because.|Passed|2|0|300|0||Executive pay",
+      "Debt?|fund|Waiting for a reply|2|4700|||||||||",
+      "Pay?|cy|Sent back|2|500|1|Because.|Failed|1|1|300|200|The figures.|Executive pay",
+    ]
   })
 }
 
