@@ -25,6 +25,7 @@ test "a grouped question's page gives the heading and links to the others, befor
 
     tab.click("See the reply with all of its questions")
     expect tab.title() == "Executive pay"
+    expect tab.texts(css(".sections [aria-current]")) == ["Questions"]
   })
 }
 
@@ -35,6 +36,8 @@ test "a waiting question's page has the group's time, and no reply form until it
     (ann, sam) = (story.cast.ann.open_tab(address), story.cast.sam.open_tab(address))
     expect ann.texts(css(".wait")) == ["A reply may first come on Mar 2, 2027, 3:00 PM"]
     expect not sam.is_visible("Publish reply to Bonus?")
+    expect sam.is_visible("Reply to the group on your list")
+      and not ann.is_visible("Reply to the group on your list")
     ann.click("Take out of the group: Bonus?")
     ann.click("Take it out")
     expect story.outline() == ungrouped and ann.count(css(".companions")) == 0

@@ -78,7 +78,7 @@ view QuestionPicker(candidates: List<Card>) {
     label: "{card.subject.wording.text} ({card.asker})",
   })
 
-  <div>
+  <div class="picker">
     <label for="picker">"Questions"</label>
     <combobox.MultiSelect
       id="picker"

@@ -32,7 +32,8 @@ pub view InMeeting(meeting_id: Text, children: view()) at "/meetings/{meeting_id
 
 // A section is named by the part of the address that follows the meeting's id.
 fn current(section: Str) -> Literal? {
-  if (router.segments().get(2) else "questions") == section { "page" } else { none }
+  part = copy (router.segments().get(2) else "questions")
+  if part == section or (part == "groups" and section == "questions") { "page" } else { none }
 }
 
 view Facts(meeting: ListedMeeting) {

@@ -4,6 +4,7 @@ import icons { Icon }
 import router
 import widgets/dialog
 import ../../share/judging { Status }
+import ../../src/account
 import ../../src/board { Card, Companions, Label }
 import ../../src/meetings { ListedMeeting }
 import ../../src/questions
@@ -66,6 +67,8 @@ table what_comes_next(status: Status) -> Str? {
 }
 
 view InGroup(meeting_id: Text, card: Card, label: Label, companions: Companions) {
+  live me = Server.account.me()
+
   <div class="card about companions">
     <GroupLabel card={card}/>
     <ul aria-label="The other questions in this group">
@@ -79,6 +82,9 @@ view InGroup(meeting_id: Text, card: Card, label: Label, companions: Companions)
           "The company will write one reply to the group, and each question's backers judge it for their own."
         </span>
         <Wait until={companions.waits_until}/>
+        if @me?.duties.has(:reply) == true {
+          <a href="/meetings/{meeting_id}/desk">"Reply to the group on your list"</a>
+        }
       } else {
         <a href="/meetings/{meeting_id}/groups/{label.id}">
           "See the reply with all of its questions"
