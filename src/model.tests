@@ -5,8 +5,9 @@ import calls { Edit, Seen }
 import server/scenarios { Reply, TestClient, wait }
 import ../share/judging { Status, Tally }
 import ../share/weight { Weight }
-import ./board
+import ./board { Desk }
 import ./cast { Cast }
+import ./groups
 import ./main { play }
 import ./meetings { annual_meeting, BackingPeriod, Details }
 import ./questions { Wording }
@@ -30,6 +31,7 @@ table Topic | event: Event | asker: Who {
   pay       | :annual      | 0
   debt      | :annual      | 1
   merger    | :special     | 1
+  fees      | :annual      | 2
 }
 
 // Holdings are corrected to whole hundreds, so that ties are common.
@@ -51,14 +53,24 @@ type Step =
   | reword
   | set_time_to_back(TimeToBack)
 
+// `group_with` adds that question to this one's group, or makes a group of the two.
+type Move = plain(Step) | group_with(Topic) | take_out(by_asker: Bool) | dissolve | reply_to_group
+
 // `final_shares` is the register as it was when judging ended.
 data Round { ends_on: Int, said_yes: Map<Int, Bool> = Map(), final_shares: List<Int>? = none }
-data Asked { backers: List<Int>, rounds: List<Round> = [], first_reply_day: Int = 0 }
+
+data Asked {
+  backers: List<Int>,
+  rounds: List<Round> = [],
+  first_reply_day: Int = 0,
+  was_taken_out: Bool = false,
+}
 
 // 0 shares means that they aren't on that register, as the fund isn't for the special meeting.
 data Model {
   registers: List<List<Int>> = [[100, 200, 300, 4_400], [400, 100, 300, 0]],
   questions: List<Asked> = Topic.all.map(topic => Asked { backers: [topic.asker] }),
+  groups: List<List<Topic>> = [],
   days_to_back: List<Int> = [0, 0],
   days: Int = 0,
 }
@@ -104,6 +116,7 @@ fn Model.end_judging(edit self) {
 // Returns whether the step is allowed. A correction or a setting is for the topic's meeting.
 fn Model.apply(edit self, topic: Topic, step: Step) -> Bool {
   (event, status, shares) = (topic.event, @status(topic), @register(topic.event))
+  is_grouped = not @group(topic).is_empty()
   edit asked = @questions[Int(topic)]
   match step {
     :back(who, is_backed) => {
@@ -113,7 +126,7 @@ fn Model.apply(edit self, topic: Topic, step: Step) -> Bool {
     }
     :reply => {
       if status is not (:waiting | :returned) { return false }
-      if status is :waiting and @days < asked.first_reply_day { return false }
+      if status is :waiting and (is_grouped or @days < asked.first_reply_day) { return false }
       asked.rounds.push(Round { ends_on: @days + event.days_to_judge })
     }
     :judge(who, is_yes) => {
@@ -131,11 +144,56 @@ fn Model.apply(edit self, topic: Topic, step: Step) -> Bool {
       }
 
       asked.first_reply_day = @days + @days_to_back[Int(event)]
+      @leave([topic])
     }
     :set_time_to_back(time) => @days_to_back[Int(event)] = time.days
   }
 
   @end_judging()
+  true
+}
+
+// The questions in this one's group, oldest first, if it has a group.
+fn Model.group(self, topic: Topic) -> List<Topic> {
+  Topic.all.filter(other => @groups.any(group => group.has(topic) and group.has(other)))
+}
+
+fn Model.leave(edit self, leavers: [Topic]) {
+  @groups = @groups.map(group => group.filter(it => not leavers.has(it))).filter(it => it.size >= 2)
+}
+
+fn Model.is_free(self, topic: Topic) -> Bool {
+  @status(topic) is :waiting
+    and @group(topic).is_empty()
+    and not @questions[Int(topic)].was_taken_out
+}
+
+// Returns whether the move is allowed.
+fn Model.make(edit self, topic: Topic, move: Move) -> Bool {
+  group = @group(topic)
+  is_open = not group.is_empty() and @status(topic) is :waiting
+  match move {
+    :plain(step) => return @apply(topic, step)
+    :group_with(other) => {
+      if other == topic or other.event != topic.event or not @is_free(other) { return false }
+      if not is_open and not @is_free(topic) { return false }
+      @leave(group)
+      @groups.push(Topic.all.filter(it => it == topic or it == other or group.has(it)))
+    }
+    _ if not is_open => return false
+    :take_out(by_asker) => {
+      @leave([topic])
+      @questions[Int(topic)].was_taken_out = by_asker
+    }
+    :dissolve => @leave(group)
+    :reply_to_group => {
+      if group.any(it => @days < @questions[Int(it)].first_reply_day) { return false }
+      for member in group {
+        @questions[Int(member)].rounds.push(Round { ends_on: @days + topic.event.days_to_judge })
+      }
+    }
+  }
+
   true
 }
 
@@ -199,6 +257,25 @@ fn Stage.perform(self, topic: Topic, step: Step) -> Bool {
   sent.status() == 200
 }
 
+// Returns whether the server accepted the move.
+fn Stage.make(self, topic: Topic, move: Move) -> Bool {
+  if move is :plain(step) { return @perform(topic, step) }
+  (cast, id) = (@casts[Int(topic.event)], @ids[Int(topic)])
+  group = cast.card(id).group?.id else "none"
+  sent = match move {
+    :group_with(other) if group == "none" =>
+      cast.sam.post_call(Server.groups.make(cast.meeting_id, "Money", [id, @ids[Int(other)]]))
+    :group_with(other) => cast.sam.post_call(Server.groups.add(group, [@ids[Int(other)]]))
+    :take_out(true) => holder(cast, topic.asker).post_call(Server.groups.take_out(group, id))
+    :take_out(false) => cast.sam.post_call(Server.groups.take_out(group, id))
+    :dissolve => cast.sam.post_call(Server.groups.dissolve(cast.lineup(group)))
+    else => cast.sam.post_call(Server.replies.publish_to_group(cast.lineup(group), "Because."))
+  }
+
+  expect sent.status() < 500
+  sent.status() == 200
+}
+
 fn correct(cast: Cast, holder_id: Str, shares: register.Shares) -> Reply {
   holders = cast.ines.send(Server.register.list(cast.meeting_id)).holders
   saved = holders.first_where(it => it.id == holder_id)?.shares else 1
@@ -218,13 +295,35 @@ fn Stage.expect_question(self, model: Model, topic: Topic) {
     == model.rounds(topic).map(round => model.tally(topic, round))
 }
 
+fn Stage.expect_groups(self, model: Model, event: Event, desk: Desk) {
+  cards = desk.threads.map(thread => thread.card).filter(card => card.status is :waiting)
+  waiting = Topic.all.filter(topic => topic.event == event and model.status(topic) is :waiting)
+  expect desk.groups.size == model.groups.count(group => waiting.has(group[0]))
+  for i, topic in waiting {
+    members = model.group(topic)
+    expect cards[i].can_join_group == model.is_free(topic)
+    expect (cards[i].group is none) == members.is_empty()
+    label = cards[i].group else continue
+    expect cards.filter(card => card.group == label).map(card => card.subject.id)
+      == members.map(it => @ids[Int(it)])
+
+    asked = members.map(it => model.questions[Int(it)])
+    backers = [0, 1, 2, 3].filter(who => asked.any(it => it.backers.has(who)))
+    expect desk.groups.get(label.id)?.backing == weigh(backers, model.register(event))
+    expect (desk.groups.get(label.id)?.waits_until is not none)
+      == asked.any(it => model.days < it.first_reply_day)
+  }
+}
+
 fn Stage.expect_meeting(self, model: Model, event: Event) {
   (cast, shares) = (@casts[Int(event)], model.register(event))
   expect cast.sam.send(Server.meetings.one(cast.meeting_id)).register
     == Weight { people: shares.count(it => it > 0), shares: shares.sum() }
 
   topics = Topic.all.filter(topic => topic.event == event)
-  expect cast.sam.send(Server.board.desk(cast.meeting_id)).threads.map(it => it.card.subject.id)
+  desk = cast.sam.send(Server.board.desk(cast.meeting_id))
+  @expect_groups(model, event, desk)
+  expect desk.threads.map(it => it.card.subject.id)
     == topics.filter(it => model.status(it) is (:waiting | :returned)).map(it => @ids[Int(it)])
 
   final = topics.flat_map(topic => {
@@ -245,16 +344,20 @@ fn Stage.expect_meeting(self, model: Model, event: Event) {
 // parts.
 
 // Everything is compared after each step, since a step mustn't touch another question or meeting.
-fn play_story(story: [(Topic, Step)]) {
+fn play_moves(moves: [(Topic, Move)]) {
   play(() => {
     stage = Stage()
     var model = Model {}
-    for (topic, step) in story {
-      expect stage.perform(topic, step) == model.apply(topic, step)
+    for (topic, move) in moves {
+      expect stage.make(topic, move) == model.make(topic, move)
       for other in Topic.all { stage.expect_question(model, other) }
       for event in Event.all { stage.expect_meeting(model, event) }
     }
   })
+}
+
+fn play_story(story: [(Topic, Step)]) {
+  play_moves(story.map(((topic, step)) => (topic, Move.plain(step))))
 }
 
 test "the server agrees with a plain model of one question" (parts: [[Step; 8]; 3]) with scenarios {
@@ -272,7 +375,7 @@ test "the server agrees with a plain model of one question" (parts: [[Step; 8]; 
 // Each question is reworded under a time to back of its own. Every day, the secretary then tries to
 // reply to them all, whatever has been changed meanwhile.
 test "the server agrees with a plain model of the time to back" (
-  times: [TimeToBack; 3],
+  times: [TimeToBack; 4],
   days: [[(Topic, Step); 3]; 4],
 ) with scenarios {
   set_time_limit(5m)
@@ -294,13 +397,13 @@ test "the server agrees with a plain model of the time to back" (
 // reach their open verdicts at that meeting, and none at the other.
 data Turn {
   judge: Who,
-  said_yes: [Bool; 3],
+  said_yes: [Bool; 4],
   at: Topic,
   hundreds: Hundreds,
   then: [(Topic, Step); 8],
 }
 
-test "the server agrees with a plain model of three questions at two meetings" (
+test "the server agrees with a plain model of four questions at two meetings" (
   opening: [(Topic, Step); 6],
   turns: [Turn; 2],
 ) with scenarios {
@@ -331,4 +434,35 @@ test "the server agrees with a plain model of three questions at two meetings" (
     (Topic.merger, Step.reply),
   ])
   play_story(story)
+}
+
+// The questions get backers and times to back. Each day, the secretary tries to group three of
+// them, and then to reply to whatever has become of that group.
+data Day { grouped: [Topic; 2], moves: [(Topic, Move); 5] }
+
+test "the server agrees with a plain model of groups" (
+  time: TimeToBack,
+  reworded: Topic,
+  backings: [(Topic, Who); 4],
+  days: [Day; 3],
+) with scenarios {
+  set_time_limit(5m)
+  var moves: List<(Topic, Move)> = [
+    (:pay, :plain(:set_time_to_back(time))),
+    (reworded, :plain(:reword)),
+  ]
+  for (topic, who) in backings { moves.push((topic, :plain(:back(who, true)))) }
+  moves.push((:pay, :group_with(:fees)))
+  for day in days {
+    for other in day.grouped { moves.push((:pay, :group_with(other))) }
+    moves.extend(day.moves)
+    moves.extend([(Topic.pay, Move.reply_to_group), (Topic.debt, Move.reply_to_group)])
+    for topic in Topic.all {
+      moves.push((topic, :plain(:judge(topic.asker, topic is :pay))))
+    }
+
+    moves.push((:pay, :plain(:let_a_day_pass)))
+  }
+
+  play_moves(moves)
 }
