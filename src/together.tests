@@ -7,6 +7,7 @@ import ../share/judging { Tally }
 import ../share/weight { Weight }
 import ./board
 import ./cast { Cast }
+import ./groups { Story }
 import ./main { play }
 import ./people { invited }
 import ./questions
@@ -205,5 +206,63 @@ test "a deadline that passes while the server is down still ends the judging" {
     expect cast.card(id).status is :answered
     expect cast.card(id).latest?.tally == Tally { yes: Weight { people: 2, shares: 300 } }
     expect cast.judge(id, no: [cast.fund]) fails e and e.message == "Judging of this reply is over."
+  })
+}
+
+// ## Groups
+
+test "of a group's reply and an asker who takes their question out, just one gets in" {
+  play(() => {
+    story = Story()
+    cast = story.cast
+    story.add(story.debt)
+    rivals = [
+      cast.sam.new_call(Server.replies.publish_to_group(cast.lineup(story.group), "Because.")),
+      cast.cy.new_call(Server.groups.take_out(story.group, story.pay)),
+    ]
+
+    simulate(only: [], () => {
+      got_in = tasks.map_index(2, i => rivals[i].send().status() == 200)
+      expect got_in[0] != got_in[1]
+      expect cast.cards().all(card => (card.status is :being_judged) == got_in[0])
+      expect (cast.card(story.pay).group is none) == got_in[1]
+    })
+  })
+}
+
+test "of two secretaries who want one question at once, for a group or a reply, just one gets it" {
+  is_reply = each(false, true)
+  play(() => {
+    (story, (deputy, _)) = (Story(), invited("dep", :secretary))
+    cast = story.cast
+    pair: List<Text> = [cast.ask(cast.bo, "Loans?"), story.debt]
+    rivals = [
+      cast.sam.new_call(Server.groups.add(story.group, [story.debt])),
+      if is_reply {
+        deputy.new_call(Server.replies.publish(Seen.of(cast.card(story.debt).subject), 1, "No."))
+      } else {
+        deputy.new_call(Server.groups.make(cast.meeting_id, "Money", pair))
+      },
+    ]
+
+    simulate(only: [], () => {
+      statuses = tasks.map_index(2, i => rivals[i].send().status())
+      expect statuses.sorted() == [200, 403]
+      expect (cast.card(story.debt).group?.id == story.group) == (statuses[0] == 200)
+    })
+  })
+}
+
+test "a group's reply is on all of its questions or none, even if the server crashes or its disk fails" {
+  play(() => {
+    Story { cast, bonus, pay, group, .. } = Story()
+    (same_call, replying) = (
+      cast.sam.with_header("idempotency-key", "k1"),
+      Server.replies.publish_to_group(cast.lineup(group), "Because."),
+    )
+    _ = simulate(() => same_call.post_call(replying))
+    expect cast.card(bonus).latest == cast.card(pay).latest
+    same_call.send(replying)
+    expect cast.cards().map(card => card.latest?.number else 0) == [1, 0, 1]
   })
 }
