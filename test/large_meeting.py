@@ -1,7 +1,7 @@
 #!/usr/bin/env python3
 """Runs a large meeting on the built server: 200 questions, a shareholder who asks as many as he
-can, and then a register file of the largest size. The totals have to come out right, with no call
-refused for taking too long or too much memory."""
+can, and then a register file of the largest size. The secretary then replies to the largest groups.
+The totals have to come out right, with no call refused for taking too long or too much memory."""
 
 import time
 
@@ -57,6 +57,26 @@ def overfill_register(inspector, meeting_id):
     assert totals == {"people": entered, "shares": entered * 10**12}, totals
 
 
+def reply_in_groups(meeting_id, subjects):
+    """Puts the flood's questions in groups of 20, and gives each the longest reply."""
+    signed_in("admin").call("people/invite", name="Sam", email="sam@example.com", role="secretary")
+    sam = accept_invitation("sam")
+    lineups = []
+    for start in range(0, len(subjects), 20):
+        twenty = subjects[start : start + 20]
+        ids = [subject["id"] for subject in twenty]
+        group_id = sam.call("groups/make", meeting_id=meeting_id, heading="\x01" * 100, question_ids=ids)
+        lineups.append({"id": group_id, "subjects": twenty})
+
+    groups = timed("the secretary's list", lambda: sam.call("board/desk", meeting_id=meeting_id))["groups"]
+    assert [group["backing"] for group in groups.values()] == [{"people": 1, "shares": 1}] * len(lineups)
+    text = "\x01" * 5_000
+    for lineup in lineups:
+        sam.call("replies/publish_to_group", seen=lineup, text=text)
+        threads = sam.call("board/group", meeting_id=meeting_id, id=lineup["id"])["threads"]
+        assert [thread["replies"][0]["text"] for thread in threads] == [text] * 20
+
+
 def run_meeting():
     signed_in("admin").call("people/invite", name="Ines", email="ines@example.com", role="inspector")
     ines = accept_invitation("ines")
@@ -84,6 +104,7 @@ def run_meeting():
     totals = ann.call("meetings/one", id=meeting_id)["register"]
     assert totals == {"people": count + 2, "shares": 10**12 + 1 + count * (count + 1) // 2}, totals
 
+    reply_in_groups(meeting_id, [card["subject"] for card in cards[QUESTIONS:]])
     overfill_register(ines, ines.call("meetings/add", details=details))
 
 
