@@ -28,6 +28,7 @@ view DeskScreen(
   live sent_back = @due.count(thread => thread.card.status is :returned)
   live candidates = @ranked.filter(it => it.card.can_join_group).map(it => it.card)
   var is_grouping = false
+  var adding_to: Text? = none
 
   <title>"Your list"</title>
   if @due.is_empty() {
@@ -50,12 +51,15 @@ view DeskScreen(
       <DeskGroup
         group={group}
         cards={entry.map(thread => thread.card)}
-        candidates={@candidates}
         meeting={@meeting}
+        on.add={@adding_to = id}
       />
     } else {
       <DeskItem thread={entry[0]} meeting={@meeting}/>
     }
+  }
+  if @adding_to is some(id) and @groups.get(id) is some(group) {
+    <AddDialog group={group} candidates={@candidates} on.close={@adding_to = none}/>
   }
   if @is_grouping {
     <NewGroupDialog
@@ -66,15 +70,9 @@ view DeskScreen(
   }
 }
 
-view DeskGroup(
-  group: WaitingGroup,
-  cards: List<Card>,
-  candidates: List<Card>,
-  meeting: ListedMeeting,
-) {
+view DeskGroup(group: WaitingGroup, cards: List<Card>, meeting: ListedMeeting, on.add) {
   live decision = calls.deciding_on(Lineup { id: group.id, subjects: cards.map(it => it.subject) })
   var is_writing = drafts.exists(draft_name(group.id, 1))
-  var is_adding = false
   var is_renaming = false
 
   fn dissolve() {
@@ -87,11 +85,7 @@ view DeskGroup(
   <GroupCard group={group} cards={cards} meeting={meeting}>
     <footer class="stack">
       <div class="row">
-        <button
-          class="small"
-          aria-label="Add questions to {group.heading}"
-          on.click={@is_adding = true}
-        >
+        <button class="small" aria-label="Add questions to {group.heading}" on.click={on.add()}>
           "Add questions"
         </button>
         <button
@@ -118,9 +112,6 @@ view DeskGroup(
       }
     </footer>
   </GroupCard>
-  if @is_adding {
-    <AddDialog group={group} candidates={candidates} on.close={@is_adding = false}/>
-  }
   if @is_renaming {
     <HeadingDialog group={group} on.close={@is_renaming = false}/>
   }
