@@ -274,12 +274,21 @@ pub fn grouping_refusal(db: State, id: Str) -> Str? {
   }
 }
 
-pub fn check_may_be_grouped(db: State, user: User, meeting_id: Str, id: Str) {
-  if question(db, user, id).meeting_id != meeting_id {
-    fail calls.forbidden("That question is for another meeting.")
+pub fn check_may_be_grouped(db: State, user: User, meeting_id: Str, ids: [Text]) {
+  claim succeeds == every id in ids {
+    db.questions.row(id)?.meeting_id == meeting_id
+      and may_see(db, user, meeting_id)
+      and db.replies.row((id, 1)) is none
+      and db.placements.row(id) is none
   }
 
-  if grouping_refusal(db, id) is some(reason) { fail calls.forbidden(reason) }
+  for id in ids {
+    if question(db, user, id).meeting_id != meeting_id {
+      fail calls.forbidden("That question is for another meeting.")
+    }
+
+    if grouping_refusal(db, id) is some(reason) { fail calls.forbidden(reason) }
+  }
 }
 
 // Returns whether it's the user's own question.
@@ -332,10 +341,19 @@ pub fn question_to_reply_to(db: State, user: User, now: Moment, id: Str, number:
   found
 }
 
-// Returns the ids of the group's questions.
-pub fn group_to_reply_to(db: State, user: User, now: Moment, id: Str) -> List<Text> {
+pub fn group_to_reply_to(db: State, user: User, now: Moment, id: Str) -> Group {
+  // The rules would all hold if every reply were refused, so this claims when one is let in.
+  claim succeeds
+    == (user.role == Role.secretary.rank()
+      and db.groups.row(id) is not none
+      and every question_id: Text {
+        if db.is_in_group(question_id, id) {
+          db.replies.row((question_id, 1)) is none and db.waits_until(question_id, now) is none
+        }
+      })
+
   permit(user, :reply)
-  _ = group(db, user, id)
+  found = group(db, user, id)
   if db.group_has_reply(id) { fail calls.forbidden("This reply has already been written.") }
   if db.group_waits_until(id, now) is not none {
     fail calls.forbidden(
@@ -343,7 +361,7 @@ pub fn group_to_reply_to(db: State, user: User, now: Moment, id: Str) -> List<Te
     )
   }
 
-  db.questions_in(id)
+  found
 }
 
 pub fn shares_to_judge_with(db: State, user: User, now: Moment, id: Str, number: Int) -> Shares {

@@ -182,20 +182,43 @@ pub fn State.has_unsigned_replies(self, author_id: Str) -> Bool {
 
 // ## Groups
 
+pub spec fn State.is_in_group(self, question_id: Str, group_id: Str) -> Bool {
+  @placements.row(question_id) is some(:in_group(id)) and id == group_id
+}
+
 pub fn State.group_of(self, question_id: Str) -> Text? {
   if @placements.get(question_id) is some(:in_group(group_id)) { group_id } else { none }
 }
 
 // The ids of a group's questions, oldest first.
 pub fn State.questions_in(self, group_id: Str) -> List<Text> {
+  claim every id: Text { result.has(id) == @is_in_group(id, group_id) }
+
   @placements.all_with_key(it => it.group, group_id).keys()
 }
 
 pub fn State.group_has_reply(self, group_id: Str) -> Bool {
+  claim result == any id: Text {
+    @is_in_group(id, group_id) and @replies.row((id, 1)) is not none
+  }
+
   @questions_in(group_id).any(id => @has_reply(id))
 }
 
 // When a group's reply may first come, or none if it isn't waiting for that time.
 pub fn State.group_waits_until(self, group_id: Str, now: Moment) -> Moment? {
+  // It's the latest time that any of its questions is waiting for.
+  claim every id: Text {
+    if @is_in_group(id, group_id) and @waits_until(id, now) is some(time) {
+      result is some(latest) and time <= latest
+    }
+  }
+
+  claim if result is not none {
+    any id: Text {
+      @is_in_group(id, group_id) and @waits_until(id, now) == result
+    }
+  }
+
   @questions_in(group_id).filter_map(id => @waits_until(id, now)).max()
 }

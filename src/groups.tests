@@ -82,7 +82,7 @@ test "a new group has a heading, and 2 to 20 different questions" {
         and e.message == "A group has 2 to 20 questions."
     }
 
-    expect cast.group("Why", [ids[0], ids[0]]) fails e and e.kind is :forbidden
+    expect cast.group("Why", [ids[0], ids[0]]) fails e and e.message.contains("2 to 20")
     for heading in ["", " ", "é".repeat(101)] {
       body = `{"meeting_id": "M", "heading": "H", "question_ids": ["A", "B"]}`
         .replace(`"M"`, "\"{cast.meeting_id}\"")

@@ -57,7 +57,44 @@ spec fn State.judges_are_backers(self) -> Bool {
   }
 }
 
-pub proof fn new_state_is_valid() { claim State {}.is_valid() }
+// `State.rules` proves that every change keeps this, and `groups_fit_together` tests it at a start.
+pub spec fn State.groups_are_whole(self) -> Bool {
+  @groups_are_of_one_meeting() and @groups_have_one_reply()
+}
+
+spec fn State.groups_are_of_one_meeting(self) -> Bool {
+  every id: Text {
+    if @placements.row(id) is some(:in_group(group_id)) {
+      @groups.row(group_id) is some(group) and @questions.row(id)?.meeting_id == group.meeting_id
+    }
+  }
+}
+
+// A group's questions all have the same first reply, with the same deadline, or none has any.
+spec fn State.groups_have_one_reply(self) -> Bool {
+  every id: Text {
+    every other: Text {
+      if @placements.row(id) is some(:in_group(group_id)) and @is_in_group(other, group_id) {
+        identical(@replies.row((id, 1)), @replies.row((other, 1)))
+      }
+    }
+  }
+}
+
+pub proof fn new_state_is_valid() { claim State {}.is_valid() and State {}.groups_are_whole() }
+
+// A question has someone to judge its first reply, and nobody has yet.
+pub spec fn State.is_unjudged(self, id: Str) -> Bool {
+  @backings.contents().filter((key, _) => key.0 == id).size() >= 1
+    and @verdicts.rows_with(it => it.side, (id, 1, true)).size() == 0
+    and @verdicts.rows_with(it => it.side, (id, 1, false)).size() == 0
+}
+
+pub proof fn unreplied_is_unjudged(db: State, id: Str) {
+  claim if db.is_valid() and db.questions.row(id) is not none and db.replies.row((id, 1)) is none {
+    db.is_unjudged(id)
+  }
+}
 
 // So a question with one backer has none but its asker.
 fn askers_back(before: State, after: State) -> Bool {

@@ -8,7 +8,7 @@ import ./groups { Lineup }
 import ./questions { Subject }
 import ./reply_mail
 import ./roles { Role }
-import ./state { Question, Reply, State, Verdict }
+import ./state { Replies, Reply, State, Verdict }
 
 pub type ReplyText = state.ReplyText
 pub type Finding = state.Finding
@@ -38,7 +38,7 @@ export mutation publish(
   id = seen.value.id
   question = access.question_to_reply_to(db, user, tx.now, id, number)
   seen.check_unchanged(Subject(id, question))
-  db.replies.insert((id, number), new_reply(db, user, tx.now, question, text))
+  db.replies.insert((id, number), new_reply(db, user, tx.now, question.meeting_id, text))
   reply_mail.call_backers(db, edit tx, [id], number)
 }
 
@@ -50,17 +50,59 @@ export mutation publish_to_group(
   seen: Seen<Lineup>,
   text: ReplyText,
 ) {
-  ids = access.group_to_reply_to(db, user, tx.now, seen.value.id)
-  groups.check_lineup(db, user, seen)
-  for id in ids {
-    db.replies.insert((id, 1), new_reply(db, user, tx.now, access.question(db, user, id), text))
+  spec group_id = seen.value.id
+
+  // It goes to every question in the group, and those are just the ones that the secretary read.
+  claim if succeeds {
+    every id: Text {
+      db.is_in_group(id, group_id) == seen.value.subjects.any(subject => subject.id == id)
+        and if db.is_in_group(id, group_id) {
+          db.replies.row((id, 1))?.text == text
+        } else {
+          identical(db.replies.row((id, 1)), (old db).replies.row((id, 1)))
+        }
+    }
   }
 
+  claim if succeeds {
+    every subject in seen.value.subjects {
+      db.questions.row(subject.id) is some(asked)
+        and subject.wording.text == asked.text
+        and subject.wording.background == asked.background
+    }
+  }
+
+  meeting_id = access.group_to_reply_to(db, user, tx.now, seen.value.id).meeting_id
+  groups.check_lineup(db, user, seen)
+  ids = db.questions_in(seen.value.id)
+  if not ids.all(id => db.questions.get(id)?.meeting_id == meeting_id) {
+    panic("a group's questions are its meeting's")  // The older rules' proofs can't assume that.
+  }
+
+  reply = new_reply(db, user, tx.now, meeting_id, text)
+  prove every id in ids {
+    if db.is_valid() { db.is_unjudged(id) }
+  } by {
+    state.unreplied_is_unjudged(db, id)
+  }
+
+  save_as_first(edit db.replies, ids, reply)
   reply_mail.call_backers(db, edit tx, ids, 1)
 }
 
-fn new_reply(db: State, user: User, now: Moment, question: Question, text: ReplyText) -> Reply {
-  period = access.meeting(db, user, question.meeting_id).judging_period
+fn save_as_first(edit replies: Replies, question_ids: [Text], reply: Reply) {
+  claim every key: (Text, Int) {
+    identical(
+      replies.row(key),
+      if key.1 == 1 and question_ids.has(key.0) { some(reply) } else { (old replies).row(key) },
+    )
+  }
+
+  for id in question_ids { replies.insert((id, 1), reply) }
+}
+
+fn new_reply(db: State, user: User, now: Moment, meeting_id: Str, text: ReplyText) -> Reply {
+  period = access.meeting(db, user, meeting_id).judging_period
   Reply {
     text,
     author_id: user.id,
@@ -81,6 +123,7 @@ export mutation judge(
 ) {
   claim succeeds == access.may_judge(old db, user, old tx.now, question_id, number)
   claim if succeeds { access.own_finding(db, user, question_id, number) == finding }
+  claim db.verdicts.differs_only_at((old db).verdicts, (question_id, number, user.id))
 
   shares = access.shares_to_judge_with(db, user, tx.now, question_id, number)
   db.verdicts.put((question_id, number, user.id), Private(user.id, Verdict { finding, shares }))

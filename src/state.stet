@@ -140,6 +140,8 @@ pub ReplyIndexes is store.Indexes<(Text, Int), Reply> {
   }
 }
 
+pub type Replies = store.Table<(Text, Int), Reply, store.InMemory, ReplyIndexes>
+
 pub type Missing = Text
   where not it.is_blank() and it.char_count() <= 1_000,
     "Say what was missing, in up to 1,000 characters."
@@ -205,7 +207,7 @@ pub type State {
   pub backings: Backings = store.Table(),
 
   // By question and number, which is 1 or 2.
-  pub replies: store.Table<(Text, Int), Reply, store.InMemory, ReplyIndexes> = store.Table(),
+  pub replies: Replies = store.Table(),
 
   // By question, the reply's number and shareholder.
   pub verdicts: Verdicts = store.Table(),
@@ -235,12 +237,32 @@ pub fn State.set_name(edit self, id: Str, name: Name?) {
 pub fn State.leave_group(edit self, question_id: Str) {
   group_id = @group_of(question_id) else return
   @placements.remove(question_id)
-  if @questions_in(group_id).size < fewest_in_group { @dissolve(group_id) }
+  if @questions_in(group_id) is [last] {
+    @placements.remove(last)
+    @groups.remove(group_id)
+  }
 }
 
 pub fn State.dissolve(edit self, group_id: Str) {
-  for id in @questions_in(group_id) { @placements.remove(id) }
+  remove_all(edit @placements, @questions_in(group_id))
   @groups.remove(group_id)
+}
+
+fn remove_all(edit placements: Placements, question_ids: List<Text>) {
+  claim every id: Text {
+    if question_ids.has(id) {
+      placements.row(id) is none
+    } else {
+      placements.row(id) == (old placements).row(id)
+    }
+  }
+
+  for id in question_ids { placements.remove(id) }
+}
+
+// Every question, backing, reply and verdict is as it was, and so is every other table.
+pub spec fn State.differs_only_in_groups(self, before: State) -> Bool {
+  identical(self, State { ..before, groups: @groups, placements: @placements })
 }
 
 pub State is store.Tables
@@ -394,16 +416,20 @@ pub State is saved_state.Stored {
     tx.guard_rule("no backing is left without its question", attached)
 
     by_secretary = secretary_keeps_groups(before, after, tx)
-    tx.guard_rule("only the secretary changes a group, unless an asker leaves it", by_secretary)
+    kept_groups =
+      tx.keeps_rule("only the secretary changes a group, unless an asker leaves it", by_secretary)
+    proved require kept_groups
 
     settled = groups_stay_after_reply(before, after)
     tx.guard_rule("no grouping changes once there's a reply", settled)
 
     left = changed_questions_leave_groups(before, after)
-    tx.guard_rule("a question that's reworded or withdrawn leaves its group", left)
+    kept_leaving = tx.keeps_rule("a question that's reworded or withdrawn leaves its group", left)
+    proved require kept_leaving
 
     barred = taken_out_stays_out(before, after, tx)
-    tx.guard_rule("a question that its asker took out of a group stays out", barred)
+    kept_out = tx.keeps_rule("a question that its asker took out of a group stays out", barred)
+    proved require kept_out
 
     // These proofs need the rows to have been valid, as `invariants` shows that they always are.
     if not tx.skips_proof {
@@ -415,11 +441,16 @@ pub State is saved_state.Stored {
       proved require if before.is_valid() { backers_cannot_tip_a_tally(before, after, tx) }
       proved require if before.is_valid() { replies_read_the_same(before, after) }
       proved require if before.is_valid() { backing_is_not_cut_short(before, after, tx) }
+      proved require if before.groups_are_whole() { settled }
+      proved require if before.groups_are_whole() { after.groups_are_whole() }
     }
   }
 
   // This runs after every change too, and a new release runs it on all the rows that it finds.
   fn invariants(before: State, after: State, edit checks: saved_state.Checks) {
+    whole = groups_fit_together(before, after)
+    checks.guard_rule("a group has 2 to 20 questions of its meeting, with one first reply", whole)
+
     by_asker = askers_back(before, after)
     kept_askers = checks.keeps_rule("whoever asks a question backs it", by_asker)
     proved require kept_askers
@@ -439,9 +470,6 @@ pub State is saved_state.Stored {
     by_backer = verdicts_have_a_place(before, after)
     kept_verdicts = checks.keeps_rule("a verdict is a backer's, on a reply that exists", by_backer)
     proved require kept_verdicts
-
-    whole = groups_fit_together(before, after)
-    checks.guard_rule("a group has 2 to 20 questions of its meeting, with one first reply", whole)
 
     // So all the rows are valid, after a start and after each change. The prover calls the first
     // line empty, but doesn't find the proof for a start without it.
