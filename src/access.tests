@@ -68,6 +68,7 @@ test "nobody can tell which of two equal shareholders backed a question, or wrot
     (cast, twin) = (Cast(), joined("twin"))
     cast.ines.send(Server.register.enter(cast.meeting_id, entry("twin", 200)))
     waiting = cast.ask(cast.ann, "How?")
+    _ = cast.group("Plans", [waiting, cast.ask(cast.cy, "When?")])
     replied = cast.ask(cast.ann, "Why?", backers: [cast.bo, twin])
     cast.reply(replied)
     outsiders = [copy cast.ann, copy cast.sam, copy cast.ines]

@@ -142,6 +142,25 @@ test "a reply for questions that have since changed is refused, and its text is 
   })
 }
 
+test "a reply whose form goes while it's being confirmed isn't published, and its text is kept" {
+  title = each("Executive pay", "Debt?")
+  play(() => {
+    story = Story()
+    tab = story.cast.sam.open_tab("/")
+    tab.click("Reply to {title}")
+    tab.type("Your reply to {title}", "It was 4 million.")
+    tab.click("Publish reply to {title}")
+    if title == "Debt?" { story.add(story.debt) } else { story.take_out(story.cast.cy, story.pay) }
+    wait(5s)
+    expect tab.has_text(css("body"), "This page changed before you could answer")
+    expect replies(story) == ["", "", ""] and not tab.is_visible("Your reply has been published.")
+    for _ in 0..2 {
+      expect tab.screen().contains("It was 4 million.")
+      tab.reload()
+    }
+  })
+}
+
 test "a question's own draft outlasts its group, and the group's can be copied or discarded" {
   (is_begun_on_list, is_by_asker) = (each(true, false), each(false, true))
   play(() => {
