@@ -1,6 +1,6 @@
 # Did That Answer It
 
-A question board for a company's annual meeting. An inspector verifies everyone's shares, shareholders ask and back questions, and the company secretary replies once each has had its time to be backed. The backers then judge each reply. It takes more than half of those judging, both by people and by shares, to count a question as answered, and one that fails goes back to the top of the secretary's list for one more reply.
+A question board for a company's annual meeting. An inspector verifies everyone's shares, shareholders ask and back questions, and the company secretary replies once each has had its time to be backed. The backers then judge each reply. It takes more than half of those judging, both by people and by shares, to count a question as answered, and one that fails goes back to the top of the secretary's list for one more reply. The secretary can group similar questions and reply to them once, and each is still judged by its own backers.
 
 NOTES.md has the rules, and any question that's still open.
 
@@ -12,7 +12,7 @@ Open http://127.0.0.1:8081 and sign in. That needs Node 22.15 or later. Until th
 
 1. Under People, invite an inspector and a company secretary.
 2. As the inspector, set up a meeting and enter its shareholders, by hand or from a CSV file. Each is emailed an invitation, unless they've already joined, and can get a new link by themselves if that expires.
-3. Shareholders ask and back, and the secretary replies from their list. A first reply has to wait for the meeting's time to back, so to try that at once, set it to None. Backers get an email when there's a reply to judge.
+3. Shareholders ask and back, and the secretary replies from their list. A first reply has to wait for the meeting's time to back, so to try that at once, set it to None. The secretary can also group similar questions there, and write one reply to the group. Backers get an email when there's a reply to judge.
 4. The Report has the results, and a spreadsheet of them.
 
 ## What's proved
@@ -33,6 +33,10 @@ Open http://127.0.0.1:8081 and sign in. That needs Node 22.15 or later. Until th
 - Give a reply more or less time for judging than its meeting says. Each reply starts open for judging, with no verdicts.
 - Give a verdict for someone else, on a question that one didn't back, or on one's own reply.
 - Add, change or remove a verdict once judging is over.
+- Make a group, add to one or change its heading as anyone but the secretary. Nobody else can take a question out either, except its asker, whose leaving also ends a group of two.
+- Group a question that has a reply or is from another meeting, leave a reworded or withdrawn one in its group, or change a group once it has its reply.
+- Give a group's questions different first replies or deadlines, or give a first reply to some of them and not the rest.
+- Put a question in a group again once its asker has taken it out.
 - Leave a backing, or a verdict on a reply that's still being judged, with any weight but the shares on its meeting's register.
 
 It also shows that:
@@ -41,11 +45,12 @@ It also shows that:
 - **The register gets what the inspector gave.** A new line has the entry's shares, and a corrected one has the number that was typed. Reading a file, and finding the account for an address, are only tested.
 - **A backer can't tip a tally.** Whatever role they've been given since, nobody who backs a question can change another's verdict on it, or give their own any weight but their backing's.
 - **The headcounts are right.** Each shareholder and each backer counts once, and so does each verdict, on its own side and for its own reply alone. Adding up the shares is only tested.
-- **Dodged questions return to the top.** The secretary's list has just the meeting's questions that have no reply, or whose only reply has failed. In each of the three orders, the sorting of that list and of the board loses no question, and puts no other above one that was sent back. Drawing the sorted lists, and the order of the other statuses, are only tested.
-- **What's allowed is accepted.** A first reply is accepted from the secretary from the moment that the time to back has passed, and a second as soon as the first has failed, if the question's wording is the one that they read. While a reply is being judged, a verdict is accepted from every backer who is still a shareholder, apart from the reply's author. Each is written as it was sent. The checks on asking and backing let in everyone who may, but the rest of those two mutations is only tested.
+- **Grouping changes nothing else.** Making, changing or dissolving a group leaves every question, backing, reply and verdict as it was. A group's reply is saved on just the questions that the secretary sent it for, in the words that they read, and each is then judged under the rules above, like any other. A verdict is saved on its own question alone.
+- **Dodged questions return to the top.** The secretary's list has just the meeting's questions that have no reply, or whose only reply has failed. In each of the three orders, the sorting of that list and of the board loses no question, and puts no other above one that was sent back. Within a status it follows the chosen order, in which a waiting group's questions go by the group's figures. Working those out, gathering a group into one entry, drawing the lists and the order of the other statuses are only tested.
+- **What's allowed is accepted.** A first reply to a question that's in no group is accepted from the secretary from the moment that the time to back has passed, and a second as soon as the first has failed, if the question's wording is the one that they read. While a reply is being judged, a verdict is accepted from every backer who is still a shareholder, apart from the reply's author. Each is written as it was sent. An asker who is on the register can take their question out of its group until the reply. The checks on asking, backing and a group's reply let in everyone who may, but that the rest of those mutations then succeeds is only tested, as it is for the secretary's changes to a group.
 - **Percentages don't mislead.** Their rounding gives 0, 50 or 100 only for exactly that, and never crosses half. Drawing them is only tested.
 
-The compiler checks that only six functions in src/access.stet, and the rules, can look inside a saved holding, backing or verdict, apart from the indexes that add up the totals.
+The compiler checks that only seven functions in src/access.stet, and the rules, can look inside a saved holding, backing or verdict, apart from the indexes that add up the totals.
 
 ### Where the proofs stop
 
@@ -57,17 +62,18 @@ The compiler checks that only six functions in src/access.stet, and the rules, c
 
 ## What's only checked or tested
 
-- That nobody but an inspector or an admin sets someone else's name, that no register grows past a quadrillion shares, and that the saved times of an invitation's renewals are ten minutes apart, are checked at every save, and aren't proved. The lengths of texts, and that a "no" says what was missing, are checked as each request is read.
+- That nobody but an inspector or an admin sets someone else's name, that no register grows past a quadrillion shares, that a group has 2 to 20 questions, and that the saved times of an invitation's renewals are ten minutes apart, are checked at every save, and aren't proved. The lengths of texts, and that a "no" says what was missing, are checked as each request is read.
 - The totals of shares are compared with a plain list, after generated edits and on a thousand of the largest holdings.
 - Who gets a fresh invitation, how often it's mailed and how long it lasts are tested, on every kind of invitee.
 - Who may see what is tested, on every route. So is that no reply from the server tells two equal shareholders apart, by their backings, their notes, or which of them said yes.
-- Totals, deadlines, the time to back, corrections, the secretary's list and the report's totals are tested against a plain model of the spec, on three questions at two meetings.
-- The screens, the drafts that a device keeps, the spreadsheet, the import and the mail are tested, as are races, lost replies, crashes and restarts. test/large_meeting.py runs a register of 24,000 on the built server, and a shareholder who tries to flood the board. test/earlier_data.py starts it on an earlier release's data, whose replies have to show the names that they did.
+- Totals, deadlines, the time to back, corrections, groups and their totals, the secretary's list and the report's totals are tested against a plain model of the spec, on four questions at two meetings.
+- The screens, the drafts that a device keeps, the spreadsheet, the import and the mail are tested, as are races, lost replies, crashes and restarts. test/large_meeting.py runs a register of 24,000 on the built server, a shareholder who tries to flood the board, and the largest groups. test/earlier_data.py and test/data_before_groups.py start it on earlier releases' data, which has to show the names and results that it did.
 
 ## What it doesn't promise
 
 - **Asking a question shows your holding,** however many take part. A new question has its asker's name beside the shares that back it, and at first those are theirs alone. The form says so.
 - **It isn't a secret ballot.** No other name is shown beside a backing or a verdict, but the totals are exact and live. Anyone who watches them sees the size of each holding that joins or judges, and can put a name to one that they know, such as an asker's. The verdict form says so. The saved data records who gave each.
+- **A group's totals show how its questions' backers overlap,** with no need to watch. If two questions have 300 and 500 shares and their group has 600, those who back both hold 200, and the headcounts say how many they are. If that's one person, it's their exact holding, which names them to anyone who knows it. If a question has only its asker, the totals show whether that named person backs another in the group. The secretary chooses the groups and can change them at will, so they can put that test to any waiting question that hasn't been taken out.
 - **An inspector can find out more.** They know every holding. Until the meeting starts, they can also correct one and see which totals move, and they're told if someone whom they try to remove has backed a question.
 - **Inspectors and admins are trusted.** An inspector decides who is a shareholder. An admin gives the roles, and can demote or disable anyone, including another admin. Either can change a result that way (NOTES.md).
 - **A draft isn't on the server.** An unpublished reply is only in the browser that it was typed in, where it stays through a sign-out, or until nobody has opened it for six months.
@@ -81,11 +87,12 @@ The compiler checks that only six functions in src/access.stet, and the rules, c
 
 Start with share/judging.stet, which decides a reply. src/state.stet has the data and lists its rules, src/rules.stet and src/invariants.stet test them, and src/access.stet says who may see and do what. The other files in src/ export what the screens in site/src/ call.
 
-The page uses Stet's look, data_table, drafts, uploads, icons, dialog, toasts, tabs and menus. It leaves these:
+The page uses Stet's look, data_table, drafts, uploads, icons, dialog, toasts, tabs, menus, and combobox for picking a group's questions. It leaves these:
 
 - data_table for the board and the secretary's list, whose cards hold prose, meters and forms in a fixed order of status.
 - tabs for a meeting's sections, which are links with addresses of their own.
-- combobox, since the inspector enters new addresses and doesn't pick from a list.
+- sortable, since a group's questions have no order to choose, and may be far apart in a long list.
+- combobox for the register, since the inspector enters new addresses and doesn't pick from a list.
 - diff_view, since a second reply is judged afresh and isn't a revision of the first.
 - tooltips and shortcuts, since the screens explain themselves in words and have few commands.
 
