@@ -4,6 +4,7 @@ import server/request_search
 import server/scenarios { Reply, TestClient, anonymous }
 import server/two_worlds
 import ./account { joined, signed_in }
+import ./board
 import ./cast { Cast }
 import ./groups { Lineup }
 import ./main { play }
@@ -51,6 +52,7 @@ test "only an inspector can tell which of two shareholders has more shares" with
       () => enter_two(cast, 10, 90),
       () => enter_two(cast, 90, 10),
     )
+    read_every_question(outsiders, cast)
     try_importing(outsiders, cast.meeting_id)
   })
 }
@@ -70,7 +72,7 @@ test "nobody can tell which of two equal shareholders backed a question, or wrot
     waiting = cast.ask(cast.ann, "How?")
     _ = cast.group("Plans", [waiting, cast.ask(cast.cy, "When?")])
     replied = cast.ask(cast.ann, "Why?", backers: [cast.bo, twin])
-    cast.reply(replied)
+    cast.reply_to_group(cast.group("Reasons", [replied, cast.ask(cast.cy, "What for?")]))
     outsiders = [copy cast.ann, copy cast.sam, copy cast.ines]
     _ = worlds.secretly_either(
       owner: cast.bo,
@@ -78,6 +80,7 @@ test "nobody can tell which of two equal shareholders backed a question, or wrot
       () => take_part(cast, waiting, replied, cast.bo, twin),
       () => take_part(cast, waiting, replied, twin, cast.bo),
     )
+    read_every_question(outsiders, cast)
     try_importing(outsiders, "none")
   })
 }
@@ -110,6 +113,7 @@ test "nobody can tell which of two equal shareholders said yes, and which said n
       () => disagree_twice(cast, id, cast.bo, twin),
       () => disagree_twice(cast, id, twin, cast.bo),
     )
+    read_every_question(outsiders, cast)
     try_importing(outsiders, "none")
   })
 }
@@ -125,6 +129,16 @@ test "no request breaks a rule or makes the server panic" (seed: request_search.
     with scenarios {
   set_time_limit(5m)
   request_search.run(play, seed, set_up_users)
+}
+
+// There are too many pairs of ids for two_worlds to try them all, so these are the ones that work.
+fn read_every_question(outsiders: [TestClient], cast: Cast) {
+  for card in cast.cards() {
+    for outsider in outsiders {
+      _ = outsider.send(Server.board.thread(cast.meeting_id, card.subject.id))
+      _ = outsider.post_call(Server.board.group(cast.meeting_id, card.group?.id else "none"))
+    }
+  }
 }
 
 // two_worlds can't make up a file, so a scene has its outsiders send one.

@@ -62,8 +62,9 @@ test "a backer judges each question that they backed on one screen, and no other
     expect verdict_forms(ann) == 1 and ann.is_visible(in_form("Bonus?", "fieldset"))
     expect ann.texts(css(".question h3")) == ["Bonus?", "Pay?"]
     expect verdict_forms(cast.fund.open_tab(address)) == 0
-    expect joined("mal").send(Server.board.group(cast.meeting_id, group)) fails e
-      and e.kind is :not_found
+    mal = joined("mal")
+    expect mal.send(Server.board.group(cast.meeting_id, group)) fails e and e.kind is :not_found
+    expect mal.send(Server.board.companions(bonus)) fails e and e.kind is :not_found
 
     tab = cast.bo.open_tab(address)
     expect tab.texts(css(".reply .prose")) == ["It's in the report."] and verdict_forms(tab) == 2
