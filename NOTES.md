@@ -2,7 +2,7 @@
 
 ## Open questions about the spec
 
-There are none.
+- **Should an inspector be able to take off someone who backs a question that already has a reply?** The company can reply before the meeting starts, while the register is still open. The ticket on taking a backer off says that all of their backings go, and doesn't mention replies. But a question's backers don't change after its reply (rule 4), and losing one could end its judging early or turn a final result (rules 5 and 7). Keeping just that backing would break rules 17 and 18. So that removal is refused, and the inspector can only correct their shares. The refusal doesn't name the question, but does tell the inspector that they back one that has a reply. To allow it, the owner has to say what becomes of their verdicts, and of results that are final.
 
 ## Rules that must always hold
 
@@ -18,7 +18,7 @@ Each account has one role.
 
 1. Only an inspector enters, corrects or removes someone's shares, and only before the meeting starts. Nobody changes a register that they are on. Once a meeting has started, its start can't be moved and nobody on its register is renamed there. No meeting is deleted.
 2. Only a shareholder on a meeting's register asks, backs or judges there, and only in their own name. The secretary, inspectors and admins never do.
-3. Nobody's question is reworded or withdrawn by anyone else, or once someone else has backed it or the company has replied. Whoever asks a question backs it, and can't stop.
+3. Nobody's question is reworded or withdrawn by anyone else, or while someone else backs it, or once the company has replied. Whoever asks a question backs it, and can't stop.
 4. No question gets its first reply before its time to back has passed, whatever is changed in the meeting afterward. Backing stays open until that reply comes, and a question's backers don't change after it.
 5. Only the company secretary replies, and a published reply is never changed or removed, and nor is the name on it. Its backers get the meeting's whole time to judge it, unless they all finish sooner.
 6. Only those who backed a question before its first reply may judge, each once for each reply, and only while that reply is being judged. Nobody judges a reply that they wrote.
@@ -32,13 +32,16 @@ Each account has one role.
 14. Grouping never changes a question's words, its backers, who may judge it or how its result is counted. No verdict on one question counts for another.
 15. A group's reply is published on all of its questions or on none, and on none before its time to back has passed.
 16. A question that its asker has taken out of a group is never in one again.
+17. Nobody who is off a meeting's register counts in any of its totals.
+18. Taking someone off a register takes all of their backings at that meeting, or changes nothing. It never touches anyone else's, or theirs at another meeting.
 
 ## Other rules that a user would notice
 
 - Each meeting has its own register. A shareholder is known by their email address, and is shown under the name that the inspector entered for that meeting. Their account takes the name from their first register, and keeps it while they're on any. A reply is shown under the name that its author's account had when it was published. One from before those names were saved keeps the name that it showed at the upgrade.
 - A holding is a whole number from 1 to a trillion, and a register has up to a quadrillion shares in all. Correcting a holding moves its backings, and its verdicts on replies that are still being judged.
 - An inspector who is on a meeting's register is told that another inspector must change it. They can still read it, send its invitations again and keep other registers, and their earlier backings and verdicts still count.
-- Someone who has asked or backed a question can't be taken off the register, and an admin can't withdraw the invitation of anyone who is on one.
+- Someone who has asked a question that's still on the board, or who backs one that has a reply, can't be taken off the register, and the inspector is told which of those it is. An admin can't withdraw the invitation of anyone who is on a register.
+- Anyone else can be taken off, and the confirmation says that any backings go too, in the same words for everyone. They lose sight of that meeting, and get no mail about it. If they're entered again, they start with no backings. A question that's left with only its asker can be reworded or withdrawn again.
 - An invitation lasts a week. "Get a new link" mails a fresh one, which ends the last, to any shareholder who is on a register, hasn't accepted and isn't disabled, even after the meeting has started. It does so at most once in ten minutes, not counting what an inspector or an admin sends, and shows the same words for every address. It renews no other invitation, even that of someone on a register who has been given another role. An invited person who tries to join is pointed to that form.
 - An import is all or nothing, and takes a UTF-8 CSV file of up to 1 MB and some 55,000 lines. It skips someone who is already entered with the same shares, whatever name it has for them, and refuses different shares or an address that comes twice. Shares may have commas between thousands only in a file that's separated by commas, since elsewhere that may be a decimal mark.
 - A meeting's times can only be set to the future.
@@ -66,9 +69,9 @@ Each account has one role.
 - Until then, an asker can take their own question out, for good, even if it's reworded later. A question that's reworded or withdrawn leaves its group too, and a reworded one can be grouped again.
 - The board and the secretary's list show a waiting group as one entry, with its totals and every question in full, oldest first. The totals count each shareholder and their shares once. It ranks among the waiting questions by those totals, or for "Newest" by its newest question.
 - A search or a filter that finds one question of a waiting group shows the whole group. A search looks at the heading too. The counts beside the filters and statuses are of questions.
-- The secretary writes a group's reply on their list, where its draft can still be copied or discarded if the group dissolves. A grouped question takes no first reply by itself, and any draft for it is kept.
+- The secretary writes a group's reply on their list. If the group dissolves, its draft is shown at the top of that list, with words that say that its group is gone, to copy or discard. A grouped question takes no first reply by itself, and any draft for it is kept.
 - A group's reply is refused until every question's time to back has passed, and that's the time that the lists and its questions' pages give. It's also refused, with its text kept, if the questions or their words aren't the ones that the secretary was shown.
 - It becomes each question's first reply, with the same deadline. From then on each is listed by itself, labeled with the heading, and is judged and reported as if the reply were its own. One that fails is sent back alone, and its second reply is its own.
 - A grouped question's page gives the heading, and links to the others.
-- A backer gets one mail for a group's reply, which lists its questions that they backed, and leads to one screen where they judge each.
+- A backer gets one mail for a group's reply, which lists its questions that they backed, and leads to one screen where they judge each, with each form right under its question.
 - The spreadsheet's last column, "Group", has the heading on each row of a grouped question, whether or not the group has its reply.
