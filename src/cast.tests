@@ -8,7 +8,7 @@ import ./groups { Heading, Lineup }
 import ./meetings { BackingPeriod, Details }
 import ./people { invited }
 import ./questions { Wording }
-import ./register { entry, new_meeting }
+import ./register { entry, holder_named, new_meeting }
 import ./replies
 
 pub data Cast {
@@ -35,6 +35,12 @@ pub fn Cast.set_time_to_back(self, backing_period: BackingPeriod) {
   saved = @ines.send(Server.meetings.one(@meeting_id)).details
   change = Edit.of(saved, Details { ..saved, backing_period })
   _ = @ines.send(Server.meetings.update(@meeting_id, change))
+}
+
+// Takes someone off the register, in a call from `who`.
+pub fn Cast.take_off(self, who: TestClient, name: Str) {
+  holder = holder_named(@ines, @meeting_id, name)
+  who.send(Server.register.remove(@meeting_id, holder.id, Seen.of(holder.shares)))
 }
 
 // Returns the new question's id.

@@ -103,14 +103,11 @@ test "a shareholder has up to 200 questions at each meeting, and can still chang
   })
 }
 
-test "a backing follows a corrected holding, and its backer stays on the register" {
+test "a backing follows a corrected holding" {
   play(() => {
     cast = Cast()
     id = cast.ask(cast.ann, "Why?", backers: [cast.bo])
     bo = holder_named(cast.ines, cast.meeting_id, "bo")
-    expect cast.ines.send(
-      Server.register.remove(cast.meeting_id, bo.id, Seen.of(bo.shares))
-    ) fails e and e.message.contains("have to stay on the register")
     _ = cast.ines.send(Server.register.correct(cast.meeting_id, bo.id, Edit.of(bo.shares, 20)))
     expect cast.card(id).backing == Weight { people: 2, shares: 120 }
   })

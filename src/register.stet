@@ -12,7 +12,7 @@ import ./account_mail
 import ./register_file
 import ./reweigh
 import ./roles
-import ./state { database, Holding, most_shares_in_all, State }
+import ./state { Backings, database, Holding, most_shares_in_all, State }
 
 pub type Shares = state.Shares
 
@@ -276,6 +276,7 @@ export mutation correct(
   shares
 }
 
+// Takes someone off the register, along with their backings at that meeting.
 export mutation remove(
   user: User,
   edit db: State,
@@ -286,11 +287,26 @@ export mutation remove(
 ) {
   access.check_may_change_register(db, user, now, meeting_id)
   seen.check_unchanged(access.holding(db, user, meeting_id, holder_id).shares)
-  if not db.backed_by(meeting_id, holder_id).is_empty() {
-    fail calls.invalid(
-      "They've asked or backed a question, so they have to stay on the register. You can still correct their shares."
-    )
+  if db.questions.count_by(it => it.asker, (meeting_id, holder_id)) > 0 {
+    fail must_stay("They've asked a question")
   }
 
+  // Losing a backer could end the judging of a reply early, or turn a result that's final.
+  backed = db.backed_by(meeting_id, holder_id)
+  if backed.any(id => db.has_reply(id)) {
+    fail must_stay("They back a question that the company has replied to")
+  }
+
+  remove_backings(edit db.backings, backed, holder_id)
   db.holdings.remove((meeting_id, holder_id))
+}
+
+fn must_stay(reason: Str) -> calls.CallError {
+  calls.invalid(
+    "{reason}, so they have to stay on the register. You can still correct their shares."
+  )
+}
+
+fn remove_backings(edit backings: Backings, question_ids: [Text], holder_id: Str) {
+  for id in question_ids { backings.remove((id, holder_id)) }
 }

@@ -8,7 +8,7 @@ import ./register { holder_named }
 
 with scenarios
 
-fn mailed(since: Checkpoint) -> List<Str> {
+pub fn mailed(since: Checkpoint) -> List<Str> {
   ["ann", "bo", "cy", "fund", "sam"].filter(name => {
     not since.outgoing_calls("MAIL {name}@example.com").is_empty()
   })

@@ -158,11 +158,22 @@ fn shareholders_back(before: State, after: State, tx: Tx) -> Bool {
   after.backings.all_changes(before.backings, (key, old_backing, new_backing) => {
     (question_id, backer_id) = key
     if old_backing is not none and new_backing is not none { return true }
-    if new_backing is none { return backer_id == tx.user_id }
+    if new_backing is none {
+      return backer_id == tx.user_id or is_taken_off(before, after, question_id, backer_id)
+    }
+
     backer_id == tx.user_id
       and after.questions.get(question_id) is some(question)
       and is_shareholder(before, tx, question.meeting_id)
   })
+}
+
+// Whether this change takes them off the register of the question's meeting. The rules on registers
+// say who may do that.
+fn is_taken_off(before: State, after: State, question_id: Str, holder_id: Str) -> Bool {
+  before.questions.get(question_id) is some(question)
+    and before.holdings.has((question.meeting_id, holder_id))
+    and not after.holdings.has((question.meeting_id, holder_id))
 }
 
 fn backings_keep_their_question(before: State, after: State) -> Bool {

@@ -279,6 +279,42 @@ test "only a shareholder backs a question, in their own name" {
   expect broken_by(outsider, db => back(edit db, "lone", outsider)) == rule
 }
 
+fn take_off(edit db: State, id: Str, backed: [Str]) {
+  db.holdings.remove(("agm", id))
+  for question_id in backed { db.backings.remove((question_id, id)) }
+}
+
+test "a removal takes all of that person's backings at the meeting, and no others" {
+  rule = "only a shareholder backs a question, in their own name"
+  var before = sample_state()
+  for id in ["lone", "popular"] { back(edit before, id, "cy") }
+  before.meetings.put("next", sample_meeting())
+  for id in ["ann", "cy"] { set_shares(edit before, id, 100, meeting_id: "next") }
+  ask(edit before, "later", "ann")
+  _ = before.questions.update("later", it => { it.meeting_id = "next" })
+  back(edit before, "later", "cy")
+
+  expect broken_by("ines", before: before, db => take_off(edit db, "cy", ["lone", "popular"])) == ""
+  expect broken_by("ines", before: before, db => take_off(edit db, "cy", ["lone"]))
+    == "a backing follows a change to the register"
+  expect broken_by("ines", before: before, db => db.backings.remove(("lone", "cy"))) == rule
+  for other in [("popular", "bo"), ("later", "cy")] {
+    expect broken_by("ines", before: before, db => {
+      take_off(edit db, "cy", ["lone", "popular"])
+      db.backings.remove(other)
+    }) == rule
+  }
+}
+
+test "a removal takes no backing from a question that's their own, or that has a reply" {
+  var before = sample_state()
+  ask(edit before, "third", "cy")
+  expect broken_by("ines", before: before, db => take_off(edit db, "cy", ["third"]))
+    == "whoever asks a question backs it"
+  expect broken_by("ines", db => take_off(edit db, "bo", ["popular", "open", "dodged"]))
+    == "a question's backers don't change once it has a reply"
+}
+
 test "no backing is left without its question" {
   expect broken_by("ann", db => db.questions.remove("lone"))
     == "no backing is left without its question"

@@ -114,7 +114,10 @@ view HolderMenu(meeting_id: Text, holder: Holder, may_change: Bool) {
 
   fn remove() {
     question = "Take {holder.name} off the register?"
-    if await dialog.confirm(question, accept: "Take them off", is_destructive: true) {
+
+    // It's the same for everyone, so that it doesn't tell the inspector who has backed a question.
+    detail = "Any backings that they've given at this meeting go too."
+    if await dialog.confirm(question, detail, accept: "Take them off", is_destructive: true) {
       await Server.register.remove(meeting_id, holder.id, @decision.seen)
     }
   }
