@@ -2,7 +2,7 @@
 // to accept the same steps and give the same results. The model shares no code with the server on
 // purpose.
 import calls { Edit, Seen }
-import server/scenarios { Reply, TestClient, wait }
+import server/scenarios { TestClient, wait }
 import ../share/judging { Status, Tally }
 import ../share/weight { Weight }
 import ./board { Desk }
@@ -52,6 +52,8 @@ type Step =
   | let_a_day_pass
   | reword
   | set_time_to_back(TimeToBack)
+  | take_off(Who)
+  | enter(Who, Hundreds)
 
 // `group_with` adds that question to this one's group, or makes a group of the two.
 type Move = plain(Step) | group_with(Topic) | take_out(by_asker: Bool) | dissolve | reply_to_group
@@ -113,7 +115,8 @@ fn Model.end_judging(edit self) {
   }
 }
 
-// Returns whether the step is allowed. A correction or a setting is for the topic's meeting.
+// Returns whether the step is allowed. A setting, or a change to a register, is for the topic's
+// meeting.
 fn Model.apply(edit self, topic: Topic, step: Step) -> Bool {
   (event, status, shares) = (topic.event, @status(topic), @register(topic.event))
   is_grouped = not @group(topic).is_empty()
@@ -147,10 +150,28 @@ fn Model.apply(edit self, topic: Topic, step: Step) -> Bool {
       @leave([topic])
     }
     :set_time_to_back(time) => @days_to_back[Int(event)] = time.days
+    :take_off(who) => {
+      if shares[who] == 0 or @days > event.last_day or @must_stay(event, who) { return false }
+      @registers[Int(event)][who] = 0
+      for other in Topic.all {
+        if other.event == event { @questions[Int(other)].backers.retain(it => it != who) }
+      }
+    }
+    :enter(who, hundreds) => {
+      if shares[who] > 0 or @days > event.last_day { return false }
+      @registers[Int(event)][who] = 100 * hundreds
+    }
   }
 
   @end_judging()
   true
+}
+
+fn Model.must_stay(self, event: Event, who: Who) -> Bool {
+  Topic.all.filter(topic => topic.event == event).any(topic => {
+    asked = @questions[Int(topic)]
+    topic.asker == who or (asked.backers.has(who) and not asked.rounds.is_empty())
+  })
 }
 
 // The questions in this one's group, oldest first, if it has a group.
@@ -237,7 +258,16 @@ fn Stage.perform(self, topic: Topic, step: Step) -> Bool {
     :judge(who, is_yes) => holder(cast, who).post_call(
       Server.replies.judge(id, written, if is_yes { :answered } else { :missing("All.") })
     )
-    :correct(who, hundreds) => correct(cast, @holder_ids[who], 100 * hundreds)
+    :correct(who, hundreds) => {
+      change = Edit.of(listed_shares(cast, @holder_ids[who]), register.Shares(100 * hundreds))
+      cast.ines.post_call(Server.register.correct(cast.meeting_id, @holder_ids[who], change))
+    }
+    :take_off(who) => {
+      shown = Seen.of(listed_shares(cast, @holder_ids[who]))
+      cast.ines.post_call(Server.register.remove(cast.meeting_id, @holder_ids[who], shown))
+    }
+    :enter(who, hundreds) =>
+      cast.ines.post_call(Server.register.enter(cast.meeting_id, entry(names[who], 100 * hundreds)))
     :let_a_day_pass => {
       wait(24h)
       return true
@@ -276,10 +306,10 @@ fn Stage.make(self, topic: Topic, move: Move) -> Bool {
   sent.status() == 200
 }
 
-fn correct(cast: Cast, holder_id: Str, shares: register.Shares) -> Reply {
+// Any number will do for someone who isn't on the register.
+fn listed_shares(cast: Cast, holder_id: Str) -> register.Shares {
   holders = cast.ines.send(Server.register.list(cast.meeting_id)).holders
-  saved = holders.first_where(it => it.id == holder_id)?.shares else 1
-  cast.ines.post_call(Server.register.correct(cast.meeting_id, holder_id, Edit.of(saved, shares)))
+  holders.first_where(it => it.id == holder_id)?.shares else 1
 }
 
 fn Stage.expect_question(self, model: Model, topic: Topic) {
@@ -462,6 +492,39 @@ test "the server agrees with a plain model of groups" (
     }
 
     moves.push((:pay, :plain(:let_a_day_pass)))
+  }
+
+  play_moves(moves)
+}
+
+// Each day, someone backs all that they can, and one question may get a reply. The inspector then
+// tries to take them off both registers, and to enter them again on one.
+data Departure { who: Who, replied: Topic?, moves: [(Topic, Move); 3], returns_to: Topic }
+
+test "the server agrees with a plain model of taking backers off" (
+  grouped: Topic,
+  days: [Departure; 2],
+) with scenarios {
+  set_time_limit(5m)
+  var moves: List<(Topic, Move)> = [(:pay, :group_with(grouped))]
+  for day in days {
+    // The fund is the only one who has asked nothing at the annual meeting.
+    leavers = [day.who, 3]
+    for topic in Topic.all {
+      for who in leavers { moves.push((topic, :plain(:back(who, true)))) }
+    }
+
+    if day.replied is some(topic) {
+      moves.extend([(topic, Move.plain(:reply)), (topic, Move.reply_to_group)])
+    }
+
+    moves.extend(day.moves)
+    for who in leavers {
+      for topic in [Topic.pay, Topic.merger] { moves.push((topic, :plain(:take_off(who)))) }
+      moves.push((day.returns_to, :plain(:enter(who, 2))))
+    }
+
+    moves.extend([(Topic.debt, Move.plain(:reword)), (Topic.pay, Move.plain(:let_a_day_pass))])
   }
 
   play_moves(moves)

@@ -11,6 +11,8 @@ import ./groups { Story }
 import ./main { play }
 import ./people { invited }
 import ./questions
+import ./register { holder_named }
+import ./removal { Backed, totals, with_bo, without_bo }
 import ./replies
 
 with scenarios
@@ -264,5 +266,62 @@ test "a group's reply is on all of its questions or none, even if the server cra
     expect cast.card(bonus).latest == cast.card(pay).latest
     same_call.send(replying)
     expect cast.cards().map(card => card.latest?.number else 0) == [1, 0, 1]
+  })
+}
+
+// ## Taking a backer off the register
+
+test "a backing that's sent as its backer is taken off doesn't stay behind" {
+  play(() => {
+    cast = Backed().cast
+    seen = Seen.of(cast.card(cast.ask(cast.cy, "Pay?")).subject)
+    bo = holder_named(cast.ines, cast.meeting_id, "bo")
+    rivals = [
+      cast.ines.new_call(Server.register.remove(cast.meeting_id, bo.id, Seen.of(bo.shares))),
+      cast.bo.new_call(Server.questions.set_backed(seen, true)),
+    ]
+
+    simulate(only: [], () => {
+      statuses = tasks.map_index(2, i => rivals[i].send().status())
+      expect statuses[0] == 200 and statuses[1] is (200 | 404)
+      expect totals(cast) == without_bo + [(1, 300)]
+    })
+  })
+}
+
+test "a removal that races their question, or a reply to one that they back, is whole or refused" {
+  is_reply = each(false, true)
+  play(() => {
+    Backed { cast, debt, .. } = Backed()
+    bo = holder_named(cast.ines, cast.meeting_id, "bo")
+    rivals = [
+      cast.ines.new_call(Server.register.remove(cast.meeting_id, bo.id, Seen.of(bo.shares))),
+      if is_reply {
+        cast.sam.new_call(Server.replies.publish(Seen.of(cast.card(debt).subject), 1, "No."))
+      } else {
+        cast.bo.new_call(Server.questions.ask(cast.meeting_id, questions.Wording { text: "Pay?" }))
+      },
+    ]
+
+    simulate(only: [], () => {
+      statuses = tasks.map_index(2, i => rivals[i].send().status())
+      expect statuses == [400, 200] or statuses == [200, if is_reply { 200 } else { 404 }]
+      expect totals(cast)[..3] == if statuses[0] == 200 { without_bo } else { with_bo }
+    })
+  })
+}
+
+test "a removal takes every backing or none, even if the server crashes or its disk fails" {
+  play(() => {
+    cast = Backed().cast
+    bo = holder_named(cast.ines, cast.meeting_id, "bo")
+    (same_call, removing) = (
+      cast.ines.with_header("idempotency-key", "k1"),
+      Server.register.remove(cast.meeting_id, bo.id, Seen.of(bo.shares)),
+    )
+    _ = simulate(() => same_call.post_call(removing))
+    expect totals(cast) == with_bo or totals(cast) == without_bo
+    same_call.send(removing)
+    expect totals(cast) == without_bo
   })
 }
