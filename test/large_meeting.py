@@ -1,6 +1,7 @@
 #!/usr/bin/env python3
 """Runs a large meeting on the built server: 200 questions, a shareholder who asks as many as he
-can, and then a register file of the largest size. The secretary then replies to the largest groups.
+can, and then a register file of the largest size. The inspector takes off someone who backs every
+question, and the secretary then replies to the largest groups.
 The totals have to come out right, with no call refused for taking too long or too much memory."""
 
 import time
@@ -57,6 +58,20 @@ def overfill_register(inspector, meeting_id):
     assert totals == {"people": entered, "shares": entered * 10**12}, totals
 
 
+def take_off_backer(inspector, meeting_id, cards, backer, backer_id):
+    """Has a holder of 7 shares back every question, and then takes them off the register."""
+    for card in cards:
+        backer.call("questions/set_backed", seen=card["subject"], is_backed=True)
+
+    def backings():
+        return [card["backing"] for card in inspector.call("board/listing", meeting_id=meeting_id)["cards"]]
+
+    assert backings() == [{"people": 2, "shares": card["backing"]["shares"] + 7} for card in cards]
+    removal = {"meeting_id": meeting_id, "holder_id": backer_id, "seen": 7}
+    timed(f"taking off a backer of {len(cards)}", lambda: inspector.call("register/remove", **removal))
+    assert backings() == [card["backing"] for card in cards]
+
+
 def reply_in_groups(meeting_id, subjects):
     """Puts the flood's questions in groups of 20, and gives each the longest reply."""
     signed_in("admin").call("people/invite", name="Sam", email="sam@example.com", role="secretary")
@@ -93,14 +108,20 @@ def run_meeting():
     ines.call("register/enter", meeting_id=meeting_id, entry=entry)
     flooded = flood(accept_invitation("mal"), meeting_id)
 
+    entry = {"name": "Bo", "email": "bo@example.com", "shares": 7}
+    ines.call("register/enter", meeting_id=meeting_id, entry=entry)
+    bo = accept_invitation("bo")
+
     text, count = largest_register()
     assert timed(f"importing {count}", lambda: ines.import_file(meeting_id, text)) == count
     register = timed("the register", lambda: ines.call("register/list", meeting_id=meeting_id))
-    assert len(register["holders"]) == count + 2
+    assert len(register["holders"]) == count + 3
     cards = timed("the board", lambda: ann.call("board/listing", meeting_id=meeting_id)["cards"])
     assert len(cards) == QUESTIONS + flooded
     report = timed("the report", lambda: ann.call("report/summary", meeting_id=meeting_id))
     assert len(report["cards"]) == len(cards)
+    [bo_id] = [holder["id"] for holder in register["holders"] if holder["name"] == "Bo"]
+    take_off_backer(ines, meeting_id, cards, bo, bo_id)
     totals = ann.call("meetings/one", id=meeting_id)["register"]
     assert totals == {"people": count + 2, "shares": 10**12 + 1 + count * (count + 1) // 2}, totals
 
