@@ -92,6 +92,7 @@ button.backers:hover, button.backers.mine { border-color: var(--primary-text) }
 .notes { display: grid; gap: .5rem; max-height: 20rem; overflow-y: auto; padding: 0; list-style: none }
 .notes li { padding: .1rem .8rem; border-inline-start: 3px solid var(--warning); white-space: pre-wrap; overflow-wrap: anywhere }
 .verdict { grid-column: 1 / -1; max-width: none; padding-top: 1.25rem; border-top: 1px solid var(--border) }
+.stack > .verdict { padding-top: 0; border-top: 0 }
 .verdict legend { font: 600 1.35rem var(--font-heading) }
 .choices { display: flex; flex-wrap: wrap; gap: .75rem; margin-top: .5rem }
 .choices label { flex: 0 1 16rem; padding: .8rem 1rem; border: 1px solid var(--input); border-radius: var(--radius); font-weight: 600; cursor: pointer }

@@ -90,3 +90,22 @@ test "a backer judges each question that they backed on one screen, and no other
     expect tab.texts(css(".reply .prose")) == ["It's in the report.", "4 million."]
   })
 }
+
+test "each form is right under its question, on a wide screen and on a phone" {
+  width = each(1_280, 390)
+  play(() => {
+    Story { cast, pay, group, .. } = Story()
+    cast.reply_to_group(group)
+    cast.judge(pay, no: [cast.cy])
+    tab = cast.bo.open_tab("/meetings/{cast.meeting_id}/groups/{group}")
+    tab.resize(width, 800)
+    (questions, forms) =
+      (tab.bounding_boxes(css(".about")), tab.bounding_boxes(css("form.verdict")))
+    expect questions.size == 2 and forms.size == 2
+    for i, question in questions {
+      expect 0.0 <= forms[i].y - (question.y + question.height) <= 40.0
+    }
+
+    expect not tab.overflows_horizontally(css("main"))
+  })
+}

@@ -6,14 +6,15 @@ import ./question_card { caption }
 import ./verdict_form { MyVerdict }
 import ./words { counted }
 
-// A group's screen shows the words once, above all of its questions.
+// A group's screen shows the words once, above all of its questions, and the verdict takes their
+// place here.
 pub view ReplyCard(card: Card, reply: ShownReply, shows_words: Bool = true) {
   live standing = reply.standing
   live is_final = @standing.outcome is not :being_judged
 
   <article class="card reply" id={if shows_words { "reply-{@standing.number}" }}>
     <div class="stack">
-      if shows_words { <ReplyWords reply={reply}/> }
+      if shows_words { <ReplyWords reply={reply}/> } else { <MyVerdict card={card} reply={reply}/> }
       if not reply.missing.is_empty() {
         <h4 class="caption">"What backers said was missing"</h4>
         <ul class="notes">
@@ -33,7 +34,7 @@ pub view ReplyCard(card: Card, reply: ShownReply, shows_words: Bool = true) {
         "Judged by {@standing.tally.judges().with_commas()} of {counted(card.backing.people, "backer")}"
       </p>
     </aside>
-    if card.stake is not :onlooker { <MyVerdict card={card} reply={reply}/> }
+    if shows_words { <MyVerdict card={card} reply={reply}/> }
   </article>
 }
 

@@ -6,6 +6,7 @@ import ../../src/replies
 pub view MyVerdict(card: Card, reply: ShownReply) {
   var is_changing = false
 
+  if card.stake is :onlooker { return }
   if reply.may_judge and (reply.my_finding is none or @is_changing) {
     <VerdictForm card={card} reply={reply} on.close={@is_changing = false}/>
   } else if reply.my_finding is some(finding) {
