@@ -62,7 +62,9 @@ pub type Groups = Map<Text, WaitingGroup>
 
 // In each of these, the oldest question comes first.
 pub data Board { cards: List<Card>, groups: Groups }
-pub data Desk { threads: List<Thread>, groups: Groups }
+
+// `group_ids` has those with a reply too, so a group that isn't there has dissolved.
+pub data Desk { threads: List<Thread>, groups: Groups, group_ids: List<Text> }
 
 pub data Link { key id: Text, text: Text }
 
@@ -235,7 +237,11 @@ export query desk(user: User, db: State, now: Now, meeting_id: Text) -> Desk {
   owed = asked.filter(((id, _)) => is_owed(db, id, now))
   threads = owed.map(((id, question)) => thread_of(db, user, now, id, question))
   prove every i, row in owed { threads[i].card.subject.id == row.0 }
-  Desk { threads, groups: waiting_groups(db, user, now, meeting_id) }
+  Desk {
+    threads,
+    groups: waiting_groups(db, user, now, meeting_id),
+    group_ids: access.groups(db, user, meeting_id).map(((id, _)) => id),
+  }
 }
 
 fn is_owed(db: State, id: Str, now: Moment) -> Bool {

@@ -4,6 +4,8 @@ import server/scenarios { becomes_true, kill, start, wait }
 import ./board
 import ./groups { as_grouped, Story, ungrouped }
 import ./main { play }
+import ./meetings { annual_meeting }
+import ./removal { Backed }
 
 with scenarios, test_tabs
 
@@ -195,10 +197,104 @@ test "a question's own draft outlasts its group, and the group's can be copied o
       tab.reload()
     }
 
-    expect tab.screen().ends_with("Your reply to Executive pay\nIt was 4 million.\n[Discard]")
-    tab.click(css("main > :not(article) button", text: "Discard"))
+    expect tab.screen()
+      .contains("Your reply to Executive pay\nIt was 4 million.\n[Discard]\n0 sent back")
+    tab.click(css(".stranded button", text: "Discard"))
     tab.reload()
     expect not tab.screen().contains("4 million")
     expect tab.value("Your reply to Bonus?") == "There was no bonus."
+  })
+}
+
+// ## A reply whose group is gone
+
+fn notices(tab: BrowserTab) -> List<Text> { tab.texts(css(".stranded .alert")) }
+
+fn notice_for(heading: Str) -> Text {
+  "Your reply to {heading} is kept below, since its group is gone. You can copy it or discard it."
+}
+
+test "a dissolved group's text is at the top of its own meeting's list, and says why" {
+  play(() => {
+    Backed { cast, bonus, debt } = Backed()
+    group = cast.group("Money", [bonus, debt])
+    tab = cast.sam.open_tab("/")
+    tab.click("Reply to Money")
+    tab.type("Your reply to Money", "It was 4 million.")
+    expect notices(tab).is_empty()
+    cast.fund.send(Server.groups.take_out(group, debt))
+    wait(5s)
+    for _ in 0..2 {
+      expect notices(tab) == [notice_for("Money")]
+      [above, below] = tab.screen().split_text("It was 4 million.").list() else {
+        panic("the text is shown once")
+      }
+
+      expect not above.contains("?") and below.contains("Bonus?") and below.contains("Debt?")
+      tab.reload()
+    }
+
+    tab.visit("/meetings/{cast.ines.send(Server.meetings.add(annual_meeting()))}/desk")
+    expect notices(tab).is_empty() and not tab.screen().contains("4 million")
+    tab.visit("/meetings/{cast.meeting_id}/desk")
+    tab.click("Discard")
+    for _ in 0..2 {
+      expect notices(tab).is_empty() and not tab.screen().contains("4 million")
+      tab.reload()
+    }
+  })
+}
+
+test "no other text that has lost its form is said to have lost its group" {
+  cause = each("its group has a reply", "its question is grouped", "its question is withdrawn")
+  play(() => {
+    story = Story()
+    cast = story.cast
+    loans = cast.ask(cast.bo, "Loans?")
+    title = if cause == "its group has a reply" { "Executive pay" } else { "Loans?" }
+    tab = cast.sam.open_tab("/")
+    tab.click("Reply to {title}")
+    tab.type("Your reply to {title}", "It was 4 million.")
+    match cause {
+      "its group has a reply" => cast.reply_to_group(story.group)
+      "its question is grouped" => story.add(loans)
+      else => cast.withdraw(cast.bo, loans)
+    }
+
+    wait(5s)
+    expect notices(tab).is_empty()
+    expect tab.screen().ends_with("Your reply to {title}\nIt was 4 million.\n[Discard]")
+
+    // It joins a dissolved group's text, but the words are about that one alone.
+    group = cast.group("Money", [story.debt, cast.ask(cast.ann, "Fees?")])
+    wait(5s)
+    tab.click("Reply to Money")
+    tab.type("Your reply to Money", "It's in the report.")
+    cast.dissolve(group)
+    wait(5s)
+    expect notices(tab) == [notice_for("Money")]
+    expect ["It was 4 million.", "It's in the report."].all(
+      it => tab.has_text(css(".stranded"), it)
+    )
+  })
+}
+
+test "a group's draft that an earlier release kept is still in its form" {
+  play(() => {
+    story = Story()
+    tab = begin_reply(story)
+    tab.visit("/meetings")
+    [key] = tab.stored_keys(:unsent) else panic("there's one draft")
+    stored = tab.stored(:unsent, key) else panic("it's listed")
+    expect stored.contains(`"key":"` + "{story.group}/1[]")
+    earlier = stored.replace("/group-reply/{story.group}", "/reply/{story.group}/1")
+    expect earlier != stored
+    tab.store(:unsent, key, earlier)
+    tab.reload()
+    tab.visit("/")
+    expect tab.value("Your reply to Executive pay") == "It was 4 million."
+    publish(tab)
+    expect replies(story) == ["It was 4 million.", "", "It was 4 million."]
+    expect tab.stored_keys(:unsent).is_empty()
   })
 }

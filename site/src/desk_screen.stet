@@ -14,7 +14,7 @@ import ./meeting_layout { InMeeting }
 import ./question_card { Backers, Byline, GroupLabel, StatusBadge }
 import ./ranking { desk_order, entries, entry_id, Order, OrderSelect }
 import ./reply_card { ReplyCard }
-import ./reply_form { draft_name, GroupReplyForm, ReplyForm }
+import ./reply_form { draft_name, group_draft_name, group_draft_prefix, GroupReplyForm, ReplyForm }
 
 view DeskScreen(
   meeting_id: Text,
@@ -27,10 +27,12 @@ view DeskScreen(
   live ranked = desk_order(@due, @groups, @order)
   live sent_back = @due.count(thread => thread.card.status is :returned)
   live candidates = @ranked.filter(it => it.card.can_join_group).map(it => it.card)
+  live stranded = drafts.all.filter(draft => is_stranded(draft, meeting_id, @desk.group_ids))
   var is_grouping = false
   var adding_to: Text? = none
 
   <title>"Your list"</title>
+  if not @stranded.is_empty() { <StrandedDrafts stranded={@stranded}/> }
   if @due.is_empty() {
     <Empty icon={icons.inbox} title="Nothing to reply to">
       "New questions arrive here, and so does any whose reply fails by people or by shares."
@@ -58,6 +60,7 @@ view DeskScreen(
       <DeskItem thread={entry[0]} meeting={@meeting}/>
     }
   }
+  if @stranded.is_empty() { <drafts.UnsavedDrafts/> }
   if @adding_to is some(id) and @groups.get(id) is some(group) {
     <AddDialog group={group} candidates={@candidates} on.close={@adding_to = none}/>
   }
@@ -70,9 +73,29 @@ view DeskScreen(
   }
 }
 
+// Whether it was written on this meeting's list, for a group that has since dissolved.
+fn is_stranded(draft: drafts.Summary, meeting_id: Str, group_ids: [Text]) -> Bool {
+  draft.path == "/meetings/{meeting_id}/desk"
+    and draft.place.strip_prefix(group_draft_prefix) is some(id)
+    and not group_ids.has(id)
+}
+
+// UnsavedDrafts shows every draft here whose form has gone, so the words name the ones they're
+// about.
+view StrandedDrafts(stranded: List<drafts.Summary>) {
+  <div class="card stack stranded">
+    for title in Set.of(stranded.map(draft => draft.unshown.first()?.label else "Your reply")) {
+      <p class="alert warning" role="status">
+        "{title} is kept below, since its group is gone. You can copy it or discard it."
+      </p>
+    }
+    <drafts.UnsavedDrafts/>
+  </div>
+}
+
 view DeskGroup(group: WaitingGroup, cards: List<Card>, meeting: ListedMeeting, on.add) {
   live decision = calls.deciding_on(Lineup { id: group.id, subjects: cards.map(it => it.subject) })
-  var is_writing = drafts.exists(draft_name(group.id, 1))
+  var is_writing = drafts.exists(group_draft_name(group.id))
   var is_renaming = false
 
   fn dissolve() {

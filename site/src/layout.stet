@@ -2,6 +2,7 @@
 import avatar { Avatar }
 import drafts
 import icons { Icon }
+import router
 import widgets/dialog
 import widgets/menus
 import widgets/toasts
@@ -50,7 +51,12 @@ pub view Shell(children: view()) in Layout {
         <AccountMenu me={@me}/>
       </div>
     </header>
-    <main class="flow">children() <drafts.UnsavedDrafts/></main>
+    <main class="flow">
+      children()
+
+      // The secretary's list draws these itself, since they may belong at its top.
+      if router.segments().get(2) != "desk" { <drafts.UnsavedDrafts/> }
+    </main>
   </div>
 }
 

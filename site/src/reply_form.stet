@@ -12,11 +12,20 @@ import ./words { counted }
 // The slash gives the secretary's list and the question's screen the same draft.
 pub fn draft_name(id: Str, number: Int) -> Text { "/reply/{id}/{number}" }
 
+// A group's draft has a name of its own kind, by which it's still known once the group is gone.
+pub const group_draft_prefix = "/group-reply/"
+
+// An earlier release named it as it did a question's, and a device may still have one of those.
+pub fn group_draft_name(id: Str) -> Text {
+  if drafts.exists(draft_name(id, 1)) { draft_name(id, 1) } else { "{group_draft_prefix}{id}" }
+}
+
 pub view ReplyForm(card: Card, number: Int) {
   live decision = calls.deciding_on(card.subject)
 
   <DraftForm
     id={card.subject.id}
+    name={draft_name(card.subject.id, number)}
     number={number}
     title={card.subject.wording.text}
     is_waiting={card.waits_until is not none}
@@ -33,8 +42,11 @@ pub view ReplyForm(card: Card, number: Int) {
 }
 
 pub view GroupReplyForm(group: WaitingGroup, on.publish: ReplyText) {
+  var name = group_draft_name(group.id)
+
   <DraftForm
     id={group.id}
+    name={@name}
     number={1}
     title={group.heading}
     is_waiting={group.waits_until is not none}
@@ -44,9 +56,10 @@ pub view GroupReplyForm(group: WaitingGroup, on.publish: ReplyText) {
   />
 }
 
-// `id` and `title` are a question's, or a group's.
+// `id` and `title` are a question's, or a group's. `name` is the draft's.
 view DraftForm(
   id: Text,
+  name: Text,
   number: Int,
   title: Text,
   is_waiting: Bool,
@@ -54,7 +67,6 @@ view DraftForm(
   judging: Text,
   on.publish: ReplyText,
 ) {
-  live name = draft_name(id, number)
   var draft = Draft<ReplyText>.blank()
 
   // Returns whether it was published.
@@ -78,14 +90,14 @@ view DraftForm(
         <textarea value={edit @draft} aria-label="Your reply to {title}"></textarea>
       </label>
     </div>
-    <drafts.Autosave name={@name}/>
+    <drafts.Autosave name={name}/>
     <div class="row">
       <button class="primary" aria-label="Publish reply to {title}" disabled={is_waiting}>
         "Publish reply"
       </button>
 
       // A draft that was typed earlier comes with a Discard of its own.
-      if drafts.all.any(kept => kept.place == @name and kept.status is :editing) {
+      if drafts.all.any(kept => kept.place == name and kept.status is :editing) {
         <button
           type="button"
           aria-label="Discard reply to {title}"
