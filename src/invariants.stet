@@ -83,6 +83,17 @@ spec fn State.groups_have_one_reply(self) -> Bool {
 
 pub proof fn new_state_is_valid() { claim State {}.is_valid() and State {}.groups_are_whole() }
 
+// Every total is added up from holdings, backings or verdicts, so nobody who is off a meeting's
+// register counts in any of them.
+pub proof fn only_holders_count(db: State, question_id: Str, id: Str) {
+  claim if db.is_valid()
+      and db.questions.row(question_id) is some(question)
+      and db.holdings.row((question.meeting_id, id)) is none {
+    db.backings.row((question_id, id)) is none
+      and every number: Int { db.verdicts.row((question_id, number, id)) is none }
+  }
+}
+
 // A question has someone to judge its first reply, and nobody has yet.
 pub spec fn State.is_unjudged(self, id: Str) -> Bool {
   @backings.contents().filter((key, _) => key.0 == id).size() >= 1

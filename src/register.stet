@@ -12,6 +12,7 @@ import ./account_mail
 import ./register_file
 import ./reweigh
 import ./roles
+import ./roles { Role }
 import ./state { Backings, database, Holding, most_shares_in_all, State }
 
 pub type Shares = state.Shares
@@ -285,6 +286,32 @@ export mutation remove(
   holder_id: Text,
   seen: Seen<Shares>,
 ) {
+  // All of their backings at this meeting go, and no other backing is touched.
+  claim if succeeds {
+    every key: (Text, Text) {
+      if key.1 == holder_id and db.questions.row(key.0)?.meeting_id == meeting_id {
+        db.backings.row(key) is none
+      } else {
+        identical(db.backings.row(key), (old db).backings.row(key))
+      }
+    }
+  }
+
+  // So does their line on this register. Nothing else changes, and nothing at all if it's refused.
+  claim if succeeds { db.holdings.row((meeting_id, holder_id)) is none }
+  claim db.holdings.differs_only_at((old db).holdings, (meeting_id, holder_id))
+  claim identical(db, State { ..old db, holdings: db.holdings, backings: db.backings })
+  claim if fails { identical(db, old db) }
+
+  // The rules would all hold if every removal were refused, so this claims when one is accepted.
+  claim succeeds
+    == (user.role == Role.inspector.rank()
+      and (old db).holdings.row((meeting_id, user.id)) is none
+      and (old db).meetings.row(meeting_id) is some(meeting)
+      and now < meeting.starts_at
+      and saved_shares(old db, meeting_id, holder_id) == seen.value
+      and not is_relied_on(old db, meeting_id, holder_id))
+
   access.check_may_change_register(db, user, now, meeting_id)
   seen.check_unchanged(access.holding(db, user, meeting_id, holder_id).shares)
   if db.questions.count_by(it => it.asker, (meeting_id, holder_id)) > 0 {
@@ -301,6 +328,16 @@ export mutation remove(
   db.holdings.remove((meeting_id, holder_id))
 }
 
+// They asked one of the meeting's questions, or they back one that has a reply.
+spec fn is_relied_on(db: State, meeting_id: Str, holder_id: Str) -> Bool {
+  any id: Text {
+    db.questions.row(id) is some(question)
+      and question.meeting_id == meeting_id
+      and (question.asker_id == holder_id
+        or (db.backings.row((id, holder_id)) is not none and db.replies.row((id, 1)) is not none))
+  }
+}
+
 fn must_stay(reason: Str) -> calls.CallError {
   calls.invalid(
     "{reason}, so they have to stay on the register. You can still correct their shares."
@@ -308,5 +345,13 @@ fn must_stay(reason: Str) -> calls.CallError {
 }
 
 fn remove_backings(edit backings: Backings, question_ids: [Text], holder_id: Str) {
+  claim every key: (Text, Text) {
+    if key.1 == holder_id and question_ids.has(key.0) {
+      backings.row(key) is none
+    } else {
+      identical(backings.row(key), (old backings).row(key))
+    }
+  }
+
   for id in question_ids { backings.remove((id, holder_id)) }
 }

@@ -176,6 +176,19 @@ fn is_taken_off(before: State, after: State, question_id: Str, holder_id: Str) -
     and not after.holdings.has((question.meeting_id, holder_id))
 }
 
+// The harm that a removal could do, said without the register's rules: nobody who can still take
+// part loses a backing by another's hand, and nobody loses their say on a reply.
+spec fn backers_keep_their_say(before: State, after: State, tx: Tx) -> Bool {
+  every key: (Text, Text) {
+    if before.backings.row(key) is not none and after.backings.row(key) is none {
+      before.replies.row((key.0, 1)) is none
+        and (key.1 == tx.user_id
+          or (before.questions.row(key.0) is some(question)
+            and after.holdings.row((question.meeting_id, key.1)) is none))
+    }
+  }
+}
+
 fn backings_keep_their_question(before: State, after: State) -> Bool {
   after.questions.all_changes(before.questions, (id, _, new_question) => {
     new_question is not none or after.backings.count_by(it => it.question, id) == 0

@@ -438,6 +438,7 @@ pub State is saved_state.Stored {
       proved require if before.is_valid() { afresh }
       proved require if before.is_valid() { attached }
       proved require if before.is_valid() { backed_wordings_stay(before, after) }
+      proved require if before.is_valid() { backers_keep_their_say(before, after, tx) }
       proved require if before.is_valid() { backers_cannot_tip_a_tally(before, after, tx) }
       proved require if before.is_valid() { replies_read_the_same(before, after) }
       proved require if before.is_valid() { backing_is_not_cut_short(before, after, tx) }
