@@ -69,7 +69,7 @@ Each account has one role.
 - Until then, an asker can take their own question out, for good, even if it's reworded later. A question that's reworded or withdrawn leaves its group too, and a reworded one can be grouped again.
 - The board and the secretary's list show a waiting group as one entry, with its totals and every question in full, oldest first. The totals count each shareholder and their shares once. It ranks among the waiting questions by those totals, or for "Newest" by its newest question.
 - A search or a filter that finds one question of a waiting group shows the whole group. A search looks at the heading too. The counts beside the filters and statuses are of questions.
-- The secretary writes a group's reply on their list. If the group dissolves, its draft is shown at the top of that list, with words that say that its group is gone, to copy or discard. A grouped question takes no first reply by itself, and any draft for it is kept.
+- The secretary writes a group's reply on their list. If the group dissolves, its draft is shown at the top of that list, with words that say that its group is gone, to copy or discard. Any other draft there that has lost its form is then shown with it, and is otherwise at the bottom, as is a group's from before the release that moved them up. A grouped question takes no first reply by itself, and any draft for it is kept.
 - A group's reply is refused until every question's time to back has passed, and that's the time that the lists and its questions' pages give. It's also refused, with its text kept, if the questions or their words aren't the ones that the secretary was shown.
 - It becomes each question's first reply, with the same deadline. From then on each is listed by itself, labeled with the heading, and is judged and reported as if the reply were its own. One that fails is sent back alone, and its second reply is its own.
 - A grouped question's page gives the heading, and links to the others.

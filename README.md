@@ -11,7 +11,7 @@ NOTES.md has the rules, and any question that's still open.
 Open http://127.0.0.1:8081 and sign in. That needs Node 22.15 or later. Until there's a mail relay, each mail is printed in the terminal, with its link or code.
 
 1. Under People, invite an inspector and a company secretary.
-2. As the inspector, set up a meeting and enter its shareholders, by hand or from a CSV file. Each is emailed an invitation, unless they've already joined, and can get a new link by themselves if that expires.
+2. As the inspector, set up a meeting and enter its shareholders, by hand or from a CSV file. Each is emailed an invitation, unless they've already joined, and can get a new link by themselves if that expires. Until the meeting starts, you can take someone off again, along with their backings, unless they've asked a question or back one that has a reply.
 3. Shareholders ask and back, and the secretary replies from their list. A first reply has to wait for the meeting's time to back, so to try that at once, set it to None. The secretary can also group similar questions there, and write one reply to the group. Backers get an email when there's a reply to judge.
 4. The Report has the results, and a spreadsheet of them.
 
@@ -28,6 +28,8 @@ Open http://127.0.0.1:8081 and sign in. That needs Node 22.15 or later. Until th
 - Give a new or reworded question more or less time to back than its meeting then says, or move that time in any other way.
 - Give a question its first reply before its time to back has passed.
 - Add or remove a backer once the question has a reply.
+- Remove someone else's backing, except in taking them off that meeting's register.
+- Leave a backing or a verdict of anyone who is off its meeting's register.
 - Reply as anyone but the secretary, change or remove a reply, write a second unless the first has failed, or write a third.
 - Publish a reply under any name but its author's, or change the name on one, even on one that an earlier release saved.
 - Give a reply more or less time for judging than its meeting says. Each reply starts open for judging, with no verdicts.
@@ -43,6 +45,7 @@ It also shows that:
 
 - **A result follows the counts.** A question is answered just when judging of its latest reply is over, and more than half of those judging said so by both headcount and shares. So one large holder can't pass a reply over anyone's no, a crowd can't pass one against most of the shares, and silence never passes. Either can fail a reply, though. Waiting never changes a result that's final. A question's card is given that status, its latest tally, and any time that it's waiting for. Listing and drawing the cards are only tested.
 - **The register gets what the inspector gave.** A new line has the entry's shares, and a corrected one has the number that was typed. Reading a file, and finding the account for an address, are only tested.
+- **A removal is all or nothing.** It takes that person's line and all of their backings at that meeting, and changes no other line, backing, question, group, reply or verdict. One that's refused changes nothing. It's accepted just when an inspector may change the register, the shares are the ones that they were shown, and the person has no question there and backs none that has a reply. The words of each refusal, and that no mail goes out, are only tested.
 - **A backer can't tip a tally.** Whatever role they've been given since, nobody who backs a question can change another's verdict on it, or give their own any weight but their backing's.
 - **The headcounts are right.** Each shareholder and each backer counts once, and so does each verdict, on its own side and for its own reply alone. Adding up the shares is only tested.
 - **Grouping changes nothing else.** Making, changing or dissolving a group leaves every question, backing, reply and verdict as it was. A group's reply is saved on just the questions that the secretary sent it for, in the words that they read, and each is then judged under the rules above, like any other. A verdict is saved on its own question alone.
@@ -66,16 +69,16 @@ The compiler checks that only seven functions in src/access.stet, and the rules,
 - The totals of shares are compared with a plain list, after generated edits and on a thousand of the largest holdings.
 - Who gets a fresh invitation, how often it's mailed and how long it lasts are tested, on every kind of invitee.
 - Who may see what is tested, on every route. So is that no reply from the server tells two equal shareholders apart, by their backings, their notes, or which of them said yes.
-- Totals, deadlines, the time to back, corrections, groups and their totals, the secretary's list and the report's totals are tested against a plain model of the spec, on four questions at two meetings.
-- The screens, the drafts that a device keeps, the spreadsheet, the import and the mail are tested, as are races, lost replies, crashes and restarts. test/large_meeting.py runs a register of 24,000 on the built server, a shareholder who tries to flood the board, and the largest groups. test/earlier_data.py and test/data_before_groups.py start it on earlier releases' data, which has to show the names and results that it did.
+- Totals, deadlines, the time to back, corrections, removals, groups and their totals, the secretary's list and the report's totals are tested against a plain model of the spec, on four questions at two meetings.
+- The screens, the drafts that a device keeps, the spreadsheet, the import and the mail are tested, as are races, lost replies, crashes and restarts. test/large_meeting.py runs a register of 24,000 on the built server, a shareholder who tries to flood the board, the removal of one who backs every question, and the largest groups. test/earlier_data.py and test/data_before_groups.py start it on earlier releases' data, which has to show the names and results that it did.
 
 ## What it doesn't promise
 
 - **Asking a question shows your holding,** however many take part. A new question has its asker's name beside the shares that back it, and at first those are theirs alone. The form says so.
 - **It isn't a secret ballot.** No other name is shown beside a backing or a verdict, but the totals are exact and live. Anyone who watches them sees the size of each holding that joins or judges, and can put a name to one that they know, such as an asker's. The verdict form says so. The saved data records who gave each.
 - **A group's totals show how its questions' backers overlap,** with no need to watch. If two questions have 300 and 500 shares and their group has 600, those who back both hold 200, and the headcounts say how many they are. If that's one person, it's their exact holding, which names them to anyone who knows it. If a question has only its asker, the totals show whether that named person backs another in the group. The secretary chooses the groups and can change them at will, so they can put that test to any waiting question that hasn't been taken out.
-- **An inspector can find out more.** They know every holding. Until the meeting starts, they can also correct one and see which totals move, and they're told if someone whom they try to remove has backed a question.
-- **Inspectors and admins are trusted.** An inspector decides who is a shareholder. An admin gives the roles, and can demote or disable anyone, including another admin. Either can change a result that way (NOTES.md).
+- **An inspector can find out more.** They know every holding. Until the meeting starts, they can also correct one, or take its holder off, and see which totals move. They're told if someone whom they try to remove backs a question that has a reply, which names that question if it's the only one.
+- **Inspectors and admins are trusted.** An inspector decides who is a shareholder. An admin gives the roles, and can demote or disable anyone, including another admin. Either can change a result that way (NOTES.md). An inspector can also clear someone's backings by taking them off and entering them again, and that person isn't told.
 - **A draft isn't on the server.** An unpublished reply is only in the browser that it was typed in, where it stays through a sign-out, or until nobody has opened it for six months.
 - **The board is sent whole.** Some 20,000 questions of the largest size, which takes 100 shareholders at their limit, are more than it can load.
 
