@@ -1,0 +1,47 @@
+# Reviews
+
+## 2027-01-09, at f3cc105
+
+I found four bugs, none of them in the removal of a backer, the totals or who may see what.
+
+### What I tried
+
+- **On the built server:** 6,200 random steps at two meetings at a time against a model of my own, with kills and restarts, comparing each refusal, the totals, the statuses and the spreadsheet. 150 races of a removal against a backing, a question and a reply. 31 odd register files, odd addresses, odd text through the mail and the spreadsheet, and a stranger's download.
+- **In Chromium:** 3,000 questions and a register of 23,000, where no screen took over 5 s. Shares typed in English, German and French. Copying a kept text, and a phone's width.
+- **In scenes:** a removal that's stale, late, repeated or refused. A dissolved group's text with two tabs, a closed tab, a new heading, a lost reply and two groups of one name. The group's judging screen, and the three orders of both lists.
+
+### Bugs
+
+**1. A reply that was begun on a question's page drops off the secretary's list when the question is withdrawn.**
+- Input: Ann asks "Fees?". Sam opens the question's page, types a reply, and clicks "Your list", where the form has his text. Ann withdraws the question.
+- Right: his text is at the bottom of the list, to copy or discard, as it is if he begins it there. NOTES.md says that the list and the page have the same draft, that it's kept until it's published or discarded, and that a draft on the list that has lost its form is shown.
+- Seen: the text goes from the list without a word. If he had typed more on the list, a notice quotes it, but that's gone after a reload. The device still has it, at the withdrawn question's address, but neither the list, the board, the report nor Meetings shows it or links there.
+
+**2. Someone who joins with a letter beyond ASCII in their address can never be verified.**
+- Input: join as `josé@example.com` or `x@bücher.example`, with the mailed code. Ines clicks "Verify" beside that address, under "Joined, and waiting to be verified", types 5 shares and clicks "Add to the register".
+- Right: they're put on the register, or else they're told as they join that the address won't do. Their own screen tells them to give the inspector the address that they joined with.
+- Seen: the join succeeds, and Ines is told "This must be an email address, such as ann@example.com." They stay on the waiting list, and can't take part. `a/b@example.com` is refused in the same way.
+
+**3. Copying a dissolved group's text loses its blank lines and indents.**
+- Input: Sam types `Pay rose.\n\nDebt fell:\n   a. Loans\n   b. Bonds` for the group "Money", and Fund takes "Debt?" out. In Chromium, Sam selects the kept text, copies it, and pastes it into his reply to "Debt?".
+- Right: what he typed. Copying is the only way to use that text (the ticket's case 7), a published reply shows its spacing, and it can't be changed afterward.
+- Seen: `Pay rose.\nDebt fell:\na. Loans\nb. Bonds`. The screen shows a gap between the paragraphs, but the copy has none.
+
+**4. A link in a dissolved group's text runs off the screen.**
+- Input: at a width of 390, Sam's text for a group has `https://www.example.com/content/dam/investors/2027/Tern_Line_Annual_Report_and_Accounts_2026.pdf`, and the group dissolves.
+- Right: it wraps, as it did in the form, and as long words do in the cards and the report.
+- Seen: it runs out of its box, and the list is 740 pixels wide until he discards the text.
+
+### For the owner to decide
+
+I saw each of these. They may be meant, but could hurt someone.
+
+- **One early reply keeps a seller on the register.** Once Sam has replied to "Debt?", Bo can't be taken off, though the ticket excepts only askers. Bo then still judges, and his no sent that reply back over Fund's yes. This is the open question in NOTES.md.
+- **Importing a file again undoes a removal.** Ines imports the four, takes Bo off, and imports the same file, as she may when it has grown. Bo is back with 200 shares, and she's only given the number that were added. A holder who is on no other register also reappears under "Joined, and waiting to be verified" as soon as they're taken off, with nothing to say that they were.
+- **Someone who was entered by mistake still gets their invitation,** if it's waiting to be sent when they're taken off. All 20 did, after an import of 3,000.
+- **A large import holds up password resets.** After an import of 23,000, a reset link came behind all of the invitations, which took 62 s with a relay that answers at once. A slower relay would take longer, while a reply's time to judge may be an hour.
+- **An inspector can revive an expired invitation to be an admin.** Ines enters Zed, and an admin makes him an admin before he accepts. After the week is up, her "Send the invitation again" mails a link that signs him in as one. "Get a new link" refuses to renew such an invitation.
+- **An inspector can clear a holder's backings unnoticed,** by taking them off and entering them again. No mail went out. README.md says so.
+- **The board and the secretary's list fail sooner than README.md said.** They loaded with 12,000 questions of the largest size, and got a 507 with 16,000, which takes 80 shareholders. Only their askers can withdraw those.
+- **A group's totals give away a holding.** "Bonus?" with 600 shares and "Debt?" with 4,600 make a group of 5,000, so the one person who backs both holds 200. README.md says so.
+- **Two things that are already settled as trusted can turn a result.** Ann says yes, is made an admin and disables the other two backers, and the question is answered at its deadline. Setting the server's clock back reopens a result that was final.
