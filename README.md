@@ -2,7 +2,7 @@
 
 A question board for a company's annual meeting. An inspector verifies everyone's shares, shareholders ask and back questions, and the company secretary replies once each has had its time to be backed. The backers then judge each reply. It takes more than half of those judging, both by people and by shares, to count a question as answered, and one that fails goes back to the top of the secretary's list for one more reply. The secretary can group similar questions and reply to them once, and each is still judged by its own backers.
 
-NOTES.md has the rules, and any question that's still open.
+NOTES.md has the rules, and any question that's still open. REVIEWS.md has what the reviews have found.
 
 ## Starting it
 
@@ -17,43 +17,49 @@ Open http://127.0.0.1:8081 and sign in. That needs Node 22.15 or later. Until th
 
 ## What's proved
 
-`stet prove` shows that no mutation can do any of these, including one that's added later. Each is also checked at every save.
+`stet prove` shows that every change to the saved data keeps these rules, including a kind of change that's added later. Each is also checked at every save.
 
-- Set up or change a meeting as anyone but an inspector or an admin, move its start once it has started, or delete it.
-- Change who is on a register, their shares or their name there, as anyone but an inspector, as an inspector who is on it, or once its meeting has started. Nor can it rename the account of anyone who is on a register.
-- Ask or back in someone else's name, or as anyone but a shareholder on the register, or ask after questions have closed.
-- Add a question that leaves its asker with more than 200 at that meeting.
-- Leave a question without its asker's backing, or move it to another meeting.
-- Change or withdraw someone else's question, or one that someone else backs or that has a reply.
-- Give a new or reworded question more or less time to back than its meeting then says, or move that time in any other way.
-- Give a question its first reply before its time to back has passed.
-- Add or remove a backer once the question has a reply.
-- Remove someone else's backing, except in taking them off that meeting's register.
-- Leave a backing or a verdict of anyone who is off its meeting's register.
-- Reply as anyone but the secretary, change or remove a reply, write a second unless the first has failed, or write a third.
-- Publish a reply under any name but its author's, or change the name on one, even on one that an earlier release saved.
-- Give a reply more or less time for judging than its meeting says. Each reply starts open for judging, with no verdicts.
-- Give a verdict for someone else, on a question that one didn't back, or on one's own reply.
-- Add, change or remove a verdict once judging is over.
-- Make a group, add to one or change its heading as anyone but the secretary. Nobody else can take a question out either, except its asker, whose leaving also ends a group of two.
-- Group a question that has a reply or is from another meeting, leave a reworded or withdrawn one in its group, or change a group once it has its reply.
-- Give a group's questions different first replies or deadlines, or give a first reply to some of them and not the rest.
-- Put a question in a group again once its asker has taken it out.
-- Leave a backing, or a verdict on a reply that's still being judged, with any weight but the shares on its meeting's register.
+**Meetings and registers**
 
-It also shows that:
+- Only an inspector or an admin sets up or changes a meeting. No meeting is deleted, and its start isn't moved once it has started.
+- Only an inspector who isn't on a register changes who is on it, their shares or their name there, and only before its meeting starts. Nobody's account is renamed while they're on a register.
+- Nobody who is off a meeting's register has a backing or a verdict there.
+- A backing weighs the shares on its meeting's register, and so does a verdict while its reply is being judged.
+
+**Questions and backing**
+
+- Only a shareholder on the register asks or backs, and only in their own name. Nobody asks after questions have closed, or adds a question that would leave them with more than 200 at that meeting.
+- A question always has its asker's backing, and stays at its meeting.
+- Only its asker changes or withdraws a question, and not while someone else backs it or once it has a reply.
+- A new or reworded question gets just the time to back that its meeting then says. Nothing else moves that time, and no first reply comes before it has passed.
+- Nobody removes someone else's backing, except by taking them off that meeting's register. Once a question has a reply, no backer is added or removed.
+
+**Replies and verdicts**
+
+- Only the secretary replies. A question gets a second reply only if its first has failed, and never a third.
+- A reply is published under its author's name. It's never changed or removed, and nor is the name on it, even if an earlier release saved it.
+- Each reply starts open for judging, with no verdicts, and with just the time to judge that its meeting says.
+- Only a question's backers give verdicts on it, each for themselves, and never on their own reply. No verdict is added, changed or removed once judging is over.
+
+**Groups**
+
+- Only the secretary makes a group, adds to it or changes its heading. Only the secretary or its asker takes a question out, which also ends a group of two.
+- A question can't be grouped if it has a reply or is from another meeting, or once its asker has taken it out. One that's reworded or withdrawn leaves its group.
+- A group's questions all get the same first reply, with the same deadline, or none of them gets one. The group never changes after that.
+
+`stet prove` also shows that:
 
 - **A result follows the counts.** A question is answered just when judging of its latest reply is over, and more than half of those judging said so by both headcount and shares. So one large holder can't pass a reply over anyone's no, a crowd can't pass one against most of the shares, and silence never passes. Either can fail a reply, though. Waiting never changes a result that's final. A question's card is given that status, its latest tally, and any time that it's waiting for. Listing and drawing the cards are only tested.
-- **The register gets what the inspector gave.** A new line has the entry's shares, and a corrected one has the number that was typed. Reading a file, and finding the account for an address, are only tested.
-- **A removal is all or nothing.** It takes that person's line and all of their backings at that meeting, and changes no other line, backing, question, group, reply or verdict. One that's refused changes nothing. It's accepted just when an inspector may change the register, the shares are the ones that they were shown, and the person has no question there and backs none that has a reply. The words of each refusal, and that no mail goes out, are only tested.
-- **A backer can't tip a tally.** Whatever role they've been given since, nobody who backs a question can change another's verdict on it, or give their own any weight but their backing's.
-- **The headcounts are right.** Each shareholder and each backer counts once, and so does each verdict, on its own side and for its own reply alone. Adding up the shares is only tested.
-- **Grouping changes nothing else.** Making, changing or dissolving a group leaves every question, backing, reply and verdict as it was. A group's reply is saved on just the questions that the secretary sent it for, in the words that they read, and each is then judged under the rules above, like any other. A verdict is saved on its own question alone.
-- **Dodged questions return to the top.** The secretary's list has just the meeting's questions that have no reply, or whose only reply has failed. In each of the three orders, the sorting of that list and of the board loses no question, and puts no other above one that was sent back. Within a status it follows the chosen order, in which a waiting group's questions go by the group's figures. Working those out, gathering a group into one entry, drawing the lists and the order of the other statuses are only tested.
-- **What's allowed is accepted.** A first reply to a question that's in no group is accepted from the secretary from the moment that the time to back has passed, and a second as soon as the first has failed, if the question's wording is the one that they read. While a reply is being judged, a verdict is accepted from every backer who is still a shareholder, apart from the reply's author. Each is written as it was sent. An asker who is on the register can take their question out of its group until the reply. The checks on asking, backing and a group's reply let in everyone who may, but that the rest of those mutations then succeeds is only tested, as it is for the secretary's changes to a group.
+- **The register gets what the inspector gave.** A new line has the entry's shares, and a corrected one has the number that was typed. Reading a file, choosing which of its lines to skip, and finding the account for an address are only tested.
+- **A removal is all or nothing.** It takes that person's line and all of their backings at that meeting, and changes no other line, backing, question, group, reply or verdict. One that's refused changes nothing. It's accepted just when the inspector may change the register, the holding is still the one that the inspector was shown, and its holder has no question there and backs none that has a reply. The words of each refusal, and that no mail goes out, are only tested.
+- **A backer can't tamper with verdicts.** Whatever role they've been given since, nobody who backs a question can change another's verdict on it, or give their own any weight but their backing's. One who is made an admin can still turn the result, by disabling the others before they judge.
+- **The headcounts are right.** Each shareholder counts once on a register, and each backer once on a question. Each verdict counts once, on its own side and for its own reply alone. Adding up the shares, a group's totals and the report's overall satisfaction are only tested.
+- **Grouping changes nothing else.** Making, changing or dissolving a group leaves every question, backing, reply and verdict as it was. A group's reply is saved on just the questions that the secretary sent it for, and only if those are still worded as the secretary read them. Each is then judged under the rules above, like any other. A verdict is saved on its own question alone.
+- **Dodged questions return to the top.** The secretary's list has just the meeting's questions that have no reply, or whose only reply has failed. Sorting that list or the board loses no question, and puts those that were sent back first. Questions of one status follow the reader's choice of backers, shares or newest, and those in a waiting group go by the group's figures. Working out those figures, gathering a group into one entry, drawing the lists and the order of the other statuses are only tested.
+- **What's allowed is accepted.** A first reply to a question that's in no group is accepted from the secretary from the moment that the time to back has passed, and a second as soon as the first has failed, if the question's wording is the one that they read. While a reply is being judged, a verdict is accepted from every backer who is still a shareholder, apart from the reply's author. Each is written as it was sent. An asker who is on the register can take their question out of its group until the reply. For asking, backing and a group's reply, it's proved that everyone who may is given permission, and only tested that the change is then saved. That the secretary's changes to a group are accepted is only tested.
 - **Percentages don't mislead.** Their rounding gives 0, 50 or 100 only for exactly that, and never crosses half. Drawing them is only tested.
 
-The compiler checks that only seven functions in src/access.stet, and the rules, can look inside a saved holding, backing or verdict, apart from the indexes that add up the totals.
+The compiler checks that only seven functions in src/access.stet, and the rules, can look inside a saved holding, backing or verdict, apart from the indexes that add up the totals. That guards the shares and the notes, but any of the server's code can still find who backed a question, and who said yes or no. That it shows those to nobody is only tested.
 
 ### Where the proofs stop
 
@@ -80,7 +86,7 @@ The compiler checks that only seven functions in src/access.stet, and the rules,
 - **An inspector can find out more.** They know every holding. Until the meeting starts, they can also correct one, or take its holder off, and see which totals move. They're told if someone whom they try to remove backs a question that has a reply, which names that question if it's the only one.
 - **Inspectors and admins are trusted.** An inspector decides who is a shareholder. An admin gives the roles, and can demote or disable anyone, including another admin. Either can change a result that way (NOTES.md). An inspector can also clear someone's backings by taking them off and entering them again, and that person isn't told.
 - **A draft isn't on the server.** An unpublished reply is only in the browser that it was typed in, where it stays through a sign-out, or until nobody has opened it for six months.
-- **The board is sent whole.** Some 20,000 questions of the largest size, which takes 100 shareholders at their limit, are more than it can load.
+- **The board is sent whole.** It loads 12,000 questions of the largest size, but not 16,000, which takes 80 shareholders at their limit. The same goes for the secretary's list.
 
 ## Working on it
 
