@@ -45,3 +45,45 @@ I saw each of these. They may be meant, but could hurt someone.
 - **The board and the secretary's list fail sooner than README.md said.** They loaded with 12,000 questions of the largest size, and got a 507 with 16,000, which takes 80 shareholders. Only their askers can withdraw those.
 - **A group's totals give away a holding.** "Bonus?" with 600 shares and "Debt?" with 4,600 make a group of 5,000, so the one person who backs both holds 200. README.md says so.
 - **Two things that are already settled as trusted can turn a result.** Ann says yes, is made an admin and disables the other two backers, and the question is answered at its deadline. Setting the server's clock back reopens a result that was final.
+
+## 2027-01-09, a second review, at 19c3597
+
+I looked where the review above didn't, and found two small bugs, both in how a long name is drawn. I found no wrong total or result, and no lost data. The code hasn't changed since that review, so its four bugs are still open.
+
+### What I tried
+
+All of it was on the built server, with Chromium and a mail relay of my own.
+
+- **Many backers:** 3,000 accounts backing 20 questions, alone and as one group, with 60,000 notes, and overall shares beyond 2^53. Two imports of 67,000 lines, and a restart.
+- **Mail:** a relay that puts off, refuses or hangs on one address, runs out of quota, or is down across a kill. Only hanging on twelve mails at once held up other people's, for over 100 s.
+- **Typing:** a reply while the list reorders, and while its question is reworded, its group changes or another secretary replies. Several notes on a group's screen through reloads, a note at its limit, a double click, and two people on one device.
+- **Accounts and meetings:** joining, disabling an invitee, a change of role under an open tab, and restarts with other values of ADMIN_EMAIL. Times in a skipped or repeated hour, in other zones and in the year 9999. Odd addresses of screens.
+- **The data:** a log that was cut short, and a second server on the same folder. Both were refused.
+
+### Bugs
+
+**1. A long word in an asker's name makes everyone's board wider than a phone.**
+- Input: Ines enters a holder under the name `investor.relations@greatermanchesterpensionfund.example.com`, and they ask a question. Ann opens the board, or that question, at a width of 390.
+- Right: the name wraps, as a long word in a question or a heading does. A name may be any 100 characters.
+- Seen: "Asked by …" runs out of its card. The board is 504 pixels wide and the question's page 508, so both scroll sideways.
+
+**2. A holder with a long name gets a broken header on a tablet.**
+- Input: Ines enters `State Street Nominees Limited as custodian for the Greater Manchester Pension Fund`, which has 82 characters. They open the board at a width of 820.
+- Right: the header fits, as it does at 768 and at 1,024, with the name shortened or wrapped.
+- Seen: the name runs off the screen, and the page is 919 pixels wide. "Did That Answer It" is squeezed into four lines, which spill out of the header, with the first cut off. A name of 99 characters also overflows at 1,024, and one of 60 fits.
+
+### For the owner to decide
+
+I saw each of these. They may be meant, but could hurt someone.
+
+- **A kept reply can be published under a question that has changed its meaning.** Sam types "Yes." for "Will the dividend be paid?" and closes the tab. Ann rewords it to "Will the dividend be cut?". When he's back, "Yes." is in the form under the new words, with nothing to say that they've changed, and it's published for good. Had his tab stayed open, he'd have been stopped and told.
+- **Nobody can remove an abusive question.** The secretary, the inspector and an admin are all refused. Disabling its asker leaves it on the board and in the spreadsheet, and once someone backs it, not even its asker can withdraw it. NOTES.md says so.
+- **A note can be traced to its writer, though the form says that it's read "without your name".** Bo asks a question, which shows that he holds 200 shares. On another, he's the only one to say no, so his note stands beside a tally that leaves just 200 shares against. An inspector needs no such luck: correcting Cy from 300 shares to 301 showed which side Cy was on. README.md says so, and the form warns about the verdict.
+- **An asker's name can't be corrected.** "Jhon Smith" asks a question, and so can't be taken off and entered again. The register has no way to edit a name, and importing "John Smith" adds nobody and changes nothing.
+- **The spreadsheet puts all of a reply's notes in one cell.** 3,000 notes of one sentence made a cell of 292,889 characters. Excel's cells hold 32,767, which is some 340 such notes, though I had no Excel to try it in. One note of two lines also looks like two notes, and each `- item` line of a reply becomes `'- item`.
+- **Being entered for a second meeting ends a first invitation.** Zed gets two mails with the same words, neither of which names a company or a meeting. The first says that its link lasts a week, but it's already refused as "used or expired". The second works.
+- **An inspector isn't told that an invitation was refused.** The relay answered "no such user" for a mistyped address, and the mail was given up. The register still says "Invited", as it does for everyone who is just slow, and the address can't be changed once the meeting starts.
+- **An admin who invites a holder again can make them an inspector by mistake.** The form under People starts at "Inspector". Given the address of someone on a register who hasn't accepted, it changes their role, and says only that the invitation is on its way.
+- **"Take John Smith off the register?" doesn't say which one,** when two holders have that name. The right row went, but a slip would cost the other their backings.
+- **A backer who has been given another role is still mailed a call to judge.** The page then has no form and doesn't say why, and judging can't end early, since it waits for them.
+- **Screens with very many notes are slow,** since each has them all. With 60,000 notes of 100 characters, a group's screen and the secretary's list took 4 to 5 s. At 1,000 characters they were 60 MB and took 14 s, and each key in a reply took a quarter of a second.
