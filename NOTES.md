@@ -1,9 +1,5 @@
 # Notes
 
-## Open questions about the spec
-
-- **Should an inspector be able to take off someone who backs a question that already has a reply?** The company can reply before the meeting starts, while the register is still open. The ticket on taking a backer off says that all of their backings go, and doesn't mention replies. But a question's backers don't change after its reply (rule 4), and losing one could end its judging early or turn a final result (rules 5 and 7). Keeping just that backing would break rules 17 and 18. So that removal is refused, and the inspector can only correct their shares. The refusal doesn't name the question, but does tell the inspector that they back one that has a reply. To allow it, the owner has to say what becomes of their verdicts, and of results that are final.
-
 ## Rules that must always hold
 
 Each account has one role.
