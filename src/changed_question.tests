@@ -140,3 +140,133 @@ test "a reply that an earlier release kept is in its form, with no warning" {
     expect not publish(tab, cut) and replies_to(cast, id) == ["Yes."]
   })
 }
+
+// ## Any run of events
+
+table Version | text: Str       | background: Str {
+  first       | "Paid?"         | ""
+  reworded    | "Cut?"          | ""
+  explained   | "Paid?"         | " In May?"
+  run_on      | "Paid? In May?" | ""
+}
+
+type Place = list | page | report
+type Event = write | erase | discard | reword(Version) | back | go(Place) | reopen
+
+// What Sam has to be told, worked out from the events alone.
+type Expected {
+  version: Version = :first,
+  begun_for: Version? = none,
+  has_been_warned: Bool = false,
+}
+
+fn Expected.follow(edit self, event: Event, has_form: Bool) {
+  match event {
+    :reword(version) => @version = version
+    :write if has_form => @begun_for = @begun_for else @version
+    :erase if has_form and not @has_been_warned => @begun_for = none
+    :discard if has_form => self = Expected { version: @version }
+    else => {}
+  }
+
+  if has_form and @begun_for is some(version) and version != @version { @has_been_warned = true }
+}
+
+// Ann's question is by itself, or under "Money" with two others.
+data Sitting { cast: Cast, id: Text, group: Text?, tab: BrowserTab, place: Place = :list }
+
+fn Sitting.new(is_grouped: Bool) -> Sitting {
+  cast = Cast()
+  id = cast.ask(cast.ann, Version.first.text)
+  group: Text? = if is_grouped {
+    cast.group("Money", [id, cast.ask(cast.fund, "Debt?"), cast.ask(cast.cy, "Pay?")])
+  } else {
+    none
+  }
+
+  sitting = Sitting { cast, id, group, tab: cast.sam.open_tab("/") }
+  sitting.open_form()
+  sitting
+}
+
+fn Sitting.has_form(self) -> Bool { @place is :list or (@place is :page and @group is none) }
+
+fn Sitting.title(self) -> Text {
+  if @group is none { @cast.card(@id).subject.wording.text } else { "Money" }
+}
+
+fn Sitting.address(self) -> Text {
+  match @place {
+    :list => "/meetings/{@cast.meeting_id}/desk"
+    :page => @cast.address_of(@id)
+    :report => "/meetings/{@cast.meeting_id}/report"
+  }
+}
+
+fn Sitting.open_form(self) {
+  if @tab.is_visible("Reply to {@title()}") { @tab.click("Reply to {@title()}") }
+}
+
+fn Sitting.play(edit self, event: Event) {
+  discard = css(".reply-form button", text: "Discard")
+  match event {
+    :write if @has_form() => @tab.type(css("textarea"), "Yes.")
+    :erase if @has_form() => @tab.type(css("textarea"), "")
+    :discard if @tab.is_visible(discard) => {
+      @tab.click(discard)
+      if @tab.is_visible("Discard it") { @tab.click("Discard it") }
+    }
+    :reword(version) => {
+      @cast.reword(@cast.ann, @id, Wording { text: version.text, background: version.background })
+      if @group is some(group) and @cast.card(@id).group is none {
+        @cast.sam.send(Server.groups.add(group, [@id]))
+      }
+    }
+    :back => for is_backed in [true, false] { @cast.back(@cast.bo, @id, is_backed) }
+    :go(place) => {
+      @place = place
+      @tab.visit(@address())
+    }
+    :reopen => {
+      @tab.close()
+      @tab = @cast.sam.open_tab(@address())
+    }
+    else => {}
+  }
+
+  wait(5s)
+  @open_form()
+}
+
+fn check_warnings(is_grouped: Bool, events: [Event]) {
+  play(() => {
+    var sitting = Sitting(is_grouped), expected = Expected {}
+    for event in [Event.write][..] + events + [Event.go(:list), :write] {
+      sitting.play(event)
+      expected.follow(event, sitting.has_form())
+      if sitting.has_form() { expect is_warned(sitting.tab) == expected.has_been_warned }
+    }
+
+    expect publish(sitting.tab, sitting.title()) == expected.has_been_warned
+  })
+}
+
+test "whatever happens, he's warned from when he sees other words until he publishes or discards" (
+  is_grouped: Bool,
+  events: [Event; 8],
+) {
+  set_time_limit(5m)
+  check_warnings(is_grouped, events)
+}
+
+test "neither emptying the field nor the old words' return ends a warning" {
+  check_warnings(
+    each(false, true),
+    each(
+      [Event.reword(:reworded), :erase, :reopen, :write],
+      [Event.reword(:reworded), :erase, :discard, :write],
+      [Event.reword(:reworded), :reword(:first), :reopen, :back],
+      [Event.erase, :reword(:reworded), :write, :reopen],
+    ),
+  )
+}
