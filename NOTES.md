@@ -30,6 +30,7 @@ Each account has one role.
 16. A question that its asker has taken out of a group is never in one again.
 17. Nobody who is off a meeting's register counts in any of its totals.
 18. Taking someone off a register takes all of their backings at that meeting, or changes nothing. It never touches anyone else's, or theirs at another meeting.
+19. The secretary is warned before publishing a reply whose question has changed since it was begun.
 
 ## Other rules that a user would notice
 
@@ -49,6 +50,8 @@ Each account has one role.
 - A first reply is refused until that long after the question was posted or last reworded, and accepted from that moment on. An asker may go on putting the reply off by rewording, for as long as they may reword. Saving the same words again isn't a rewording. Changing the setting affects only questions that are posted or reworded afterward, so a rewording under a lower setting can end a wait sooner. A second reply never waits.
 - While a question waits, the board, its page and the secretary's list say when a reply may first come, and it keeps its usual place in each list. The secretary can write meanwhile, and publishing becomes available without a reload.
 - A reply that's being written is kept on the device as a question is, until it's published or discarded. The secretary's list and the question's page have the same draft.
+- Its form and its confirmation warn if the question's words or background, or a group's questions or their words, aren't those that it was begun for. It can still be published. A new heading or a change in backing gives no warning, and nor does a change that was undone while the form wasn't open.
+- The warning stays until the reply is published or discarded, even if its field is emptied or the old words come back, and covers any other reply to that question that's begun in another tab meanwhile. A reply from before the release that added the warning counts as begun when it's next edited.
 - The time to judge is 1 hour, 1 day, 3 days or 1 week. Changing it affects only later replies.
 - Judging ends at its deadline, or when every backer has judged. A reply that nobody judges fails.
 - A backer may change their verdict until judging ends. The tally and what was missing are shown as they come in, to everyone who can see the meeting. A screen shows identical notes on one question's reply once, with their count. The spreadsheet has every note.

@@ -105,7 +105,7 @@ button.backers:hover, button.backers.mine { border-color: var(--primary-text) }
 .desk .reply { margin: 0; padding: 1rem 0 0; border-width: 1px 0 0; border-radius: 0; box-shadow: none }
 .desk .reply h3 { font: 700 1rem var(--font-sans) }
 .desk .reply .meters { width: auto }
-.stranded .alert { max-width: none; margin: 0; overflow-wrap: anywhere }
+.stranded .alert, .reply-form > .alert { max-width: none; margin: 0; overflow-wrap: anywhere }
 .reply-form { max-width: none; gap: .75rem }
 .reply-form textarea { min-height: 7rem }
 

@@ -1,6 +1,7 @@
 // A kept reply whose question has changed since it was begun.
 import test_tabs { BrowserTab, css }
 import server/scenarios { wait }
+import ./account { sign_in_by_form }
 import ./board
 import ./cast { Cast }
 import ./groups { Story }
@@ -43,6 +44,9 @@ test "a reply that was kept through a rewording has a warning, until it's publis
     leave_reply(cast, paid, "Yes.")
     cast.reword(cast.ann, id, Wording { text: cut })
     tab = cast.sam.open_tab("/meetings")
+    tab.click("Your account")
+    tab.click("Sign out")
+    sign_in_by_form(tab, "sam", "a-password")
     for address in [cast.address_of(id), "/"] {
       tab.visit(address)
       expect tab.value("Your reply to {cut}") == "Yes." and is_warned(tab)
@@ -122,6 +126,24 @@ test "the warning follows a reply that's continued in another tab" {
   })
 }
 
+test "the old words on a screen that's behind don't leave a warning on a reply to the new ones" {
+  play(() => {
+    cast = Cast()
+    id = cast.ask(cast.ann, paid)
+    (hidden, tab) = (cast.sam.open_tab(cast.address_of(id)), cast.sam.open_tab("/"))
+    hidden.hide()
+    tab.click("Questions")
+    wait(5m)
+    cast.reword(cast.ann, id, Wording { text: cut })
+    wait(5s)
+    tab.click(cut)
+    tab.type("Your reply to {cut}", "No.")
+    for _ in 0..2 { tab.back() }
+    wait(1m)
+    expect tab.value("Your reply to {cut}") == "No." and not publish(tab, cut)
+  })
+}
+
 test "a reply that an earlier release kept is in its form, with no warning" {
   play(() => {
     cast = Cast()
@@ -130,10 +152,8 @@ test "a reply that an earlier release kept is in its form, with no warning" {
     tab = cast.sam.open_tab("/meetings")
 
     // Those releases stored nothing but the draft.
-    for key in tab.stored_keys(:unsent) {
-      if not key.starts_with("stet-draft/") { tab.store(:unsent, key, none) }
-    }
-
+    tab.store(:unsent, "reply-bases", none)
+    expect tab.stored_keys(:unsent).size == 1
     cast.reword(cast.ann, id, Wording { text: cut })
     tab.visit("/")
     expect tab.value("Your reply to {cut}") == "Yes." and not is_warned(tab)
@@ -214,7 +234,9 @@ fn Sitting.play(edit self, event: Event) {
     :erase if @has_form() => @tab.type(css("textarea"), "")
     :discard if @tab.is_visible(discard) => {
       @tab.click(discard)
-      if @tab.is_visible("Discard it") { @tab.click("Discard it") }
+      for answer in ["Discard it", "Discard them all"] {
+        if @tab.is_visible(answer) { @tab.click(answer) }
+      }
     }
     :reword(version) => {
       @cast.reword(@cast.ann, @id, Wording { text: version.text, background: version.background })

@@ -136,7 +136,8 @@ test "a reply for questions that have since changed is refused, and its text is 
     if moment == "while he confirms" { tab.click("Publish") }
     tab.set_network(:ok)
     wait(5s)
-    expect replies(story) == ["", "", ""] and tab.has_text(css(".reply-form"), "changed")
+    expect replies(story) == ["", "", ""]
+      and tab.has_text(css(".reply-form .form-error"), "changed")
     expect tab.value("Your reply to Executive pay") == "It was 4 million."
 
     publish(tab)
@@ -284,6 +285,7 @@ test "a group's draft that an earlier release kept is still in its form" {
     story = Story()
     tab = begin_reply(story)
     tab.visit("/meetings")
+    tab.store(:unsent, "reply-bases", none)  // That release didn't keep these.
     [key] = tab.stored_keys(:unsent) else panic("there's one draft")
     stored = tab.stored(:unsent, key) else panic("it's listed")
     expect stored.contains(`"key":"` + "{story.group}/1[]")

@@ -94,7 +94,8 @@ view StrandedDrafts(stranded: List<drafts.Summary>) {
 }
 
 view DeskGroup(group: WaitingGroup, cards: List<Card>, meeting: ListedMeeting, on.add) {
-  live decision = calls.deciding_on(Lineup { id: group.id, subjects: cards.map(it => it.subject) })
+  live subjects = cards.map(it => it.subject)
+  live decision = calls.deciding_on(Lineup { id: group.id, subjects: @subjects })
   var is_writing = drafts.exists(group_draft_name(group.id))
   var is_renaming = false
 
@@ -130,6 +131,7 @@ view DeskGroup(group: WaitingGroup, cards: List<Card>, meeting: ListedMeeting, o
       if @is_writing {
         <GroupReplyForm
           group={group}
+          subjects={@subjects}
           on.publish={await Server.replies.publish_to_group(@decision.seen, value)}
         />
       }
