@@ -156,6 +156,34 @@ test "of every kind of invitee, just a shareholder on a register gets a whole ne
   })
 }
 
+// ## An invitee who has been given another role
+
+test "an inspector can't revive the invitation of someone who has been made an admin"
+    with scenarios, test_tabs {
+  (role, days) = (each(Role.admin, :secretary, :inspector), each(1, 8))
+  play(() => {
+    ((ines, id), admin, entered) = (new_meeting(), signed_in("admin"), checkpoint())
+    ines.send(Server.register.enter(id, entry("zed", 5)))
+    first_link = mailed_code("zed", entered)
+    admin.send(Server.people.set_role(holder_named(ines, id, "zed").id, role))
+    wait(days * 24h)
+    (tab, since) = (ines.open_tab("/meetings/{id}/register"), checkpoint())
+    tab.click("Change zed")
+    tab.click("Send the invitation again")
+    wait(1m)
+    expect mails_to("zed", since) == 0
+    expect tab.has_text(css("body"), "an admin has to invite them")
+
+    if days == 8 {
+      admin.send(Server.people.invite("Zed", "zed@example.com", role))
+    }
+
+    link = if days == 8 { mailed_code("zed", since) } else { first_link }
+    anonymous().send(Server.reset.set_password(link, "a-password"))
+    expect signed_in("zed").send(Server.account.me()).role == role
+  })
+}
+
 table Spelling | address: Str {
   plain        | "ann@example.com"
   capitals     | "Ann@Example.COM"
