@@ -10,10 +10,13 @@ import server/compression
 import server/config
 import server/earlier_pages
 import server/http
+import server/password_reset
 import server/private_rows
 import server/saved_state
 import ./access
 import ./people
+import ./register
+import ./reset
 import ./routes
 import ./state { database }
 
@@ -30,6 +33,11 @@ claim never uses private_rows.read_as except [
   access.missing_notes,
   access.reweigh_verdict,
 ]
+
+// Only these start an invitation's week. The first takes an admin, and each of the others has a
+// claim that it's only for a shareholder.
+claim never uses password_reset.invite except [people.Invitation.save, register.invite]
+claim never uses password_reset.queue_code except [reset.renew_invitation]
 
 fn main() {
   system.private_file_modes()  // so that this machine's other users can't read what it saves

@@ -208,6 +208,11 @@ fn check_has_room(db: State, meeting_id: Str, added: Int) {
 // Mails a link for choosing a password, and returns the account's id. The link goes only to its
 // address, so an inspector can't use this to get into an account.
 fn invite(edit tx: Tx, address: Str) -> Text {
+  // An account keeps its role, so an inspector mustn't bring back the invitation of any other.
+  claim if succeeds and (old tx).members.by_name(address) is some(member) {
+    roles.with_rank(member.role) is :shareholder
+  }
+
   password_reset.invite(edit tx, address, members.allowed_by_app(), database).id
 }
 

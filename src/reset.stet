@@ -5,6 +5,7 @@ import server/password_reset
 import server/rules
 import ./access
 import ./account_mail
+import ./roles
 import ./state { database, State }
 
 // This succeeds whether or not the address has an account, so it can't be used to look for members.
@@ -22,6 +23,12 @@ export mutation send_link(edit session: Session, email: Text) by anyone {
 
 // Anyone can ask, so the ten minutes keep a stranger from filling a shareholder's inbox.
 fn renew_invitation(edit db: State, edit tx: Tx, email: Str) {
+  claim before password_reset.queue_code(_, renewed_id, _) {
+    (old tx).members.by_name(email.trim()) is some(member)
+      and member.id == renewed_id
+      and roles.with_rank(member.role) is :shareholder
+  }
+
   id = access.renewable_invitee(db, tx.members, email) else return
   if db.renewals.get(id) is some(last) and tx.now < last + 10m { return }
   db.renewals.put(id, tx.now)
