@@ -213,6 +213,7 @@ fn invite(edit tx: Tx, address: Str) -> Text {
     roles.with_rank(member.role) is :shareholder
   }
 
+  access.check_inspector_may_invite(tx.members, address)
   password_reset.invite(edit tx, address, members.allowed_by_app(), database).id
 }
 
