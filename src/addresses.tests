@@ -4,7 +4,7 @@ import server/scenarios { anonymous, checkpoint, wait }
 import ./account { join_by_form, signed_in }
 import ./main { play }
 import ./people
-import ./register { new_meeting }
+import ./register { csv_file, new_meeting }
 import ./meetings
 
 with scenarios, test_tabs
@@ -47,4 +47,38 @@ test "someone with an apostrophe or a plus in their address joins, and is verifi
     tab.click("Add to the register")
     expect signed_in(name).send(Server.meetings.one(id)).my_shares == 5
   })
+}
+
+const local_parts: List<Text> = ["jo", "J.o", "josé", "", ".jo", "\"j o\"", "j".repeat(64)]
+const marks = "!\"#$%&'()*+,-./:;<=>?@[\\]^_`\{|}~ "
+
+const domains: List<Text> = [
+  "example.com", "Example.COM ", "bücher.example", "xn--bcher-kva.example", "localhost", "10.0.0.1",
+  "[10.0.0.1]", "a_b.example", "example.com.",
+]
+
+// Tries an address at each way in. The register comes last, as it does for someone who has joined.
+fn check_ways_in_agree(addresses: [Text]) {
+  play(() => {
+    ((ines, id), admin) = (new_meeting(), signed_in("admin"))
+    for address in addresses {
+      joining = anonymous().post_call(Server.account.join("Jo", address, "a-password", none))
+      inviting = admin.post_call(Server.people.invite("Jo", address, :shareholder))
+      file = csv_file("Jo,\"{address.replace("\"", "\"\"")}\",5")
+      is_verified = ines.post_call(Server.register.import_file(id, file)).status() == 200
+      for reply in [joining, inviting] {
+        expect (address, reply.status() == 200) == (address, is_verified)
+        expect is_verified or reply.contains(refusal)
+      }
+    }
+  })
+}
+
+test "joining and inviting take just the addresses that the register does" {
+  domain = domains[each(0..domains.size)]
+  check_ways_in_agree(local_parts.map(local_part => "{local_part}@{domain}"))
+}
+
+test "they agree on every mark of punctuation too" {
+  check_ways_in_agree(marks.bytes.map(mark => "j{Char(mark)}o@example.com"))
 }
