@@ -40,6 +40,7 @@ Each account has one role.
 - An inspector who is on a meeting's register is told that another inspector must change it. They can still read it, send its invitations again and keep other registers, and their earlier backings and verdicts still count.
 - Someone who has asked a question that's still on the board, or who backs one that has a reply, can't be taken off the register, and the inspector is told which of those it is. An admin can't withdraw the invitation of anyone who is on a register.
 - Anyone else can be taken off, and the confirmation says that any backings go too, in the same words for everyone. They lose sight of that meeting, and get no mail about it. If they're entered again, they start with no backings. A question that's left with only its asker can be reworded or withdrawn again.
+- Joining and an admin's invitation refuse any address that a register would (README.md), before anything is mailed. An older account with such an address can still sign in, reset its password or use a link that it has, but can't be verified or invited again.
 - An invitation lasts a week. "Get a new link" mails a fresh one, which ends the last, to any shareholder who is on a register, hasn't accepted and isn't disabled, even after the meeting has started. It does so at most once in ten minutes, not counting what an inspector or an admin sends, and shows the same words for every address. It renews no other invitation, even that of someone on a register who has been given another role. An invited person who tries to join is pointed to that form.
 - An inspector's "Send the invitation again" is refused for anyone who isn't a shareholder, whether or not their invitation has expired, and says that an admin has to invite them. Nothing is mailed, and their link stays as it was.
 - An import is all or nothing, and takes a UTF-8 CSV file of up to 1 MB and some 55,000 lines. It skips someone who is already entered with the same shares, whatever name it has for them, and refuses different shares or an address that comes twice. Shares may have commas between thousands only in a file that's separated by commas, since elsewhere that may be a decimal mark.

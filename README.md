@@ -15,6 +15,8 @@ Open http://127.0.0.1:8081 and sign in. That needs Node 22.15 or later. Until th
 3. Shareholders ask and back, and the secretary replies from their list. A first reply has to wait for the meeting's time to back, so to try that at once, set it to None. The secretary can also group similar questions there, and write one reply to the group. Backers get an email when there's a reply to judge.
 4. The Report has the results, and a spreadsheet of them.
 
+**An email address has to be plain ASCII,** to join, to be invited or to go on a register. Before its @ it can have up to 64 letters, digits and any of ``. + - _ ' # $ & * = ^ ` { | } ~``, with no dot first. After it comes a domain name with a dot in it, and the whole has up to 254 characters. So josé@example.com, x@bücher.example and a/b@example.com are refused, and their owners need another address. An account that already has such an address can still sign in and reset its password, but can't be put on a register.
+
 ## What's proved
 
 `stet prove` shows that every change to the saved data keeps these rules, including a kind of change that's added later. Each is also checked at every save.

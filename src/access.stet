@@ -129,7 +129,8 @@ pub fn renewable_invitee(db: State, accounts: Members, email: Str) -> Text? {
 }
 
 pub fn check_inspector_may_invite(accounts: Members, address: Str) {
-  if accounts.by_name(address) is some(member) and roles.with_rank(member.role) is not :shareholder {
+  if accounts.by_name(address) is some(member)
+      and roles.with_rank(member.role) is not :shareholder {
     fail calls.forbidden("{member.name} helps to run the meeting, so an admin has to invite them.")
   }
 }

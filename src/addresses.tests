@@ -1,10 +1,11 @@
 // The addresses that an account can have.
 import test_tabs { css, open_tab }
-import server/scenarios { anonymous, checkpoint, wait }
-import ./account { join_by_form, signed_in }
+import server/scenarios { anonymous, checkpoint, start, wait }
+import ./account { join_by_form, mailed_code, sign_in_by_form, signed_in }
 import ./main { play }
 import ./people
 import ./register { csv_file, new_meeting }
+import ./reset
 import ./meetings
 
 with scenarios, test_tabs
@@ -46,6 +47,20 @@ test "someone with an apostrophe or a plus in their address joins, and is verifi
     tab.type("Verified shares", "5")
     tab.click("Add to the register")
     expect signed_in(name).send(Server.meetings.one(id)).my_shares == 5
+  })
+}
+
+// Only this setting can still make such an account. test/data_with_odd_addresses.py has older ones.
+test "an account whose address is no longer taken can still reset its password and sign in" {
+  play(() => {
+    start(["ADMIN_EMAIL=josé@example.com"])
+    (tab, since) = (open_tab("/forgot-password"), checkpoint())
+    tab.type("Email", "josé@example.com")
+    tab.click("Send a link")
+    anonymous().send(Server.reset.set_password(mailed_code("josé", since), "another-password"))
+    tab.visit("/")
+    sign_in_by_form(tab, "josé", "another-password")
+    expect tab.is_visible("Your account")
   })
 }
 

@@ -86,6 +86,21 @@ pub view Field(label: Str, hint: Str = "", ...input) {
   </div>
 }
 
+// For a new account's address, which the server judges. With `type="email"`, a browser would refuse
+// some in its own words, and respell the domain of others.
+pub view NewAddressField(label: Str, ...input) {
+  <Field
+    label={label}
+    name="email"
+    inputmode="email"
+    autocapitalize="none"
+    spellcheck="false"
+    data-never-store=""
+    required
+    ...
+  />
+}
+
 // Takes the place of a list that has nothing in it.
 pub view Empty(icon: icons.Drawing, title: Str, children: view()) {
   <div class="empty">

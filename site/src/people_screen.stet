@@ -5,7 +5,7 @@ import widgets/menus
 import widgets/toasts
 import ../../src/people { Person }
 import ../../src/roles { Role }
-import ./layout { Field, Shell }
+import ./layout { Field, NewAddressField, Shell }
 
 view PeopleScreen() at "/people" in Shell {
   live everyone = await Server.people.list()
@@ -48,7 +48,7 @@ view InviteForm() {
     }
   >
     <Field label="Their name" name="name" required autocomplete="off"/>
-    <Field label="Their email" name="email" type="email" required autocomplete="off"/>
+    <NewAddressField label="Their email" autocomplete="off"/>
     <label>
       "Their role"
       <select name="role" value="inspector">

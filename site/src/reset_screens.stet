@@ -5,19 +5,29 @@ import ./layout { Field, Lobby }
 
 view ForgotPassword() at "/forgot-password" in Lobby {
   var is_sent = false
+  var has_accent = false  // An older account's address may, and a browser would refuse it.
 
   <title>"Forgot your password?"</title>
   <h1>"Forgot your password?"</h1>
   <p>"If you're a shareholder whose invitation has expired, this sends you a new one."</p>
   <form
     class="card"
+    novalidate={@has_accent}
     on.submit={
       @is_sent = false
       await Server.reset.send_link(form)
       @is_sent = true
     }
   >
-    <Field label="Email" name="email" type="email" required autocomplete="email" autofocus/>
+    <Field
+      label="Email"
+      name="email"
+      type="email"
+      required
+      autocomplete="email"
+      autofocus
+      on.input={@has_accent = not value.is_ascii()}
+    />
     <button class="primary">"Send a link"</button>
     <p role="status">
       if @is_sent {

@@ -2,10 +2,11 @@
 import calls
 import ../../share/joining { anyone_may_join }
 import ../../src/account
-import ./layout { Field }
+import ./layout { Field, NewAddressField }
 
 pub view SignInForm() {
   var is_joining = false
+  var has_accent = false
 
   <div class="card stack sign-in">
     <h2>
@@ -14,8 +15,16 @@ pub view SignInForm() {
     if @is_joining {
       <JoinForm/>
     } else {
-      <form on.submit={await Server.account.sign_in(form)}>
-        <Field label="Email" name="email" type="email" required autocomplete="username"/>
+      // A browser would refuse an older account's address if it has an accent.
+      <form novalidate={@has_accent} on.submit={await Server.account.sign_in(form)}>
+        <Field
+          label="Email"
+          name="email"
+          type="email"
+          required
+          autocomplete="username"
+          on.input={@has_accent = not value.is_ascii()}
+        />
         <Field
           label="Password"
           name="password"
@@ -57,15 +66,7 @@ view JoinForm() {
   }
 
   <form on.submit={join(form)}>
-    <Field
-      label="Email"
-      name="email"
-      type="email"
-      required
-      readonly={@needs_code}
-      autocomplete="username"
-      autofocus
-    />
+    <NewAddressField label="Email" readonly={@needs_code} autocomplete="username" autofocus/>
     <Field label="Name" name="name" required autocomplete="name"/>
     <Field label="Password" name="password" type="password" required autocomplete="new-password"/>
     <fieldset name="code">
