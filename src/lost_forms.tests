@@ -1,6 +1,7 @@
 // A kept text that has lost its form.
 import test_tabs { BrowserTab, css }
 import server/scenarios { wait }
+import ./cast { Cast }
 import ./groups
 import ./main { play }
 import ./removal { Backed }
@@ -38,5 +39,53 @@ test "a dissolved group's text fits a phone, and is copied just as it was typed"
     tab.press_in("Your reply to Debt?", "ctrl+v")
     expect tab.value("Your reply to Debt?") == outline
     expect not tab.overflows_horizontally(css("html"))
+  })
+}
+
+type Loss = dissolved | withdrawn | replied_elsewhere | dialog_closed
+
+// Types the text on a phone, and has its form go. Its label has a long word too.
+fn lose_form(loss: Loss, text: Str) -> BrowserTab {
+  cast = Cast()
+  id = cast.ask(cast.ann, link)
+  group = if loss is :dissolved { cast.group(link, [id, cast.ask(cast.bo, "Pay?")]) } else { "" }
+  tab = match loss {
+    :dissolved | :withdrawn => cast.sam.open_tab("/")
+    :replied_elsewhere => cast.sam.open_tab(cast.address_of(id))
+    :dialog_closed => cast.bo.open_tab("/")
+  }
+
+  tab.resize(390, 2_000)
+  if loss is :dissolved | :withdrawn { tab.click("Reply to {link}") }
+  if loss is :dialog_closed { tab.click("Ask a question") }
+  tab.paste(
+    if loss is :dialog_closed { "Background (optional)" } else { "Your reply to {link}" },
+    text,
+  )
+  match loss {
+    :dissolved => cast.dissolve(group)
+    :withdrawn => cast.withdraw(cast.ann, id)
+    :replied_elsewhere => cast.reply(id)
+    :dialog_closed => tab.press("escape")
+  }
+
+  wait(5s)
+  tab
+}
+
+test "however its form goes, a text keeps every space and line, and fits a phone" {
+  set_time_limit(5m)
+  loss = Loss.all[each(0..Loss.all.size)]
+  text = each(
+    "\n\n  Two  spaces \n\ta tab\n \n\n\n<b>&amp;</b> é 株{" ".repeat(200)}end  ",
+    "{"x".repeat(400)}\n\n",
+  )
+
+  play(() => {
+    tab = lose_form(loss, text)
+    expect not tab.overflows_horizontally(css("html"))
+    copy_kept_text(tab)
+    tab.visit("/account")
+    expect tab.copied() == text
   })
 }
