@@ -55,6 +55,7 @@ Each account has one role.
 - A reply that's being written is kept on the device as a question is, until it's published or discarded. The secretary's list and the question's page have the same draft.
 - Its form and its confirmation warn if the question's words or background, or a group's questions or their words, aren't those that it was begun for. It can still be published. A new heading or a change in backing gives no warning, and nor does a change that was undone while the form wasn't open.
 - The warning stays until the reply is published or discarded, even if its field is emptied or the old words come back, and covers any other reply to that question that's begun in another tab meanwhile. A reply from before the release that added the warning counts as begun when it's next edited.
+- Any kept text that has lost its form, a question's too, is shown and copied with its lines and spacing as they were typed, and wraps to fit the screen.
 - The time to judge is 1 hour, 1 day, 3 days or 1 week. Changing it affects only later replies.
 - Judging ends at its deadline, or when every backer has judged. A reply that nobody judges fails.
 - A backer may change their verdict until judging ends. The tally and what was missing are shown as they come in, to everyone who can see the meeting. A screen shows identical notes on one question's reply once, with their count. The spreadsheet has every note.

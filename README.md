@@ -100,6 +100,7 @@ Start with share/judging.stet, which decides a reply. src/state.stet has the dat
 
 The page uses Stet's look, data_table, drafts, uploads, icons, dialog, toasts, tabs, menus, and combobox for picking a group's questions. It leaves these:
 
+- drafts' own list of the texts that have lost their forms, since it draws each line by itself, so that a copy loses the blank ones. site/src/lost_drafts.stet takes its place.
 - data_table for the board and the secretary's list, whose cards hold prose, meters and forms in a fixed order of status.
 - tabs for a meeting's sections, which are links with addresses of their own.
 - sortable, since a group's questions have no order to choose, and may be far apart in a long list.

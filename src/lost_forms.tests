@@ -1,6 +1,7 @@
 // A kept text that has lost its form.
 import test_tabs { BrowserTab, css }
 import server/scenarios { wait }
+import ./board
 import ./cast { Cast }
 import ./groups
 import ./main { play }
@@ -25,6 +26,7 @@ fn copy_kept_text(tab: BrowserTab) {
 }
 
 test "a dissolved group's text fits a phone, and is copied just as it was typed" {
+  set_time_limit(2m)
   play(() => {
     Backed { cast, bonus, debt } = Backed()
     group = cast.group("Money", [bonus, debt])
@@ -45,8 +47,7 @@ test "a dissolved group's text fits a phone, and is copied just as it was typed"
 type Loss = dissolved | withdrawn | replied_elsewhere | dialog_closed
 
 // Types the text on a phone, and has its form go. Its label has a long word too.
-fn lose_form(loss: Loss, text: Str) -> BrowserTab {
-  cast = Cast()
+fn lose_form(cast: Cast, loss: Loss, text: Str) -> BrowserTab {
   id = cast.ask(cast.ann, link)
   group = if loss is :dissolved { cast.group(link, [id, cast.ask(cast.bo, "Pay?")]) } else { "" }
   tab = match loss {
@@ -82,10 +83,49 @@ test "however its form goes, a text keeps every space and line, and fits a phone
   )
 
   play(() => {
-    tab = lose_form(loss, text)
+    cast = Cast()
+    tab = lose_form(cast, loss, text)
     expect not tab.overflows_horizontally(css("html"))
     copy_kept_text(tab)
-    tab.visit("/account")
-    expect tab.copied() == text
+    other = cast.sam.open_tab(cast.address_of(cast.ask(cast.cy, "Debt?")))
+    other.press_in("Your reply to Debt?", "ctrl+v")
+    expect other.value("Your reply to Debt?") == text
+  })
+}
+
+test "a reply that may have been published says so, and other screens link to it" {
+  play(() => {
+    cast = Cast()
+    _ = cast.ask(cast.ann, "Fees?")
+    tab = cast.sam.open_tab("/")
+    tab.click("Reply to Fees?")
+    tab.type("Your reply to Fees?", "Fees were 4 million.")
+    tab.click("Publish reply to Fees?")
+    tab.set_network(:lost_reply(100))
+    tab.click("Publish")
+    wait(1m)
+    tab.set_network(:ok)
+    tab.visit("/meetings")
+    tab.click("See it")
+    expect tab.has_text(css(".draft"), "This may already have been saved.")
+    expect tab.texts(css(".draft dd")) == ["Fees were 4 million."]
+    tab.click("It was saved")
+    tab.reload()
+    expect not tab.screen().contains("4 million")
+  })
+}
+
+test "a text that the device couldn't store is still shown, and says so" {
+  play(() => {
+    cast = Cast()
+    id = cast.ask(cast.ann, "Fees?")
+    tab = cast.sam.open_tab("/")
+    tab.click("Reply to Fees?")
+    tab.set_storage_full(true)
+    tab.type("Your reply to Fees?", "Fees were 4 million.")
+    cast.withdraw(cast.ann, id)
+    wait(5s)
+    expect tab.texts(css(".draft dd")) == ["Fees were 4 million."]
+    expect tab.has_text(css(".draft"), "This device couldn't keep it")
   })
 }

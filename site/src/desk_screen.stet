@@ -10,6 +10,7 @@ import ../../src/replies
 import ./group_card { GroupCard }
 import ./group_forms { AddDialog, HeadingDialog, NewGroupDialog }
 import ./layout { Empty }
+import ./lost_drafts { lost_here, LostDrafts }
 import ./meeting_layout { InMeeting }
 import ./question_card { Backers, Byline, GroupLabel, StatusBadge }
 import ./ranking { desk_order, entries, entry_id, Order, OrderSelect }
@@ -60,7 +61,7 @@ view DeskScreen(
       <DeskItem thread={entry[0]} meeting={@meeting}/>
     }
   }
-  if @stranded.is_empty() { <drafts.UnsavedDrafts/> }
+  if @stranded.is_empty() { <LostDrafts lost={lost_here()}/> }
   if @adding_to is some(id) and @groups.get(id) is some(group) {
     <AddDialog group={group} candidates={@candidates} on.close={@adding_to = none}/>
   }
@@ -80,8 +81,7 @@ fn is_stranded(draft: drafts.Summary, meeting_id: Str, group_ids: [Text]) -> Boo
     and not group_ids.has(id)
 }
 
-// UnsavedDrafts shows every draft here whose form has gone, so the words name the ones they're
-// about.
+// This shows every draft whose form has gone, so the words name the ones they're about.
 view StrandedDrafts(stranded: List<drafts.Summary>) {
   <div class="card stack stranded">
     for title in Set.of(stranded.map(draft => draft.unshown.first()?.label else "Your reply")) {
@@ -89,7 +89,7 @@ view StrandedDrafts(stranded: List<drafts.Summary>) {
         "{title} is kept below, since its group is gone. You can copy it or discard it."
       </p>
     }
-    <drafts.UnsavedDrafts/>
+    <LostDrafts lost={lost_here()}/>
   </div>
 }
 

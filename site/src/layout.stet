@@ -7,6 +7,7 @@ import widgets/dialog
 import widgets/menus
 import widgets/toasts
 import ../../src/account
+import ./lost_drafts { lost_here, LostDrafts }
 import ./sign_in { SignInAgain }
 
 // Goes around every screen.
@@ -55,7 +56,10 @@ pub view Shell(children: view()) in Layout {
       children()
 
       // The secretary's list draws these itself, since they may belong at its top.
-      if router.segments().get(2) != "desk" { <drafts.UnsavedDrafts/> }
+      if router.segments().get(2) != "desk" { <LostDrafts lost={lost_here()}/> }
+
+      // Without this, a notice would quote the same texts, and say that they may be lost.
+      <div hidden><drafts.UnsavedDrafts/></div>
     </main>
   </div>
 }
