@@ -5,9 +5,49 @@ import ./board
 import ./cast { Cast }
 import ./groups
 import ./main { play }
+import ./meetings { annual_meeting }
 import ./removal { Backed }
 
 with scenarios, test_tabs
+
+// ## Where it's found
+
+const fees = "Fees were 4 million."
+
+// It's at the bottom of its own meeting's list, and of no other, until it's discarded.
+fn check_is_listed(cast: Cast, tab: BrowserTab) {
+  other_id = cast.ines.send(Server.meetings.add(annual_meeting()))
+  for _ in 0..2 {
+    expect tab.texts(css(".draft dd")) == [fees]
+    expect tab.texts(css("main")).all(it => it.ends_with("Your reply to Fees? {fees} Discard"))
+    tab.visit("/meetings/{other_id}/desk")
+    expect not tab.screen().contains(fees)
+    tab.visit("/meetings/{cast.meeting_id}/desk")
+  }
+
+  tab.click("Discard")
+  for _ in 0..2 {
+    expect tab.count(css(".draft dd")) == 0
+    tab.reload()
+  }
+
+  expect tab.stored_keys(:unsent).all(key => tab.stored(:unsent, key)?.contains(fees) == false)
+}
+
+test "a reply that was begun on its question's page is on the list once it has lost its form" {
+  is_withdrawn = each(true, false)
+  play(() => {
+    cast = Cast()
+    id = cast.ask(cast.ann, "Fees?")
+    page = cast.sam.open_tab(cast.address_of(id))
+    page.type("Your reply to Fees?", fees)
+    page.close()
+    if is_withdrawn { cast.withdraw(cast.ann, id) } else { cast.reply(id) }
+    check_is_listed(cast, cast.sam.open_tab("/"))
+  })
+}
+
+// ## How it's shown
 
 const link =
   "https://www.example.com/content/dam/investors/2027/Tern_Line_Annual_Report_and_Accounts_2026.pdf"
