@@ -47,6 +47,64 @@ test "a reply that was begun on its question's page is on the list once it has l
   })
 }
 
+type Screen = list | page | report
+type Ending = withdrawn | replied | second_replied | grouped | group_replied
+
+fn address_of(cast: Cast, id: Str, screen: Screen) -> Text {
+  match screen {
+    :list => "/meetings/{cast.meeting_id}/desk"
+    :page => cast.address_of(id)
+    :report => "/meetings/{cast.meeting_id}/report"
+  }
+}
+
+test "wherever a reply is begun, wherever he then is and however its form goes, the list has it" {
+  set_time_limit(2m)
+  (begun_on, then_on) = (each(Screen.list, :page), each(Screen.list, :page, :report))
+  ending = Ending.all[each(0..Ending.all.size)]
+  play(() => {
+    cast = Cast()
+    (id, other) = (cast.ask(cast.ann, "Fees?"), cast.ask(cast.bo, "Pay?"))
+    if ending is :second_replied {
+      cast.reply(id)
+      cast.judge(id, no: [cast.ann])
+    }
+
+    tab = cast.sam.open_tab(address_of(cast, id, begun_on))
+    if tab.is_visible("Reply to Fees?") { tab.click("Reply to Fees?") }
+    tab.type("Your reply to Fees?", fees)
+    tab.visit(address_of(cast, id, then_on))
+    match ending {
+      :withdrawn => cast.withdraw(cast.ann, id)
+      :replied | :second_replied => cast.reply(id)
+      :grouped => _ = cast.group("Money", [id, other])
+      :group_replied => cast.reply_to_group(cast.group("Money", [id, other]))
+    }
+
+    wait(5s)
+    if then_on is not :list { tab.visit(address_of(cast, id, :list)) }
+    check_is_listed(cast, tab)
+  })
+}
+
+test "it goes to the top with a dissolved group's text, and isn't listed while it has a form" {
+  play(() => {
+    Backed { cast, bonus, debt } = Backed()
+    (id, group) = (cast.ask(cast.ann, "Fees?"), cast.group("Money", [bonus, debt]))
+    (tab, page) = (cast.sam.open_tab("/"), cast.sam.open_tab(cast.address_of(id)))
+    page.type("Your reply to Fees?", fees)
+    tab.click("Reply to Money")
+    tab.type("Your reply to Money", "Yes.")
+    cast.dissolve(group)
+    wait(5s)
+    expect tab.texts(css(".draft dd")) == ["Yes."] and tab.is_visible("Reply to Fees?")
+    cast.withdraw(cast.ann, id)
+    wait(5s)
+    expect tab.texts(css(".stranded dd")).sorted() == [fees, "Yes."]
+    expect tab.count(css(".stranded .alert")) == 1
+  })
+}
+
 // ## How it's shown
 
 const link =
