@@ -1,5 +1,9 @@
 # Notes
 
+## Open questions about the spec
+
+- **Is it enough that a kept reply lasts six months?** Rule 21 keeps one until it's published or discarded. But Stet's drafts library erases a draft whose form hasn't been opened for six months, and has no setting for that. One that has lost its form goes then too, even if the list has shown it since. Keeping replies for longer would take a store of the app's own.
+
 ## Rules that must always hold
 
 Each account has one role.
@@ -32,6 +36,7 @@ Each account has one role.
 18. Taking someone off a register takes all of their backings at that meeting, or changes nothing. It never touches anyone else's, or theirs at another meeting.
 19. The secretary is warned before publishing a reply whose question has changed since it was begun.
 20. Only an admin renews the invitation of anyone who isn't a shareholder.
+21. A reply that's being written stays within the secretary's reach on that device, just as it was typed, until it's published or discarded.
 
 ## Other rules that a user would notice
 
@@ -55,6 +60,7 @@ Each account has one role.
 - A reply that's being written is kept on the device as a question is, until it's published or discarded. The secretary's list and the question's page have the same draft.
 - Its form and its confirmation warn if the question's words or background, or a group's questions or their words, aren't those that it was begun for. It can still be published. A new heading or a change in backing gives no warning, and nor does a change that was undone while the form wasn't open.
 - The warning stays until the reply is published or discarded, even if its field is emptied or the old words come back, and covers any other reply to that question that's begun in another tab meanwhile. A reply from before the release that added the warning counts as begun when it's next edited.
+- A kept reply that has lost its form is on its own meeting's list, and no other's, to copy or discard, wherever it was begun. It's at the bottom, unless a dissolved group's text is at the top (below).
 - Any kept text that has lost its form, a question's too, is shown and copied with its lines and spacing as they were typed, and wraps to fit the screen.
 - The time to judge is 1 hour, 1 day, 3 days or 1 week. Changing it affects only later replies.
 - Judging ends at its deadline, or when every backer has judged. A reply that nobody judges fails.
@@ -72,7 +78,7 @@ Each account has one role.
 - Until then, an asker can take their own question out, for good, even if it's reworded later. A question that's reworded or withdrawn leaves its group too, and a reworded one can be grouped again.
 - The board and the secretary's list show a waiting group as one entry, with its totals and every question in full, oldest first. The totals count each shareholder and their shares once. It ranks among the waiting questions by those totals, or for "Newest" by its newest question.
 - A search or a filter that finds one question of a waiting group shows the whole group. A search looks at the heading too. The counts beside the filters and statuses are of questions.
-- The secretary writes a group's reply on their list. If the group dissolves, its draft is shown at the top of that list, with words that say that its group is gone, to copy or discard. Any other draft there that has lost its form is then shown with it, and is otherwise at the bottom, as is a group's from before the release that moved them up. A grouped question takes no first reply by itself, and any draft for it is kept.
+- The secretary writes a group's reply on their list. If the group dissolves, its draft is shown at the top of that list, with words that say that its group is gone, to copy or discard. Any other reply that has lost its form is then shown with it. That includes a group's from before the release that moved them up, which is otherwise at the bottom too. A grouped question takes no first reply by itself, and any draft for it is kept.
 - A group's reply is refused until every question's time to back has passed, and that's the time that the lists and its questions' pages give. It's also refused, with its text kept, if the questions or their words aren't the ones that the secretary was shown.
 - It becomes each question's first reply, with the same deadline. From then on each is listed by itself, labeled with the heading, and is judged and reported as if the reply were its own. One that fails is sent back alone, and its second reply is its own.
 - A grouped question's page gives the heading, and links to the others.

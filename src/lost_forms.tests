@@ -1,7 +1,6 @@
 // A kept text that has lost its form.
 import test_tabs { BrowserTab, css }
 import server/scenarios { wait }
-import ./board
 import ./cast { Cast }
 import ./groups
 import ./main { play }

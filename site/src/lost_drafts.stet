@@ -28,7 +28,7 @@ pub view LostDrafts(lost: List<Summary>) {
     </div>
   }
   for draft in drafts.on_other_screens() key draft.id {
-    if draft.status is not (:may_be_saved | :not_saved) { continue }
+    if draft.status is not (:may_be_saved | :not_saved) or lost.has(draft) { continue }
     <p role="alert">
       "Something that you sent earlier may not have been saved. "
       <a href={safe_href(draft.path)}>"See it"</a>

@@ -12,7 +12,9 @@ import ./reply_basis
 import ./words { counted }
 
 // The slash gives the secretary's list and the question's screen the same draft.
-pub fn draft_name(id: Str, number: Int) -> Text { "/reply/{id}/{number}" }
+pub const draft_prefix = "/reply/"
+
+pub fn draft_name(id: Str, number: Int) -> Text { "{draft_prefix}{id}/{number}" }
 
 // A group's draft has a name of its own kind, by which it's still known once the group is gone.
 pub const group_draft_prefix = "/group-reply/"
