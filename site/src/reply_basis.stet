@@ -18,7 +18,7 @@ Basis is Json
 // `emptied`, and is cleared away at the next write.
 live bases = storage.slot("reply-bases", Map<Text, Basis>(), area: :unsent)
 
-fn digest(subjects: [Subject]) -> Text {
+pub fn digest_of(subjects: [Subject]) -> Text {
   words = subjects.map(it => [it.id, it.wording.text, it.wording.background].list())
   codec.hex(sha256.sha256(json.encode(words)))
 }
@@ -32,10 +32,10 @@ fn save(name: Str, basis: Basis) {
   })
 }
 
-// Whether the reply of this name was begun for anything but these questions, as they're worded.
-pub fn is_outdated(name: Str, subjects: [Subject]) -> Bool {
+// Whether the reply of this name was begun for anything but the questions that have this digest.
+pub fn is_outdated(name: Str, digest: Str) -> Bool {
   match @bases.value.get(name) else return false {
-    :begun_for(begun) => drafts.exists(name) and begun != digest(subjects)
+    :begun_for(begun) => drafts.exists(name) and begun != digest
     :outdated => drafts.exists(name)
     :emptied => true
   }
@@ -44,8 +44,8 @@ pub fn is_outdated(name: Str, subjects: [Subject]) -> Bool {
 pub fn is_emptied(name: Str) -> Bool { @bases.value.get(name) is some(:emptied) }
 
 // Call this at each edit of a reply, with what its field then holds.
-pub fn note_typing(name: Str, subjects: [Subject], text: Str) {
-  if not is_outdated(name, subjects) { return save(name, :begun_for(digest(subjects))) }
+pub fn note_typing(name: Str, digest: Str, text: Str) {
+  if not is_outdated(name, digest) { return save(name, :begun_for(digest)) }
   save(name, if text.is_empty() { :emptied } else { :outdated })
 }
 

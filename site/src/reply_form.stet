@@ -79,7 +79,8 @@ view DraftForm(
   on.publish: ReplyText,
 ) {
   var draft = Draft<ReplyText>.blank()
-  live is_outdated = reply_basis.is_outdated(name, subjects)
+  live digest = reply_basis.digest_of(subjects)
+  live is_outdated = reply_basis.is_outdated(name, @digest)
 
   // This mustn't go by words that are out of date. An empty form may be in a hidden tab while the
   // reply is written in another, and Back shows a screen's old data until the new has come.
@@ -113,7 +114,7 @@ view DraftForm(
         <textarea
           value={edit @draft}
           aria-label="Your reply to {title}"
-          on.input={reply_basis.note_typing(name, subjects, value)}
+          on.input={reply_basis.note_typing(name, @digest, value)}
         ></textarea>
       </label>
     </div>
