@@ -59,6 +59,7 @@ Open http://127.0.0.1:8081 and sign in. That needs Node 22.15 or later. Until th
 - **Grouping changes nothing else.** Making, changing or dissolving a group leaves every question, backing, reply and verdict as it was. A group's reply is saved on just the questions that the secretary sent it for, and only if those are still worded as the secretary read them. Each is then judged under the rules above, like any other. A verdict is saved on its own question alone.
 - **Dodged questions return to the top.** The secretary's list has just the meeting's questions that have no reply, or whose only reply has failed. Sorting that list or the board loses no question, and puts those that were sent back first. Questions of one status follow the reader's choice of backers, shares or newest, and those in a waiting group go by the group's figures. Working out those figures, gathering a group into one entry, drawing the lists and the order of the other statuses are only tested.
 - **What's allowed is accepted.** A first reply to a question that's in no group is accepted from the secretary from the moment that the time to back has passed, and a second as soon as the first has failed, if the question's wording is the one that they read. While a reply is being judged, a verdict is accepted from every backer who is still a shareholder, apart from the reply's author. Each is written as it was sent. An asker who is on the register can take their question out of its group until the reply. For asking, backing and a group's reply, it's proved that everyone who may is given permission, and only tested that the change is then saved. That the secretary's changes to a group are accepted is only tested.
+- **Only an admin renews the invitation of anyone who isn't a shareholder.** Just three functions can start an invitation's week. One takes an admin, and the inspector's and "Get a new link" go through only for a shareholder's account or, for the inspector, a new address. The refusal's words, that it mails nothing, and that a lost link which is sent again ends with its first week, are only tested.
 - **Percentages don't mislead.** Their rounding gives 0, 50 or 100 only for exactly that, and never crosses half. Drawing them is only tested.
 
 The compiler checks that only seven functions in src/access.stet, and the rules, can look inside a saved holding, backing or verdict, apart from the indexes that add up the totals. That guards the shares and the notes, but any of the server's code can still find who backed a question, and who said yes or no. That it shows those to nobody is only tested.
@@ -68,7 +69,7 @@ The compiler checks that only seven functions in src/access.stet, and the rules,
 - They take the store's word for how its tables and indexes work, and the server library's for who is signed in. They're about calls that return, so a crash or a full disk can still refuse a valid request.
 - They take the totals of shares as given. The store's index adds those up, and a proof can't relate its sums to the rows. So the result by shares is proved on both sides of that step, and not through it. An index stops at 2^56 shares, and a check at every save keeps each register far below that.
 - They go by the server's clock. Setting it back can reopen a register or the judging of a reply, and so change a result that was final. Setting it ahead cuts a time to back short.
-- They don't cover accounts. That only an admin gives a role or disables someone is left to the server library, and tested.
+- Apart from whose invitation is renewed, they don't cover accounts. That only an admin gives a role or disables someone is left to the server library, and tested.
 - They're about this release's changes. A new release tests the rows that it finds against `State.invariants`, and doesn't start if they don't fit together. That covers the weights of backings, but not those of verdicts.
 
 ## What's only checked or tested
@@ -76,6 +77,8 @@ The compiler checks that only seven functions in src/access.stet, and the rules,
 - That nobody but an inspector or an admin sets someone else's name, that no register grows past a quadrillion shares, that a group has 2 to 20 questions, and that the saved times of an invitation's renewals are ten minutes apart, are checked at every save, and aren't proved. The lengths of texts, and that a "no" says what was missing, are checked as each request is read.
 - The totals of shares are compared with a plain list, after generated edits and on a thousand of the largest holdings.
 - Who gets a fresh invitation, how often it's mailed and how long it lasts are tested, on every kind of invitee.
+- That joining and an admin's invitation take just the addresses that a register does is tested, on addresses of many shapes. test/data_with_odd_addresses.py signs in to older accounts that have others.
+- The warning that a kept reply's question has changed is tested against a plain model, on generated runs of typing, rewording and leaving. That a reply which has lost its form is on the secretary's list is tested for each way of losing it, and copying it is tested in Chromium.
 - Who may see what is tested, on every route. So is that no reply from the server tells two equal shareholders apart, by their backings, their notes, or which of them said yes.
 - Totals, deadlines, the time to back, corrections, removals, groups and their totals, the secretary's list and the report's totals are tested against a plain model of the spec, on four questions at two meetings.
 - The screens, the drafts that a device keeps, the spreadsheet, the import and the mail are tested, as are races, lost replies, crashes and restarts. test/large_meeting.py runs a register of 24,000 on the built server, a shareholder who tries to flood the board, the removal of one who backs every question, and the largest groups. test/earlier_data.py and test/data_before_groups.py start it on earlier releases' data, which has to show the names and results that it did.
@@ -87,7 +90,7 @@ The compiler checks that only seven functions in src/access.stet, and the rules,
 - **A group's totals show how its questions' backers overlap,** with no need to watch. If two questions have 300 and 500 shares and their group has 600, those who back both hold 200, and the headcounts say how many they are. If that's one person, it's their exact holding, which names them to anyone who knows it. If a question has only its asker, the totals show whether that named person backs another in the group. The secretary chooses the groups and can change them at will, so they can put that test to any waiting question that hasn't been taken out.
 - **An inspector can find out more.** They know every holding. Until the meeting starts, they can also correct one, or take its holder off, and see which totals move. They're told if someone whom they try to remove backs a question that has a reply, which names that question if it's the only one.
 - **Inspectors and admins are trusted.** An inspector decides who is a shareholder. An admin gives the roles, and can demote or disable anyone, including another admin. Either can change a result that way (NOTES.md). An inspector can also clear someone's backings by taking them off and entering them again, and that person isn't told.
-- **A draft isn't on the server.** An unpublished reply is only in the browser that it was typed in, where it stays through a sign-out, or until nobody has opened it for six months.
+- **A draft isn't on the server.** An unpublished reply is only in the browser that it was typed in, where it stays through a sign-out. It's erased once its form hasn't been opened for six months (NOTES.md).
 - **The board is sent whole.** It loads 12,000 questions of the largest size, but not 16,000, which takes 80 shareholders at their limit. The same goes for the secretary's list.
 
 ## Working on it

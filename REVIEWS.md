@@ -1,5 +1,7 @@
 # Reviews
 
+Since these reviews, the first one's four bugs have been fixed, and so have the revived invitation and the kept reply whose question has changed. The second one's two bugs, with long names, are still open.
+
 ## 2027-01-09, at f3cc105
 
 I found four bugs, none of them in the removal of a backer, the totals or who may see what.
