@@ -226,3 +226,21 @@ test "a text that the device couldn't store is still shown, and says so" {
     expect tab.has_text(css(".draft"), "This device couldn't keep it")
   })
 }
+
+// The drafts library does this for a reply that was begun on one screen and edited on another.
+test "a notice that quotes a text fits a phone too" {
+  set_time_limit(2m)
+  play(() => {
+    cast = Cast()
+    id = cast.ask(cast.ann, "Fees?")
+    tab = cast.sam.open_tab(cast.address_of(id))
+    tab.resize(390, 800)
+    tab.paste("Your reply to Fees?", "See ")
+    tab.click("Your list")
+    tab.paste("Your reply to Fees?", link)
+    cast.withdraw(cast.ann, id)
+    wait(5s)
+    expect tab.has_text(css("#notices"), link)
+    expect not tab.overflows_horizontally(css("#notices, #notices *"))
+  })
+}
