@@ -151,7 +151,7 @@ dialog.roomy { width: 40rem }
 .picker { display: grid; grid-template-columns: minmax(0, 1fr); gap: .35rem }
 .picker [role=option] { white-space: normal; overflow-wrap: anywhere }
 .uploads li { flex-direction: column; align-items: start }
-.draft dl { overflow-wrap: anywhere }
+.draft dl, #notices span { overflow-wrap: anywhere }
 .draft dd { white-space: break-spaces }
 .slim { max-width: 28rem }
 form.one-line { display: grid; grid-template-columns: repeat(auto-fit, minmax(11rem, 1fr)); align-items: start; max-width: none }
