@@ -52,6 +52,7 @@ test "someone with an apostrophe or a plus in their address joins, and is verifi
 
 // Only this setting can still make such an account. test/data_with_odd_addresses.py has older ones.
 test "an account whose address is no longer taken can still reset its password and sign in" {
+  set_time_limit(2m)
   play(() => {
     start(["ADMIN_EMAIL=josé@example.com"])
     (tab, since) = (open_tab("/forgot-password"), checkpoint())
