@@ -1,9 +1,5 @@
 # Notes
 
-## Open questions about the spec
-
-- **Is it enough that a kept reply lasts six months?** Rule 21 keeps one until it's published or discarded. But Stet's drafts library erases a draft whose form hasn't been opened for six months, and has no setting for that. One that has lost its form goes then too, even if the list has shown it since. Keeping replies for longer would take a store of the app's own.
-
 ## Rules that must always hold
 
 Each account has one role.
@@ -36,7 +32,7 @@ Each account has one role.
 18. Taking someone off a register takes all of their backings at that meeting, or changes nothing. It never touches anyone else's, or theirs at another meeting.
 19. The secretary is warned before publishing a reply whose question has changed since it was begun.
 20. Only an admin renews the invitation of anyone who isn't a shareholder.
-21. A reply that's being written stays within the secretary's reach on that device, just as it was typed, until it's published or discarded.
+21. A reply that's being written stays within the secretary's reach on that device, just as it was typed, until it's published or discarded, or its form hasn't been opened for six months.
 
 ## Other rules that a user would notice
 
