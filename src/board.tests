@@ -6,28 +6,9 @@ import ./cast { Cast }
 import ./main { play }
 import ./replies
 import ./state { Holding }
+import ./stories { ask_one_of_each }
 
 with scenarios, test_tabs
-
-// Puts a question in each status, asked in an order that's unlike the board's.
-pub fn ask_one_of_each(cast: Cast) {
-  answered = cast.ask(cast.ann, "Dividend?", backers: [cast.bo, cast.cy, cast.fund])
-  unanswered = cast.ask(cast.bo, "Auditor?", backers: [cast.ann])
-  judging = cast.ask(cast.cy, "Debt?", backers: [cast.ann, cast.bo])
-  _ = cast.ask(cast.fund, "Buyback?")
-  wait(1s)
-  _ = cast.ask(cast.cy, "Climate?", backers: [cast.ann])
-  wait(1s)
-  _ = cast.ask(cast.ann, "Wages?", backers: [cast.bo])
-  returned = cast.ask(cast.ann, "Bonus?", backers: [cast.bo, cast.fund])
-  for id in [copy answered, copy unanswered, copy judging, copy returned] { cast.reply(id) }
-  cast.judge(answered, yes: [cast.ann, cast.bo, cast.fund], no: [cast.cy])
-  cast.judge(judging, yes: [cast.cy])
-  cast.judge(returned, yes: [cast.ann, cast.bo], no: [cast.fund])
-  cast.judge(unanswered, no: [cast.ann, cast.bo])
-  cast.reply(unanswered)
-  cast.judge(unanswered, yes: [cast.bo], no: [cast.ann])
-}
 
 test "a shareholder asks a question, and another backs it and then thinks again" {
   play(() => {

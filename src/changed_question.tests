@@ -4,9 +4,10 @@ import server/scenarios { wait }
 import ./account { sign_in_by_form }
 import ./board
 import ./cast { Cast }
-import ./groups { Story }
+import ./groups
 import ./main { play }
 import ./questions { Wording }
+import ./stories { Story }
 
 with scenarios, test_tabs
 

@@ -3,10 +3,11 @@ import calls { Seen }
 import test_tabs { css }
 import server/scenarios { becomes_true, wait }
 import ./account { sign_in_by_form }
-import ./board { ask_one_of_each }
+import ./board
 import ./cast { Cast }
 import ./main { play }
 import ./questions { Wording }
+import ./stories { ask_one_of_each }
 
 with scenarios, test_tabs
 

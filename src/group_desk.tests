@@ -2,10 +2,10 @@
 import test_tabs { BrowserTab, css }
 import server/scenarios { becomes_true, kill, start, wait }
 import ./board
-import ./groups { as_grouped, Story, ungrouped }
+import ./groups
 import ./main { play }
 import ./meetings { annual_meeting }
-import ./removal { Backed }
+import ./stories { as_grouped, Backed, Story, ungrouped }
 
 with scenarios, test_tabs
 

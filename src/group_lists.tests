@@ -2,10 +2,10 @@
 import calls { Edit }
 import test_tabs { css, BrowserTab }
 import server/scenarios { becomes_true, wait }
-import ./groups { Story }
 import ./main { play }
 import ./questions { Wording }
 import ./register { holder_named }
+import ./stories { Story }
 
 with scenarios, test_tabs
 

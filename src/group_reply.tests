@@ -5,11 +5,11 @@ import ../share/judging { Tally }
 import ../share/weight { Weight }
 import ./board
 import ./cast { Cast }
-import ./groups { Story }
 import ./main { play }
 import ./questions { Wording }
 import ./replies
 import ./report
+import ./stories { Story }
 
 with scenarios
 

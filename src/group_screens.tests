@@ -3,8 +3,8 @@ import test_tabs { BrowserTab, css }
 import server/scenarios { becomes_true }
 import ./account { joined }
 import ./board
-import ./groups { Story, ungrouped }
 import ./main { play }
+import ./stories { Story, ungrouped }
 
 with scenarios, test_tabs
 

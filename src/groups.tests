@@ -1,4 +1,4 @@
-// Making groups and changing them. The other tests of groups start from `Story` too.
+// Making groups and changing them.
 import calls { Edit }
 import server/scenarios { kill, start, TestClient, wait }
 import ./account { signed_in }
@@ -7,46 +7,9 @@ import ./main { play }
 import ./meetings { annual_meeting, BackingPeriod }
 import ./questions { Wording }
 import ./register { entry }
+import ./stories { as_grouped, Story, ungrouped }
 
 with scenarios
-
-// Ann's "Bonus?" and Cy's "Pay?", which Bo backs, are under "Executive pay". The fund's "Debt?",
-// which Cy backs, is by itself. They were asked at 10:00, 15:00 and 12:00 on 1 March.
-pub data Story { cast: Cast, bonus: Text, debt: Text, pay: Text, group: Text }
-
-pub fn Story.new(time_to_back: BackingPeriod = :no_time) -> Story {
-  cast = Cast()
-  cast.set_time_to_back(time_to_back)
-  wait(1h)
-  bonus = cast.ask(cast.ann, "Bonus?", backers: [cast.bo])
-  wait(2h)
-  debt = cast.ask(cast.fund, "Debt?", backers: [cast.cy])
-  wait(3h)
-  pay = cast.ask(cast.cy, "Pay?", backers: [cast.bo])
-  group = cast.group("Executive pay", [bonus, pay])
-  Story { cast, bonus, debt, pay, group }
-}
-
-// Each question on the board, oldest first, with any heading that it's under.
-pub fn Story.outline(self) -> List<Text> {
-  @cast.cards().map(card => {
-    text = card.subject.wording.text
-    if card.group is some(label) { "{label.heading}: {text}" } else { copy text }
-  })
-}
-
-pub fn Story.add(self, id: Str) { @cast.sam.send(Server.groups.add(@group, [id])) }
-
-pub fn Story.take_out(self, who: TestClient, id: Str) {
-  who.send(Server.groups.take_out(@group, id))
-}
-
-pub fn Story.rename(self, who: TestClient, heading: Heading) {
-  _ = who.send(Server.groups.rename(@group, Edit.of("Executive pay", heading)))
-}
-
-pub const as_grouped: List<Text> = ["Executive pay: Bonus?", "Debt?", "Executive pay: Pay?"]
-pub const ungrouped: List<Text> = ["Bonus?", "Debt?", "Pay?"]
 
 fn outsiders(cast: Cast) -> List<TestClient> { [cast.ann, cast.ines, signed_in("admin")] }
 

@@ -5,7 +5,7 @@ import ./cast { Cast }
 import ./groups
 import ./main { play }
 import ./meetings { annual_meeting }
-import ./removal { Backed }
+import ./stories { Backed }
 
 with scenarios, test_tabs
 

@@ -13,28 +13,9 @@ import ./questions { Wording }
 import ./register { entry, holder_named }
 import ./reply_mail { mailed }
 import ./report
+import ./stories { Backed, totals, with_bo, without_bo }
 
 with scenarios
-
-// Bo and Cy back Ann's "Bonus?", and Bo backs the fund's "Debt?".
-pub data Backed { cast: Cast, bonus: Text, debt: Text }
-
-pub fn Backed.new() -> Backed {
-  cast = Cast()
-  bonus = cast.ask(cast.ann, "Bonus?", backers: [cast.bo, cast.cy])
-  debt = cast.ask(cast.fund, "Debt?", backers: [cast.bo])
-  Backed { cast, bonus, debt }
-}
-
-// The people and the shares on the register, and then behind each question.
-pub fn totals(cast: Cast) -> List<(Int, Int)> {
-  var weights: List<Weight> = [cast.sam.send(Server.meetings.one(cast.meeting_id)).register]
-  weights.extend(cast.cards().map(card => card.backing))
-  weights.map(weight => (weight.people, weight.shares))
-}
-
-pub const with_bo: List<(Int, Int)> = [(4, 5_000), (3, 600), (2, 4_600)]
-pub const without_bo: List<(Int, Int)> = [(3, 4_800), (2, 400), (1, 4_400)]
 
 test "a backer who is taken off leaves every total and loses the meeting, even after a restart" {
   is_restarted = each(false, true)

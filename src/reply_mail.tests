@@ -1,10 +1,10 @@
 import server/scenarios { Checkpoint, checkpoint, kill, last_as_reply, start, wait }
 import ./account { signed_in }
 import ./cast { Cast }
-import ./groups { Story }
 import ./main { play }
 import ./people
 import ./register { holder_named }
+import ./stories { Story }
 
 with scenarios
 

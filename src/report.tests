@@ -2,10 +2,9 @@ import csv
 import test_tabs { css }
 import server/scenarios { anonymous }
 import ./account { joined }
-import ./board { ask_one_of_each }
 import ./cast { Cast }
-import ./groups { Story }
 import ./main { play }
+import ./stories { ask_one_of_each, Story }
 
 with scenarios
 

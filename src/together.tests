@@ -7,13 +7,13 @@ import ../share/judging { Tally }
 import ../share/weight { Weight }
 import ./board
 import ./cast { Cast }
-import ./groups { Story }
+import ./groups
 import ./main { play }
 import ./people { invited }
 import ./questions
 import ./register { holder_named }
-import ./removal { Backed, totals, with_bo, without_bo }
 import ./replies
+import ./stories { Backed, Story, totals, with_bo, without_bo }
 
 with scenarios
 
