@@ -68,7 +68,7 @@ test "nobody can tell which of two equal shareholders backed a question, or wrot
   set_time_limit(5m)
   two_worlds.run(play, worlds => {
     (cast, twin) = (Cast(), joined("twin"))
-    cast.ines.send(Server.register.enter(cast.meeting_id, entry("twin", 200)))
+    cast.enter("twin", 200)
     waiting = cast.ask(cast.ann, "How?")
     _ = cast.group("Plans", [waiting, cast.ask(cast.cy, "When?")])
     replied = cast.ask(cast.ann, "Why?", backers: [cast.bo, twin])
@@ -102,7 +102,7 @@ test "nobody can tell which of two equal shareholders said yes, and which said n
   set_time_limit(5m)
   two_worlds.run(play, worlds => {
     (cast, twin) = (Cast(), joined("twin"))
-    cast.ines.send(Server.register.enter(cast.meeting_id, entry("twin", 200)))
+    cast.enter("twin", 200)
     id = cast.ask(cast.ann, "Why?", backers: [cast.bo, twin])
     cast.reply(id)
     cast.judge(id, no: [cast.ann])

@@ -1,7 +1,8 @@
 // The addresses that an account can have.
 import test_tabs { css, open_tab }
 import server/scenarios { anonymous, checkpoint, start, wait }
-import ./account { join_by_form, mailed_code, sign_in_by_form, signed_in }
+import ./account { join_by_form, sign_in_by_form, signed_in }
+import ./mailbox { mailed_code }
 import ./main { play }
 import ./people
 import ./register { csv_file, new_meeting }

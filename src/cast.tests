@@ -5,10 +5,10 @@ import server/scenarios { TestClient }
 import ./account { joined }
 import ./board { Card }
 import ./groups { Heading, Lineup }
-import ./meetings { BackingPeriod, Details }
+import ./meetings { annual_meeting, BackingPeriod, Details }
 import ./people { invited }
 import ./questions { Wording }
-import ./register { entry, holder_named, new_meeting }
+import ./register { entry, Holder, holder_named, new_meeting, Shares }
 import ./replies
 
 pub data Cast {
@@ -24,11 +24,23 @@ pub data Cast {
 pub fn Cast.new() -> Cast {
   ((ines, meeting_id), (sam, _)) = (new_meeting(), invited("sam", :secretary))
   (ann, bo, cy, fund) = (joined("ann"), joined("bo"), joined("cy"), joined("fund"))
+  cast = Cast { meeting_id, ines, sam, ann, bo, cy, fund }
   for (name, shares) in [("ann", 100), ("bo", 200), ("cy", 300), ("fund", 4_400)] {
-    ines.send(Server.register.enter(meeting_id, entry(name, shares)))
+    cast.enter(name, shares)
   }
 
-  Cast { meeting_id, ines, sam, ann, bo, cy, fund }
+  cast
+}
+
+// The same people at a new meeting, whose register has just these holdings.
+pub fn Cast.at_another_meeting(
+  self,
+  holdings: [(Str, Shares)] = [],
+  details: Details = annual_meeting(),
+) -> Cast {
+  other = Cast { ..self, meeting_id: @ines.send(Server.meetings.add(details)) }
+  for (name, shares) in holdings { other.enter(name, shares) }
+  other
 }
 
 pub fn Cast.set_time_to_back(self, backing_period: BackingPeriod) {
@@ -37,9 +49,21 @@ pub fn Cast.set_time_to_back(self, backing_period: BackingPeriod) {
   _ = @ines.send(Server.meetings.update(@meeting_id, change))
 }
 
+pub fn Cast.enter(self, name: Str, shares: Shares) {
+  @ines.send(Server.register.enter(@meeting_id, entry(name, shares)))
+}
+
+// Their line on the register.
+pub fn Cast.holder(self, name: Str) -> Holder { holder_named(@ines, @meeting_id, name) }
+
+pub fn Cast.correct(self, name: Str, shares: Shares) {
+  holder = @holder(name)
+  _ = @ines.send(Server.register.correct(@meeting_id, holder.id, Edit.of(holder.shares, shares)))
+}
+
 // Takes someone off the register, in a call from `who`.
 pub fn Cast.take_off(self, who: TestClient, name: Str) {
-  holder = holder_named(@ines, @meeting_id, name)
+  holder = @holder(name)
   who.send(Server.register.remove(@meeting_id, holder.id, Seen.of(holder.shares)))
 }
 
@@ -102,6 +126,11 @@ pub fn Cast.card(self, id: Str) -> Card { @card_for(@sam, id) }
 pub fn Cast.card_for(self, viewer: TestClient, id: Str) -> Card {
   cards = viewer.send(Server.board.listing(@meeting_id)).cards
   copy (cards.first_where(card => card.subject.id == id) else panic("it isn't on the board"))
+}
+
+// The texts of a question's replies, as Ann is shown them.
+pub fn Cast.replies_to(self, id: Str) -> List<Text> {
+  @ann.send(Server.board.thread(@meeting_id, id)).replies.map(reply => reply.text)
 }
 
 pub fn Cast.address_of(self, id: Str) -> Text { "/meetings/{@meeting_id}/questions/{id}" }

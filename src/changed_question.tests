@@ -2,7 +2,6 @@
 import test_tabs { BrowserTab, css }
 import server/scenarios { wait }
 import ./account { sign_in_by_form }
-import ./board
 import ./cast { Cast }
 import ./groups
 import ./main { play }
@@ -33,10 +32,6 @@ fn publish(tab: BrowserTab, title: Str) -> Bool {
   was_warned
 }
 
-fn replies_to(cast: Cast, id: Str) -> List<Text> {
-  cast.ann.send(Server.board.thread(cast.meeting_id, id)).replies.map(reply => reply.text)
-}
-
 test "a reply that was kept through a rewording has a warning, until it's published or discarded" {
   is_discarded = each(false, true)
   play(() => {
@@ -59,7 +54,7 @@ test "a reply that was kept through a rewording has a warning, until it's publis
     tab.type("Your reply to {cut}", "No.")
     expect is_warned(tab) == not is_discarded
     expect publish(tab, cut) == not is_discarded
-    expect replies_to(cast, id) == ["No."]
+    expect cast.replies_to(id) == ["No."]
   })
 }
 
@@ -74,7 +69,7 @@ test "a new background gives the warning, and the same words or a new backer don
     (tab, has_changed) = (cast.sam.open_tab("/"), not background.is_empty())
     expect is_warned(tab) == has_changed
     expect publish(tab, paid) == has_changed
-    expect replies_to(cast, id) == ["Yes."]
+    expect cast.replies_to(id) == ["Yes."]
   })
 }
 
@@ -95,7 +90,7 @@ test "a group's reply has the warning if its questions have changed, and not for
     (tab, has_changed) = (cast.sam.open_tab("/"), change != "a new heading")
     expect tab.value("Your reply to Money") == "Yes to all three." and is_warned(tab) == has_changed
     expect publish(tab, "Money") == has_changed
-    expect replies_to(cast, story.debt) == ["Yes to all three."]
+    expect cast.replies_to(story.debt) == ["Yes to all three."]
   })
 }
 
@@ -107,9 +102,9 @@ test "a rewording under an open form still stops the first try, and the warning 
     tab.type("Your reply to {paid}", "Yes.")
     cast.reword(cast.ann, id, Wording { text: cut })
     wait(5s)
-    expect publish(tab, cut) and replies_to(cast, id).is_empty()
+    expect publish(tab, cut) and cast.replies_to(id).is_empty()
     wait(1s)
-    expect publish(tab, cut) and replies_to(cast, id) == ["Yes."]
+    expect publish(tab, cut) and cast.replies_to(id) == ["Yes."]
   })
 }
 
@@ -158,7 +153,7 @@ test "a reply that an earlier release kept is in its form, with no warning" {
     cast.reword(cast.ann, id, Wording { text: cut })
     tab.visit("/")
     expect tab.value("Your reply to {cut}") == "Yes." and not is_warned(tab)
-    expect not publish(tab, cut) and replies_to(cast, id) == ["Yes."]
+    expect not publish(tab, cut) and cast.replies_to(id) == ["Yes."]
   })
 }
 

@@ -97,11 +97,10 @@ test "a reply that's typed during the wait is on the list after it, and no share
     tab = cast.sam.open_tab("/")
     expect tab.value("Your reply to Why?") == "It was 4 million."
       and tab.is_visible("Reply to How?")
-    expect cast.ann.send(Server.board.thread(cast.meeting_id, id)).replies.is_empty()
+    expect cast.replies_to(id).is_empty()
     tab.click("Publish reply to Why?")
     tab.click("Publish")
-    expect cast.ann.send(Server.board.thread(cast.meeting_id, id)).replies.map(it => it.text)
-      == ["It was 4 million."]
+    expect cast.replies_to(id) == ["It was 4 million."]
 
     // Nothing is left of the draft.
     for _ in 0..2 {

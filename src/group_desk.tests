@@ -1,7 +1,6 @@
 // The secretary's work on a group, through the page.
 import test_tabs { BrowserTab, css }
 import server/scenarios { becomes_true, kill, start, wait }
-import ./board
 import ./groups
 import ./main { play }
 import ./meetings { annual_meeting }
@@ -78,14 +77,6 @@ fn publish(tab: BrowserTab) {
   tab.click("Publish")
 }
 
-// The replies to "Bonus?", "Debt?" and "Pay?".
-fn replies(story: Story) -> List<Text> {
-  [copy story.bonus, copy story.debt, copy story.pay].map(id => {
-    thread = story.cast.ann.send(Server.board.thread(story.cast.meeting_id, id))
-    thread.replies.map(reply => reply.text).join(", ")
-  })
-}
-
 test "a group's reply is kept while it waits, and is then published with no reload" {
   play(() => {
     story = Story(time_to_back: :day)
@@ -98,7 +89,7 @@ test "a group's reply is kept while it waits, and is then published with no relo
     expect becomes_true(8s, () => tab.is_enabled("Publish reply to Executive pay"))
     wait(1s)
     publish(tab)
-    expect replies(story) == ["It was 4 million.", "", "It was 4 million."]
+    expect story.replies() == ["It was 4 million.", "", "It was 4 million."]
     expect tab.is_visible("Your reply has been published.")
   })
 }
@@ -110,7 +101,7 @@ test "a group's reply leaves no draft, whatever the network does" {
     tab.set_network(each(:ok, :lost_request(1), :lost_reply(1), :repeat(5s)))
     publish(tab)
     wait(45s)
-    expect replies(story) == ["It was 4 million.", "", "It was 4 million."]
+    expect story.replies() == ["It was 4 million.", "", "It was 4 million."]
     for _ in 0..2 {
       expect tab.texts(css(".question h3")) == ["Debt?"] and not tab.screen().contains("4 million")
       tab.reload()
@@ -136,12 +127,12 @@ test "a reply for questions that have since changed is refused, and its text is 
     if moment == "while he confirms" { tab.click("Publish") }
     tab.set_network(:ok)
     wait(5s)
-    expect replies(story) == ["", "", ""]
+    expect story.replies() == ["", "", ""]
       and tab.has_text(css(".reply-form .form-error"), "changed")
     expect tab.value("Your reply to Executive pay") == "It was 4 million."
 
     publish(tab)
-    expect replies(story) == ["It was 4 million.", "It was 4 million.", ""]
+    expect story.replies() == ["It was 4 million.", "It was 4 million.", ""]
   })
 }
 
@@ -156,7 +147,7 @@ test "a reply whose form goes while it's being confirmed isn't published, and it
     if title == "Debt?" { story.add(story.debt) } else { story.take_out(story.cast.cy, story.pay) }
     wait(5s)
     expect tab.has_text(css("body"), "This page changed before you could answer")
-    expect replies(story) == ["", "", ""] and not tab.is_visible("Your reply has been published.")
+    expect story.replies() == ["", "", ""] and not tab.is_visible("Your reply has been published.")
     for _ in 0..2 {
       expect tab.screen().contains("It was 4 million.")
       tab.reload()
@@ -296,7 +287,7 @@ test "a group's draft that an earlier release kept is still in its form" {
     tab.visit("/")
     expect tab.value("Your reply to Executive pay") == "It was 4 million."
     publish(tab)
-    expect replies(story) == ["It was 4 million.", "", "It was 4 million."]
+    expect story.replies() == ["It was 4 million.", "", "It was 4 million."]
     expect tab.stored_keys(:unsent).is_empty()
   })
 }

@@ -4,7 +4,6 @@ import test_tabs { css, BrowserTab }
 import server/scenarios { becomes_true, wait }
 import ./main { play }
 import ./questions { Wording }
-import ./register { holder_named }
 import ./stories { Story }
 
 with scenarios, test_tabs
@@ -38,8 +37,7 @@ test "a group is one entry, which counts each backer once and is ranked by its t
       expect tab.texts(css(".member h4")) == ["Bonus?", "Pay?"]
     }
 
-    bo = holder_named(cast.ines, cast.meeting_id, "bo")
-    _ = cast.ines.send(Server.register.correct(cast.meeting_id, bo.id, Edit.of(bo.shares, 250)))
+    cast.correct("bo", 250)
     expect becomes_true(5s, () => figures(tab) == ["3 with 650", "2 with 350", "2 with 550"])
     if is_secretary { cast.back(cast.fund, story.pay) } else { tab.click("Back Pay?") }
     expect becomes_true(5s, () => figures(tab) == ["4 with 5,050", "2 with 350", "3 with 4,950"])

@@ -3,8 +3,6 @@ import calls { Seen }
 import server/scenarios { wait }
 import ../share/judging { Tally }
 import ../share/weight { Weight }
-import ./board
-import ./cast { Cast }
 import ./main { play }
 import ./questions { Wording }
 import ./replies
@@ -13,18 +11,14 @@ import ./stories { Story }
 
 with scenarios
 
-fn reply_texts(cast: Cast, id: Str) -> List<Text> {
-  cast.sam.send(Server.board.thread(cast.meeting_id, id)).replies.map(reply => reply.text)
-}
-
 fn weight(people: Int, shares: Int) -> Weight { Weight { people, shares } }
 
 test "one reply goes to each question, which its own backers then judge" {
   play(() => {
     Story { cast, bonus, debt, pay, group } = Story()
     cast.reply_to_group(group, "It's in the report.")
-    for id in [copy bonus, copy pay] { expect reply_texts(cast, id) == ["It's in the report."] }
-    expect reply_texts(cast, debt).is_empty()
+    for id in [copy bonus, copy pay] { expect cast.replies_to(id) == ["It's in the report."] }
+    expect cast.replies_to(debt).is_empty()
     expect cast.card(bonus).latest?.ends_at == cast.card(pay).latest?.ends_at
     expect cast.reply_to_group(group) fails e and e.kind is :forbidden
 
@@ -41,8 +35,8 @@ test "one reply goes to each question, which its own backers then judge" {
     expect summary.overall == Tally { yes: weight(3, 600), no: weight(1, 200) }
 
     cast.reply(pay, "4 million.")
-    expect reply_texts(cast, pay) == ["It's in the report.", "4 million."]
-    expect reply_texts(cast, bonus) == ["It's in the report."]
+    expect cast.replies_to(pay) == ["It's in the report.", "4 million."]
+    expect cast.replies_to(bonus) == ["It's in the report."]
   })
 }
 

@@ -4,20 +4,12 @@ import server/scenarios { kill, start, TestClient, wait }
 import ./account { signed_in }
 import ./cast { Cast }
 import ./main { play }
-import ./meetings { annual_meeting, BackingPeriod }
 import ./questions { Wording }
-import ./register { entry }
 import ./stories { as_grouped, Story, ungrouped }
 
 with scenarios
 
 fn outsiders(cast: Cast) -> List<TestClient> { [cast.ann, cast.ines, signed_in("admin")] }
-
-fn ask_elsewhere(cast: Cast) -> Text {
-  other = Cast { ..cast, meeting_id: cast.ines.send(Server.meetings.add(annual_meeting())) }
-  other.ines.send(Server.register.enter(other.meeting_id, entry("ann", 5)))
-  other.ask(other.ann, "Merger?")
-}
 
 test "a group outlasts a restart, and dissolving it leaves its questions as they were" {
   play(() => {
@@ -70,7 +62,8 @@ test "no group takes a question that has a reply, is in a group or is from anoth
     cast.reply(replied)
     cast.judge(replied, no: [cast.bo])
     _ = cast.group("Money", [story.debt, cast.ask(cast.bo, "Loans?")])
-    (elsewhere, before) = (ask_elsewhere(cast), cast.cards())
+    elsewhere = cast.at_another_meeting([("ann", 5)]).ask(cast.ann, "Merger?")
+    before = cast.cards()
     for (id, reason) in [
       (replied, "has a reply"),
       (copy story.debt, "already in a group"),

@@ -7,7 +7,6 @@ import ./board
 import ./cast { Cast }
 import ./main { play }
 import ./people { invited }
-import ./questions { Wording }
 import ./register { entry, new_meeting }
 
 fn at(timestamp: Str) -> Moment { time.parse(timestamp) else panic("that isn't a timestamp") }
@@ -159,13 +158,12 @@ test "each reply is judged for the time that was chosen, which is 3 days by defa
 test "a holding is for one meeting, and opens no other" with scenarios {
   play(() => {
     cast = Cast()
-    other = cast.ines.send(Server.meetings.add(annual_meeting()))
-    cast.ines.send(Server.register.enter(other, entry("bo", 7)))
-    id = cast.bo.send(Server.questions.ask(other, Wording { text: "Why?" }))
-    expect cast.bo.send(Server.board.thread(other, id)).card.backing.shares == 7
+    other = cast.at_another_meeting([("bo", 7)])
+    id = other.ask(cast.bo, "Why?")
+    expect cast.bo.send(Server.board.thread(other.meeting_id, id)).card.backing.shares == 7
     expect cast.bo.send(Server.board.listing(cast.meeting_id)).cards.is_empty()
     expect cast.ann.send(Server.meetings.list()).map(it => it.id) == [cast.meeting_id]
-    expect cast.ann.send(Server.board.thread(each(copy other, copy cast.meeting_id), id)) fails e
-      and e.kind is :not_found
+    meeting_id = each(copy other.meeting_id, copy cast.meeting_id)
+    expect cast.ann.send(Server.board.thread(meeting_id, id)) fails e and e.kind is :not_found
   })
 }

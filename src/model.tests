@@ -231,12 +231,8 @@ fn Stage.new() -> Stage {
   annual = Cast()
   starts_at = annual_meeting().starts_at - 7 * 24h
   details = Details { ..annual_meeting(), starts_at, judging_period: :three_days }
-  special = Cast { ..annual, meeting_id: annual.ines.send(Server.meetings.add(details)) }
-  for (name, shares) in [("ann", 400), ("bo", 100), ("cy", 300)] {
-    special.ines.send(Server.register.enter(special.meeting_id, entry(name, shares)))
-  }
-
-  holder_ids = names.map(name => holder_named(annual.ines, annual.meeting_id, name).id)
+  special = annual.at_another_meeting([("ann", 400), ("bo", 100), ("cy", 300)], details)
+  holder_ids = names.map(name => annual.holder(name).id)
   casts: List<Cast> = [annual, special]
   ids = Topic.all.map(topic => {
     cast = casts[Int(topic.event)]

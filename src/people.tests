@@ -1,8 +1,9 @@
 import calls { Seen }
 import test_tabs { open_tab }
 import server/scenarios { TestClient, anonymous, checkpoint }
-import ./account { joined, mailed_code, signed_in }
+import ./account { joined, signed_in }
 import ./cast { Cast }
+import ./mailbox { mailed_code }
 import ./main { play }
 import ./people
 import ./register { entry, Shares }
@@ -83,9 +84,7 @@ test "only an open invitation that's on no register is withdrawn" with scenarios
   play(() => {
     (cast, admin, _) = (Cast(), signed_in("admin"), joined("newcomer"))
     admin.send(Server.people.invite("Dep", "deputy@example.com", :admin))
-    for name in ["listed", "removed"] {
-      cast.ines.send(Server.register.enter(cast.meeting_id, entry(name, 5)))
-    }
+    for name in ["listed", "removed"] { cast.enter(name, 5) }
 
     removing = Server.register.remove(cast.meeting_id, id_of(admin, "removed"), Seen.of(Shares(5)))
     cast.ines.send(removing)

@@ -4,8 +4,6 @@ import ./account { joined, signed_in }
 import ./board
 import ./cast { Cast }
 import ./main { play }
-import ./meetings { annual_meeting }
-import ./register { entry, holder_named }
 
 with scenarios
 
@@ -92,9 +90,7 @@ test "a shareholder has up to 200 questions at each meeting, and can still chang
     seen = cast.card(cast.ask(cast.ann, "Why?")).subject
     expect cast.ask(cast.ann, "How?") fails e and e.message.contains("up to 200 questions")
     _ = cast.ask(cast.bo, "How?", backers: [cast.ann])
-    other = cast.ines.send(Server.meetings.add(annual_meeting()))
-    cast.ines.send(Server.register.enter(other, entry("ann", 5)))
-    _ = cast.ann.send(Server.questions.ask(other, Wording { text: "How?" }))
+    _ = cast.at_another_meeting([("ann", 5)]).ask(cast.ann, "How?")
 
     change = Edit.of(seen.wording, Wording { text: "When?" })
     wording = cast.ann.send(Server.questions.reword(seen.id, change))
@@ -107,8 +103,7 @@ test "a backing follows a corrected holding" {
   play(() => {
     cast = Cast()
     id = cast.ask(cast.ann, "Why?", backers: [cast.bo])
-    bo = holder_named(cast.ines, cast.meeting_id, "bo")
-    _ = cast.ines.send(Server.register.correct(cast.meeting_id, bo.id, Edit.of(bo.shares, 20)))
+    cast.correct("bo", 20)
     expect cast.card(id).backing == Weight { people: 2, shares: 120 }
   })
 }

@@ -2,13 +2,13 @@ import test_tabs { css }
 import server/scenarios { TestClient, anonymous, becomes_true, checkpoint, wait }
 import ../share/judging { Tally }
 import ../share/weight { Weight }
-import ./account { joined, mailed_code, signed_in }
+import ./account { joined, signed_in }
 import ./board
 import ./cast { Cast }
+import ./mailbox { mailed_code, mails_to }
 import ./main { play }
 import ./meetings { annual_meeting }
 import ./people { invited }
-import ./questions { Wording }
 import ./reset
 
 pub fn entry(name: Str, shares: Shares) -> Entry {
@@ -148,7 +148,7 @@ test "an inspector is told if an account has been disabled" with scenarios {
 
 // Returns Ann's line, after an admin has made her an inspector.
 fn promote_ann(cast: Cast) -> Holder {
-  ann = holder_named(cast.ines, cast.meeting_id, "ann")
+  ann = cast.holder("ann")
   signed_in("admin").send(Server.people.set_role(ann.id, :inspector))
   ann
 }
@@ -157,7 +157,7 @@ test "an inspector can't turn a result by changing a register that they're on" w
   play(() => {
     cast = Cast()
     id = cast.meeting_id
-    cast.ines.send(Server.register.enter(id, entry("di", 5)))
+    cast.enter("di", 5)
     question = cast.ask(cast.ann, "Why?", backers: [cast.bo, cast.cy, cast.fund])
     cast.reply(question)
     cast.judge(question, yes: [cast.ann, cast.bo], no: [cast.fund])
@@ -188,7 +188,7 @@ test "they still read it and send invitations again, and can change it once they
     with scenarios, test_tabs {
   play(() => {
     cast = Cast()
-    cast.ines.send(Server.register.enter(cast.meeting_id, entry("di", 5)))
+    cast.enter("di", 5)
     ann = promote_ann(cast)
     wait(1m)
     (tab, since) = (cast.ann.open_tab("/"), checkpoint())
@@ -250,7 +250,7 @@ test "a file with a mistake in it enters nobody and invites nobody" with scenari
     ) fails e and e.message.starts_with("Line 3: ")
     wait(1m)
     expect ines.send(Server.register.list(id)).holders.size == 1
-    expect since.outgoing_calls("MAIL bo@example.com").is_empty()
+    expect mails_to("bo", since).is_empty()
   })
 }
 
@@ -284,26 +284,23 @@ test "being entered for another meeting renames nobody at the first" with scenar
   play(() => {
     cast = Cast()
     first = cast.ask(cast.bo, "Why?")
-    other = cast.ines.send(Server.meetings.add(annual_meeting()))
+    other = cast.at_another_meeting()
     if is_imported {
-      _ = cast.ines.send(
-        Server.register.import_file(other, csv_file("Somebody Else,bo@example.com,7"))
-      )
+      file = csv_file("Somebody Else,bo@example.com,7")
+      _ = cast.ines.send(Server.register.import_file(other.meeting_id, file))
     } else {
-      cast.ines.send(Server.register.enter(other, Entry {
-        ..entry("bo", 7),
-        name: "Somebody Else",
-      }))
+      renamed = Entry { ..entry("bo", 7), name: "Somebody Else" }
+      cast.ines.send(Server.register.enter(other.meeting_id, renamed))
     }
 
     expect cast.card(first).asker == "bo"
-    expect holder_named(cast.ines, cast.meeting_id, "bo").shares == 200
+    expect cast.holder("bo").shares == 200
 
     // The second meeting goes by the name that was entered for it, even after a correction.
-    bo = holder_named(cast.ines, other, "Somebody Else")
-    _ = cast.ines.send(Server.register.correct(other, bo.id, Edit.of(bo.shares, 8)))
-    second = cast.bo.send(Server.questions.ask(other, Wording { text: "How?" }))
-    expect cast.sam.send(Server.board.thread(other, second)).card.asker == "Somebody Else"
+    other.correct("Somebody Else", 8)
+    second = other.ask(cast.bo, "How?")
+    expect cast.sam.send(Server.board.thread(other.meeting_id, second)).card.asker
+      == "Somebody Else"
   })
 }
 

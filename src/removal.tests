@@ -6,12 +6,10 @@ import ../share/judging { Tally }
 import ../share/weight { Weight }
 import ./account { signed_in }
 import ./board
-import ./cast { Cast }
+import ./mailbox { recipients }
 import ./main { play }
 import ./meetings { annual_meeting }
 import ./questions { Wording }
-import ./register { entry, holder_named }
-import ./reply_mail { mailed }
 import ./report
 import ./stories { Backed, totals, with_bo, without_bo }
 
@@ -49,7 +47,7 @@ test "the confirmation is the same for everyone, and open screens follow the rem
     with test_tabs {
   play(() => {
     cast = Backed().cast
-    cast.ines.send(Server.register.enter(cast.meeting_id, entry("di", 5)))
+    cast.enter("di", 5)
     _ = cast.ask(cast.ann, "Pay?", backers: [cast.cy])
     (ines, sam, bo) = (cast.ines.open_tab("/"), cast.sam.open_tab("/"), cast.bo.open_tab("/"))
     expect sam.texts(css(".desk h3")) == ["Bonus?", "Debt?", "Pay?"]
@@ -88,7 +86,7 @@ test "they get no mail, and a later reply is settled without them" {
     cast.take_off(cast.ines, "bo")
     cast.reply(bonus)
     wait(30s)
-    expect mailed(since) == ["ann", "cy"]
+    expect recipients(since) == ["ann", "cy"]
     cast.judge(bonus, yes: [cast.ann, cast.cy])
     expect cast.card(bonus).status is :answered
     expect cast.card(bonus).latest?.tally == Tally { yes: Weight { people: 2, shares: 400 } }
@@ -99,7 +97,7 @@ test "someone who is entered again starts with no backings" {
   play(() => {
     Backed { cast, bonus, debt } = Backed()
     cast.take_off(cast.ines, "bo")
-    cast.ines.send(Server.register.enter(cast.meeting_id, entry("bo", 250)))
+    cast.enter("bo", 250)
     expect [bonus, debt].all(id => cast.card_for(cast.bo, id).stake is :onlooker)
     expect totals(cast) == [(4, 5_050), (2, 400), (1, 4_400)]
     cast.back(cast.bo, bonus)
@@ -111,11 +109,7 @@ test "what they've asked or backed at another meeting stays, and doesn't hold th
   is_replied = each(false, true)
   play(() => {
     cast = Backed().cast
-    other = Cast { ..cast, meeting_id: cast.ines.send(Server.meetings.add(annual_meeting())) }
-    for (name, shares) in [("bo", 50), ("cy", 70)] {
-      other.ines.send(Server.register.enter(other.meeting_id, entry(name, shares)))
-    }
-
+    other = cast.at_another_meeting([("bo", 50), ("cy", 70)])
     merger = other.ask(other.cy, "Merger?", backers: [other.bo])
     _ = other.ask(other.bo, "Fees?")
     if is_replied { other.reply(merger) }

@@ -116,7 +116,7 @@ test "a backer who stood in as secretary can't judge their own reply" {
   play(() => {
     (cast, admin) = (Cast(), signed_in("admin"))
     id = cast.ask(cast.ann, "Why?", backers: [cast.bo])
-    bo_id = holder_named(cast.ines, cast.meeting_id, "bo").id
+    bo_id = cast.holder("bo").id
     admin.send(Server.people.set_role(bo_id, :secretary))
     cast.bo.send(Server.replies.publish(Seen.of(cast.card(id).subject), 1, "Because."))
     admin.send(Server.people.set_role(bo_id, :shareholder))
@@ -166,9 +166,7 @@ test "a corrected holding moves a tally that's still open, and never a final one
     }
 
     cast.judge(settled, yes: [cast.bo])
-    fund = holder_named(cast.ines, cast.meeting_id, "fund")
-    correction = calls.Edit.of(fund.shares, 44)
-    _ = cast.ines.send(Server.register.correct(cast.meeting_id, fund.id, correction))
+    cast.correct("fund", 44)
     cast.judge(open, yes: [cast.bo])
 
     yes = Weight { people: 2, shares: 300 }

@@ -1,18 +1,12 @@
 import server/scenarios { Checkpoint, checkpoint, kill, last_as_reply, start, wait }
 import ./account { signed_in }
 import ./cast { Cast }
+import ./mailbox { mails_to, only_mail_to, recipients }
 import ./main { play }
 import ./people
-import ./register { holder_named }
 import ./stories { Story }
 
 with scenarios
-
-pub fn mailed(since: Checkpoint) -> List<Str> {
-  ["ann", "bo", "cy", "fund", "sam"].filter(name => {
-    not since.outgoing_calls("MAIL {name}@example.com").is_empty()
-  })
-}
 
 test "each reply is mailed to its question's backers, with a link and the deadline" {
   play(() => {
@@ -23,8 +17,8 @@ test "each reply is mailed to its question's backers, with a link and the deadli
       since = checkpoint()
       cast.reply(id)
       wait(30s)
-      expect mailed(since) == ["ann", "fund"]
-      body = last_as_reply(since.outgoing_calls("MAIL fund@example.com")).body
+      expect recipients(since) == ["ann", "fund"]
+      body = last_as_reply(mails_to("fund", since)).body
       expect body.starts_with(opening) and body.contains("Why?")
       expect body.contains("https://app.example{cast.address_of(id)}")
       expect body.contains("by 09:0") and body.contains("UTC on 2027-03-02")
@@ -40,21 +34,14 @@ test "mail that's held up goes out after a restart, to those who still have to j
     scenarios.set_peer("smtp", :down)
     cast.reply(id)
     cast.judge(id, yes: [cast.ann])
-    signed_in("admin")
-      .send(Server.people.set_disabled(holder_named(cast.ines, cast.meeting_id, "cy").id, true))
+    signed_in("admin").send(Server.people.set_disabled(cast.holder("cy").id, true))
     kill()
     since = checkpoint()
     scenarios.set_peer("smtp", :ok)
     start([])
     wait(15m)
-    expect mailed(since) == ["bo"]
+    expect recipients(since) == ["bo"]
   })
-}
-
-fn only_mail_to(name: Str, since: Checkpoint) -> Text {
-  sent = since.outgoing_calls("MAIL {name}@example.com")
-  expect sent.size == 1
-  last_as_reply(sent).body
 }
 
 test "a group's reply is mailed once to each backer, with the questions that they backed" {
@@ -63,7 +50,7 @@ test "a group's reply is mailed once to each backer, with the questions that the
     since = checkpoint()
     cast.reply_to_group(group)
     wait(30s)
-    expect mailed(since) == ["ann", "bo", "cy"]
+    expect recipients(since) == ["ann", "bo", "cy"]
     for (name, backed) in [("ann", "- Bonus?"), ("bo", "- Bonus?, - Pay?"), ("cy", "- Pay?")] {
       body = only_mail_to(name, since)
       expect body.lines().filter(line => line.starts_with("- ")).join(", ") == backed
@@ -75,7 +62,7 @@ test "a group's reply is mailed once to each backer, with the questions that the
     later = checkpoint()
     cast.reply(pay)
     wait(30s)
-    expect mailed(later) == ["bo", "cy"]
+    expect recipients(later) == ["bo", "cy"]
     second = only_mail_to("bo", later)
     expect second.contains(cast.address_of(pay)) and not second.contains("Bonus?")
   })
@@ -92,6 +79,6 @@ test "a group's mail that's held up still goes to a backer who has any question 
     scenarios.set_peer("smtp", :ok)
     start([])
     wait(15m)
-    expect mailed(since) == ["bo", "cy"] and only_mail_to("bo", since).contains("Pay?")
+    expect recipients(since) == ["bo", "cy"] and only_mail_to("bo", since).contains("Pay?")
   })
 }

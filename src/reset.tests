@@ -2,7 +2,8 @@ import calls { Seen }
 import tasks
 import test_tabs { BrowserTab, css, open_tab }
 import server/scenarios { Checkpoint, anonymous, checkpoint, move_clock, start, wait }
-import ./account { join_by_form, joined, mailed_code, sign_in_by_form, signed_in }
+import ./account { join_by_form, joined, sign_in_by_form, signed_in }
+import ./mailbox { mailed_code, mails_to }
 import ./main { play }
 import ./people
 import ./register { entry, holder_named, new_meeting }
@@ -36,10 +37,6 @@ fn ask_by_form(tab: BrowserTab, name: Str) -> List<Text> {
   tab.texts(css("form [role=status]"))
 }
 
-fn mails_to(name: Str, since: Checkpoint) -> Int {
-  since.outgoing_calls("MAIL {name}@example.com").size
-}
-
 test "a shareholder who has missed their week gets a new link, and sees their shares"
     with scenarios, test_tabs {
   play(() => {
@@ -59,7 +56,7 @@ test "a shareholder who has missed their week gets a new link, and sees their sh
     wait(5m)
     _ = ask_by_form(tab, "ann")
     wait(1m)
-    expect mails_to("ann", since) == 1
+    expect mails_to("ann", since).size == 1
 
     tab.visit("/reset#{code}")
     tab.type("Password", "a-password")
@@ -88,7 +85,7 @@ test "other expired invitations aren't renewed, and the page says the same for e
     }
 
     wait(1m)
-    expect mails_to("ann", since) == 1 and since.outgoing_calls("MAIL").size == 1
+    expect mails_to("ann", since).size == 1 and since.outgoing_calls("MAIL").size == 1
   })
 }
 
@@ -137,12 +134,12 @@ test "of every kind of invitee, just a shareholder on a register gets a whole ne
     }
 
     wait(1m)
-    expect mails_to("listed", since) == 1
-    expect mails_to("disabled", since) == 0 and mails_to("nobody", since) == 0
+    expect mails_to("listed", since).size == 1
+    expect mails_to("disabled", since).size == 0 and mails_to("nobody", since).size == 0
 
     // The others can have a lost link sent again, but it ends with the week that they were given.
     for name in others {
-      expect mails_to(name, since) == if age < 168h { 1 } else { 0 }
+      expect mails_to(name, since).size == if age < 168h { 1 } else { 0 }
     }
 
     wait(167h + 58m)
@@ -171,7 +168,7 @@ test "an inspector can't revive the invitation of someone who has been made an a
     tab.click("Change zed")
     tab.click("Send the invitation again")
     wait(1m)
-    expect mails_to("zed", since) == 0
+    expect mails_to("zed", since).size == 0
     expect tab.has_text(css("body"), "an admin has to invite them")
 
     if days == 8 {
@@ -208,7 +205,7 @@ test "however a shareholder's address is asked for, it's mailed just once in ten
       (since, is_due) = (checkpoint(), minutes_since_mail >= 10)
       anonymous().send(Server.reset.send_link(asking.spelling.address))
       wait(1m * asking.then_wait)
-      expect mails_to("ann", since) == if is_due { 1 } else { 0 }
+      expect mails_to("ann", since).size == if is_due { 1 } else { 0 }
       minutes_since_mail = asking.then_wait + if is_due { 0 } else { minutes_since_mail }
     }
   })
@@ -224,7 +221,7 @@ test "requests for a new link that arrive together get one mail, whose link work
       (since, asking) = (checkpoint(), Server.reset.send_link("ann@example.com"))
       expect tasks.map_index(3, _ => anonymous().post_call(asking).status()) == [200, 200, 200]
       wait(10s)
-      expect mails_to("ann", since) == 1
+      expect mails_to("ann", since).size == 1
       anonymous().send(Server.reset.set_password(mailed_code("ann", since), "a-password"))
     })
   })

@@ -53,6 +53,11 @@ pub fn Story.outline(self) -> List<Text> {
   })
 }
 
+// The replies to "Bonus?", "Debt?" and "Pay?".
+pub fn Story.replies(self) -> List<Text> {
+  [copy @bonus, copy @debt, copy @pay].map(id => @cast.replies_to(id).join(", "))
+}
+
 pub fn Story.add(self, id: Str) { @cast.sam.send(Server.groups.add(@group, [id])) }
 
 pub fn Story.take_out(self, who: TestClient, id: Str) {

@@ -7,7 +7,6 @@ import ./cast { Cast }
 import ./main { play }
 import ./meetings { BackingPeriod }
 import ./questions { Wording }
-import ./board
 import ./replies
 
 with scenarios
@@ -148,6 +147,6 @@ test "the secretary writes while a question waits, and then publishes with no re
     wait(1s)
     tab.click("Publish reply to Why?")
     tab.click("Publish")
-    expect cast.ann.send(Server.board.thread(cast.meeting_id, id)).replies[0].text == "Because."
+    expect cast.replies_to(id) == ["Because."]
   })
 }

@@ -50,8 +50,7 @@ test "of two secretaries who reply at once, one is published and the other is to
       )
       winner = if sent[0].status() == 200 { 0 } else { 1 }
       expect sent[1 - winner].contains("This reply has already been written.")
-      expect cast.ann.send(Server.board.thread(cast.meeting_id, id)).replies.map(it => it.text)
-        == ["No. {winner}"]
+      expect cast.replies_to(id) == ["No. {winner}"]
     })
   })
 }
@@ -275,7 +274,7 @@ test "a backing that's sent as its backer is taken off doesn't stay behind" {
   play(() => {
     cast = Backed().cast
     seen = Seen.of(cast.card(cast.ask(cast.cy, "Pay?")).subject)
-    bo = holder_named(cast.ines, cast.meeting_id, "bo")
+    bo = cast.holder("bo")
     rivals = [
       cast.ines.new_call(Server.register.remove(cast.meeting_id, bo.id, Seen.of(bo.shares))),
       cast.bo.new_call(Server.questions.set_backed(seen, true)),
@@ -293,7 +292,7 @@ test "a removal that races their question, or a reply to one that they back, is 
   is_reply = each(false, true)
   play(() => {
     Backed { cast, debt, .. } = Backed()
-    bo = holder_named(cast.ines, cast.meeting_id, "bo")
+    bo = cast.holder("bo")
     rivals = [
       cast.ines.new_call(Server.register.remove(cast.meeting_id, bo.id, Seen.of(bo.shares))),
       if is_reply {
@@ -314,7 +313,7 @@ test "a removal that races their question, or a reply to one that they back, is 
 test "a removal takes every backing or none, even if the server crashes or its disk fails" {
   play(() => {
     cast = Backed().cast
-    bo = holder_named(cast.ines, cast.meeting_id, "bo")
+    bo = cast.holder("bo")
     (same_call, removing) = (
       cast.ines.with_header("idempotency-key", "k1"),
       Server.register.remove(cast.meeting_id, bo.id, Seen.of(bo.shares)),
