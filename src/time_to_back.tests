@@ -8,6 +8,7 @@ import ./main { play }
 import ./meetings { BackingPeriod }
 import ./questions { Wording }
 import ./replies
+import ./secretary { publish }
 
 with scenarios
 
@@ -145,8 +146,7 @@ test "the secretary writes while a question waits, and then publishes with no re
     expect becomes_true(8s, () => tab.is_enabled("Publish reply to Why?"))
     expect tab.count(css(".wait")) == 0
     wait(1s)
-    tab.click("Publish reply to Why?")
-    tab.click("Publish")
+    _ = publish(tab, "Why?")
     expect cast.replies_to(id) == ["Because."]
   })
 }

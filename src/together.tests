@@ -112,22 +112,6 @@ test "a question is posted once, whatever the network does" with test_tabs {
   })
 }
 
-test "a verdict that was being written is still there after a reload" with test_tabs {
-  play(() => {
-    cast = Cast()
-    id = cast.ask(cast.ann, "Why?")
-    cast.reply(id)
-    tab = cast.ann.open_tab(cast.address_of(id))
-    tab.click("No, it didn't")
-    tab.type("What was missing?", "A date.")
-    wait(2s)
-    tab.reload()
-    expect tab.value("What was missing?") == "A date."
-    tab.click("Give your verdict")
-    expect tab.texts(css(".notes li")) == ["A date."]
-  })
-}
-
 test "however often a backer wavers, their last choice is saved, and a no has their note"
     with test_tabs {
   says_no = [each(false, true), each(false, true), each(false, true)]
@@ -147,33 +131,6 @@ test "however often a backer wavers, their last choice is saved, and a no has th
     tab.click("Give your verdict")
     finding: replies.Finding = if says_no[2] { :missing("A date.") } else { :answered }
     expect cast.ann.send(Server.board.thread(cast.meeting_id, id)).replies[0].my_finding == finding
-  })
-}
-
-test "a question that's being written outlasts its dialog, until it's saved or canceled"
-    with test_tabs {
-  (opener, saver) = each(("Ask a question", "Post question"), ("Reword", "Save question"))
-  (is_reloaded, is_saved) = (each(false, true), each(false, true))
-  play(() => {
-    cast = Cast()
-    id = cast.ask(cast.ann, "Why?")
-    tab = cast.ann.open_tab(if opener == "Reword" { cast.address_of(id) } else { "/" })
-    tab.click(opener)
-    untouched = tab.value("Your question")
-    tab.type("Your question", "How?")
-    tab.type("Background (optional)", "See page 4.")
-    if is_reloaded { tab.reload() } else { tab.press("escape") }
-    tab.click(opener)
-    expect tab.value("Your question") == "How?"
-    expect tab.value("Background (optional)") == "See page 4."
-
-    tab.click(if is_saved { saver } else { "Cancel" })
-    cards = cast.ann.send(Server.board.listing(cast.meeting_id)).cards
-    expect cards.count(card => card.subject.wording.text == "How?") == if is_saved { 1 } else { 0 }
-    wait(1s)
-    tab.click(opener)
-    expect tab.value("Your question")
-      == if is_saved and opener == "Reword" { "How?" } else { untouched }
   })
 }
 

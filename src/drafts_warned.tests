@@ -6,6 +6,7 @@ import ./cast { Cast }
 import ./groups
 import ./main { play }
 import ./questions { Wording }
+import ./secretary { begin_reply, publish, Screen }
 import ./stories { Story }
 
 with scenarios, test_tabs
@@ -16,20 +17,9 @@ const warning = "changed since you began your reply"
 
 fn is_warned(tab: BrowserTab) -> Bool { tab.has_text(css(".reply-form"), warning) }
 
-// Sam types a reply on his list, and closes the tab.
-fn leave_reply(cast: Cast, title: Str, text: Str) {
-  tab = cast.sam.open_tab("/")
-  tab.click("Reply to {title}")
-  tab.type("Your reply to {title}", text)
-  tab.close()
-}
-
-// Returns whether the confirmation warned him.
-fn publish(tab: BrowserTab, title: Str) -> Bool {
-  tab.click("Publish reply to {title}")
-  was_warned = tab.has_text(css("dialog"), warning)
-  tab.click("Publish")
-  was_warned
+// Publishes the reply, and returns whether the confirmation warned him.
+fn is_warned_on_publishing(tab: BrowserTab, title: Str) -> Bool {
+  publish(tab, title).contains(warning)
 }
 
 test "a reply that was kept through a rewording has a warning, until it's published or discarded" {
@@ -37,7 +27,7 @@ test "a reply that was kept through a rewording has a warning, until it's publis
   play(() => {
     cast = Cast()
     id = cast.ask(cast.ann, paid)
-    leave_reply(cast, paid, "Yes.")
+    begin_reply(cast, paid, "Yes.").close()
     cast.reword(cast.ann, id, Wording { text: cut })
     tab = cast.sam.open_tab("/meetings")
     tab.click("Your account")
@@ -53,7 +43,7 @@ test "a reply that was kept through a rewording has a warning, until it's publis
     if is_discarded { tab.click("Discard") }
     tab.type("Your reply to {cut}", "No.")
     expect is_warned(tab) == not is_discarded
-    expect publish(tab, cut) == not is_discarded
+    expect is_warned_on_publishing(tab, cut) == not is_discarded
     expect cast.replies_to(id) == ["No."]
   })
 }
@@ -63,12 +53,12 @@ test "a new background gives the warning, and the same words or a new backer don
   play(() => {
     cast = Cast()
     id = cast.ask(cast.ann, paid)
-    leave_reply(cast, paid, "Yes.")
+    begin_reply(cast, paid, "Yes.").close()
     cast.reword(cast.ann, id, Wording { text: paid, background })
     cast.back(cast.bo, id)
     (tab, has_changed) = (cast.sam.open_tab("/"), not background.is_empty())
     expect is_warned(tab) == has_changed
-    expect publish(tab, paid) == has_changed
+    expect is_warned_on_publishing(tab, paid) == has_changed
     expect cast.replies_to(id) == ["Yes."]
   })
 }
@@ -79,7 +69,7 @@ test "a group's reply has the warning if its questions have changed, and not for
     story = Story()
     cast = story.cast
     story.add(story.debt)
-    leave_reply(cast, "Executive pay", "Yes to all three.")
+    begin_reply(cast, "Executive pay", "Yes to all three.").close()
     story.rename(cast.sam, "Money")
     if change == "a rewording" {
       cast.back(cast.bo, story.bonus, is_backed: false)
@@ -89,7 +79,7 @@ test "a group's reply has the warning if its questions have changed, and not for
     if change == "a new question" { story.add(cast.ask(cast.bo, "Fees?")) }
     (tab, has_changed) = (cast.sam.open_tab("/"), change != "a new heading")
     expect tab.value("Your reply to Money") == "Yes to all three." and is_warned(tab) == has_changed
-    expect publish(tab, "Money") == has_changed
+    expect is_warned_on_publishing(tab, "Money") == has_changed
     expect cast.replies_to(story.debt) == ["Yes to all three."]
   })
 }
@@ -102,9 +92,9 @@ test "a rewording under an open form still stops the first try, and the warning 
     tab.type("Your reply to {paid}", "Yes.")
     cast.reword(cast.ann, id, Wording { text: cut })
     wait(5s)
-    expect publish(tab, cut) and cast.replies_to(id).is_empty()
+    expect is_warned_on_publishing(tab, cut) and cast.replies_to(id).is_empty()
     wait(1s)
-    expect publish(tab, cut) and cast.replies_to(id) == ["Yes."]
+    expect is_warned_on_publishing(tab, cut) and cast.replies_to(id) == ["Yes."]
   })
 }
 
@@ -118,7 +108,7 @@ test "the warning follows a reply that's continued in another tab" {
     second = cast.sam.open_tab("/")
     expect is_warned(second)
     second.click("Continue here")
-    expect second.value("Your reply to {cut}") == "Yes." and publish(second, cut)
+    expect second.value("Your reply to {cut}") == "Yes." and is_warned_on_publishing(second, cut)
   })
 }
 
@@ -136,7 +126,7 @@ test "the old words on a screen that's behind don't leave a warning on a reply t
     tab.type("Your reply to {cut}", "No.")
     for _ in 0..2 { tab.back() }
     wait(1m)
-    expect tab.value("Your reply to {cut}") == "No." and not publish(tab, cut)
+    expect tab.value("Your reply to {cut}") == "No." and not is_warned_on_publishing(tab, cut)
   })
 }
 
@@ -144,7 +134,7 @@ test "a reply that an earlier release kept is in its form, with no warning" {
   play(() => {
     cast = Cast()
     id = cast.ask(cast.ann, paid)
-    leave_reply(cast, paid, "Yes.")
+    begin_reply(cast, paid, "Yes.").close()
     tab = cast.sam.open_tab("/meetings")
 
     // Those releases stored nothing but the draft.
@@ -153,7 +143,7 @@ test "a reply that an earlier release kept is in its form, with no warning" {
     cast.reword(cast.ann, id, Wording { text: cut })
     tab.visit("/")
     expect tab.value("Your reply to {cut}") == "Yes." and not is_warned(tab)
-    expect not publish(tab, cut) and cast.replies_to(id) == ["Yes."]
+    expect not is_warned_on_publishing(tab, cut) and cast.replies_to(id) == ["Yes."]
   })
 }
 
@@ -166,8 +156,7 @@ table Version | text: Str       | background: Str {
   run_on      | "Paid? In May?" | ""
 }
 
-type Place = list | page | report
-type Event = write | erase | discard | reword(Version) | back | go(Place) | reopen
+type Event = write | erase | discard | reword(Version) | back | go(Screen) | reopen
 
 // What Sam has to be told, worked out from the events alone.
 type Expected {
@@ -189,7 +178,7 @@ fn Expected.follow(edit self, event: Event, has_form: Bool) {
 }
 
 // Ann's question is by itself, or under "Money" with two others.
-data Sitting { cast: Cast, id: Text, group: Text?, tab: BrowserTab, place: Place = :list }
+data Sitting { cast: Cast, id: Text, group: Text?, tab: BrowserTab, screen: Screen = :list }
 
 fn Sitting.new(is_grouped: Bool) -> Sitting {
   cast = Cast()
@@ -205,18 +194,10 @@ fn Sitting.new(is_grouped: Bool) -> Sitting {
   sitting
 }
 
-fn Sitting.has_form(self) -> Bool { @place is :list or (@place is :page and @group is none) }
+fn Sitting.has_form(self) -> Bool { @screen is :list or (@screen is :page and @group is none) }
 
 fn Sitting.title(self) -> Text {
   if @group is none { @cast.card(@id).subject.wording.text } else { "Money" }
-}
-
-fn Sitting.address(self) -> Text {
-  match @place {
-    :list => "/meetings/{@cast.meeting_id}/desk"
-    :page => @cast.address_of(@id)
-    :report => "/meetings/{@cast.meeting_id}/report"
-  }
 }
 
 fn Sitting.open_form(self) {
@@ -241,13 +222,13 @@ fn Sitting.play(edit self, event: Event) {
       }
     }
     :back => for is_backed in [true, false] { @cast.back(@cast.bo, @id, is_backed) }
-    :go(place) => {
-      @place = place
-      @tab.visit(@address())
+    :go(screen) => {
+      @screen = screen
+      @tab.visit(@screen.address(@cast, @id))
     }
     :reopen => {
       @tab.close()
-      @tab = @cast.sam.open_tab(@address())
+      @tab = @cast.sam.open_tab(@screen.address(@cast, @id))
     }
     else => {}
   }
@@ -265,7 +246,7 @@ fn check_warnings(is_grouped: Bool, events: [Event]) {
       if sitting.has_form() { expect is_warned(sitting.tab) == expected.has_been_warned }
     }
 
-    expect publish(sitting.tab, sitting.title()) == expected.has_been_warned
+    expect is_warned_on_publishing(sitting.tab, sitting.title()) == expected.has_been_warned
   })
 }
 

@@ -1,11 +1,12 @@
 // A kept text that has lost its form.
 import test_tabs { BrowserTab, css }
-import server/scenarios { wait }
+import server/scenarios { becomes_true, kill, start, wait }
 import ./cast { Cast }
 import ./groups
 import ./main { play }
-import ./meetings { annual_meeting }
-import ./stories { Backed }
+import ./questions { Wording }
+import ./secretary { begin_reply, Screen, type_reply }
+import ./stories { Backed, Story }
 
 with scenarios, test_tabs
 
@@ -15,13 +16,13 @@ const fees = "Fees were 4 million."
 
 // It's at the bottom of its own meeting's list, and of no other, until it's discarded.
 fn check_is_listed(cast: Cast, tab: BrowserTab) {
-  other_id = cast.ines.send(Server.meetings.add(annual_meeting()))
+  other = cast.at_another_meeting()
   for _ in 0..2 {
     expect tab.texts(css(".draft dd")) == [fees]
     expect tab.texts(css("main")).all(it => it.ends_with("Your reply to Fees? {fees} Discard"))
-    tab.visit("/meetings/{other_id}/desk")
+    tab.visit(Screen.list.address(other))
     expect not tab.screen().contains(fees)
-    tab.visit("/meetings/{cast.meeting_id}/desk")
+    tab.visit(Screen.list.address(cast))
   }
 
   tab.click("Discard")
@@ -46,16 +47,7 @@ test "a reply that was begun on its question's page is on the list once it has l
   })
 }
 
-type Screen = list | page | report
 type Ending = withdrawn | replied | second_replied | grouped | group_replied
-
-fn address_of(cast: Cast, id: Str, screen: Screen) -> Text {
-  match screen {
-    :list => "/meetings/{cast.meeting_id}/desk"
-    :page => cast.address_of(id)
-    :report => "/meetings/{cast.meeting_id}/report"
-  }
-}
 
 test "wherever a reply is begun, wherever he then is and however its form goes, the list has it" {
   set_time_limit(2m)
@@ -69,10 +61,10 @@ test "wherever a reply is begun, wherever he then is and however its form goes, 
       cast.judge(id, no: [cast.ann])
     }
 
-    tab = cast.sam.open_tab(address_of(cast, id, begun_on))
+    tab = cast.sam.open_tab(begun_on.address(cast, id))
     if tab.is_visible("Reply to Fees?") { tab.click("Reply to Fees?") }
     tab.type("Your reply to Fees?", fees)
-    tab.visit(address_of(cast, id, then_on))
+    tab.visit(then_on.address(cast, id))
     match ending {
       :withdrawn => cast.withdraw(cast.ann, id)
       :replied | :second_replied => cast.reply(id)
@@ -81,8 +73,111 @@ test "wherever a reply is begun, wherever he then is and however its form goes, 
     }
 
     wait(5s)
-    if then_on is not :list { tab.visit(address_of(cast, id, :list)) }
+    if then_on is not :list { tab.visit(Screen.list.address(cast)) }
     check_is_listed(cast, tab)
+  })
+}
+
+test "a draft stays through a rewording, and can be read once its question has gone" {
+  play(() => {
+    cast = Cast()
+    cast.set_time_to_back(:hour)
+    id = cast.ask(cast.ann, "Why?")
+    tab = begin_reply(cast, "Why?", "It was 4 million.")
+    cast.reword(cast.ann, id, Wording { text: "How?" })
+    wait(5s)
+    expect tab.value("Your reply to How?") == "It was 4 million."
+    cast.withdraw(cast.ann, id)
+    wait(5s)
+    for _ in 0..2 {
+      expect tab.screen().contains("It was 4 million.")
+      tab.reload()
+    }
+  })
+}
+
+test "a reply whose form goes while it's being confirmed isn't published, and its text is kept" {
+  title = each("Executive pay", "Debt?")
+  play(() => {
+    story = Story()
+    tab = begin_reply(story.cast, title, "It was 4 million.")
+    tab.click("Publish reply to {title}")
+    if title == "Debt?" { story.add(story.debt) } else { story.take_out(story.cast.cy, story.pay) }
+    wait(5s)
+    expect tab.has_text(css("body"), "This page changed before you could answer")
+    expect story.replies() == ["", "", ""] and not tab.is_visible("Your reply has been published.")
+    for _ in 0..2 {
+      expect tab.screen().contains("It was 4 million.")
+      tab.reload()
+    }
+  })
+}
+
+// ## A reply whose group is gone
+
+fn notices(tab: BrowserTab) -> List<Text> { tab.texts(css(".stranded .alert")) }
+
+fn notice_for(heading: Str) -> Text {
+  "Your reply to {heading} is kept below, since its group is gone. You can copy it or discard it."
+}
+
+test "a dissolved group's text is at the top of its own meeting's list, and says why" {
+  play(() => {
+    Backed { cast, bonus, debt } = Backed()
+    group = cast.group("Money", [bonus, debt])
+    tab = begin_reply(cast, "Money", "It was 4 million.")
+    expect notices(tab).is_empty()
+    cast.fund.send(Server.groups.take_out(group, debt))
+    wait(5s)
+    for _ in 0..2 {
+      expect notices(tab) == [notice_for("Money")]
+      [above, below] = tab.screen().split_text("It was 4 million.").list() else {
+        panic("the text is shown once")
+      }
+
+      expect not above.contains("?") and below.contains("Bonus?") and below.contains("Debt?")
+      tab.reload()
+    }
+
+    tab.visit(Screen.list.address(cast.at_another_meeting()))
+    expect notices(tab).is_empty() and not tab.screen().contains("4 million")
+    tab.visit(Screen.list.address(cast))
+    tab.click("Discard")
+    for _ in 0..2 {
+      expect notices(tab).is_empty() and not tab.screen().contains("4 million")
+      tab.reload()
+    }
+  })
+}
+
+test "no other text that has lost its form is said to have lost its group" {
+  cause = each("its group has a reply", "its question is grouped", "its question is withdrawn")
+  play(() => {
+    story = Story()
+    cast = story.cast
+    loans = cast.ask(cast.bo, "Loans?")
+    title = if cause == "its group has a reply" { "Executive pay" } else { "Loans?" }
+    tab = begin_reply(cast, title, "It was 4 million.")
+    match cause {
+      "its group has a reply" => cast.reply_to_group(story.group)
+      "its question is grouped" => story.add(loans)
+      else => cast.withdraw(cast.bo, loans)
+    }
+
+    wait(5s)
+    expect notices(tab).is_empty()
+    expect tab.screen().ends_with("Your reply to {title}\nIt was 4 million.\n[Discard]")
+
+    // It joins a dissolved group's text, but the words are about that one alone.
+    group = cast.group("Money", [story.debt, cast.ask(cast.ann, "Fees?")])
+    wait(5s)
+    type_reply(tab, "Money", "It's in the report.")
+    cast.dissolve(group)
+    wait(5s)
+    expect notices(tab) == [notice_for("Money")]
+    expect ["It was 4 million.", "It's in the report."].all(
+      it => tab.has_text(css(".stranded"), it)
+    )
   })
 }
 
@@ -92,8 +187,7 @@ test "it goes to the top with a dissolved group's text, and isn't listed while i
     (id, group) = (cast.ask(cast.ann, "Fees?"), cast.group("Money", [bonus, debt]))
     (tab, page) = (cast.sam.open_tab("/"), cast.sam.open_tab(cast.address_of(id)))
     page.type("Your reply to Fees?", fees)
-    tab.click("Reply to Money")
-    tab.type("Your reply to Money", "Yes.")
+    type_reply(tab, "Money", "Yes.")
     cast.dissolve(group)
     wait(5s)
     expect tab.texts(css(".draft dd")) == ["Yes."] and tab.is_visible("Reply to Fees?")
@@ -101,6 +195,48 @@ test "it goes to the top with a dissolved group's text, and isn't listed while i
     wait(5s)
     expect tab.texts(css(".stranded dd")).sorted() == [fees, "Yes."]
     expect tab.count(css(".stranded .alert")) == 1
+  })
+}
+
+test "a question's own draft outlasts its group, and the group's can be copied or discarded" {
+  (is_begun_on_list, is_by_asker) = (each(true, false), each(false, true))
+  play(() => {
+    first = Story()
+    cast = first.cast
+    cast.dissolve(first.group)
+    tab = cast.sam.open_tab(if is_begun_on_list { "/" } else { cast.address_of(first.bonus) })
+    if is_begun_on_list { tab.click("Reply to Bonus?") }
+    tab.type("Your reply to Bonus?", "There was no bonus.")
+    story = Story { ..first, group: cast.group("Executive pay", [first.bonus, first.pay]) }
+    expect becomes_true(5s, () => not tab.is_visible("Publish reply to Bonus?"))
+    tab.visit("/")
+    type_reply(tab, "Executive pay", "It was 4 million.")
+
+    kill()
+    start([])
+    wait(1m)
+    expect tab.texts(css(".member h4")) == ["Bonus?", "Pay?"]
+    if is_by_asker {
+      story.take_out(cast.cy, story.pay)
+    } else {
+      tab.click("Dissolve Executive pay")
+      tab.click("Dissolve it")
+    }
+
+    wait(5s)
+    for _ in 0..2 {
+      expect tab.texts(css(".desk h3")) == ["Debt?", "Pay?", "Bonus?"]
+      expect tab.value("Your reply to Bonus?") == "There was no bonus."
+      expect tab.screen().contains("It was 4 million.")
+      tab.reload()
+    }
+
+    expect tab.screen()
+      .contains("Your reply to Executive pay\nIt was 4 million.\n[Discard]\n0 sent back")
+    tab.click(css(".stranded button", text: "Discard"))
+    tab.reload()
+    expect not tab.screen().contains("4 million")
+    expect tab.value("Your reply to Bonus?") == "There was no bonus."
   })
 }
 
@@ -129,8 +265,7 @@ test "a dissolved group's text fits a phone, and is copied just as it was typed"
     group = cast.group("Money", [bonus, debt])
     tab = cast.sam.open_tab("/")
     tab.resize(390, 1_200)
-    tab.click("Reply to Money")
-    tab.type("Your reply to Money", outline)
+    type_reply(tab, "Money", outline)
     cast.fund.send(Server.groups.take_out(group, debt))
     wait(5s)
     copy_kept_text(tab)
@@ -194,9 +329,7 @@ test "a reply that may have been published says so, and other screens link to it
   play(() => {
     cast = Cast()
     _ = cast.ask(cast.ann, "Fees?")
-    tab = cast.sam.open_tab("/")
-    tab.click("Reply to Fees?")
-    tab.type("Your reply to Fees?", "Fees were 4 million.")
+    tab = begin_reply(cast, "Fees?", "Fees were 4 million.")
     tab.click("Publish reply to Fees?")
     tab.set_network(:lost_reply(100))
     tab.click("Publish")
