@@ -44,6 +44,7 @@ table TimeToBack | days: Int | setting: BackingPeriod {
   long           | 3         | :three_days
 }
 
+// `group_with` adds that question to this one's group, or makes a group of the two.
 type Step =
   | back(Who, Bool)
   | reply
@@ -54,9 +55,10 @@ type Step =
   | set_time_to_back(TimeToBack)
   | take_off(Who)
   | enter(Who, Hundreds)
-
-// `group_with` adds that question to this one's group, or makes a group of the two.
-type Move = plain(Step) | group_with(Topic) | take_out(by_asker: Bool) | dissolve | reply_to_group
+  | group_with(Topic)
+  | take_out(by_asker: Bool)
+  | dissolve
+  | reply_to_group
 
 // `final_shares` is the register as it was when judging ended.
 data Round { ends_on: Int, said_yes: Map<Int, Bool> = Map(), final_shares: List<Int>? = none }
@@ -119,7 +121,9 @@ fn Model.end_judging(edit self) {
 // meeting.
 fn Model.apply(edit self, topic: Topic, step: Step) -> Bool {
   (event, status, shares) = (topic.event, @status(topic), @register(topic.event))
-  is_grouped = not @group(topic).is_empty()
+  group = @group(topic)
+  is_grouped = not group.is_empty()
+  is_group_open = is_grouped and status is :waiting
   edit asked = @questions[Int(topic)]
   match step {
     :back(who, is_backed) => {
@@ -161,6 +165,28 @@ fn Model.apply(edit self, topic: Topic, step: Step) -> Bool {
       if shares[who] > 0 or @days > event.last_day { return false }
       @registers[Int(event)][who] = 100 * hundreds
     }
+    :group_with(other) => {
+      if other == topic or other.event != event or not @is_free(other) { return false }
+      if not is_group_open and not @is_free(topic) { return false }
+      @leave(group)
+      @groups.push(Topic.all.filter(it => it == topic or it == other or group.has(it)))
+    }
+    :take_out(by_asker) => {
+      if not is_group_open { return false }
+      asked.was_taken_out = by_asker
+      @leave([topic])
+    }
+    :dissolve => {
+      if not is_group_open { return false }
+      @leave(group)
+    }
+    :reply_to_group => {
+      if not is_group_open { return false }
+      if group.any(it => @days < @questions[Int(it)].first_reply_day) { return false }
+      for member in group {
+        @questions[Int(member)].rounds.push(Round { ends_on: @days + event.days_to_judge })
+      }
+    }
   }
 
   @end_judging()
@@ -187,35 +213,6 @@ fn Model.is_free(self, topic: Topic) -> Bool {
   @status(topic) is :waiting
     and @group(topic).is_empty()
     and not @questions[Int(topic)].was_taken_out
-}
-
-// Returns whether the move is allowed.
-fn Model.make(edit self, topic: Topic, move: Move) -> Bool {
-  group = @group(topic)
-  is_open = not group.is_empty() and @status(topic) is :waiting
-  match move {
-    :plain(step) => return @apply(topic, step)
-    :group_with(other) => {
-      if other == topic or other.event != topic.event or not @is_free(other) { return false }
-      if not is_open and not @is_free(topic) { return false }
-      @leave(group)
-      @groups.push(Topic.all.filter(it => it == topic or it == other or group.has(it)))
-    }
-    _ if not is_open => return false
-    :take_out(by_asker) => {
-      @leave([topic])
-      @questions[Int(topic)].was_taken_out = by_asker
-    }
-    :dissolve => @leave(group)
-    :reply_to_group => {
-      if group.any(it => @days < @questions[Int(it)].first_reply_day) { return false }
-      for member in group {
-        @questions[Int(member)].rounds.push(Round { ends_on: @days + topic.event.days_to_judge })
-      }
-    }
-  }
-
-  true
 }
 
 // ## The real server
@@ -247,6 +244,7 @@ fn Stage.perform(self, topic: Topic, step: Step) -> Bool {
   (cast, id) = (@casts[Int(topic.event)], @ids[Int(topic)])
   card = cast.card(id)
   (seen, written) = (Seen.of(card.subject), card.latest?.number else 0)
+  group = card.group?.id else "none"
   sent = match step {
     :back(who, is_backed) =>
       holder(cast, who).post_call(Server.questions.set_backed(seen, is_backed))
@@ -277,25 +275,14 @@ fn Stage.perform(self, topic: Topic, step: Step) -> Bool {
       cast.set_time_to_back(time.setting)
       return true
     }
-  }
-
-  expect sent.status() < 500
-  sent.status() == 200
-}
-
-// Returns whether the server accepted the move.
-fn Stage.make(self, topic: Topic, move: Move) -> Bool {
-  if move is :plain(step) { return @perform(topic, step) }
-  (cast, id) = (@casts[Int(topic.event)], @ids[Int(topic)])
-  group = cast.card(id).group?.id else "none"
-  sent = match move {
-    :group_with(other) if group == "none" =>
+    :group_with(other) if card.group is none =>
       cast.sam.post_call(Server.groups.make(cast.meeting_id, "Money", [id, @ids[Int(other)]]))
     :group_with(other) => cast.sam.post_call(Server.groups.add(group, [@ids[Int(other)]]))
     :take_out(true) => holder(cast, topic.asker).post_call(Server.groups.take_out(group, id))
     :take_out(false) => cast.sam.post_call(Server.groups.take_out(group, id))
     :dissolve => cast.sam.post_call(Server.groups.dissolve(cast.lineup(group)))
-    else => cast.sam.post_call(Server.replies.publish_to_group(cast.lineup(group), "Because."))
+    :reply_to_group =>
+      cast.sam.post_call(Server.replies.publish_to_group(cast.lineup(group), "Because."))
   }
 
   expect sent.status() < 500
@@ -369,24 +356,36 @@ fn Stage.expect_meeting(self, model: Model, event: Event) {
 // Few random stories would get as far as a second reply, so these are steered there between their
 // parts.
 
+// Each story draws the kinds of step that it's about, so that the others don't crowd them out.
+type PlainStep = Step where not it.is_about_groups()
+type GroupStep = Step where it.is_about_groups()
+
+fn Step.is_about_groups(self) -> Bool {
+  self is (:group_with(_) | :take_out(_) | :dissolve | :reply_to_group)
+}
+
+type OneInFive = Int where 1 <= it <= 5
+data MostlyGroups { topic: Topic, roll: OneInFive, usual: GroupStep, rare: PlainStep }
+
+fn MostlyGroups.step(self) -> (Topic, Step) {
+  (@topic, if @roll == 5 { @rare } else { @usual })
+}
+
 // Everything is compared after each step, since a step mustn't touch another question or meeting.
-fn play_moves(moves: [(Topic, Move)]) {
+fn play_story(story: [(Topic, Step)]) {
   play(() => {
     stage = Stage()
     var model = Model {}
-    for (topic, move) in moves {
-      expect stage.make(topic, move) == model.make(topic, move)
+    for (topic, step) in story {
+      expect stage.perform(topic, step) == model.apply(topic, step)
       for other in Topic.all { stage.expect_question(model, other) }
       for event in Event.all { stage.expect_meeting(model, event) }
     }
   })
 }
 
-fn play_story(story: [(Topic, Step)]) {
-  play_moves(story.map(((topic, step)) => (topic, Move.plain(step))))
-}
-
-test "the server agrees with a plain model of one question" (parts: [[Step; 8]; 3]) with scenarios {
+test "the server agrees with a plain model of one question" (parts: [[PlainStep; 8]; 3])
+    with scenarios {
   set_time_limit(5m)
   var steps: List<Step> = [:back(1, true), :back(2, true)]
   steps.extend(parts[0])
@@ -402,7 +401,7 @@ test "the server agrees with a plain model of one question" (parts: [[Step; 8]; 
 // reply to them all, whatever has been changed meanwhile.
 test "the server agrees with a plain model of the time to back" (
   times: [TimeToBack; 4],
-  days: [[(Topic, Step); 3]; 4],
+  days: [[(Topic, PlainStep); 3]; 4],
 ) with scenarios {
   set_time_limit(5m)
   var story = List<(Topic, Step)>()
@@ -411,7 +410,7 @@ test "the server agrees with a plain model of the time to back" (
   }
 
   for steps in days {
-    story.extend(steps)
+    for (topic, step) in steps { story.push((topic, step)) }
     for topic in Topic.all { story.push((topic, :reply)) }
     story.push((:pay, :let_a_day_pass))
   }
@@ -426,11 +425,11 @@ data Turn {
   said_yes: [Bool; 4],
   at: Topic,
   hundreds: Hundreds,
-  then: [(Topic, Step); 8],
+  then: [(Topic, PlainStep); 8],
 }
 
 test "the server agrees with a plain model of four questions at two meetings" (
-  opening: [(Topic, Step); 6],
+  opening: [(Topic, PlainStep); 6],
   turns: [Turn; 2],
 ) with scenarios {
   set_time_limit(5m)
@@ -439,7 +438,7 @@ test "the server agrees with a plain model of four questions at two meetings" (
     for who in 0..3 { story.push((topic, :back(who, true))) }
   }
 
-  story.extend(opening)
+  for (topic, step) in opening { story.push((topic, step)) }
   for turn in turns {
     for topic in Topic.all {
       story.extend([
@@ -449,7 +448,7 @@ test "the server agrees with a plain model of four questions at two meetings" (
     }
 
     story.push((turn.at, :correct(turn.judge, turn.hundreds)))
-    story.extend(turn.then)
+    for (topic, step) in turn.then { story.push((topic, step)) }
     story.push((:pay, :let_a_day_pass))
   }
 
@@ -464,7 +463,7 @@ test "the server agrees with a plain model of four questions at two meetings" (
 
 // The questions get backers and times to back. Each day, the secretary tries to group three of
 // them, and then to reply to whatever has become of that group.
-data Day { grouped: [Topic; 2], moves: [(Topic, Move); 5] }
+data Day { grouped: [Topic; 2], then: [MostlyGroups; 5] }
 
 test "the server agrees with a plain model of groups" (
   time: TimeToBack,
@@ -473,55 +472,50 @@ test "the server agrees with a plain model of groups" (
   days: [Day; 3],
 ) with scenarios {
   set_time_limit(5m)
-  var moves: List<(Topic, Move)> = [
-    (:pay, :plain(:set_time_to_back(time))),
-    (reworded, :plain(:reword)),
-  ]
-  for (topic, who) in backings { moves.push((topic, :plain(:back(who, true)))) }
-  moves.push((:pay, :group_with(:fees)))
+  var story: List<(Topic, Step)> = [(:pay, :set_time_to_back(time)), (reworded, :reword)]
+  for (topic, who) in backings { story.push((topic, :back(who, true))) }
+  story.push((:pay, :group_with(:fees)))
   for day in days {
-    for other in day.grouped { moves.push((:pay, :group_with(other))) }
-    moves.extend(day.moves)
-    moves.extend([(Topic.pay, Move.reply_to_group), (Topic.debt, Move.reply_to_group)])
-    for topic in Topic.all {
-      moves.push((topic, :plain(:judge(topic.asker, topic is :pay))))
-    }
+    for other in day.grouped { story.push((:pay, :group_with(other))) }
+    story.extend(day.then.map(it => it.step()))
+    story.extend([(Topic.pay, Step.reply_to_group), (Topic.debt, Step.reply_to_group)])
+    for topic in Topic.all { story.push((topic, :judge(topic.asker, topic is :pay))) }
 
-    moves.push((:pay, :plain(:let_a_day_pass)))
+    story.push((:pay, :let_a_day_pass))
   }
 
-  play_moves(moves)
+  play_story(story)
 }
 
 // Each day, someone backs all that they can, and one question may get a reply. The inspector then
 // tries to take them off both registers, and to enter them again on one.
-data Departure { who: Who, replied: Topic?, moves: [(Topic, Move); 3], returns_to: Topic }
+data Departure { who: Who, replied: Topic?, then: [MostlyGroups; 3], returns_to: Topic }
 
 test "the server agrees with a plain model of taking backers off" (
   grouped: Topic,
   days: [Departure; 2],
 ) with scenarios {
   set_time_limit(5m)
-  var moves: List<(Topic, Move)> = [(:pay, :group_with(grouped))]
+  var story: List<(Topic, Step)> = [(:pay, :group_with(grouped))]
   for day in days {
     // The fund is the only one who has asked nothing at the annual meeting.
     leavers = [day.who, 3]
     for topic in Topic.all {
-      for who in leavers { moves.push((topic, :plain(:back(who, true)))) }
+      for who in leavers { story.push((topic, :back(who, true))) }
     }
 
     if day.replied is some(topic) {
-      moves.extend([(topic, Move.plain(:reply)), (topic, Move.reply_to_group)])
+      story.extend([(topic, Step.reply), (topic, Step.reply_to_group)])
     }
 
-    moves.extend(day.moves)
+    story.extend(day.then.map(it => it.step()))
     for who in leavers {
-      for topic in [Topic.pay, Topic.merger] { moves.push((topic, :plain(:take_off(who)))) }
-      moves.push((day.returns_to, :plain(:enter(who, 2))))
+      for topic in [Topic.pay, Topic.merger] { story.push((topic, :take_off(who))) }
+      story.push((day.returns_to, :enter(who, 2)))
     }
 
-    moves.extend([(Topic.debt, Move.plain(:reword)), (Topic.pay, Move.plain(:let_a_day_pass))])
+    story.extend([(Topic.debt, Step.reword), (Topic.pay, Step.let_a_day_pass)])
   }
 
-  play_moves(moves)
+  play_story(story)
 }
