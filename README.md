@@ -81,7 +81,7 @@ The compiler checks that only seven functions in src/access.stet, and the rules,
 - The warning that a kept reply's question has changed is tested against a plain model, on generated runs of typing, rewording and leaving. That a reply which has lost its form is on the secretary's list is tested for each way of losing it, and copying it is tested in Chromium.
 - Who may see what is tested, on every route. So is that no reply from the server tells two equal shareholders apart, by their backings, their notes, or which of them said yes.
 - Totals, deadlines, the time to back, corrections, removals, groups and their totals, the secretary's list and the report's totals are tested against a plain model of the spec, on four questions at two meetings.
-- The screens, the drafts that a device keeps, the spreadsheet, the import and the mail are tested, as are races, lost replies, crashes and restarts. test/large_meeting.py runs a register of 24,000 on the built server, a shareholder who tries to flood the board, the removal of one who backs every question, and the largest groups. test/earlier_data.py and test/data_before_groups.py start it on earlier releases' data, which has to show the names and results that it did.
+- The screens, the drafts that a device keeps, the spreadsheet, the import and the mail are tested, as are races, lost replies, crashes and restarts. test/large_meeting.py runs a register of 24,000 on the built server, a shareholder who tries to flood the board, the removal of one who backs every question, and the largest groups. test/data_before_time_to_back.py and test/data_before_groups.py start it on earlier releases' data, which has to show the names and results that it did.
 
 ## What it doesn't promise
 

@@ -4,10 +4,7 @@
 The release of saved/0006 wrote support/data_before_groups.tar.gz, for example accounts, and showed
 the figures below. Ann has 100 shares, Bo 200, Cy 300 and Fund 4,400."""
 
-import pathlib
-import tarfile
-
-from support.built_server import running, signed_in
+from support.built_server import running, signed_in, unpack_data
 
 # Each question's status and backing, and who said yes and no to its latest reply.
 AS_BEFORE = {
@@ -35,8 +32,7 @@ def figures(cards):
     }
 
 
-with tarfile.open(pathlib.Path(__file__).parent / "support" / "data_before_groups.tar.gz") as archive:
-    archive.extractall()
+unpack_data("data_before_groups")
 
 with running():
     sam = signed_in("sam")

@@ -6,9 +6,8 @@ joined at each of the addresses below."""
 
 import pathlib
 import re
-import tarfile
 
-from support.built_server import Person, running, wait_for
+from support.built_server import Person, running, unpack_data, wait_for
 
 ADDRESSES = ["josé@example.com", "x@bücher.example", "a/b@example.com"]
 
@@ -30,8 +29,7 @@ def reset_password(email, password):
     Person().call("reset/set_password", code=wait_for(mailed_link)[1], password=password)
 
 
-with tarfile.open(pathlib.Path(__file__).parent / "support" / "data_with_odd_addresses.tar.gz") as archive:
-    archive.extractall()
+unpack_data("data_with_odd_addresses")
 
 with running():
     for address in ADDRESSES:

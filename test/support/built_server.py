@@ -3,8 +3,10 @@
 import contextlib
 import json
 import os
+import pathlib
 import re
 import subprocess
+import tarfile
 import time
 import urllib.error
 import urllib.request
@@ -72,6 +74,12 @@ def accept_invitation(name):
 
     Person().call("reset/set_password", code=wait_for(mailed_link)[1], password="a-password")
     return signed_in(name)
+
+
+def unpack_data(name):
+    """Puts an earlier release's data where the server will find it."""
+    with tarfile.open(pathlib.Path(__file__).parent / f"{name}.tar.gz") as archive:
+        archive.extractall()
 
 
 @contextlib.contextmanager

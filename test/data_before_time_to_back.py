@@ -2,14 +2,12 @@
 """Starts the built server on data that was saved before meetings had a time to back, and before
 replies had their author's name.
 
-The release of saved/0003 wrote support/earlier_data.tar.gz, for example accounts. Ann asked "Why?",
-"How?" and "When?". Sam replied to the first. Dep replied to the second, and was then entered as
-"Eastgate Trust", which that reply came to show. Bo is on the register, and hasn't accepted."""
+The release of saved/0003 wrote support/data_before_time_to_back.tar.gz, for example accounts. Ann
+asked "Why?", "How?" and "When?". Sam replied to the first. Dep replied to the second, and was then
+entered as "Eastgate Trust", which that reply came to show. Bo is on the register, and hasn't
+accepted."""
 
-import pathlib
-import tarfile
-
-from support.built_server import Person, accept_invitation, running, signed_in
+from support.built_server import Person, accept_invitation, running, signed_in, unpack_data
 
 
 def authors(viewer, meeting_id):
@@ -20,8 +18,7 @@ def authors(viewer, meeting_id):
     return names
 
 
-with tarfile.open(pathlib.Path(__file__).parent / "support" / "earlier_data.tar.gz") as archive:
-    archive.extractall()
+unpack_data("data_before_time_to_back")
 
 expected = {"Why?": ["Sam"], "How?": ["Eastgate Trust"], "When?": []}
 with running():
