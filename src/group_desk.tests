@@ -1,8 +1,8 @@
 // How the secretary makes and changes a group, through the page.
 import test_tabs { BrowserTab, css }
-import server/scenarios { becomes_true, kill, start, wait }
+import server/scenarios { becomes_true, wait }
 import ./main { play }
-import ./stories { as_grouped, Backed, Story, ungrouped }
+import ./stories { as_grouped, Story, ungrouped }
 
 with scenarios, test_tabs
 

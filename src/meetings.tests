@@ -7,7 +7,7 @@ import ./board
 import ./cast { Cast }
 import ./main { play }
 import ./people { invited }
-import ./register { entry, new_meeting }
+import ./register { new_meeting }
 
 fn at(timestamp: Str) -> Moment { time.parse(timestamp) else panic("that isn't a timestamp") }
 

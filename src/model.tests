@@ -11,7 +11,7 @@ import ./groups
 import ./main { play }
 import ./meetings { annual_meeting, BackingPeriod, Details }
 import ./questions { Wording }
-import ./register { entry, holder_named }
+import ./register { entry }
 import ./replies
 import ./report
 

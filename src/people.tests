@@ -1,12 +1,12 @@
 import calls { Seen }
-import test_tabs { open_tab }
+import test_tabs
 import server/scenarios { TestClient, anonymous, checkpoint }
 import ./account { joined, signed_in }
 import ./cast { Cast }
 import ./mailbox { mailed_code }
 import ./main { play }
 import ./people
-import ./register { entry, Shares }
+import ./register { Shares }
 import ./reset
 import ./roles { Role }
 

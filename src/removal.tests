@@ -8,7 +8,7 @@ import ./account { signed_in }
 import ./board
 import ./mailbox { recipients }
 import ./main { play }
-import ./meetings { annual_meeting }
+import ./meetings
 import ./questions { Wording }
 import ./report
 import ./stories { Backed, totals, with_bo, without_bo }

@@ -6,7 +6,7 @@ import ./account { joined, signed_in }
 import ./cast { Cast }
 import ./main { play }
 import ./people { id_of }
-import ./register { csv_file, Entry, entry, holder_named }
+import ./register { csv_file, Entry, entry }
 import ./board
 
 with scenarios

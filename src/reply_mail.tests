@@ -1,4 +1,4 @@
-import server/scenarios { Checkpoint, checkpoint, kill, last_as_reply, start, wait }
+import server/scenarios { checkpoint, kill, last_as_reply, start, wait }
 import ./account { signed_in }
 import ./cast { Cast }
 import ./mailbox { mails_to, only_mail_to, recipients }

@@ -1,7 +1,7 @@
 import calls { Seen }
 import tasks
 import test_tabs { BrowserTab, css, open_tab }
-import server/scenarios { Checkpoint, anonymous, checkpoint, move_clock, start, wait }
+import server/scenarios { anonymous, checkpoint, move_clock, start, wait }
 import ./account { join_by_form, joined, sign_in_by_form, signed_in }
 import ./mailbox { mailed_code, mails_to }
 import ./main { play }

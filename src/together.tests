@@ -11,7 +11,7 @@ import ./groups
 import ./main { play }
 import ./people { invited }
 import ./questions
-import ./register { holder_named }
+import ./register
 import ./replies
 import ./stories { Backed, Story, totals, with_bo, without_bo }
 
