@@ -1,9 +1,10 @@
-import test_tabs { css }
+import test_tabs { BrowserTab, css }
 import server/backend
 import server/private_rows { Private }
 import server/scenarios { becomes_true, wait }
 import ./cast { Cast }
 import ./main { play }
+import ./questions { Wording }
 import ./replies
 import ./state { Holding }
 import ./stories { ask_one_of_each }
@@ -92,6 +93,56 @@ test "a dodged question is at the top in any order, and the rest are ranked as a
   })
 }
 
+test "a tie by backers is settled by shares, and a tie by shares by backers, and then by age" {
+  play(() => {
+    cast = Cast()
+    _ = cast.ask(cast.cy, "Tax?")
+    wait(1s)
+    _ = cast.ask(cast.ann, "Fees?", backers: [cast.bo])
+    wait(1s)
+    _ = cast.ask(cast.bo, "Debt?", backers: [cast.cy])
+    wait(1s)
+    _ = cast.ask(cast.cy, "Pay?", backers: [cast.bo])
+    wait(1s)
+    _ = cast.ask(cast.fund, "Buyback?")
+    for tab in [cast.ann.open_tab("/"), cast.sam.open_tab("/")] {
+      expect tab.texts(css(".question h3")) == ["Debt?", "Pay?", "Fees?", "Buyback?", "Tax?"]
+      tab.type("Order", "shares")
+      expect tab.texts(css(".question h3")) == ["Buyback?", "Debt?", "Pay?", "Fees?", "Tax?"]
+    }
+  })
+}
+
+// How many lines of the background are in view. Each is about 24 pixels high.
+fn lines_shown(tab: BrowserTab) -> F64 {
+  (tab.bounding_box(css(".about > .excerpt, .about > .prose")).height / 24.0).round()
+}
+
+test "a long background is cut to two lines on the board, and nowhere else, until it's grouped" {
+  set_time_limit(2m)
+  play(() => {
+    (cast, background) = (Cast(), "The bonus rose. ".repeat(100))
+    id = cast.ann.send(Server.questions.ask(cast.meeting_id, Wording {
+      text: "Bonus?",
+      background,
+    }))
+
+    debt = cast.ask(cast.fund, "Debt?")
+    expect lines_shown(cast.bo.open_tab("/")) == 2.0
+    expect_whole_background(cast.bo.open_tab(cast.address_of(id)), background)
+    expect_whole_background(cast.sam.open_tab("/"), background)
+    group = cast.group("Money", [id, debt])
+    expect_whole_background(cast.bo.open_tab("/"), background)
+    cast.reply_to_group(group)
+    address = "/meetings/{cast.meeting_id}/groups/{group}"
+    expect_whole_background(cast.bo.open_tab(address), background)
+  })
+}
+
+fn expect_whole_background(tab: BrowserTab, background: Str) {
+  expect tab.texts(css(".about > .prose")) == [background.trim()] and lines_shown(tab) > 10.0
+}
+
 test "each card shows the satisfaction with its latest reply, by people and by shares" {
   play(() => {
     cast = Cast()
@@ -125,6 +176,26 @@ test "the board can be searched, and narrowed to what one has backed" {
     expect tab.texts(css(".question h3")) == ["Dividend?"]
     tab.type("Search", "wages")
     expect tab.is_visible("No question fits that search or filter.")
+  })
+}
+
+test "a search needs all of its words, from a question, its background or its asker's name" {
+  play(() => {
+    cast = Cast()
+    (bonus, debt) = ("Why was the bonus paid?", "Why is the debt rising?")
+    wording = Wording { text: bonus, background: "See page 4." }
+    _ = cast.ann.send(Server.questions.ask(cast.meeting_id, wording))
+    _ = cast.ask(cast.bo, debt)
+    tab = cast.cy.open_tab("/")
+    for (search, found) in [
+      ("why", "{debt} {bonus}"),
+      ("PAGE bonus", "{bonus}"),
+      ("ann why", "{bonus}"),
+      ("bonus debt", ""),
+    ] {
+      tab.type("Search", search)
+      expect tab.texts(css(".question h3")).join(" ") == found
+    }
   })
 }
 

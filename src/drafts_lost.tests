@@ -78,6 +78,25 @@ test "wherever a reply is begun, wherever he then is and however its form goes, 
   })
 }
 
+test "a first reply that was overtaken isn't put in the form for the second" {
+  play(() => {
+    cast = Cast()
+    id = cast.ask(cast.ann, "Bonus?", backers: [cast.bo])
+    page = cast.sam.open_tab(cast.address_of(id))
+    page.type("Your reply to Bonus?", "First try.")
+    page.close()
+    cast.reply(id)
+    cast.judge(id, no: [cast.ann, cast.bo])
+    tab = cast.sam.open_tab("/")
+    expect tab.has_text(css(".reply-form"), "Your second reply")
+    expect tab.value("Your reply to Bonus?") == "" and tab.count(css(".reply-form .alert")) == 0
+    expect tab.screen().ends_with("Your reply to Bonus?\nFirst try.\n[Discard]")
+    tab.click("Discard")
+    tab.reload()
+    expect not tab.screen().contains("First try.")
+  })
+}
+
 test "a draft stays through a rewording, and can be read once its question has gone" {
   play(() => {
     cast = Cast()

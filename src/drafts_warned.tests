@@ -6,7 +6,7 @@ import ./cast { Cast }
 import ./groups
 import ./main { play }
 import ./questions { Wording }
-import ./secretary { begin_reply, publish, Screen }
+import ./secretary { begin_reply, publish, Screen, type_reply }
 import ./stories { Story }
 
 with scenarios, test_tabs
@@ -45,6 +45,23 @@ test "a reply that was kept through a rewording has a warning, until it's publis
     expect is_warned(tab) == not is_discarded
     expect is_warned_on_publishing(tab, cut) == not is_discarded
     expect cast.replies_to(id) == ["No."]
+  })
+}
+
+test "of two kept replies, just the one whose question has changed has the warning" {
+  play(() => {
+    cast = Cast()
+    (bonus, debt) = (cast.ask(cast.ann, "Bonus?"), cast.ask(cast.fund, "Debt?"))
+    first = begin_reply(cast, "Bonus?", "Yes.")
+    type_reply(first, "Debt?", "Yes.")
+    first.close()
+    cast.reword(cast.ann, bonus, Wording { text: "No bonus?" })
+    tab = cast.sam.open_tab("/")
+    expect tab.texts(css(".question h3")) == ["Debt?", "No bonus?"]
+    expect tab.texts(css(".reply-form")).map(form => form.contains(warning)) == [false, true]
+    expect not is_warned_on_publishing(tab, "Debt?") and cast.replies_to(debt) == ["Yes."]
+    tab.reload()
+    expect tab.value("Your reply to No bonus?") == "Yes." and is_warned(tab)
   })
 }
 

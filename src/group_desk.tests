@@ -2,7 +2,7 @@
 import test_tabs { BrowserTab, css }
 import server/scenarios { becomes_true, wait }
 import ./main { play }
-import ./stories { as_grouped, Story, ungrouped }
+import ./stories { as_grouped, Backed, Story, ungrouped }
 
 with scenarios, test_tabs
 
@@ -58,5 +58,18 @@ test "a question that its asker took out isn't offered again, and the list says 
     tab.click("Group similar questions")
     tab.type("Questions", "?")
     expect tab.texts(css("[role=option]")) == ["Debt? (fund)", "Bonus? (ann)"]
+  })
+}
+
+test "canceling a new heading closes its dialog, and keeps the old one" {
+  play(() => {
+    Backed { cast, bonus, debt } = Backed()
+    _ = cast.group("Money", [bonus, debt])
+    tab = cast.sam.open_tab("/")
+    tab.click("Change heading of Money")
+    tab.type("Heading", "Wages")
+    tab.click("Cancel")
+    expect tab.count(css("dialog")) == 0 and tab.texts(css(".question h3")) == ["Money"]
+    expect cast.card(bonus).group?.heading == "Money"
   })
 }

@@ -83,6 +83,40 @@ test "an inspector corrects a holding, and then removes it" with scenarios, test
   })
 }
 
+test "canceling an entry or a correction closes its dialog, and changes nothing"
+    with scenarios, test_tabs {
+  play(() => {
+    cast = Cast()
+    tab = cast.ines.open_tab("/")
+    tab.click("Add a shareholder")
+    tab.type("Verified name", "Di")
+    tab.type("Email address", "di@example.com")
+    tab.type("Verified shares", "5")
+    tab.click("Cancel")
+    expect tab.count(css("dialog")) == 0
+    tab.click("Change bo")
+    tab.click("Correct shares")
+    tab.type("Verified shares", "250")
+    tab.click("Cancel")
+    expect tab.count(css("dialog")) == 0
+    tab.reload()
+    expect tab.texts(css(".facts .register dd")) == ["4 shareholders, 5,000 shares"]
+  })
+}
+
+test "an invitation that has been accepted isn't sent again" with scenarios {
+  play(() => {
+    ((ines, id), entered) = (new_meeting(), checkpoint())
+    ines.send(Server.register.enter(id, entry("ann", 100)))
+    anonymous().send(Server.reset.set_password(mailed_code("ann", entered), "a-password"))
+    since = checkpoint()
+    expect ines.send(Server.register.invite_again(id, holder_named(ines, id, "ann").id)) fails e
+      and e.message == "They've already accepted their invitation."
+    wait(1m)
+    expect since.outgoing_calls("MAIL").is_empty()
+  })
+}
+
 test "nobody is entered twice, and those who run the meeting aren't entered at all" with scenarios {
   play(() => {
     ((ines, id), _) = (new_meeting(), invited("sam", :secretary))
