@@ -9,15 +9,14 @@ import ../../src/meetings { ListedMeeting }
 import ../../src/replies
 import ./group_card { GroupCard }
 import ./group_forms { AddDialog, HeadingDialog, NewGroupDialog }
+import ./kept_replies { group_draft, ListForms, question_draft, StrandedReplies }
 import ./layout { Empty }
-import ./lost_drafts { lost_here, LostDrafts }
+import ./lost_drafts { LostDrafts }
 import ./meeting_layout { InMeeting }
 import ./question_card { Backers, Byline, GroupLabel, StatusBadge }
 import ./ranking { desk_order, entries, entry_id, Order, OrderSelect }
 import ./reply_card { ReplyCard }
-import ./reply_form {
-  draft_name, draft_prefix, group_draft_name, group_draft_prefix, GroupReplyForm, ReplyForm,
-}
+import ./reply_form { GroupReplyForm, ReplyForm }
 
 view DeskScreen(
   meeting_id: Text,
@@ -30,16 +29,13 @@ view DeskScreen(
   live ranked = desk_order(@due, @groups, @order)
   live sent_back = @due.count(thread => thread.card.status is :returned)
   live candidates = @ranked.filter(it => it.card.can_join_group).map(it => it.card)
-  live form_names = Set.of(
-    @due.filter(it => it.may_reply).map(it => draft_name(it.card.subject.id, it.replies.size + 1))
-  )
-  live lost = lost_here() + lost_on_other_screens(meeting_id, @form_names)
-  live stranded = drafts.all.filter(draft => is_stranded(draft, meeting_id, @desk.group_ids))
+  live forms = ListForms(meeting_id, @desk)
+  live lost = @forms.lost_replies()
   var is_grouping = false
   var adding_to: Text? = none
 
   <title>"Your list"</title>
-  if not @stranded.is_empty() { <StrandedDrafts stranded={@stranded} lost={@lost}/> }
+  if not @lost.stranded.is_empty() { <StrandedReplies lost={@lost}/> }
   if @due.is_empty() {
     <Empty icon={icons.inbox} title="Nothing to reply to">
       "New questions arrive here, and so does any whose reply fails by people or by shares."
@@ -67,7 +63,7 @@ view DeskScreen(
       <DeskItem thread={entry[0]} meeting={@meeting}/>
     }
   }
-  if @stranded.is_empty() { <LostDrafts lost={@lost}/> }
+  if @lost.stranded.is_empty() { <LostDrafts lost={@lost.all}/> }
   if @adding_to is some(id) and @groups.get(id) is some(group) {
     <AddDialog group={group} candidates={@candidates} on.close={@adding_to = none}/>
   }
@@ -80,39 +76,10 @@ view DeskScreen(
   }
 }
 
-// The replies that were begun on this meeting's questions' pages, and can't be written any more.
-// `form_names` includes the forms that aren't open yet.
-fn lost_on_other_screens(meeting_id: Str, form_names: Set<Text>) -> List<drafts.Summary> {
-  drafts.on_other_screens().filter(draft => {
-    draft.path.starts_with("/meetings/{meeting_id}/")
-      and draft.place.starts_with(draft_prefix)
-      and not form_names.has(draft.place)
-  })
-}
-
-// Whether it was written on this meeting's list, for a group that has since dissolved.
-fn is_stranded(draft: drafts.Summary, meeting_id: Str, group_ids: [Text]) -> Bool {
-  draft.path == "/meetings/{meeting_id}/desk"
-    and draft.place.strip_prefix(group_draft_prefix) is some(id)
-    and not group_ids.has(id)
-}
-
-// This shows every draft whose form has gone, so the words name the ones they're about.
-view StrandedDrafts(stranded: List<drafts.Summary>, lost: List<drafts.Summary>) {
-  <div class="card stack stranded">
-    for title in Set.of(stranded.map(draft => draft.unshown.first()?.label else "Your reply")) {
-      <p class="alert warning" role="status">
-        "{title} is kept below, since its group is gone. You can copy it or discard it."
-      </p>
-    }
-    <LostDrafts lost={lost}/>
-  </div>
-}
-
 view DeskGroup(group: WaitingGroup, cards: List<Card>, meeting: ListedMeeting, on.add) {
   live subjects = cards.map(it => it.subject)
   live decision = calls.deciding_on(Lineup { id: group.id, subjects: @subjects })
-  var is_writing = drafts.exists(group_draft_name(group.id))
+  var is_writing = drafts.exists(group_draft(group.id))
   var is_renaming = false
 
   fn dissolve() {
@@ -161,7 +128,7 @@ view DeskGroup(group: WaitingGroup, cards: List<Card>, meeting: ListedMeeting, o
 view DeskItem(thread: Thread, meeting: ListedMeeting) {
   live card = thread.card
   live wording = @card.subject.wording
-  var is_writing = drafts.exists(draft_name(thread.card.subject.id, 1))
+  var is_writing = drafts.exists(question_draft(thread.card.subject.id, 1))
 
   <article class="card question desk is-{@card.status.name}">
     <Backers card={@card}/>

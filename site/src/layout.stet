@@ -1,13 +1,11 @@
 // What the screens share.
 import avatar { Avatar }
-import drafts
 import icons { Icon }
-import router
 import widgets/dialog
 import widgets/menus
 import widgets/toasts
 import ../../src/account
-import ./lost_drafts { lost_here, LostDrafts }
+import ./lost_drafts { LostDraftsFooter }
 import ./sign_in { SignInAgain }
 
 // Goes around every screen.
@@ -54,12 +52,7 @@ pub view Shell(children: view()) in Layout {
     </header>
     <main class="flow">
       children()
-
-      // The secretary's list draws these itself, since they may belong at its top.
-      if router.segments().get(2) != "desk" { <LostDrafts lost={lost_here()}/> }
-
-      // Without this, a notice would quote the same texts, and say that they may be lost.
-      <div hidden><drafts.UnsavedDrafts/></div>
+      <LostDraftsFooter/>
     </main>
   </div>
 }

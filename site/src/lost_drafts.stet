@@ -1,12 +1,28 @@
 // Shows the drafts whose forms have gone, to copy or discard. drafts.UnsavedDrafts would draw each
 // line by itself, so that a copy lost the blank ones.
 import drafts { Status, Summary }
+import router
 
-// Those that were begun on this screen.
-pub fn lost_here() -> List<Summary> {
-  elsewhere = Set.of(drafts.on_other_screens().map(draft => draft.id))
-  drafts.all.filter(draft => not draft.has_form and not elsewhere.has(draft.id))
+// The drafts that this screen has no form for: those that were begun on it, and then those that it
+// `adopts` from other screens.
+pub fn lost_drafts(adopts: fn(Summary) -> Bool) -> List<Summary> {
+  elsewhere = drafts.on_other_screens()
+  ids = Set.of(elsewhere.map(draft => draft.id))
+  drafts.all.filter(draft => not draft.has_form and not ids.has(draft.id))
+    + elsewhere.filter(draft => adopts(draft))
 }
+
+// Goes under every screen, including one that's refused, as a withdrawn question's is.
+pub view LostDraftsFooter() {
+  if not screen_places_its_own() { <LostDrafts lost={lost_drafts(_ => false)}/> }
+
+  // Without this, a notice would quote the same texts, and say that they may be lost.
+  <div hidden><drafts.UnsavedDrafts/></div>
+}
+
+// The secretary's list does, since they may belong at its top. A layout of its own could say so,
+// but the meeting's links would then be drawn afresh, and lose the focus.
+fn screen_places_its_own() -> Bool { router.segments().get(2) == "desk" }
 
 pub view LostDrafts(lost: List<Summary>) {
   for draft in lost key draft.id {
