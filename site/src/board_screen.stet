@@ -81,26 +81,22 @@ view BoardScreen(
       </button>
     }
   </div>
-  if @meeting.my_shares is none {
+  <UnderTabs has_tabs={@meeting.my_shares is not none}>
     <ByStatus
       cards={@shown}
       groups={@groups}
       meeting={@meeting}
       is_filtered={not @cards.is_empty()}
     />
-  } else {
-    <tabs.Panel id="show">
-      <ByStatus
-        cards={@shown}
-        groups={@groups}
-        meeting={@meeting}
-        is_filtered={not @cards.is_empty()}
-      />
-    </tabs.Panel>
-  }
+  </UnderTabs>
   if @is_asking {
     <AskDialog meeting_id={meeting_id} on.close={@is_asking = false}/>
   }
+}
+
+// Only a shareholder has filters.
+view UnderTabs(has_tabs: Bool, children: view()) {
+  if has_tabs { <tabs.Panel id="show">children()</tabs.Panel> } else { children() }
 }
 
 view ByStatus(

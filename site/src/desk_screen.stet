@@ -13,7 +13,7 @@ import ./kept_replies { group_draft, ListForms, question_draft, StrandedReplies 
 import ./layout { Empty }
 import ./lost_drafts { LostDrafts }
 import ./meeting_layout { InMeeting }
-import ./question_card { Backers, Byline, GroupLabel, StatusBadge }
+import ./question_card { Backers, GroupLabel, Question, StatusBadge }
 import ./ranking { desk_order, entries, entry_id, Order, OrderSelect }
 import ./reply_card { ReplyCard }
 import ./reply_form { GroupReplyForm, ReplyForm }
@@ -135,9 +135,7 @@ view DeskItem(thread: Thread, meeting: ListedMeeting) {
     <div class="about">
       if @card.status is :returned { <StatusBadge status={@card.status}/> }
       <GroupLabel card={@card}/>
-      <h3><a href="/meetings/{meeting.id}/questions/{@card.subject.id}">{@wording.text}</a></h3>
-      if not @wording.background.is_blank() { <p class="prose">{@wording.background}</p> }
-      <Byline card={@card} register={meeting.register}/>
+      <Question card={@card} meeting={meeting} look={:full}/>
       if @card.status is :waiting and not @card.can_join_group {
         <p class="byline barred">
           "Its asker took it out of a group, so it can't be grouped again."

@@ -5,7 +5,7 @@ import ../../share/percent { percent }
 import ../../src/board { Card, WaitingGroup }
 import ../../src/groups
 import ../../src/meetings { ListedMeeting }
-import ./question_card { BackerCount, Backers, Byline, Wait }
+import ./question_card { backed_by, BackerCount, Backers, Question, Wait }
 import ./words { counted }
 
 pub view GroupCard(
@@ -14,9 +14,6 @@ pub view GroupCard(
   meeting: ListedMeeting,
   children: view(),
 ) {
-  // The two totals come from different queries, so for a moment they may not agree.
-  live all_shares = max(meeting.register.shares, group.backing.shares)
-
   <article class="card grouped">
     <header class="question">
       <BackerCount people={group.backing.people}/>
@@ -25,21 +22,16 @@ pub view GroupCard(
         <h3>{group.heading}</h3>
         <p class="byline">
           <span class="total">
-            "Backed by {counted(group.backing.shares, "share")} ({percent(group.backing.shares, @all_shares)}), counting each shareholder once"
+            "{backed_by(group.backing, meeting)}, counting each shareholder once"
           </span>
           <Wait until={group.waits_until}/>
         </p>
       </div>
     </header>
     for card in cards key card.subject.id {
-      wording = card.subject.wording
       <article class="question member">
         <Backers card={card}/>
-        <div class="about">
-          <h4><a href="/meetings/{meeting.id}/questions/{card.subject.id}">{wording.text}</a></h4>
-          if not wording.background.is_blank() { <p class="prose">{wording.background}</p> }
-          <Byline card={card} register={meeting.register}/>
-        </div>
+        <div class="about"><Question card={card} meeting={meeting} look={:member}/></div>
         if card.may_take_out { <TakeOutButton group_id={group.id} card={card}/> }
       </article>
     }

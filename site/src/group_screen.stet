@@ -4,7 +4,7 @@ import icons { Icon }
 import ../../src/board { Thread }
 import ../../src/meetings { ListedMeeting }
 import ./meeting_layout { InMeeting }
-import ./question_card { Backers, Byline, StatusBadge }
+import ./question_card { Backers, Question, StatusBadge }
 import ./reply_card { ReplyCard, ReplyWords }
 
 view GroupScreen(meeting_id: Text, id: Text) at "/meetings/{meeting_id}/groups/{id}" in InMeeting {
@@ -25,12 +25,12 @@ view GroupScreen(meeting_id: Text, id: Text) at "/meetings/{meeting_id}/groups/{
         <ReplyWords reply={@group.threads[0].replies[0]}/>
       </div>
     </article>
-    <Questions
+    <Section
       title="You backed these, and judge each by itself"
       threads={@mine}
       meeting={@meeting}
     />
-    <Questions
+    <Section
       title={
         if @mine.is_empty() { "Each is judged by its own backers" } else { "Also in this group" }
       }
@@ -40,23 +40,20 @@ view GroupScreen(meeting_id: Text, id: Text) at "/meetings/{meeting_id}/groups/{
   </div>
 }
 
-view Questions(title: Str, threads: List<Thread>, meeting: ListedMeeting) {
+view Section(title: Str, threads: List<Thread>, meeting: ListedMeeting) {
   if threads.is_empty() { return }
   <div class="group">
     <h2>{title}</h2>
     for thread in threads key thread.card.subject.id {
       card = thread.card
-      address: Href = "/meetings/{meeting.id}/questions/{card.subject.id}"
       <article class="card question desk is-{card.status.name}">
         <Backers card={card}/>
         <div class="about">
           <StatusBadge status={card.status}/>
-          <h3><a href={address}>{card.subject.wording.text}</a></h3>
-          if not card.subject.wording.background.is_blank() {
-            <p class="prose">{card.subject.wording.background}</p>
+          <Question card={card} meeting={meeting} look={:full}/>
+          if thread.replies.size > 1 {
+            <a href="/meetings/{meeting.id}/questions/{card.subject.id}">"Read its second reply"</a>
           }
-          <Byline card={card} register={meeting.register}/>
-          if thread.replies.size > 1 { <a href={address}>"Read its second reply"</a> }
         </div>
         <div class="work">
           <ReplyCard card={card} reply={thread.replies[0]} shows_words={false}/>

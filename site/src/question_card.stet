@@ -1,4 +1,4 @@
-// One question in a list, and the parts of it that its own screen shows too.
+// One question on the board, and the parts of it that other screens show too.
 import calls
 import icons { Icon }
 import locale
@@ -18,13 +18,7 @@ pub view QuestionCard(card: Card, meeting: ListedMeeting) {
     <Backers card={card}/>
     <div class="about">
       <GroupLabel card={card}/>
-      <h3>
-        <a href="/meetings/{meeting.id}/questions/{card.subject.id}">{card.subject.wording.text}</a>
-      </h3>
-      if not card.subject.wording.background.is_blank() {
-        <p class="excerpt">{card.subject.wording.background}</p>
-      }
-      <Byline card={card} register={meeting.register}/>
+      <Question card={card} meeting={meeting} look={:brief}/>
       if card.awaits_my_verdict {
         <a class="button small primary" href="/meetings/{meeting.id}/questions/{card.subject.id}">
           "Judge the reply"
@@ -91,23 +85,39 @@ pub view GroupLabel(card: Card) {
   }
 }
 
-pub view Byline(card: Card, register: Weight) {
-  // The two totals come from different queries, so for a moment they may not agree.
-  live all_shares = max(register.shares, card.backing.shares)
+// A `brief` question has its background cut to two lines. A `member` is under its group's heading,
+// and a `page` is the question's own, so it has no link.
+pub type Look = brief | full | member | page
 
+// A question's heading, background and byline, wherever it's shown.
+pub view Question(card: Card, meeting: ListedMeeting, look: Look) {
+  wording = card.subject.wording
+  address: Href = "/meetings/{meeting.id}/questions/{card.subject.id}"
+  match look {
+    :page => <h2>{wording.text}</h2>
+    :brief | :full => <h3><a href={address}>{wording.text}</a></h3>
+    :member => <h4><a href={address}>{wording.text}</a></h4>
+  }
+  if not wording.background.is_blank() {
+    <p class={if look is :brief { "excerpt" } else { "prose" }}>{wording.background}</p>
+  }
   <p class="byline">
     <span>
       "Asked by {if card.stake is :asker { "you" } else { card.asker }} "
       <TimeAgo at={card.asked_at}/>
     </span>
-    <span class="backing">
-      "Backed by {counted(card.backing.shares, "share")} ({percent(card.backing.shares, @all_shares)})"
-    </span>
+    <span class="backing">{backed_by(card.backing, meeting)}</span>
     if card.stake is :backer and not card.may_back { <span>"You backed it"</span> }
 
     // A group gives one time for all of its questions.
     if card.group is none { <Wait until={card.waits_until}/> }
   </p>
+}
+
+pub fn backed_by(backing: Weight, meeting: ListedMeeting) -> Text {
+  // The two totals come from different queries, so for a moment they may not agree.
+  all_shares = max(meeting.register.shares, backing.shares)
+  "Backed by {counted(backing.shares, "share")} ({percent(backing.shares, all_shares)})"
 }
 
 pub view Wait(until: Moment?) {

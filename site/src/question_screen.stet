@@ -10,7 +10,7 @@ import ../../src/meetings { ListedMeeting }
 import ../../src/questions
 import ./group_card { TakeOutButton }
 import ./meeting_layout { InMeeting }
-import ./question_card { Backers, Byline, GroupLabel, StatusBadge, Wait }
+import ./question_card { Backers, GroupLabel, Question, StatusBadge, Wait }
 import ./question_forms { RewordDialog }
 import ./reply_card { ReplyCard }
 import ./reply_form { ReplyForm }
@@ -33,11 +33,7 @@ view QuestionScreen(
       <Backers card={@card}/>
       <div class="about">
         <StatusBadge status={@card.status}/>
-        <h2>{@card.subject.wording.text}</h2>
-        if not @card.subject.wording.background.is_blank() {
-          <p class="prose">{@card.subject.wording.background}</p>
-        }
-        <Byline card={@card} register={@meeting.register}/>
+        <Question card={@card} meeting={@meeting} look={:page}/>
         if @card.may_change { <AskerButtons card={@card} meeting={@meeting}/> }
       </div>
     </article>
