@@ -41,9 +41,9 @@ h1, h2, h3, hgroup p { overflow-wrap: anywhere }
 .toolbar [role=tablist] { gap: .25rem; margin: 0; padding: .2rem; border: 0; border-radius: var(--radius); background: var(--secondary); box-shadow: none }
 .toolbar [role=tab] { min-height: 0; height: auto; margin: 0; padding: .25rem .7rem; border: 0; border-radius: calc(var(--radius) - 2px); box-shadow: none; white-space: nowrap }
 .toolbar [role=tab][aria-selected=true] { background: var(--card); font-weight: 600 }
-.group { display: grid; gap: .6rem }
-.group + .group { margin-top: 1.75rem }
-.group > h2 { font-size: .95rem }
+.list-section { display: grid; gap: .6rem }
+.list-section + .list-section { margin-top: 1.75rem }
+.list-section > h2 { font-size: .95rem }
 .question { display: grid; grid-template-columns: 4.25rem minmax(0, 1fr) auto; align-items: center; gap: 1rem 1.25rem; padding: 1rem }
 .question.is-returned { border-color: var(--tone); box-shadow: inset 4px 0 var(--tone) }
 .question h3 { font: 600 1.2rem/1.3 var(--font-heading) }
@@ -62,14 +62,14 @@ button.backers { border: 1px solid var(--input) }
 button.backers:hover, button.backers.mine { border-color: var(--primary-text) }
 
 /* Similar questions that the company has grouped */
-.card.grouped { padding: 0 }
-.grouped > * { margin: 0 }
-.grouped > header { border-start-start-radius: inherit; border-start-end-radius: inherit; background: var(--muted) }
+.card.group-card { padding: 0 }
+.group-card > * { margin: 0 }
+.group-card > header { border-start-start-radius: inherit; border-start-end-radius: inherit; background: var(--muted) }
 .member { margin-inline: 1rem; padding-inline: 1.5rem 0; align-items: start }
 .member + .member { border-top: 1px solid var(--border) }
 .member h4 { font: 600 1.1rem/1.3 var(--font-heading); overflow-wrap: anywhere }
 .member .about, .member > button.small { align-self: center }
-.grouped > footer { padding: 1rem; border-top: 1px solid var(--border) }
+.group-card > footer { padding: 1rem; border-top: 1px solid var(--border) }
 .companions ul { padding-inline-start: 1.25rem; overflow-wrap: anywhere }
 .reply.shared { display: block }
 .shared h2 { font: 600 1.55rem/1.25 var(--font-heading) }
@@ -98,13 +98,15 @@ button.backers:hover, button.backers.mine { border-color: var(--primary-text) }
 .choices label { flex: 0 1 16rem; padding: .8rem 1rem; border: 1px solid var(--input); border-radius: var(--radius); font-weight: 600; cursor: pointer }
 .choices label:has(:checked) { border-color: var(--primary-text); background: var(--selected) }
 
-/* The secretary's list */
-.desk { align-items: start }
-.desk > button, .desk .about { align-self: center }
-.desk .work { grid-column: 2 / -1 }
-.desk .reply { margin: 0; padding: 1rem 0 0; border-width: 1px 0 0; border-radius: 0; box-shadow: none }
-.desk .reply h3 { font: 700 1rem var(--font-sans) }
-.desk .reply .meters { width: auto }
+/* A question with its replies or a form under it, on the secretary's list or a group's screen */
+.with-replies { align-items: start }
+.with-replies > button, .with-replies .about { align-self: center }
+.with-replies .work { grid-column: 2 / -1 }
+.with-replies .reply { margin: 0; padding: 1rem 0 0; border-width: 1px 0 0; border-radius: 0; box-shadow: none }
+.with-replies .reply h3 { font: 700 1rem var(--font-sans) }
+.with-replies .reply .meters { width: auto }
+
+/* A reply that's being written */
 .stranded .alert, .reply-form > .alert { max-width: none; margin: 0; overflow-wrap: anywhere }
 .reply-form { max-width: none; gap: .75rem }
 .reply-form textarea { min-height: 7rem }
@@ -183,7 +185,7 @@ fieldset[name=code] { display: contents }
   .question { grid-template-columns: 4.25rem minmax(0, 1fr); align-items: start; column-gap: .9rem }
   .question .meters { grid-column: 1 / -1; width: auto }
   .reply, .overview { grid-template-columns: minmax(0, 1fr) }
-  .desk .work, .desk > button { grid-column: 1 / -1 }
+  .with-replies .work, .with-replies > button { grid-column: 1 / -1 }
   .member { padding-inline: 0 }
   .member > button.small { grid-column: 2; justify-self: start }
   .choices label { flex-grow: 1 }

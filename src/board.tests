@@ -83,7 +83,7 @@ test "a dodged question is at the top in any order, and the rest are ranked as a
       expect tab.texts(css(".question h3")).join(" ") == "Bonus? {waiting} Debt? Auditor? Dividend?"
     }
 
-    expect tab.texts(css(".group > h2")) == [
+    expect tab.texts(css(".list-section > h2")) == [
       "Sent back for one more reply 1",
       "Waiting for a reply 3",
       "Being judged 1",

@@ -15,11 +15,11 @@ test "the secretary's list has just what's owed a reply, with what was dodged on
     cast = Cast()
     ask_one_of_each(cast)
     tab = cast.sam.open_tab("/")
-    expect tab.texts(css(".desk .about h3")) == ["Bonus?", "Climate?", "Wages?", "Buyback?"]
+    expect tab.texts(css(".with-replies .about h3")) == ["Bonus?", "Climate?", "Wages?", "Buyback?"]
     expect tab.texts(css(".summary")) == ["1 sent back, 3 waiting for a first reply"]
     expect tab.texts(css(".notes li")) == ["The figures."]
     tab.type("Order", "newest")
-    expect tab.texts(css(".desk .about h3")) == ["Bonus?", "Wages?", "Climate?", "Buyback?"]
+    expect tab.texts(css(".with-replies .about h3")) == ["Bonus?", "Wages?", "Climate?", "Buyback?"]
   })
 }
 
@@ -37,13 +37,13 @@ test "a question leaves the list with its reply, and comes back above a more pop
     tab.click("Publish reply to Why?")
     expect tab.has_text(css("dialog"), "The question's 1 backer will be asked to judge it.")
     tab.click("Publish")
-    expect tab.texts(css(".desk .about h3")) == ["How?"]
+    expect tab.texts(css(".with-replies .about h3")) == ["How?"]
 
     cast.judge(id, no: [cast.ann])
-    expect becomes_true(5s, () => tab.texts(css(".desk .about h3")) == ["Why?", "How?"])
+    expect becomes_true(5s, () => tab.texts(css(".with-replies .about h3")) == ["Why?", "How?"])
     for order in ["shares", "newest"] {
       tab.type("Order", order)
-      expect tab.texts(css(".desk .about h3")) == ["Why?", "How?"]
+      expect tab.texts(css(".with-replies .about h3")) == ["Why?", "How?"]
     }
 
     expect tab.is_visible("No comment.") and tab.value("Your reply to Why?") == ""

@@ -244,7 +244,7 @@ test "a question's own draft outlasts its group, and the group's can be copied o
 
     wait(5s)
     for _ in 0..2 {
-      expect tab.texts(css(".desk h3")) == ["Debt?", "Pay?", "Bonus?"]
+      expect tab.texts(css(".with-replies h3")) == ["Debt?", "Pay?", "Bonus?"]
       expect tab.value("Your reply to Bonus?") == "There was no bonus."
       expect tab.screen().contains("It was 4 million.")
       tab.reload()

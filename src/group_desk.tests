@@ -44,7 +44,7 @@ test "the secretary makes a group, adds to it, changes its heading and dissolves
     tab.click("Dissolve Money")
     tab.click("Dissolve it")
     expect story.outline() == ungrouped
-    expect tab.texts(css(".desk .backers strong")) == ["2", "2", "2"]
+    expect tab.texts(css(".with-replies .backers strong")) == ["2", "2", "2"]
   })
 }
 
@@ -54,7 +54,7 @@ test "a question that its asker took out isn't offered again, and the list says 
     tab = story.cast.sam.open_tab("/")
     story.take_out(story.cast.cy, story.pay)
     why = "Its asker took it out of a group, so it can't be grouped again."
-    expect becomes_true(5s, () => tab.texts(css(".desk .barred")) == [why])
+    expect becomes_true(5s, () => tab.texts(css(".with-replies .barred")) == [why])
     tab.click("Group similar questions")
     tab.type("Questions", "?")
     expect tab.texts(css("[role=option]")) == ["Debt? (fund)", "Bonus? (ann)"]

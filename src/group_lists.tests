@@ -12,8 +12,8 @@ fn entries(tab: BrowserTab) -> List<Text> { tab.texts(css(".question h3")) }
 
 // The backers and shares of the group, and then of each of its questions.
 fn figures(tab: BrowserTab) -> List<Text> {
-  people = tab.texts(css(".grouped .backers strong"))
-  shares = tab.texts(css(".grouped .total, .grouped .backing"))
+  people = tab.texts(css(".group-card .backers strong"))
+  shares = tab.texts(css(".group-card .total, .group-card .backing"))
   List.filled_by(people.size, i => "{people[i]} with {shares[i].split(' ').list()[2]}")
 }
 
@@ -23,8 +23,9 @@ test "a group is one entry, which counts each backer once and is ranked by its t
     story = Story()
     cast = story.cast
     tab = if is_secretary { cast.sam.open_tab("/") } else { cast.fund.open_tab("/") }
-    expect tab.texts(css(".grouped header .caption")) == ["The company's heading for 2 questions"]
-    expect tab.texts(css(".grouped .total"))
+    expect tab.texts(css(".group-card header .caption"))
+      == ["The company's heading for 2 questions"]
+    expect tab.texts(css(".group-card .total"))
       == ["Backed by 600 shares (12%), counting each shareholder once"]
     expect figures(tab) == ["3 with 600", "2 with 300", "2 with 500"]
     for (order, ranked) in [
@@ -52,7 +53,7 @@ test "a question that brings no new backer leaves the totals alone, and is shown
     tab = story.cast.bo.open_tab("/")
     expect figures(tab) == ["3 with 600", "2 with 300", "2 with 500", "1 with 100"]
     expect tab.texts(css(".member .prose")) == ["See page 4."]
-    expect tab.texts(css(".group > h2")) == ["Waiting for a reply 4"]
+    expect tab.texts(css(".list-section > h2")) == ["Waiting for a reply 4"]
   })
 }
 
@@ -78,7 +79,8 @@ test "a group says when its reply may first come, and its questions give no earl
   play(() => {
     cast = Story(time_to_back: :day).cast
     for tab in [cast.bo.open_tab("/"), cast.sam.open_tab("/")] {
-      expect tab.texts(css(".grouped .wait")) == ["A reply may first come on Mar 2, 2027, 3:00 PM"]
+      expect tab.texts(css(".group-card .wait"))
+        == ["A reply may first come on Mar 2, 2027, 3:00 PM"]
     }
   })
 }
@@ -103,7 +105,7 @@ test "from the reply on, each question is listed by itself, with the heading" {
     cast.judge(pay, yes: [cast.cy], no: [cast.bo])
     (board, desk) = (cast.bo.open_tab("/"), cast.sam.open_tab("/"))
     expect entries(board) == ["Pay?", "Debt?", "Bonus?"]
-    expect desk.texts(css(".desk .about h3")) == ["Pay?", "Debt?"]
+    expect desk.texts(css(".with-replies .about h3")) == ["Pay?", "Debt?"]
     label = "Grouped by the company under Executive pay"
     expect board.texts(css(".is-returned .label, .is-being_judged .label")) == [label, label]
     expect desk.texts(css(".label")) == [label] and desk.is_visible("Publish reply to Pay?")

@@ -50,7 +50,7 @@ test "the confirmation is the same for everyone, and open screens follow the rem
     cast.enter("di", 5)
     _ = cast.ask(cast.ann, "Pay?", backers: [cast.cy])
     (ines, sam, bo) = (cast.ines.open_tab("/"), cast.sam.open_tab("/"), cast.bo.open_tab("/"))
-    expect sam.texts(css(".desk h3")) == ["Bonus?", "Debt?", "Pay?"]
+    expect sam.texts(css(".with-replies h3")) == ["Bonus?", "Debt?", "Pay?"]
     for name in ["di", "bo"] {
       ines.click("Change {name}")
       ines.click("Take off the register")
@@ -59,8 +59,8 @@ test "the confirmation is the same for everyone, and open screens follow the rem
     }
 
     expect ines.texts(css(".facts .register dd")) == ["3 shareholders, 4,800 shares"]
-    expect becomes_true(5s, () => sam.texts(css(".desk h3")) == ["Bonus?", "Pay?", "Debt?"])
-    expect sam.texts(css(".desk .backers strong")) == ["2", "2", "1"]
+    expect becomes_true(5s, () => sam.texts(css(".with-replies h3")) == ["Bonus?", "Pay?", "Debt?"])
+    expect sam.texts(css(".with-replies .backers strong")) == ["2", "2", "1"]
     expect becomes_true(5s, () => {
       bo.is_visible("There's no such meeting, or you aren't on its register.")
     })

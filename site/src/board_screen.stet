@@ -121,7 +121,7 @@ view ByStatus(
   for status in Status.all {
     listed = cards.filter(card => card.status == status)
     if listed.is_empty() { continue }
-    <div class="group">
+    <div class="list-section">
       <h2>"{heading(status)} " <span class="muted">"{listed.size}"</span></h2>
       for id, entry in entries(listed, card => entry_id(card, groups)) {
         if groups.get(id) is some(group) {

@@ -130,7 +130,7 @@ view DeskItem(thread: Thread, meeting: ListedMeeting) {
   live wording = @card.subject.wording
   var is_writing = drafts.exists(question_draft(thread.card.subject.id, 1))
 
-  <article class="card question desk is-{@card.status.name}">
+  <article class="card question with-replies is-{@card.status.name}">
     <Backers card={@card}/>
     <div class="about">
       if @card.status is :returned { <StatusBadge status={@card.status}/> }

@@ -14,7 +14,7 @@ pub view GroupCard(
   meeting: ListedMeeting,
   children: view(),
 ) {
-  <article class="card grouped">
+  <article class="card group-card">
     <header class="question">
       <BackerCount people={group.backing.people}/>
       <div class="about">

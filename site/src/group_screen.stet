@@ -42,11 +42,11 @@ view GroupScreen(meeting_id: Text, id: Text) at "/meetings/{meeting_id}/groups/{
 
 view Section(title: Str, threads: List<Thread>, meeting: ListedMeeting) {
   if threads.is_empty() { return }
-  <div class="group">
+  <div class="list-section">
     <h2>{title}</h2>
     for thread in threads key thread.card.subject.id {
       card = thread.card
-      <article class="card question desk is-{card.status.name}">
+      <article class="card question with-replies is-{card.status.name}">
         <Backers card={card}/>
         <div class="about">
           <StatusBadge status={card.status}/>
