@@ -1,12 +1,10 @@
 // A group that's waiting for its reply, as one entry in a list. Every question is shown in full, so
 // that none can hide behind the heading.
 import widgets/dialog
-import ../../share/percent { percent }
 import ../../src/board { Card, WaitingGroup }
 import ../../src/groups
 import ../../src/meetings { ListedMeeting }
 import ./question_card { backed_by, BackerCount, Backers, Question, Wait }
-import ./words { counted }
 
 pub view GroupCard(
   group: WaitingGroup,

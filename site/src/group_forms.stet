@@ -4,7 +4,7 @@ import widgets/combobox
 import widgets/dialog
 import ../../src/board { Card, WaitingGroup }
 import ../../src/groups
-import ./layout { Field }
+import ./layout { DialogButtons, Field }
 import ./question_card { mentions }
 
 const heading_hint = "Everyone sees it, as the company's heading."
@@ -22,7 +22,7 @@ pub view NewGroupDialog(meeting_id: Text, candidates: List<Card>, on.close) {
       <h2>"New group"</h2>
       <Field label="Heading" hint={heading_hint} name="heading" required autocomplete="off"/>
       <QuestionPicker candidates={candidates}/>
-      <Buttons action="Make the group" on.cancel={on.close()}/>
+      <DialogButtons action="Make the group" on.cancel={on.close()}/>
     </form>
   </dialog.Dialog>
 }
@@ -39,7 +39,7 @@ pub view AddDialog(group: WaitingGroup, candidates: List<Card>, on.close) {
     >
       <h2>"Add to “{group.heading}”"</h2>
       <QuestionPicker candidates={candidates}/>
-      <Buttons action="Add to the group" on.cancel={on.close()}/>
+      <DialogButtons action="Add to the group" on.cancel={on.close()}/>
     </form>
   </dialog.Dialog>
 }
@@ -58,16 +58,9 @@ pub view HeadingDialog(group: WaitingGroup, on.close) {
     >
       <h2>"Change the heading"</h2>
       <Field label="Heading" hint={heading_hint} value={edit @draft} required autocomplete="off"/>
-      <Buttons action="Save heading" on.cancel={on.close()}/>
+      <DialogButtons action="Save heading" on.cancel={on.close()}/>
     </form>
   </dialog.Dialog>
-}
-
-view Buttons(action: Str, on.cancel) {
-  <footer>
-    <button type="button" on.click={on.cancel()}>"Cancel"</button>
-    <button class="primary">{action}</button>
-  </footer>
 }
 
 view QuestionPicker(candidates: List<Card>) {

@@ -25,11 +25,7 @@ view GroupScreen(meeting_id: Text, id: Text) at "/meetings/{meeting_id}/groups/{
         <ReplyWords reply={@group.threads[0].replies[0]}/>
       </div>
     </article>
-    <Section
-      title="You backed these, and judge each by itself"
-      threads={@mine}
-      meeting={@meeting}
-    />
+    <Section title="You backed these, and judge each by itself" threads={@mine} meeting={@meeting}/>
     <Section
       title={
         if @mine.is_empty() { "Each is judged by its own backers" } else { "Also in this group" }

@@ -4,7 +4,7 @@ import uploads
 import widgets/dialog
 import widgets/toasts
 import ../../src/register { Holder }
-import ./layout { Field }
+import ./layout { DialogButtons, Field }
 import ./words { counted }
 
 pub view NewHolder(meeting_id: Text, name: Text = "", email: Text = "", on.close) {
@@ -28,10 +28,7 @@ pub view NewHolder(meeting_id: Text, name: Text = "", email: Text = "", on.close
         autocomplete="off"
       />
       <Field label="Verified shares" name="shares" inputmode="numeric" required autocomplete="off"/>
-      <footer>
-        <button type="button" on.click={on.close()}>"Cancel"</button>
-        <button class="primary">"Add to the register"</button>
-      </footer>
+      <DialogButtons action="Add to the register" on.cancel={on.close()}/>
     </form>
   </dialog.Dialog>
 }
@@ -81,10 +78,7 @@ pub view SharesEditor(meeting_id: Text, holder: Holder, on.close) {
     >
       <h2>"{holder.name}'s shares"</h2>
       <Field label="Verified shares" value={edit @draft} inputmode="numeric" required/>
-      <footer>
-        <button type="button" on.click={on.close()}>"Cancel"</button>
-        <button class="primary">"Save shares"</button>
-      </footer>
+      <DialogButtons action="Save shares" on.cancel={on.close()}/>
     </form>
   </dialog.Dialog>
 }

@@ -98,6 +98,23 @@ pub view NewAddressField(label: Str, ...input) {
   />
 }
 
+// Ends a dialog's form. `action` is the label of the button that sends it. If the device keeps the
+// form's draft, Cancel has to erase that, or it's back when the dialog next opens.
+pub view DialogButtons(action: Str, erases_draft: Bool = false, on.cancel) {
+  <footer>
+    <button
+      type="button"
+      on.click={
+        if erases_draft { form.reset() }
+        on.cancel()
+      }
+    >
+      "Cancel"
+    </button>
+    <button class="primary">{action}</button>
+  </footer>
+}
+
 // Takes the place of a list that has nothing in it.
 pub view Empty(icon: icons.Drawing, title: Str, children: view()) {
   <div class="empty">

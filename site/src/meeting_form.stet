@@ -2,7 +2,7 @@
 import editing { Draft }
 import widgets/dialog
 import ../../src/meetings { BackingPeriod, Details, JudgingPeriod, ListedMeeting }
-import ./layout { Field }
+import ./layout { DialogButtons, Field }
 
 pub view NewMeeting(on.add: Text, on.close) {
   var draft = Draft<Details>.blank().preset((edit new) => new.backing_period.set(:day))
@@ -79,8 +79,5 @@ view MeetingFields(edit details: Draft<Details>, has_started: Bool, on.cancel) {
       for period in JudgingPeriod.all { <option value={period.name}>{period.words}</option> }
     </select>
   </label>
-  <footer>
-    <button type="button" on.click={on.cancel()}>"Cancel"</button>
-    <button class="primary">"Save meeting"</button>
-  </footer>
+  <DialogButtons action="Save meeting" on.cancel={on.cancel()}/>
 }

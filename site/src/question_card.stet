@@ -93,13 +93,16 @@ pub type Look = brief | full | member | page
 pub view Question(card: Card, meeting: ListedMeeting, look: Look) {
   wording = card.subject.wording
   address: Href = "/meetings/{meeting.id}/questions/{card.subject.id}"
+
   match look {
     :page => <h2>{wording.text}</h2>
     :brief | :full => <h3><a href={address}>{wording.text}</a></h3>
     :member => <h4><a href={address}>{wording.text}</a></h4>
   }
   if not wording.background.is_blank() {
-    <p class={if look is :brief { "excerpt" } else { "prose" }}>{wording.background}</p>
+    <p class={if look is :brief { "excerpt" } else { "prose" }}>
+      {wording.background}
+    </p>
   }
   <p class="byline">
     <span>

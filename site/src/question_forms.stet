@@ -5,6 +5,7 @@ import editing { Draft }
 import widgets/dialog
 import widgets/toasts
 import ../../src/questions { Subject, Wording }
+import ./layout { DialogButtons }
 
 pub view AskDialog(meeting_id: Text, on.close) {
   var draft = Draft<Wording>.blank()
@@ -25,18 +26,7 @@ pub view AskDialog(meeting_id: Text, on.close) {
       <p class="muted">
         "It's posted under your name, with your backing, so everyone at this meeting can see how many shares you hold. You can reword it until someone else backs it or the company replies."
       </p>
-      <footer>
-        <button
-          type="button"
-          on.click={
-            form.reset()
-            on.close()
-          }
-        >
-          "Cancel"
-        </button>
-        <button class="primary">"Post question"</button>
-      </footer>
+      <DialogButtons action="Post question" erases_draft={true} on.cancel={on.close()}/>
     </form>
   </dialog.Dialog>
 }
@@ -56,18 +46,7 @@ pub view RewordDialog(subject: Subject, on.close) {
       <h2>"Reword your question"</h2>
       <WordingFields wording={edit @draft}/>
       <drafts.Autosave name="new wording"/>
-      <footer>
-        <button
-          type="button"
-          on.click={
-            form.reset()
-            on.close()
-          }
-        >
-          "Cancel"
-        </button>
-        <button class="primary">"Save question"</button>
-      </footer>
+      <DialogButtons action="Save question" erases_draft={true} on.cancel={on.close()}/>
     </form>
   </dialog.Dialog>
 }
