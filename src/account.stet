@@ -1,11 +1,10 @@
 // Joining, signing in, and a user's own account.
 import calls
-import email { Email }
-import unicode
 import server/backend { Password, Session, User }
 import ../share/joining { anyone_may_join }
 import ./access
 import ./account_mail
+import ./addresses
 import ./roles { Role }
 import ./state { database, State }
 
@@ -24,16 +23,6 @@ export query me(user: User, db: State) -> Me {
   }
 }
 
-// Returns the address for a new account. The server library takes more than a register does, and
-// someone who joined with one of those could never be verified.
-pub fn verifiable_address(typed: Str) -> Text {
-  address = unicode.trim(typed)
-  if Email.read(address) is none { fail calls.invalid(unverifiable, field: "email") }
-  address
-}
-
-const unverifiable = "That can't be used here, so another address is needed. It has to look like ann@example.com, with no accents and none of % ! / ?"
-
 // The page calls this twice: the first call mails a code, and the second brings it. Without that, a
 // stranger could take someone's address, and be given their shares by an inspector who goes by it.
 // The function that's passed last runs in the transaction that adds the user. It can refuse them or
@@ -49,7 +38,7 @@ export mutation join(
 
   if not anyone_may_join { fail calls.forbidden("You need an invitation to join.") }
   account_mail.check_can_send()
-  address = verifiable_address(email)
+  address = addresses.verifiable(email)
   backend.sign_up_with_code(edit session, address, password, code, database, (draft, user) => {
     draft.state.names.insert(user.id, name)
   }) catch calls.CallError(refusal) {

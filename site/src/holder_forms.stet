@@ -4,6 +4,7 @@ import uploads
 import widgets/dialog
 import widgets/toasts
 import ../../src/register { Holder }
+import ./address_fields { HolderAddressField }
 import ./layout { DialogButtons, Field }
 import ./words { counted }
 
@@ -18,15 +19,7 @@ pub view NewHolder(meeting_id: Text, name: Text = "", email: Text = "", on.close
     >
       <h2>"New shareholder"</h2>
       <Field label="Verified name" name="name" value={name} required autocomplete="off"/>
-      <Field
-        label="Email address"
-        hint="If they have no account, we email them an invitation."
-        name="email"
-        type="email"
-        value={email}
-        required
-        autocomplete="off"
-      />
+      <HolderAddressField value={email}/>
       <Field label="Verified shares" name="shares" inputmode="numeric" required autocomplete="off"/>
       <DialogButtons action="Add to the register" on.cancel={on.close()}/>
     </form>

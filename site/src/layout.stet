@@ -83,21 +83,6 @@ pub view Field(label: Str, hint: Str = "", ...input) {
   </div>
 }
 
-// For a new account's address, which the server judges. With `type="email"`, a browser would refuse
-// some in its own words, and respell the domain of others.
-pub view NewAddressField(label: Str, ...input) {
-  <Field
-    label={label}
-    name="email"
-    inputmode="email"
-    autocapitalize="none"
-    spellcheck="false"
-    data-never-store=""
-    required
-    ...
-  />
-}
-
 // Ends a dialog's form. `action` is the label of the button that sends it. If the device keeps the
 // form's draft, Cancel has to erase that, or it's back when the dialog next opens.
 pub view DialogButtons(action: Str, erases_draft: Bool = false, on.cancel) {

@@ -5,7 +5,8 @@ import widgets/menus
 import widgets/toasts
 import ../../src/people { Person }
 import ../../src/roles { Role }
-import ./layout { Field, NewAddressField, Shell }
+import ./address_fields { NewAddressField }
+import ./layout { Field, Shell }
 
 view PeopleScreen() at "/people" in Shell {
   live everyone = await Server.people.list()

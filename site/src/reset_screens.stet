@@ -1,11 +1,12 @@
 // A form that asks for a link by email, and the form that a reset link or an invitation opens.
 import router
 import ../../src/reset
+import ./address_fields { AccountAddressField }
 import ./layout { Field, Lobby }
 
 view ForgotPassword() at "/forgot-password" in Lobby {
   var is_sent = false
-  var has_accent = false  // An older account's address may, and a browser would refuse it.
+  var has_accent = false
 
   <title>"Forgot your password?"</title>
   <h1>"Forgot your password?"</h1>
@@ -19,15 +20,7 @@ view ForgotPassword() at "/forgot-password" in Lobby {
       @is_sent = true
     }
   >
-    <Field
-      label="Email"
-      name="email"
-      type="email"
-      required
-      autocomplete="email"
-      autofocus
-      on.input={@has_accent = not value.is_ascii()}
-    />
+    <AccountAddressField has_accent={edit @has_accent} autocomplete="email" autofocus/>
     <button class="primary">"Send a link"</button>
     <p role="status">
       if @is_sent {

@@ -2,7 +2,8 @@
 import calls
 import ../../share/joining { anyone_may_join }
 import ../../src/account
-import ./layout { Field, NewAddressField }
+import ./address_fields { AccountAddressField, NewAddressField }
+import ./layout { Field }
 
 pub view SignInForm() {
   var is_joining = false
@@ -15,16 +16,8 @@ pub view SignInForm() {
     if @is_joining {
       <JoinForm/>
     } else {
-      // A browser would refuse an older account's address if it has an accent.
       <form novalidate={@has_accent} on.submit={await Server.account.sign_in(form)}>
-        <Field
-          label="Email"
-          name="email"
-          type="email"
-          required
-          autocomplete="username"
-          on.input={@has_accent = not value.is_ascii()}
-        />
+        <AccountAddressField has_accent={edit @has_accent} autocomplete="username"/>
         <Field
           label="Password"
           name="password"
