@@ -1,8 +1,7 @@
 // Who may see and do what. Queries and mutations get their rows from these functions, and don't
-// test the user themselves.
+// test the user themselves. Whom each role may invite is in invitations.stet.
 import calls
 import server/backend { User }
-import server/members { Members }
 import server/private_rows { Private }
 import ../share/weight { Weight }
 import ./roles
@@ -116,22 +115,6 @@ pub fn check_may_change_register(db: State, user: User, now: Moment, meeting_id:
 
   if is_on_register(db, user, meeting_id) {
     fail calls.forbidden("You're on this register, so another inspector must change it.")
-  }
-}
-
-// Returns the id of the account at this address, if anyone may have a fresh invitation mailed to
-// it. No other is renewed without an admin, so that an old one can't come back with its role.
-pub fn renewable_invitee(db: State, accounts: Members, email: Str) -> Text? {
-  member = try accounts.by_name(email.trim())
-  is_waiting = member.invited and not member.disabled
-  is_holder = roles.with_rank(member.role) is :shareholder and db.is_on_any_register(member.id)
-  if is_waiting and is_holder { copy member.id } else { none }
-}
-
-pub fn check_inspector_may_invite(accounts: Members, address: Str) {
-  if accounts.by_name(address) is some(member)
-      and roles.with_rank(member.role) is not :shareholder {
-    fail calls.forbidden("{member.name} helps to run the meeting, so an admin has to invite them.")
   }
 }
 

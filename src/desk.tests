@@ -1,5 +1,4 @@
 // The secretary's list, and writing replies through the page.
-import calls
 import test_tabs { css }
 import server/scenarios { becomes_true, wait }
 import ./board

@@ -1,5 +1,4 @@
 // How the board and the secretary's list show a group.
-import calls
 import test_tabs { css, BrowserTab }
 import server/scenarios { becomes_true, wait }
 import ./main { play }

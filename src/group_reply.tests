@@ -1,5 +1,4 @@
 // A group's one reply, and what follows from it for each of its questions.
-import calls
 import server/scenarios { wait }
 import ../share/judging { Tally }
 import ../share/weight { Weight }

@@ -1,5 +1,4 @@
 // Making groups and changing them.
-import calls
 import server/scenarios { kill, start, TestClient, wait }
 import ./account { signed_in }
 import ./cast { Cast }

@@ -14,9 +14,8 @@ import server/password_reset
 import server/private_rows
 import server/saved_state
 import ./access
+import ./invitations
 import ./people
-import ./register
-import ./reset
 import ./routes
 import ./state { database }
 
@@ -36,8 +35,8 @@ claim never uses private_rows.read_as except [
 
 // Only these start an invitation's week. The first takes an admin, and each of the others has a
 // claim that it's only for a shareholder.
-claim never uses password_reset.invite except [people.Invitation.save, register.invite]
-claim never uses password_reset.queue_code except [reset.renew_invitation]
+claim never uses password_reset.invite except [invitations.from_admin, invitations.from_inspector]
+claim never uses password_reset.queue_code except [invitations.renew]
 
 fn main() {
   system.private_file_modes()  // so that this machine's other users can't read what it saves

@@ -7,11 +7,11 @@ import calls
 import fields
 import server/backend { After, Staff, Tx }
 import server/members
-import server/password_reset
 import ./account
 import ./account { UserName }
 import ./account_mail
 import ./addresses
+import ./invitations
 import ./roles
 import ./roles { Role }
 import ./state { database, State }
@@ -64,11 +64,10 @@ data Invitation { name: UserName, email: Text, role: Role }
 
 Invitation is backend.Change {
   fn save(self, staff: Staff, edit db: State, edit tx: Tx) {
-    member = password_reset.invite(edit tx, @email, members.as_staff(staff), database)
-    members.set_role(edit tx, member.id, @role.rank(), members.as_staff(staff), database)
+    id = invitations.from_admin(edit tx, staff, @email, @role)
 
     // Someone on a register keeps the name that an inspector verified.
-    if not db.is_on_any_register(member.id) { db.set_name(member.id, @name) }
+    if not db.is_on_any_register(id) { db.set_name(id, @name) }
   }
 }
 

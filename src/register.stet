@@ -4,11 +4,11 @@ import email { Email }
 import fields
 import server/backend { After, Now, Tx, User }
 import server/members
-import server/password_reset
 import server/private_rows { Private }
 import ./access
 import ./account
 import ./account_mail
+import ./invitations
 import ./register_file
 import ./reweigh
 import ./roles
@@ -155,7 +155,7 @@ fn add_holder(edit db: State, edit tx: Tx, meeting_id: Str, entry: Entry) {
   check_has_room(db, meeting_id, entry.shares)
   id = match existing {
     some(member) if not member.invited => copy member.id
-    else => invite(edit tx, address)
+    else => invitations.from_inspector(edit tx, address)
   }
 
   // A proof can't assume that a new account's id is new.
@@ -205,18 +205,6 @@ fn check_has_room(db: State, meeting_id: Str, added: Int) {
   }
 }
 
-// Mails a link for choosing a password, and returns the account's id. The link goes only to its
-// address, so an inspector can't use this to get into an account.
-fn invite(edit tx: Tx, address: Str) -> Text {
-  // An account keeps its role, so an inspector mustn't bring back the invitation of any other.
-  claim if succeeds and (old tx).members.by_name(address) is some(member) {
-    roles.with_rank(member.role) is :shareholder
-  }
-
-  access.check_inspector_may_invite(tx.members, address)
-  password_reset.invite(edit tx, address, members.allowed_by_app(), database).id
-}
-
 // An invitation lasts a week, so one may be needed after the register has closed.
 export mutation invite_again(
   user: User,
@@ -226,13 +214,7 @@ export mutation invite_again(
   holder_id: Text,
 ) {
   _ = access.holding(db, user, meeting_id, holder_id)
-  member = tx.members.get(holder_id) else fail calls.not_found()
-  if member.disabled { fail calls.invalid("An admin has disabled their account.") }
-  if not member.invited {
-    fail calls.invalid("They've already accepted their invitation.")
-  }
-
-  _ = invite(edit tx, member.name)
+  invitations.again_from_inspector(edit tx, holder_id)
 }
 
 export mutation correct(

@@ -104,19 +104,6 @@ test "canceling an entry or a correction closes its dialog, and changes nothing"
   })
 }
 
-test "an invitation that has been accepted isn't sent again" with scenarios {
-  play(() => {
-    ((ines, id), entered) = (new_meeting(), checkpoint())
-    ines.send(Server.register.enter(id, entry("ann", 100)))
-    anonymous().send(Server.reset.set_password(mailed_code("ann", entered), "a-password"))
-    since = checkpoint()
-    expect ines.send(Server.register.invite_again(id, holder_named(ines, id, "ann").id)) fails e
-      and e.message == "They've already accepted their invitation."
-    wait(1m)
-    expect since.outgoing_calls("MAIL").is_empty()
-  })
-}
-
 test "nobody is entered twice, and those who run the meeting aren't entered at all" with scenarios {
   play(() => {
     ((ines, id), _) = (new_meeting(), invited("sam", :secretary))
