@@ -1,11 +1,13 @@
-// Carries a corrected holding into what its shareholder has already done.
+// Carries a change to the register into what that shareholder has already done.
 import server/backend { User }
 import server/private_rows { Private }
 import ./access
 import ./state { Backing, Backings, Finding, Shares, State, Verdict, Verdicts }
 
+// ## A correction
+
 // A result that's final stays as it was, so this leaves the verdicts behind one alone.
-pub fn follow_holding(
+pub fn reweigh(
   edit db: State,
   inspector: User,
   now: Moment,
@@ -87,4 +89,18 @@ fn reweigh_backings(
   for id in question_ids {
     _ = backings.update((id, holder_id), row => { row = Private(holder_id, Backing { shares }) })
   }
+}
+
+// ## A removal
+
+pub fn remove_backings(edit backings: Backings, question_ids: [Text], holder_id: Str) {
+  claim every key: (Text, Text) {
+    if key.1 == holder_id and question_ids.has(key.0) {
+      backings.row(key) is none
+    } else {
+      identical(backings.row(key), (old backings).row(key))
+    }
+  }
+
+  for id in question_ids { backings.remove((id, holder_id)) }
 }
