@@ -75,8 +75,10 @@ export mutation publish_to_group(
   meeting_id = access.group_to_reply_to(db, user, tx.now, seen.value.id).meeting_id
   groups.check_lineup(db, user, seen)
   ids = db.questions_in(seen.value.id)
+
+  // The proofs of the rules on replies don't assume `groups_are_whole`, so they need this test.
   if not ids.all(id => db.questions.get(id)?.meeting_id == meeting_id) {
-    panic("a group's questions are its meeting's")  // The older rules' proofs can't assume that.
+    panic("a group's questions are its meeting's")
   }
 
   reply = new_reply(db, user, tx.now, meeting_id, text)
