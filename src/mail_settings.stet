@@ -1,4 +1,4 @@
-// Reads the settings for sending mail:
+// Sends mail by these settings:
 // - SMTP: the mail relay's HOST:PORT. It has to offer TLS, unless it needs no login and has a local
 //   address, such as 10.0.0.5 or mail.internal. To print each mail instead, on your own machine,
 //   set it to log. `stet run` does that by itself if none of these is set.
@@ -6,14 +6,28 @@
 // - MAIL_FROM: the sender's address.
 // - SITE_URL: where a mail's links lead, such as https://app.example.com.
 //
-// The server starts without them, and account_mail.stet then refuses whatever would send a link or a code.
+// The server starts without them, and account_mail.stet then refuses whatever would send a link or
+// a code.
 import error
 import settings
 import smtp
 import web
+import server/jobs
 import server/mail
 
 pub type Mailer { pub readonly relay: mail.Relay, pub readonly sender: smtp.Address }
+
+// Call this in a job. If it fails, the job is run again later.
+pub fn Mailer.send(self, address: smtp.Address, subject: Str, text: Str) {
+  message = smtp.Mail {
+    sender: smtp.Mailbox { name: "", address: @sender },
+    to: [smtp.Mailbox { name: "", address }],
+    subject,
+    text,
+  }
+
+  with mail.Transport = @relay { jobs.require_sent(mail.try_send("", message)) }
+}
 
 // Fails if a setting is missing or wrong, with a message that names it.
 pub fn mailer() -> Mailer {

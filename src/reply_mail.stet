@@ -5,7 +5,6 @@ import json { Json }
 import smtp
 import server/backend { Tx }
 import server/jobs
-import server/mail
 import ./mail_settings
 import ./mail_settings { Mailer }
 import ./state { database, State }
@@ -55,14 +54,8 @@ fn send(mailer: Mailer, site_url: Href, call: Call) {
 
   address =
     smtp.Address.parse_international(backer.name) else fail jobs.give_up(error.other("bad address"))
-  message = smtp.Mail {
-    sender: smtp.Mailbox { name: "", address: mailer.sender },
-    to: [smtp.Mailbox { name: "", address }],
-    subject: "Did that answer it? The company has replied",
-    text: letter(db, site_url, call) else panic("a reply's question and meeting stay"),
-  }
-
-  with mail.Transport = mailer.relay { jobs.require_sent(mail.try_send("", message)) }
+  text = letter(db, site_url, call) else panic("a reply's question and meeting stay")
+  mailer.send(address, "Did that answer it? The company has replied", text)
 }
 
 // The group that the reply went to. A second reply is always a question's own.
