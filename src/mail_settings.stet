@@ -6,8 +6,7 @@
 // - MAIL_FROM: the sender's address.
 // - SITE_URL: where a mail's links lead, such as https://app.example.com.
 //
-// The server starts without them, and account_mail.stet then refuses whatever would send a link or
-// a code.
+// The server starts without them, but nobody can then join, be invited or reset a password.
 import error
 import settings
 import smtp

@@ -28,7 +28,7 @@ test "each of the four mails has its own subject" {
   })
 }
 
-test "with no sender's address, whatever would send a mail is refused, and signing in still works" {
+test "with no sender's address, nobody joins, is invited or is entered, and everyone signs in" {
   play(() => {
     cast = Cast()
     listing = Server.register.list(cast.meeting_id)
