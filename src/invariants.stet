@@ -1,5 +1,6 @@
-// How the saved rows fit together. `is_valid` says it of all the rows, and the tests below it,
-// which `State.invariants` runs, keep it true by looking at only those that a change has touched.
+// How the saved rows fit together. `is_valid` says it of the backings, replies and verdicts, and
+// `groups_are_whole` of the groups. The tests below them, which `State.invariants` runs, keep both
+// true by looking at only the rows that a change has touched.
 part of state
 
 pub spec fn State.is_valid(self) -> Bool {

@@ -1,5 +1,5 @@
-// The tests behind `State.rules`. Each says whether one change, from `before` to `after`, keeps one
-// rule. They don't share the checks in access.stet, so that one slip can't get past both.
+// The tests behind rule_book.stet. Each says whether one change, from `before` to `after`, keeps
+// one rule. They don't share the checks in access.stet, so that one slip can't get past both.
 part of state
 
 fn is_by(tx: Tx, role: Role) -> Bool { tx.role == role.rank() }
@@ -153,7 +153,8 @@ fn wordings_get_their_time(before: State, after: State, tx: Tx) -> Bool {
   })
 }
 
-// An edit of a backing can only change its weight, which the next rule covers.
+// An edit of a backing can only change its weight, which `backings_match_register` covers, in
+// invariants.stet.
 fn shareholders_back(before: State, after: State, tx: Tx) -> Bool {
   after.backings.all_changes(before.backings, (key, old_backing, new_backing) => {
     (question_id, backer_id) = key

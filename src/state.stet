@@ -1,7 +1,8 @@
 // What the server saves. Rows are held in memory, and each change is synced to a log on disk before
-// the reply is sent. rules.stet has the rules that every change has to follow.
+// the reply is sent. rule_book.stet lists the rules that every change has to follow.
 part counts
 part invariants
+part rule_book
 part rules
 
 import server/members
@@ -287,7 +288,7 @@ pub State is saved_state.Stored {
   staff_role = Role.admin.rank()
 
   // This runs after every change, whichever mutation made it. If a rule is broken, nothing is
-  // saved. Where there's a `proved require`, `stet prove` also shows that no mutation can break it.
+  // saved. Each of its sections is in rule_book.stet.
   fn rules(before: State, after: State, edit tx: Tx) {
     // A new table won't compile until it's listed here, as a reminder to give it a rule.
     State {
@@ -304,145 +305,18 @@ pub State is saved_state.Stored {
       former_names: _,
     } = after
 
-    own_name = names_are_own(before, after, tx)
-    tx.guard_rule("only an inspector or an admin sets someone else's name", own_name)
+    account_rules(before, after, edit tx)
+    meeting_rules(before, after, edit tx)
+    register_rules(before, after, edit tx)
+    question_rules(before, after, edit tx)
+    backing_rules(before, after, edit tx)
+    reply_rules(before, after, edit tx)
+    verdict_rules(before, after, edit tx)
+    group_rules(before, after, edit tx)
 
-    same_names = holders_keep_their_names(before, after)
-    kept_names = tx.keeps_rule("the account of someone on a register isn't renamed", same_names)
-    proved require kept_names
-
-    spaced = renewals_are_spaced(before, after, tx)
-    tx.guard_rule("an invitation is renewed for someone on a register, once in ten minutes", spaced)
-
-    by_organizer = organizers_set_up(before, after, tx)
-    kept_organizer = tx.keeps_rule("only an inspector or an admin sets up a meeting", by_organizer)
-    proved require kept_organizer
-
-    start_stays = past_starts_stay(before, after, tx)
-    kept_start = tx.keeps_rule("once a meeting has started, its start isn't moved", start_stays)
-    proved require kept_start
-
-    kept_meetings = tx.keeps_rule("no meeting is deleted", meetings_stay(before, after))
-    proved require kept_meetings
-
-    verified = register_is_kept_in_time(before, after, tx)
-    kept_register =
-      tx.keeps_rule("only an inspector changes a register, and only before its meeting", verified)
-    proved require kept_register
-
-    impartial = register_is_kept_by_others(before, after, tx)
-    kept_impartial = tx.keeps_rule("nobody changes a register that they're on", impartial)
-    proved require kept_impartial
-
-    countable = registers_stay_countable(before, after)
-    tx.guard_rule("a register has no more shares than can be added up", countable)
-
-    asked = shareholders_ask_in_time(before, after, tx)
-    kept_asking = tx.keeps_rule("only a shareholder asks, in their own name and in time", asked)
-    proved require kept_asking
-
-    limited = askers_stay_within_limit(before, after)
-    kept_limit = tx.keeps_rule("no shareholder fills the board", limited)
-    proved require kept_limit
-
-    unchanged = backed_questions_stay(before, after, tx)
-    kept_questions = tx.keeps_rule(
-      "only its asker changes a question, and only until others rely on it",
-      unchanged,
-    )
-    proved require kept_questions
-
-    in_place = questions_stay_in_place(before, after)
-    kept_places = tx.keeps_rule("a question keeps its meeting and its time of asking", in_place)
-    proved require kept_places
-
-    given_time = wordings_get_their_time(before, after, tx)
-    kept_waits = tx.keeps_rule("each wording gets its meeting's time to back", given_time)
-    proved require kept_waits
-
-    backed = shareholders_back(before, after, tx)
-    kept_backing = tx.keeps_rule("only a shareholder backs a question, in their own name", backed)
-    proved require kept_backing
-
-    fixed_backers = backers_stay_after_reply(before, after)
-    kept_backers =
-      tx.keeps_rule("a question's backers don't change once it has a reply", fixed_backers)
-    proved require kept_backers
-
-    replied = secretary_replies_once(before, after, tx)
-    kept_replies =
-      tx.keeps_rule("only the secretary replies, and a reply is never changed", replied)
-    proved require kept_replies
-
-    signed = replies_are_signed(before, after)
-    kept_signatures = tx.keeps_rule("a reply is published under its author's name", signed)
-    proved require kept_signatures
-
-    same_authors = unsigned_replies_keep_their_names(before, after)
-    kept_authors = tx.keeps_rule("an unsigned reply keeps the name that it shows", same_authors)
-    proved require kept_authors
-
-    in_turn = replies_come_in_turn(before, after, tx)
-    kept_turns = tx.keeps_rule("only a reply that has failed gets one more", in_turn)
-    proved require kept_turns
-
-    waited = first_replies_wait(before, after, tx)
-    kept_waiting = tx.keeps_rule("a first reply waits for the time to back", waited)
-    proved require kept_waiting
-
-    timed = replies_get_their_time(before, after, tx)
-    kept_deadlines = tx.keeps_rule("a reply is judged for as long as its meeting says", timed)
-    proved require kept_deadlines
-
-    judged = backers_judge(before, after, tx)
-    kept_judges = tx.keeps_rule("only a question's backers judge, each for themselves", judged)
-    proved require kept_judges
-
-    in_time = verdicts_come_in_time(before, after, tx)
-    kept_results = tx.keeps_rule("no verdict changes once judging is over", in_time)
-    proved require kept_results
-
-    weighed = verdicts_match_register(before, after)
-    followed = verdicts_follow_register(before, after, tx)
-    tx.guard_rule(
-      "a verdict weighs what the register says, until judging is over",
-      weighed and followed,
-    )
-
-    afresh = replies_start_afresh(before, after, tx)
-    tx.guard_rule("a new reply is open for judging, and has no verdicts yet", afresh)
-
-    attached = backings_keep_their_question(before, after)
-    tx.guard_rule("no backing is left without its question", attached)
-
-    by_secretary = secretary_keeps_groups(before, after, tx)
-    kept_groups =
-      tx.keeps_rule("only the secretary changes a group, unless an asker leaves it", by_secretary)
-    proved require kept_groups
-
-    settled = groups_stay_after_reply(before, after)
-    tx.guard_rule("no grouping changes once there's a reply", settled)
-
-    left = changed_questions_leave_groups(before, after)
-    kept_leaving = tx.keeps_rule("a question that's reworded or withdrawn leaves its group", left)
-    proved require kept_leaving
-
-    barred = taken_out_stays_out(before, after, tx)
-    kept_out = tx.keeps_rule("a question that its asker took out of a group stays out", barred)
-    proved require kept_out
-
-    // These proofs need the rows to have been valid, as `invariants` shows that they always are.
+    // Every group stays of one meeting, with one first reply. Keep this line here, since it's by
+    // having one of its own that this function passes the sections' proofs on to each mutation.
     if not tx.skips_proof {
-      proved require if before.is_valid() { weighed }
-      proved require if before.is_valid() { followed }
-      proved require if before.is_valid() { afresh }
-      proved require if before.is_valid() { attached }
-      proved require if before.is_valid() { backed_wordings_stay(before, after) }
-      proved require if before.is_valid() { backers_keep_their_say(before, after, tx) }
-      proved require if before.is_valid() { backers_cannot_tip_a_tally(before, after, tx) }
-      proved require if before.is_valid() { replies_read_the_same(before, after) }
-      proved require if before.is_valid() { backing_is_not_cut_short(before, after, tx) }
-      proved require if before.groups_are_whole() { settled }
       proved require if before.groups_are_whole() { after.groups_are_whole() }
     }
   }
@@ -472,7 +346,7 @@ pub State is saved_state.Stored {
     kept_verdicts = checks.keeps_rule("a verdict is a backer's, on a reply that exists", by_backer)
     proved require kept_verdicts
 
-    // So all the rows are valid, after a start and after each change. The prover calls the first
+    // So `is_valid` holds after a start and after each change. The prover calls the first
     // line empty, but doesn't find the proof for a start without it.
     prove if checks.have_passed() { by_asker and weighed and followed and in_order and by_backer }
     proved require if before.is_valid() and checks.have_passed() { after.is_valid() }
